@@ -1,0 +1,95 @@
+// Positions on the globe, and their directions from the Earth's center.
+//
+// All measuring is done on directions, which have no seam at the date line or the poles. They're
+// whole numbers, so their sums are exact and don't depend on the order of the records.
+import math { pi }
+import ./degrees { Degrees, per_degree }
+
+const earth_radius_km = 6371.0088
+
+// The length of a direction. One step is about 12 mm on the ground.
+pub const unit = 1 << 29
+
+pub type Axis = i32 where -unit <= it <= unit
+
+// The square of the straight line between two directions. It grows with the distance over the
+// ground, and needs no root or arc sine to compare.
+pub type Separation = Int where 0 <= it <= 12 * unit * unit
+
+// Two coordinates as they were typed, so the latitude may be beyond a pole.
+pub data Position { latitude: Degrees, longitude: Degrees }
+
+pub data Direction { x: Axis, y: Axis, z: Axis }
+
+pub fn Position.is_on_globe(self) -> Bool { -90 * per_degree <= @latitude <= 90 * per_degree }
+
+// Databases often hold 0, 0 where the place is unknown.
+pub fn Position.is_placeholder(self) -> Bool { @latitude == 0 and @longitude == 0 }
+
+// This has no calls or branches, so that a loop over many positions becomes vector code.
+pub inline fn Position.direction(self) -> Direction {
+  latitude = F64(@latitude)
+  longitude = F64(@longitude)
+  from_axis = sine(right_angle - latitude.abs())
+  folded = (right_angle - (right_angle - longitude.abs()).abs()).copysign(longitude)
+  Direction {
+    x: to_axis(from_axis * sine(right_angle - longitude.abs())),
+    y: to_axis(from_axis * sine(folded)),
+    z: to_axis(sine(latitude)),
+  }
+}
+
+const right_angle = F64(90 * per_degree)
+
+// The sine's Taylor series. For an angle of up to 90 degrees either way, it's within 1e-11.
+inline fn sine(angle: F64) -> F64 {
+  x = angle * (pi / 2.0 / right_angle)
+  square = x * x
+  var sum = -1.0 / 1_307_674_368_000.0
+  sum = sum * square + 1.0 / 6_227_020_800.0
+  sum = sum * square - 1.0 / 39_916_800.0
+  sum = sum * square + 1.0 / 362_880.0
+  sum = sum * square - 1.0 / 5040.0
+  sum = sum * square + 1.0 / 120.0
+  sum = sum * square - 1.0 / 6.0
+  x * (sum * square + 1.0)
+}
+
+// The clamp only absorbs rounding at 1 and -1.
+inline fn to_axis(share: F64) -> Axis {
+  i32((share * F64(unit)).round_half_even().to_int_clamped(-unit, unit))
+}
+
+// Returns the direction that a vector of any length points in, or none for the zero vector.
+pub fn Direction.toward(x: F64, y: F64, z: F64) -> Direction? {
+  length = (x * x + y * y + z * z).sqrt()
+  if length == 0.0 { return none }
+  Direction { x: to_axis(x / length), y: to_axis(y / length), z: to_axis(z / length) }
+}
+
+pub fn Direction.latitude(self) -> F64 { F64(@z).atan2(F64(@x).hypot(F64(@y))).to_degrees() }
+
+pub fn Direction.longitude(self) -> F64 { F64(@y).atan2(F64(@x)).to_degrees() }
+
+pub inline fn separation(a: Direction, b: Direction) -> Separation {
+  x = Int(a.x - b.x)
+  y = Int(a.y - b.y)
+  z = Int(a.z - b.z)
+  x * x + y * y + z * z
+}
+
+// Returns the separation of two places that are this far apart over the ground.
+pub fn separation_of_km(km: F64) -> Separation {
+  require 0.0 <= km <= pi * earth_radius_km
+
+  chord = 2.0 * (km / earth_radius_km / 2.0).sin() * F64(unit)
+  (chord * chord).to_int(0, 4 * unit * unit) else panic("no chord is longer than the diameter")
+}
+
+// Returns the distance over the ground. Rounding can put opposite places a hair more than a
+// diameter apart.
+pub fn km_of_separation(separation: F64) -> F64 {
+  2.0 * earth_radius_km * min(separation.sqrt() / F64(2 * unit), 1.0).asin()
+}
+
+pub fn km_between(a: Direction, b: Direction) -> F64 { km_of_separation(F64(separation(a, b))) }

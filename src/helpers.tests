@@ -1,0 +1,20 @@
+// Helpers that the tests share. They measure the plain way, without the program's directions.
+import ./globe { Position }
+
+pub fn at(latitude: F64, longitude: F64) -> Position {
+  Position { latitude: to_units(latitude), longitude: to_units(longitude) }
+}
+
+fn to_units(angle: F64) -> i32 {
+  i32((angle * 1e7).round().to_int() else panic("it's an angle"))
+}
+
+pub fn haversine_km(a: Position, b: Position) -> F64 {
+  north = radians(b.latitude) - radians(a.latitude)
+  east = radians(b.longitude) - radians(a.longitude)
+  narrowing = radians(a.latitude).cos() * radians(b.latitude).cos()
+  haversine = (north / 2.0).sin().powi(2) + narrowing * (east / 2.0).sin().powi(2)
+  2.0 * 6371.0088 * min(haversine.sqrt(), 1.0).asin()
+}
+
+fn radians(units: i32) -> F64 { (F64(units) / 1e7).to_radians() }
