@@ -18,3 +18,14 @@ pub fn haversine_km(a: Position, b: Position) -> F64 {
 }
 
 fn radians(units: i32) -> F64 { (F64(units) / 1e7).to_radians() }
+
+// Returns positions that fill a disk evenly, in a sunflower's spiral.
+pub fn disk(latitude: F64, longitude: F64, radius_km: F64, count: Size) -> List<Position> {
+  List.filled_by(count, i => {
+    reach = radius_km / 111.195 * ((F64(i) + 0.5) / F64(count)).sqrt()
+    turn = F64(i) * 2.399963
+    north = latitude + reach * turn.sin()
+    east = longitude + reach * turn.cos() / north.to_radians().cos()
+    at(north, (east + 180.0).floor_mod(360.0) - 180.0)
+  })
+}
