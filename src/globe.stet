@@ -20,6 +20,7 @@ pub type Separation = Int where 0 <= it <= 12 * unit * unit
 pub data Position { latitude: Degrees, longitude: Degrees }
 
 pub data Direction { x: Axis, y: Axis, z: Axis }
+pub Direction is Ordered
 
 pub fn Position.is_on_globe(self) -> Bool { -90 * per_degree <= @latitude <= 90 * per_degree }
 

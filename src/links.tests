@@ -1,0 +1,60 @@
+import ./globe { Position }
+import ./helpers { at, disk, haversine_km }
+
+fn grouped(positions: [Position], min_records: Int = 1) -> List<List<Size>> {
+  groups(Cloud.of(positions), Reach.new(500), min_records).map(group => copy group.ids)
+}
+
+test "a chain of short steps is one group, however long it is" {
+  around_the_world = List.filled_by(120, i => at(0.0, F64(i) * 3.0 - 180.0))
+  expect grouped(around_the_world).size == 1
+}
+
+test "the date line and the poles don't split a group" {
+  expect grouped([at(-17.0, 179.0), at(-17.0, -179.0)]) == [[0, 1]]
+  expect grouped([at(89.0, 0.0), at(89.0, 180.0), at(89.0, -90.0)]) == [[0, 1, 2]]
+}
+
+test "a gap splits groups, and small groups are left out" {
+  positions = [at(0.0, 10.0), at(0.0, 18.6), at(0.0, 14.0)]
+  expect grouped(positions) == [[0, 2], [1]]
+  expect grouped(positions, min_records: 2) == [[0, 2]]
+  expect grouped(disk(50.0, 10.0, 400.0, 80) + disk(-41.0, 174.0, 200.0, 30)).map(ids => ids.size)
+    == [80, 30]
+}
+
+test "groups match a plain flood over the sites" (places: List<(i8, i8)>) {
+  positions = places.map(((north, east)) => at(F64(north % 16), F64(east % 16)))
+  sites = thin(Cloud.of(positions), Reach.new(500))
+
+  // Each record takes the least label in reach, until nothing changes.
+  var labels = List<Size>.filled_by(positions.size, i => i)
+  loop {
+    before = copy labels
+    for i, a in sites.site_of {
+      for k, b in sites.site_of {
+        if globe.km_between(sites.directions[a], sites.directions[b]) <= 500.0 {
+          labels[i] = min(labels[i], labels[k])
+        }
+      }
+    }
+
+    if labels == before { break }
+  }
+
+  found = grouped(positions)
+  expect found.flatten().size == positions.size
+  for ids in found {
+    expect ids == List<Size>.filled_by(positions.size, i => i).filter(i => labels[i] == ids[0])
+  }
+}
+
+test "each record is within reach of the real record that stands for its site" {
+  positions = disk(-17.0, 180.0, 900.0, 300)
+  sites = thin(Cloud.of(positions), Reach.new(500))
+  for i, position in positions {
+    stand_in =
+      positions.first_where(other => other.direction() == sites.directions[sites.site_of[i]])
+    expect stand_in is some(record) and haversine_km(record, position) < 220.0
+  }
+}
