@@ -1,0 +1,54 @@
+import ./helpers { at }
+
+fn Range.add_circle(edit self, middle: Position, radius_km: F64, sites: [Position]) {
+  population = Population {
+    middle: middle.direction(),
+    spread_km: 0.0,
+    extent: globe.separation_of_km(radius_km),
+    records: 10,
+    collections: 1,
+  }
+
+  @establish(population, sites.map(site => site.direction()))
+}
+
+fn range_around(middles: [Position]) -> Range {
+  var range = Range.new(Reach.new(500))
+  for middle in middles { range.add_circle(middle, 200.0, [middle]) }
+  range
+}
+
+test "a repair has to land inside the circle" {
+  range = range_around([at(-20.0, 47.0)])
+  expect range.repairs(at(21.7, 47.0))
+    == [Repair { mistake: :latitude_minus, position: at(-21.7, 47.0), population: 0 }]
+  expect range.repairs(at(21.9, 47.0)).is_empty()
+}
+
+test "a repair has to land near a record too" {
+  var coast = Range.new(Reach.new(500))
+  coast.add_circle(at(-35.0, -71.0), 2000.0, List.filled_by(30, i => at(-20.0 - F64(i), -71.0)))
+  expect coast.repairs(at(45.0, -72.0)).size == 1
+  expect coast.repairs(at(35.0, -85.0)).is_empty()
+}
+
+test "every plausible repair is listed once, simplest first" {
+  range = range_around([at(30.0, -10.0), at(-10.0, 30.0), at(-40.0, 40.0)])
+  expect range.repairs(at(10.0, 30.0)).map(repair => (repair.mistake, repair.population))
+    == [(:latitude_minus, 1), (:swapped_longitude_minus, 0)]
+  expect range.repairs(at(40.0, 40.0)).map(repair => repair.mistake) == [Mistake.latitude_minus]
+}
+
+test "a record in one population isn't moved to another" {
+  expect range_around([at(-20.0, 47.0), at(20.0, 47.0)]).repairs(at(20.0, 47.0)).is_empty()
+}
+
+test "a repair can land on the far side of the date line" {
+  repairs = range_around([at(-17.0, 179.5)]).repairs(at(17.0, -179.5))
+  expect repairs.map(repair => repair.position) == [at(-17.0, -179.5)]
+}
+
+test "neither 0, 0 nor a latitude beyond a pole is in a population" {
+  range = range_around([at(0.1, 0.1), at(89.9, 0.0)])
+  expect range.population_at(each(at(0.0, 0.0), at(90.1, 0.0))) is none
+}
