@@ -1,0 +1,104 @@
+// Finds one species' established populations among its records.
+import ./cloud { Cloud }
+import ./globe { Direction, Position }
+import ./grid { Kilometers, Reach }
+import ./links
+import ./range { Population, Range }
+
+pub type MinRecords = Int where it >= 2
+
+pub data Rules {
+  gap_km: Kilometers = 500,  // the longest step between records of one population
+  min_records: MinRecords = 10,
+}
+
+// A population whose records are all from one spot still has some room around it.
+const min_extent_km = 10.0
+
+// A group of records that's a population unless it turns out to be an echo of another.
+data Candidate { population: Population, support: Int, core: Cloud }
+
+// `collections` has the number of each position's collection.
+pub fn survey(positions: [Position], collections: [u32], rules: Rules) -> Range {
+  require collections.size == positions.size
+
+  reach = Reach.new(rules.gap_km)
+  var candidates = cores(positions, rules).map(core => describe(core, collections))
+  candidates.sort_by(candidate => {
+    (-candidate.support, -candidate.population.records, candidate.population.middle)
+  })
+
+  var range = Range.new(reach)
+  for candidate in candidates {
+    if not is_echo(candidate, positions, range) {
+      range.establish(candidate.population, links.thin(candidate.core, reach).directions)
+    }
+  }
+
+  range
+}
+
+// Links the records into groups and trims each group. What's trimmed away is linked again, since
+// it may be a second population, or the thinly sampled country around a busy field station.
+fn cores(positions: [Position], rules: Rules) -> List<Cloud> {
+  reach = Reach.new(rules.gap_km)
+  spared = globe.separation_of_km(F64(rules.gap_km) / 2.0)
+  var cores = List<Cloud>(), pending: List<Cloud> = [Cloud.of(positions)]
+  while pending.pop() is some(records) {
+    if records.size() < rules.min_records { continue }
+    for group in links.groups(records, reach, rules.min_records) {
+      cloud.Trimmed { core, distant } = group.trim(spared)
+      if core.size() >= rules.min_records { cores.push(core) }
+      pending.push(distant)
+    }
+  }
+
+  cores
+}
+
+fn describe(core: Cloud, collections: [u32]) -> Candidate {
+  var records_by_collection = Map<u32, Int>()
+  for id in core.ids { records_by_collection.increment(collections[id]) }
+
+  // Each collection is one witness. Doubling its records adds only a point, so that a single
+  // careless collection doesn't outvote several that agree.
+  var support = 0
+  for _, count in records_by_collection { support += u64(count).bit_width() }
+
+  sum = core.sum()
+  middle = sum.middle()
+  farthest = core.separations(middle).max() else panic("a core has records")
+  population = Population {
+    middle,
+    spread_km: sum.spread_km(),
+    extent: max(farthest, globe.separation_of_km(min_extent_km)),
+    records: core.size(),
+    collections: records_by_collection.size,
+  }
+
+  Candidate { population, support, core }
+}
+
+// A mistake that's made often enough builds a mirror image of a real population. A candidate is
+// such an echo if two thirds of its records can be repaired into populations that outweigh it.
+// `range` has the populations with more support than it.
+fn is_echo(candidate: Candidate, positions: [Position], range: Range) -> Bool {
+  outweighing = range.populations.map(other => outweighs(other, candidate.population))
+  if not outweighing.has(true) { return false }
+
+  var unexplained = 0
+  for id in candidate.core.ids {
+    if not range.repairs(positions[id]).any(repair => outweighing[repair.population]) {
+      unexplained += 1
+      if 3 * unexplained > candidate.core.size() { return false }
+    }
+  }
+
+  true
+}
+
+// Real populations can mirror each other, so it takes more to overrule several collections.
+fn outweighs(better_supported: Population, candidate: Population) -> Bool {
+  candidate.collections == 1
+    or (better_supported.collections > 1 and better_supported.records >= 2 * candidate.records)
+}

@@ -1,0 +1,86 @@
+import random
+import ./helpers { at, disk }
+
+// Some records, which are dealt out in turn to the collections with these numbers.
+data Source { positions: List<Position>, collections: List<u32> }
+
+fn source(take positions: List<Position>, collections: [u32] = [1, 2, 3]) -> Source {
+  Source { positions, collections: copy collections }
+}
+
+fn surveyed(sources: [Source]) -> Range {
+  collections = sources.flat_map(from => {
+    List.filled_by(from.positions.size, i => from.collections[i % from.collections.size])
+  })
+
+  survey(sources.flat_map(from => copy from.positions), collections, Rules {})
+}
+
+fn sizes(sources: [Source]) -> List<Size> {
+  surveyed(sources).populations.map(population => population.records)
+}
+
+fn madagascar(count: Size) -> List<Position> { disk(-19.0, 47.0, 200.0, count) }
+
+fn mirrored(count: Size) -> List<Position> { disk(19.0, 47.0, 200.0, count) }
+
+test "a population takes ten records" {
+  expect sizes([source(madagascar(10))]) == [10]
+  expect sizes([source(madagascar(each(0, 1, 9)))]).is_empty()
+}
+
+test "strays don't change a population at all" {
+  strays: List<Position> = [at(19.0, 47.0), at(47.0, -19.0), at(-19.0, -47.0), at(-24.5, 47.0)]
+  expect surveyed([source(madagascar(40)), source(strays, [1])]).populations
+    == surveyed([source(madagascar(40))]).populations
+}
+
+test "a population that spans the date line is one population" {
+  [fiji] = surveyed([source(disk(-17.0, 180.0, 300.0, 100))]).populations else panic("not just one")
+  expect fiji.records == 100 and fiji.spread_km.is_near(212.0, 1.0)
+  expect globe.km_between(fiji.middle, at(-17.0, 180.0).direction()) < 5.0
+}
+
+test "a range all around the pole is one population" {
+  expect sizes([source(List.filled_by(180, i => at(70.0, F64(i) * 2.0 - 180.0)))]) == [180]
+}
+
+test "an introduced population is established too" {
+  expect sizes([source(disk(-41.0, 174.0, 99.0, 12), [7]), source(disk(50.0, 9.0, 700.0, 300))])
+    == [300, 12]
+}
+
+test "a busy field station doesn't make outliers of the country around it" {
+  country = disk(50.0, 9.0, 900.0, 80)
+  range = surveyed([source(disk(50.0, 9.0, 5.0, 500)), source(country)])
+  expect country.all(position => range.population_at(position) is not none)
+}
+
+test "one collection's repeated mistake isn't a population, even if it has the most records" {
+  expect sizes([source(madagascar(60)), source(mirrored(each(10, 60, 500)), [9])]) == [60]
+  expect sizes([source(madagascar(60)), source(disk(47.0, -19.0, 120.0, 500), [9])]) == [60]
+}
+
+test "a mistake that every collection makes now and then isn't a population" {
+  expect sizes([source(madagascar(300)), source(mirrored(30))]) == [300]
+}
+
+test "a repeated mistake near the equator isn't a population, though it's linked to the real one" {
+  expect sizes([source(disk(-1.9, 30.0, 60.0, 70)), source(disk(1.9, 30.0, 60.0, 30), [9])]) == [70]
+}
+
+test "mirrored populations are both real if several collections vouch for each" {
+  expect sizes([source(madagascar(90)), source(mirrored(60))]) == [90, 60]
+}
+
+test "one collection never overrules several" {
+  expect sizes([source(madagascar(2000), [9]), source(mirrored(12), [1, 2])]) == [2000, 12]
+}
+
+test "the order of the records doesn't matter" (places: List<(i8, i8)>, seed: u8) {
+  var positions = madagascar(12) + places.map(((north, east)) => at(F64(north % 9), F64(east % 9)))
+  before = surveyed([source(positions, [1])]).populations
+  var rng = random.new(seed)
+  rng.shuffle(edit positions)
+  expect surveyed([source(positions, [1])]).populations == before
+}
