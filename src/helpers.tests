@@ -29,3 +29,5 @@ pub fn disk(latitude: F64, longitude: F64, radius_km: F64, count: Size) -> List<
     at(north, (east + 180.0).floor_mod(360.0) - 180.0)
   })
 }
+
+pub const header = "species,collection,latitude,longitude"

@@ -28,9 +28,11 @@ pub inline fn Row.cell(self, column: Size) -> [u8] {
   if column < @size() { @bytes[@starts[column]..@starts[column + 1] - 1] } else { @bytes[..0] }
 }
 
+pub inline fn Dialect.is_quoted(self, cell: [u8]) -> Bool { @has_quotes and cell.first() == '"' }
+
 // Returns what's between a cell's outer quotes, if it has them. Inner quotes stay doubled.
 pub inline fn Dialect.unwrap(self, cell: [u8]) -> [u8] {
-  if @has_quotes and cell.first() == '"' { cell[1..cell.size - 1] } else { cell }
+  if @is_quoted(cell) { cell[1..cell.size - 1] } else { cell }
 }
 
 // Calls `handle` for each line that isn't blank. `bytes` begins at the start of a row.
@@ -115,7 +117,7 @@ const needs_quotes = ascii_set(",\"\r\n")
 
 // Appends a cell of the input as a cell of CSV with the same contents.
 pub inline fn Dialect.copy_cell(self, cell: [u8], edit out: List<u8>) {
-  if @has_quotes and cell.first() == '"' { out.extend(cell) } else { write_cell(cell, edit out) }
+  if @is_quoted(cell) { out.extend(cell) } else { write_cell(cell, edit out) }
 }
 
 // Appends text as a cell of CSV.

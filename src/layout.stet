@@ -1,0 +1,71 @@
+// Works out from the header line where each field of a record is.
+import ./rows { Dialect }
+
+// A field's column is the first of its headings that the file has, in any case. The longer ones
+// are Darwin Core's.
+pub table Field | headings: Literal {
+  id            | "id, occurrenceID, gbifID, catalogNumber"
+  species       | "species, scientificName"
+  collection    | "collection, institutionCode, collectionCode, datasetKey"
+  latitude      | "latitude, decimalLatitude, lat"
+  longitude     | "longitude, decimalLongitude, lon, lng"
+}
+
+pub data Layout {
+  dialect: Dialect,
+  width: Int,
+  id: Size?,
+  species: Size,
+  collection: Size,
+  latitude: Size,
+  longitude: Size,
+}
+
+pub type BadHeader = missing(Field) | repeated(Field) | lone_carriage_return
+
+pub BadHeader is Shown {
+  fn text(self) -> LogLine {
+    match self {
+      :missing(field) => "the header needs one of these columns: {field.headings}"
+      :repeated(field) => "the header has two {field.name} columns"
+      :lone_carriage_return => "lines have to end in LF or CR LF"
+    }
+  }
+}
+
+pub fn Layout.of(header: [u8]) -> Layout {
+  // A file whose lines end in CR would look like one long header, with no records.
+  if header.has('\r') { fail BadHeader.lone_carriage_return }
+  dialect: Dialect = if header.has('\t') { :tsv } else { :csv }
+  var headings = List<List<u8>>()
+  rows.each_row(header, dialect, 1, row => {
+    for column in 0..row.size() { headings.push(copy dialect.unwrap(row.cell(column)).trim()) }
+  })
+
+  Layout {
+    dialect,
+    width: headings.size,
+    id: find_column(headings, :id),
+    species: required_column(headings, :species),
+    collection: required_column(headings, :collection),
+    latitude: required_column(headings, :latitude),
+    longitude: required_column(headings, :longitude),
+  }
+}
+
+fn required_column(headings: [List<u8>], field: Field) -> Size {
+  find_column(headings, field) else fail BadHeader.missing(field)
+}
+
+fn find_column(headings: [List<u8>], field: Field) -> Size? {
+  for wanted in field.headings.split_text(", ") {
+    column = headings.find_where(heading => heading.equals_no_case_ascii(wanted)) else continue
+    if headings[column + 1..].any(heading => heading.equals_no_case_ascii(wanted)) {
+      fail BadHeader.repeated(field)
+    }
+
+    return column
+  }
+
+  none
+}
