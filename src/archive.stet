@@ -117,6 +117,10 @@ pub type Archive {
 
 pub fn Archive.new() -> Archive { Archive {} }
 
+pub fn Archive.has_species(self, record: Record) -> Bool {
+  not @species.all[record.species].is_empty()
+}
+
 pub fn Archive.append(edit self, take batch: Batch) {
   claim @records.size == (old @records).size + (old batch).records.size
 

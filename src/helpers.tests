@@ -1,4 +1,5 @@
 // Helpers that the tests share. They measure the plain way, without the program's directions.
+import ./degrees
 import ./globe { Position }
 
 pub fn at(latitude: F64, longitude: F64) -> Position {
@@ -31,3 +32,14 @@ pub fn disk(latitude: F64, longitude: F64, radius_km: F64, count: Size) -> List<
 }
 
 pub const header = "species,collection,latitude,longitude"
+
+// Returns a line of CSV for each position.
+pub fn lines(species: Str, collection: Str, positions: [Position]) -> Text {
+  var text = ""
+  for position in positions {
+    (north, east) = (degrees.format(position.latitude), degrees.format(position.longitude))
+    text.add("{species},{collection},{north},{east}\n")
+  }
+
+  text
+}
