@@ -105,7 +105,8 @@ pub fn Cloud.trim(self, spared: Separation) -> Trimmed {
 
   var separations = @separations(@sum().middle())
   for _ in 0..recentering_rounds {
-    separations = @separations(@sum_within(separations, median(separations)).middle())
+    nearer_half = @sum_within(separations, median(separations))
+    separations = @separations(nearer_half.middle())
   }
 
   typical = median(separations)
