@@ -121,6 +121,10 @@ pub fn Archive.has_species(self, record: Record) -> Bool {
   not @species.all[record.species].is_empty()
 }
 
+pub fn Archive.page_of(self, index: Size) -> read Page {
+  @pages[@pages.partition_point(page => page.first <= index) - 1]
+}
+
 pub fn Archive.append(edit self, take batch: Batch) {
   claim @records.size == (old @records).size + (old batch).records.size
 

@@ -105,11 +105,11 @@ pub fn Cloud.trim(self, spared: Separation) -> Trimmed {
 
   var separations = @separations(@sum().middle())
   for _ in 0..recentering_rounds {
-    nearer_half = @sum_within(separations, median(separations))
+    nearer_half = @sum_within(separations, median(copy separations))
     separations = @separations(nearer_half.middle())
   }
 
-  typical = median(separations)
+  typical = median(copy separations)
   var core = List<Size>(), distant = List<Size>()
   for i, separation in separations {
     if separation <= spared or separation / trim_factor <= typical {

@@ -14,10 +14,7 @@ table Line    | text: Str {
 
 fn Archive.quoted(self) -> List<u8> {
   var out = List<u8>()
-  for page in @pages {
-    for i in 0..page.size() { page.quote(page.first + i, edit out) }
-  }
-
+  for index in 0..@records.size { @page_of(index).quote(index, edit out) }
   out
 }
 

@@ -8,16 +8,31 @@ import ./load { load }
 import ./rows { BadQuote }
 import ./survey { MinRecords, Rules }
 import ./tables
+import ./tally { MinRepeats }
 
 // Finds specimen records with swapped coordinates or missing minus signs, and proposes repairs.
 // FILE is CSV or tab-separated, with columns for species, collection, latitude and longitude.
 data Options {
   file: cli.FileOrDash?,
+  report: Report = :records,     // what to print
   gap: Kilometers = 500,         // the longest step between records of one population
   min_records: MinRecords = 10,  // the fewest records that establish a population
+  min_repeats: MinRepeats = 3,   // how often a collection makes a mistake before it's highlighted
 }
 
-Options is cli.Cli { file as "FILE", gap as "--gap KM" }
+type Report = records | repairs | species | populations | collections
+
+Options is cli.Cli { file as "FILE", report as "-r --report", gap as "--gap KM" }
+
+fn print_report(audited: Audit, options: Options) {
+  io.with_stdout(write => match options.report {
+    :records => tables.records(audited, write)
+    :repairs => tables.repairs(audited, write)
+    :species => tables.species(audited, write)
+    :populations => tables.populations(audited, write)
+    :collections => tables.collections(audited, options.min_repeats, write)
+  })
+}
 
 const bad_input = 1
 const unreadable = 2
@@ -34,7 +49,7 @@ fn main() -> u8 {
   }
 
   audited = Audit.of(archive, Rules { gap_km: options.gap, min_records: options.min_records })
-  io.with_stdout(write => tables.records(audited, write)) catch e {
+  print_report(audited, options) catch e {
     return io.report(output_lost, "specimens: the report is incomplete: {e}")
   }
 

@@ -1,6 +1,6 @@
 // These tests run the real main on a simulated machine.
 import server/scenarios { CommandResult, read_file, run_command, start_command }
-import ./helpers { header }
+import ./helpers { at, disk, header, lines }
 
 // Three good records of a frog in Madagascar, and one of each other kind.
 const small = """
@@ -36,6 +36,54 @@ test "every record is listed once with its verdict, and the file is left alone" 
     expect run_command("in --min-records 3") == CommandResult { stdout: expected }
     expect run_command("--min-records 3", input: small) == CommandResult { stdout: expected }
     expect read_file("in") == small
+  })
+}
+
+test "the other reports agree with it" with scenarios {
+  with_tool(() => {
+    expect run_command("in --min-records 3 -r repairs").stdout == """
+      line,id,species,collection,latitude,longitude,mistake,proposed_latitude,proposed_longitude,population,km_from_middle
+      5,d,frog,Kew,19.0,47.60,latitude_minus,-19,47.6,1,4
+
+      """
+
+    expect run_command("in --min-records 3 -r species").stdout == """
+      species,records,accepted,questioned,unassessed,populations
+      frog,6,3,2,1,1
+      "toad, common",1,0,0,1,0
+
+      """
+
+    expect run_command("in --min-records 3 -r populations").stdout == """
+      species,population,records,collections,latitude,longitude,spread_km,radius_km
+      frog,1,3,2,-19.000,47.567,13,14
+
+      """
+  })
+}
+
+// Kew dropped three minus signs, in two species. Oslo made three mistakes, but not the same one.
+fn careless() -> Text {
+  "{header}\n"
+    + lines("frog", "Paris", disk(-19.0, 47.0, 200.0, 20))
+    + lines("frog", "Kew", [at(19.0, 47.0), at(19.5, 47.0)])
+    + lines("frog", "Oslo", [at(19.0, 47.5), at(47.0, -19.0), at(47.5, -19.0)])
+    + lines("gecko", "Paris", disk(-17.0, 180.0, 200.0, 20))
+    + lines("gecko", "Kew", [at(17.0, -179.5)])
+}
+
+test "a collection is highlighted when it repeats the same mistake" with scenarios {
+  with_tool(() => {
+    expect run_command("-r collections", input: careless()).stdout == """
+      collection,records,accepted,questioned,unassessed,latitude_minus,longitude_minus,swapped,both_minus,swapped_latitude_minus,swapped_longitude_minus,swapped_both_minus,recurring
+      Paris,40,40,0,0,0,0,0,0,0,0,0,
+      Kew,3,0,3,0,3,0,0,0,0,0,0,latitude_minus
+      Oslo,3,0,3,0,1,0,2,0,0,0,0,
+
+      """
+
+    expect run_command("-r collections --min-repeats 2", input: careless()).stdout
+      .ends_with("Oslo,3,0,3,0,1,0,2,0,0,0,0,swapped\n")
   })
 }
 
