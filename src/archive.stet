@@ -45,10 +45,13 @@ pub const original_headings = "line,id,species,collection,latitude,longitude"
 
 pub fn Page.size(self) -> Size { @lines.size }
 
-// Appends a record's `original_headings` as CSV. `index` counts from the start of the archive.
+// Here and below, `index` counts from the start of the archive.
+pub fn Page.line(self, index: Size) -> Int { @lines[index - @first] }
+
+// Appends a record's `original_headings` as CSV.
 pub inline fn Page.quote(self, index: Size, edit out: List<u8>) {
   at = index - @first
-  out.extend_number(@lines[at], 10)
+  out.extend_number(@line(index), 10)
   out.extend(@cells[if at == 0 { 0 } else { @ends[at - 1] }..@ends[at]])
 }
 

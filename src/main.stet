@@ -6,6 +6,7 @@ import ./grid { Kilometers }
 import ./layout { BadHeader }
 import ./load { load }
 import ./rows { BadQuote }
+import ./summary { summary }
 import ./survey { MinRecords, Rules }
 import ./tables
 import ./tally { MinRepeats }
@@ -14,18 +15,19 @@ import ./tally { MinRepeats }
 // FILE is CSV or tab-separated, with columns for species, collection, latitude and longitude.
 data Options {
   file: cli.FileOrDash?,
-  report: Report = :records,     // what to print
+  report: Report = :summary,     // what to print
   gap: Kilometers = 500,         // the longest step between records of one population
   min_records: MinRecords = 10,  // the fewest records that establish a population
   min_repeats: MinRepeats = 3,   // how often a collection makes a mistake before it's highlighted
 }
 
-type Report = records | repairs | species | populations | collections
+type Report = summary | records | repairs | species | populations | collections
 
 Options is cli.Cli { file as "FILE", report as "-r --report", gap as "--gap KM" }
 
 fn print_report(audited: Audit, options: Options) {
   io.with_stdout(write => match options.report {
+    :summary => write(summary(audited, options.min_repeats))
     :records => tables.records(audited, write)
     :repairs => tables.repairs(audited, write)
     :species => tables.species(audited, write)

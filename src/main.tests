@@ -33,8 +33,9 @@ test "every record is listed once with its verdict, and the file is left alone" 
 
       """
 
-    expect run_command("in --min-records 3") == CommandResult { stdout: expected }
-    expect run_command("--min-records 3", input: small) == CommandResult { stdout: expected }
+    expect run_command("in --min-records 3 -r records") == CommandResult { stdout: expected }
+    expect run_command("--min-records 3 -r records", input: small)
+      == CommandResult { stdout: expected }
     expect read_file("in") == small
   })
 }
@@ -84,6 +85,57 @@ test "a collection is highlighted when it repeats the same mistake" with scenari
 
     expect run_command("-r collections --min-repeats 2", input: careless()).stdout
       .ends_with("Oslo,3,0,3,0,1,0,2,0,0,0,0,swapped\n")
+  })
+}
+
+test "the summary has the totals, recurring mistakes, populations and repairs" with scenarios {
+  with_tool(() => {
+    expect run_command("", input: careless()).stdout == """
+      46  records
+      40  accepted
+       6  questioned, 6 with a proposed repair
+       0  unassessed
+
+      Recurring mistakes
+      collection  mistake                       records   share
+      Kew         latitude lost its minus sign        3  100.0%
+
+      Populations
+      species  records  collections  latitude  longitude  spread km  radius km
+      frog          20            1   -18.953     47.020        141        195
+      gecko         20            1   -16.953   -179.980        141        195
+
+      Proposed repairs
+      line  species  collection  typed       proposed     mistake
+        22  frog     Kew         19, 47      -19, 47      latitude lost its minus sign
+        23  frog     Kew         19.5, 47    -19.5, 47    latitude lost its minus sign
+        24  frog     Oslo        19, 47.5    -19, 47.5    latitude lost its minus sign
+        25  frog     Oslo        47, -19     -19, 47      coordinates swapped
+        26  frog     Oslo        47.5, -19   -19, 47.5    coordinates swapped
+        47  gecko    Kew         17, -179.5  -17, -179.5  latitude lost its minus sign
+
+      """
+  })
+}
+
+test "the summary says what it leaves out, and is safe for a terminal" with scenarios {
+  with_tool(() => {
+    input = careless()
+      + lines("gecko", "\u{1b}[2J", disk(-17.0, 180.0, 200.0, 60))
+      + lines("gecko", "\u{1b}[2J", disk(17.0, 180.0, 50.0, 16))
+    printed = run_command("", input: input).stdout
+
+    // Of the 22 records, the 8 just west of the date line have two repairs each.
+    expect printed.ends_with("and 10 more, in --report repairs\n") and not printed.has('\u{1b}')
+  })
+}
+
+test "an archive with no records has an empty report" with scenarios {
+  with_tool(() => {
+    expect run_command("", input: header).stdout.ends_with("Proposed repairs: none\n")
+    for report in Report.all {
+      expect run_command("-r {report.name}", input: "{header}\n\n").exit_code == 0
+    }
   })
 }
 

@@ -19,7 +19,7 @@ expect_text() {
 }
 
 printf 'species,collection,lat,lon\nfrog,A,-19,47\nfrog,A,-19,47\nfrog,B,19,47\n' > in
-expect_exit 0 "$PROGRAM" in --min-records 2
+expect_exit 0 "$PROGRAM" in --min-records 2 --report records
 expect_text out '4,,frog,B,19,47,questioned'
 
 expect_exit 2 "$PROGRAM" missing
