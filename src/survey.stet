@@ -16,7 +16,7 @@ pub data Rules {
 const min_extent_km = 10.0
 
 // A group of records that's a population unless it turns out to be an echo of another.
-data Candidate { population: Population, support: Int, core: Cloud }
+data Candidate { population: Population, support: Int, is_one_sided: Bool, core: Cloud }
 
 // `collections` has the number of each position's collection.
 pub fn survey(positions: [Position], collections: [u32], rules: Rules) -> Range {
@@ -64,6 +64,7 @@ fn describe(core: Cloud, collections: [u32]) -> Candidate {
   // careless collection doesn't outvote several that agree.
   var support = 0
   for _, count in records_by_collection { support += u64(count).bit_width() }
+  is_one_sided = records_by_collection.any((_, count) => 4 * count >= 3 * core.size())
 
   sum = core.sum()
   middle = sum.middle()
@@ -76,14 +77,14 @@ fn describe(core: Cloud, collections: [u32]) -> Candidate {
     collections: records_by_collection.size,
   }
 
-  Candidate { population, support, core }
+  Candidate { population, support, is_one_sided, core }
 }
 
 // A mistake that's made often enough builds a mirror image of a real population. A candidate is
 // such an echo if two thirds of its records can be repaired into populations that outweigh it.
 // `range` has the populations with more support than it.
 fn is_echo(candidate: Candidate, positions: [Position], range: Range) -> Bool {
-  outweighing = range.populations.map(other => outweighs(other, candidate.population))
+  outweighing = range.populations.map(other => outweighs(other, candidate))
   if not outweighing.has(true) { return false }
 
   var unexplained = 0
@@ -97,8 +98,10 @@ fn is_echo(candidate: Candidate, positions: [Position], range: Range) -> Bool {
   true
 }
 
-// Real populations can mirror each other, so it takes more to overrule several collections.
-fn outweighs(better_supported: Population, candidate: Population) -> Bool {
-  candidate.collections == 1
-    or (better_supported.collections > 1 and better_supported.records >= 2 * candidate.records)
+// Real populations can mirror each other. So unless a candidate is one-sided, with three quarters
+// of its records from one collection, it takes several collections and twice the records to
+// overrule it.
+fn outweighs(better_supported: Population, candidate: Candidate) -> Bool {
+  is_much_larger = better_supported.records >= 2 * candidate.population.records
+  candidate.is_one_sided or (better_supported.collections > 1 and is_much_larger)
 }

@@ -61,6 +61,11 @@ test "one collection's repeated mistake isn't a population, even if it has the m
   expect sizes([source(madagascar(60)), source(disk(47.0, -19.0, 120.0, 500), [9])]) == [60]
 }
 
+test "a slip or two elsewhere doesn't vouch for one collection's repeated mistake" {
+  expect sizes([source(madagascar(60)), source(mirrored(40), [9]), source(mirrored(2), [1, 2])])
+    == [60]
+}
+
 test "a mistake that every collection makes now and then isn't a population" {
   expect sizes([source(madagascar(300)), source(mirrored(30))]) == [300]
 }
@@ -73,7 +78,7 @@ test "mirrored populations are both real if several collections vouch for each" 
   expect sizes([source(madagascar(90)), source(mirrored(60))]) == [90, 60]
 }
 
-test "one collection never overrules several" {
+test "one collection doesn't overrule several that have equal shares" {
   expect sizes([source(madagascar(2000), [9]), source(mirrored(12), [1, 2])]) == [2000, 12]
 }
 
