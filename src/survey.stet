@@ -84,12 +84,12 @@ fn describe(core: Cloud, collections: [u32]) -> Candidate {
 // such an echo if two thirds of its records can be repaired into populations that outweigh it.
 // `range` has the populations with more support than it.
 fn is_echo(candidate: Candidate, positions: [Position], range: Range) -> Bool {
-  outweighing = range.populations.map(other => outweighs(other, candidate))
-  if not outweighing.has(true) { return false }
+  if range.populations.is_empty() { return false }
 
   var unexplained = 0
   for id in candidate.core.ids {
-    if not range.repairs(positions[id]).any(repair => outweighing[repair.population]) {
+    repairs = range.repairs(positions[id])
+    if not repairs.any(repair => outweighs(range.populations[repair.population], candidate)) {
       unexplained += 1
       if 3 * unexplained > candidate.core.size() { return false }
     }
