@@ -9,7 +9,7 @@ import ./rows { BadQuote }
 import ./summary { summary }
 import ./survey { MinRecords, Rules }
 import ./tables
-import ./tally { MinRepeats }
+import ./tally { MinRepeats, Percent, Threshold }
 
 // Finds specimen records with swapped coordinates or missing minus signs, and proposes repairs.
 // FILE is CSV or tab-separated, with columns for species, collection, latitude and longitude.
@@ -18,7 +18,8 @@ data Options {
   report: Report = :summary,     // what to print
   gap: Kilometers = 500,         // the longest step between records of one population
   min_records: MinRecords = 10,  // the fewest records that establish a population
-  min_repeats: MinRepeats = 3,   // how often a collection makes a mistake before it's highlighted
+  min_repeats: MinRepeats = 3,   // the fewest records that make a mistake recurring
+  min_percent: Percent = 1,      // and the least share of the collection's assessed records
 }
 
 type Report = summary | records | repairs | species | populations | collections
@@ -26,13 +27,14 @@ type Report = summary | records | repairs | species | populations | collections
 Options is cli.Cli { file as "FILE", report as "-r --report", gap as "--gap KM" }
 
 fn print_report(audited: Audit, options: Options) {
+  threshold = Threshold { min_repeats: options.min_repeats, min_percent: options.min_percent }
   io.with_stdout(write => match options.report {
-    :summary => write(summary(audited, options.min_repeats))
+    :summary => write(summary(audited, threshold))
     :records => tables.records(audited, write)
     :repairs => tables.repairs(audited, write)
     :species => tables.species(audited, write)
     :populations => tables.populations(audited, write)
-    :collections => tables.collections(audited, options.min_repeats, write)
+    :collections => tables.collections(audited, threshold, write)
   })
 }
 

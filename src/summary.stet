@@ -5,12 +5,12 @@ import ./degrees
 import ./globe { Position }
 import ./mistakes { Mistake }
 import ./tables
-import ./tally { MinRepeats }
+import ./tally { Threshold }
 
 const rows_shown = 20
 
-pub fn summary(audit: Audit, min_repeats: MinRepeats) -> Text {
-  totals(audit) + recurring_mistakes(audit, min_repeats) + populations(audit) + repairs(audit)
+pub fn summary(audit: Audit, threshold: Threshold) -> Text {
+  totals(audit) + recurring_mistakes(audit, threshold) + populations(audit) + repairs(audit)
 }
 
 fn totals(audit: Audit) -> Text {
@@ -31,16 +31,16 @@ fn totals(audit: Audit) -> Text {
 
 data Recurrence { collection: Size, mistake: Mistake, count: Int, out_of: Int }
 
-fn recurring_mistakes(audit: Audit, min_repeats: MinRepeats) -> Text {
+fn recurring_mistakes(audit: Audit, threshold: Threshold) -> Text {
   var found = List<Recurrence>()
   for number, collection in tally.by_collection(audit) {
-    for mistake in collection.recurring(min_repeats) {
+    for mistake in collection.recurring(threshold) {
       count = collection.mistakes[Int(mistake)]
       found.push(Recurrence {
         collection: number,
         mistake,
         count,
-        out_of: collection.tally.records(),
+        out_of: collection.tally.assessed(),
       })
     }
   }

@@ -8,7 +8,7 @@ import ./globe
 import ./mistakes { Mistake }
 import ./range { Population }
 import ./rows
-import ./tally { MinRepeats, Tally }
+import ./tally { Tally, Threshold }
 
 // Pages are rendered on all cores, this many at a time.
 const pages_at_once = 64
@@ -82,11 +82,11 @@ pub fn population_cells(population: Population) -> List<Text> {
   ]
 }
 
-pub fn collections(audit: Audit, min_repeats: MinRepeats, write: fn([u8]) fails io.Error) {
+pub fn collections(audit: Audit, threshold: Threshold, write: fn([u8]) fails io.Error) {
   write("collection,{tally_headings},{mistake_names(Mistake.all, ",")},recurring\n")
   for number, collection in tally.by_collection(audit) {
     counts = collection.mistakes.map(count => "{count}").join(",")
-    recurring = mistake_names(collection.recurring(min_repeats), " ")
+    recurring = mistake_names(collection.recurring(threshold), " ")
     cells = "{tally_cells(collection.tally)},{counts},{recurring}"
     write(named_row(audit.archive.collections.all[number], cells))
   }

@@ -6,6 +6,8 @@ pub data Tally { accepted: Int = 0, questioned: Int = 0, unassessed: Int = 0 }
 
 pub fn Tally.records(self) -> Int { @accepted + @questioned + @unassessed }
 
+pub fn Tally.assessed(self) -> Int { @accepted + @questioned }
+
 inline fn Tally.add(edit self, status: Status) {
   match status {
     :accepted => @accepted += 1
@@ -52,7 +54,14 @@ pub fn by_collection(audit: Audit) -> List<Collection> {
 }
 
 pub type MinRepeats = Int where it >= 2
+pub type Percent = Int where 0 <= it <= 100
 
-pub fn Collection.recurring(self, min_repeats: MinRepeats) -> List<Mistake> {
-  Mistake.all.filter(mistake => @mistakes[Int(mistake)] >= min_repeats)
+// When a mistake is a habit. Without the share, every large collection would have every habit.
+pub data Threshold { min_repeats: MinRepeats, min_percent: Percent }
+
+pub fn Collection.recurring(self, threshold: Threshold) -> List<Mistake> {
+  Mistake.all.filter(mistake => {
+    count = @mistakes[Int(mistake)]
+    count >= threshold.min_repeats and 100 * count >= threshold.min_percent * @tally.assessed()
+  })
 }
