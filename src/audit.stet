@@ -2,7 +2,8 @@
 import parallel
 import ./archive { Archive, Place, Record }
 import ./globe { Position }
-import ./range { Range, Repair }
+import ./mistakes { is_retyping }
+import ./range { Range, Repair, is_inside }
 import ./survey { Rules }
 
 pub type Status = accepted | questioned | unassessed
@@ -28,8 +29,26 @@ pub type Audit {
   pub readonly verdicts: List<Verdict>,  // one for each record
   pub readonly findings: List<Finding>,  // one for each questioned record, in order
 }
+  claim @verdicts.size == @archive.records.size
+  claim every finding in @findings {
+    finding.record < @verdicts.size
+      and @verdicts[finding.record].status is :questioned
+      and are_sound(finding.repairs, @archive.records[finding.record], @ranges)
+  }
+
+// Each repair retypes this record's own numbers, and lands in a population of its own species.
+spec fn are_sound(repairs: [Repair], record: Record, ranges: [Range]) -> Bool {
+  every repair in repairs {
+    record.place is :typed(typed)
+      and is_retyping(typed, repair.position)
+      and record.species < ranges.size
+      and is_inside(ranges[record.species].populations, repair.population, repair.position)
+  }
+}
 
 pub fn Audit.of(take archive: Archive, rules: Rules) -> Audit {
+  claim result.archive.records == (old archive).records
+
   ranges = parallel.map(
     samples(archive),
     sample => survey.survey(sample.positions, sample.collections, rules),
@@ -83,5 +102,7 @@ fn judge(place: Place, range: Range, has_species: Bool) -> Verdict {
 }
 
 fn repairs_of(record: Record, ranges: [Range]) -> List<Repair> {
+  claim are_sound(result, record, ranges)
+
   if record.place is :typed(position) { ranges[record.species].repairs(position) } else { [] }
 }

@@ -49,6 +49,10 @@ pub data Sum { x: Int, y: Int, z: Int, count: Int }
 
 // The additions skip their overflow tests, since it would take 2^34 records to wrap one.
 pub simd fn Cloud.sum(self) -> Sum {
+  claim if @ids.size < 1 << 34 {
+    result.x == @xs.sum() and result.y == @ys.sum() and result.z == @zs.sum()
+  }
+
   var x = 0, y = 0, z = 0
   for i in 0..@size() {
     x = x +% Int(@xs[i])

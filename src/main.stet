@@ -11,6 +11,9 @@ import ./survey { MinRecords, Rules }
 import ./tables
 import ./tally { MinRepeats, Percent, Threshold }
 
+// The originals are never altered: opening the input to read it is all that's done to any file.
+claim never uses files except [files.read]
+
 // Finds specimen records with swapped coordinates or missing minus signs, and proposes repairs.
 // FILE is CSV or tab-separated, with columns for species, collection, latitude and longitude.
 data Options {

@@ -53,6 +53,13 @@ pub fn Range.repairs(self, typed: Position) -> List<Repair> {
   claim every repair in result { is_inside(@populations, repair.population, repair.position) }
   claim every repair in result { is_retyping(typed, repair.position) }
   claim if @population_at(typed) is not none { result.is_empty() }
+  claim every mistake in Mistake.all {
+    if @population_at(typed) is none
+        and mistake.undo(typed) is some(meant)
+        and @population_at(meant) is not none {
+      result.any(repair => repair.position == meant)
+    }
+  }
 
   var repairs = List<Repair>()
   if @population_at(typed) is not none { return repairs }

@@ -17,6 +17,10 @@ inline fn Tally.add(edit self, status: Status) {
 }
 
 pub fn total(audit: Audit) -> Tally {
+  claim result.accepted + result.questioned + result.unassessed == audit.archive.records.size
+  claim result.accepted == audit.verdicts.count(verdict => verdict.status is :accepted)
+  claim result.questioned == audit.verdicts.count(verdict => verdict.status is :questioned)
+
   var tally = Tally {}
   for verdict in audit.verdicts { tally.add(verdict.status) }
   tally
