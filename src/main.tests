@@ -151,6 +151,26 @@ test "input that can't be split into records is refused, with nothing printed" w
   })
 }
 
+// Changes one byte of a valid input, or truncates the input there.
+test "damaged input is either refused or accounted for" (position: u16, new_byte: u8?)
+    with scenarios {
+  var input = copy small.bytes
+  index = Int(position) % input.size
+  if new_byte is some(byte) { input[index] = byte } else { input.truncate(index) }
+  with_tool(() => {
+    outcome = run_command("--min-records 2", input: input)
+    if outcome.exit_code == 0 {
+      records = input.lines().count(line => not line.is_empty()) - 1
+      expect outcome.stdout.starts_with("{records}  records\n")
+    } else {
+      // Only a broken header or a broken quote is a reason to refuse.
+      expect outcome.exit_code == 1 and outcome.stdout == ""
+      expect outcome.stderr.starts_with("specimens: line 1:")
+        or outcome.stderr.contains("quoted cell")
+    }
+  })
+}
+
 test "a missing file or a bad option exits with 2" with scenarios {
   with_tool(() => {
     expect run_command("x")

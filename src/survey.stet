@@ -7,9 +7,12 @@ import ./range { Population, Range }
 
 pub type MinRecords = Int where it >= 2
 
+pub const default_gap_km = 500
+pub const default_min_records = 10
+
 pub data Rules {
-  gap_km: Kilometers = 500,  // the longest step between records of one population
-  min_records: MinRecords = 10,
+  gap_km: Kilometers = default_gap_km,  // the longest step between records of one population
+  min_records: MinRecords = default_min_records,
 }
 
 // A population whose records are all from one spot still has some room around it.
