@@ -2,6 +2,7 @@
 
 ## Open questions about the spec
 - **What makes a population "established"?** The spec doesn't say. Here it takes 10 records that are linked by steps of at most 500 km, and that aren't a mistyped copy of a better supported population. Both numbers are options.
+- **When is a mirror image a real population?** Coordinates alone can't always say, so the rule below weighs the collections behind each side. A real population that one collection found, just where a typing mistake would put a better supported one, is questioned. A mistake that's better supported than the truth is accepted, and if it's a swap, the true records may be the ones that get repairs.
 - **Should a minus sign that was wrongly added be repaired too?** The spec names only missing ones, so a repair never removes a sign. Such a record is still questioned.
 - **Are longitudes from 180 to 360 valid?** Darwin Core says no, so they're questioned as off the globe.
 
@@ -11,4 +12,18 @@
 3. A repair is proposed only if it lands within an established population of that record's species.
 4. A repair only swaps the two coordinates or restores minus signs, and a record that's fine where it is never gets one.
 5. A population that spans the date line is one population.
-6. A few distant records don't move a population's middle, and a mistake doesn't become a population by being repeated.
+6. A few distant records don't move a population's middle, and a collection can't make its mistake a population by repeating it, against better evidence.
+
+## Other rules
+- A group's support is the sum, over its collections, of the binary digits in each one's count of records. So three collections of 20 outrank one of 1,000. A species' populations are numbered in that order.
+- A group is a mistyped copy if two thirds of its records can be repaired into populations with more support. Unless three quarters of it come from one collection, each of those also needs several collections and twice its records.
+- Nearness is measured to one record in each cube that's a quarter of the gap across. So a step that's somewhat shorter than the gap may not count.
+- A population's radius is at least 10 km.
+- A position off the globe, or at exactly 0, 0, is always questioned, and never counts toward a population.
+- A record is unassessed if a coordinate is blank or isn't a number, or if it has no species. One with the wrong number of cells is unassessed too, and is counted under the blank species and collection.
+- A record with several repairs has them all listed, simplest mistake first. Only the first counts against its collection.
+- Coordinates are rounded to seven decimal places, and proposed ones are printed without trailing zeros.
+- Names are compared byte for byte, without the spaces around them. They needn't be UTF-8, and the order of the records changes no verdict.
+- Blank lines aren't records. A record's `line` is the line of the file that it starts on.
+- A header with a tab makes the file tab-separated, and quotes then mean nothing. In CSV, a quote inside an unquoted cell is an ordinary character.
+- CSV reports don't escape cells that a spreadsheet would run as formulas, since that would alter the originals.

@@ -18,12 +18,11 @@ claim never uses files except [files.read]
 // FILE is CSV or tab-separated, with columns for species, collection, latitude and longitude.
 data Options {
   file: cli.FileOrDash?,
-  report: Report = :summary,                // what to print
+  report: Report = :summary,  // what to print
   gap: Kilometers = survey.default_gap_km,  // the longest step between records of one population
-  // the fewest records that establish a population
-  min_records: MinRecords = survey.default_min_records,
+  min_records: MinRecords = survey.default_min_records,  // the smallest population
   min_repeats: MinRepeats = 3,  // the fewest records that make a mistake recurring
-  min_percent: Percent = 1,     // and the least share of the collection's assessed records
+  min_percent: Percent = 1,  // and the least share of the collection's assessed records
 }
 
 type Report = summary | records | repairs | species | populations | collections

@@ -22,6 +22,11 @@ printf 'species,collection,lat,lon\nfrog,A,-19,47\nfrog,A,-19,47\nfrog,B,19,47\n
 expect_exit 0 "$PROGRAM" in --min-records 2 --report records
 expect_text out '4,,frog,B,19,47,questioned'
 
+# README.md's example, through a pipe.
+cat "$(dirname "$0")/../examples/frogs.csv" | expect_exit 0 "$PROGRAM"
+expect_text out '9  questioned, 6 with a proposed repair'
+expect_text out 'Old College  latitude lost its minus sign'
+
 expect_exit 2 "$PROGRAM" missing
 expect_text err 'no such file or folder'
 
