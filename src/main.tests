@@ -152,21 +152,32 @@ test "input that can't be split into records is refused, with nothing printed" w
 }
 
 // Changes one byte of a valid input, or truncates the input there.
-test "damaged input is either refused or accounted for" (position: u16, new_byte: u8?)
-    with scenarios {
+fn check_damage(index: Size, new_byte: u8?) {
   var input = copy small.bytes
-  index = Int(position) % input.size
   if new_byte is some(byte) { input[index] = byte } else { input.truncate(index) }
+  outcome = run_command("--min-records 2", input: input)
+  if outcome.exit_code == 0 {
+    // A line feed inside the one quoted cell doesn't start a record.
+    is_quoted = small.bytes[..index].has('"') and small.bytes[index + 1..].has('"')
+    lines_after_header = input.lines().count(line => not line.is_empty()) - 1
+    records = lines_after_header - Int(is_quoted and new_byte == '\n')
+    expect outcome.stdout.starts_with("{records}  records\n")
+  } else {
+    // Only a broken header or a broken quote is a reason to refuse.
+    expect outcome.exit_code == 1 and outcome.stdout == ""
+    expect outcome.stderr.starts_with("specimens: line 1:")
+      or outcome.stderr.contains("quoted cell")
+  }
+}
+
+test "damaged input is refused or accounted for" (position: u16, new_byte: u8?) with scenarios {
+  with_tool(() => check_damage(Int(position) % small.size, new_byte))
+}
+
+test "so is a line ending, a quote or a separator in any place" with scenarios {
   with_tool(() => {
-    outcome = run_command("--min-records 2", input: input)
-    if outcome.exit_code == 0 {
-      records = input.lines().count(line => not line.is_empty()) - 1
-      expect outcome.stdout.starts_with("{records}  records\n")
-    } else {
-      // Only a broken header or a broken quote is a reason to refuse.
-      expect outcome.exit_code == 1 and outcome.stdout == ""
-      expect outcome.stderr.starts_with("specimens: line 1:")
-        or outcome.stderr.contains("quoted cell")
+    for byte in "\n\r\",\t".bytes {
+      for index in 0..small.size { check_damage(index, byte) }
     }
   })
 }
