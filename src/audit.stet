@@ -49,6 +49,18 @@ spec fn are_sound(repairs: [Repair], record: Record, ranges: [Range]) -> Bool {
 pub fn Audit.of(take archive: Archive, rules: Rules) -> Audit {
   claim result.archive.records == (old archive).records
 
+  // No questioned record is passed over, and none of its repairs is dropped.
+  claim every index, verdict in result.verdicts {
+    if verdict.status is :questioned { result.findings.any(finding => finding.record == index) }
+  }
+
+  claim every finding in result.findings {
+    record = result.archive.records[finding.record]
+    if record.place is :typed(typed) {
+      finding.repairs == result.ranges[record.species].repairs(typed)
+    }
+  }
+
   ranges = parallel.map(
     samples(archive),
     sample => survey.survey(sample.positions, sample.collections, rules),
