@@ -1,6 +1,9 @@
 // These tests run the real main on a simulated machine.
+import random
 import server/scenarios { CommandResult, read_file, run_command, start_command }
 import ./helpers { at, disk, header, lines }
+import ./made_up
+import ./plain
 
 // Three good records of a frog in Madagascar, and one of each other kind.
 const small = """
@@ -14,6 +17,8 @@ const small = """
   g,frog,Paris,,
 
   """
+
+const example: [u8] = embed "../examples/frogs.csv"
 
 fn with_tool(scene: fn()) {
   scenarios.run(main, autostart: false, files: [("in", small)], scene)
@@ -200,4 +205,22 @@ test "a reader that goes away ends the tool with 141" with scenarios {
     process.close_output()
     expect process.wait_for_exit(1m) == 141
   })
+}
+
+fn check_against_plain(input: Str, rules: Rules) {
+  for report, rows in plain.reports(input, rules) {
+    options = "-r {report} --gap {rules.gap_km} --min-records {rules.min_records}"
+    expect run_command(options, input: input).stdout.cut('\n').1 == rows
+  }
+}
+
+test "the reports match the plain version's on the example" with scenarios {
+  with_tool(() => check_against_plain(example.utf8_lossy(), Rules { gap_km: each(50, 500, 5000) }))
+}
+
+test "and on generated archives" (seed: u32, is_near: Bool, min_records: u8) with scenarios {
+  var rng = random.new(seed)
+  input = made_up.archive(edit rng, 80)
+  rules = Rules { gap_km: if is_near { 60 } else { 500 }, min_records: 2 + min_records % 10 }
+  with_tool(() => check_against_plain(input, rules))
 }

@@ -1,0 +1,291 @@
+// A slow, plain version of the CSV reports, which holds everything and compares every pair. It
+// shares only the program's smallest parts: rows, numbers, directions, cubes and mistakes.
+import ./cloud { Sum }
+import ./degrees
+import ./globe { Direction, Position }
+import ./grid { Lattice, Reach }
+import ./layout { Layout }
+import ./mistakes { Mistake }
+import ./range { Population, Repair }
+import ./rows
+import ./survey { Rules }
+
+pub data Point { position: Position, collection: List<u8> }
+
+pub data Established { population: Population, landmarks: List<Direction> }
+
+fn Point.direction(self) -> Direction { @position.direction() }
+
+fn Point.separation(self, from: Direction) -> Int { globe.separation(@direction(), from) }
+
+fn sum(points: [Point]) -> Sum {
+  Sum {
+    x: points.sum(point => Int(point.direction().x)),
+    y: points.sum(point => Int(point.direction().y)),
+    z: points.sum(point => Int(point.direction().z)),
+    count: points.size,
+  }
+}
+
+fn median(points: [Point], from: Direction) -> Int {
+  points.map(point => point.separation(from)).sorted()[points.size / 2]
+}
+
+// Returns the least direction in each cube.
+fn sites(points: [Point], reach: Reach) -> Map<Int, Direction> {
+  var least = Map<Int, Direction>()
+  for point in points {
+    direction = point.direction()
+    edit site = least.get_or_insert(Lattice.new(reach.chord / 4).cube(direction), direction)
+    if direction < site { site = direction }
+  }
+
+  least
+}
+
+fn groups(points: [Point], reach: Reach) -> List<List<Point>> {
+  all_sites = sites(points, reach)
+  var first_of = Map<Int, Int>()
+  for first, start in all_sites {
+    if first_of.has(first) { continue }
+    var frontier: List<Direction> = [start]
+    while frontier.pop() is some(from) {
+      for cube, site in all_sites {
+        if globe.separation(site, from) <= reach.separation and not first_of.has(cube) {
+          first_of[cube] = first
+          frontier.push(site)
+        }
+      }
+    }
+  }
+
+  lattice = Lattice.new(reach.chord / 4)
+  points.group_by(point => first_of.get(lattice.cube(point.direction())) else -1).values()
+}
+
+fn cores(points: [Point], rules: Rules) -> List<List<Point>> {
+  spared = globe.separation_of_km(F64(rules.gap_km) / 2.0)
+  var found = List<List<Point>>(), pending: List<List<Point>> = [copy points]
+  while pending.pop() is some(rest) {
+    for group in groups(rest, Reach.new(rules.gap_km)) {
+      if group.size < rules.min_records { continue }
+      var middle = sum(group).middle()
+      for _ in 0..3 {
+        limit = median(group, middle)
+        middle = sum(group.filter(point => point.separation(middle) <= limit)).middle()
+      }
+
+      edge = max(Int(spared), 16 * min(median(group, middle), 1 << 58) + 15)
+      core = group.filter(point => point.separation(middle) <= edge)
+      if core.size >= rules.min_records { found.push(core) }
+      pending.push(group.filter(point => point.separation(middle) > edge))
+    }
+  }
+
+  found
+}
+
+fn shares(core: [Point]) -> List<Int> {
+  core.group_by(point => copy point.collection).map((_, share) => share.size)
+}
+
+pub fn established(points: [Point], rules: Rules) -> List<Established> {
+  reach = Reach.new(rules.gap_km)
+  var found = List<Established>()
+  for core in cores(points, rules).sorted_by(core => {
+    (-shares(core).sum(count => u64(count).bit_width()), -core.size, sum(core).middle())
+  }) {
+    is_one_sided = shares(core).any(count => 4 * count >= 3 * core.size)
+    explained = core.count(point => repairs(found, point.position, reach).any(repair => {
+      other = found[repair.population].population
+      is_one_sided or (other.collections > 1 and other.records >= 2 * core.size)
+    }))
+
+    if 3 * explained >= 2 * core.size { continue }
+    middle = sum(core).middle()
+    farthest = core.map(point => point.separation(middle)).max() else 0
+    population = Population {
+      middle,
+      spread_km: sum(core).spread_km(),
+      extent: max(farthest, globe.separation_of_km(10.0)),
+      records: core.size,
+      collections: shares(core).size,
+    }
+
+    found.push(Established { population, landmarks: sites(core, reach).values() })
+  }
+
+  found
+}
+
+// Where populations overlap, the cube that a landmark is in decides between them.
+pub fn population_at(range: [Established], position: Position, reach: Reach) -> Size? {
+  if not position.is_on_globe() or position.is_placeholder() { return none }
+  target = position.direction()
+  lattice = Lattice.new(2 * reach.chord)
+  var choices = List<(Bool, Int, Size)>()
+  for index, one in range {
+    if globe.separation(target, one.population.middle) > one.population.extent { continue }
+    for landmark in one.landmarks {
+      cube = lattice.cube(landmark)
+      if globe.separation(landmark, target) <= reach.separation {
+        choices.push((cube != lattice.cube(target), cube, index))
+      }
+    }
+  }
+
+  (try choices.min()).2
+}
+
+pub fn repairs(range: [Established], typed: Position, reach: Reach) -> List<Repair> {
+  var found = List<Repair>()
+  if population_at(range, typed, reach) is not none { return found }
+  for mistake in Mistake.all {
+    position = mistake.undo(typed) else continue
+    population = population_at(range, position, reach) else continue
+    if found.all(earlier => earlier.position != position) {
+      found.push(Repair { mistake, position, population })
+    }
+  }
+
+  found
+}
+
+// `verdict` is the last two cells of the records report.
+data Specimen {
+  cells: Text,
+  species: List<u8> = [],
+  collection: List<u8> = [],
+  position: Position? = none,
+  verdict: Text = "",
+  repairs: List<Repair> = [],
+}
+
+fn name_in(cell: [u8], dialect: rows.Dialect) -> List<u8> {
+  name = dialect.unwrap(cell).trim()
+  if dialect.is_quoted(cell) { name.replace("\"\"", "\"") } else { copy name }
+}
+
+fn specimen_in(row: rows.Row, layout: Layout) -> Specimen {
+  dialect = layout.dialect
+  var cells = copy "{row.line},".bytes
+  if layout.id is some(column) { dialect.copy_cell(row.cell(column), edit cells) }
+  for column in [layout.species, layout.collection, layout.latitude, layout.longitude] {
+    cells.push(',')
+    dialect.copy_cell(row.cell(column), edit cells)
+  }
+
+  var specimen = Specimen { cells: cells.utf8_lossy() }
+  if row.size() != layout.width {
+    return Specimen { ..specimen, verdict: "unassessed,wrong number of cells" }
+  }
+
+  specimen.species = name_in(row.cell(layout.species), dialect)
+  specimen.collection = name_in(row.cell(layout.collection), dialect)
+  north = degrees.parse(dialect.unwrap(row.cell(layout.latitude)))
+  match (north, degrees.parse(dialect.unwrap(row.cell(layout.longitude)))) {
+    (:valid(latitude), :valid(longitude)) => specimen.position = Position { latitude, longitude }
+    (:not_a_number, _) | (_, :not_a_number) => specimen.verdict = "unassessed,unreadable coordinate"
+    (:blank, _) | (_, :blank) => specimen.verdict = "unassessed,missing coordinate"
+    else => specimen.verdict = "questioned,off the globe"
+  }
+
+  specimen
+}
+
+fn verdict(position: Position, species: [u8], range: [Established], reach: Reach) -> Str {
+  if not position.is_on_globe() { return "questioned,off the globe" }
+  if position.is_placeholder() { return "questioned,both coordinates are zero" }
+  if species.is_empty() { return "unassessed,no species" }
+  if range.is_empty() { return "unassessed,no established population" }
+  if population_at(range, position, reach) is none { return "questioned,outside every population" }
+  "accepted,"
+}
+
+fn name_and_counts(name: [u8], specimens: [Specimen]) -> Text {
+  counts = ["", "accepted", "questioned", "unassessed"].map(
+    status => "{specimens.count(specimen => specimen.verdict.starts_with(status))}"
+  )
+  "{name_cell(name)},{counts.join(",")}"
+}
+
+fn name_cell(name: [u8]) -> Text {
+  var cell = List<u8>()
+  rows.write_cell(name, edit cell)
+  cell.utf8_lossy()
+}
+
+// Returns the rows of each CSV report, by its name, with the default threshold for a habit.
+pub fn reports(input: Str, rules: Rules) -> Map<Text, Text> {
+  (header, body) = input.cut('\n')
+  layout = Layout.of(header.trim_suffix("\r"))
+  reach = Reach.new(rules.gap_km)
+  var specimens = List<Specimen>()
+  rows.each_row(body else "", layout.dialect, 2, row => specimens.push(specimen_in(row, layout)))
+
+  var ranges = Map<List<u8>, List<Established>>()
+  for species, own in specimens.group_by(specimen => copy specimen.species) {
+    points = own.filter_map(specimen => {
+      position = try specimen.position
+      if species.is_empty() or not position.is_on_globe() or position.is_placeholder() {
+        return none
+      }
+
+      Point { position, collection: specimen.collection }
+    })
+
+    ranges[species] = established(points, rules)
+  }
+
+  var records = "", repairs_made = "", species_rows = "", populations = "", collections = ""
+  for edit specimen in specimens {
+    range = ranges.get(specimen.species) else panic("every species has a range")
+    if specimen.position is some(typed) {
+      specimen.verdict = verdict(typed, specimen.species, range, reach)
+      specimen.repairs = repairs(range, typed, reach)
+    }
+
+    records.add("{specimen.cells},{specimen.verdict}\n")
+    for repair in specimen.repairs {
+      meant = repair.position
+      km = globe.km_between(meant.direction(), range[repair.population].population.middle)
+      repairs_made.add("{specimen.cells},{repair.mistake.name},{degrees.format(meant.latitude)},")
+      repairs_made.add(
+        "{degrees.format(meant.longitude)},{repair.population + 1},{km.to_fixed(0)}\n"
+      )
+    }
+  }
+
+  for name, range in ranges {
+    own = specimens.filter(specimen => specimen.species == name)
+    species_rows.add("{name_and_counts(name, own)},{range.size}\n")
+    for index, one in range {
+      Population { middle, spread_km, extent, records: count, collections: holders } =
+        one.population
+      populations.add("{name_cell(name)},{index + 1},{count},{holders},")
+      populations.add("{middle.latitude().to_fixed(3)},{middle.longitude().to_fixed(3)},")
+      populations.add("{spread_km.to_fixed(0)},{globe.km_of_separation(F64(extent)).to_fixed(0)}\n")
+    }
+  }
+
+  for name, own in specimens.group_by(specimen => copy specimen.collection) {
+    assessed = own.count(specimen => not specimen.verdict.starts_with("unassessed"))
+    var recurring = List<Str>()
+    collections.add(name_and_counts(name, own))
+    for mistake in Mistake.all {
+      count = own.count(specimen => specimen.repairs.first()?.mistake == mistake)
+      collections.add(",{count}")
+      if count >= 3 and 100 * count >= assessed { recurring.push(mistake.name) }
+    }
+
+    collections.add(",{recurring.join(" ")}\n")
+  }
+
+  Map.of_pairs([
+    ("records", records),
+    ("repairs", repairs_made),
+    ("species", species_rows),
+    ("populations", populations),
+    ("collections", collections),
+  ])
+}
