@@ -4,7 +4,7 @@ import ./archive { Archive, Place, Record }
 import ./globe { Position }
 import ./mistakes { is_retyping }
 import ./range { Range, Repair, is_inside }
-import ./survey { Rules }
+import ./survey { Rules, Surveyor }
 
 pub type Status = accepted | questioned | unassessed
 
@@ -61,10 +61,7 @@ pub fn Audit.of(take archive: Archive, rules: Rules) -> Audit {
     }
   }
 
-  ranges = parallel.map(
-    samples(archive),
-    sample => survey.survey(sample.positions, sample.collections, rules),
-  )
+  ranges = survey_all(samples(archive), rules)
   verdicts = parallel.map(archive.records, record => {
     judge(record.place, ranges[record.species], archive.has_species(record))
   })
@@ -83,6 +80,21 @@ pub fn Audit.of(take archive: Archive, rules: Rules) -> Audit {
 
 // The records of one species that can count toward a population.
 data Sample { positions: List<Position> = [], collections: List<u32> = [] }
+
+fn survey_all(species: [Sample], rules: Rules) -> List<Range> {
+  var ranges = List<Range>()
+  for part in take parallel.map(species.chunks(64).list(), some_species => {
+    var surveyor = Surveyor.new(rules)
+    some_species.map(sample => {
+      surveyor.survey(sample.positions, sample.collections)
+      surveyor.range
+    })
+  }) {
+    ranges.append(part)
+  }
+
+  ranges
+}
 
 fn samples(archive: Archive) -> List<Sample> {
   var samples = List.filled(archive.species.all.size, Sample {})

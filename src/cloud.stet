@@ -1,86 +1,191 @@
 // Many directions, stored an axis to a list so that vector instructions can sum and compare them.
-import sorted
 import ./globe { Axis, Direction, Position, Separation, unit }
 
-// `ids` says which of the original positions each direction came from.
-pub type Cloud { xs: List<Axis>, ys: List<Axis>, zs: List<Axis>, pub readonly ids: List<Size> }
-  where xs.size == ids.size, ys.size == ids.size, zs.size == ids.size
+pub const lanes = 8
 
-pub simd fn Cloud.of(positions: [Position]) -> Cloud {
-  count = positions.size
-  var xs = List<Axis>.filled(count, 0), ys = List<Axis>.filled(count, 0)
-  var zs = List<Axis>.filled(count, 0)
-  for i in 0..count {
-    direction = positions[i].direction()
-    xs[i] = direction.x
-    ys[i] = direction.y
-    zs[i] = direction.z
-  }
+pub type Lane = Int where 0 <= it < lanes
 
-  Cloud { xs, ys, zs, ids: List<Size>.filled_by(count, i => i) }
+// The directions that one vector instruction works on.
+pub data Block { xs: [Axis; lanes], ys: [Axis; lanes], zs: [Axis; lanes] }
+
+pub inline fn Block.filled(direction: Direction) -> Block {
+  Block { xs: [direction.x; lanes], ys: [direction.y; lanes], zs: [direction.z; lanes] }
 }
 
-pub inline fn Cloud.size(self) -> Size { @ids.size }
+// A position that can't count toward a population becomes the Earth's center.
+pub inline fn Block.of(positions: [Position]) -> Block {
+  require positions.size == lanes
 
-pub inline fn Cloud.direction(self, i: Int) -> Direction {
-  require 0 <= i < @ids.size
+  // Rows of 64 bytes get the caller a version for AVX-512.
+  var latitudes = [0.0; lanes], longitudes = [0.0; lanes], block = Block.filled(globe.center)
+  for lane in 0..lanes { latitudes[lane] = F64(positions[lane].latitude) }
+  for lane in 0..lanes { longitudes[lane] = F64(positions[lane].longitude) }
+  for lane in 0..lanes {
+    direction = Direction.at(latitudes[lane], longitudes[lane])
+    is_usable = positions[lane].is_usable()
+    block.xs[lane] = if is_usable { direction.x } else { 0 }
+    block.ys[lane] = if is_usable { direction.y } else { 0 }
+    block.zs[lane] = if is_usable { direction.z } else { 0 }
+  }
+
+  block
+}
+
+pub inline fn Block.direction(self, lane: Lane) -> Direction {
+  Direction { x: @xs[lane], y: @ys[lane], z: @zs[lane] }
+}
+
+pub inline fn Block.set(edit self, lane: Lane, direction: Direction) {
+  @xs[lane] = direction.x
+  @ys[lane] = direction.y
+  @zs[lane] = direction.z
+}
+
+pub inline fn Block.separations(self, from: Direction) -> [Separation; lanes] {
+  var row: [Separation; lanes] = [0; lanes]
+  for lane in 0..lanes { row[lane] = globe.separation(@direction(lane), from) }
+  row
+}
+
+// Returns a bit for each lane that passes.
+pub inline fn lanes_where(passes: fn(Lane) -> Bool) -> u8 {
+  var found: u8 = 0
+  for lane in 0..lanes {
+    found |= if passes(lane) { u8(1) << lane } else { 0 }
+  }
+
+  found
+}
+
+// The last block's spare lanes repeat its last direction, so a search needn't leave them out.
+// A cloud is refilled for each species, and its lists keep their length.
+pub type Cloud {
+  xs: List<Axis> = [],
+  ys: List<Axis> = [],
+  zs: List<Axis> = [],
+  pub readonly size: Size = 0,
+  pub readonly blocks: Size = 0,
+} where ys.size == xs.size, zs.size == xs.size, size <= blocks * lanes <= xs.size
+
+pub fn Cloud.new() -> Cloud { Cloud {} }
+
+pub inline fn Cloud.direction(self, i: Size) -> Direction {
+  require i < @blocks * lanes
 
   Direction { x: @xs[i], y: @ys[i], z: @zs[i] }
 }
 
-// Returns a cloud of the directions at these indexes.
-pub fn Cloud.select(self, indexes: [Size]) -> Cloud {
-  Cloud {
-    xs: indexes.map(i => @xs[i]),
-    ys: indexes.map(i => @ys[i]),
-    zs: indexes.map(i => @zs[i]),
-    ids: indexes.map(i => @ids[i]),
+pub inline fn Cloud.block(self, number: Size) -> Block {
+  require number < @blocks
+
+  var block = Block.filled(globe.center)
+  for lane in 0..lanes { block.xs[lane] = @xs[number * lanes + lane] }
+  for lane in 0..lanes { block.ys[lane] = @ys[number * lanes + lane] }
+  for lane in 0..lanes { block.zs[lane] = @zs[number * lanes + lane] }
+  block
+}
+
+inline fn Cloud.set_block(edit self, number: Size, block: Block) {
+  require number < @blocks
+
+  for lane in 0..lanes { @xs[number * lanes + lane] = block.xs[lane] }
+  for lane in 0..lanes { @ys[number * lanes + lane] = block.ys[lane] }
+  for lane in 0..lanes { @zs[number * lanes + lane] = block.zs[lane] }
+}
+
+// Makes room for `size` directions, in place of those that it has.
+inline fn Cloud.resize(edit self, size: Size) {
+  blocks = (size + lanes - 1) / lanes
+  if blocks * lanes > @xs.size { self = Cloud.with_room(blocks * lanes) }
+  @size = 0
+  @blocks = blocks
+  @size = size
+}
+
+fn Cloud.with_room(room: Size) -> Cloud {
+  Cloud { xs: List.filled(room, 0), ys: List.filled(room, 0), zs: List.filled(room, 0) }
+}
+
+pub simd fn Cloud.fill(edit self, positions: [Position]) {
+  @resize(positions.size)
+  last = positions.last() else return
+  whole = positions.size / lanes
+  var rest = [last; lanes]
+  for lane in 0..lanes - 1 {
+    rest[lane] = positions[min(whole * lanes + lane, positions.size - 1)]
+  }
+
+  for number in 0..whole { @set_block(number, Block.of(positions.chunk(number, lanes))) }
+  if whole < @blocks { @set_block(whole, Block.of(rest)) }
+}
+
+// Refills this cloud with another's directions at these indexes.
+pub fn Cloud.select(edit self, from: Cloud, indexes: [u32]) {
+  @resize(indexes.size)
+  last = indexes.last() else return
+  @set_block(@blocks - 1, Block.filled(from.direction(last)))
+  for i, index in indexes {
+    @xs[i] = from.xs[index]
+    @ys[i] = from.ys[index]
+    @zs[i] = from.zs[index]
   }
 }
 
-pub simd fn Cloud.separations(self, from: Direction) -> List<Separation> {
-  var separations = List<Separation>.filled(@size(), 0)
-  for i in 0..@size() { separations[i] = globe.separation(@direction(i), from) }
-  separations
+pub simd fn Cloud.farthest(self, from: Direction) -> Separation {
+  var farthest: [Separation; lanes] = [0; lanes]
+  for number in 0..@blocks {
+    row = @block(number).separations(from)
+    for lane in 0..lanes { farthest[lane] = max(farthest[lane], row[lane]) }
+  }
+
+  greatest(farthest)
+}
+
+pub inline fn greatest(row: [Separation; lanes]) -> Separation {
+  var found: Separation = 0
+  for lane in 0..lanes { found = max(found, row[lane]) }
+  found
 }
 
 // The sum of `count` directions.
 pub data Sum { x: Int, y: Int, z: Int, count: Int }
 
-// The additions skip their overflow tests, since it would take 2^34 records to wrap one.
 pub simd fn Cloud.sum(self) -> Sum {
-  claim if @ids.size < 1 << 34 {
-    result.x == @xs.sum() and result.y == @ys.sum() and result.z == @zs.sum()
+  tested claim if @size < 1 << 34 {
+    result.x == @xs[..@size].sum()
+      and result.y == @ys[..@size].sum()
+      and result.z == @zs[..@size].sum()
   }
 
-  var x = 0, y = 0, z = 0
-  for i in 0..@size() {
-    x = x +% Int(@xs[i])
-    y = y +% Int(@ys[i])
-    z = z +% Int(@zs[i])
-  }
-
-  Sum { x, y, z, count: @size() }
+  @sum_where((number, lane) => lane < @size - number * lanes)
 }
 
-// Sums the directions whose separations are at most `limit`.
-simd fn Cloud.sum_within(self, separations: [Separation], limit: Separation) -> Sum {
-  require separations.size == @ids.size
-
-  var x = 0, y = 0, z = 0, count = 0
-  for i in 0..@size() {
-    mask = -Int(separations[i] <= limit)
-    x = x +% (Int(@xs[i]) & mask)
-    y = y +% (Int(@ys[i]) & mask)
-    z = z +% (Int(@zs[i]) & mask)
-    count = count -% mask
+// Sums the directions that are wanted, going by their block's number and their lane.
+// The additions skip their overflow tests, since it would take 2^34 records to wrap one.
+pub inline fn Cloud.sum_where(self, is_wanted: fn(Size, Lane) -> Bool) -> Sum {
+  var xs = [0; lanes], ys = [0; lanes], zs = [0; lanes], counts = [0; lanes]
+  for number in 0..@blocks {
+    block = @block(number)
+    for lane in 0..lanes {
+      mask = -Int(is_wanted(number, lane))
+      xs[lane] = xs[lane] +% (Int(block.xs[lane]) & mask)
+      ys[lane] = ys[lane] +% (Int(block.ys[lane]) & mask)
+      zs[lane] = zs[lane] +% (Int(block.zs[lane]) & mask)
+      counts[lane] = counts[lane] -% mask
+    }
   }
 
-  Sum { x, y, z, count }
+  Sum { x: total(xs), y: total(ys), z: total(zs), count: total(counts) }
+}
+
+inline fn total(row: [Int; lanes]) -> Int {
+  var sum = 0
+  for lane in 0..lanes { sum = sum +% row[lane] }
+  sum
 }
 
 // If the directions cancel out exactly, every place is as good a middle as any other.
-pub fn Sum.middle(self) -> Direction {
+pub inline fn Sum.middle(self) -> Direction {
   Direction.toward(F64(@x), F64(@y), F64(@z)) else Direction { x: 0, y: 0, z: unit }
 }
 
@@ -91,45 +196,4 @@ pub fn Sum.spread_km(self) -> F64 {
 
   mean_length = F64(@x).hypot(F64(@y)).hypot(F64(@z)) / F64(@count)
   globe.km_of_separation(2.0 * F64(unit) * max(F64(unit) - mean_length, 0.0))
-}
-
-// A record is distant if it's more than 4 times as far from the middle as the median record is.
-// That's 16 times the separation.
-const trim_factor = 16
-const recentering_rounds = 3
-
-pub data Trimmed { core: Cloud, distant: Cloud }
-
-// Splits off the distant directions. None that's within `spared` of the middle counts as distant.
-//
-// A plain mean is pulled toward the very records that should be trimmed, and enough of them would
-// hide each other. So the middle is found again from the nearer half, a few times over.
-pub fn Cloud.trim(self, spared: Separation) -> Trimmed {
-  require @ids.size > 0
-
-  var separations = @separations(@sum().middle())
-  for _ in 0..recentering_rounds {
-    nearer_half = @sum_within(separations, median(copy separations))
-    separations = @separations(nearer_half.middle())
-  }
-
-  typical = median(copy separations)
-  var core = List<Size>(), distant = List<Size>()
-  for i, separation in separations {
-    if separation <= spared or separation / trim_factor <= typical {
-      core.push(i)
-    } else {
-      distant.push(i)
-    }
-  }
-
-  Trimmed { core: @select(core), distant: @select(distant) }
-}
-
-fn median(take separations: List<Separation>) -> Separation {
-  require separations.size > 0
-
-  half = separations.size / 2
-  sorted.select_nth(edit separations, half, (a, b) => a < b)
-  separations[half]
 }

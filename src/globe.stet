@@ -22,15 +22,27 @@ pub data Position { latitude: Degrees, longitude: Degrees }
 pub data Direction { x: Axis, y: Axis, z: Axis }
 pub Direction is Ordered
 
+// The Earth's center, which stands for no place at all.
+pub const center = Direction { x: 0, y: 0, z: 0 }
+
 pub fn Position.is_on_globe(self) -> Bool { -90 * per_degree <= @latitude <= 90 * per_degree }
 
 // Databases often hold 0, 0 where the place is unknown.
 pub fn Position.is_placeholder(self) -> Bool { @latitude == 0 and @longitude == 0 }
 
-// This has no calls or branches, so that a loop over many positions becomes vector code.
+// Whether a record here can belong to a population.
+pub inline fn Position.is_usable(self) -> Bool {
+  claim result == (@is_on_globe() and not @is_placeholder())
+
+  (-90 * per_degree <= @latitude) & (@latitude <= 90 * per_degree) & ((@latitude | @longitude) != 0)
+}
+
 pub inline fn Position.direction(self) -> Direction {
-  latitude = F64(@latitude)
-  longitude = F64(@longitude)
+  Direction.at(F64(@latitude), F64(@longitude))
+}
+
+// This has no calls or branches, so that a loop over many positions becomes vector code.
+pub inline fn Direction.at(latitude: F64, longitude: F64) -> Direction {
   from_axis = sine(right_angle - latitude.abs())
   folded = (right_angle - (right_angle - longitude.abs()).abs()).copysign(longitude)
   Direction {
@@ -62,7 +74,7 @@ inline fn to_axis(share: F64) -> Axis {
 }
 
 // Returns the direction that a vector of any length points in, or none for the zero vector.
-pub fn Direction.toward(x: F64, y: F64, z: F64) -> Direction? {
+pub inline fn Direction.toward(x: F64, y: F64, z: F64) -> Direction? {
   length = (x * x + y * y + z * z).sqrt()
   if length == 0.0 { return none }
   Direction { x: to_axis(x / length), y: to_axis(y / length), z: to_axis(z / length) }

@@ -1,4 +1,5 @@
 // Helpers that the tests share. They measure the plain way, without the program's directions.
+import ./cloud { Cloud }
 import ./degrees
 import ./globe { Position }
 
@@ -29,6 +30,12 @@ pub fn disk(latitude: F64, longitude: F64, radius_km: F64, count: Size) -> List<
     east = longitude + reach * turn.cos() / north.to_radians().cos()
     at(north, (east + 180.0).floor_mod(360.0) - 180.0)
   })
+}
+
+pub fn cloud_of(positions: [Position]) -> Cloud {
+  var filled = Cloud.new()
+  filled.fill(positions)
+  filled
 }
 
 pub const header = "species,collection,latitude,longitude"

@@ -1,8 +1,10 @@
 import ./globe { Position }
-import ./helpers { at, disk, haversine_km }
+import ./helpers { at, cloud_of, disk, haversine_km }
 
 fn grouped(positions: [Position], min_records: Int = 1) -> List<List<Size>> {
-  groups(Cloud.of(positions), Reach.new(500), min_records).map(group => copy group.ids)
+  var linker = Linker.new(Reach.new(500), min_records), order = List<u32>.filled(positions.size, 0)
+  linker.link(cloud_of(positions), edit order)
+  linker.groups.map(group => order[group.records.start..group.records.end].map(i => Size(i)))
 }
 
 test "a chain of short steps is one group, however long it is" {
@@ -24,8 +26,10 @@ test "a gap splits groups, and small groups are left out" {
 }
 
 test "groups match a plain flood over the sites" (places: List<(i8, i8)>) {
-  positions = places.map(((north, east)) => at(F64(north % 16), F64(east % 16)))
-  sites = thin(Cloud.of(positions), Reach.new(500))
+  positions = places
+    .map(((north, east)) => at(F64(north % 16), F64(east % 16)))
+    .filter(position => position.is_usable())
+  sites = thin(cloud_of(positions), Reach.new(500))
 
   // Each record takes the least label in reach, until nothing changes.
   var labels = List<Size>.filled_by(positions.size, i => i)
@@ -51,7 +55,7 @@ test "groups match a plain flood over the sites" (places: List<(i8, i8)>) {
 
 test "each record is within reach of the real record that stands for its site" {
   positions = disk(-17.0, 180.0, 900.0, 300)
-  sites = thin(Cloud.of(positions), Reach.new(500))
+  sites = thin(cloud_of(positions), Reach.new(500))
   for i, position in positions {
     stand_in =
       positions.first_where(other => other.direction() == sites.directions[sites.site_of[i]])

@@ -106,7 +106,7 @@ pub fn established(points: [Point], rules: Rules) -> List<Established> {
     farthest = core.map(point => point.separation(middle)).max() else 0
     population = Population {
       middle,
-      spread_km: sum(core).spread_km(),
+      sum: sum(core),
       extent: max(farthest, globe.separation_of_km(10.0)),
       records: core.size,
       collections: shares(core).size,
@@ -260,11 +260,13 @@ pub fn reports(input: Str, rules: Rules) -> Map<Text, Text> {
     own = specimens.filter(specimen => specimen.species == name)
     species_rows.add("{name_and_counts(name, own)},{range.size}\n")
     for index, one in range {
-      Population { middle, spread_km, extent, records: count, collections: holders } =
+      Population { middle, sum: total, extent, records: count, collections: holders } =
         one.population
       populations.add("{name_cell(name)},{index + 1},{count},{holders},")
       populations.add("{middle.latitude().to_fixed(3)},{middle.longitude().to_fixed(3)},")
-      populations.add("{spread_km.to_fixed(0)},{globe.km_of_separation(F64(extent)).to_fixed(0)}\n")
+      populations.add(
+        "{total.spread_km().to_fixed(0)},{globe.km_of_separation(F64(extent)).to_fixed(0)}\n"
+      )
     }
   }
 

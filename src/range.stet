@@ -1,11 +1,12 @@
 // A species' established populations, and the repairs that lead into them.
+import ./cloud { Sum }
 import ./globe { Direction, Position, Separation }
 import ./grid { Grid, Landmark, Reach }
 import ./mistakes { Mistake, is_retyping }
 
 pub data Population {
   middle: Direction,
-  spread_km: F64,
+  sum: Sum,
   extent: Separation,  // from the middle to the edge
   records: Size,
   collections: Size,

@@ -3,7 +3,7 @@ import ./helpers { at }
 fn Range.add_circle(edit self, middle: Position, radius_km: F64, sites: [Position]) {
   population = Population {
     middle: middle.direction(),
-    spread_km: 0.0,
+    sum: Sum { x: 0, y: 0, z: 0, count: 10 },
     extent: globe.separation_of_km(radius_km),
     records: 10,
     collections: 1,

@@ -1,9 +1,10 @@
 // Finds one species' established populations among its records.
-import ./cloud { Cloud }
-import ./globe { Direction, Position }
+import ./cloud { Cloud, Sum }
+import ./globe { Direction, Position, Separation }
 import ./grid { Kilometers, Reach }
-import ./links
+import ./links { Linker, Span }
 import ./range { Population, Range }
+import ./trim { Edge, Trimmer }
 
 pub type MinRecords = Int where it >= 2
 
@@ -19,80 +20,187 @@ pub data Rules {
 const min_extent_km = 10.0
 
 // A group of records that's a population unless it turns out to be an echo of another.
-data Candidate { population: Population, support: Int, is_one_sided: Bool, core: Cloud }
+// A group that was trimmed has to be thinned again, so it has no `sites`.
+data Candidate {
+  population: Population,
+  support: Int,
+  is_one_sided: Bool,
+  core: Span,
+  sites: Span?,
+}
 
-// `collections` has the number of each position's collection.
-pub fn survey(positions: [Position], collections: [u32], rules: Rules) -> Range {
+// Surveys one species after another, and reuses its memory for each.
+//
+// `order` has the index of each of the species' records. It's rearranged as they're linked and
+// trimmed, so that a group, a core or what's `pending` is always a span of it.
+pub type Surveyor {
+  pub readonly range: Range,
+  min_records: MinRecords,
+  reach: Reach,
+  spared: Separation,
+  min_extent: Separation,
+  linker: Linker,
+  trimmer: Trimmer = Trimmer.new(),
+  records: Cloud = Cloud.new(),
+  selected: Cloud = Cloud.new(),
+  order: List<u32> = [],
+  pending: List<Span> = [],
+  candidates: List<Candidate> = [],
+  witnesses: Witnesses = Witnesses {},
+}
+
+pub fn Surveyor.new(rules: Rules) -> Surveyor {
+  reach = Reach.new(rules.gap_km)
+  Surveyor {
+    range: Range.new(reach),
+    min_records: rules.min_records,
+    reach,
+    spared: globe.separation_of_km(F64(rules.gap_km) / 2.0),
+    min_extent: globe.separation_of_km(min_extent_km),
+    linker: Linker.new(reach, rules.min_records),
+  }
+}
+
+// Sets `range` to the populations of these records. `collections` has the number of each one's
+// collection. A position that isn't usable is passed over.
+pub fn Surveyor.survey(edit self, positions: [Position], collections: [u32]) {
   require collections.size == positions.size
 
-  reach = Reach.new(rules.gap_km)
-  var candidates = cores(positions, rules).map(core => describe(core, collections))
-  candidates.sort_by(candidate => {
+  @range = Range.new(@reach)
+  @candidates.clear()
+  if positions.size < @min_records { return }
+  @find_candidates(positions, collections)
+  @candidates.sort_by(candidate => {
     (-candidate.support, -candidate.population.records, candidate.population.middle)
   })
 
-  var range = Range.new(reach)
-  for candidate in candidates {
-    if not is_echo(candidate, positions, range) {
-      range.establish(candidate.population, links.thin(candidate.core, reach).directions)
-    }
+  for number in 0..@candidates.size {
+    candidate = @candidates[number]
+    if not @is_echo(candidate, positions) { @establish(candidate) }
   }
-
-  range
 }
 
 // Links the records into groups and trims each group. What's trimmed away is linked again, since
 // it may be a second population, or the thinly sampled country around a busy field station.
-fn cores(positions: [Position], rules: Rules) -> List<Cloud> {
-  reach = Reach.new(rules.gap_km)
-  spared = globe.separation_of_km(F64(rules.gap_km) / 2.0)
-  var cores = List<Cloud>(), pending: List<Cloud> = [Cloud.of(positions)]
-  while pending.pop() is some(records) {
-    if records.size() < rules.min_records { continue }
-    for group in links.groups(records, reach, rules.min_records) {
-      cloud.Trimmed { core, distant } = group.trim(spared)
-      if core.size() >= rules.min_records { cores.push(core) }
-      pending.push(distant)
+fn Surveyor.find_candidates(edit self, positions: [Position], collections: [u32]) {
+  @records.fill(positions)
+  @order.grow_to(positions.size, 0)
+  @linker.clear()
+  @linker.link(@records, edit @order[..positions.size])
+  @trim_groups(0, collections)
+  while @pending.pop() is some(distant) {
+    indexes = copy @order[distant.start..distant.end]
+    @selected.select(@records, indexes)
+    @linker.link(@selected, edit @order[distant.start..distant.end])
+    for edit index in @order[distant.start..distant.end] { index = indexes[index] }
+    @trim_groups(distant.start, collections)
+  }
+}
+
+// `offset` is where in `order` the linker's groups start.
+fn Surveyor.trim_groups(edit self, offset: Size, collections: [u32]) {
+  for number in 0..@linker.groups.size {
+    group = @linker.groups[number]
+    var core = Span { start: offset + group.records.start, end: offset + group.records.end }
+    var circle = @encircle(core), sites: Span? = group.sites
+    if @trimmer.edge(@selected, circle.middle, circle.extent, @spared) is some(edge) {
+      distant = Span { start: core.start + @move_distant_last(core, edge), end: core.end }
+      if distant.size() >= @min_records { @pending.push(distant) }
+      core.end = distant.start
+      if core.size() < @min_records { continue }
+      (circle, sites) = (@encircle(core), none)
+    }
+
+    backing = @witnesses.weigh(@order[core.start..core.end], collections)
+    population = Population {
+      middle: circle.middle,
+      sum: circle.sum,
+      extent: max(circle.extent, @min_extent),
+      records: core.size(),
+      collections: backing.collections,
+    }
+
+    is_one_sided = 4 * backing.largest_share >= 3 * core.size()
+    @candidates.push(Candidate { population, support: backing.support, is_one_sided, core, sites })
+  }
+}
+
+data Circle { sum: Sum, middle: Direction, extent: Separation }
+
+// Leaves the records' directions in `selected`.
+inline fn Surveyor.encircle(edit self, records: Span) -> Circle {
+  @selected.select(@records, @order[records.start..records.end])
+  sum = @selected.sum()
+  middle = sum.middle()
+  Circle { sum, middle, extent: @selected.farthest(middle) }
+}
+
+// Returns how many of the `selected` records aren't distant. Both kinds keep their order.
+fn Surveyor.move_distant_last(edit self, records: Span, edge: Edge) -> Size {
+  edit indexes = @order[records.start..records.end]
+  var distant = List<u32>(), kept: Size = 0
+  for i in 0..indexes.size {
+    if globe.separation(@selected.direction(i), edge.middle) > edge.limit {
+      distant.push(indexes[i])
+    } else {
+      indexes[kept] = indexes[i]
+      kept += 1
     }
   }
 
-  cores
+  indexes[kept..].copy_from(distant)
+  kept
 }
 
-fn describe(core: Cloud, collections: [u32]) -> Candidate {
-  var records_by_collection = Map<u32, Int>()
-  for id in core.ids { records_by_collection.increment(collections[id]) }
+fn Surveyor.establish(edit self, candidate: Candidate) {
+  if candidate.sites is some(sites) {
+    @range.establish(candidate.population, @linker.sites[sites.start..sites.end])
+  } else {
+    @selected.select(@records, @order[candidate.core.start..candidate.core.end])
+    @range.establish(candidate.population, links.thin(@selected, @reach).directions)
+  }
+}
 
-  // Each collection is one witness. Doubling its records adds only a point, so that a single
-  // careless collection doesn't outvote several that agree.
-  var support = 0
-  for _, count in records_by_collection { support += u64(count).bit_width() }
-  is_one_sided = records_by_collection.any((_, count) => 4 * count >= 3 * core.size())
+// Counts records by collection. `counts` is all zeros between calls.
+type Witnesses { counts: List<u32> = [], seen: List<u32> = [] }
 
-  sum = core.sum()
-  middle = sum.middle()
-  farthest = core.separations(middle).max() else panic("a core has records")
-  population = Population {
-    middle,
-    spread_km: sum.spread_km(),
-    extent: max(farthest, globe.separation_of_km(min_extent_km)),
-    records: core.size(),
-    collections: records_by_collection.size,
+data Backing { support: Int, collections: Size, largest_share: Size }
+
+// Each collection is one witness. Doubling its records adds only a point, so that a single
+// careless collection doesn't outvote several that agree.
+fn Witnesses.weigh(edit self, records: [u32], collections: [u32]) -> Backing {
+  var at: Size = 0
+  while at < records.size {
+    collection = collections[records[at]]
+    start = at
+    at += 1
+    while at < records.size and collections[records[at]] == collection { at += 1 }
+    @counts.grow_to(Int(collection) + 1, 0)
+    if @counts[collection] == 0 { @seen.push(collection) }
+    @counts[collection] += u32(at - start)
   }
 
-  Candidate { population, support, is_one_sided, core }
+  var backing = Backing { support: 0, collections: @seen.size, largest_share: 0 }
+  for collection in @seen {
+    count = replace(edit @counts[collection], 0)
+    backing.support += count.bit_width()
+    backing.largest_share = max(backing.largest_share, count)
+  }
+
+  @seen.clear()
+  backing
 }
 
 // A mistake that's made often enough builds a mirror image of a real population. A candidate is
 // such an echo if two thirds of its records can be repaired into populations that outweigh it.
 // `range` has the populations with more support than it.
-fn is_echo(candidate: Candidate, positions: [Position], range: Range) -> Bool {
-  if range.populations.is_empty() { return false }
+fn Surveyor.is_echo(self, candidate: Candidate, positions: [Position]) -> Bool {
+  if not @range.populations.any(population => outweighs(population, candidate)) { return false }
 
   var unexplained = 0
-  for id in candidate.core.ids {
-    repairs = range.repairs(positions[id])
-    if not repairs.any(repair => outweighs(range.populations[repair.population], candidate)) {
+  for index in @order[candidate.core.start..candidate.core.end] {
+    repairs = @range.repairs(positions[index])
+    if not repairs.any(repair => outweighs(@range.populations[repair.population], candidate)) {
       unexplained += 1
       if 3 * unexplained > candidate.core.size() { return false }
     }

@@ -13,7 +13,9 @@ fn surveyed(sources: [Source]) -> Range {
     List.filled_by(from.positions.size, i => from.collections[i % from.collections.size])
   })
 
-  survey(sources.flat_map(from => copy from.positions), collections, Rules {})
+  var surveyor = Surveyor.new(Rules {})
+  surveyor.survey(sources.flat_map(from => copy from.positions), collections)
+  surveyor.range
 }
 
 fn sizes(sources: [Source]) -> List<Size> {
@@ -37,7 +39,7 @@ test "strays don't change a population at all" {
 
 test "a population that spans the date line is one population" {
   [fiji] = surveyed([source(disk(-17.0, 180.0, 300.0, 100))]).populations else panic("not just one")
-  expect fiji.records == 100 and fiji.spread_km.is_near(212.0, 1.0)
+  expect fiji.records == 100 and fiji.sum.spread_km().is_near(212.0, 1.0)
   expect globe.km_between(fiji.middle, at(-17.0, 180.0).direction()) < 5.0
 }
 

@@ -77,7 +77,7 @@ pub fn population_cells(population: Population) -> List<Text> {
     "{population.collections}",
     population.middle.latitude().to_fixed(3),
     population.middle.longitude().to_fixed(3),
-    population.spread_km.to_fixed(0),
+    population.sum.spread_km().to_fixed(0),
     globe.km_of_separation(F64(population.extent)).to_fixed(0),
   ]
 }
