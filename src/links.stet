@@ -1,32 +1,8 @@
 // Sorts records into groups that are separated by empty ground.
-//
-// A well known species has thousands of records in the same few places. So records are first
-// thinned to sites, which are cubes a quarter of the reach across, and only the sites are linked.
 import ./cloud { Cloud }
 import ./globe { Direction }
-import ./grid { CubeKey, Grid, Landmark, Lattice, Reach }
-
-// One real record stands for each site. `site_of` has the site of each of the cloud's records.
-pub data Sites { directions: List<Direction>, site_of: List<Size> }
-
-pub fn thin(cloud: Cloud, reach: Reach) -> Sites {
-  lattice = Lattice.new(reach.chord / 4)
-  var numbers = Map<CubeKey, Size>(), directions = List<Direction>()
-  var site_of = List<Size>.filled(cloud.size, 0)
-  for i in 0..cloud.size {
-    direction = cloud.direction(i)
-    site = numbers.get_or_insert(lattice.cube(direction), directions.size)
-    site_of[i] = site
-    if site == directions.size {
-      directions.push(direction)
-    } else if direction < directions[site] {
-      // Taking the least, and not the first, keeps the order of the records from mattering.
-      directions[site] = direction
-    }
-  }
-
-  Sites { directions, site_of }
-}
+import ./grid { Grid, Landmark, Reach }
+import ./sites { Sites }
 
 // A stretch of some list.
 pub data Span { start: Size, end: Size }
@@ -42,9 +18,18 @@ pub type Linker {
   min_records: Int,
   pub readonly groups: List<Group> = [],
   pub readonly sites: List<Direction> = [],
+  thinned: Sites,
+  islands: List<Island> = [],
+  next_record: List<u32> = [],
 }
 
-pub fn Linker.new(reach: Reach, min_records: Int) -> Linker { Linker { reach, min_records } }
+// Some sites that are linked. Its `label` is its number among the groups, from 1, or 0 if it has
+// too few records to be one.
+data Island { records: Size = 0, sites: Size = 0, label: u32 = 0 }
+
+pub fn Linker.new(reach: Reach, min_records: Int) -> Linker {
+  Linker { reach, min_records, thinned: Sites.new(reach) }
+}
 
 pub fn Linker.clear(edit self) { @sites.clear() }
 
@@ -55,52 +40,73 @@ pub fn Linker.clear(edit self) { @sites.clear() }
 pub fn Linker.link(edit self, records: Cloud, edit order: [u32]) {
   require order.size == records.size
 
-  thinned = thin(records, @reach)
-  (group_of, group_count) = flood(thinned.directions, @reach)
-  var members = List.filled(group_count, List<u32>()), rest = List<u32>(), at: Size = 0
-  for i, site in thinned.site_of {
-    if thinned.directions[site] == globe.center {
-      rest.push(u32(i))
-    } else {
-      members[group_of[site]].push(u32(i))
-    }
+  @thinned.thin(records)
+  (island_of, island_count) = flood(@thinned.cloud, @reach)
+  @islands.clear()
+  @islands.grow_to(island_count, Island {})
+  for site, number in island_of {
+    edit island = @islands[number]
+    island.records += @thinned.records_at(site)
+    island.sites += 1
   }
 
-  var sites = List.filled(group_count, List<Direction>())
-  for site, direction in thinned.directions { sites[group_of[site]].push(direction) }
-  @groups.clear()
-  for number, group in members {
-    if group.size < @min_records {
-      rest.extend(group)
-      continue
-    }
+  @lay_out_groups()
+  for site, number in island_of {
+    label = @islands[number].label
+    if label == 0 { continue }
+    @thinned.label(site, label)
+    edit sites = @groups[label - 1].sites
+    @sites[sites.end] = @thinned.cloud.direction(site)
+    sites.end += 1
+  }
 
-    order[at..at + group.size].copy_from(group)
+  @thinned.sort_records(edit @next_record, edit order)
+}
+
+// Makes room for each group's records and sites. Its span of sites starts out empty.
+fn Linker.lay_out_groups(edit self) {
+  var records: Size = 0, sites = @sites.size
+  @groups.clear()
+  @next_record.clear()
+  @next_record.push(0)
+  for edit island in @islands {
+    if island.records < @min_records { continue }
     @groups.push(Group {
-      records: Span { start: at, end: at + group.size },
-      sites: Span { start: @sites.size, end: @sites.size + sites[number].size },
+      records: Span { start: records, end: records + island.records },
+      sites: Span { start: sites, end: sites },
     })
 
-    @sites.extend(sites[number])
-    at += group.size
+    @next_record.push(u32(records))
+    island.label = u32(@groups.size)
+    records += island.records
+    sites += island.sites
   }
 
-  order[at..].copy_from(rest)
+  @next_record[0] = u32(records)
+  @sites.grow_to(sites, globe.center)
+}
+
+// Adds these records' sites to `sites`, without linking them.
+pub fn Linker.thin(edit self, records: Cloud) -> Span {
+  start = @sites.size
+  @thinned.thin(records)
+  for site in 0..@thinned.cloud.size { @sites.push(@thinned.cloud.direction(site)) }
+  Span { start, end: @sites.size }
 }
 
 // Returns each site's group, and the number of groups. A site leaves the grid as it's reached, so
 // that no later search has to look at it.
-fn flood(sites: [Direction], reach: Reach) -> (List<Size>, Size) {
+fn flood(sites: Cloud, reach: Reach) -> (List<Size>, Size) {
   var unreached = Grid.new(reach)
-  for owner, direction in sites {
-    if direction != globe.center { unreached.add(Landmark { direction, owner }) }
+  for owner in 0..sites.size {
+    unreached.add(Landmark { direction: sites.direction(owner), owner })
   }
 
   var group_of = List<Size>.filled(sites.size, 0), is_reached = List.filled(sites.size, false)
   var frontier = List<Landmark>(), group_count: Size = 0, left = sites.size
-  for first, direction in sites {
-    if is_reached[first] or direction == globe.center { continue }
-    unreached.move_near(direction, edit frontier)
+  for first in 0..sites.size {
+    if is_reached[first] { continue }
+    unreached.move_near(sites.direction(first), edit frontier)
     while frontier.pop() is some(site) {
       group_of[site.owner] = group_count
       is_reached[site.owner] = true

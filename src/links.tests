@@ -1,5 +1,6 @@
 import ./globe { Position }
-import ./helpers { at, cloud_of, disk, haversine_km }
+import ./helpers { at, cloud_of, disk }
+import ./plain
 
 fn grouped(positions: [Position], min_records: Int = 1) -> List<List<Size>> {
   var linker = Linker.new(Reach.new(500), min_records), order = List<u32>.filled(positions.size, 0)
@@ -29,17 +30,18 @@ test "groups match a plain flood over the sites" (places: List<(i8, i8)>) {
   positions = places
     .map(((north, east)) => at(F64(north % 16), F64(east % 16)))
     .filter(position => position.is_usable())
-  sites = thin(cloud_of(positions), Reach.new(500))
+  stand_ins =
+    plain.sites(positions.map(position => plain.Point { position, collection: [] }), Reach.new(500))
+  lattice = grid.Lattice.new(Reach.new(500).chord / 4)
+  sites = positions.map(position => stand_ins[lattice.cube(position.direction())])
 
   // Each record takes the least label in reach, until nothing changes.
   var labels = List<Size>.filled_by(positions.size, i => i)
   loop {
     before = copy labels
-    for i, a in sites.site_of {
-      for k, b in sites.site_of {
-        if globe.km_between(sites.directions[a], sites.directions[b]) <= 500.0 {
-          labels[i] = min(labels[i], labels[k])
-        }
+    for i, a in sites {
+      for k, b in sites {
+        if globe.km_between(a, b) <= 500.0 { labels[i] = min(labels[i], labels[k]) }
       }
     }
 
@@ -50,15 +52,5 @@ test "groups match a plain flood over the sites" (places: List<(i8, i8)>) {
   expect found.flatten().size == positions.size
   for ids in found {
     expect ids == List<Size>.filled_by(positions.size, i => i).filter(i => labels[i] == ids[0])
-  }
-}
-
-test "each record is within reach of the real record that stands for its site" {
-  positions = disk(-17.0, 180.0, 900.0, 300)
-  sites = thin(cloud_of(positions), Reach.new(500))
-  for i, position in positions {
-    stand_in =
-      positions.first_where(other => other.direction() == sites.directions[sites.site_of[i]])
-    expect stand_in is some(record) and haversine_km(record, position) < 220.0
   }
 }

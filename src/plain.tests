@@ -32,7 +32,7 @@ fn median(points: [Point], from: Direction) -> Int {
 }
 
 // Returns the least direction in each cube.
-fn sites(points: [Point], reach: Reach) -> Map<Int, Direction> {
+pub fn sites(points: [Point], reach: Reach) -> Map<Int, Direction> {
   var least = Map<Int, Direction>()
   for point in points {
     direction = point.direction()

@@ -153,12 +153,12 @@ fn Surveyor.move_distant_last(edit self, records: Span, edge: Edge) -> Size {
 }
 
 fn Surveyor.establish(edit self, candidate: Candidate) {
-  if candidate.sites is some(sites) {
-    @range.establish(candidate.population, @linker.sites[sites.start..sites.end])
-  } else {
+  sites = candidate.sites else {
     @selected.select(@records, @order[candidate.core.start..candidate.core.end])
-    @range.establish(candidate.population, links.thin(@selected, @reach).directions)
+    @linker.thin(@selected)
   }
+
+  @range.establish(candidate.population, @linker.sites[sites.start..sites.end])
 }
 
 // Counts records by collection. `counts` is all zeros between calls.
