@@ -47,6 +47,26 @@ pub inline fn Block.separations(self, from: Direction) -> [Separation; lanes] {
   row
 }
 
+// Returns a bit for each direction whose separation is at most `limit`.
+pub inline fn Block.within(self, from: Direction, limit: Int) -> u8 {
+  row = @separations(from)
+  lanes_where(lane => row[lane] <= limit)
+}
+
+pub inline fn any_within(blocks: [Block], from: Direction, limit: Int) -> Bool {
+  blocks.any(block => block.within(from, limit) != 0)
+}
+
+// Adds a direction to a run of `size` of them that ends the list. A run starts on a new block,
+// whose spare lanes repeat its first.
+pub inline fn add_to_blocks(edit blocks: List<Block>, size: Size, direction: Direction) {
+  if size % lanes == 0 {
+    blocks.push(Block.filled(direction))
+  } else {
+    blocks[blocks.size - 1].set(size % lanes, direction)
+  }
+}
+
 // Returns a bit for each lane that passes.
 pub inline fn lanes_where(passes: fn(Lane) -> Bool) -> u8 {
   var found: u8 = 0

@@ -33,6 +33,15 @@ inline fn Lattice.places_near(self, axis: Axis, chord: Size) -> (Int, Int) {
 // How far apart two places may be and still count as near each other.
 pub type Reach { pub readonly separation: Separation, pub readonly chord: Size }
 
+// Returns a separation that takes in any place that's up to `steps` reaches away.
+pub inline fn Reach.times(self, steps: Int) -> Int {
+  require 1 <= steps <= 3
+
+  // Nothing is farther away than the far side of the globe.
+  chord = min(steps * (@chord + 1), 3 * unit)
+  chord * chord
+}
+
 pub fn Reach.new(km: Kilometers) -> Reach {
   separation = globe.separation_of_km(F64(km))
   Reach { separation, chord: separation.isqrt() }

@@ -1,7 +1,8 @@
 // Sorts records into groups that are separated by empty ground.
 import ./cloud { Cloud }
 import ./globe { Direction }
-import ./grid { Grid, Landmark, Reach }
+import ./grid { Reach }
+import ./islands { Islands }
 import ./sites { Sites }
 
 // A stretch of some list.
@@ -14,11 +15,11 @@ pub data Group { records: Span, sites: Span }
 
 // `sites` has those of every group since the linker was cleared.
 pub type Linker {
-  reach: Reach,
   min_records: Int,
   pub readonly groups: List<Group> = [],
   pub readonly sites: List<Direction> = [],
   thinned: Sites,
+  linked: Islands,
   islands: List<Island> = [],
   next_record: List<u32> = [],
 }
@@ -28,7 +29,7 @@ pub type Linker {
 data Island { records: Size = 0, sites: Size = 0, label: u32 = 0 }
 
 pub fn Linker.new(reach: Reach, min_records: Int) -> Linker {
-  Linker { reach, min_records, thinned: Sites.new(reach) }
+  Linker { min_records, thinned: Sites.new(reach), linked: Islands.new(reach) }
 }
 
 pub fn Linker.clear(edit self) { @sites.clear() }
@@ -41,17 +42,17 @@ pub fn Linker.link(edit self, records: Cloud, edit order: [u32]) {
   require order.size == records.size
 
   @thinned.thin(records)
-  (island_of, island_count) = flood(@thinned.cloud, @reach)
+  @linked.find(@thinned.cloud)
   @islands.clear()
-  @islands.grow_to(island_count, Island {})
-  for site, number in island_of {
+  @islands.grow_to(@linked.count, Island {})
+  for site, number in @linked.of_site {
     edit island = @islands[number]
     island.records += @thinned.records_at(site)
     island.sites += 1
   }
 
   @lay_out_groups()
-  for site, number in island_of {
+  for site, number in @linked.of_site {
     label = @islands[number].label
     if label == 0 { continue }
     @thinned.label(site, label)
@@ -92,30 +93,4 @@ pub fn Linker.thin(edit self, records: Cloud) -> Span {
   @thinned.thin(records)
   for site in 0..@thinned.cloud.size { @sites.push(@thinned.cloud.direction(site)) }
   Span { start, end: @sites.size }
-}
-
-// Returns each site's group, and the number of groups. A site leaves the grid as it's reached, so
-// that no later search has to look at it.
-fn flood(sites: Cloud, reach: Reach) -> (List<Size>, Size) {
-  var unreached = Grid.new(reach)
-  for owner in 0..sites.size {
-    unreached.add(Landmark { direction: sites.direction(owner), owner })
-  }
-
-  var group_of = List<Size>.filled(sites.size, 0), is_reached = List.filled(sites.size, false)
-  var frontier = List<Landmark>(), group_count: Size = 0, left = sites.size
-  for first in 0..sites.size {
-    if is_reached[first] { continue }
-    unreached.move_near(sites.direction(first), edit frontier)
-    while frontier.pop() is some(site) {
-      group_of[site.owner] = group_count
-      is_reached[site.owner] = true
-      left -= 1
-      if left > frontier.size { unreached.move_near(site.direction, edit frontier) }
-    }
-
-    group_count += 1
-  }
-
-  (group_of, group_count)
 }

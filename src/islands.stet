@@ -1,0 +1,169 @@
+// Finds which sites are joined by a chain of sites, with each in reach of the next.
+//
+// A site that nothing covers yet becomes a leader, and covers the others in its reach. That leaves
+// far fewer clusters than sites, and only those whose leaders are close have to be compared.
+import ./cloud { Block, Cloud, lanes }
+import ./globe { Direction }
+import ./grid { Grid, Landmark, Reach }
+
+// Its sites are in `members[start..end]`. It's on the same island as the cluster `parent`.
+data Cluster { leader: Direction, start: Size, end: Size, parent: u32 }
+
+// `of_site` has each site's island. They're numbered in the order of their first sites.
+pub type Islands {
+  reach: Reach,
+  pub readonly of_site: List<u32> = [],
+  pub readonly count: Size = 0,
+  uncovered: List<u8> = [],  // a bit for each site
+  clusters: List<Cluster> = [],
+  leaders: List<Block> = [],
+  members: List<Block> = [],
+  distant_pairs: List<(u32, u32)> = [],
+}
+
+pub fn Islands.new(reach: Reach) -> Islands { Islands { reach } }
+
+// Each leader looks at every site, so with more of them than this it's quicker to use a grid.
+const default_most_leaders = 1024
+
+pub fn Islands.find(edit self, sites: Cloud, most_leaders: Size = default_most_leaders) {
+  @of_site.clear()
+  @of_site.grow_to(sites.size, 0)
+  if @cover(sites, most_leaders) {
+    @join_clusters()
+    @number_islands()
+  } else {
+    @flood(sites)
+  }
+}
+
+// Sets `of_site` to each site's cluster. Gives up once it seems to be heading for too many.
+simd fn Islands.cover(edit self, sites: Cloud, most_leaders: Size) -> Bool {
+  @clusters.clear()
+  @leaders.clear()
+  @members.clear()
+  @uncovered.clear()
+  @uncovered.grow_to(sites.blocks, 0xff)
+  if edit @uncovered.last() is some(last) { last >>= sites.blocks * lanes - sites.size }
+
+  var covered: Size = 0
+  for first in 0..sites.blocks {
+    while @uncovered[first] != 0 {
+      number = u32(@clusters.size)
+      if number >= most_leaders / 32 and number * sites.size > most_leaders * covered {
+        return false
+      }
+
+      leader = sites.direction(first * lanes + @uncovered[first].trailing_zeros())
+      start = @members.size
+      var size: Size = 0
+      for block in first..sites.blocks {
+        var near = sites.block(block).within(leader, @reach.separation) & @uncovered[block]
+        @uncovered[block] ^= near
+        while near != 0 {
+          site = block * lanes + near.trailing_zeros()
+          near &= near - 1
+          @of_site[site] = number
+          cloud.add_to_blocks(edit @members, size, sites.direction(site))
+          size += 1
+        }
+      }
+
+      covered += size
+      cloud.add_to_blocks(edit @leaders, number, leader)
+      @clusters.push(Cluster { leader, start, end: @members.size, parent: number })
+    }
+  }
+
+  true
+}
+
+// Two clusters can touch only if their leaders are within three reaches. Nearer ones are tried
+// first, since they usually do touch, and that joins most of the others.
+simd fn Islands.join_clusters(edit self) {
+  @distant_pairs.clear()
+  for later in 1..@clusters.size {
+    leader = @clusters[later].leader
+    for block in 0..later.ceil_div(lanes) {
+      var close = @leaders[block].within(leader, @reach.times(3))
+      while close != 0 {
+        earlier = block * lanes + close.trailing_zeros()
+        close &= close - 1
+        if earlier >= later { break }
+        if globe.separation(leader, @clusters[earlier].leader) / 3 <= @reach.separation {
+          @join_if_touching(u32(earlier), u32(later))
+        } else {
+          @distant_pairs.push((u32(earlier), u32(later)))
+        }
+      }
+    }
+  }
+
+  while @distant_pairs.pop() is some((earlier, later)) { @join_if_touching(earlier, later) }
+}
+
+inline fn Islands.join_if_touching(edit self, a: u32, b: u32) {
+  (a_root, b_root) = (@root(a), @root(b))
+  if a_root != b_root and @touch(@clusters[a], @clusters[b]) {
+    @clusters[max(a_root, b_root)].parent = min(a_root, b_root)
+  }
+}
+
+// Returns the first cluster of this one's island, and shortens the way there.
+inline fn Islands.root(edit self, cluster: u32) -> u32 {
+  var at = cluster
+  while @clusters[at].parent != at {
+    @clusters[at].parent = @clusters[@clusters[at].parent].parent
+    at = @clusters[at].parent
+  }
+
+  at
+}
+
+simd fn Islands.touch(self, a: Cluster, b: Cluster) -> Bool {
+  for block in @members[b.start..b.end] {
+    var facing = block.within(a.leader, @reach.times(2))
+    while facing != 0 {
+      site = block.direction(facing.trailing_zeros())
+      facing &= facing - 1
+      if cloud.any_within(@members[a.start..a.end], site, @reach.separation) { return true }
+    }
+  }
+
+  false
+}
+
+// A parent comes before its children, so it has its island's number by the time that they ask.
+fn Islands.number_islands(edit self) {
+  @count = 0
+  for number in 0..@clusters.size {
+    parent = @clusters[number].parent
+    @clusters[number].parent = if parent == number { u32(@count) } else { @clusters[parent].parent }
+    @count += Int(parent == number)
+  }
+
+  for edit island in @of_site { island = @clusters[island].parent }
+}
+
+// A site leaves the grid as it's reached, so that no later search has to look at it.
+fn Islands.flood(edit self, sites: Cloud) {
+  var unreached = Grid.new(@reach)
+  for owner in 0..sites.size {
+    unreached.add(Landmark { direction: sites.direction(owner), owner })
+  }
+
+  var is_reached = List.filled(sites.size, false), frontier = List<Landmark>(), left = sites.size
+  @count = 0
+  for first in 0..sites.size {
+    if is_reached[first] { continue }
+    unreached.move_near(sites.direction(first), edit frontier)
+    while frontier.pop() is some(site) {
+      @of_site[site.owner] = u32(@count)
+      is_reached[site.owner] = true
+      left -= 1
+      if left > frontier.size { unreached.move_near(site.direction, edit frontier) }
+    }
+
+    @count += 1
+  }
+}
