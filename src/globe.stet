@@ -27,6 +27,10 @@ pub const center = Direction { x: 0, y: 0, z: 0 }
 
 pub fn Position.is_on_globe(self) -> Bool { -90 * per_degree <= @latitude <= 90 * per_degree }
 
+pub inline fn Position.swapped(self) -> Position {
+  Position { latitude: @longitude, longitude: @latitude }
+}
+
 // Databases often hold 0, 0 where the place is unknown.
 pub fn Position.is_placeholder(self) -> Bool { @latitude == 0 and @longitude == 0 }
 

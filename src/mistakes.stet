@@ -13,7 +13,7 @@ pub table Mistake         | swaps: Bool | signs_latitude: Bool | signs_longitude
 }
 
 // Returns what was meant if this mistake was made, or none if it can't have been made here.
-pub fn Mistake.undo(self, typed: Position) -> Position? {
+pub inline fn Mistake.undo(self, typed: Position) -> Position? {
   claim if result is some(meant) { meant.is_on_globe() and is_retyping(typed, meant) }
 
   (latitude, longitude) = if @swaps {

@@ -1,4 +1,7 @@
+import random
 import ./helpers { at }
+import ./made_up
+import ./plain
 
 fn Range.add_circle(edit self, middle: Position, radius_km: F64, sites: [Position]) {
   population = Population {
@@ -51,4 +54,27 @@ test "a repair can land on the far side of the date line" {
 test "neither 0, 0 nor a latitude beyond a pole is in a population" {
   range = range_around([at(0.1, 0.1), at(89.9, 0.0)])
   expect range.population_at(each(at(0.0, 0.0), at(90.1, 0.0))) is none
+}
+
+// With over 32 populations, a range uses its grid.
+test "overlapping populations give the plain version's answers" (seed: u32, count: u8) {
+  var rng = random.new(seed), range = Range.new(Reach.new(500)), model = List<plain.Established>()
+  places =
+    made_up.positions(edit rng, 60 + 3 * (Int(count) % 40)).filter(place => place.is_on_globe())
+  for sites in places[min(places.size, 60)..].chunks(3) {
+    range.add_circle(sites[0], 2000.0 * rng.float(), sites)
+    model.push(plain.Established {
+      population: range.populations[model.size],
+      landmarks: sites.map(site => site.direction()),
+    })
+  }
+
+  for place in places.first_items(30) {
+    typed = if rng.below(2) == 0 { place } else { place.swapped() }
+    expect range.population_at(typed) == plain.population_at(model, typed, range.reach)
+    expect range.repairs(typed) == plain.repairs(model, typed, range.reach)
+    if range.screen([typed], [0]) == 0 {
+      expect range.population_at(typed) is none and range.repairs(typed).is_empty()
+    }
+  }
 }

@@ -1,5 +1,5 @@
 // Finds one species' established populations among its records.
-import ./cloud { Cloud, Sum }
+import ./cloud { Cloud, Sum, lanes }
 import ./globe { Direction, Position, Separation }
 import ./grid { Kilometers, Reach }
 import ./links { Linker, Span }
@@ -36,7 +36,6 @@ data Candidate {
 pub type Surveyor {
   pub readonly range: Range,
   min_records: MinRecords,
-  reach: Reach,
   spared: Separation,
   min_extent: Separation,
   linker: Linker,
@@ -54,7 +53,6 @@ pub fn Surveyor.new(rules: Rules) -> Surveyor {
   Surveyor {
     range: Range.new(reach),
     min_records: rules.min_records,
-    reach,
     spared: globe.separation_of_km(F64(rules.gap_km) / 2.0),
     min_extent: globe.separation_of_km(min_extent_km),
     linker: Linker.new(reach, rules.min_records),
@@ -66,7 +64,7 @@ pub fn Surveyor.new(rules: Rules) -> Surveyor {
 pub fn Surveyor.survey(edit self, positions: [Position], collections: [u32]) {
   require collections.size == positions.size
 
-  @range = Range.new(@reach)
+  @range.clear()
   @candidates.clear()
   if positions.size < @min_records { return }
   @find_candidates(positions, collections)
@@ -197,13 +195,21 @@ fn Witnesses.weigh(edit self, records: [u32], collections: [u32]) -> Backing {
 fn Surveyor.is_echo(self, candidate: Candidate, positions: [Position]) -> Bool {
   if not @range.populations.any(population => outweighs(population, candidate)) { return false }
 
-  var unexplained = 0
-  for index in @order[candidate.core.start..candidate.core.end] {
-    repairs = @range.repairs(positions[index])
-    if not repairs.any(repair => outweighs(@range.populations[repair.population], candidate)) {
-      unexplained += 1
-      if 3 * unexplained > candidate.core.size() { return false }
+  size = candidate.core.size()
+  var explained = 0, seen = 0
+  for records in @order[candidate.core.start..candidate.core.end].chunks(lanes) {
+    var possible = @range.screen(positions, records)
+    while possible != 0 {
+      repairs = @range.repairs(positions[records[possible.trailing_zeros()]])
+      possible &= possible - 1
+      explained += Int(
+        repairs.any(repair => outweighs(@range.populations[repair.population], candidate))
+      )
     }
+
+    seen += records.size
+    if 3 * (seen - explained) > size { return false }
+    if 3 * explained >= 2 * size { break }
   }
 
   true
