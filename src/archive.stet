@@ -2,18 +2,11 @@
 import ./degrees
 import ./globe { Position }
 import ./layout { Layout }
+import ./records { Place, nowhere }
 import ./rows { Dialect, Row }
 
-// What a record says about where it's from.
-pub type Place =
-  | typed(Position)
-  | too_large  // a coordinate is beyond 180 degrees
-  | blank
-  | not_a_number
-  | wrong_cell_count
-
 // A record with no species, or no collection, has the number of the empty name.
-pub data Record { species: u32, collection: u32, place: Place }
+pub data Record { species: u32, collection: u32, place: Place, position: Position }
 
 // Numbers names in the order that they first appear.
 pub type Names { pub readonly all: List<List<u8>> = [], numbers: Map<List<u8>, u32> = Map() }
@@ -75,6 +68,7 @@ pub fn Batch.parse(bytes: [u8], first_line: Int, layout: Layout) -> Batch {
   rows.each_row(bytes, layout.dialect, first_line, row => {
     page.add(row, layout)
     previous = records.last()
+    (place, position) = parse_place(row, layout)
     records.push(
       if row.size() == layout.width {
         Record {
@@ -84,7 +78,8 @@ pub fn Batch.parse(bytes: [u8], first_line: Int, layout: Layout) -> Batch {
             layout.dialect,
             previous?.collection,
           ),
-          place: parse_place(row, layout),
+          place,
+          position,
         }
       } else {
         // Its cells may have slid into each other's columns, so none of them can be trusted.
@@ -92,6 +87,7 @@ pub fn Batch.parse(bytes: [u8], first_line: Int, layout: Layout) -> Batch {
           species: species.number(""),
           collection: collections.number(""),
           place: :wrong_cell_count,
+          position: nowhere,
         }
       }
     )
@@ -100,14 +96,14 @@ pub fn Batch.parse(bytes: [u8], first_line: Int, layout: Layout) -> Batch {
   Batch { species, collections, records, page }
 }
 
-inline fn parse_place(row: Row, layout: Layout) -> Place {
+inline fn parse_place(row: Row, layout: Layout) -> (Place, Position) {
   latitude = degrees.parse(layout.dialect.unwrap(row.cell(layout.latitude)))
   longitude = degrees.parse(layout.dialect.unwrap(row.cell(layout.longitude)))
   match (latitude, longitude) {
-    (:valid(north), :valid(east)) => :typed(Position { latitude: north, longitude: east })
-    (:not_a_number, _) | (_, :not_a_number) => :not_a_number
-    (:blank, _) | (_, :blank) => :blank
-    (:too_large, _) | (_, :too_large) => :too_large
+    (:valid(north), :valid(east)) => (:typed, Position { latitude: north, longitude: east })
+    (:not_a_number, _) | (_, :not_a_number) => (:not_a_number, nowhere)
+    (:blank, _) | (_, :blank) => (:blank, nowhere)
+    (:too_large, _) | (_, :too_large) => (:too_large, nowhere)
   }
 }
 
@@ -141,6 +137,7 @@ pub fn Archive.append(edit self, take batch: Batch) {
       species: species[record.species],
       collection: collections[record.collection],
       place: record.place,
+      position: record.position,
     })
   }
 }

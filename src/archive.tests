@@ -29,14 +29,9 @@ test "a name has one number in every batch, however it's quoted or padded" {
 
 test "a damaged record is kept, with what's wrong with it" {
   text = "a,A,\"-1.5\",2\na,A,,2\na,A,1,east\na,A,1,200\na,A,1\na,A,1,2,3\n"
-  expect archive_of(header, [text]).records.map(record => record.place) == [
-    :typed(at(-1.5, 2.0)),
-    :blank,
-    :not_a_number,
-    :too_large,
-    :wrong_cell_count,
-    :wrong_cell_count,
-  ]
+  expect archive_of(header, [text]).records.map(record => record.place)
+    == [:typed, :blank, :not_a_number, :too_large, :wrong_cell_count, :wrong_cell_count]
+  expect archive_of(header, [text]).records[0].position == at(-1.5, 2.0)
 }
 
 test "originals are quoted as they were written" {

@@ -94,12 +94,11 @@ fn repairs(audit: Audit) -> Text {
   for finding in audit.findings {
     record = audit.archive.records[finding.record]
     for repair in finding.repairs.first_items(rows_shown - rows.size) {
-      :typed(typed) = record.place else panic("only a record with a position has repairs")
       rows.push([
         "{audit.archive.page_of(finding.record).line(finding.record)}",
         shown(audit.archive.species.all[record.species]),
         shown(audit.archive.collections.all[record.collection]),
-        coordinates(typed),
+        coordinates(record.position),
         coordinates(repair.position),
         repair.mistake.description,
       ])

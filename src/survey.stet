@@ -35,6 +35,7 @@ data Candidate {
 // trimmed, so that a group, a core or what's `pending` is always a span of it.
 pub type Surveyor {
   pub readonly range: Range,
+  pub readonly strays: List<u32> = [],  // the records that helped to establish no population
   min_records: MinRecords,
   spared: Separation,
   min_extent: Separation,
@@ -64,9 +65,9 @@ pub fn Surveyor.new(rules: Rules) -> Surveyor {
 pub fn Surveyor.survey(edit self, positions: [Position], collections: [u32]) {
   require collections.size == positions.size
 
-  @range.clear()
+  if positions.size < @min_records { return @pass_over(positions.size) }
+  @pass_over(0)
   @candidates.clear()
-  if positions.size < @min_records { return }
   @find_candidates(positions, collections)
   @candidates.sort_by(candidate => {
     (-candidate.support, -candidate.population.records, candidate.population.middle)
@@ -74,8 +75,19 @@ pub fn Surveyor.survey(edit self, positions: [Position], collections: [u32]) {
 
   for number in 0..@candidates.size {
     candidate = @candidates[number]
-    if not @is_echo(candidate, positions) { @establish(candidate) }
+    if @is_echo(candidate, positions) { @leave_out(candidate.core) } else { @establish(candidate) }
   }
+}
+
+// Takes this many records to have no populations.
+pub fn Surveyor.pass_over(edit self, records: Size) {
+  @range.clear()
+  @strays.clear()
+  for record in 0..records { @strays.push(u32(record)) }
+}
+
+inline fn Surveyor.leave_out(edit self, records: Span) {
+  @strays.extend(@order[records.start..records.end])
 }
 
 // Links the records into groups and trims each group. What's trimmed away is linked again, since
@@ -85,27 +97,33 @@ fn Surveyor.find_candidates(edit self, positions: [Position], collections: [u32]
   @order.grow_to(positions.size, 0)
   @linker.clear()
   @linker.link(@records, edit @order[..positions.size])
-  @trim_groups(0, collections)
+  @trim_groups(Span { start: 0, end: positions.size }, collections)
   while @pending.pop() is some(distant) {
     indexes = copy @order[distant.start..distant.end]
     @selected.select(@records, indexes)
     @linker.link(@selected, edit @order[distant.start..distant.end])
     for edit index in @order[distant.start..distant.end] { index = indexes[index] }
-    @trim_groups(distant.start, collections)
+    @trim_groups(distant, collections)
   }
 }
 
-// `offset` is where in `order` the linker's groups start.
-fn Surveyor.trim_groups(edit self, offset: Size, collections: [u32]) {
+// `linked` is the span of `order` that the linker has just filled.
+fn Surveyor.trim_groups(edit self, linked: Span, collections: [u32]) {
+  offset = linked.start
+  @leave_out(Span { start: offset + (@linker.groups.last()?.records.end else 0), end: linked.end })
   for number in 0..@linker.groups.size {
     group = @linker.groups[number]
     var core = Span { start: offset + group.records.start, end: offset + group.records.end }
     var circle = @encircle(core), sites: Span? = group.sites
     if @trimmer.edge(@selected, circle.middle, circle.extent, @spared) is some(edge) {
       distant = Span { start: core.start + @move_distant_last(core, edge), end: core.end }
-      if distant.size() >= @min_records { @pending.push(distant) }
+      if distant.size() >= @min_records { @pending.push(distant) } else { @leave_out(distant) }
       core.end = distant.start
-      if core.size() < @min_records { continue }
+      if core.size() < @min_records {
+        @leave_out(core)
+        continue
+      }
+
       (circle, sites) = (@encircle(core), none)
     }
 

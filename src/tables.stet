@@ -2,7 +2,8 @@
 import io
 import parallel
 import ./archive { Page }
-import ./audit { Audit, Verdict }
+import ./assess { Verdict }
+import ./audit { Audit }
 import ./degrees
 import ./globe
 import ./mistakes { Mistake }

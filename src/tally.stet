@@ -1,5 +1,6 @@
 // Counts verdicts by species and by collection, and finds the mistakes that recur.
-import ./audit { Audit, Status }
+import ./assess { Status }
+import ./audit { Audit }
 import ./mistakes { Mistake }
 
 pub data Tally { accepted: Int = 0, questioned: Int = 0, unassessed: Int = 0 }

@@ -1,11 +1,39 @@
-import ./archive { Batch }
+import random
+import ./archive { Archive, Batch }
+import ./grid
 import ./helpers { at, disk, haversine_km, header, lines }
 import ./layout { Layout }
+import ./made_up
+import ./plain
 
-fn audited(text: Str) -> Audit {
-  var records = Archive.new()
-  records.append(Batch.parse(text, 2, Layout.of(header)))
-  Audit.of(records, Rules {})
+// `findings` has one for each questioned record, in order.
+data Audited { verdicts: List<Verdict>, findings: List<Finding> = [], populations: Int = 0 }
+
+fn audited(text: Str) -> Audited {
+  var read = Archive.new(), assessor = Assessor.new(Rules {})
+  read.append(Batch.parse(text, 2, Layout.of(header)))
+  var audit = Audited { verdicts: List.filled(read.records.size, Verdict.within) }
+  for number, name in read.species.all {
+    indexes =
+      List.filled_by(read.records.size, i => u32(i)).filter(i => read.records[i].species == number)
+    var species = Records {}
+    for i in indexes {
+      species.push(read.records[i].place, read.records[i].position, read.records[i].collection)
+    }
+
+    assessor.assess(species, not name.is_empty())
+    audit.populations += assessor.surveyor.range.populations.size
+    for finding in assessor.findings {
+      record = indexes[finding.record]
+      audit.verdicts[record] = finding.verdict
+      if finding.verdict.status is :questioned {
+        audit.findings.push(Finding { ..finding, record })
+      }
+    }
+  }
+
+  audit.findings.sort_by(finding => finding.record)
+  audit
 }
 
 fn frogs() -> Text { lines("frog", "A", disk(-19.0, 47.0, 200.0, 20)) }
@@ -35,7 +63,7 @@ test "each kind of record gets its verdict" {
 
 test "neither placeholders nor nameless records add up to a population" {
   audit = audited("frog,A,0,0\n,A,5,5\n".repeat(30))
-  expect audit.ranges.all(range => range.populations.is_empty())
+  expect audit.populations == 0
 }
 
 test "a swap that put the latitude beyond a pole is repaired" {
@@ -65,12 +93,40 @@ test "a repair lands where the species really is, and a planted mistake is undon
 
   expect audit.verdicts[..20].all(verdict => verdict is :within)
   expect audit.findings.map(finding => finding.record)
-    == List<Size>.filled_by(others.size, i => 20 + i)
+    == List.filled_by(others.size, i => u32(20 + i))
   for finding in audit.findings {
     expect finding.repairs.all(repair => haversine_km(repair.position, truth) < 170.0)
   }
 
   if others.first() == typed {
     expect audit.findings[0].repairs.any(repair => repair.position == truth)
+  }
+}
+
+test "each record outside the plain version's populations has one finding, with all its repairs" (
+  seed: u32,
+  km: u16,
+) {
+  rules = Rules { gap_km: each(500, 1 + km % 20_000), min_records: 5 }
+  var rng = random.new(seed), assessor = Assessor.new(rules)
+  for _ in 0..2 {
+    var species = Records {}
+    for position in made_up.positions(edit rng, rng.below(120)) {
+      species.push(:typed, position, u32(rng.below(3)))
+    }
+
+    assessor.assess(species, true)
+    points = List.filled_by(species.size(), i => {
+      plain.Point { position: species.positions[i], collection: [u8(species.collections[i])] }
+    })
+
+    range = plain.established(points.filter(point => point.position.is_usable()), rules)
+    expect assessor.surveyor.range.populations == range.map(one => one.population)
+    reach = grid.Reach.new(rules.gap_km)
+    for record, typed in species.positions {
+      found = assessor.findings.filter(finding => finding.record == record)
+      expect found.size == Int(plain.population_at(range, typed, reach) is none)
+      expect found.flat_map(finding => copy finding.repairs) == plain.repairs(range, typed, reach)
+    }
   }
 }

@@ -1,0 +1,39 @@
+// Records, stored a field to a list.
+import ./globe { Position }
+
+// What a record says about where it's from.
+pub type Place =
+  | typed
+  | too_large  // a coordinate is beyond 180 degrees
+  | blank
+  | not_a_number
+  | wrong_cell_count
+
+// A record whose place isn't `typed` has this position.
+pub const nowhere = Position { latitude: 0, longitude: 0 }
+
+pub data Records {
+  places: List<Place> = [],
+  positions: List<Position> = [],
+  collections: List<u32> = [],
+}
+
+pub inline fn Records.size(self) -> Size { @places.size }
+
+pub fn Records.clear(edit self) {
+  @places.clear()
+  @positions.clear()
+  @collections.clear()
+}
+
+pub inline fn Records.push(edit self, place: Place, position: Position, collection: u32) {
+  @places.push(place)
+  @positions.push(position)
+  @collections.push(collection)
+}
+
+pub inline fn Records.extend(edit self, from: Records, start: Size, end: Size) {
+  @places.extend(from.places[start..end])
+  @positions.extend(from.positions[start..end])
+  @collections.extend(from.collections[start..end])
+}
