@@ -1,30 +1,29 @@
 import random
-import ./archive { Archive, Batch }
+import ./batch { Batch }
 import ./grid
 import ./helpers { at, disk, haversine_km, header, lines }
 import ./layout { Layout }
 import ./made_up
+import ./names { CollectionNames, Names }
 import ./plain
+
+with CollectionNames = Names.new()
 
 // `findings` has one for each questioned record, in order.
 data Audited { verdicts: List<Verdict>, findings: List<Finding> = [], populations: Int = 0 }
 
+// Each species' records have to be together.
 fn audited(text: Str) -> Audited {
-  var read = Archive.new(), assessor = Assessor.new(Rules {})
-  read.append(Batch.parse(text, 2, Layout.of(header)))
-  var audit = Audited { verdicts: List.filled(read.records.size, Verdict.within) }
-  for number, name in read.species.all {
-    indexes =
-      List.filled_by(read.records.size, i => u32(i)).filter(i => read.records[i].species == number)
+  var parsed = Batch.new(Layout.of(header)), assessor = Assessor.new(Rules {})
+  parsed.parse(text)
+  var audit = Audited { verdicts: List.filled(parsed.records.size(), Verdict.within) }
+  for run in parsed.runs {
     var species = Records {}
-    for i in indexes {
-      species.push(read.records[i].place, read.records[i].position, read.records[i].collection)
-    }
-
-    assessor.assess(species, not name.is_empty())
+    species.extend(parsed.records, run.records.start, run.records.end)
+    assessor.assess(species, not parsed.name(run).is_empty())
     audit.populations += assessor.surveyor.range.populations.size
     for finding in assessor.findings {
-      record = indexes[finding.record]
+      record = u32(run.records.start) + finding.record
       audit.verdicts[record] = finding.verdict
       if finding.verdict.status is :questioned {
         audit.findings.push(Finding { ..finding, record })
@@ -62,7 +61,7 @@ test "each kind of record gets its verdict" {
 }
 
 test "neither placeholders nor nameless records add up to a population" {
-  audit = audited("frog,A,0,0\n,A,5,5\n".repeat(30))
+  audit = audited("frog,A,0,0\n".repeat(30) + ",A,5,5\n".repeat(30))
   expect audit.populations == 0
 }
 

@@ -4,11 +4,7 @@ import ./globe { Direction }
 import ./grid { Reach }
 import ./islands { Islands }
 import ./sites { Sites }
-
-// A stretch of some list.
-pub data Span { start: Size, end: Size }
-
-pub inline fn Span.size(self) -> Size { @end - @start }
+import ./span { Span }
 
 // `records` is a span of the `order` that `link` filled, and `sites` of the linker's `sites`.
 pub data Group { records: Span, sites: Span }

@@ -1,10 +1,10 @@
 // The command: reads an archive, audits it and prints a report. It never writes a file.
 import cli
 import io
-import ./audit { Audit }
+import ./audit { Audit, Request }
 import ./grid { Kilometers }
 import ./layout { BadHeader }
-import ./load { load }
+import ./ledger { Report }
 import ./rows { BadQuote }
 import ./summary { summary }
 import ./survey { MinRecords, Rules }
@@ -24,8 +24,6 @@ data Options {
   min_repeats: MinRepeats = 3,  // the fewest records that make a mistake recurring
   min_percent: Percent = 1,  // and the least share of the collection's assessed records
 }
-
-type Report = summary | records | repairs | species | populations | collections
 
 Options is cli.Cli { file as "FILE", report as "-r --report", gap as "--gap KM" }
 
@@ -47,7 +45,9 @@ const output_lost = 3
 
 fn main() -> u8 {
   options = cli.read<Options>("specimens") catch e { return cli.report(e) }
-  archive = load(io.reader_or_stdin(options.file?.path())) catch e {
+  rules = Rules { gap_km: options.gap, min_records: options.min_records }
+  request = Request { report: options.report, rules }
+  audited = Audit.of(io.reader_or_stdin(options.file?.path()), request) catch e {
     return match e {
       BadHeader(fault) => io.report(bad_input, "specimens: line 1: {fault}")
       BadQuote(bad) => io.report(bad_input, "specimens: line {bad.line}: {bad.fault.message}")
@@ -55,7 +55,6 @@ fn main() -> u8 {
     }
   }
 
-  audited = Audit.of(archive, Rules { gap_km: options.gap, min_records: options.min_records })
   print_report(audited, options) catch e {
     return io.report(output_lost, "specimens: the report is incomplete: {e}")
   }

@@ -113,6 +113,8 @@ pub fn whole_rows_size(bytes: [u8], dialect: Dialect) -> Size {
   }
 }
 
+pub simd fn count_lines(bytes: [u8]) -> Int { bytes.count(byte => byte == '\n') }
+
 const needs_quotes = ascii_set(",\"\r\n")
 
 // Appends a cell of the input as a cell of CSV with the same contents.

@@ -3,22 +3,21 @@ import unicode { Align }
 import ./audit { Audit }
 import ./degrees
 import ./globe { Position }
+import ./ledger { rows_shown }
 import ./mistakes { Mistake }
 import ./tables
-import ./tally { Threshold }
-
-const rows_shown = 20
+import ./tally { Collection, Threshold }
 
 pub fn summary(audit: Audit, threshold: Threshold) -> Text {
   totals(audit) + recurring_mistakes(audit, threshold) + populations(audit) + repairs(audit)
 }
 
 fn totals(audit: Audit) -> Text {
-  total = tally.total(audit)
-  repairable = audit.findings.count(finding => not finding.repairs.is_empty())
+  Collection { tally: total, mistakes: counts } = audit.total()
+  repairable = counts.sum()
   rows: List<List<Text>> = [
-    [total.records().with_commas(), "records"],
-    [total.accepted.with_commas(), "accepted"],
+    [total.records.with_commas(), "records"],
+    [total.accepted().with_commas(), "accepted"],
     [
       total.questioned.with_commas(),
       "questioned, {repairable.with_commas()} with a proposed repair",
@@ -33,7 +32,7 @@ data Recurrence { collection: Size, mistake: Mistake, count: Int, out_of: Int }
 
 fn recurring_mistakes(audit: Audit, threshold: Threshold) -> Text {
   var found = List<Recurrence>()
-  for number, collection in tally.by_collection(audit) {
+  for (number, collection) in audit.collections {
     for mistake in collection.recurring(threshold) {
       count = collection.mistakes[Int(mistake)]
       found.push(Recurrence {
@@ -48,7 +47,7 @@ fn recurring_mistakes(audit: Audit, threshold: Threshold) -> Text {
   found.sort_by(recurrence => -recurrence.count)
   rows = found.first_items(rows_shown).map(
     recurrence => [
-      shown(audit.archive.collections.all[recurrence.collection]),
+      shown(audit.collection_names[recurrence.collection]),
       copy recurrence.mistake.description,
       recurrence.count.with_commas(),
       "{(100.0 * F64(recurrence.count) / F64(recurrence.out_of)).to_fixed(1)}%",
@@ -69,9 +68,9 @@ fn recurring_mistakes(audit: Audit, threshold: Threshold) -> Text {
 
 fn populations(audit: Audit) -> Text {
   var rows = List<List<Text>>()
-  for number, range in audit.ranges {
-    for population in range.populations.first_items(rows_shown - rows.size) {
-      rows.push([shown(audit.archive.species.all[number])] + tables.population_cells(population))
+  for species in audit.species {
+    for population in species.populations.first_items(rows_shown - rows.size) {
+      rows.push([shown(species.name)] + tables.population_cells(population))
     }
   }
 
@@ -85,20 +84,19 @@ fn populations(audit: Audit) -> Text {
       alignments: [:left, :right, :right, :right, :right, :right, :right],
     },
     rows,
-    audit.ranges.sum(range => range.populations.size),
+    audit.population_count,
   )
 }
 
 fn repairs(audit: Audit) -> Text {
   var rows = List<List<Text>>()
-  for finding in audit.findings {
-    record = audit.archive.records[finding.record]
-    for repair in finding.repairs.first_items(rows_shown - rows.size) {
+  for example in audit.examples {
+    for repair in example.repairs.first_items(rows_shown - rows.size) {
       rows.push([
-        "{audit.archive.page_of(finding.record).line(finding.record)}",
-        shown(audit.archive.species.all[record.species]),
-        shown(audit.archive.collections.all[record.collection]),
-        coordinates(record.position),
+        "{audit.line(example.id)}",
+        shown(example.species),
+        shown(audit.collection_names[example.collection]),
+        coordinates(example.typed),
         coordinates(repair.position),
         repair.mistake.description,
       ])
@@ -113,7 +111,7 @@ fn repairs(audit: Audit) -> Text {
       alignments: [:right],
     },
     rows,
-    audit.findings.sum(finding => finding.repairs.size),
+    audit.repair_count,
   )
 }
 

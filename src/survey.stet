@@ -2,8 +2,9 @@
 import ./cloud { Cloud, Sum, lanes }
 import ./globe { Direction, Position, Separation }
 import ./grid { Kilometers, Reach }
-import ./links { Linker, Span }
+import ./links { Linker }
 import ./range { Population, Range }
+import ./span { Span }
 import ./trim { Edge, Trimmer }
 
 pub type MinRecords = Int where it >= 2

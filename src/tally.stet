@@ -1,61 +1,39 @@
-// Counts verdicts by species and by collection, and finds the mistakes that recur.
+// Counts verdicts and mistakes, and finds the mistakes that recur.
 import ./assess { Status }
-import ./audit { Audit }
 import ./mistakes { Mistake }
 
-pub data Tally { accepted: Int = 0, questioned: Int = 0, unassessed: Int = 0 }
+// A record counts as accepted until it's found not to be.
+pub data Tally { records: Int = 0, questioned: Int = 0, unassessed: Int = 0 }
 
-pub fn Tally.records(self) -> Int { @accepted + @questioned + @unassessed }
+pub fn Tally.accepted(self) -> Int {
+  claim result + @questioned + @unassessed == @records
 
-pub fn Tally.assessed(self) -> Int { @accepted + @questioned }
-
-inline fn Tally.add(edit self, status: Status) {
-  match status {
-    :accepted => @accepted += 1
-    :questioned => @questioned += 1
-    :unassessed => @unassessed += 1
-  }
+  @assessed() - @questioned
 }
 
-pub fn total(audit: Audit) -> Tally {
-  claim result.accepted + result.questioned + result.unassessed == audit.archive.records.size
-  claim result.accepted == audit.verdicts.count(verdict => verdict.status is :accepted)
-  claim result.questioned == audit.verdicts.count(verdict => verdict.status is :questioned)
+pub fn Tally.assessed(self) -> Int { @records - @unassessed }
 
-  var tally = Tally {}
-  for verdict in audit.verdicts { tally.add(verdict.status) }
-  tally
+pub inline fn Tally.mark(edit self, status: Status) {
+  @questioned += Int(status is :questioned)
+  @unassessed += Int(status is :unassessed)
 }
 
-pub fn by_species(audit: Audit) -> List<Tally> {
-  var tallies = List.filled(audit.archive.species.all.size, Tally {})
-  for index, record in audit.archive.records {
-    tallies[record.species].add(audit.verdicts[index].status)
-  }
-
-  tallies
+pub fn Tally.add(edit self, other: Tally) {
+  @records += other.records
+  @questioned += other.questioned
+  @unassessed += other.unassessed
 }
 
-// `mistakes` has a count for each of `Mistake.all`.
+// `mistakes` has a count for each of `Mistake.all`. A record with several possible repairs counts
+// once, for the simplest.
 pub data Collection {
   tally: Tally = Tally {},
   mistakes: [Int; Mistake.all.size] = [0; Mistake.all.size],
 }
 
-// A record with several possible repairs counts once, for the simplest.
-pub fn by_collection(audit: Audit) -> List<Collection> {
-  records = audit.archive.records
-  var collections = List.filled(audit.archive.collections.all.size, Collection {})
-  for index, record in records {
-    collections[record.collection].tally.add(audit.verdicts[index].status)
-  }
-
-  for finding in audit.findings {
-    simplest = finding.repairs.first() else continue
-    collections[records[finding.record].collection].mistakes[Int(simplest.mistake)] += 1
-  }
-
-  collections
+pub fn Collection.add(edit self, other: Collection) {
+  @tally.add(other.tally)
+  for mistake, count in other.mistakes { @mistakes[mistake] += count }
 }
 
 pub type MinRepeats = Int where it >= 2

@@ -1,5 +1,8 @@
 fn recurs(swaps: Int, accepted: Int, unassessed: Int = 0) -> Bool {
-  var collection = Collection { tally: Tally { accepted, questioned: swaps, unassessed } }
+  var collection = Collection {
+    tally: Tally { records: accepted + swaps + unassessed, questioned: swaps, unassessed },
+  }
+
   collection.mistakes[Int(Mistake.swapped)] = swaps
   collection.recurring(Threshold { min_repeats: 3, min_percent: 1 }) == [Mistake.swapped]
 }

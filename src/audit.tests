@@ -1,5 +1,7 @@
 import system { FakeDisk }
+import ./assess
 import ./helpers { header }
+import ./tables
 
 with Fs, Disk, FileInfo, FileControl = FakeDisk.new()
 
@@ -12,23 +14,23 @@ table Line    | text: Str {
   short       | "frog\n"
 }
 
-fn Archive.quoted(self) -> List<u8> {
+fn listed(piece_bytes: Size) -> List<u8> {
   var out = List<u8>()
-  for index in 0..@records.size { @page_of(index).quote(index, edit out) }
+  request = Request { report: :records, rules: Rules {}, piece_bytes }
+  tables.records(Audit.of(io.reader("in"), request), bytes => out.extend(bytes))
   out
 }
 
 test "no record is lost or changed, wherever the pieces are cut" (lines: List<Line>, size: u8) {
   text = "\u{feff}{header}\r\n{lines.map(line => line.text).join("")}frog,A,7,8"
   Fs.files["in"] = text.into_bytes()
-  whole = load(io.reader("in"))
-  pieces = load(io.reader("in"), Int(size) + 1)
-  expect whole.records.size == lines.count(line => line is not :blank) + 1
-  expect pieces.records == whole.records and pieces.species.all == whole.species.all
-  expect pieces.quoted() == whole.quoted()
+  whole = listed(1 << 20)
+  records = assess.Status.all.sum(status => whole.find_all_bytes(",{status.name},").size)
+  expect records == lines.count(line => line is not :blank) + 1
+  expect listed(Int(size) + 1) == whole
 }
 
 test "a broken quote is reported by its line in the file" {
   Fs.files["in"] = "{header}\n{"frog,A,1,2\n".repeat(20)}\"toad,A,1,2\nfrog,A,1,2\n".into_bytes()
-  expect load(io.reader("in"), each(1, 30, 1000)) fails rows.BadQuote { line: 22, fault: :unclosed }
+  expect listed(each(1, 30, 1000)) fails rows.BadQuote { line: 22, fault: :unclosed }
 }

@@ -1,0 +1,111 @@
+// Parses one piece of an archive into records.
+import ./degrees { Parsed }
+import ./globe { Position }
+import ./layout { Layout }
+import ./names { CollectionNames, Known }
+import ./page { Lines }
+import ./records { Place, Records, nowhere }
+import ./rows { Dialect, Row }
+import ./span { Span }
+
+// Records in a row that have the same species. `name` is a span of the batch's `names`.
+pub data Run { records: Span, name: Span }
+
+// Where some records of one collection start.
+pub data Holding { start: Size, collection: u32 }
+
+// A batch is refilled for each piece. A record with no species, or no collection, has an empty name
+// for it.
+pub type Batch {
+  layout: Layout,
+  pub readonly records: Records = Records {},
+  pub readonly runs: List<Run> = [],
+  pub readonly holdings: List<Holding> = [],
+  pub readonly lines: Lines = Lines.new(),
+  names: List<u8> = [],
+  collections: Known = Known.new(),
+}
+
+pub fn Batch.new(layout: Layout) -> Batch { Batch { layout } }
+
+pub inline fn Batch.name(self, run: Run) -> [u8] { @names[run.name.start..run.name.end] }
+
+// `bytes` has whole rows. Lines are counted from 0, in a failure too.
+pub fn Batch.parse(edit self, bytes: [u8]) {
+  @records.clear()
+  @runs.clear()
+  @holdings.clear()
+  @names.clear()
+  @lines = Lines.new()
+  layout = @layout
+  rows.each_row(bytes, layout.dialect, 0, row => @add_row(row))
+  @lines.end_at(rows.count_lines(bytes))
+  @end_run(@records.size())
+}
+
+inline fn Batch.add_row(edit self, row: Row) {
+  index = @records.size()
+  @lines.note(index, row.line)
+
+  // Its cells may have slid into each other's columns, so none of them can be trusted.
+  if row.size() != @layout.width {
+    @note_species(index, "")
+    return @records.push(:wrong_cell_count, nowhere, @note_collection(index, ""))
+  }
+
+  @note_species(index, row.cell(@layout.species))
+  (place, position) = place_of(
+    degrees.parse(@layout.dialect.unwrap(row.cell(@layout.latitude))),
+    degrees.parse(@layout.dialect.unwrap(row.cell(@layout.longitude))),
+  )
+
+  @records.push(place, position, @note_collection(index, row.cell(@layout.collection)))
+}
+
+inline fn place_of(latitude: Parsed, longitude: Parsed) -> (Place, Position) {
+  match (latitude, longitude) {
+    (:valid(north), :valid(east)) => (:typed, Position { latitude: north, longitude: east })
+    (:not_a_number, _) | (_, :not_a_number) => (:not_a_number, nowhere)
+    (:blank, _) | (_, :blank) => (:blank, nowhere)
+    (:too_large, _) | (_, :too_large) => (:too_large, nowhere)
+  }
+}
+
+inline fn with_name<T: Owned>(cell: [u8], dialect: Dialect, use: fn([u8]) -> T) -> T {
+  name = dialect.unwrap(cell).trim()
+  if dialect.is_quoted(cell) and name.has('"') {
+    use(name.replace("\"\"", "\""))
+  } else {
+    use(name)
+  }
+}
+
+// Starts a run at this record, unless its species is the last run's.
+fn Batch.note_species(edit self, index: Size, cell: [u8]) {
+  dialect = @layout.dialect
+  with_name(cell, dialect, name => {
+    if @runs.last() is some(last) and @name(last) == name { return }
+    @end_run(index)
+    @runs.push(Run {
+      records: Span { start: index, end: index },
+      name: Span { start: @names.size, end: @names.size + name.size },
+    })
+
+    @names.extend(name)
+  })
+}
+
+inline fn Batch.end_run(edit self, end: Size) {
+  if edit @runs.last() is some(last) { last.records.end = end }
+}
+
+// Returns the number of the record's collection.
+fn Batch.note_collection(edit self, index: Size, cell: [u8]) -> u32 {
+  dialect = @layout.dialect
+  collection = with_name(cell, dialect, name => @collections.number(CollectionNames, name))
+  if @holdings.last()?.collection != collection {
+    @holdings.push(Holding { start: index, collection })
+  }
+
+  collection
+}

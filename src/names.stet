@@ -1,0 +1,24 @@
+// Gives names numbers that every core agrees on. Which name gets which differs from run to run.
+
+pub port type Names { numbers: Map<List<u8>, u32> = Map() }
+
+pub fn Names.new() -> Names { Names {} }
+
+pub fn Names.number(edit self, name: [u8]) -> u32 {
+  @numbers.get_or_insert(name, u32(@numbers.size))
+}
+
+// Returns the names in the order of their numbers.
+pub fn Names.all(self) -> List<List<u8>> { @numbers.keys() }
+
+pub locked port CollectionNames = Names
+pub locked port SpeciesNames = Names
+
+// The numbers that one core has already asked for, so that it seldom needs the lock.
+pub type Known { numbers: Map<List<u8>, u32> = Map() }
+
+pub fn Known.new() -> Known { Known {} }
+
+pub inline fn Known.number(edit self, names: port Names, name: [u8]) -> u32 {
+  @numbers.get_or_insert_by(name, () => names.number(name))
+}

@@ -1,0 +1,102 @@
+// What's remembered of each piece of an archive, so that reports can cite and quote its records.
+import leb128
+import ./assess { Verdict }
+import ./layout { Layout }
+import ./range { Repair }
+import ./rows { Row }
+import ./span { Span }
+
+// Ids are in the archive's order.
+pub data RecordId { page: u32, index: u32 }
+pub RecordId is Ordered
+
+// Most records start on the line after the last one's, so only the others are listed.
+pub type Lines { jumps: List<Jump> = [], pub readonly count: Int = 0 }
+
+// From this record on, a record's line is `extra` more than its index.
+data Jump { index: Size, extra: Int }
+
+pub fn Lines.new() -> Lines { Lines {} }
+
+pub inline fn Lines.note(edit self, index: Size, line: Int) {
+  if line - index != (@jumps.last()?.extra else 0) {
+    @jumps.push(Jump { index, extra: line - index })
+  }
+}
+
+pub fn Lines.end_at(edit self, count: Int) { @count = count }
+
+pub inline fn Lines.of(self, index: Size) -> Int {
+  index + (@jumps[..@jumps.partition_point(jump => jump.index <= index)].last()?.extra else 0)
+}
+
+pub const original_headings = "line,id,species,collection,latitude,longitude"
+
+// Appends a row's `original_headings` as CSV, from the comma after its line.
+pub inline fn quote(row: Row, layout: Layout, edit out: List<u8>) {
+  out.push(',')
+  if layout.id is some(column) { layout.dialect.copy_cell(row.cell(column), edit out) }
+  for column in [layout.species, layout.collection, layout.latitude, layout.longitude] {
+    out.push(',')
+    layout.dialect.copy_cell(row.cell(column), edit out)
+  }
+}
+
+// Each record's original cells, as `quote` writes them.
+pub type Quotes { cells: List<u8> = [], ends: List<Size> = [] }
+
+pub fn Quotes.none() -> Quotes { Quotes {} }
+
+pub fn Quotes.of(bytes: [u8], layout: Layout) -> Quotes {
+  var cells = List<u8>(), ends = List<Size>()
+  rows.each_row(bytes, layout.dialect, 0, row => {
+    quote(row, layout, edit cells)
+    ends.push(cells.size)
+  })
+
+  cells.shrink_to_fit()
+  ends.shrink_to_fit()
+  Quotes { cells, ends }
+}
+
+pub inline fn Quotes.at(self, index: Size) -> [u8] {
+  @cells[if index == 0 { 0 } else { @ends[index - 1] }..@ends[index]]
+}
+
+// `cells` is a span of its remarks' cells, and `km` is the distance from the population's middle.
+pub data Proposal { index: u32, km: u16, repair: Repair, cells: Span }
+
+// What one core found out about some of a page's records, in no particular order. Few records
+// aren't accepted, so `verdicts` has a number of varying length for each of those.
+pub data Remarks { verdicts: List<u8> = [], proposals: List<Proposal> = [], cells: List<u8> = [] }
+
+pub inline fn Remarks.add_verdict(edit self, index: u32, verdict: Verdict) {
+  leb128.put(edit @verdicts, u64(Int(index) * Verdict.all.size + Int(verdict)))
+}
+
+// `quotes` is empty unless the report needs it.
+pub data Page {
+  number: u32,
+  records: Size,
+  lines: Lines,
+  quotes: Quotes,
+  first_line: Int = 0,
+  remarks: List<Remarks> = [],
+}
+
+pub inline fn Page.line(self, index: Size) -> Int { @first_line + @lines.of(index) }
+
+// Returns a verdict for each record.
+pub fn Page.verdicts(self) -> List<Verdict> {
+  tested claim result.size == @records
+
+  var verdicts = List.filled(@records, Verdict.within)
+  for remarks in @remarks {
+    var at = 0
+    while leb128.read(remarks.verdicts, edit at) is some(code) {
+      verdicts[Int(code) / Verdict.all.size] = Verdict.all[Int(code) % Verdict.all.size]
+    }
+  }
+
+  verdicts
+}
