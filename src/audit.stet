@@ -6,16 +6,17 @@ import ./layout { Layout }
 import ./ledger { Example, Holder, Ledger, Report, Species }
 import ./names { CollectionNames, Names, SpeciesNames }
 import ./page { Page, Quotes, RecordId }
-import ./pieces { Stream }
+import ./pieces { CannotCut, Cutter, Stream }
 import ./rows { BadQuote }
 import ./shelves { Shelf }
 import ./survey { Rules }
 import ./tally { Collection, Tally }
 
-pub data Request { report: Report, rules: Rules, piece_bytes: Size = pieces.default_piece_bytes }
+pub data Request { report: Report, rules: Rules, piece_bytes: Size }
 
 // Its lists are in the archive's order, and have as much as a `Ledger` keeps for the report.
 pub data Audit {
+  layout: Layout,
   pages: List<Page>,
   collection_names: List<List<u8>>,  // by number
   collections: List<(Size, Collection)> = [],
@@ -33,52 +34,75 @@ pub fn Audit.total(self) -> Collection {
 
 pub fn Audit.line(self, id: RecordId) -> Int { @pages[id.page].line(id.index) }
 
-pub fn Audit.of(take reader: io.Reader, request: Request) -> Audit {
-  header = reader.read_line() else []
-  layout = Layout.of(header)
-  with Desks = Office.new(layout, request.rules, request.report),
+// Reads a stream in order.
+pub fn Audit.of_stream(take reader: io.Reader, request: Request) -> Audit {
+  layout = Layout.of(reader.read_line() else [])
+  with Desks = office(layout, request, is_file: false),
       CollectionNames = Names.new(),
       SpeciesNames = Names.new() {
-    ((pages, held), _) = cores.fold_stream(
+    (read, _) = cores.fold_stream(
       Stream.new(reader, layout.dialect, request.piece_bytes),
       Stream.next,
       :in_order,
-      (List<Page>(), List<Shelf>()),
-      piece => at_desk((edit desk) => {
-        desk.batch.parse(piece.bytes) catch bad {
-          fail BadQuote { line: piece.first_line + bad.line, fault: bad.fault }
-        }
-
-        desk.ledger.count_records(piece.number, desk.batch)
-        page = Page {
-          number: piece.number,
-          records: desk.batch.records.size(),
-          lines: desk.batch.lines,
-          quotes: if request.report.quotes_records {
-            Quotes.of(piece.bytes, layout)
-          } else {
-            Quotes.none()
-          },
-        }
-
-        (page, Shelf.of(edit desk))
-      }),
-      (edit so_far, take read) => {
-        so_far.0.push(read.0)
-        so_far.1.push(read.1)
-      },
+      Shelved {},
+      piece => at_desk((edit desk) => (desk.parse(piece), Shelf.of(edit desk))),
+      Shelved.add,
     )
 
-    shelves.assess_all(held, pages)
-    put_together(pages, Desks.close(), CollectionNames.all())
+    shelves.assess_all(read.shelves, read.pages, (edit desk) => desk.assess_in_pages(read.pages))
+    put_together(layout, read.pages)
   }
 }
 
-fn put_together(
-  take pages: List<Page>,
-  take ledgers: List<Ledger>,
-  take collection_names: List<List<u8>>,
-) -> Audit {
+// Reads a file on all cores. If it can't be cut, has a broken quote or changes meanwhile, this
+// starts again and reads it just once, as a stream.
+pub fn Audit.of_file(file: io.File, request: Request) -> Audit {
+  var reader = file.reader()
+  size = reader.size() else 0
+  if size <= request.piece_bytes { return Audit.of_stream(reader, request) }
+
+  before = file.stat()
+  layout = Layout.of(reader.read_line() else [])
+  cutter = Cutter.new(layout, request.piece_bytes, reader.position(), size)
+  audit = read_shelved(file, cutter, layout, request) catch CannotCut(_) {
+    return Audit.of_stream(file.reader(), request)
+  }
+
+  if file.stat() == before { audit } else { Audit.of_stream(file.reader(), request) }
+}
+
+fn read_shelved(file: io.File, cutter: Cutter, layout: Layout, request: Request) -> Audit {
+  with Desks = office(layout, request, is_file: true),
+      CollectionNames = Names.new(),
+      SpeciesNames = Names.new() {
+    (read, _) = cores.fold_stream(
+      cutter,
+      (edit rest) => rest.next(file),
+      :in_order,
+      Shelved {},
+      extent => at_desk((edit desk) => (desk.read(file, extent), Shelf.of(edit desk))),
+      Shelved.add,
+    )
+
+    shelves.assess_all(read.shelves, read.pages, (edit desk) => desk.assess_in_file(file))
+    put_together(layout, read.pages)
+  }
+}
+
+data Shelved { pages: List<Page> = [], shelves: List<Shelf> = [] }
+
+fn Shelved.add(edit self, take read: (Page, Shelf)) {
+  @pages.push(take read.0)
+  @shelves.push(take read.1)
+}
+
+fn office(layout: Layout, request: Request, is_file: Bool) -> Office {
+  Office { layout, rules: request.rules, report: request.report, is_file }
+}
+
+fn put_together(layout: Layout, take pages: List<Page>) -> Audit {
+  var ledgers = Desks.close()
+  collection_names = CollectionNames.all()
   var next_line = 2
   for edit page in pages {
     page.first_line = next_line
@@ -86,7 +110,7 @@ fn put_together(
   }
 
   var holders = List.filled(collection_names.size, Holder {}), nameless = Species {}
-  var audit = Audit { pages, collection_names }
+  var audit = Audit { layout, pages, collection_names }
   for edit ledger in ledgers {
     for number, holder in ledger.holders {
       if holder.first < holders[number].first { holders[number].first = holder.first }

@@ -1,9 +1,13 @@
-import system { FakeDisk }
+import random
+import system { FakeDisk, FakeStdout }
 import ./assess
 import ./helpers { header }
+import ./made_up
+import ./plain
 import ./tables
+import ./summary
 
-with Fs, Disk, FileInfo, FileControl = FakeDisk.new()
+with Fs, Disk, FileInfo, FileControl = FakeDisk.new(), Stdout, Console = FakeStdout.new()
 
 table Line    | text: Str {
   plain       | "frog,A,1,2\n"
@@ -14,12 +18,30 @@ table Line    | text: Str {
   short       | "frog\n"
 }
 
-fn listed(piece_bytes: Size) -> List<u8> {
-  var out = List<u8>()
-  request = Request { report: :records, rules: Rules {}, piece_bytes }
-  tables.records(Audit.of(io.reader("in"), request), bytes => out.extend(bytes))
-  out
+fn printed(report: Report, piece_bytes: Size, is_file: Bool, rules: Rules = Rules {}) -> List<u8> {
+  request = Request { report, rules, piece_bytes }
+  file = io.open("in")
+  audit = if is_file {
+    Audit.of_file(file, request)
+  } else {
+    Audit.of_stream(file.reader(), request)
+  }
+
+  threshold = tally.Threshold { min_repeats: 3, min_percent: 1 }
+  Stdout.out.clear()
+  io.with_stdout(write => match report {
+    :summary => write(summary.summary(audit, threshold))
+    :records => tables.records(audit, file)
+    :repairs => tables.repairs(audit)
+    :species => tables.species(audit, write)
+    :populations => tables.populations(audit, write)
+    :collections => tables.collections(audit, threshold, write)
+  })
+
+  Stdout.out
 }
+
+fn listed(piece_bytes: Size) -> List<u8> { printed(:records, piece_bytes, each(false, true)) }
 
 test "no record is lost or changed, wherever the pieces are cut" (lines: List<Line>, size: u8) {
   text = "\u{feff}{header}\r\n{lines.map(line => line.text).join("")}frog,A,7,8"
@@ -33,4 +55,37 @@ test "no record is lost or changed, wherever the pieces are cut" (lines: List<Li
 test "a broken quote is reported by its line in the file" {
   Fs.files["in"] = "{header}\n{"frog,A,1,2\n".repeat(20)}\"toad,A,1,2\nfrog,A,1,2\n".into_bytes()
   expect listed(each(1, 30, 1000)) fails rows.BadQuote { line: 22, fault: :unclosed }
+}
+
+test "every report is the plain version's, however the input is read" (seed: u32, size: u16) {
+  var rng = random.new(seed)
+  input = made_up.archive(edit rng, 60)
+  rules = Rules { min_records: 5 }
+  Fs.files["in"] = copy input.bytes
+  piece_bytes = 1 + Int(size) % 3000
+  is_file = rng.below(4) > 0
+  for name, rows in plain.reports(input, rules) {
+    report = Report.from_name(name) else panic("it's a report")
+    expect printed(report, piece_bytes, is_file, rules).cut('\n').1 == rows.bytes
+  }
+
+  expect printed(:summary, piece_bytes, is_file, rules) == printed(:summary, 1 << 20, false, rules)
+}
+
+test "a quoted cell that looks like rows doesn't fool the cuts" {
+  Fs.files["in"] = "{header}\n\"{"frog,A,1,2\n".repeat(20)}\",A,1,2\ntoad,A,1,2\n".into_bytes()
+  expect listed(30) == listed(1000)
+}
+
+test "the records report stops if the file was rewritten, but not if it only grew" {
+  text = "{header}\n{"frog,A,1,2\n".repeat(20)}"
+  Fs.files["in"] = copy text.bytes
+  file = io.open("in")
+  audit = Audit.of_file(file, Request { report: :records, rules: Rules {}, piece_bytes: 50 })
+  io.open_to_write("in").add("toad,A,1,2\n")
+  tables.records(audit, file)
+  expect Stdout.out.ends_with("21,,frog,A,1,2,accepted,\n")
+
+  io.open_to_write("in").write_at(text.size - 2, "3")
+  expect tables.records(audit, file) fails io.Error { reason: :changed, .. }
 }

@@ -18,6 +18,7 @@ pub data Holding { start: Size, collection: u32 }
 // for it.
 pub type Batch {
   layout: Layout,
+  has_offsets: Bool,
   pub readonly records: Records = Records {},
   pub readonly runs: List<Run> = [],
   pub readonly holdings: List<Holding> = [],
@@ -26,7 +27,9 @@ pub type Batch {
   collections: Known = Known.new(),
 }
 
-pub fn Batch.new(layout: Layout) -> Batch { Batch { layout } }
+pub fn Batch.new(layout: Layout, has_offsets: Bool = false) -> Batch {
+  Batch { layout, has_offsets }
+}
 
 pub inline fn Batch.name(self, run: Run) -> [u8] { @names[run.name.start..run.name.end] }
 
@@ -41,11 +44,13 @@ pub fn Batch.parse(edit self, bytes: [u8]) {
   rows.each_row(bytes, layout.dialect, 0, row => @add_row(row))
   @lines.end_at(rows.count_lines(bytes))
   @end_run(@records.size())
+  if @has_offsets { @records.offsets.push(u32(bytes.size)) }
 }
 
 inline fn Batch.add_row(edit self, row: Row) {
   index = @records.size()
   @lines.note(index, row.line)
+  if @has_offsets { @records.offsets.push(u32(row.start())) }
 
   // Its cells may have slid into each other's columns, so none of them can be trusted.
   if row.size() != @layout.width {

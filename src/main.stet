@@ -5,6 +5,7 @@ import ./audit { Audit, Request }
 import ./grid { Kilometers }
 import ./layout { BadHeader }
 import ./ledger { Report }
+import ./pieces
 import ./rows { BadQuote }
 import ./summary { summary }
 import ./survey { MinRecords, Rules }
@@ -27,12 +28,12 @@ data Options {
 
 Options is cli.Cli { file as "FILE", report as "-r --report", gap as "--gap KM" }
 
-fn print_report(audited: Audit, options: Options) {
+fn print_report(audited: Audit, file: read io.File?, options: Options) {
   threshold = Threshold { min_repeats: options.min_repeats, min_percent: options.min_percent }
   io.with_stdout(write => match options.report {
     :summary => write(summary(audited, threshold))
-    :records => tables.records(audited, write)
-    :repairs => tables.repairs(audited, write)
+    :records => tables.records(audited, file)
+    :repairs => tables.repairs(audited)
     :species => tables.species(audited, write)
     :populations => tables.populations(audited, write)
     :collections => tables.collections(audited, threshold, write)
@@ -43,11 +44,17 @@ const bad_input = 1
 const unreadable = 2
 const output_lost = 3
 
-fn main() -> u8 {
-  options = cli.read<Options>("specimens") catch e { return cli.report(e) }
+// Returns the input too, if it can be read again.
+fn read_input(options: Options, piece_bytes: Size) -> (Audit, io.File?) {
   rules = Rules { gap_km: options.gap, min_records: options.min_records }
-  request = Request { report: options.report, rules }
-  audited = Audit.of(io.reader_or_stdin(options.file?.path()), request) catch e {
+  request = Request { report: options.report, rules, piece_bytes }
+  opened = if options.file?.path() is some(path) { io.open(path) } else { io.open_stdin() }
+  file = take opened else return (Audit.of_stream(io.stdin(), request), none)
+  (Audit.of_file(file, request), file)
+}
+
+fn run(options: Options, piece_bytes: Size) -> u8 {
+  (audited, file) = read_input(options, piece_bytes) catch e {
     return match e {
       BadHeader(fault) => io.report(bad_input, "specimens: line 1: {fault}")
       BadQuote(bad) => io.report(bad_input, "specimens: line {bad.line}: {bad.fault.message}")
@@ -55,9 +62,14 @@ fn main() -> u8 {
     }
   }
 
-  print_report(audited, options) catch e {
+  print_report(audited, file, options) catch e {
     return io.report(output_lost, "specimens: the report is incomplete: {e}")
   }
 
   0
+}
+
+fn main() -> u8 {
+  options = cli.read<Options>("specimens") catch e { return cli.report(e) }
+  run(options, pieces.default_piece_bytes)
 }

@@ -2,6 +2,7 @@
 import leb128
 import ./assess { Verdict }
 import ./layout { Layout }
+import ./pieces { Extent }
 import ./range { Repair }
 import ./rows { Row }
 import ./span { Span }
@@ -45,8 +46,6 @@ pub inline fn quote(row: Row, layout: Layout, edit out: List<u8>) {
 // Each record's original cells, as `quote` writes them.
 pub type Quotes { cells: List<u8> = [], ends: List<Size> = [] }
 
-pub fn Quotes.none() -> Quotes { Quotes {} }
-
 pub fn Quotes.of(bytes: [u8], layout: Layout) -> Quotes {
   var cells = List<u8>(), ends = List<Size>()
   rows.each_row(bytes, layout.dialect, 0, row => {
@@ -74,14 +73,20 @@ pub inline fn Remarks.add_verdict(edit self, index: u32, verdict: Verdict) {
   leb128.put(edit @verdicts, u64(Int(index) * Verdict.all.size + Int(verdict)))
 }
 
-// `quotes` is empty unless the report needs it.
+// Where a report can find a page's cells. Reading a file again is quicker than holding them.
+pub type Origin = in_file(extent: Extent, checksum: u32) | kept(Quotes) | not_needed
+
 pub data Page {
   number: u32,
   records: Size,
   lines: Lines,
-  quotes: Quotes,
+  origin: Origin,
   first_line: Int = 0,
   remarks: List<Remarks> = [],
+}
+
+pub fn Page.extent(self) -> Extent? {
+  if @origin is :in_file(extent, _) { extent } else { none }
 }
 
 pub inline fn Page.line(self, index: Size) -> Int { @first_line + @lines.of(index) }

@@ -12,10 +12,13 @@ pub type Place =
 // A record whose place isn't `typed` has this position.
 pub const nowhere = Position { latitude: 0, longitude: 0 }
 
+// `offsets` is empty unless records will be read again. Then each run of records that was added has
+// where each one starts in its piece, and lastly where the next does.
 pub data Records {
   places: List<Place> = [],
   positions: List<Position> = [],
   collections: List<u32> = [],
+  offsets: List<u32> = [],
 }
 
 pub inline fn Records.size(self) -> Size { @places.size }
@@ -24,6 +27,7 @@ pub fn Records.clear(edit self) {
   @places.clear()
   @positions.clear()
   @collections.clear()
+  @offsets.clear()
 }
 
 pub inline fn Records.push(edit self, place: Place, position: Position, collection: u32) {
@@ -36,4 +40,5 @@ pub inline fn Records.extend(edit self, from: Records, start: Size, end: Size) {
   @places.extend(from.places[start..end])
   @positions.extend(from.positions[start..end])
   @collections.extend(from.collections[start..end])
+  if not from.offsets.is_empty() { @offsets.extend(from.offsets[start..end + 1]) }
 }

@@ -23,6 +23,8 @@ pub type Row { pub readonly line: Int, bytes: [u8], starts: [Size] }
 
 pub inline fn Row.size(self) -> Int { @starts.size - 1 }
 
+pub inline fn Row.start(self) -> Size { @starts[0] }
+
 // Returns a cell as it was written, with any quotes. One that the row doesn't have is empty.
 pub inline fn Row.cell(self, column: Size) -> [u8] {
   if column < @size() { @bytes[@starts[column]..@starts[column + 1] - 1] } else { @bytes[..0] }

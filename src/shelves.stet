@@ -5,7 +5,7 @@ import ./desk { Desk, at_desk }
 import ./names { SpeciesNames }
 import ./page { Page }
 import ./records { Records }
-import ./span
+import ./span { Span }
 
 // A page's records. Each run goes on until the next one starts.
 pub type Shelf { records: Records, runs: List<Run> }
@@ -22,9 +22,9 @@ pub fn Shelf.of(edit desk: Desk) -> Shelf {
   Shelf { records: desk.batch.records, runs }
 }
 
-inline fn Shelf.span(self, run: Size) -> span.Span {
+inline fn Shelf.span(self, run: Size) -> Span {
   end: Size = if @runs.get(run + 1) is some(next) { next.start } else { @records.size() }
-  span.Span { start: @runs[run].start, end }
+  Span { start: @runs[run].start, end }
 }
 
 data Whereabouts { page: u32, run: u32 }
@@ -56,8 +56,12 @@ fn Catalog.of(shelves: [Shelf], species_count: Size) -> Catalog {
 
 const most_jobs = 1024
 
-// There's a shelf for each page. The findings go in the desks' ledgers.
-pub fn assess_all(shelves: [Shelf], pages: [Page]) {
+// Calls `assess` with each species as a desk's sample. There's a shelf for each page.
+pub inline fn assess_all<E: Copy>(
+  shelves: [Shelf],
+  pages: [Page],
+  assess: concurrent fn(edit Desk) fails E,
+) {
   species = SpeciesNames.all()
   catalog = Catalog.of(shelves, species.size)
   per_job = species.size / most_jobs + 16
@@ -66,14 +70,10 @@ pub fn assess_all(shelves: [Shelf], pages: [Page]) {
       (edit desk) => for number in first..min(first + per_job, species.size) {
         desk.sample.restart(species[number])
         for at in catalog.runs[catalog.starts[number]..catalog.starts[number + 1]] {
-          desk.sample.add(at.page, shelves[at.page].records, shelves[at.page].span(at.run))
+          desk.sample.add(pages[at.page], shelves[at.page].records, shelves[at.page].span(at.run))
         }
 
-        desk.assessor.assess(desk.sample.records, not desk.sample.name.is_empty())
-        desk.ledger.enter(desk.sample, desk.assessor, (record, edit out) => {
-          id = desk.sample.id(record)
-          out.extend(pages[id.page].quotes.at(id.index))
-        })
+        assess(edit desk)
       }
     )
   })
