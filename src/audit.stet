@@ -2,6 +2,7 @@
 import cores
 import io
 import ./desk { Desks, Office, at_desk }
+import ./grouped { Scattered, Seams, Stitcher }
 import ./layout { Layout }
 import ./ledger { Example, Holder, Ledger, Report, Species }
 import ./names { CollectionNames, Names, SpeciesNames }
@@ -64,11 +65,33 @@ pub fn Audit.of_file(file: io.File, request: Request) -> Audit {
   before = file.stat()
   layout = Layout.of(reader.read_line() else [])
   cutter = Cutter.new(layout, request.piece_bytes, reader.position(), size)
-  audit = read_shelved(file, cutter, layout, request) catch CannotCut(_) {
+  audit = (read_grouped(file, cutter, layout, request) catch Scattered(_) {
+    read_shelved(file, cutter, layout, request)
+  }) catch CannotCut(_) {
     return Audit.of_stream(file.reader(), request)
   }
 
   if file.stat() == before { audit } else { Audit.of_stream(file.reader(), request) }
+}
+
+fn read_grouped(file: io.File, cutter: Cutter, layout: Layout, request: Request) -> Audit {
+  with Desks = office(layout, request, is_file: true),
+      CollectionNames = Names.new(),
+      Seams = Stitcher.new() {
+    // In any order, so that the other cores go on while one assesses a common species.
+    var (pages, _) = cores.fold_stream(
+      cutter,
+      (edit rest) => rest.next(file),
+      :any_order,
+      List<Page>(),
+      extent => at_desk((edit desk) => grouped.assess_piece(edit desk, file, extent)),
+      (edit so_far, take read) => so_far.push(read),
+    )
+
+    at_desk((edit desk) => grouped.assess_last(edit desk, file))
+    pages.sort_by(read => read.number)
+    put_together(layout, pages)
+  }
 }
 
 fn read_shelved(file: io.File, cutter: Cutter, layout: Layout, request: Request) -> Audit {

@@ -42,3 +42,10 @@ pub inline fn Records.extend(edit self, from: Records, start: Size, end: Size) {
   @collections.extend(from.collections[start..end])
   if not from.offsets.is_empty() { @offsets.extend(from.offsets[start..end + 1]) }
 }
+
+pub fn Records.append(edit self, more: Records) {
+  @places.extend(more.places)
+  @positions.extend(more.positions)
+  @collections.extend(more.collections)
+  @offsets.extend(more.offsets)
+}

@@ -34,6 +34,15 @@ pub fn Sample.add(edit self, page: Page, from: Records, span: Span) {
   @records.extend(from, span.start, span.end)
 }
 
+// Adds the records that come next.
+pub fn Sample.append(edit self, more: Sample) {
+  for stretch in more.stretches {
+    @stretches.push(Stretch { ..stretch, start: @records.size() + stretch.start })
+  }
+
+  @records.append(more.records)
+}
+
 inline fn Sample.stretch_of(self, record: Size) -> Size {
   @stretches.partition_point(stretch => stretch.start <= record) - 1
 }
