@@ -6,6 +6,7 @@ import ./layout { Layout }
 import ./made_up
 import ./names { CollectionNames, Names }
 import ./plain
+import ./scan
 
 with CollectionNames = Names.new()
 
@@ -15,7 +16,8 @@ data Audited { verdicts: List<Verdict>, findings: List<Finding> = [], population
 // Each species' records have to be together.
 fn audited(text: Str) -> Audited {
   var parsed = Batch.new(Layout.of(header)), assessor = Assessor.new(Rules {})
-  parsed.parse(text)
+  var scanner = scan.Scanner.new(:csv, 4)
+  parsed.parse(edit scanner, text, text.size)
   var audit = Audited { verdicts: List.filled(parsed.records.size(), Verdict.within) }
   for run in parsed.runs {
     var species = Records {}

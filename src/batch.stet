@@ -1,11 +1,12 @@
 // Parses one piece of an archive into records.
-import ./degrees { Parsed }
+import ./degrees
 import ./globe { Position }
 import ./layout { Layout }
 import ./names { CollectionNames, Known }
 import ./page { Lines }
 import ./records { Place, Records, nowhere }
 import ./rows { Dialect, Row }
+import ./scan { Scanner, Window }
 import ./span { Span }
 
 // Records in a row that have the same species. `name` is a span of the batch's `names`.
@@ -33,24 +34,57 @@ pub fn Batch.new(layout: Layout, has_offsets: Bool = false) -> Batch {
 
 pub inline fn Batch.name(self, run: Run) -> [u8] { @names[run.name.start..run.name.end] }
 
-// `bytes` has whole rows. Lines are counted from 0, in a failure too.
-pub fn Batch.parse(edit self, bytes: [u8]) {
+// `bytes[..size]` has whole rows. Lines are counted from 0, in a failure too.
+pub fn Batch.parse(edit self, edit scanner: Scanner, bytes: [u8], size: Size) {
   @records.clear()
   @runs.clear()
   @holdings.clear()
   @names.clear()
   @lines = Lines.new()
-  layout = @layout
-  rows.each_row(bytes, layout.dialect, 0, row => @add_row(row))
-  @lines.end_at(rows.count_lines(bytes))
+  lines = scanner.split(bytes, size, part => match part {
+    :window(window) => @add_window(window)
+    :row(row, offset) => @add_row(row, offset)
+  })
+
+  @lines.end_at(lines)
   @end_run(@records.size())
-  if @has_offsets { @records.offsets.push(u32(bytes.size)) }
+  if @has_offsets { @records.offsets.push(u32(size)) }
 }
 
-inline fn Batch.add_row(edit self, row: Row) {
+simd fn Batch.add_window(edit self, window: Window) {
+  first = @records.size()
+  @lines.note(first, window.first_line)
+  if @has_offsets {
+    for row in 0..window.rows {
+      @records.offsets.push(u32(window.offset + window.start(row * window.width)))
+    }
+  }
+
+  var row: Size = 0
+  while row < window.rows {
+    @note_species(first + row, window.cell(row, @layout.species))
+    row = window.next_change(row, @layout.species)
+  }
+
+  row = 0
+  while row < window.rows {
+    collection = @note_collection(first + row, window.cell(row, @layout.collection))
+    row = window.next_change(row, @layout.collection)
+    @records.collections.grow_to(first + row, collection)
+  }
+
+  for each_row in 0..window.rows {
+    (place, position) =
+      @place_of(window.cell(each_row, @layout.latitude), window.cell(each_row, @layout.longitude))
+    @records.places.push(place)
+    @records.positions.push(position)
+  }
+}
+
+fn Batch.add_row(edit self, row: Row, offset: Size) {
   index = @records.size()
   @lines.note(index, row.line)
-  if @has_offsets { @records.offsets.push(u32(row.start())) }
+  if @has_offsets { @records.offsets.push(u32(offset + row.start())) }
 
   // Its cells may have slid into each other's columns, so none of them can be trusted.
   if row.size() != @layout.width {
@@ -59,16 +93,13 @@ inline fn Batch.add_row(edit self, row: Row) {
   }
 
   @note_species(index, row.cell(@layout.species))
-  (place, position) = place_of(
-    degrees.parse(@layout.dialect.unwrap(row.cell(@layout.latitude))),
-    degrees.parse(@layout.dialect.unwrap(row.cell(@layout.longitude))),
-  )
-
+  (place, position) = @place_of(row.cell(@layout.latitude), row.cell(@layout.longitude))
   @records.push(place, position, @note_collection(index, row.cell(@layout.collection)))
 }
 
-inline fn place_of(latitude: Parsed, longitude: Parsed) -> (Place, Position) {
-  match (latitude, longitude) {
+inline fn Batch.place_of(self, latitude: [u8], longitude: [u8]) -> (Place, Position) {
+  dialect = @layout.dialect
+  match (degrees.parse(dialect.unwrap(latitude)), degrees.parse(dialect.unwrap(longitude))) {
     (:valid(north), :valid(east)) => (:typed, Position { latitude: north, longitude: east })
     (:not_a_number, _) | (_, :not_a_number) => (:not_a_number, nowhere)
     (:blank, _) | (_, :blank) => (:blank, nowhere)

@@ -5,7 +5,8 @@ with CollectionNames = Names.new()
 
 fn batch_of(text: Str) -> Batch {
   var batch = Batch.new(Layout.of(header))
-  batch.parse(text)
+  var scanner = Scanner.new(:csv, 4)
+  batch.parse(edit scanner, text, text.size)
   batch
 }
 

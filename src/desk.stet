@@ -11,12 +11,14 @@ import ./page { Origin, Page, Quotes }
 import ./pieces { CannotCut, Extent, Piece }
 import ./rows { BadQuote }
 import ./sample { Sample }
+import ./scan { Scanner }
 import ./span { Span }
 import ./survey { Rules }
 
 // `buffer` starts with the piece of the file that was `last_read`.
 pub data Desk {
   layout: Layout,
+  scanner: Scanner,
   batch: Batch,
   species: Known = Known.new(),
   sample: Sample = Sample.new(),
@@ -28,7 +30,7 @@ pub data Desk {
 
 // Parses a piece of a stream into the batch.
 pub fn Desk.parse(edit self, piece: Piece) -> Page {
-  @batch.parse(piece.bytes) catch bad {
+  @batch.parse(edit @scanner, piece.bytes, piece.bytes.size) catch bad {
     fail BadQuote { line: piece.first_line + bad.line, fault: bad.fault }
   }
 
@@ -38,9 +40,10 @@ pub fn Desk.parse(edit self, piece: Piece) -> Page {
 
 // Reads a piece of a file, and parses it into the batch.
 pub fn Desk.read(edit self, file: io.File, extent: Extent) -> Page {
+  @buffer.grow_to(extent.size + scan.text_bytes, 0)
   if not extent.read(file, edit @buffer) { fail CannotCut {} }
   @last_read = Span { start: extent.start, end: extent.start + extent.size }
-  @batch.parse(@buffer[..extent.size]) catch _ { fail CannotCut {} }
+  @batch.parse(edit @scanner, @buffer, extent.size) catch _ { fail CannotCut {} }
   checksum = if @ledger.report is :records { crc.crc32c(0, @buffer[..extent.size]) } else { 0 }
   @page(extent.number, :in_file(extent, checksum))
 }
@@ -97,6 +100,7 @@ pub locked port Desks = Office { borrow, give_back, close }
 fn Office.borrow(edit self) -> Box<Desk> {
   @idle.pop() else Box.of(Desk {
     layout: @layout,
+    scanner: Scanner.new(@layout.dialect, @layout.width),
     batch: Batch.new(@layout, has_offsets: @is_file and @report is :repairs),
     assessor: Assessor.new(@rules),
     ledger: Ledger { report: @report },

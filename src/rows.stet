@@ -115,6 +115,21 @@ pub fn whole_rows_size(bytes: [u8], dialect: Dialect) -> Size {
   }
 }
 
+// Returns the size of at least one whole row, and of about `wanted` bytes of them, that `bytes`
+// begins with.
+pub fn some_rows_size(bytes: [u8], dialect: Dialect, wanted: Size) -> Size {
+  require wanted > 0
+
+  var tried = wanted
+  while tried < bytes.size {
+    size = whole_rows_size(bytes[..tried], dialect)
+    if size > 0 { return size }
+    tried *= 2
+  }
+
+  bytes.size
+}
+
 pub simd fn count_lines(bytes: [u8]) -> Int { bytes.count(byte => byte == '\n') }
 
 const needs_quotes = ascii_set(",\"\r\n")
