@@ -1,5 +1,6 @@
 // Parses one piece of an archive into records.
-import ./degrees
+import ./cloud { lanes, lanes_where }
+import ./degrees { Degrees }
 import ./globe { Position }
 import ./layout { Layout }
 import ./names { CollectionNames, Known }
@@ -26,6 +27,8 @@ pub type Batch {
   pub readonly lines: Lines = Lines.new(),
   names: List<u8> = [],
   collections: Known = Known.new(),
+  latitudes: Numbers = Numbers {},
+  longitudes: Numbers = Numbers {},
 }
 
 pub fn Batch.new(layout: Layout, has_offsets: Bool = false) -> Batch {
@@ -73,12 +76,82 @@ simd fn Batch.add_window(edit self, window: Window) {
     @records.collections.grow_to(first + row, collection)
   }
 
-  for each_row in 0..window.rows {
-    (place, position) =
-      @place_of(window.cell(each_row, @layout.latitude), window.cell(each_row, @layout.longitude))
-    @records.places.push(place)
-    @records.positions.push(position)
+  @add_positions(window)
+}
+
+// Reads the coordinates with vector code, and goes back for any that it couldn't read.
+inline fn Batch.add_positions(edit self, window: Window) {
+  first = @records.positions.size
+  blocks = (window.rows + lanes - 1) / lanes
+  @latitudes.copy_column(window, @layout.latitude)
+  @longitudes.copy_column(window, @layout.longitude)
+  @records.places.grow_by(window.rows, :typed)
+  @records.positions.grow_by(blocks * lanes, nowhere)
+  for block in 0..blocks {
+    (norths, easts) = (@latitudes.parse(block), @longitudes.parse(block))
+    var unread =
+      lanes_where(lane => (norths[lane] == degrees.unread) | (easts[lane] == degrees.unread))
+    edit positions = @records.positions[first..].chunk(block, lanes)
+    for lane in 0..lanes {
+      positions[lane] = Position {
+        latitude: or_zero(norths[lane]),
+        longitude: or_zero(easts[lane]),
+      }
+    }
+
+    while unread != 0 {
+      row = block * lanes + unread.trailing_zeros()
+      unread &= unread - 1
+      if row < window.rows { @read_position(window, row, first + row) }
+    }
   }
+
+  @records.positions.truncate(first + window.rows)
+}
+
+inline fn or_zero(angle: i32) -> Degrees {
+  if Degrees.of(angle) is some(valid) { valid } else { 0 }
+}
+
+fn Batch.read_position(edit self, window: Window, row: Size, index: Size) {
+  (place, position) =
+    @place_of(window.cell(row, @layout.latitude), window.cell(row, @layout.longitude))
+  @records.places[index] = place
+  @records.positions[index] = position
+}
+
+// A column of a window's coordinates, as `degrees.parse_words` takes them.
+type Numbers { firsts: List<u64> = [], seconds: List<u64> = [], sizes: List<u16> = [] }
+  where seconds.size == firsts.size, sizes.size == firsts.size
+
+fn Numbers.copy_column(edit self, window: Window, column: Size) {
+  if @firsts.size < window.rows + lanes {
+    room = 2 * window.rows + lanes
+    self = Numbers {
+      firsts: List.filled(room, 0),
+      seconds: List.filled(room, 0),
+      sizes: List.filled(room, 0),
+    }
+  }
+
+  gap = window.gap_after(column)
+  for row in 0..window.rows {
+    (start, next) = window.bounds(row * window.width + column)
+    @firsts[row] = window.text.load_le64(start)
+    @seconds[row] = window.text.load_le64(Int(start) + 8)
+    @sizes[row] = next - start - gap
+  }
+}
+
+inline fn Numbers.parse(self, block: Size) -> [i32; lanes] {
+  (firsts, seconds) = (@firsts.chunk(block, lanes), @seconds.chunk(block, lanes))
+  var sizes = [u64(0); lanes], angles = [i32(0); lanes]
+  for lane in 0..lanes { sizes[lane] = @sizes.chunk(block, lanes)[lane] }
+  for lane in 0..lanes {
+    angles[lane] = degrees.parse_words(firsts[lane], seconds[lane], sizes[lane])
+  }
+
+  angles
 }
 
 fn Batch.add_row(edit self, row: Row, offset: Size) {

@@ -24,3 +24,39 @@ test "the fast path agrees with the general one" (is_negative: Bool, whole: u8, 
   expect parse_plain(cell) is not none
   expect parse(cell) == parse_unusual(cell)
 }
+
+fn read_words(cell: [u8], after: u8) -> i32 {
+  bytes = concat([cell, [after; 16]])
+  parse_words(bytes.load_le64(0), bytes.load_le64(8), u64(cell.size))
+}
+
+fn check_words(cell: [u8], after: u8) {
+  angle = read_words(cell, after)
+  if angle != unread { expect parse(cell) == :valid(angle) }
+}
+
+test "every angle is read from words" (angle: Degrees, after: u8) {
+  for step in [1, 100, 100_000, per_degree] {
+    rounded = angle / i32(step) * i32(step)
+    expect read_words(format(rounded), after) == rounded
+  }
+}
+
+test "nothing short is misread from words" {
+  after = each(".5,".bytes)
+  alphabet = "-.07/:".bytes
+  for size in 0..=5 {
+    for code in 0..alphabet.size.pow(size) {
+      check_words(
+        List.filled_by(size, at => alphabet[code / alphabet.size.pow(at) % alphabet.size]),
+        after,
+      )
+    }
+  }
+}
+
+test "nor is a long number with one wrong byte" (at: u8, byte: u8, size: u8) {
+  var cell = copy each("-179.12345678", "180.0000001", "1.23456789").bytes
+  cell[at % cell.size] = byte
+  check_words(cell.first_items(4 + size % 12), '1')
+}

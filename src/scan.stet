@@ -29,6 +29,12 @@ pub data Window {
 // Returns where a cell starts. Cells are numbered on from row to row.
 pub inline fn Window.start(self, cell: Size) -> u16 { @marks.load_le16(2 * cell) }
 
+// Returns where a cell starts, and where the next does.
+pub inline fn Window.bounds(self, cell: Size) -> (u16, u16) {
+  both = @marks.load_le32(2 * cell)
+  (u16(both & 0xffff), u16(both >> 16))
+}
+
 // Returns how many bytes come between a cell of this column and the next cell.
 pub inline fn Window.gap_after(self, column: Size) -> u8 {
   if @is_crlf and column == @width - 1 { 2 } else { 1 }
