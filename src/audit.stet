@@ -6,7 +6,7 @@ import ./grouped { Scattered, Seams, Stitcher }
 import ./layout { Layout }
 import ./ledger { Example, Holder, Ledger, Report, Species }
 import ./names { CollectionNames, Names, SpeciesNames }
-import ./page { Page, Quotes, RecordId }
+import ./page { Page, RecordId }
 import ./pieces { CannotCut, Cutter, Stream }
 import ./rows { BadQuote }
 import ./shelves { Shelf }

@@ -2,6 +2,7 @@ import random
 import system { FakeDisk, FakeStdout }
 import ./assess
 import ./helpers { header }
+import ./listing
 import ./made_up
 import ./plain
 import ./tables
@@ -31,7 +32,7 @@ fn printed(report: Report, piece_bytes: Size, is_file: Bool, rules: Rules = Rule
   Stdout.out.clear()
   io.with_stdout(write => match report {
     :summary => write(summary.summary(audit, threshold))
-    :records => tables.records(audit, file)
+    :records => listing.print(audit, file)
     :repairs => tables.repairs(audit)
     :species => tables.species(audit, write)
     :populations => tables.populations(audit, write)
@@ -83,9 +84,9 @@ test "the records report stops if the file was rewritten, but not if it only gre
   file = io.open("in")
   audit = Audit.of_file(file, Request { report: :records, rules: Rules {}, piece_bytes: 50 })
   io.open_to_write("in").add("toad,A,1,2\n")
-  tables.records(audit, file)
+  listing.print(audit, file)
   expect Stdout.out.ends_with("21,,frog,A,1,2,accepted,\n")
 
   io.open_to_write("in").write_at(text.size - 2, "3")
-  expect tables.records(audit, file) fails io.Error { reason: :changed, .. }
+  expect listing.print(audit, file) fails io.Error { reason: :changed, .. }
 }

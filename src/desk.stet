@@ -7,8 +7,9 @@ import ./batch { Batch }
 import ./layout { Layout }
 import ./ledger { Ledger, Report }
 import ./names { Known }
-import ./page { Origin, Page, Quotes }
+import ./page { Origin, Page }
 import ./pieces { CannotCut, Extent, Piece }
+import ./quoting { Quotes }
 import ./rows { BadQuote }
 import ./sample { Sample }
 import ./scan { Scanner }
@@ -35,12 +36,14 @@ pub fn Desk.parse(edit self, piece: Piece) -> Page {
   }
 
   is_quoted = @ledger.report.quotes_records
-  @page(piece.number, if is_quoted { :kept(Quotes.of(piece.bytes, @layout)) } else { :not_needed })
+  @page(
+    piece.number,
+    if is_quoted { :kept(Quotes.of(piece.bytes, @layout, edit @scanner)) } else { :not_needed },
+  )
 }
 
 // Reads a piece of a file, and parses it into the batch.
 pub fn Desk.read(edit self, file: io.File, extent: Extent) -> Page {
-  @buffer.grow_to(extent.size + scan.text_bytes, 0)
   if not extent.read(file, edit @buffer) { fail CannotCut {} }
   @last_read = Span { start: extent.start, end: extent.start + extent.size }
   @batch.parse(edit @scanner, @buffer, extent.size) catch _ { fail CannotCut {} }
@@ -72,7 +75,7 @@ pub fn Desk.assess_in_file(edit self, file: io.File) {
 
 // It can only fail if the file has changed.
 fn quote_row(bytes: [u8], layout: Layout, edit out: List<u8>) {
-  rows.each_row(bytes, layout.dialect, 0, row => page.quote(row, layout, edit out)) catch _ {
+  rows.each_row(bytes, layout.dialect, 0, row => quoting.quote(row, layout, edit out)) catch _ {
     fail CannotCut {}
   }
 }

@@ -5,6 +5,7 @@ import ./audit { Audit, Request }
 import ./grid { Kilometers }
 import ./layout { BadHeader }
 import ./ledger { Report }
+import ./listing
 import ./pieces
 import ./rows { BadQuote }
 import ./summary { summary }
@@ -32,7 +33,7 @@ fn print_report(audited: Audit, file: read io.File?, options: Options) {
   threshold = Threshold { min_repeats: options.min_repeats, min_percent: options.min_percent }
   io.with_stdout(write => match options.report {
     :summary => write(summary(audited, threshold))
-    :records => tables.records(audited, file)
+    :records => listing.print(audited, file)
     :repairs => tables.repairs(audited)
     :species => tables.species(audited, write)
     :populations => tables.populations(audited, write)

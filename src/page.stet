@@ -1,10 +1,9 @@
 // What's remembered of each piece of an archive, so that reports can cite and quote its records.
 import leb128
 import ./assess { Verdict }
-import ./layout { Layout }
 import ./pieces { Extent }
+import ./quoting { Quotes }
 import ./range { Repair }
-import ./rows { Row }
 import ./span { Span }
 
 // Ids are in the archive's order.
@@ -29,37 +28,6 @@ pub fn Lines.end_at(edit self, count: Int) { @count = count }
 
 pub inline fn Lines.of(self, index: Size) -> Int {
   index + (@jumps[..@jumps.partition_point(jump => jump.index <= index)].last()?.extra else 0)
-}
-
-pub const original_headings = "line,id,species,collection,latitude,longitude"
-
-// Appends a row's `original_headings` as CSV, from the comma after its line.
-pub inline fn quote(row: Row, layout: Layout, edit out: List<u8>) {
-  out.push(',')
-  if layout.id is some(column) { layout.dialect.copy_cell(row.cell(column), edit out) }
-  for column in [layout.species, layout.collection, layout.latitude, layout.longitude] {
-    out.push(',')
-    layout.dialect.copy_cell(row.cell(column), edit out)
-  }
-}
-
-// Each record's original cells, as `quote` writes them.
-pub type Quotes { cells: List<u8> = [], ends: List<Size> = [] }
-
-pub fn Quotes.of(bytes: [u8], layout: Layout) -> Quotes {
-  var cells = List<u8>(), ends = List<Size>()
-  rows.each_row(bytes, layout.dialect, 0, row => {
-    quote(row, layout, edit cells)
-    ends.push(cells.size)
-  })
-
-  cells.shrink_to_fit()
-  ends.shrink_to_fit()
-  Quotes { cells, ends }
-}
-
-pub inline fn Quotes.at(self, index: Size) -> [u8] {
-  @cells[if index == 0 { 0 } else { @ends[index - 1] }..@ends[index]]
 }
 
 // `cells` is a span of its remarks' cells, and `km` is the distance from the population's middle.

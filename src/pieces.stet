@@ -2,6 +2,7 @@
 import io
 import ./layout { Layout }
 import ./rows { Dialect }
+import ./scan
 
 // Small enough that a piece stays in a core's cache.
 pub const default_piece_bytes = 1 << 19
@@ -49,9 +50,10 @@ pub fn Stream.next(edit self) -> Piece? {
 // Where a piece is in a file.
 pub data Extent { number: u32, start: Size, size: Size }
 
-// Reads a piece into the start of `buffer`. Returns false if the file has become too short for it.
+// Reads a piece into the start of `buffer`, with room after it for a scanner. Returns false if the
+// file has become too short for it.
 pub fn Extent.read(self, file: io.File, edit buffer: List<u8>) -> Bool {
-  buffer.grow_to(@size, 0)
+  buffer.grow_to(@size + scan.text_bytes, 0)
   file.read_at(@start, edit buffer[..@size]) == @size
 }
 

@@ -1,74 +1,21 @@
-// The reports that are written as CSV.
+// The reports that are written as CSV, apart from the one in listing.stet.
 import cores
-import crc
 import io
-import ./assess { Verdict }
 import ./audit { Audit }
 import ./degrees
 import ./globe
-import ./layout { Layout }
 import ./mistakes { Mistake }
-import ./page { Page, Proposal, Quotes }
+import ./page { Page, Proposal }
+import ./quoting
 import ./range { Population }
 import ./rows
 import ./tally { Tally, Threshold }
 
-// Renders pages on all cores, and prints them in order.
-inline fn print_pages<E: Copy>(pages: [Page], render: concurrent fn(Page) -> List<u8> fails E) {
-  _ = cores.fold(pages, :in_order, 0, render, (edit _, take text) => Stdout.write(text))
-}
-
-// Prints a row for every record, in the archive's order. `file` has the archive, unless it's a
-// stream.
-pub fn records(audit: Audit, file: read io.File?) {
-  Stdout.write("{page.original_headings},status,reason\n")
-  print_pages(audit.pages, listed => match listed.origin {
-    :kept(quotes) => kept_rows(listed, quotes)
-    :in_file(extent, checksum) => {
-      source = file else panic("the pages are in a file")
-      var bytes = List<u8>()
-      if not extent.read(source, edit bytes) or crc.crc32c(0, bytes) != checksum {
-        fail source.error(:changed)
-      }
-
-      rows_read_again(listed, bytes, audit.layout) catch _ { fail source.error(:changed) }
-    }
-    :not_needed => panic("this report needs the cells")
-  })
-}
-
-const verdict_cells: List<Text> =
-  Verdict.all.map(verdict => ",{verdict.status.name},{verdict.reason}\n")
-
-fn kept_rows(listed: Page, quotes: Quotes) -> List<u8> {
-  var out = List<u8>()
-  for index, verdict in listed.verdicts() {
-    out.extend_number(listed.line(index), 10)
-    out.extend(quotes.at(index))
-    out.extend(verdict_cells[Int(verdict)])
-  }
-
-  out
-}
-
-fn rows_read_again(listed: Page, bytes: [u8], layout: Layout) -> List<u8> {
-  verdicts = listed.verdicts()
-  var out = List<u8>(), index = 0
-  rows.each_row(bytes, layout.dialect, listed.first_line, row => {
-    out.extend_number(row.line, 10)
-    page.quote(row, layout, edit out)
-    out.extend(verdict_cells[Int(verdicts[index])])
-    index += 1
-  })
-
-  out
-}
-
 // Prints a row for every proposed repair. A record that has several has a row for each.
 pub fn repairs(audit: Audit) {
-  Stdout.write("{page.original_headings},mistake,proposed_latitude,proposed_longitude,")
+  Stdout.write("{quoting.headings},mistake,proposed_latitude,proposed_longitude,")
   Stdout.write("population,km_from_middle\n")
-  print_pages(audit.pages, repair_rows)
+  _ = cores.fold(audit.pages, :in_order, 0, repair_rows, (edit _, take text) => Stdout.write(text))
 }
 
 fn repair_rows(listed: Page) -> List<u8> {
