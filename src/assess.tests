@@ -1,12 +1,11 @@
 import random
-import ./batch { Batch }
+import ./batch { Batch, Tools }
 import ./grid
 import ./helpers { at, disk, haversine_km, header, lines }
 import ./layout { Layout }
 import ./made_up
 import ./names { CollectionNames, Names }
 import ./plain
-import ./scan
 
 with CollectionNames = Names.new()
 
@@ -16,8 +15,8 @@ data Audited { verdicts: List<Verdict>, findings: List<Finding> = [], population
 // Each species' records have to be together.
 fn audited(text: Str) -> Audited {
   var parsed = Batch.new(Layout.of(header)), assessor = Assessor.new(Rules {})
-  var scanner = scan.Scanner.new(:csv, 4)
-  parsed.parse(edit scanner, text, text.size)
+  var tools = Tools.new(Layout.of(header))
+  parsed.parse(edit tools, text, text.size)
   var audit = Audited { verdicts: List.filled(parsed.records.size(), Verdict.within) }
   for run in parsed.runs {
     var species = Records {}

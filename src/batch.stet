@@ -1,9 +1,10 @@
 // Parses one piece of an archive into records.
-import ./cloud { lanes, lanes_where }
-import ./degrees { Degrees }
+import ./columns { Columns }
+import ./degrees
 import ./globe { Position }
 import ./layout { Layout }
 import ./names { CollectionNames, Known }
+import ./recent { Recent }
 import ./page { Lines }
 import ./records { Place, Records, nowhere }
 import ./rows { Dialect, Row }
@@ -27,8 +28,7 @@ pub type Batch {
   pub readonly lines: Lines = Lines.new(),
   names: List<u8> = [],
   collections: Known = Known.new(),
-  latitudes: Numbers = Numbers {},
-  longitudes: Numbers = Numbers {},
+  recent: Recent = Recent.new(),
 }
 
 pub fn Batch.new(layout: Layout, has_offsets: Bool = false) -> Batch {
@@ -37,15 +37,22 @@ pub fn Batch.new(layout: Layout, has_offsets: Bool = false) -> Batch {
 
 pub inline fn Batch.name(self, run: Run) -> [u8] { @names[run.name.start..run.name.end] }
 
+// The scratch memory for parsing.
+pub data Tools { scanner: Scanner, columns: Columns }
+
+pub fn Tools.new(layout: Layout) -> Tools {
+  Tools { scanner: Scanner.new(layout.dialect, layout.width), columns: Columns.new() }
+}
+
 // `bytes[..size]` has whole rows. Lines are counted from 0, in a failure too.
-pub fn Batch.parse(edit self, edit scanner: Scanner, bytes: [u8], size: Size) {
+pub fn Batch.parse(edit self, edit tools: Tools, bytes: [u8], size: Size) {
   @records.clear()
   @runs.clear()
   @holdings.clear()
   @names.clear()
   @lines = Lines.new()
-  lines = scanner.split(bytes, size, part => match part {
-    :window(window) => @add_window(window)
+  lines = tools.scanner.split(bytes, size, part => match part {
+    :window(window) => @add_window(window, edit tools.columns)
     :row(row, offset) => @add_row(row, offset)
   })
 
@@ -54,63 +61,54 @@ pub fn Batch.parse(edit self, edit scanner: Scanner, bytes: [u8], size: Size) {
   if @has_offsets { @records.offsets.push(u32(size)) }
 }
 
-simd fn Batch.add_window(edit self, window: Window) {
+fn Batch.add_window(edit self, window: Window, edit picked: Columns) {
   first = @records.size()
   @lines.note(first, window.first_line)
-  if @has_offsets {
-    for row in 0..window.rows {
-      @records.offsets.push(u32(window.offset + window.start(row * window.width)))
-    }
-  }
+  if @has_offsets { @add_offsets(window) }
+  picked.pick(window, @layout)
+  @add_names(window, picked, first)
+  @add_positions(window, edit picked, first)
+}
 
-  var row: Size = 0
-  while row < window.rows {
+fn Batch.add_offsets(edit self, window: Window) {
+  first = @records.offsets.size
+  @records.offsets.grow_by(window.rows, 0)
+  for row, edit offset in @records.offsets[first..] {
+    offset = u32(window.offset + window.start(row * window.width))
+  }
+}
+
+// An archive is grouped, so a cell usually has the name that the row before had.
+simd fn Batch.add_names(edit self, window: Window, picked: Columns, first: Size) {
+  for change in 0..picked.species.size {
+    row = picked.species.row(change)
     @note_species(first + row, window.cell(row, @layout.species))
-    row = window.next_change(row, @layout.species)
   }
 
-  row = 0
-  while row < window.rows {
-    collection = @note_collection(first + row, window.cell(row, @layout.collection))
-    row = window.next_change(row, @layout.collection)
-    @records.collections.grow_to(first + row, collection)
+  @records.collections.grow_by(window.rows + 16, 0)
+  for change in 0..picked.collections.size {
+    (row, next) = (picked.collections.row(change), picked.collections.row(change + 1))
+    (start, end) = window.bounds(row * window.width + @layout.collection)
+    collection = @recent.number(window.text, start, end - start, () => {
+      collection_of(window.cell(row, @layout.collection), @layout.dialect, edit @collections)
+    })
+
+    @holdings.push(Holding { start: first + row, collection })
+    for at in first + row..first + next by 16 {
+      edit some_records = @records.collections[at..at + 16]
+      for k in 0..16 { some_records[k] = collection }
+    }
   }
 
-  @add_positions(window)
+  @records.collections.truncate(first + window.rows)
 }
 
-// Reads the coordinates with vector code, and goes back for any that it couldn't read.
-inline fn Batch.add_positions(edit self, window: Window) {
-  first = @records.positions.size
-  blocks = (window.rows + lanes - 1) / lanes
-  @latitudes.copy_column(window, @layout.latitude)
-  @longitudes.copy_column(window, @layout.longitude)
+fn Batch.add_positions(edit self, window: Window, edit picked: Columns, first: Size) {
   @records.places.grow_by(window.rows, :typed)
-  @records.positions.grow_by(blocks * lanes, nowhere)
-  for block in 0..blocks {
-    (norths, easts) = (@latitudes.parse(block), @longitudes.parse(block))
-    var unread =
-      lanes_where(lane => (norths[lane] == degrees.unread) | (easts[lane] == degrees.unread))
-    edit positions = @records.positions[first..].chunk(block, lanes)
-    for lane in 0..lanes {
-      positions[lane] = Position {
-        latitude: or_zero(norths[lane]),
-        longitude: or_zero(easts[lane]),
-      }
-    }
-
-    while unread != 0 {
-      row = block * lanes + unread.trailing_zeros()
-      unread &= unread - 1
-      if row < window.rows { @read_position(window, row, first + row) }
-    }
-  }
-
+  @records.positions.grow_by(window.rows.round_up(columns.lanes), nowhere)
+  picked.parse(window, @layout, edit @records.positions[first..])
   @records.positions.truncate(first + window.rows)
-}
-
-inline fn or_zero(angle: i32) -> Degrees {
-  if Degrees.of(angle) is some(valid) { valid } else { 0 }
+  picked.each_unread(window.rows, row => @read_position(window, row, first + row))
 }
 
 fn Batch.read_position(edit self, window: Window, row: Size, index: Size) {
@@ -118,40 +116,6 @@ fn Batch.read_position(edit self, window: Window, row: Size, index: Size) {
     @place_of(window.cell(row, @layout.latitude), window.cell(row, @layout.longitude))
   @records.places[index] = place
   @records.positions[index] = position
-}
-
-// A column of a window's coordinates, as `degrees.parse_words` takes them.
-type Numbers { firsts: List<u64> = [], seconds: List<u64> = [], sizes: List<u16> = [] }
-  where seconds.size == firsts.size, sizes.size == firsts.size
-
-fn Numbers.copy_column(edit self, window: Window, column: Size) {
-  if @firsts.size < window.rows + lanes {
-    room = 2 * window.rows + lanes
-    self = Numbers {
-      firsts: List.filled(room, 0),
-      seconds: List.filled(room, 0),
-      sizes: List.filled(room, 0),
-    }
-  }
-
-  gap = window.gap_after(column)
-  for row in 0..window.rows {
-    (start, next) = window.bounds(row * window.width + column)
-    @firsts[row] = window.text.load_le64(start)
-    @seconds[row] = window.text.load_le64(Int(start) + 8)
-    @sizes[row] = next - start - gap
-  }
-}
-
-inline fn Numbers.parse(self, block: Size) -> [i32; lanes] {
-  (firsts, seconds) = (@firsts.chunk(block, lanes), @seconds.chunk(block, lanes))
-  var sizes = [u64(0); lanes], angles = [i32(0); lanes]
-  for lane in 0..lanes { sizes[lane] = @sizes.chunk(block, lanes)[lane] }
-  for lane in 0..lanes {
-    angles[lane] = degrees.parse_words(firsts[lane], seconds[lane], sizes[lane])
-  }
-
-  angles
 }
 
 fn Batch.add_row(edit self, row: Row, offset: Size) {
@@ -210,11 +174,14 @@ inline fn Batch.end_run(edit self, end: Size) {
 
 // Returns the number of the record's collection.
 fn Batch.note_collection(edit self, index: Size, cell: [u8]) -> u32 {
-  dialect = @layout.dialect
-  collection = with_name(cell, dialect, name => @collections.number(CollectionNames, name))
+  collection = collection_of(cell, @layout.dialect, edit @collections)
   if @holdings.last()?.collection != collection {
     @holdings.push(Holding { start: index, collection })
   }
 
   collection
+}
+
+fn collection_of(cell: [u8], dialect: Dialect, edit known: Known) -> u32 {
+  with_name(cell, dialect, name => known.number(CollectionNames, name))
 }

@@ -5,8 +5,8 @@ with CollectionNames = Names.new()
 
 fn batch_of(text: Str) -> Batch {
   var batch = Batch.new(Layout.of(header))
-  var scanner = Scanner.new(:csv, 4)
-  batch.parse(edit scanner, text, text.size)
+  var tools = Tools.new(Layout.of(header))
+  batch.parse(edit tools, text, text.size)
   batch
 }
 

@@ -47,63 +47,62 @@ inline fn parse_plain(cell: [u8]) -> Int? {
   if is_negative { -units } else { units }
 }
 
-const zeros: u64 = 0x3030_3030_3030_3030
-const point = u64('.' ^ '0')
+const zeros: u32 = 0x3030_3030
+const point = u32('.' ^ '0')
 
-// No angle has this value.
-pub const unread = i32.min_value()
-
-// Reads a cell of `size` bytes from two little-endian words, whatever follows it in them.
+// Reads a cell of `size` bytes from three little-endian words, whatever follows it in them. It has
+// no branches, and every number is a u32, so that a loop reads 16 cells at a time.
 //
-// Returns what `parse` would, or `unread` if the cell is anything but an optional minus sign, one
-// to three digits and up to seven decimal places. It has no branches, so a loop becomes vector
-// code.
-pub inline fn parse_words(first: u64, second: u64, size: u64) -> i32 {
+// Returns what `parse` would, or 0 if the cell is anything but an optional minus sign, one to three
+// digits and up to seven decimal places. So a caller has to `parse` any cell that gives 0.
+pub inline fn parse_words(first: u32, second: u32, third: u32, size: u32) -> Degrees {
   require size < 1 << 16
 
-  // Offsets are in bits. Each digit becomes its value.
+  // Each digit becomes its value, and the sign is shifted out. Lengths are in bits.
   is_negative = first & 0xff == '-'
-  start = if is_negative { 8 } else { 0 }
-  length = Int(size) * 8 - start
-  text = (first ^ zeros) >> start
-  point_at = if text & 0xff00 == point << 8 {
+  head = zeros ^ if is_negative { (first >> 8) | (second <<% 24) } else { first }
+  middle = zeros ^ if is_negative { (second >> 8) | (third <<% 24) } else { second }
+  tail = zeros ^ if is_negative { third >> 8 } else { third }
+  length = if is_negative { max(size * 8, 8) - 8 } else { size * 8 }
+
+  point_at: u32 = if head & 0xff00 == point << 8 {
     8
-  } else if text & 0xff_0000 == point << 16 {
+  } else if head & 0xff_0000 == point << 16 {
     16
   } else {
     24
   }
 
-  whole_length = max(min(point_at, length), 0)
-  fraction_at = start + point_at + 8
-  fraction_length = max(length - point_at - 8, 0)
+  fraction_length = max(length, point_at + 8) - (point_at + 8)
+  whole = (head <<% (24 - min(point_at, length))) <<% 8
+  coarse =
+    first_bytes((head >> 8 >> point_at) | (middle <<% (24 - point_at)), min(fraction_length, 32))
+  fine = first_bytes(
+    (middle >> 8 >> point_at) | (tail <<% (24 - point_at)),
+    min(max(fraction_length, 32), 56) - 32,
+  ) <<% 8
 
-  // The two leading digits go in one word, and the other eight in another.
-  whole = (text <<% (64 - 8 - whole_length)) <<% 8
-  fraction = ((first ^ zeros) >> fraction_at) | ((second ^ zeros) <<% (64 - fraction_at))
-  digits = (whole >> 56) | ((fraction & ~(u64.max_value() <<% min(fraction_length, 56))) << 8)
-  leading = (whole >> 40) & 0xffff
-  units = ((leading & 0xff) * 10 + (leading >> 8)) * 100_000_000 + value_of(digits)
+  units = min(value_of(whole), 181) * per_degree + value_of(coarse) * 1000 + value_of(fine)
+  var faults = over_nine(whole) | over_nine(coarse) | over_nine(fine)
+  faults |= if length > point_at { ((head >> point_at) & 0xff) ^ point } else { 0 }
+  faults |= if fraction_length > 8 * places { 1 } else { 0 }
+  angle = i32(if faults != 0 { 0 } else if units > limit { 0 } else { units })
+  if is_negative { -angle } else { angle }
+}
 
-  is_read = (whole_length > 0)
-    & ((length <= point_at) | ((text >> point_at) & 0xff == point))
-    & (fraction_length <= 8 * places)
-    & ((over_nine(whole) | over_nine(digits)) == 0)
-    & (units <= limit)
-  angle = i32(min(units, limit))
-  if not is_read { unread } else if is_negative { -angle } else { angle }
+inline fn first_bytes(word: u32, bits: u32) -> u32 {
+  require bits <= 32
+
+  word & ~((u32.max_value() <<% (bits / 2)) <<% (bits / 2))
 }
 
 // Returns something other than zero if any byte is over nine.
-inline fn over_nine(digits: u64) -> u64 {
-  ((digits +% 0x7676_7676_7676_7676) | digits) & 0x8080_8080_8080_8080
-}
+inline fn over_nine(digits: u32) -> u32 { ((digits +% 0x7676_7676) | digits) & 0x8080_8080 }
 
-// Reads eight digits, with the first in the lowest byte, by joining neighbors three times over.
-inline fn value_of(digits: u64) -> u64 {
-  twos = ((digits *% 10) +% (digits >> 8)) & 0x00ff_00ff_00ff_00ff
-  fours = (twos * 100 + (twos >> 16)) & 0x0000_ffff_0000_ffff
-  (fours & 0xffff) * 10_000 + (fours >> 32)
+// Reads four digits, with the first in the lowest byte. Each product joins neighbors.
+inline fn value_of(digits: u32) -> u32 {
+  twos = ((digits *% (10 * 256 + 1)) >> 8) & 0x00ff_00ff
+  (twos *% (100 * 65_536 + 1)) >> 16
 }
 
 // Handles spaces around the number, a plus sign and exponents, which R and pandas write.

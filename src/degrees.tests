@@ -27,12 +27,12 @@ test "the fast path agrees with the general one" (is_negative: Bool, whole: u8, 
 
 fn read_words(cell: [u8], after: u8) -> i32 {
   bytes = concat([cell, [after; 16]])
-  parse_words(bytes.load_le64(0), bytes.load_le64(8), u64(cell.size))
+  parse_words(bytes.load_le32(0), bytes.load_le32(4), bytes.load_le32(8), u32(cell.size))
 }
 
 fn check_words(cell: [u8], after: u8) {
   angle = read_words(cell, after)
-  if angle != unread { expect parse(cell) == :valid(angle) }
+  if angle != 0 { expect parse(cell) == :valid(angle) }
 }
 
 test "every angle is read from words" (angle: Degrees, after: u8) {

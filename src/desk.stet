@@ -3,7 +3,7 @@
 import crc
 import io
 import ./assess { Assessor }
-import ./batch { Batch }
+import ./batch { Batch, Tools }
 import ./layout { Layout }
 import ./ledger { Ledger, Report }
 import ./names { Known }
@@ -12,14 +12,13 @@ import ./pieces { CannotCut, Extent, Piece }
 import ./quoting { Quotes }
 import ./rows { BadQuote }
 import ./sample { Sample }
-import ./scan { Scanner }
 import ./span { Span }
 import ./survey { Rules }
 
 // `buffer` starts with the piece of the file that was `last_read`.
 pub data Desk {
   layout: Layout,
-  scanner: Scanner,
+  tools: Tools,
   batch: Batch,
   species: Known = Known.new(),
   sample: Sample = Sample.new(),
@@ -31,14 +30,18 @@ pub data Desk {
 
 // Parses a piece of a stream into the batch.
 pub fn Desk.parse(edit self, piece: Piece) -> Page {
-  @batch.parse(edit @scanner, piece.bytes, piece.bytes.size) catch bad {
+  @batch.parse(edit @tools, piece.bytes, piece.bytes.size) catch bad {
     fail BadQuote { line: piece.first_line + bad.line, fault: bad.fault }
   }
 
   is_quoted = @ledger.report.quotes_records
   @page(
     piece.number,
-    if is_quoted { :kept(Quotes.of(piece.bytes, @layout, edit @scanner)) } else { :not_needed },
+    if is_quoted {
+      :kept(Quotes.of(piece.bytes, @layout, edit @tools.scanner))
+    } else {
+      :not_needed
+    },
   )
 }
 
@@ -46,7 +49,7 @@ pub fn Desk.parse(edit self, piece: Piece) -> Page {
 pub fn Desk.read(edit self, file: io.File, extent: Extent) -> Page {
   if not extent.read(file, edit @buffer) { fail CannotCut {} }
   @last_read = Span { start: extent.start, end: extent.start + extent.size }
-  @batch.parse(edit @scanner, @buffer, extent.size) catch _ { fail CannotCut {} }
+  @batch.parse(edit @tools, @buffer, extent.size) catch _ { fail CannotCut {} }
   checksum = if @ledger.report is :records { crc.crc32c(0, @buffer[..extent.size]) } else { 0 }
   @page(extent.number, :in_file(extent, checksum))
 }
@@ -103,7 +106,7 @@ pub locked port Desks = Office { borrow, give_back, close }
 fn Office.borrow(edit self) -> Box<Desk> {
   @idle.pop() else Box.of(Desk {
     layout: @layout,
-    scanner: Scanner.new(@layout.dialect, @layout.width),
+    tools: Tools.new(@layout),
     batch: Batch.new(@layout, has_offsets: @is_file and @report is :repairs),
     assessor: Assessor.new(@rules),
     ledger: Ledger { report: @report },

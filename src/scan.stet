@@ -10,6 +10,9 @@ import ./rows { Dialect, Row }
 const window_bytes = 1 << 14
 const window_blocks = window_bytes / 64
 
+// A row has at least a separator and a line feed.
+pub const most_rows = window_bytes / 2
+
 // A window's text is this long, whatever follows its rows. So any u16 is an offset in it, and a
 // vector can be read from there.
 pub const text_bytes = (1 << 16) + 64
@@ -24,7 +27,7 @@ pub data Window {
   is_crlf: Bool,
   offset: Size,
   first_line: Int,
-} where text.size == text_bytes
+} where text.size == text_bytes, rows <= most_rows, width <= window_bytes
 
 // Returns where a cell starts. Cells are numbered on from row to row.
 pub inline fn Window.start(self, cell: Size) -> u16 { @marks.load_le16(2 * cell) }
@@ -43,30 +46,6 @@ pub inline fn Window.gap_after(self, column: Size) -> u8 {
 pub inline fn Window.cell(self, row: Size, column: Size) -> [u8] {
   cell = row * @width + column
   @text[@start(cell)..@start(cell + 1) - @gap_after(column)]
-}
-
-// Returns the first row after this one whose cell in the column is written differently, or `rows`.
-pub inline fn Window.next_change(self, row: Size, column: Size) -> Size {
-  var cell = row * @width + column, next = row + 1
-
-  // With its separator, a cell can't match the start of a longer one.
-  (start, size) = (@start(cell), @start(cell + 1) - @start(cell))
-  if size > 64 {
-    while next < @rows and @cell(next, column) == @cell(row, column) { next += 1 }
-    return next
-  }
-
-  var bytes = [u8(0); 64]
-  for k in 0..64 { bytes[k] = @text[Int(start) + k] }
-  compared = u64.max_value() >> (64 - size)
-  while next < @rows {
-    cell += @width
-    at = Int(@start(cell))
-    if masks.bitmask_x64(k => @text[at + k] != bytes[k]) & compared != 0 { break }
-    next += 1
-  }
-
-  next
 }
 
 // A row's offsets count from `offset`.
