@@ -1,4 +1,5 @@
 // Many directions, stored an axis to a list so that vector instructions can sum and compare them.
+import hint
 import ./globe { Axis, Direction, Position, Separation, unit }
 
 pub const lanes = 8
@@ -139,6 +140,26 @@ pub simd fn Cloud.fill(edit self, positions: [Position]) {
   if whole < @blocks { @set_block(whole, Block.of(rest)) }
 }
 
+// Refills this cloud with `size` directions, which it asks for in order.
+pub inline fn Cloud.fill_by(edit self, size: Size, direction_at: fn(Size) -> Direction) {
+  @resize(size)
+  for i in 0..size {
+    Direction { x, y, z } = direction_at(i)
+    (@xs[i], @ys[i], @zs[i]) = (x, y, z)
+  }
+
+  if size == 0 { return }
+  var last = @block(@blocks - 1)
+  for lane in 0..lanes {
+    last.set(
+      lane,
+      if (@blocks - 1) * lanes + lane < size { last.direction(lane) } else { @direction(size - 1) },
+    )
+  }
+
+  @set_block(@blocks - 1, last)
+}
+
 // Refills this cloud with another's directions at these indexes.
 pub fn Cloud.select(edit self, from: Cloud, indexes: [u32]) {
   @resize(indexes.size)
@@ -148,6 +169,20 @@ pub fn Cloud.select(edit self, from: Cloud, indexes: [u32]) {
     @xs[i] = from.xs[index]
     @ys[i] = from.ys[index]
     @zs[i] = from.zs[index]
+  }
+}
+
+// Sets `near` to the bits of `Block.within`, for each block from `first` on.
+pub simd fn Cloud.mark_within(self, from: Direction, limit: Int, first: Size, edit near: [u8]) {
+  require near.size >= @blocks
+
+  hint.no_inline()
+
+  var row = [0; lanes]
+  for number in first..@blocks {
+    block = @block(number)
+    for lane in 0..lanes { row[lane] = globe.separation(block.direction(lane), from) }
+    near[number] = lanes_where(lane => row[lane] <= limit)
   }
 }
 

@@ -8,16 +8,18 @@ pub type Kilometers = Int where 1 <= it <= 20_000
 pub type CubeKey = Int
 
 // Cubes of one size. `scale` is 2^40 over their side, which turns a division into a product.
-pub type Lattice { scale: Int where 0 <= it < 1 << 28 }
+pub type Lattice { scale: u32 where it < 1 << 28 }
 
 // The side is at least 250 m, which keeps a cube's place on an axis within its 20 bits.
 pub fn Lattice.new(side: Int) -> Lattice {
   require side >= 20_000
 
-  Lattice { scale: (1 << 40) / side }
+  Lattice { scale: u32((1 << 40) / side) }
 }
 
-inline fn Lattice.place(self, axis: Axis) -> Int { ((Int(axis) + unit) * @scale) >> 40 }
+inline fn Lattice.place(self, axis: Axis) -> Int {
+  Int((u64(u32(axis + unit)) * u64(@scale)) >> 40)
+}
 
 inline fn pack(x: Int, y: Int, z: Int) -> CubeKey { (x <<% 40) | (y <<% 20) | z }
 

@@ -2,6 +2,7 @@
 //
 // A site that nothing covers yet becomes a leader, and covers the others in its reach. That leaves
 // far fewer clusters than sites, and only those whose leaders are close have to be compared.
+import masks
 import ./cloud { Block, Cloud, lanes }
 import ./globe { Direction }
 import ./grid { Grid, Landmark, Reach }
@@ -14,7 +15,8 @@ pub type Islands {
   reach: Reach,
   pub readonly of_site: List<u32> = [],
   pub readonly count: Size = 0,
-  uncovered: List<u8> = [],  // a bit for each site
+  uncovered: List<u64> = [],  // a bit for each site
+  near: List<u8> = [],
   clusters: List<Cluster> = [],
   leaders: List<Block> = [],
   members: List<Block> = [],
@@ -29,7 +31,9 @@ const default_most_leaders = 1024
 pub fn Islands.find(edit self, sites: Cloud, most_leaders: Size = default_most_leaders) {
   @of_site.clear()
   @of_site.grow_to(sites.size, 0)
-  if @cover(sites, most_leaders) {
+  if sites.size <= min(64, most_leaders) {
+    @compare_all(sites)
+  } else if @cover(sites, most_leaders) {
     @join_clusters()
     @number_islands()
   } else {
@@ -37,32 +41,67 @@ pub fn Islands.find(edit self, sites: Cloud, most_leaders: Size = default_most_l
   }
 }
 
+// Most species have so few sites that it's quickest to compare every pair, into a word of bits
+// each.
+simd fn Islands.compare_all(edit self, sites: Cloud) {
+  require sites.size <= 64
+
+  @near.grow_to(64 * 8, 0)
+  edit near = @near[..64 * 8]
+  for number in 0..min(sites.blocks, 8) {
+    block = sites.block(number)
+    for site in 0..sites.size {
+      near[8 * site + number] = block.within(sites.direction(site), @reach.separation)
+    }
+  }
+
+  var unreached = first_bits(sites.size)
+  @count = 0
+  while unreached != 0 {
+    var frontier = unreached & ~masks.clear_first_set_bit(unreached)
+    while frontier != 0 {
+      unreached &= ~frontier
+      site = masks.first_set_bit(frontier)
+      @of_site[site] = u32(@count)
+      frontier = masks.clear_first_set_bit(frontier) | (near.load_le64(8 * site) & unreached)
+    }
+
+    @count += 1
+  }
+}
+
+inline fn first_bits(count: Size) -> u64 {
+  if count >= 64 { u64.max_value() } else { (u64(1) << count) - 1 }
+}
+
 // Sets `of_site` to each site's cluster. Gives up once it seems to be heading for too many.
 simd fn Islands.cover(edit self, sites: Cloud, most_leaders: Size) -> Bool {
+  words = sites.size.ceil_div(64)
   @clusters.clear()
   @leaders.clear()
   @members.clear()
+  @near.grow_to(8 * words, 0)
   @uncovered.clear()
-  @uncovered.grow_to(sites.blocks, 0xff)
-  if edit @uncovered.last() is some(last) { last >>= sites.blocks * lanes - sites.size }
+  for word in 0..words { @uncovered.push(first_bits(sites.size - 64 * word)) }
 
   var covered: Size = 0
-  for first in 0..sites.blocks {
+  for first in 0..words {
     while @uncovered[first] != 0 {
       number = u32(@clusters.size)
       if number >= most_leaders / 32 and number * sites.size > most_leaders * covered {
         return false
       }
 
-      leader = sites.direction(first * lanes + @uncovered[first].trailing_zeros())
+      leader = sites.direction(64 * first + masks.first_set_bit(@uncovered[first]))
+      sites.mark_within(leader, @reach.separation, 8 * first, edit @near)
       start = @members.size
       var size: Size = 0
-      for block in first..sites.blocks {
-        var near = sites.block(block).within(leader, @reach.separation) & @uncovered[block]
-        @uncovered[block] ^= near
+      for word in first..words {
+        var near = @near.load_le64(8 * word) & @uncovered[word]
+        @uncovered[word] ^= near
         while near != 0 {
-          site = block * lanes + near.trailing_zeros()
-          near &= near - 1
+          site = 64 * word + masks.first_set_bit(near)
+          near = masks.clear_first_set_bit(near)
           @of_site[site] = number
           cloud.add_to_blocks(edit @members, size, sites.direction(site))
           size += 1

@@ -1,7 +1,7 @@
 import random
 import ./helpers { at, cloud_of }
 
-test "clusters find the same islands as the grid does" (seed: u32, count: u8) {
+test "pairs and clusters find the same islands as the grid does" (seed: u32, count: u8) {
   var rng = random.new(seed)
   km = each(1, 300, 500, 9000, 20_000)
   sites = cloud_of(List.filled_by(count, _ => at(1.0 + 40.0 * rng.float(), 60.0 * rng.float())))
@@ -14,7 +14,9 @@ test "clusters find the same islands as the grid does" (seed: u32, count: u8) {
 test "clusters touch even if their leaders are nearly three reaches apart" {
   var islands = Islands.new(Reach.new(500))
   for (east, count) in [(8.98, 1), (9.0, 2)] {
-    islands.find(cloud_of([at(0.0, 13.47), at(0.0, 0.01), at(0.0, 4.5), at(0.0, east)]))
+    // Up to 64 sites would all be compared.
+    ends = [at(0.0, 13.47), at(0.0, 0.01)].repeat(each(1, 40))
+    islands.find(cloud_of(ends + [at(0.0, 4.5), at(0.0, east)]))
     expect islands.count == count
   }
 }

@@ -17,7 +17,7 @@ pub type Linker {
   thinned: Sites,
   linked: Islands,
   islands: List<Island> = [],
-  next_record: List<u32> = [],
+  next_record: List<Size> = [],
 }
 
 // Some sites that are linked. Its `label` is its number among the groups, from 1, or 0 if it has
@@ -43,15 +43,15 @@ pub fn Linker.link(edit self, records: Cloud, edit order: [u32]) {
   @islands.grow_to(@linked.count, Island {})
   for site, number in @linked.of_site {
     edit island = @islands[number]
-    island.records += @thinned.records_at(site)
+    island.records += @thinned.sizes[site]
     island.sites += 1
   }
 
   @lay_out_groups()
   for site, number in @linked.of_site {
     label = @islands[number].label
-    if label == 0 { continue }
     @thinned.label(site, label)
+    if label == 0 { continue }
     edit sites = @groups[label - 1].sites
     @sites[sites.end] = @thinned.cloud.direction(site)
     sites.end += 1
@@ -73,13 +73,13 @@ fn Linker.lay_out_groups(edit self) {
       sites: Span { start: sites, end: sites },
     })
 
-    @next_record.push(u32(records))
+    @next_record.push(records)
     island.label = u32(@groups.size)
     records += island.records
     sites += island.sites
   }
 
-  @next_record[0] = u32(records)
+  @next_record[0] = records
   @sites.grow_to(sites, globe.center)
 }
 

@@ -9,7 +9,7 @@ fn check_sites(edit sites: Sites, positions: [Position], reach: Reach) {
     .map(position => plain.Point { position, collection: [] })
   expect List.filled_by(sites.cloud.size, i => sites.cloud.direction(i))
     == plain.sites(points, reach).values()
-  expect List.filled_by(sites.cloud.size, i => Int(sites.records_at(i))).sum() == points.size
+  expect List.filled_by(sites.cloud.size, i => Int(sites.sizes[i])).sum() == points.size
 }
 
 // Mirror images across the equator and the meridian have the same x.
@@ -34,7 +34,8 @@ test "each record is within reach of the real record that stands for its site" {
   var sites = Sites.new(Reach.new(500))
   sites.thin(cloud_of(positions))
   for i, position in positions {
-    stand_in = positions[u32.wrap(sites.slots[sites.slot_of_record[i]].least)]
-    expect haversine_km(stand_in, position) < 220.0
+    site = sites.slot_of_site.find(sites.slot_of_record[i]) else panic("it has a site")
+    stand_in = positions.first_where(other => other.direction() == sites.cloud.direction(site))
+    expect stand_in is some(record) and haversine_km(record, position) < 220.0
   }
 }

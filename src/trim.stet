@@ -105,12 +105,34 @@ inline fn Trimmer.greatest_within(self, limit: Separation) -> Separation {
   cloud.greatest(found)
 }
 
+const most_ranked = 32
+
+// Finds the median of a few separations without a branch, by counting those below each one.
+inline fn Trimmer.median_by_rank(self) -> Separation {
+  var median: [Separation; lanes] = [0; lanes]
+  for row in @measured() {
+    var below = [0; lanes]
+    for others in @measured() {
+      for other in 0..lanes {
+        for lane in 0..lanes { below[lane] = below[lane] +% Int(others[other] < row[lane]) }
+      }
+    }
+
+    for lane in 0..lanes {
+      median[lane] = max(median[lane], if below[lane] <= @size / 2 { row[lane] } else { 0 })
+    }
+  }
+
+  cloud.greatest(median)
+}
+
 // Ties can keep a count from ever being exact.
 const max_guesses = 12
 
 // Returns a limit that takes in the median separation and no greater one. Counting is far quicker
 // than sorting, so this counts within a guess, and interpolates the next guess from the counts.
 simd fn Trimmer.nearer_half_limit(edit self, first_guess: Separation) -> Separation {
+  if @size <= most_ranked { return @median_by_rank() }
   wanted = @size / 2 + 1
   var low = -1, low_count = 0, high: Int = @farthest, high_count: Int = @size
   var guess: Int = min(first_guess, @farthest)
