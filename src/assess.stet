@@ -26,12 +26,20 @@ pub data Finding { record: u32, verdict: Verdict, repairs: List<Repair> = [] }
 // Assesses one species after another. `findings` has one for each record that isn't accepted, in no
 // particular order.
 pub type Assessor {
+  rules: Rules,
   pub readonly surveyor: Surveyor,
   pub readonly findings: List<Finding> = [],
   suspects: List<u32> = [],
 }
 
-pub fn Assessor.new(rules: Rules) -> Assessor { Assessor { surveyor: Surveyor.new(rules) } }
+pub fn Assessor.new(rules: Rules) -> Assessor { Assessor { rules, surveyor: Surveyor.new(rules) } }
+
+// Few species have more records than this, so it isn't worth keeping the memory for them.
+const most_records_kept = 1 << 14
+
+pub fn Assessor.release_after(edit self, records: Size) {
+  if records > most_records_kept { self = Assessor.new(@rules) }
+}
 
 // Only a questioned record has repairs. Each retypes the record's own numbers, and lands in a
 // population of its own species.

@@ -6,6 +6,7 @@ import ./desk { Desk }
 import ./page { Page }
 import ./pieces { Extent }
 import ./sample { Sample }
+import ./seen { Seen }
 
 // Some species' records aren't together, so what has been found so far may be wrong.
 pub data Scattered {}
@@ -34,7 +35,7 @@ pub fn assess_piece(edit desk: Desk, file: io.File, extent: Extent) -> Page {
         closed.push(fingerprint(desk.sample))
         desk.assess_in_file(file)
       } else if not desk.sample.name.is_empty() {
-        edges.push(desk.sample)
+        edges.push(replace(edit desk.sample, Sample.new()))
       }
 
       desk.sample.restart(desk.batch.name(run))
@@ -43,7 +44,7 @@ pub fn assess_piece(edit desk: Desk, file: io.File, extent: Extent) -> Page {
     desk.sample.add(page, desk.batch.records, run.records)
   }
 
-  if not desk.sample.name.is_empty() { edges.push(desk.sample) }
+  if not desk.sample.name.is_empty() { edges.push(replace(edit desk.sample, Sample.new())) }
   for sample in take Seams.sew(extent.number, edges, closed) {
     assess_whole(edit desk, file, sample)
   }
@@ -59,6 +60,7 @@ pub fn assess_last(edit desk: Desk, file: io.File) {
 fn assess_whole(edit desk: Desk, file: io.File, take sample: Sample) {
   small = replace(edit desk.sample, sample)
   desk.assess_in_file(file)
+  desk.assessor.release_after(desk.sample.records.size())
   desk.sample = small
 }
 
@@ -71,7 +73,7 @@ pub type Stitcher {
   next: u32 = 0,
   early: Map<u32, List<Sample>> = Map(),
   open: Sample? = none,
-  seen: Set<u64> = Set(),
+  seen: Seen = Seen.new(),
 }
 
 pub locked port Seams = Stitcher { sew, finish }
