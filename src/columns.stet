@@ -4,7 +4,7 @@ import masks
 import ./degrees { Degrees }
 import ./globe { Position }
 import ./layout { Layout }
-import ./scan { Window, most_rows, text_bytes }
+import ./scan { Cell, Window, most_rows, text_bytes }
 
 // The rows where a column's cell may not be the same as in the row before. That includes the first.
 pub type Changes { rows: [u16; most_rows + 1] = [0; most_rows + 1], pub readonly size: Size = 0 }
@@ -59,33 +59,30 @@ inline fn Pattern.matches(self, text: [u8], start: u16) -> Bool {
 
 pub simd fn Columns.pick(edit self, window: Window, layout: Layout) {
   hint.no_inline()
-  (text, width) = (window.text, window.width)
-  (species_at, collection_at) = (2 * layout.species, 2 * layout.collection)
-  (latitude_at, longitude_at) = (2 * layout.latitude, 2 * layout.longitude)
-  if max(max(species_at, collection_at), max(latitude_at, longitude_at)) + 2 > 2 * width {
-    panic("a row has all of its layout's columns")
-  }
-
+  text = window.text
+  (species_at, collection_at) = (Cell(layout.species), Cell(layout.collection))
+  (latitude_at, longitude_at) = (Cell(layout.latitude), Cell(layout.longitude))
   var species = no_match, collection = no_match, species_count: Size = 0, collection_count: Size = 0
-  var marks = window.marks
+  var first: Cell = 0
   for row in 0..window.rows {
-    if marks.size < 2 * width + 2 { panic("a window has marks for all of its rows") }
-    copy_number(text, marks.load_le32(latitude_at), edit @latitudes[4 * row..4 * row + 4])
-    copy_number(text, marks.load_le32(longitude_at), edit @longitudes[4 * row..4 * row + 4])
-    if not species.matches(text, marks.load_le16(species_at)) {
-      species = Pattern.of(text, marks.load_le16(species_at), marks.load_le16(species_at + 2))
+    marks = window.marks_from(first)
+    copy_number(text, marks.load_le32(2 * latitude_at), edit @latitudes[4 * row..4 * row + 4])
+    copy_number(text, marks.load_le32(2 * longitude_at), edit @longitudes[4 * row..4 * row + 4])
+    if not species.matches(text, marks.load_le16(2 * species_at)) {
+      species =
+        Pattern.of(text, marks.load_le16(2 * species_at), marks.load_le16(2 * species_at + 2))
       @species.rows[species_count] = u16(row)
       species_count += 1
     }
 
-    if not collection.matches(text, marks.load_le16(collection_at)) {
+    if not collection.matches(text, marks.load_le16(2 * collection_at)) {
       collection =
-        Pattern.of(text, marks.load_le16(collection_at), marks.load_le16(collection_at + 2))
+        Pattern.of(text, marks.load_le16(2 * collection_at), marks.load_le16(2 * collection_at + 2))
       @collections.rows[collection_count] = u16(row)
       collection_count += 1
     }
 
-    marks = marks[2 * width..]
+    first += window.width
   }
 
   @species.end(species_count, window.rows)

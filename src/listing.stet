@@ -1,13 +1,14 @@
 // The records report, which has a row for every record, in the archive's order.
 import cores
 import crc
+import hint
 import io
 import ./assess { Verdict }
 import ./audit { Audit }
 import ./layout { Layout }
 import ./page { Page }
 import ./quoting { Plan, Quotes, stride }
-import ./scan { Scanner, Window }
+import ./scan { Cell, Scanner, Window }
 
 // Some of the report. `bytes` keeps its length from page to page, so that it's never cleared again.
 data Sheet { bytes: List<u8> = [], size: Size = 0 }
@@ -105,13 +106,13 @@ fn Sheet.add_kept(edit self, listed: Page, quotes: Quotes) {
 }
 
 fn Sheet.add_read(edit self, listed: Page, layout: Layout, edit reading: Reading, size: Size) {
-  (verdicts, plan) = (listed.verdicts(), Plan.of(layout))
+  verdicts = listed.verdicts()
   var index: Size = 0, text = List<u8>()
   _ = reading.scanner.split(reading.buffer, size, part => match part {
     :window(window) => {
       @add_window(
         window,
-        plan,
+        Plan.of(window, layout),
         listed.first_line + window.first_line,
         verdicts[index..index + window.rows],
       )
@@ -130,30 +131,58 @@ fn Sheet.add_read(edit self, listed: Page, layout: Layout, edit reading: Reading
 
 const digit_pairs: List<u16> = List.filled_by(100, n => "{n.zero_pad(2)}".bytes.load_le16(0))
 
-simd fn Sheet.add_window(
-  edit self,
-  window: Window,
-  plan: Plan,
-  first_line: Int,
-  verdicts: [Verdict],
-) {
+fn Sheet.add_window(edit self, window: Window, plan: Plan, first_line: Int, verdicts: [Verdict]) {
   @bytes.grow_to(@size + quoting.room_for(window) + 2 * stride * window.rows, 0)
-  edit out = @bytes[..]
-  var at = @size, row: Size = 0
+  var row: Size = 0
   while row < verdicts.size {
     // Up to the next hundred, only a line's last two digits change.
     line = first_line + row
     digits = Short.of("{line}")
-    count = if line < 10 { 1 } else { min(100 - line % 100, verdicts.size - row) }
-    for step, pair in digit_pairs[line % 100..line % 100 + count] {
-      at = digits.write(edit out, at)
-      if line >= 10 { out.store_le16(at - 2, pair) }
-      at = plan.quote(window, row + step, edit out, at)
-      at = endings[Int(verdicts[row + step])].write(edit out, at)
+    pairs = digit_pairs[line % 100..min(100, line % 100 + verdicts.size - row)]
+    count = if line < 10 {
+      0
+    } else {
+      @add_rows(window, plan, row, digits, pairs, verdicts[row..row + pairs.size])
     }
 
     row += count
+    if count == 0 {
+      @size = digits.write(edit @bytes, @size)
+      @size = plan.quote_slowly(window, row, edit @bytes, @size)
+      @size = endings[Int(verdicts[row])].write(edit @bytes, @size)
+      row += 1
+    }
+  }
+}
+
+// Returns how many of the rows it added, since it stops at one that has to be quoted slowly.
+simd fn Sheet.add_rows(
+  edit self,
+  window: Window,
+  plan: Plan,
+  first_row: Size,
+  digits: Short,
+  pairs: [u16],
+  verdicts: [Verdict],
+) -> Size {
+  require verdicts.size == pairs.size
+
+  hint.no_inline()
+
+  edit out = @bytes[..]
+  var at = @size, first: Cell = first_row * window.width
+  for step, pair in pairs {
+    cells_at = digits.write(edit out, at)
+    out.store_le16(cells_at - 2, pair)
+    ending_at = plan.quote(window, first, edit out, cells_at) else {
+      @size = at
+      return step
+    }
+
+    at = endings[Int(verdicts[step])].write(edit out, ending_at)
+    first += window.width
   }
 
   @size = at
+  pairs.size
 }
