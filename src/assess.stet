@@ -1,4 +1,5 @@
 // Gives each of a species' records its verdict, and finds the repairs for the questioned ones.
+import parallel
 import ./cloud { lanes }
 import ./globe { Position }
 import ./mistakes { is_retyping }
@@ -75,10 +76,22 @@ pub fn Assessor.assess(edit self, species: Records, has_name: Bool) {
     }
   }
 
-  for suspects in @suspects.chunks(lanes) {
-    look_closer(suspects, species.positions, @surveyor.range, edit @findings)
+  range = @surveyor.range
+  if @suspects.size <= suspects_per_job {
+    look_closer(@suspects, species.positions, range, edit @findings)
+  } else {
+    for found in take parallel.map(@suspects.chunks(suspects_per_job).list(), suspects => {
+      var findings = List<Finding>()
+      look_closer(suspects, species.positions, range, edit findings)
+      findings
+    }) {
+      @findings.append(found)
+    }
   }
 }
+
+// With a small gap, most of a common species can be strays, and any idle cores then help.
+const suspects_per_job = 1 << 14
 
 // Returns the verdict on a record that's within no population. An impossible position is questioned
 // even when there's no population to compare it with.
@@ -102,17 +115,17 @@ inline fn judge_stray(
 
 // A stray may be within a population all the same, or have repairs.
 fn look_closer(suspects: [u32], positions: [Position], range: Range, edit findings: List<Finding>) {
-  possible = range.screen(positions, suspects)
-  for lane, record in suspects {
-    typed = positions[record]
-    verdict: Verdict = if typed.is_on_globe() { :outlier } else { :off_globe }
-    repairs: List<Repair> = if (possible >> lane) & 1 == 0 {
-      []
-    } else {
-      if range.population_at(typed) is not none { continue }
-      range.repairs(typed)
+  for records in suspects.chunks(lanes) {
+    possible = range.screen(positions, records)
+    for lane, record in records {
+      typed = positions[record]
+      is_possible = (possible >> lane) & 1 == 1
+      if is_possible and range.population_at(typed) is not none { continue }
+      findings.push(Finding {
+        record,
+        verdict: if typed.is_on_globe() { :outlier } else { :off_globe },
+        repairs: if is_possible { range.ways_in(typed) } else { [] },
+      })
     }
-
-    findings.push(Finding { record, verdict, repairs })
   }
 }

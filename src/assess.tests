@@ -130,3 +130,12 @@ test "each record outside the plain version's populations has one finding, with 
     }
   }
 }
+
+test "suspects that are shared among cores each get one finding" {
+  var species = Records {}, assessor = Assessor.new(Rules {})
+  for _ in 0..10 { species.push(:typed, at(-19.0, 145.0), 0) }
+  for i in 0..suspects_per_job + 3 { species.push(:typed, at(145.0, [-19.0, 60.0][i % 2]), 0) }
+  assessor.assess(species, true)
+  expect assessor.findings.map(finding => (Int(finding.record), finding.repairs.size)).sorted()
+    == List.filled_by(suspects_per_job + 3, i => (10 + i, 1 - i % 2))
+}

@@ -88,7 +88,6 @@ fn read_grouped(file: io.File, cutter: Cutter, layout: Layout, request: Request)
       (edit so_far, take read) => so_far.push(read),
     )
 
-    at_desk((edit desk) => grouped.assess_last(edit desk, file))
     pages.sort_by(read => read.number)
     put_together(layout, pages)
   }

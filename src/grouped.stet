@@ -45,16 +45,11 @@ pub fn assess_piece(edit desk: Desk, file: io.File, extent: Extent) -> Page {
   }
 
   if not desk.sample.name.is_empty() { edges.push(replace(edit desk.sample, Sample.new())) }
-  for sample in take Seams.sew(extent.number, edges, closed) {
+  for sample in take Seams.sew(extent.number, extent.is_last, edges, closed) {
     assess_whole(edit desk, file, sample)
   }
 
   page
-}
-
-// Call this once every piece has been assessed.
-pub fn assess_last(edit desk: Desk, file: io.File) {
-  if Seams.finish() is some(sample) { assess_whole(edit desk, file, sample) }
 }
 
 fn assess_whole(edit desk: Desk, file: io.File, take sample: Sample) {
@@ -71,20 +66,27 @@ fn fingerprint(sample: Sample) -> u64 { xxh.xxh64(sample.name) }
 // its edges, and they're joined here in the order of the pieces.
 pub type Stitcher {
   next: u32 = 0,
+  last: u32? = none,
   early: Map<u32, List<Sample>> = Map(),
   open: Sample? = none,
   seen: Seen = Seen.new(),
 }
 
-pub locked port Seams = Stitcher { sew, finish }
+pub locked port Seams = Stitcher { sew }
 
 pub fn Stitcher.new() -> Stitcher { Stitcher {} }
 
 // `closed` has a fingerprint of each of the piece's other species. Returns those that are now
 // whole.
-fn Stitcher.sew(edit self, piece: u32, take edges: List<Sample>, closed: [u64]) -> List<Sample>
-    fails Scattered {
+fn Stitcher.sew(
+  edit self,
+  piece: u32,
+  is_last: Bool,
+  take edges: List<Sample>,
+  closed: [u64],
+) -> List<Sample> fails Scattered {
   for species in closed { @meet(species) }
+  if is_last { @last = piece }
   @early.put(piece, edges)
   var whole = List<Sample>()
   while @early.swap_remove(@next) is some(ready) {
@@ -97,6 +99,7 @@ fn Stitcher.sew(edit self, piece: u32, take edges: List<Sample>, closed: [u64]) 
       }
     }
 
+    if @last == @next and @open.take() is some(ended) { whole.push(ended) }
     @next += 1
   }
 
@@ -106,5 +109,3 @@ fn Stitcher.sew(edit self, piece: u32, take edges: List<Sample>, closed: [u64]) 
 fn Stitcher.meet(edit self, species: u64) {
   if not @seen.add(species) { fail Scattered {} }
 }
-
-fn Stitcher.finish(edit self) -> Sample? { @open.take() }

@@ -25,20 +25,20 @@ test "edges are joined in order, whichever core gets there first" (seed: u8) {
   rng.shuffle(edit order)
   with Seams = Stitcher.new() {
     whole = cores.map(order, number => {
-      Seams.sew(u32(number), pieces[number].map(name => edge(name, number)), []).map(pages_of)
+      Seams.sew(u32(number), number == 5, pieces[number].map(name => edge(name, number)), [])
+        .map(pages_of)
     })
 
-    expect whole.flatten().sorted() == ["a [0]", "b [0, 1, 3]", "c [3]", "d [4, 5]"]
-    expect Seams.finish().map(pages_of) == "e [5]"
+    expect whole.flatten().sorted() == ["a [0]", "b [0, 1, 3]", "c [3]", "d [4, 5]", "e [5]"]
   }
 }
 
 test "a species that comes back is noticed" {
   var stitcher = Stitcher.new()
-  _ = stitcher.sew(0, [edge("a", 0), edge("c", 0)], [fingerprint(edge("b", 0))])
+  _ = stitcher.sew(0, false, [edge("a", 0), edge("c", 0)], [fingerprint(edge("b", 0))])
   match each(0..3) {
-    0 => expect stitcher.sew(1, [edge("b", 1)], []) fails Scattered {}
-    1 => expect stitcher.sew(1, [edge("c", 1), edge("c", 1)], []) fails Scattered {}
-    else => expect stitcher.sew(2, [], [fingerprint(edge("a", 2))]) fails Scattered {}
+    0 => expect stitcher.sew(1, false, [edge("b", 1)], []) fails Scattered {}
+    1 => expect stitcher.sew(1, false, [edge("c", 1), edge("c", 1)], []) fails Scattered {}
+    else => expect stitcher.sew(2, false, [], [fingerprint(edge("a", 2))]) fails Scattered {}
   }
 }

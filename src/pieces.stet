@@ -48,7 +48,7 @@ pub fn Stream.next(edit self) -> Piece? {
 }
 
 // Where a piece is in a file.
-pub data Extent { number: u32, start: Size, size: Size }
+pub data Extent { number: u32, start: Size, size: Size, is_last: Bool }
 
 // Reads a piece into the start of `buffer`, with room after it for a scanner. Returns false if the
 // file has become too short for it.
@@ -77,7 +77,7 @@ const most_probe_bytes = 1 << 26
 pub fn Cutter.next(edit self, file: io.File) -> Extent? {
   if @at >= @end { return none }
   cut = @cut_after(file, @at + @piece_bytes)
-  extent = Extent { number: @number, start: @at, size: cut - @at }
+  extent = Extent { number: @number, start: @at, size: cut - @at, is_last: cut == @end }
   @at = cut
   @number += 1
   extent

@@ -162,7 +162,7 @@ pub data Repair { mistake: Mistake, position: Position, population: Size }
 
 // Returns each place in a population that a typing mistake could have turned into this position,
 // simplest mistake first. A position that's already in a population needs no repair.
-pub simd fn Range.repairs(self, typed: Position) -> List<Repair> {
+pub fn Range.repairs(self, typed: Position) -> List<Repair> {
   tested claim every repair in result {
     is_inside(@populations, repair.population, repair.position)
   }
@@ -177,28 +177,40 @@ pub simd fn Range.repairs(self, typed: Position) -> List<Repair> {
     }
   }
 
-  // The first lane has the position as it was typed, and each of the others undoes one mistake.
-  var tries = [typed; lanes], repairs = List<Repair>()
-  for mistake in Mistake.all { tries[Int(mistake) + 1] = mistake.undo(typed) else typed }
-  block = Block.of(tries)
-  var encircled: u8 = 0
-  for population in @populations.first_items(most_populations_scanned) {
-    encircled |= block.within(population.middle, population.extent)
+  if @population_at(typed) is none { @ways_in(typed) } else { [] }
+}
+
+// Returns the repairs for a position that's known to be in no population.
+pub simd fn Range.ways_in(self, typed: Position) -> List<Repair> {
+  tested claim every repair in result {
+    is_inside(@populations, repair.population, repair.position)
   }
 
-  if @populations.size > most_populations_scanned { encircled = 0xff }
+  tested claim every repair in result { is_retyping(typed, repair.position) }
+
+  // Each lane undoes one mistake.
+  var tries = [typed; lanes], repairs = List<Repair>()
+  for mistake in Mistake.all { tries[Int(mistake)] = mistake.undo(typed) else typed }
+  block = Block.of(tries)
+  var encircled: u8 = 0
+  if @populations.size > most_populations_scanned {
+    encircled = 0xff
+  } else {
+    for population in @populations {
+      encircled |= block.within(population.middle, population.extent)
+    }
+  }
+
   while encircled != 0 {
     lane = encircled.trailing_zeros()
     encircled &= encircled - 1
     position = tries[lane]
-    if not position.is_usable() or (lane > 0 and position == typed) { continue }
+    if position == typed or not position.is_usable() { continue }
     population = @population_toward(block.direction(lane)) else continue
-    if lane == 0 { break }
-    mistake = Mistake.all[lane - 1]
 
     // Two mistakes lead to one place if the coordinates have the same digits.
     if repairs.all(earlier => earlier.position != position) {
-      repairs.push(Repair { mistake, position, population })
+      repairs.push(Repair { mistake: Mistake.all[lane], position, population })
     }
   }
 

@@ -7,7 +7,7 @@ import ./cloud { lanes, lanes_where }
 import ./rows { Dialect, Row }
 
 // Small enough that a window and its masks stay in a core's fastest cache.
-const window_bytes = 1 << 14
+const window_bytes = 1 << 13
 const window_blocks = window_bytes / 64
 
 // A row has at least a separator and a line feed.
