@@ -53,8 +53,11 @@ spec fn is_sound(finding: Finding, positions: [Position], range: Range) -> Bool 
   }
 }
 
+// With a small gap, most of a common species can be strays, and any idle cores then help.
+const suspects_per_job = 1 << 14
+
 pub fn Assessor.assess(edit self, species: Records, has_name: Bool) {
-  tested claim every finding in @findings { is_sound(finding, species.positions, @surveyor.range) }
+  claim every finding in @findings { is_sound(finding, species.positions, @surveyor.range) }
 
   if has_name {
     @surveyor.survey(species.positions, species.collections)
@@ -67,6 +70,8 @@ pub fn Assessor.assess(edit self, species: Records, has_name: Bool) {
   @findings.clear()
   @suspects.clear()
   for record in @surveyor.strays {
+    invariant every finding in @findings { finding.repairs.is_empty() }
+
     place = species.places[record]
     verdict = judge_stray(place, species.positions[record], has_name, has_population)
     if has_population and place is :typed and verdict is not :placeholder {
@@ -80,18 +85,25 @@ pub fn Assessor.assess(edit self, species: Records, has_name: Bool) {
   if @suspects.size <= suspects_per_job {
     look_closer(@suspects, species.positions, range, edit @findings)
   } else {
-    for found in take parallel.map(@suspects.chunks(suspects_per_job).list(), suspects => {
-      var findings = List<Finding>()
-      look_closer(suspects, species.positions, range, edit findings)
-      findings
-    }) {
+    jobs = @suspects.chunks(suspects_per_job).list()
+    for found in take parallel.map(
+      jobs,
+      suspects => look_closer_apart(suspects, species.positions, range),
+    ) {
+      invariant every finding in @findings { is_sound(finding, species.positions, range) }
+
       @findings.append(found)
     }
   }
 }
 
-// With a small gap, most of a common species can be strays, and any idle cores then help.
-const suspects_per_job = 1 << 14
+fn look_closer_apart(suspects: [u32], positions: [Position], range: Range) -> List<Finding> {
+  claim every finding in result { is_sound(finding, positions, range) }
+
+  var findings = List<Finding>()
+  look_closer(suspects, positions, range, edit findings)
+  findings
+}
 
 // Returns the verdict on a record that's within no population. An impossible position is questioned
 // even when there's no population to compare it with.
@@ -115,9 +127,16 @@ inline fn judge_stray(
 
 // A stray may be within a population all the same, or have repairs.
 fn look_closer(suspects: [u32], positions: [Position], range: Range, edit findings: List<Finding>) {
+  proved require every finding in findings { is_sound(finding, positions, range) }
+  claim every finding in findings { is_sound(finding, positions, range) }
+
   for records in suspects.chunks(lanes) {
+    invariant every finding in findings { is_sound(finding, positions, range) }
+
     possible = range.screen(positions, records)
     for lane, record in records {
+      invariant every finding in findings { is_sound(finding, positions, range) }
+
       typed = positions[record]
       is_possible = (possible >> lane) & 1 == 1
       if is_possible and range.population_at(typed) is not none { continue }

@@ -61,7 +61,7 @@ pub inline fn Page.line(self, index: Size) -> Int { @first_line + @lines.of(inde
 
 // Returns a verdict for each record.
 pub fn Page.verdicts(self) -> List<Verdict> {
-  tested claim result.size == @records
+  claim result.size == @records
 
   var verdicts = List.filled(@records, Verdict.within)
   for remarks in @remarks {

@@ -78,7 +78,7 @@ pub fn Range.population_at(self, position: Position) -> Size? {
 }
 
 simd fn Range.population_toward(self, target: Direction) -> Size? {
-  tested claim if result is some(index) {
+  claim if result is some(index) {
     index < @populations.size and @populations[index].encircles(target)
   }
 
@@ -163,12 +163,10 @@ pub data Repair { mistake: Mistake, position: Position, population: Size }
 // Returns each place in a population that a typing mistake could have turned into this position,
 // simplest mistake first. A position that's already in a population needs no repair.
 pub fn Range.repairs(self, typed: Position) -> List<Repair> {
-  tested claim every repair in result {
-    is_inside(@populations, repair.population, repair.position)
-  }
+  claim every repair in result { is_inside(@populations, repair.population, repair.position) }
 
-  tested claim every repair in result { is_retyping(typed, repair.position) }
-  tested claim if @population_at(typed) is not none { result.is_empty() }
+  claim every repair in result { is_retyping(typed, repair.position) }
+  claim if @population_at(typed) is not none { result.is_empty() }
   tested claim every mistake in Mistake.all {
     if @population_at(typed) is none
         and mistake.undo(typed) is some(meant)
@@ -182,11 +180,9 @@ pub fn Range.repairs(self, typed: Position) -> List<Repair> {
 
 // Returns the repairs for a position that's known to be in no population.
 pub simd fn Range.ways_in(self, typed: Position) -> List<Repair> {
-  tested claim every repair in result {
-    is_inside(@populations, repair.population, repair.position)
-  }
+  claim every repair in result { is_inside(@populations, repair.population, repair.position) }
 
-  tested claim every repair in result { is_retyping(typed, repair.position) }
+  claim every repair in result { is_retyping(typed, repair.position) }
 
   // Each lane undoes one mistake.
   var tries = [typed; lanes], repairs = List<Repair>()
