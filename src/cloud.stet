@@ -1,5 +1,4 @@
 // Many directions, stored an axis to a list so that vector instructions can sum and compare them.
-import hint
 import ./globe { Axis, Direction, Position, Separation, unit }
 
 pub const lanes = 8
@@ -175,8 +174,6 @@ pub fn Cloud.select(edit self, from: Cloud, indexes: [u32]) {
 // Sets `near` to the bits of `Block.within`, for each block from `first` on.
 pub simd fn Cloud.mark_within(self, from: Direction, limit: Int, first: Size, edit near: [u8]) {
   require near.size >= @blocks
-
-  hint.no_inline()
 
   var row = [0; lanes]
   for number in first..@blocks {

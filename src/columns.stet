@@ -1,5 +1,4 @@
 // Picks the names and coordinates out of a tidy window, with vector code.
-import hint
 import masks
 import ./degrees { Degrees }
 import ./globe { Position }
@@ -58,7 +57,6 @@ inline fn Pattern.matches(self, text: [u8], start: u16) -> Bool {
 }
 
 pub simd fn Columns.pick(edit self, window: Window, layout: Layout) {
-  hint.no_inline()
   text = window.text
   (species_at, collection_at) = (Cell(layout.species), Cell(layout.collection))
   (latitude_at, longitude_at) = (Cell(layout.latitude), Cell(layout.longitude))
@@ -105,8 +103,6 @@ inline fn copy_number(text: [u8], bounds: u32, edit words: [u32]) {
 // fill its last block.
 pub simd fn Columns.parse(edit self, window: Window, layout: Layout, edit positions: [Position]) {
   require positions.size <= most_rows
-
-  hint.no_inline()
 
   var norths: [Degrees; lanes] = [0; lanes], easts: [Degrees; lanes] = [0; lanes]
   (north_gap, east_gap) = (window.gap_after(layout.latitude), window.gap_after(layout.longitude))

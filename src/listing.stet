@@ -1,7 +1,6 @@
 // The records report, which has a row for every record, in the archive's order.
 import cores
 import crc
-import hint
 import io
 import ./assess { Verdict }
 import ./audit { Audit }
@@ -166,8 +165,6 @@ simd fn Sheet.add_rows(
   verdicts: [Verdict],
 ) -> Size {
   require verdicts.size == pairs.size
-
-  hint.no_inline()
 
   edit out = @bytes[..]
   var at = @size, first: Cell = first_row * window.width

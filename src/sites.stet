@@ -3,7 +3,6 @@
 // A well known species has thousands of records in the same few places, so only sites are linked.
 // One real record stands for each: the one with the least direction, so that the order of the
 // records doesn't matter.
-import hint
 import ./cloud { Cloud, lanes }
 import ./globe { Axis, Direction, unit }
 import ./grid { CubeKey, Lattice, Reach }
@@ -108,8 +107,6 @@ simd fn Batch.load(
 ) {
   require 4 <= bits <= 32
 
-  hint.no_inline()
-
   var cubes = [0; lanes]
   for number in 0..(count + lanes - 1) / lanes {
     block = records.block(first / lanes + number)
@@ -130,7 +127,6 @@ simd fn Batch.load(
 
 // Most of a common species' records are in a known site, and don't stand for it.
 fn Batch.count_known(edit self, edit slots: [Slot]) {
-  hint.no_inline()
   var waiting = 0
   for i in 0..@waiting_count {
     edit slot = slots[@homes[i]]
@@ -144,14 +140,12 @@ fn Batch.count_known(edit self, edit slots: [Slot]) {
 }
 
 fn Batch.enter(edit self, edit slots: [Slot]) {
-  hint.no_inline()
   var new_count = 0
   for turn in 0..@waiting_count {
     i = @waiting[turn]
     cube = @cubes[i]
     var home = @homes[i]
     while min(slots[home].cube, slots[home].cube ^ cube) != 0 {
-      hint.cold_path()
       home = if Int(home) + 1 == slots.size { 0 } else { home + 1 }
       @homes[i] = home
     }
@@ -180,8 +174,6 @@ pub inline fn Sites.label(edit self, site: Size, label: u32) {
 // and is left with where they end.
 pub fn Sites.sort_records(self, edit next: [Size], edit order: [u32]) {
   require order.size < 1 << 32
-
-  hint.no_inline()
 
   labels = @labels[..]
   for index, slot in @slot_of_record[..order.size] {
