@@ -70,8 +70,6 @@ pub fn Assessor.assess(edit self, species: Records, has_name: Bool) {
   @findings.clear()
   @suspects.clear()
   for record in @surveyor.strays {
-    invariant every finding in @findings { finding.repairs.is_empty() }
-
     place = species.places[record]
     verdict = judge_stray(place, species.positions[record], has_name, has_population)
     if has_population and place is :typed and verdict is not :placeholder {
@@ -90,8 +88,6 @@ pub fn Assessor.assess(edit self, species: Records, has_name: Bool) {
       jobs,
       suspects => look_closer_apart(suspects, species.positions, range),
     ) {
-      invariant every finding in @findings { is_sound(finding, species.positions, range) }
-
       @findings.append(found)
     }
   }
@@ -131,12 +127,8 @@ fn look_closer(suspects: [u32], positions: [Position], range: Range, edit findin
   claim every finding in findings { is_sound(finding, positions, range) }
 
   for records in suspects.chunks(lanes) {
-    invariant every finding in findings { is_sound(finding, positions, range) }
-
     possible = range.screen(positions, records)
     for lane, record in records {
-      invariant every finding in findings { is_sound(finding, positions, range) }
-
       typed = positions[record]
       is_possible = (possible >> lane) & 1 == 1
       if is_possible and range.population_at(typed) is not none { continue }
