@@ -42,12 +42,13 @@ pub fn Assessor.release_after(edit self, records: Size) {
   if records > most_records_kept { self = Assessor.new(@rules) }
 }
 
-// Only a questioned record has repairs. Each retypes the record's own numbers, and lands in a
-// population of its own species.
+// Only a questioned record that's in no population has repairs. Each retypes the record's own
+// numbers, and lands in a population of its own species.
 spec fn is_sound(finding: Finding, positions: [Position], range: Range) -> Bool {
   every repair in finding.repairs {
     finding.verdict.status is :questioned
       and finding.record < positions.size
+      and range.population_at(positions[finding.record]) is none
       and is_retyping(positions[finding.record], repair.position)
       and is_inside(range.populations, repair.population, repair.position)
   }
