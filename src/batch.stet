@@ -46,6 +46,8 @@ pub fn Tools.new(layout: Layout) -> Tools {
 
 // `bytes[..size]` has whole rows. Lines are counted from 0, in a failure too.
 pub fn Batch.parse(edit self, edit tools: Tools, bytes: [u8], size: Size) {
+  require size <= bytes.size
+
   @records.clear()
   @runs.clear()
   @holdings.clear()

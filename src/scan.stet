@@ -82,6 +82,8 @@ pub fn Scanner.new(dialect: Dialect, width: Size) -> Scanner { Scanner { dialect
 // Splits `bytes[..size]`, which has whole rows, and returns how many line feeds it has. It's
 // quicker if `text_bytes` more follow. Lines are counted from 0.
 pub inline fn Scanner.split(edit self, bytes: [u8], size: Size, handle: fn(Part)) -> Int {
+  require size <= bytes.size
+
   var at: Size = 0, line = 0, padded = @padded.take()
   while at < size {
     rest = bytes[at..size]
