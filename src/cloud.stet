@@ -97,6 +97,7 @@ pub inline fn Cloud.direction(self, i: Size) -> Direction {
 
 pub inline fn Cloud.block(self, number: Size) -> Block {
   require number < @blocks
+  claim every lane in 0..lanes { result.direction(lane) == @direction(number * lanes + lane) }
 
   var block = Block.filled(globe.center)
   for lane in 0..lanes { block.xs[lane] = @xs[number * lanes + lane] }
@@ -202,37 +203,80 @@ pub inline fn greatest(row: [Separation; lanes]) -> Separation {
 // The sum of `count` directions.
 pub data Sum { x: Int, y: Int, z: Int, count: Int }
 
+// That's 2^33 records, and a species' records are numbered by u32s.
+const most_blocks_summed = 1 << 30
+
 pub simd fn Cloud.sum(self) -> Sum {
-  tested claim if @size < 1 << 34 {
+  claim if @blocks <= most_blocks_summed {
     result.x == @xs[..@size].sum()
       and result.y == @ys[..@size].sum()
       and result.z == @zs[..@size].sum()
+      and result.count == @size
   }
 
-  @sum_where((number, lane) => lane < @size - number * lanes)
+  var xs = LaneSums.new(), ys = LaneSums.new(), zs = LaneSums.new()
+  for number in 0..@blocks {
+    spec done = min(number * lanes, @size)
+
+    invariant if @blocks <= most_blocks_summed { xs.adds_up(@xs[..done], number) }
+    invariant if @blocks <= most_blocks_summed { ys.adds_up(@ys[..done], number) }
+    invariant if @blocks <= most_blocks_summed { zs.adds_up(@zs[..done], number) }
+
+    block = @block(number)
+    left = @size - number * lanes
+    xs.add(block.xs, lane => lane < left)
+    ys.add(block.ys, lane => lane < left)
+    zs.add(block.zs, lane => lane < left)
+  }
+
+  Sum { x: xs.total(), y: ys.total(), z: zs.total(), count: @size }
 }
 
 // Sums the directions that are wanted, going by their block's number and their lane.
-// The additions skip their overflow tests, since it would take 2^34 records to wrap one.
 pub inline fn Cloud.sum_where(self, is_wanted: fn(Size, Lane) -> Bool) -> Sum {
-  var xs = [0; lanes], ys = [0; lanes], zs = [0; lanes], counts = [0; lanes]
+  var xs = LaneSums.new(), ys = LaneSums.new(), zs = LaneSums.new(), counts = LaneSums.new()
   for number in 0..@blocks {
     block = @block(number)
-    for lane in 0..lanes {
-      mask = -Int(is_wanted(number, lane))
-      xs[lane] = xs[lane] +% (Int(block.xs[lane]) & mask)
-      ys[lane] = ys[lane] +% (Int(block.ys[lane]) & mask)
-      zs[lane] = zs[lane] +% (Int(block.zs[lane]) & mask)
-      counts[lane] = counts[lane] -% mask
+    xs.add(block.xs, lane => is_wanted(number, lane))
+    ys.add(block.ys, lane => is_wanted(number, lane))
+    zs.add(block.zs, lane => is_wanted(number, lane))
+    counts.add([1; lanes], lane => is_wanted(number, lane))
+  }
+
+  Sum { x: xs.total(), y: ys.total(), z: zs.total(), count: counts.total() }
+}
+
+// One axis of a sum. The additions skip their overflow tests, since it would take 2^34 records to
+// wrap one.
+data LaneSums { row: [Int; lanes] }
+
+inline fn LaneSums.new() -> LaneSums { LaneSums { row: [0; lanes] } }
+
+spec fn LaneSums.is_small(self, blocks: Int) -> Bool {
+  0 <= blocks <= most_blocks_summed and every sum in @row { -blocks * unit <= sum <= blocks * unit }
+}
+
+spec fn LaneSums.adds_up(self, axes: [Axis], blocks: Int) -> Bool {
+  @is_small(blocks) and @row.sum() == axes.sum()
+}
+
+inline fn LaneSums.add(edit self, axes: [Axis; lanes], is_wanted: fn(Lane) -> Bool) {
+  claim every lane in 0..lanes {
+    if -(1 << 62) < (old @row)[lane] < 1 << 62 {
+      @row[lane] == (old @row)[lane] + if is_wanted(lane) { axes[lane] } else { 0 }
     }
   }
 
-  Sum { x: total(xs), y: total(ys), z: total(zs), count: total(counts) }
+  for lane in 0..lanes {
+    @row[lane] = @row[lane] +% (Int(axes[lane]) & -Int(is_wanted(lane)))
+  }
 }
 
-inline fn total(row: [Int; lanes]) -> Int {
+inline fn LaneSums.total(self) -> Int {
+  claim if @is_small(most_blocks_summed) { result == @row.sum() }
+
   var sum = 0
-  for lane in 0..lanes { sum = sum +% row[lane] }
+  for lane in 0..lanes { sum = sum +% @row[lane] }
   sum
 }
 
