@@ -18,10 +18,10 @@ pub inline fn Block.of(positions: [Position]) -> Block {
 
   // Rows of 64 bytes get the caller a version for AVX-512.
   var latitudes = [0.0; lanes], longitudes = [0.0; lanes], block = Block.filled(globe.center)
-  for lane in 0..lanes { latitudes[lane] = F64(positions[lane].latitude) }
-  for lane in 0..lanes { longitudes[lane] = F64(positions[lane].longitude) }
+  for lane in 0..lanes { latitudes[lane] = F64(positions[lane].off_equator()) }
+  for lane in 0..lanes { longitudes[lane] = F64(positions[lane].off_meridian()) }
   for lane in 0..lanes {
-    direction = Direction.at(latitudes[lane], longitudes[lane])
+    direction = positions[lane].mirror(Direction.in_first_octant(latitudes[lane], longitudes[lane]))
     is_usable = positions[lane].is_usable()
     block.xs[lane] = if is_usable { direction.x } else { 0 }
     block.ys[lane] = if is_usable { direction.y } else { 0 }

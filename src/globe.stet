@@ -41,26 +41,85 @@ pub inline fn Position.is_usable(self) -> Bool {
   (-90 * per_degree <= @latitude) & (@latitude <= 90 * per_degree) & ((@latitude | @longitude) != 0)
 }
 
+// Only the sizes of the angles go through floats, so mirror images have exactly mirrored
+// directions. This has no calls or branches, so that a loop over many positions becomes vector
+// code.
 pub inline fn Position.direction(self) -> Direction {
-  Direction.at(F64(@latitude), F64(@longitude))
+  @mirror(Direction.in_first_octant(F64(@off_equator()), F64(@off_meridian())))
 }
 
-// This has no calls or branches, so that a loop over many positions becomes vector code.
-pub inline fn Direction.at(latitude: F64, longitude: F64) -> Direction {
-  from_axis = sine(right_angle - latitude.abs())
-  folded = (right_angle - (right_angle - longitude.abs()).abs()).copysign(longitude)
+const right_angle = 90 * per_degree
+
+pub inline fn Position.off_equator(self) -> i32 { max(@latitude, -@latitude) }
+
+// Returns the angle to the prime meridian or the date line, whichever is nearer.
+pub inline fn Position.off_meridian(self) -> i32 {
+  east = max(@longitude, -@longitude)
+  min(east, 2 * right_angle - east)
+}
+
+// Takes a direction from the first octant to this position's.
+pub inline fn Position.mirror(self, direction: Direction) -> Direction {
   Direction {
-    x: to_axis(from_axis * sine(right_angle - longitude.abs())),
-    y: to_axis(from_axis * sine(folded)),
+    x: if max(@longitude, -@longitude) > right_angle { -direction.x } else { direction.x },
+    y: if @longitude < 0 { -direction.y } else { direction.y },
+    z: if @latitude < 0 { -direction.z } else { direction.z },
+  }
+}
+
+pub inline fn Direction.in_first_octant(latitude: F64, longitude: F64) -> Direction {
+  from_axis = sine(F64(right_angle) - latitude)
+  Direction {
+    x: to_axis(from_axis * sine(F64(right_angle) - longitude)),
+    y: to_axis(from_axis * sine(longitude)),
     z: to_axis(sine(latitude)),
   }
 }
 
-const right_angle = F64(90 * per_degree)
+// The date line is no seam. Two places are exactly as far apart as they would be on the other side
+// of the Earth, where the prime meridian is in its place.
+pub proof fn date_line_is_like_the_meridian(a: Position, b: Position) {
+  claim separation(a.direction(), b.direction())
+    == separation(half_turned(a).direction(), half_turned(b).direction())
+
+  half_turn_mirrors(a)
+  half_turn_mirrors(b)
+}
+
+// Nor does it matter whether the line itself is written as 180 or as -180.
+pub proof fn date_line_is_one_line(latitude: Degrees) {
+  claim Position { latitude, longitude: 180 * per_degree }.direction()
+    == Position { latitude, longitude: -180 * per_degree }.direction()
+
+  octant_has_exact_edges(Position { latitude, longitude: 0 }.off_equator())
+}
+
+spec fn half_turned(position: Position) -> Position {
+  turn = if position.longitude < 0 { 180 * per_degree } else { -180 * per_degree }
+  Position { ..position, longitude: i32(position.longitude + turn) }
+}
+
+proof fn half_turn_mirrors(position: Position) {
+  claim half_turned(position).direction().x == -position.direction().x
+  claim half_turned(position).direction().y == -position.direction().y
+  claim half_turned(position).direction().z == position.direction().z
+
+  prove half_turned(position).off_meridian() == position.off_meridian()
+
+  octant_has_exact_edges(position.off_equator())
+}
+
+proof fn octant_has_exact_edges(latitude: i32) {
+  require 0 <= latitude <= 2 * right_angle
+  claim Direction.in_first_octant(F64(latitude), F64(i32(0))).y == 0
+  claim Direction.in_first_octant(F64(latitude), F64(i32(right_angle))).x == 0
+
+  prove sine(F64(right_angle) - F64(latitude)).abs() < 100.0
+}
 
 // The sine's Taylor series. For an angle of up to 90 degrees either way, it's within 1e-11.
 inline fn sine(angle: F64) -> F64 {
-  x = angle * (pi / 2.0 / right_angle)
+  x = angle * (pi / 2.0 / F64(right_angle))
   square = x * x
   var sum = -1.0 / 1_307_674_368_000.0
   sum = sum * square + 1.0 / 6_227_020_800.0

@@ -43,6 +43,19 @@ test "a population that spans the date line is one population" {
   expect globe.km_between(fiji.middle, at(-17.0, 180.0).direction()) < 5.0
 }
 
+test "so is one at any latitude, however little of it is on one side" (north: i8, shift: i8) {
+  gap_km = each(5, 100, 500)
+  radius_km = 2.0 * F64(gap_km)
+  middle = 180.0 + F64(shift) / 160.0 * radius_km / 111.195
+  positions = disk(F64(north % 71), middle, radius_km, 200)
+  expect positions.any(position => position.longitude < 0)
+    and positions.any(position => position.longitude > 0)
+
+  var surveyor = Surveyor.new(Rules { gap_km })
+  surveyor.survey(positions, List.filled(200, 0))
+  expect surveyor.range.populations.map(population => population.records) == [200]
+}
+
 test "a range all around the pole is one population" {
   expect sizes([source(List.filled_by(180, i => at(70.0, F64(i) * 2.0 - 180.0)))]) == [180]
 }
