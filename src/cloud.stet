@@ -12,15 +12,17 @@ pub inline fn Block.filled(direction: Direction) -> Block {
   Block { xs: [direction.x; lanes], ys: [direction.y; lanes], zs: [direction.z; lanes] }
 }
 
-// A position that can't count toward a population becomes the Earth's center.
 pub inline fn Block.of(positions: [Position]) -> Block {
   require positions.size == lanes
+  claim every lane in 0..lanes { result.direction(lane) == positions[lane].counted() }
 
   // Rows of 64 bytes get the caller a version for AVX-512.
   var latitudes = [0.0; lanes], longitudes = [0.0; lanes], block = Block.filled(globe.center)
   for lane in 0..lanes { latitudes[lane] = F64(positions[lane].off_equator()) }
   for lane in 0..lanes { longitudes[lane] = F64(positions[lane].off_meridian()) }
   for lane in 0..lanes {
+    invariant every done in 0..lane { block.direction(done) == positions[done].counted() }
+
     direction = positions[lane].mirror(Direction.in_first_octant(latitudes[lane], longitudes[lane]))
     is_usable = positions[lane].is_usable()
     block.xs[lane] = if is_usable { direction.x } else { 0 }
@@ -42,6 +44,8 @@ pub inline fn Block.set(edit self, lane: Lane, direction: Direction) {
 }
 
 pub inline fn Block.separations(self, from: Direction) -> [Separation; lanes] {
+  claim every lane in 0..lanes { result[lane] == globe.separation(@direction(lane), from) }
+
   var row: [Separation; lanes] = [0; lanes]
   for lane in 0..lanes { row[lane] = globe.separation(@direction(lane), from) }
   row
@@ -49,11 +53,34 @@ pub inline fn Block.separations(self, from: Direction) -> [Separation; lanes] {
 
 // Returns a bit for each direction whose separation is at most `limit`.
 pub inline fn Block.within(self, from: Direction, limit: Int) -> u8 {
+  claim every lane in 0..lanes {
+    has_lane(result, lane) == (globe.separation(@direction(lane), from) <= limit)
+  }
+
   row = @separations(from)
   lanes_where(lane => row[lane] <= limit)
 }
 
+pub spec fn has_lane(bits: u8, lane: Lane) -> Bool { (bits >> lane) & 1 == 1 }
+
+pub spec fn has_direction(blocks: [Block], direction: Direction) -> Bool {
+  any block in blocks {
+    any lane in 0..lanes { block.direction(lane) == direction }
+  }
+}
+
+// Whether the blocks have each of these directions, and no other.
+pub spec fn has_just(blocks: [Block], directions: [Direction]) -> Bool {
+  (every direction in directions { has_direction(blocks, direction) }) and every block in blocks {
+    every lane in 0..lanes { directions.has(block.direction(lane)) }
+  }
+}
+
 pub inline fn any_within(blocks: [Block], from: Direction, limit: Int) -> Bool {
+  claim result == any block in blocks {
+    any lane in 0..lanes { globe.separation(block.direction(lane), from) <= limit }
+  }
+
   blocks.any(block => block.within(from, limit) != 0)
 }
 
@@ -64,6 +91,25 @@ pub inline fn add_to_blocks(edit blocks: List<Block>, size: Size, direction: Dir
     blocks.push(Block.filled(direction))
   } else {
     blocks[blocks.size - 1].set(size % lanes, direction)
+  }
+}
+
+pub inline fn add_run(edit blocks: List<Block>, directions: [Direction]) {
+  spec start = old blocks.size
+  claim blocks.size >= start and blocks[..start] == old blocks
+  claim has_just(blocks[start..], directions)
+
+  for size, direction in directions {
+    invariant blocks.size == start + (size + lanes - 1) / lanes and blocks[..start] == old blocks
+    invariant every i in 0..size {
+      blocks[start + i / lanes].direction(i % lanes) == directions[i]
+    }
+
+    invariant every number in start..blocks.size {
+      every lane in 0..lanes { directions.has(blocks[number].direction(lane)) }
+    }
+
+    add_to_blocks(edit blocks, size, direction)
   }
 }
 

@@ -48,6 +48,11 @@ pub inline fn Position.direction(self) -> Direction {
   @mirror(Direction.in_first_octant(F64(@off_equator()), F64(@off_meridian())))
 }
 
+// A position that can't count toward a population becomes the Earth's center.
+pub spec fn Position.counted(self) -> Direction {
+  if @is_usable() { @direction() } else { center }
+}
+
 const right_angle = 90 * per_degree
 
 pub inline fn Position.off_equator(self) -> i32 { max(@latitude, -@latitude) }

@@ -34,6 +34,11 @@ inline fn Lattice.places_near(self, axis: Axis, chord: Size) -> (Int, Int) {
 
 // How far apart two places may be and still count as near each other.
 pub type Reach { pub readonly separation: Separation, pub readonly chord: Size }
+  claim @chord * @chord <= @separation < (@chord + 1) * (@chord + 1)
+
+pub spec fn Reach.spans(self, a: Direction, b: Direction) -> Bool {
+  globe.separation(a, b) <= @separation
+}
 
 // Returns a separation that takes in any place that's up to `steps` reaches away.
 pub inline fn Reach.times(self, steps: Int) -> Int {
@@ -53,18 +58,43 @@ pub fn Reach.new(km: Kilometers) -> Reach {
 pub data Landmark { direction: Direction, owner: Size }
 
 // Its cubes are twice the reach across, so a search looks in about eight of them.
-pub type Grid { reach: Reach, lattice: Lattice, cubes: Map<CubeKey, List<Landmark>> }
+pub type Grid { pub readonly reach: Reach, lattice: Lattice, cubes: Map<CubeKey, List<Landmark>> }
+  claim every cube, landmarks in @cubes {
+    every landmark in landmarks { @lattice.cube(landmark.direction) == cube }
+  }
+
+pub spec fn Grid.has(self, landmark: Landmark) -> Bool {
+  @cubes.get(@lattice.cube(landmark.direction)) is some(landmarks) and landmarks.has(landmark)
+}
 
 pub fn Grid.new(reach: Reach) -> Grid {
+  claim result.reach == reach
+  claim every landmark: Landmark { not result.has(landmark) }
+
   Grid { reach, lattice: Lattice.new(2 * reach.chord), cubes: Map() }
 }
 
 pub fn Grid.add(edit self, landmark: Landmark) {
+  claim @reach == old @reach
+  claim every other: Landmark { @has(other) == (other == landmark or (old self).has(other)) }
+
   @cubes.get_or_insert(@lattice.cube(landmark.direction), []).push(landmark)
+}
+
+pub spec fn Grid.has_near(self, landmark: Landmark, target: Direction) -> Bool {
+  @has(landmark) and @reach.spans(landmark.direction, target)
 }
 
 // Returns the owner of some landmark that's within reach and whose owner is wanted.
 pub inline fn Grid.find(self, target: Direction, is_wanted: fn(Size) -> Bool) -> Size? {
+  claim if result is some(owner) {
+    is_wanted(owner) and any found: Landmark { @has_near(found, target) and found.owner == owner }
+  }
+
+  claim if result is none {
+    every other: Landmark { not (@has_near(other, target) and is_wanted(other.owner)) }
+  }
+
   // Most searches end in the target's own cube, so that comes first.
   home = @lattice.cube(target)
   if @find_in(home, target, is_wanted) is some(owner) { return owner }
@@ -72,9 +102,25 @@ pub inline fn Grid.find(self, target: Direction, is_wanted: fn(Size) -> Bool) ->
   (x_first, x_last) = @lattice.places_near(target.x, @reach.chord)
   (y_first, y_last) = @lattice.places_near(target.y, @reach.chord)
   (z_first, z_last) = @lattice.places_near(target.z, @reach.chord)
-  for x in x_first..=x_last {
-    for y in y_first..=y_last {
-      for z in z_first..=z_last {
+  prove every other: Landmark {
+    if @has_near(other, target) {
+      x_first <= @lattice.place(other.direction.x) <= x_last
+        and y_first <= @lattice.place(other.direction.y) <= y_last
+        and z_first <= @lattice.place(other.direction.z) <= z_last
+    }
+  } by {
+    near_cubes(@lattice, @reach, other.direction, target)
+  }
+
+  for x in x_first..x_last + 1 {
+    invariant @has_none_before((x, y_first, z_first), target, is_wanted)
+
+    for y in y_first..y_last + 1 {
+      invariant @has_none_before((x, y, z_first), target, is_wanted)
+
+      for z in z_first..z_last + 1 {
+        invariant @has_none_before((x, y, z), target, is_wanted)
+
         cube = pack(x, y, z)
         if cube != home and @find_in(cube, target, is_wanted) is some(owner) { return owner }
       }
@@ -84,14 +130,72 @@ pub inline fn Grid.find(self, target: Direction, is_wanted: fn(Size) -> Bool) ->
   none
 }
 
+// Whether no wanted landmark is in reach, in the cubes that come before this one in a search.
+spec fn Grid.has_none_before(
+  self,
+  cube: (Int, Int, Int),
+  target: Direction,
+  is_wanted: fn(Size) -> Bool,
+) -> Bool {
+  every other: Landmark {
+    Direction { x, y, z } = other.direction
+    if @has_near(other, target) and is_wanted(other.owner) {
+      @lattice.place(x) > cube.0
+        or (@lattice.place(x) == cube.0 and @lattice.place(y) > cube.1)
+        or (@lattice.place(x) == cube.0
+          and @lattice.place(y) == cube.1
+          and @lattice.place(z) >= cube.2)
+    }
+  }
+}
+
+// A place that's in reach of the target is in one of the cubes that a search looks in.
+proof fn near_cubes(lattice: Lattice, reach: Reach, place: Direction, target: Direction) {
+  claim if reach.spans(place, target) {
+    lattice.is_near(place.x, target.x, reach.chord)
+      and lattice.is_near(place.y, target.y, reach.chord)
+      and lattice.is_near(place.z, target.z, reach.chord)
+  }
+
+  if reach.spans(place, target) {
+    near_places(lattice, reach.chord, place.x, target.x)
+    near_places(lattice, reach.chord, place.y, target.y)
+    near_places(lattice, reach.chord, place.z, target.z)
+  }
+}
+
+spec fn Lattice.is_near(self, axis: Axis, target: Axis, chord: Size) -> Bool {
+  @places_near(target, chord).0 <= @place(axis) <= @places_near(target, chord).1
+}
+
+proof fn near_places(lattice: Lattice, chord: Size, axis: Axis, target: Axis) {
+  require (axis - target) * (axis - target) < (chord + 1) * (chord + 1)
+  claim lattice.is_near(axis, target, chord)
+
+  prove -chord <= axis - target <= chord
+}
+
 inline fn Grid.find_in(
   self,
   cube: CubeKey,
   target: Direction,
   is_wanted: fn(Size) -> Bool,
 ) -> Size? {
+  claim if result is some(owner) {
+    is_wanted(owner) and any found: Landmark { @has_near(found, target) and found.owner == owner }
+  }
+
+  claim if result is none {
+    every other: Landmark {
+      if @has_near(other, target) and @lattice.cube(other.direction) == cube {
+        not is_wanted(other.owner)
+      }
+    }
+  }
+
   for landmark in try @cubes.get(cube) {
     is_near = globe.separation(landmark.direction, target) <= @reach.separation
+    prove @has_near(landmark, target) == is_near
     if is_near and is_wanted(landmark.owner) { return landmark.owner }
   }
 

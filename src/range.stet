@@ -1,5 +1,5 @@
 // A species' established populations, and the repairs that lead into them.
-import ./cloud { Block, Sum, lanes }
+import ./cloud { Block, Sum, has_direction, has_just, has_lane, lanes }
 import ./globe { Direction, Position, Separation }
 import ./grid { Grid, Landmark, Lattice, Reach }
 import ./mistakes { Mistake, is_retyping }
@@ -20,10 +20,41 @@ pub inline fn Population.encircles(self, direction: Direction) -> Bool {
 // Looking at them all is quickest, unless there are very many, and then they're put in `grid` too.
 pub type Range {
   pub readonly populations: List<Population> = [],
-  reach: Reach,
+  pub readonly reach: Reach,
   landmarks: List<Block> = [],
   starts: List<Size> = [0],
   grid: Grid? = none,
+  pub readonly sites: ProofOnly<List<List<Direction>>> = proof_only([]),  // each one's landmarks
+}
+  claim @sites.size == @populations.size and @starts.size == @populations.size + 1
+  claim @starts[0] == 0 and @starts[@populations.size] == @landmarks.size
+  claim every index in 0..@populations.size {
+    @starts[index] <= @starts[index + 1] <= @landmarks.size
+      and has_just(@landmarks[@starts[index]..@starts[index + 1]], @sites[index])
+  }
+  claim if @grid is some(grid) { grid.reach == @reach and is_map_of(grid, @sites) }
+
+spec fn is_map_of(grid: Grid, sites: [List<Direction>]) -> Bool {
+  every landmark: Landmark {
+    grid.has(landmark)
+      == (landmark.owner < sites.size and sites[landmark.owner].has(landmark.direction))
+  }
+}
+
+// What it means to be within a population. A place has to be inside the population's circle, and
+// also in reach of one of its records, since the circle around a long coast is mostly sea.
+pub spec fn Range.is_within(self, index: Int, position: Position) -> Bool {
+  position.is_usable() and @holds(index, position.direction())
+}
+
+pub spec fn Range.holds(self, index: Int, target: Direction) -> Bool {
+  0 <= index < @populations.size
+    and @populations[index].encircles(target)
+    and any site in @sites[index] { @reach.spans(site, target) }
+}
+
+pub spec fn Range.takes_in(self, position: Position) -> Bool {
+  any index in 0..@populations.size { @is_within(index, position) }
 }
 
 const most_populations_scanned = 32
@@ -32,6 +63,9 @@ const most_landmarks_scanned = 4096
 pub fn Range.new(reach: Reach) -> Range { Range { reach } }
 
 pub fn Range.clear(edit self) {
+  claim @populations.is_empty() and @reach == old @reach
+
+  @sites = proof_only([])
   @populations.clear()
   @landmarks.clear()
   @starts.truncate(1)
@@ -39,11 +73,17 @@ pub fn Range.clear(edit self) {
 }
 
 pub simd fn Range.establish(edit self, population: Population, sites: [Direction]) {
-  for size, site in sites { cloud.add_to_blocks(edit @landmarks, size, site) }
+  claim @populations == old @populations + [population] and @reach == old @reach
+  claim @sites == old @sites + [sites]
+
+  cloud.add_run(edit @landmarks, sites)
+  @sites = proof_only(@sites + [sites])
   @starts.push(@landmarks.size)
   @populations.push(population)
   if edit @grid is some(grid) {
-    for direction in sites {
+    for at, direction in sites {
+      invariant grid.reach == @reach and is_map_of(grid, old @sites + [sites[..at]])
+
       grid.add(Landmark { direction, owner: @populations.size - 1 })
     }
   } else if @populations.size > most_populations_scanned or sites.size > most_landmarks_scanned {
@@ -56,40 +96,68 @@ inline fn Range.landmarks_of(self, index: Size) -> [Block] {
 }
 
 fn Range.new_grid(self) -> Grid {
+  claim result.reach == @reach and is_map_of(result, @sites)
+
   var grid = Grid.new(@reach)
   for owner in 0..@populations.size {
-    for block in @landmarks_of(owner) {
-      for lane in 0..lanes {
-        grid.add(Landmark { direction: block.direction(lane), owner })
-      }
-    }
+    invariant grid.reach == @reach and is_map_of(grid, @sites[..owner])
+
+    add_blocks(edit grid, @landmarks_of(owner), owner)
   }
 
   grid
 }
 
-// Returns the index of a population that this position lies within. It has to be inside the
-// population's circle, and also in reach of one of its records, since the circle around a long
-// coast is mostly sea.
+fn add_blocks(edit grid: Grid, blocks: [Block], owner: Size) {
+  claim grid.reach == old grid.reach
+  claim every landmark: Landmark {
+    grid.has(landmark)
+      == ((old grid).has(landmark)
+        or (landmark.owner == owner and has_direction(blocks, landmark.direction)))
+  }
+
+  for block in blocks {
+    for lane in 0..lanes {
+      grid.add(Landmark { direction: block.direction(lane), owner })
+    }
+  }
+}
+
+// Returns the index of a population that this position lies within.
 pub fn Range.population_at(self, position: Position) -> Size? {
   claim if result is some(index) { is_inside(@populations, index, position) }
+  claim if result is some(index) { @is_within(index, position) } else { not @takes_in(position) }
 
   if position.is_usable() { @population_toward(position.direction()) } else { none }
 }
 
 simd fn Range.population_toward(self, target: Direction) -> Size? {
-  claim if result is some(index) {
-    index < @populations.size and @populations[index].encircles(target)
+  claim if result is some(index) { @holds(index, target) }
+  claim if result is none {
+    every index in 0..@populations.size { not @holds(index, target) }
   }
 
   if @grid is some(grid) {
-    return grid.find(target, index => @populations[index].encircles(target))
+    owner = grid.find(target, index => @populations[index].encircles(target))
+    prove every index in 0..@populations.size {
+      every site in @sites[index] {
+        grid.has_near(Landmark { direction: site, owner: index }, target)
+          == @reach.spans(site, target)
+      }
+    }
+
+    return owner
   }
 
   var found: Size? = none
   for index, population in @populations {
+    invariant if found is some(earlier) { @holds(earlier, target) }
+    invariant if found is none {
+      every earlier in 0..index { not @holds(earlier, target) }
+    }
+
     if population.encircles(target)
-        and cloud.any_within(@landmarks_of(index), target, @reach.separation)
+        and @is_near_landmark(index, target)
         and (found is none
           or @search_rank(index, target) < @search_rank(found else index, target)) {
       found = index
@@ -97,6 +165,13 @@ simd fn Range.population_toward(self, target: Direction) -> Size? {
   }
 
   found
+}
+
+inline fn Range.is_near_landmark(self, index: Size, target: Direction) -> Bool {
+  proved require index < @populations.size
+  claim result == any site in @sites[index] { @reach.spans(site, target) }
+
+  cloud.any_within(@landmarks_of(index), target, @reach.separation)
 }
 
 // Where populations overlap, the answer is the one that a grid would come to first. That looks in
