@@ -2,8 +2,7 @@
 import parallel
 import ./cloud { lanes }
 import ./globe { Position }
-import ./mistakes { is_retyping }
-import ./range { Range, Repair, is_inside }
+import ./range { Range, Repair }
 import ./records { Place, Records }
 import ./survey { Rules, Surveyor }
 
@@ -48,9 +47,8 @@ spec fn is_sound(finding: Finding, positions: [Position], range: Range) -> Bool 
   every repair in finding.repairs {
     finding.verdict.status is :questioned
       and finding.record < positions.size
-      and range.population_at(positions[finding.record]) is none
-      and is_retyping(positions[finding.record], repair.position)
-      and is_inside(range.populations, repair.population, repair.position)
+      and not range.takes_in(positions[finding.record])
+      and range.is_repair(repair, positions[finding.record])
   }
 }
 

@@ -63,6 +63,18 @@ pub inline fn Block.within(self, from: Direction, limit: Int) -> u8 {
 
 pub spec fn has_lane(bits: u8, lane: Lane) -> Bool { (bits >> lane) & 1 == 1 }
 
+// Clears the lowest bit, and returns its lane.
+pub inline fn take_first_lane(edit bits: u8) -> Lane {
+  require bits != 0
+  claim every lane in 0..lanes {
+    has_lane(bits, lane) == (has_lane(old bits, lane) and lane != result)
+  }
+
+  lane = bits.trailing_zeros()
+  bits &= bits - 1
+  lane
+}
+
 pub spec fn has_direction(blocks: [Block], direction: Direction) -> Bool {
   any block in blocks {
     any lane in 0..lanes { block.direction(lane) == direction }

@@ -40,6 +40,13 @@ pub spec fn is_retyping(typed: Position, meant: Position) -> Bool {
       and is_same_number(typed.latitude, meant.longitude))
 }
 
+// The table has every mix of a swap and lost signs.
+pub proof fn some_mistake_leads_to(typed: Position, meant: Position) {
+  claim if is_retyping(typed, meant) and meant.is_on_globe() and meant != typed {
+    any mistake in Mistake.all { mistake.undo(typed) == meant }
+  }
+}
+
 spec fn is_same_number(typed: Int, meant: Int) -> Bool {
   meant == typed or (typed > 0 and meant == -typed)
 }

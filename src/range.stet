@@ -125,7 +125,6 @@ fn add_blocks(edit grid: Grid, blocks: [Block], owner: Size) {
 
 // Returns the index of a population that this position lies within.
 pub fn Range.population_at(self, position: Position) -> Size? {
-  claim if result is some(index) { is_inside(@populations, index, position) }
   claim if result is some(index) { @is_within(index, position) } else { not @takes_in(position) }
 
   if position.is_usable() { @population_toward(position.direction()) } else { none }
@@ -198,6 +197,9 @@ fn Range.search_rank(self, index: Size, target: Direction) -> Int {
 // signs for its coordinates does, so it takes just one test as it's typed and one swapped.
 pub simd fn Range.screen(self, positions: [Position], records: [u32]) -> u8 {
   require 1 <= records.size <= lanes
+  claim every lane, record in records {
+    if not has_lane(result, lane) { @is_beyond_repair(positions[record]) }
+  }
 
   all = u8(0xff) >> (lanes - records.size)
   if @populations.size > most_populations_scanned { return all }
@@ -209,12 +211,77 @@ pub simd fn Range.screen(self, positions: [Position], records: [u32]) -> u8 {
   for lane in 0..lanes { swapped[lane] = typed[lane].swapped() }
   (straight, across) = (unsigned(Block.of(typed)), unsigned(Block.of(swapped)))
   var found: u8 = 0
-  for population in @populations {
+  prove every lane, record in records {
+    straight.direction(lane) == without_signs(positions[record].counted())
+      and across.direction(lane) == without_signs(positions[record].swapped().counted())
+  }
+
+  for index, population in @populations {
+    invariant every lane in 0..lanes {
+      every earlier in @populations[..index] {
+        has_lane(found, lane)
+          or not (earlier.mirrors(straight.direction(lane))
+            or earlier.mirrors(across.direction(lane)))
+      }
+    }
+
     middle = without_signs(population.middle)
     found |= straight.within(middle, population.extent) | across.within(middle, population.extent)
   }
 
+  prove every lane, record in records {
+    if not has_lane(found, lane) { @is_beyond_repair(positions[record]) }
+  } by {
+    screening_is_safe(self, positions[record])
+  }
+
   found & all
+}
+
+// Whether a position is in no population, however its coordinates are swapped or given minus signs.
+pub spec fn Range.is_beyond_repair(self, typed: Position) -> Bool {
+  every meant: Position {
+    if is_retyping(typed, meant) { not @takes_in(meant) }
+  }
+}
+
+// Whether the circle takes in this direction, once it has lost its signs too.
+spec fn Population.mirrors(self, unsigned: Direction) -> Bool {
+  globe.separation(unsigned, without_signs(@middle)) <= @extent
+}
+
+proof fn screening_is_safe(range: Range, typed: Position) {
+  claim if every population in range.populations {
+    not population.mirrors(without_signs(typed.counted()))
+      and not population.mirrors(without_signs(typed.swapped().counted()))
+  } {
+    range.is_beyond_repair(typed)
+  }
+
+  prove every meant: Position {
+    every population in range.populations {
+      if is_retyping(typed, meant)
+          and meant.is_usable()
+          and population.encircles(meant.direction()) {
+        population.mirrors(without_signs(typed.counted()))
+          or population.mirrors(without_signs(typed.swapped().counted()))
+      }
+    }
+  } by {
+    retyping_changes_only_signs(typed, meant)
+    dropping_signs_brings_nearer(meant.direction(), population.middle)
+  }
+}
+
+proof fn retyping_changes_only_signs(typed: Position, meant: Position) {
+  claim if is_retyping(typed, meant) and meant.is_usable() {
+    without_signs(meant.direction()) == without_signs(typed.counted())
+      or without_signs(meant.direction()) == without_signs(typed.swapped().counted())
+  }
+}
+
+proof fn dropping_signs_brings_nearer(a: Direction, b: Direction) {
+  claim globe.separation(without_signs(a), without_signs(b)) <= globe.separation(a, b)
 }
 
 inline fn without_signs(direction: Direction) -> Direction {
@@ -222,59 +289,60 @@ inline fn without_signs(direction: Direction) -> Direction {
 }
 
 inline fn unsigned(block: Block) -> Block {
+  claim every lane in 0..lanes {
+    result.direction(lane) == without_signs(block.direction(lane))
+  }
+
   var folded = copy block
   for lane in 0..lanes { folded.set(lane, without_signs(block.direction(lane))) }
   folded
 }
 
-pub spec fn is_inside(populations: [Population], index: Int, position: Position) -> Bool {
-  0 <= index < populations.size
-    and position.is_on_globe()
-    and populations[index].encircles(position.direction())
+pub data Repair { mistake: Mistake, position: Position, population: Size }
+
+// Whether these are the repairs for a position: one for each place in a population that has the
+// same two numbers, but for a swap or added minus signs, and no others.
+pub spec fn Range.are_repairs(self, repairs: [Repair], typed: Position) -> Bool {
+  (every repair in repairs { @is_repair(repair, typed) })
+    and repairs.all_distinct(repair => repair.position)
+    and every meant: Position {
+      if is_retyping(typed, meant) and meant != typed and @takes_in(meant) {
+        any repair in repairs { repair.position == meant }
+      }
+    }
 }
 
-pub data Repair { mistake: Mistake, position: Position, population: Size }
+pub spec fn Range.is_repair(self, repair: Repair, typed: Position) -> Bool {
+  is_retyping(typed, repair.position)
+    and repair.mistake.undo(typed) == repair.position
+    and @is_within(repair.population, repair.position)
+}
 
 // Returns each place in a population that a typing mistake could have turned into this position,
 // simplest mistake first. A position that's already in a population needs no repair.
 pub fn Range.repairs(self, typed: Position) -> List<Repair> {
-  claim every repair in result { is_inside(@populations, repair.population, repair.position) }
-
-  claim every repair in result { is_retyping(typed, repair.position) }
-  claim if @population_at(typed) is not none { result.is_empty() }
-  tested claim every mistake in Mistake.all {
-    if @population_at(typed) is none
-        and mistake.undo(typed) is some(meant)
-        and @population_at(meant) is not none {
-      result.any(repair => repair.position == meant)
-    }
-  }
+  claim if @takes_in(typed) { result.is_empty() } else { @are_repairs(result, typed) }
 
   if @population_at(typed) is none { @ways_in(typed) } else { [] }
 }
 
 // Returns the repairs for a position that's known to be in no population.
 pub simd fn Range.ways_in(self, typed: Position) -> List<Repair> {
-  claim every repair in result { is_inside(@populations, repair.population, repair.position) }
+  claim @are_repairs(result, typed)
 
-  claim every repair in result { is_retyping(typed, repair.position) }
-
-  // Each lane undoes one mistake.
-  var tries = [typed; lanes], repairs = List<Repair>()
-  for mistake in Mistake.all { tries[Int(mistake)] = mistake.undo(typed) else typed }
+  tries = undo_each(typed)
   block = Block.of(tries)
-  var encircled: u8 = 0
-  if @populations.size > most_populations_scanned {
-    encircled = 0xff
-  } else {
-    for population in @populations {
-      encircled |= block.within(population.middle, population.extent)
-    }
-  }
-
+  var repairs = List<Repair>(), encircled = @encircled(block)
   while encircled != 0 {
-    lane = encircled.trailing_zeros()
-    encircled &= encircled - 1
+    invariant every repair in repairs { @is_repair(repair, typed) }
+    invariant repairs.all_distinct(repair => repair.position)
+    invariant every lane in 0..lanes {
+      if not has_lane(encircled, lane) and tries[lane] != typed and @takes_in(tries[lane]) {
+        any repair in repairs { repair.position == tries[lane] }
+      }
+    }
+
+    lane = cloud.take_first_lane(edit encircled)
     position = tries[lane]
     if position == typed or not position.is_usable() { continue }
     population = @population_toward(block.direction(lane)) else continue
@@ -286,4 +354,39 @@ pub simd fn Range.ways_in(self, typed: Position) -> List<Repair> {
   }
 
   repairs
+}
+
+// Each lane undoes one mistake, or is left as it was typed.
+inline fn undo_each(typed: Position) -> [Position; lanes] {
+  claim every lane in 0..lanes {
+    if result[lane] != typed {
+      lane < Mistake.all.size
+        and Mistake.all[lane].undo(typed) == result[lane]
+        and is_retyping(typed, result[lane])
+    }
+  }
+
+  claim every meant: Position {
+    if is_retyping(typed, meant) and meant.is_on_globe() and meant != typed { result.has(meant) }
+  } by {
+    mistakes.some_mistake_leads_to(typed, meant)
+  }
+
+  var tries = [typed; lanes]
+  for mistake in Mistake.all { tries[Int(mistake)] = mistake.undo(typed) else typed }
+  tries
+}
+
+// Returns a bit for each direction that may be inside some population's circle.
+inline fn Range.encircled(self, block: Block) -> u8 {
+  claim every lane in 0..lanes {
+    every population in @populations {
+      if population.encircles(block.direction(lane)) { has_lane(result, lane) }
+    }
+  }
+
+  if @populations.size > most_populations_scanned { return 0xff }
+  var found: u8 = 0
+  for population in @populations { found |= block.within(population.middle, population.extent) }
+  found
 }
