@@ -166,6 +166,11 @@ pub inline fn Cloud.block(self, number: Size) -> Block {
 
 inline fn Cloud.set_block(edit self, number: Size, block: Block) {
   require number < @blocks
+  claim @size == old @size and @blocks == old @blocks
+  claim every i in 0..@blocks * lanes {
+    @direction(i)
+      == if i / lanes == number { block.direction(i % lanes) } else { (old self).direction(i) }
+  }
 
   for lane in 0..lanes { @xs[number * lanes + lane] = block.xs[lane] }
   for lane in 0..lanes { @ys[number * lanes + lane] = block.ys[lane] }
@@ -186,6 +191,9 @@ fn Cloud.with_room(room: Size) -> Cloud {
 }
 
 pub simd fn Cloud.fill(edit self, positions: [Position]) {
+  claim @size == positions.size
+  claim every i, position in positions { @direction(i) == position.counted() }
+
   @resize(positions.size)
   last = positions.last() else return
   whole = positions.size / lanes
@@ -194,12 +202,21 @@ pub simd fn Cloud.fill(edit self, positions: [Position]) {
     rest[lane] = positions[min(whole * lanes + lane, positions.size - 1)]
   }
 
-  for number in 0..whole { @set_block(number, Block.of(positions.chunk(number, lanes))) }
+  for number in 0..whole {
+    invariant @size == positions.size and @blocks == (@size + lanes - 1) / lanes
+    invariant every i in 0..number * lanes { @direction(i) == positions[i].counted() }
+
+    @set_block(number, Block.of(positions.chunk(number, lanes)))
+  }
+
   if whole < @blocks { @set_block(whole, Block.of(rest)) }
 }
 
 // Refills this cloud with `size` directions, which it asks for in order.
 pub inline fn Cloud.fill_by(edit self, size: Size, direction_at: fn(Size) -> Direction) {
+  claim @size == size
+  claim every i in 0..size { @direction(i) == direction_at(i) }
+
   @resize(size)
   for i in 0..size {
     Direction { x, y, z } = direction_at(i)
@@ -220,6 +237,9 @@ pub inline fn Cloud.fill_by(edit self, size: Size, direction_at: fn(Size) -> Dir
 
 // Refills this cloud with another's directions at these indexes.
 pub fn Cloud.select(edit self, from: Cloud, indexes: [u32]) {
+  claim @size == indexes.size
+  claim every i, index in indexes { index >= from.size or @direction(i) == from.direction(index) }
+
   @resize(indexes.size)
   last = indexes.last() else return
   @set_block(@blocks - 1, Block.filled(from.direction(last)))
@@ -243,8 +263,14 @@ pub simd fn Cloud.mark_within(self, from: Direction, limit: Int, first: Size, ed
 }
 
 pub simd fn Cloud.farthest(self, from: Direction) -> Separation {
+  claim every i in 0..@size { globe.separation(@direction(i), from) <= result }
+
   var farthest: [Separation; lanes] = [0; lanes]
   for number in 0..@blocks {
+    invariant every i in 0..number * lanes {
+      globe.separation(@direction(i), from) <= farthest[i % lanes]
+    }
+
     row = @block(number).separations(from)
     for lane in 0..lanes { farthest[lane] = max(farthest[lane], row[lane]) }
   }
@@ -253,6 +279,8 @@ pub simd fn Cloud.farthest(self, from: Direction) -> Separation {
 }
 
 pub inline fn greatest(row: [Separation; lanes]) -> Separation {
+  claim every separation in row { separation <= result }
+
   var found: Separation = 0
   for lane in 0..lanes { found = max(found, row[lane]) }
   found

@@ -13,8 +13,41 @@ pub type Lattice { scale: u32 where it < 1 << 28 }
 // The side is at least 250 m, which keeps a cube's place on an axis within its 20 bits.
 pub fn Lattice.new(side: Int) -> Lattice {
   require side >= 20_000
+  claim if side <= 1 << 32 { result.is_finer_than(2 * side) }
 
   Lattice { scale: u32((1 << 40) / side) }
+}
+
+pub spec fn Lattice.is_finer_than(self, side: Int) -> Bool { side * @scale >= 1 << 40 }
+
+// Any two places in one cube are in reach of each other, if the cubes are under half as wide.
+pub proof fn cube_is_in_reach(lattice: Lattice, reach: Reach, a: Direction, b: Direction) {
+  require lattice.is_finer_than(2 * (reach.chord / 4))
+  claim if lattice.cube(a) == lattice.cube(b) { reach.spans(a, b) }
+
+  if lattice.cube(a) == lattice.cube(b) {
+    unpacks(
+      (lattice.place(a.x), lattice.place(a.y), lattice.place(a.z)),
+      (lattice.place(b.x), lattice.place(b.y), lattice.place(b.z)),
+    )
+    place_is_narrow(lattice, reach.chord, a.x, b.x)
+    place_is_narrow(lattice, reach.chord, a.y, b.y)
+    place_is_narrow(lattice, reach.chord, a.z, b.z)
+  }
+}
+
+proof fn unpacks(a: (Int, Int, Int), b: (Int, Int, Int)) {
+  require 0 <= a.0 < 1 << 20, 0 <= a.1 < 1 << 20, 0 <= a.2 < 1 << 20
+  require 0 <= b.0 < 1 << 20, 0 <= b.1 < 1 << 20, 0 <= b.2 < 1 << 20
+  claim if pack(a.0, a.1, a.2) == pack(b.0, b.1, b.2) { a == b }
+}
+
+proof fn place_is_narrow(lattice: Lattice, chord: Size, a: Axis, b: Axis) {
+  require lattice.is_finer_than(2 * (chord / 4)), lattice.place(a) == lattice.place(b)
+  claim 4 * (a - b) * (a - b) <= chord * chord
+
+  prove -(1 << 40) < (a - b) * lattice.scale < 1 << 40
+  prove -chord <= 2 * (a - b) <= chord
 }
 
 inline fn Lattice.place(self, axis: Axis) -> Int {
@@ -24,6 +57,8 @@ inline fn Lattice.place(self, axis: Axis) -> Int {
 inline fn pack(x: Int, y: Int, z: Int) -> CubeKey { (x <<% 40) | (y <<% 20) | z }
 
 pub inline fn Lattice.cube(self, direction: Direction) -> CubeKey {
+  claim 0 <= result < 1 << 60
+
   pack(@place(direction.x), @place(direction.y), @place(direction.z))
 }
 
@@ -34,7 +69,7 @@ inline fn Lattice.places_near(self, axis: Axis, chord: Size) -> (Int, Int) {
 
 // How far apart two places may be and still count as near each other.
 pub type Reach { pub readonly separation: Separation, pub readonly chord: Size }
-  claim @chord * @chord <= @separation < (@chord + 1) * (@chord + 1)
+  claim @chord * @chord <= @separation < (@chord + 1) * (@chord + 1) and @chord < 1 << 31
 
 pub spec fn Reach.spans(self, a: Direction, b: Direction) -> Bool {
   globe.separation(a, b) <= @separation

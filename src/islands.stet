@@ -29,6 +29,8 @@ pub fn Islands.new(reach: Reach) -> Islands { Islands { reach } }
 const default_most_leaders = 1024
 
 pub fn Islands.find(edit self, sites: Cloud, most_leaders: Size = default_most_leaders) {
+  claim @of_site.size == sites.size
+
   @of_site.clear()
   @of_site.grow_to(sites.size, 0)
   if sites.size <= min(64, most_leaders) {

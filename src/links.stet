@@ -3,7 +3,8 @@ import ./cloud { Cloud }
 import ./globe { Direction }
 import ./grid { Reach }
 import ./islands { Islands }
-import ./sites { Sites }
+import ./shuffles { is_shuffle, same_counts }
+import ./sites { Sites, has_site, have_room }
 import ./span { Span }
 
 // `records` is a span of the `order` that `link` filled, and `sites` of the linker's `sites`.
@@ -11,13 +12,14 @@ pub data Group { records: Span, sites: Span }
 
 // `sites` has those of every group since the linker was cleared.
 pub type Linker {
-  min_records: Int,
+  pub readonly min_records: Int,
   pub readonly groups: List<Group> = [],
   pub readonly sites: List<Direction> = [],
   thinned: Sites,
   linked: Islands,
   islands: List<Island> = [],
   next_record: List<Size> = [],
+  chosen: ProofOnly<List<Size>> = proof_only([]),  // each group's island
 }
 
 // Some sites that are linked. Its `label` is its number among the groups, from 1, or 0 if it has
@@ -25,10 +27,37 @@ pub type Linker {
 data Island { records: Size = 0, sites: Size = 0, label: u32 = 0 }
 
 pub fn Linker.new(reach: Reach, min_records: Int) -> Linker {
+  claim result.reach() == reach and result.min_records == min_records
+
   Linker { min_records, thinned: Sites.new(reach), linked: Islands.new(reach) }
 }
 
+pub spec fn Linker.reach(self) -> Reach { @thinned.reach }
+
 pub fn Linker.clear(edit self) { @sites.clear() }
+
+// Whether these sites can stand for some records: each is one of the records, and each record is in
+// reach of one.
+pub spec fn stand_for(sites: [Direction], members: [u32], records: Cloud, reach: Reach) -> Bool {
+  (every member in members {
+    member < records.size
+      and has_site(records.direction(member), reach)
+      and any site in sites { reach.spans(site, records.direction(member)) }
+  })
+    and every site in sites {
+      any member in members { member < records.size and records.direction(member) == site }
+    }
+}
+
+// Whether each group's records start where the last one's end.
+pub spec fn are_in_a_row(groups: [Group]) -> Bool {
+  every number, group in groups {
+    group.records.start == end_of(groups, number) and group.records.start <= group.records.end
+  }
+}
+
+// Returns where the records of the first `count` groups end.
+pub spec fn end_of(groups: [Group], count: Int) -> Int { groups.get(count - 1)?.records.end else 0 }
 
 // Finds each group that has enough records, in the order of their first records. Two sites are in
 // the same group if a chain of sites joins them, with each in reach of the next.
@@ -36,43 +65,227 @@ pub fn Linker.clear(edit self) { @sites.clear() }
 // `order` gets the cloud's indexes, a group at a time, and lastly those that are in no group.
 pub fn Linker.link(edit self, records: Cloud, edit order: [u32]) {
   require order.size == records.size
+  claim @reach() == (old self).reach() and (old @sites).is_prefix_of(@sites)
+  claim is_shuffle(order) and are_in_a_row(@groups)
+  claim every group in @groups {
+    group.records.end - group.records.start >= @min_records
+      and group.sites.start <= group.sites.end <= @sites.size
+  }
+
+  claim every group in @groups {
+    if group.records.end <= order.size {
+      stand_for(group.sites.of(@sites), group.records.of(order), records, @reach())
+    }
+  }
 
   @thinned.thin(records)
   @linked.find(@thinned.cloud)
+  @count_islands()
+  @lay_out_groups()
+  @gather_sites()
+
+  spec homes = @thinned.of_record
+  spec keys = @thinned.record_labels()
+  spec starts = @next_record
+  prove every number, island in @chosen {
+    every record, site in homes { (keys[record] == number + 1) == (@island_of(site) == island) }
+  }
+
+  prove every number, group in @groups {
+    keys.count_of(number + 1) == group.records.end - group.records.start
+  } by {
+    same_counts(keys, number + 1, @record_islands(), Int(@chosen[number]))
+  }
+
+  prove every label in 1..starts.size {
+    starts[label] == @groups[label - 1].records.start
+      and starts[label] + keys.count_of(label) == @groups[label - 1].records.end
+  }
+
+  @thinned.sort_records(edit @next_record, edit order)
+
+  prove every number, group in @groups {
+    every at, record in order {
+      (group.records.start <= at < group.records.end) == (keys[record] == number + 1)
+    }
+  }
+
+  prove every number, group in @groups {
+    if group.records.end <= order.size {
+      stand_for(group.sites.of(@sites), group.records.of(order), records, @reach())
+    }
+  } by {
+    spec members = group.records.of(order)
+    prove every member in members {
+      member < homes.size and @island_of(homes[member]) == @chosen[number]
+    }
+
+    prove every record, site in homes {
+      if @island_of(site) == @chosen[number] { members.has(u32(record)) }
+    } by {
+      shuffles.is_in_span(order, u32(record), group.records.start, group.records.end)
+    }
+
+    sites_stand_for_members(self, records, Int(@chosen[number]), group.sites.of(@sites), members)
+  }
+}
+
+spec fn Linker.island_of(self, site: Int) -> Int {
+  if 0 <= site < @linked.of_site.size { @linked.of_site[site] } else { -1 }
+}
+
+spec fn Linker.record_islands(self) -> [Int] { @thinned.of_record.map(site => @island_of(site)) }
+
+// Whether these are the directions of just one island's sites.
+spec fn Linker.are_sites_of(self, island: Int, directions: [Direction]) -> Bool {
+  (every site in 0..@thinned.cloud.size {
+    if @island_of(site) == island { directions.has(@thinned.cloud.direction(site)) }
+  })
+    and every direction in directions {
+      any site in 0..@thinned.cloud.size {
+        @island_of(site) == island and @thinned.cloud.direction(site) == direction
+      }
+    }
+}
+
+proof fn sites_stand_for_members(
+  linker: Linker,
+  records: Cloud,
+  island: Int,
+  directions: [Direction],
+  members: [u32],
+) {
+  spec homes = linker.thinned.of_record
+
+  require island >= 0, linker.thinned.are_of(records), linker.are_sites_of(island, directions)
+  require every member in members {
+    member < homes.size and linker.island_of(homes[member]) == island
+  }
+
+  require every record, site in homes {
+    if linker.island_of(site) == island {
+      any member in members { member == record }
+    }
+  }
+
+  claim stand_for(directions, members, records, linker.reach())
+}
+
+fn Linker.count_islands(edit self) {
+  spec homes = old @thinned.of_record
+  proved require @linked.of_site.size == @thinned.cloud.size <= @thinned.sizes.size
+  proved require every site in 0..@thinned.cloud.size {
+    @thinned.sizes[site] == homes.count_of(site)
+  }
+
+  claim every number, island in @islands {
+    island.label == 0
+      and island.records == @record_islands().count_of(number)
+      and island.sites == @linked.of_site.count(other => other == number)
+  }
+
   @islands.clear()
   @islands.grow_to(@linked.count, Island {})
   for site, number in @linked.of_site {
+    invariant every other, counted in @islands {
+      counted.label == 0
+        and counted.records == records_on(other, @linked.of_site[..site], homes)
+        and counted.sites == @linked.of_site[..site].count(each => each == other)
+    }
+
+    prove every other in 0..@islands.size {
+      records_on(other, @linked.of_site[..site + 1], homes)
+        == records_on(other, @linked.of_site[..site], homes)
+          + if other == number { homes.count_of(site) } else { 0 }
+    } by {
+      one_more_site(other, @linked.of_site, site, homes)
+    }
+
     edit island = @islands[number]
     island.records += @thinned.sizes[site]
     island.sites += 1
   }
+}
 
-  @lay_out_groups()
-  for site, number in @linked.of_site {
-    label = @islands[number].label
-    @thinned.label(site, label)
-    if label == 0 { continue }
-    edit sites = @groups[label - 1].sites
-    @sites[sites.end] = @thinned.cloud.direction(site)
-    sites.end += 1
-  }
+// Counts an island's records, given the islands of the first sites, and each record's site.
+spec fn records_on(island: Int, of_site: [u32], homes: [Int]) -> Int {
+  homes.count(site => 0 <= site < of_site.size and of_site[site] == island)
+}
 
-  @thinned.sort_records(edit @next_record, edit order)
+proof fn one_more_site(island: Int, of_site: [u32], site: Int, homes: [Int]) {
+  require 0 <= site < of_site.size
+  claim records_on(island, of_site[..site + 1], homes)
+    == records_on(island, of_site[..site], homes)
+      + if of_site[site] == island { homes.count_of(site) } else { 0 }
+}
+
+// Whether each group is one labeled island, with its own room for that island's records and sites.
+spec fn is_layout(groups: [Group], chosen: [Size], islands: [Island], min_records: Int) -> Bool {
+  chosen.size == groups.size
+    and are_in_a_row(groups)
+    and (every number, group in groups {
+      chosen[number] < islands.size
+        and islands[chosen[number]].label == number + 1
+        and group.records.end - group.records.start
+          == islands[chosen[number]].records
+          >= min_records
+    })
+    and (every number, island in islands {
+      island.label == 0 or chosen.get(island.label - 1) == number
+    })
+    and every later in 0..groups.size {
+      every earlier in 0..later {
+        groups[earlier].records.end <= groups[later].records.start
+          and groups[earlier].sites.start + islands[chosen[earlier]].sites
+            <= groups[later].sites.start
+      }
+    }
 }
 
 // Makes room for each group's records and sites. Its span of sites starts out empty.
 fn Linker.lay_out_groups(edit self) {
+  proved require every island in @islands { island.label == 0 }
+  claim is_layout(@groups, @chosen, @islands, @min_records) and (old @sites).is_prefix_of(@sites)
+  claim @islands.size == old @islands.size and every number, was in old @islands {
+    @islands[number].records == was.records and @islands[number].sites == was.sites
+  }
+
+  claim @next_record.size == @groups.size + 1 and every number, group in @groups {
+    @next_record[number + 1] == group.records.start
+      and group.records.end <= @next_record[0]
+      and old @sites.size <= group.sites.start <= @sites.size
+      and group.sites.start == group.sites.end
+  }
+
   var records: Size = 0, sites = @sites.size
   @groups.clear()
+  @chosen = proof_only([])
   @next_record.clear()
   @next_record.push(0)
-  for edit island in @islands {
+  for at in 0..@islands.size {
+    invariant is_layout(@groups, @chosen, @islands, @min_records)
+    invariant records == end_of(@groups, @groups.size) and sites >= @sites.size
+    invariant @islands.size == old @islands.size and every number, was in old @islands {
+      @islands[number].records == was.records
+        and @islands[number].sites == was.sites
+        and (number < at or @islands[number].label == 0)
+    }
+
+    invariant @next_record.size == @groups.size + 1 and every number, group in @groups {
+      @next_record[number + 1] == group.records.start
+        and group.records.end <= records
+        and @sites.size <= group.sites.start == group.sites.end
+        and group.sites.start + @islands[@chosen[number]].sites <= sites
+    }
+
+    edit island = @islands[at]
     if island.records < @min_records { continue }
     @groups.push(Group {
       records: Span { start: records, end: records + island.records },
       sites: Span { start: sites, end: sites },
     })
 
+    @chosen = proof_only(@chosen + [at])
     @next_record.push(records)
     island.label = u32(@groups.size)
     records += island.records
@@ -83,10 +296,109 @@ fn Linker.lay_out_groups(edit self) {
   @sites.grow_to(sites, globe.center)
 }
 
+// Gives each site its island's label, and puts it among its group's.
+fn Linker.gather_sites(edit self) {
+  spec of_site = old @linked.of_site
+  proved require of_site.size == @thinned.cloud.size
+  proved require is_layout(@groups, @chosen, @islands, @min_records)
+  proved require every number, island in @islands {
+    island.sites == of_site.count(other => other == number)
+  }
+
+  proved require every group in @groups { group.sites.start == group.sites.end <= @sites.size }
+  claim @groups.size == old @groups.size and @sites.size == old @sites.size
+  claim every number, group in @groups {
+    group.records == (old @groups)[number].records
+      and group.sites.start <= group.sites.end <= @sites.size
+      and @are_sites_of(@chosen[number], group.sites.of(@sites))
+  }
+
+  claim every site, island in of_site { @islands.get(island)?.label == @thinned.label_of(site) }
+  claim every at, was in old @sites {
+    @sites[at] == was or any group in old @groups { group.sites.start <= at }
+  }
+
+  spec var places = List<Int>()
+  spec var origins = range_list(0, @sites.size)
+  for site, number in @linked.of_site {
+    invariant @groups.size == old @groups.size and @sites.size == old @sites.size
+    invariant places.size == site and origins.size == @sites.size
+    invariant every other, group in @groups {
+      group.records == (old @groups)[other].records
+        and group.sites.start == (old @groups)[other].sites.start
+        and group.sites.end
+          == group.sites.start + of_site[..site].count(each => each == @chosen[other])
+        and group.sites.end <= @sites.size
+    }
+
+    invariant every done in 0..site {
+      @islands.get(of_site[done])?.label == @thinned.label_of(done)
+    }
+
+    invariant every other, group in @groups {
+      every done, place in places {
+        if of_site[done] == @chosen[other] {
+          group.sites.start <= place < group.sites.end
+            and @sites[place] == @thinned.cloud.direction(done)
+        }
+      }
+    }
+
+    invariant every other, group in @groups {
+      every at in group.sites.start..group.sites.end {
+        0 <= origins[at] < site
+          and of_site[origins[at]] == @chosen[other]
+          and @sites[at] == @thinned.cloud.direction(origins[at])
+      }
+    }
+
+    invariant every at, was in old @sites {
+      @sites[at] == was or any group in old @groups { group.sites.start <= at }
+    }
+
+    label = @islands[number].label
+    @thinned.label(site, label)
+    spec places += [Int(@groups.get(label - 1)?.sites.end else 0)]
+    if label == 0 { continue }
+    prove of_site[..site].count(each => each == number) < @islands[number].sites
+    prove every other, group in @groups {
+      group.sites.end - group.sites.start <= @islands[@chosen[other]].sites
+    }
+
+    prove every group in @groups { not (group.sites.start <= places[site] < group.sites.end) }
+    edit sites = @groups[label - 1].sites
+    @sites[sites.end] = @thinned.cloud.direction(site)
+    spec origins = origins.with_item_at(sites.end, site)
+    sites.end += 1
+  }
+}
+
 // Adds these records' sites to `sites`, without linking them.
 pub fn Linker.thin(edit self, records: Cloud) -> Span {
+  claim @reach() == (old self).reach() and (old @sites).is_prefix_of(@sites)
+  claim result.start <= result.end <= @sites.size
+  claim every record in 0..records.size {
+    if has_site(records.direction(record), @reach()) {
+      any site in result.of(@sites) { @reach().spans(site, records.direction(record)) }
+    }
+  }
+
+  claim every site in result.of(@sites) {
+    any record in 0..records.size { records.direction(record) == site }
+  }
+
   start = @sites.size
   @thinned.thin(records)
-  for site in 0..@thinned.cloud.size { @sites.push(@thinned.cloud.direction(site)) }
+  for site in 0..@thinned.cloud.size {
+    invariant @sites.size == start + site and (old @sites).is_prefix_of(@sites)
+    invariant every done in 0..site { @sites[start + done] == @thinned.cloud.direction(done) }
+
+    @sites.push(@thinned.cloud.direction(site))
+  }
+
+  prove every site in 0..@thinned.cloud.size {
+    @sites[start..][site] == @thinned.cloud.direction(site)
+  }
+
   Span { start, end: @sites.size }
 }

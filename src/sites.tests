@@ -34,7 +34,7 @@ test "each record is within reach of the real record that stands for its site" {
   var sites = Sites.new(Reach.new(500))
   sites.thin(cloud_of(positions))
   for i, position in positions {
-    site = sites.slot_of_site.find(sites.slot_of_record[i]) else panic("it has a site")
+    site = sites.table.slot_of_site.find(sites.table.slot_of_record[i]) else panic("it has a site")
     stand_in = positions.first_where(other => other.direction() == sites.cloud.direction(site))
     expect stand_in is some(record) and haversine_km(record, position) < 220.0
   }
