@@ -237,7 +237,7 @@ pub inline fn Cloud.fill_by(edit self, size: Size, direction_at: fn(Size) -> Dir
 
 // Refills this cloud with another's directions at these indexes.
 pub fn Cloud.select(edit self, from: Cloud, indexes: [u32]) {
-  claim @size == indexes.size
+  claim @size == indexes.size and @blocks == (@size + lanes - 1) / lanes
   claim every i, index in indexes { index >= from.size or @direction(i) == from.direction(index) }
 
   @resize(indexes.size)
@@ -289,6 +289,19 @@ pub inline fn greatest(row: [Separation; lanes]) -> Separation {
 // The sum of `count` directions.
 pub data Sum { x: Int, y: Int, z: Int, count: Int }
 
+pub spec fn Sum.is_sum_of(self, directions: [Direction]) -> Bool {
+  @x == directions.sum(direction => Int(direction.x))
+    and @y == directions.sum(direction => Int(direction.y))
+    and @z == directions.sum(direction => Int(direction.z))
+    and @count == directions.size
+}
+
+pub spec fn Cloud.directions(self) -> [Direction] {
+  claim result.size == @size and every i, direction in result { direction == @direction(i) }
+
+  range_list(0, @size).map(i => @direction(i))
+}
+
 // That's 2^33 records, and a species' records are numbered by u32s.
 const most_blocks_summed = 1 << 30
 
@@ -299,6 +312,8 @@ pub simd fn Cloud.sum(self) -> Sum {
       and result.z == @zs[..@size].sum()
       and result.count == @size
   }
+
+  claim if @blocks <= most_blocks_summed { result.is_sum_of(@directions()) }
 
   var xs = LaneSums.new(), ys = LaneSums.new(), zs = LaneSums.new()
   for number in 0..@blocks {

@@ -49,6 +49,21 @@ pub spec fn stand_for(sites: [Direction], members: [u32], records: Cloud, reach:
     }
 }
 
+// It's the same for the same directions in another cloud.
+pub proof fn still_stand_for(
+  sites: [Direction],
+  a: ([u32], Cloud),
+  b: ([u32], Cloud),
+  reach: Reach,
+) {
+  require stand_for(sites, a.0, a.1, reach), a.0.size == b.0.size
+  require every at, member in b.0 {
+    member < b.1.size and b.1.direction(member) == a.1.direction(a.0[at])
+  }
+
+  claim stand_for(sites, b.0, b.1, reach)
+}
+
 // Whether each group's records start where the last one's end.
 pub spec fn are_in_a_row(groups: [Group]) -> Bool {
   every number, group in groups {
@@ -66,7 +81,7 @@ pub spec fn end_of(groups: [Group], count: Int) -> Int { groups.get(count - 1)?.
 pub fn Linker.link(edit self, records: Cloud, edit order: [u32]) {
   require order.size == records.size
   claim @reach() == (old self).reach() and (old @sites).is_prefix_of(@sites)
-  claim is_shuffle(order) and are_in_a_row(@groups)
+  claim is_shuffle(order) and order.size < 1 << 32 and are_in_a_row(@groups)
   claim every group in @groups {
     group.records.end - group.records.start >= @min_records
       and group.sites.start <= group.sites.end <= @sites.size

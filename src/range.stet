@@ -16,6 +16,11 @@ pub inline fn Population.encircles(self, direction: Direction) -> Bool {
   globe.separation(direction, @middle) <= @extent
 }
 
+// Whether its sum is exactly that of these directions, and its middle is where that points.
+pub spec fn Population.is_centered_on(self, directions: [Direction]) -> Bool {
+  @sum.is_sum_of(directions) and @middle == @sum.middle()
+}
+
 // Each landmark is a real record. A population's are the blocks from its start to the next one's.
 // Looking at them all is quickest, unless there are very many, and then they're put in `grid` too.
 pub type Range {
@@ -60,7 +65,11 @@ pub spec fn Range.takes_in(self, position: Position) -> Bool {
 const most_populations_scanned = 32
 const most_landmarks_scanned = 4096
 
-pub fn Range.new(reach: Reach) -> Range { Range { reach } }
+pub fn Range.new(reach: Reach) -> Range {
+  claim result.reach == reach
+
+  Range { reach }
+}
 
 pub fn Range.clear(edit self) {
   claim @populations.is_empty() and @reach == old @reach

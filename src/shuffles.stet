@@ -22,8 +22,9 @@ pub proof fn is_inverse(order: [u32], places: [Int]) {
   }
 }
 
-proof fn only_at(items: [u32], at: Int) {
-  require 0 <= at < items.size, every other, item in items { item != items[at] or other == at }
+proof fn only_at<T: Exact>(items: [T], at: Int) {
+  require 0 <= at < items.size,
+    every other, item in items { not identical(item, items[at]) or other == at }
   claim items.count_of(items[at]) == 1
 }
 
@@ -44,4 +45,26 @@ pub proof fn is_in_span(order: [u32], index: u32, start: Int, end: Int) {
   claim order[start..end].has(index)
 
   prove order.has(index)
+}
+
+// Taking a list's items in a shuffled order loses and repeats none.
+pub proof fn keeps_counts(order: [u32], items: [u32], taken: [u32]) {
+  require is_shuffle(order),
+    items.size == order.size,
+    taken.size == order.size,
+    order.size <= 1 << 32
+  require every at, index in order { items.get(index) == taken[at] }
+  claim every item: u32 { taken.count_of(item) == items.count_of(item) }
+
+  spec indexes = order.map(index => Int(index))
+  spec all = range_list(0, order.size)
+  prove every index in indexes + all { indexes.count_of(index) == all.count_of(index) } by {
+    prove 0 <= index < order.size
+    same_counts(indexes, index, order, u32(index))
+    only_at(all, index)
+  }
+
+  permutation_map(indexes, all, index => items.get(index) else 0)
+  prove indexes.map(index => items.get(index) else 0) == taken
+  prove all.map(index => items.get(index) else 0) == items
 }

@@ -2,8 +2,9 @@
 import ./cloud { Cloud, Sum, lanes }
 import ./globe { Direction, Position, Separation }
 import ./grid { Kilometers, Reach }
-import ./links { Linker }
+import ./links { Group, Linker, are_in_a_row, end_of, stand_for }
 import ./range { Population, Range }
+import ./shuffles
 import ./span { Span }
 import ./trim { Edge, Trimmer }
 
@@ -20,24 +21,25 @@ pub data Rules {
 // A population whose records are all from one spot still has some room around it.
 const min_extent_km = 10.0
 
-// A group of records that's a population unless it turns out to be an echo of another.
-// A group that was trimmed has to be thinned again, so it has no `sites`.
+// A group of records that's a population unless it turns out to be an echo of another. `core` has
+// their indexes, and `sites` is a span of the linker's.
 data Candidate {
   population: Population,
   support: Int,
   is_one_sided: Bool,
-  core: Span,
-  sites: Span?,
+  core: List<u32>,
+  sites: Span,
 }
 
 // Surveys one species after another, and reuses its memory for each.
 //
-// `order` has the index of each of the species' records. It's rearranged as they're linked and
-// trimmed, so that a group, a core or what's `pending` is always a span of it.
+// `order` starts with the indexes of the records that were last linked. From there each goes to
+// just one of `strays`, `pending` and `candidates`.
 pub type Surveyor {
   pub readonly range: Range,
   pub readonly strays: List<u32> = [],  // the records that helped to establish no population
-  min_records: MinRecords,
+  pub readonly members: ProofOnly<List<List<u32>>> = proof_only([]),  // the others, by population
+  pub readonly min_records: MinRecords,
   spared: Separation,
   min_extent: Separation,
   linker: Linker,
@@ -45,12 +47,18 @@ pub type Surveyor {
   records: Cloud = Cloud.new(),
   selected: Cloud = Cloud.new(),
   order: List<u32> = [],
-  pending: List<Span> = [],
+  pending: List<List<u32>> = [],
   candidates: List<Candidate> = [],
   witnesses: Witnesses = Witnesses {},
 }
+  claim @linker.reach() == @range.reach and @linker.min_records == @min_records
+  claim every method {
+    @range.reach == old @range.reach and @min_records == old @min_records
+  }
 
 pub fn Surveyor.new(rules: Rules) -> Surveyor {
+  claim result.follows(rules)
+
   reach = Reach.new(rules.gap_km)
   Surveyor {
     range: Range.new(reach),
@@ -61,121 +69,357 @@ pub fn Surveyor.new(rules: Rules) -> Surveyor {
   }
 }
 
+pub spec fn Surveyor.follows(self, rules: Rules) -> Bool {
+  @min_records == rules.min_records
+    and @range.reach.separation == globe.separation_of_km(F64(rules.gap_km))
+}
+
+// Whether each of this many records is either a stray or a member of one population, just once.
+pub spec fn Surveyor.accounts_for(self, count: Int) -> Bool {
+  every record: u32 {
+    @strays.count_of(record) + @members.sum(members => members.count_of(record))
+      == Int(record < count)
+  }
+}
+
+// Whether each population is established. It has enough records, they're all within it, and its
+// landmarks and its sum come from them alone.
+pub spec fn Surveyor.has_established(self, positions: [Position]) -> Bool {
+  @members.size == @range.populations.size and every index, members in @members {
+    population = @range.populations[index]
+    population.records == members.size >= @min_records
+      and (every member in members {
+        member < positions.size and @range.is_within(index, positions[member])
+      })
+      and (every site in @range.sites[index] {
+        any member in members {
+          member < positions.size and positions[member].direction() == site
+        }
+      })
+      and population.is_centered_on(pick(positions.map(position => position.counted()), members))
+  }
+}
+
+spec fn pick(directions: [Direction], members: [u32]) -> [Direction] {
+  members.map(member => directions.get(member) else globe.center)
+}
+
 // Sets `range` to the populations of these records. `collections` has the number of each one's
 // collection. A position that isn't usable is passed over.
 pub fn Surveyor.survey(edit self, positions: [Position], collections: [u32]) {
   require collections.size == positions.size
+  claim @accounts_for(positions.size) and @has_established(positions)
 
   if positions.size < @min_records { return @pass_over(positions.size) }
   @pass_over(0)
-  @candidates.clear()
-  @find_candidates(positions, collections)
+  @records.fill(positions)
+  @find_candidates(collections)
+  spec found = @candidates
   @candidates.sort_by(candidate => {
     (-candidate.support, -candidate.population.records, candidate.population.middle)
   })
 
-  for number in 0..@candidates.size {
-    candidate = @candidates[number]
-    if @is_echo(candidate, positions) { @leave_out(candidate.core) } else { @establish(candidate) }
+  @candidates.reverse()
+  while @candidates.pop() is some(candidate) {
+    invariant @has_sound_candidates() and @has_sound_populations()
+    invariant every record: u32 {
+      @strays.count_of(record)
+          + @members.sum(members => members.count_of(record))
+          + @candidates.sum(other => other.core.count_of(record))
+        == Int(record < positions.size)
+    }
+
+    if @is_echo(candidate, positions) {
+      @strays.extend(candidate.core)
+    } else {
+      @range.establish(
+        candidate.population,
+        @linker.sites[candidate.sites.start..candidate.sites.end],
+      )
+      @members = proof_only(@members + [candidate.core])
+    }
   }
+
+  prove @records.directions() == positions.map(position => position.counted())
 }
 
 // Takes this many records to have no populations.
 pub fn Surveyor.pass_over(edit self, records: Size) {
+  claim @range.populations.is_empty() and @members.is_empty() and @accounts_for(records)
+
   @range.clear()
+  @members = proof_only([])
   @strays.clear()
-  for record in 0..records { @strays.push(u32(record)) }
+  for record in 0..records {
+    invariant every other: u32 { @strays.count_of(other) == Int(other < record) }
+
+    @strays.push(u32(record))
+  }
 }
 
-inline fn Surveyor.leave_out(edit self, records: Span) {
-  @strays.extend(@order[records.start..records.end])
+// What `has_established` says of one population, in terms of the cloud.
+spec fn is_sound(
+  population: Population,
+  core: [u32],
+  sites: [Direction],
+  records: Cloud,
+  reach: Reach,
+) -> Bool {
+  population.records == core.size
+    and stand_for(sites, core, records, reach)
+    and (every member in core {
+      member < records.size and population.encircles(records.direction(member))
+    })
+    and population.is_centered_on(pick(records.directions(), core))
+}
+
+spec fn Surveyor.has_sound_populations(self) -> Bool {
+  @members.size == @range.populations.size and every index, members in @members {
+    members.size >= @min_records
+      and is_sound(@range.populations[index], members, @range.sites[index], @records, @range.reach)
+  }
+}
+
+spec fn Surveyor.has_sound_candidates(self) -> Bool {
+  every candidate in @candidates { @is_sound_candidate(candidate) }
+}
+
+spec fn Surveyor.is_sound_candidate(self, candidate: Candidate) -> Bool {
+  candidate.core.size >= @min_records
+    and candidate.sites.start <= candidate.sites.end <= @linker.sites.size
+    and is_sound(
+      candidate.population,
+      candidate.core,
+      candidate.sites.of(@linker.sites),
+      @records,
+      @range.reach,
+    )
+}
+
+// Returns how many times a record is among the strays, what's pending and the candidates.
+spec fn Surveyor.placings(self, record: u32) -> Int {
+  @strays.count_of(record)
+    + @pending.sum(distant => distant.count_of(record))
+    + @candidates.sum(candidate => candidate.core.count_of(record))
 }
 
 // Links the records into groups and trims each group. What's trimmed away is linked again, since
 // it may be a second population, or the thinly sampled country around a busy field station.
-fn Surveyor.find_candidates(edit self, positions: [Position], collections: [u32]) {
-  @records.fill(positions)
-  @order.grow_to(positions.size, 0)
+fn Surveyor.find_candidates(edit self, collections: [u32]) {
+  claim @has_sound_candidates() and @pending.is_empty()
+  claim every record: u32 { @placings(record) == Int(record < @records.size) }
+
+  @strays.clear()
+  @pending.clear()
+  @candidates.clear()
+  @order.grow_to(@records.size, 0)
   @linker.clear()
-  @linker.link(@records, edit @order[..positions.size])
-  @trim_groups(Span { start: 0, end: positions.size }, collections)
+  @linker.link(@records, edit @order[..@records.size])
+  @trim_groups(@records.size, collections)
   while @pending.pop() is some(distant) {
-    indexes = copy @order[distant.start..distant.end]
-    @selected.select(@records, indexes)
-    @linker.link(@selected, edit @order[distant.start..distant.end])
-    for edit index in @order[distant.start..distant.end] { index = indexes[index] }
-    @trim_groups(distant, collections)
+    invariant @has_sound_candidates()
+    invariant every record: u32 { @placings(record) == Int(record < @records.size) }
+
+    prove every record: u32 {
+      @placings(record) + distant.count_of(record) == Int(record < @records.size)
+    }
+
+    prove every record in distant { record < @records.size } by {
+      prove distant.count_of(record) > 0 and @placings(record) >= 0
+    }
+
+    @link_again(distant)
+    @trim_groups(distant.size, collections)
   }
 }
 
-// `linked` is the span of `order` that the linker has just filled.
-fn Surveyor.trim_groups(edit self, linked: Span, collections: [u32]) {
-  offset = linked.start
-  @leave_out(Span { start: offset + (@linker.groups.last()?.records.end else 0), end: linked.end })
-  for number in 0..@linker.groups.size {
-    group = @linker.groups[number]
-    var core = Span { start: offset + group.records.start, end: offset + group.records.end }
-    var circle = @encircle(core), sites: Span? = group.sites
-    if @trimmer.edge(@selected, circle.middle, circle.extent, @spared) is some(edge) {
-      distant = Span { start: core.start + @move_distant_last(core, edge), end: core.end }
-      if distant.size() >= @min_records { @pending.push(distant) } else { @leave_out(distant) }
-      core.end = distant.start
-      if core.size() < @min_records {
-        @leave_out(core)
-        continue
-      }
+// Whether the linker's groups are spans of the first `count` records in `order`.
+spec fn Surveyor.has_linked(self, count: Int) -> Bool {
+  0 <= count <= @order.size
+    and count < 1 << 32
+    and are_in_a_row(@linker.groups)
+    and every group in @linker.groups { @is_group(group, count) }
+}
 
-      (circle, sites) = (@encircle(core), none)
+spec fn Surveyor.is_group(self, group: Group, count: Int) -> Bool {
+  group.records.end - group.records.start >= @min_records
+    and group.sites.start <= group.sites.end <= @linker.sites.size
+    and if group.records.end <= count {
+      stand_for(group.sites.of(@linker.sites), group.records.of(@order), @records, @range.reach)
     }
+}
 
-    backing = @witnesses.weigh(@order[core.start..core.end], collections)
-    population = Population {
-      middle: circle.middle,
-      sum: circle.sum,
-      extent: max(circle.extent, @min_extent),
-      records: core.size(),
-      collections: backing.collections,
-    }
-
-    is_one_sided = 4 * backing.largest_share >= 3 * core.size()
-    @candidates.push(Candidate { population, support: backing.support, is_one_sided, core, sites })
+fn Surveyor.link_again(edit self, distant: [u32]) {
+  proved require @has_sound_candidates() and every record in distant { record < @records.size }
+  claim @has_sound_candidates() and @has_linked(distant.size)
+  claim every record: u32 {
+    @order[..distant.size].count_of(record) == distant.count_of(record)
   }
+
+  @selected.select(@records, distant)
+  edit order = @order[..distant.size]
+  @linker.link(@selected, edit order)
+  spec linked = order
+  for at in 0..order.size {
+    invariant every i, index in linked {
+      if i < at { distant.get(index) == order[i] } else { order[i] == index }
+    }
+
+    order[at] = distant[order[at]]
+  }
+
+  proof shuffles.keeps_counts(linked, distant, order)
+  prove every candidate in @candidates {
+    candidate.sites.of(@linker.sites) == candidate.sites.of(old @linker.sites)
+  }
+
+  prove every group in @linker.groups { @is_group(group, distant.size) } by {
+    if group.records.end <= distant.size {
+      links.still_stand_for(
+        group.sites.of(@linker.sites),
+        (group.records.of(linked), @selected),
+        (group.records.of(@order), @records),
+        @range.reach,
+      )
+    }
+  }
+}
+
+// The linker has just filled the first `count` of `order`.
+fn Surveyor.trim_groups(edit self, count: Size, collections: [u32]) {
+  proved require @has_linked(count) and @has_sound_candidates()
+  claim @has_sound_candidates()
+  claim every record: u32 {
+    @placings(record) == (old self).placings(record) + @order[..count].count_of(record)
+  }
+
+  grouped = @linker.groups.last()?.records.end else 0
+  @strays.extend(@order[grouped..count])
+  for number in 0..@linker.groups.size {
+    spec done = end_of(@linker.groups, number)
+
+    invariant @has_linked(count)
+      and @has_sound_candidates()
+      and @linker.groups == old @linker.groups
+    invariant 0 <= done <= count and every record: u32 {
+      @placings(record)
+        == (old self).placings(record)
+          + @order[grouped..count].count_of(record)
+          + @order[..done].count_of(record)
+    }
+
+    group = @linker.groups[number]
+    spec sites = @linker.sites
+    @trim_group(
+      copy @order[..count][group.records.start..group.records.end],
+      group.sites,
+      collections,
+    )
+    prove every other in @linker.groups { other.sites.of(@linker.sites) == other.sites.of(sites) }
+    prove @order[..group.records.end] == @order[..done] + group.records.of(@order)
+  }
+
+  prove @order[..count] == @order[..grouped] + @order[grouped..count]
+}
+
+fn Surveyor.trim_group(edit self, take core: List<u32>, sites: Span, collections: [u32]) {
+  proved require @has_sound_candidates() and @min_records <= core.size < 1 << 32
+  proved require sites.start <= sites.end <= @linker.sites.size
+  proved require stand_for(sites.of(@linker.sites), core, @records, @range.reach)
+  claim @has_sound_candidates() and (old @linker.sites).is_prefix_of(@linker.sites)
+  claim @linker.groups == old @linker.groups
+  claim every record: u32 {
+    @placings(record) == (old self).placings(record) + core.count_of(record)
+  }
+
+  circle = @encircle(core)
+  edge = @trimmer.edge(@selected, circle.middle, circle.extent, @spared)
+    else return @propose(core, circle, sites, collections)
+
+  (near, distant) = split_at(edge, core, @selected)
+  if distant.size >= @min_records { @pending.push(distant) } else { @strays.extend(distant) }
+  if near.size < @min_records { return @strays.extend(near) }
+  trimmed = @encircle(near)
+  thinned = @linker.thin(@selected)
+  prove every candidate in @candidates {
+    candidate.sites.of(@linker.sites) == candidate.sites.of(old @linker.sites)
+  }
+
+  @propose(near, trimmed, thinned, collections)
+}
+
+fn Surveyor.propose(
+  edit self,
+  take core: List<u32>,
+  circle: Circle,
+  sites: Span,
+  collections: [u32],
+) {
+  proved require @has_sound_candidates()
+    and core.size >= @min_records
+    and circle.is_around(core, @records)
+  proved require sites.start <= sites.end <= @linker.sites.size
+  proved require stand_for(sites.of(@linker.sites), core, @records, @range.reach)
+  claim @has_sound_candidates()
+  claim every record: u32 {
+    @placings(record) == (old self).placings(record) + core.count_of(record)
+  }
+
+  backing = @witnesses.weigh(core, collections)
+  population = Population {
+    middle: circle.middle,
+    sum: circle.sum,
+    extent: max(circle.extent, @min_extent),
+    records: core.size,
+    collections: backing.collections,
+  }
+
+  is_one_sided = 4 * backing.largest_share >= 3 * core.size
+  @candidates.push(Candidate { population, support: backing.support, is_one_sided, core, sites })
 }
 
 data Circle { sum: Sum, middle: Direction, extent: Separation }
 
+spec fn Circle.is_around(self, core: [u32], records: Cloud) -> Bool {
+  @sum.is_sum_of(pick(records.directions(), core))
+    and @middle == @sum.middle()
+    and every member in core {
+      member < records.size and globe.separation(records.direction(member), @middle) <= @extent
+    }
+}
+
 // Leaves the records' directions in `selected`.
-inline fn Surveyor.encircle(edit self, records: Span) -> Circle {
-  @selected.select(@records, @order[records.start..records.end])
+inline fn Surveyor.encircle(edit self, core: [u32]) -> Circle {
+  proved require core.size < 1 << 32 and every member in core { member < @records.size }
+  claim result.is_around(core, @records) and @selected.size == core.size
+  claim every at, member in core { @selected.direction(at) == @records.direction(member) }
+
+  @selected.select(@records, core)
+  prove @selected.directions() == pick(@records.directions(), core)
   sum = @selected.sum()
   middle = sum.middle()
   Circle { sum, middle, extent: @selected.farthest(middle) }
 }
 
-// Returns how many of the `selected` records aren't distant. Both kinds keep their order.
-fn Surveyor.move_distant_last(edit self, records: Span, edge: Edge) -> Size {
-  edit indexes = @order[records.start..records.end]
-  var distant = List<u32>(), kept: Size = 0
-  for i in 0..indexes.size {
-    if globe.separation(@selected.direction(i), edge.middle) > edge.limit {
-      distant.push(indexes[i])
+// Returns the records that aren't distant, and those that are. Both kinds keep their order.
+fn split_at(edge: Edge, records: [u32], directions: Cloud) -> (List<u32>, List<u32>) {
+  claim every record: u32 {
+    result.0.count_of(record) + result.1.count_of(record) == records.count_of(record)
+  }
+
+  claim result.0.size <= records.size and every record in result.0 { records.has(record) }
+
+  var near = List<u32>(), distant = List<u32>()
+  near.reserve(records.size)
+  for at, record in records {
+    if globe.separation(directions.direction(at), edge.middle) > edge.limit {
+      distant.push(record)
     } else {
-      indexes[kept] = indexes[i]
-      kept += 1
+      near.push(record)
     }
   }
 
-  indexes[kept..].copy_from(distant)
-  kept
-}
-
-fn Surveyor.establish(edit self, candidate: Candidate) {
-  sites = candidate.sites else {
-    @selected.select(@records, @order[candidate.core.start..candidate.core.end])
-    @linker.thin(@selected)
-  }
-
-  @range.establish(candidate.population, @linker.sites[sites.start..sites.end])
+  (near, distant)
 }
 
 // Counts records by collection. `counts` is all zeros between calls.
@@ -214,9 +458,9 @@ fn Witnesses.weigh(edit self, records: [u32], collections: [u32]) -> Backing {
 fn Surveyor.is_echo(self, candidate: Candidate, positions: [Position]) -> Bool {
   if not @range.populations.any(population => outweighs(population, candidate)) { return false }
 
-  size = candidate.core.size()
+  size = candidate.core.size
   var explained = 0, seen = 0
-  for records in @order[candidate.core.start..candidate.core.end].chunks(lanes) {
+  for records in candidate.core.chunks(lanes) {
     var possible = @range.screen(positions, records)
     while possible != 0 {
       repairs = @range.repairs(positions[records[possible.trailing_zeros()]])
