@@ -3,7 +3,7 @@ import parallel
 import ./cloud { lanes }
 import ./globe { Position }
 import ./range { Range, Repair }
-import ./records { Place, Records }
+import ./records { Place, Records, nowhere }
 import ./survey { Rules, Surveyor }
 
 pub type Status = accepted | questioned | unassessed
@@ -26,11 +26,12 @@ pub data Finding { record: u32, verdict: Verdict, repairs: List<Repair> = [] }
 // Assesses one species after another. `findings` has one for each record that isn't accepted, in no
 // particular order.
 pub type Assessor {
-  rules: Rules,
+  pub readonly rules: Rules,
   pub readonly surveyor: Surveyor,
   pub readonly findings: List<Finding> = [],
   suspects: List<u32> = [],
 }
+  claim @surveyor.follows(@rules)
 
 pub fn Assessor.new(rules: Rules) -> Assessor { Assessor { rules, surveyor: Surveyor.new(rules) } }
 
@@ -41,22 +42,49 @@ pub fn Assessor.release_after(edit self, records: Size) {
   if records > most_records_kept { self = Assessor.new(@rules) }
 }
 
-// Only a questioned record that's in no population has repairs. Each retypes the record's own
-// numbers, and lands in a population of its own species.
-spec fn is_sound(finding: Finding, positions: [Position], range: Range) -> Bool {
-  every repair in finding.repairs {
-    finding.verdict.status is :questioned
-      and finding.record < positions.size
-      and not range.takes_in(positions[finding.record])
-      and range.is_repair(repair, positions[finding.record])
+// The rule for a record's verdict, given its species' populations.
+pub spec fn verdict_on(species: Records, record: Int, has_name: Bool, range: Range) -> Verdict {
+  position = species.positions.get(record) else nowhere
+  match species.places.get(record) else :wrong_cell_count {
+    :wrong_cell_count => :wrong_cell_count
+    :blank => :blank
+    :not_a_number => :not_a_number
+    :too_large => :off_globe
+    :typed if range.takes_in(position) => :within
+    :typed if not position.is_on_globe() => :off_globe
+    :typed if position.is_placeholder() => :placeholder
+    :typed if not has_name => :no_species
+    :typed => if range.populations.is_empty() { :no_population } else { :outlier }
   }
 }
 
-// With a small gap, most of a common species can be strays, and any idle cores then help.
-const suspects_per_job = 1 << 14
+// Whether a finding has its record's verdict, and all of its repairs. Only a questioned record
+// that's in no population has any.
+pub spec fn Finding.is_right(self, species: Records, has_name: Bool, range: Range) -> Bool {
+  @record < species.positions.size
+    and @verdict == verdict_on(species, @record, has_name, range)
+    and not range.takes_in(species.positions[@record])
+    and range.are_repairs(@repairs, species.positions[@record])
+    and (@repairs.is_empty() or @verdict.status is :questioned)
+}
+
+pub spec fn count_for(findings: [Finding], record: Int) -> Int {
+  findings.count(finding => finding.record == record)
+}
+
+// Whether every record has exactly one verdict. Either it's within a population and has no finding,
+// or it has just one.
+pub spec fn Assessor.has_judged(self, species: Records, has_name: Bool) -> Bool {
+  range = @surveyor.range
+  (every record in 0..species.size() {
+    count_for(@findings, record) == Int(verdict_on(species, record, has_name, range) is not :within)
+  }) and every finding in @findings { finding.is_right(species, has_name, range) }
+}
 
 pub fn Assessor.assess(edit self, species: Records, has_name: Bool) {
-  claim every finding in @findings { is_sound(finding, species.positions, @surveyor.range) }
+  claim if species.is_whole() { @has_judged(species, has_name) }
+  claim if species.is_whole() { @surveyor.has_established(species.positions) }
+  claim has_name or @surveyor.range.populations.is_empty()
 
   if has_name {
     @surveyor.survey(species.positions, species.collections)
@@ -65,10 +93,26 @@ pub fn Assessor.assess(edit self, species: Records, has_name: Bool) {
   }
 
   // A record that helped to establish a population is within it, so only the strays are judged.
-  has_population = not @surveyor.range.populations.is_empty()
+  range = @surveyor.range
+  has_population = not range.populations.is_empty()
   @findings.clear()
   @suspects.clear()
-  for record in @surveyor.strays {
+  for at, record in @surveyor.strays {
+    invariant every other: u32 {
+      count_for(@findings, other) + @suspects.count_of(other)
+        == @surveyor.strays[..at].count_of(other)
+    }
+
+    invariant if species.is_whole() {
+      every finding in @findings { finding.is_right(species, has_name, range) }
+    }
+
+    invariant every suspect in @suspects {
+      has_population
+        and species.places.get(suspect) == :typed
+        and species.positions.get(suspect) != nowhere
+    }
+
     place = species.places[record]
     verdict = judge_stray(place, species.positions[record], has_name, has_population)
     if has_population and place is :typed and verdict is not :placeholder {
@@ -78,22 +122,108 @@ pub fn Assessor.assess(edit self, species: Records, has_name: Bool) {
     }
   }
 
-  range = @surveyor.range
-  if @suspects.size <= suspects_per_job {
-    look_closer(@suspects, species.positions, range, edit @findings)
-  } else {
-    jobs = @suspects.chunks(suspects_per_job).list()
-    for found in take parallel.map(
-      jobs,
-      suspects => look_closer_apart(suspects, species.positions, range),
-    ) {
-      @findings.append(found)
+  spec settled = @findings
+  look_closer_on_cores(@suspects, species.positions, range, edit @findings)
+  prove every record in 0..species.size() {
+    if species.is_whole() {
+      count_for(@findings, record) == Int(not range.takes_in(species.positions[record]))
     }
+  } by {
+    survey.strays_are_all_that_is_left(@surveyor, species.positions, record)
+    prove if count_for(settled, record) > 0 { not range.takes_in(species.positions[record]) }
   }
 }
 
+// Whether `findings` has what it had before, and then one for each suspect that's in no population.
+spec fn has_looked_at(
+  findings: [Finding],
+  before: [Finding],
+  suspects: [u32],
+  positions: [Position],
+  range: Range,
+) -> Bool {
+  (every record: u32 {
+    is_outside = positions.get(record) is some(typed) and not range.takes_in(typed)
+    count_for(findings, record)
+      == count_for(before, record) + if is_outside { suspects.count_of(record) } else { 0 }
+  })
+    and every finding in findings {
+      before.has(finding) or (suspects.has(finding.record) and finding.questions(positions, range))
+    }
+}
+
+spec fn Finding.questions(self, positions: [Position], range: Range) -> Bool {
+  positions.get(@record) is some(typed)
+    and not range.takes_in(typed)
+    and range.are_repairs(@repairs, typed)
+    and @verdict == if typed.is_on_globe() { :outlier } else { :off_globe }
+}
+
+// With a small gap, most of a common species can be strays, and any idle cores then help.
+const suspects_per_job = 1 << 14
+
+fn look_closer_on_cores(
+  suspects: [u32],
+  positions: [Position],
+  range: Range,
+  edit findings: List<Finding>,
+) {
+  claim has_looked_at(findings, old findings, suspects, positions, range)
+
+  if suspects.size <= suspects_per_job {
+    return look_closer(suspects, positions, range, edit findings)
+  }
+
+  found = parallel.filled_by(suspects.size.ceil_div(suspects_per_job), job => {
+    look_closer_apart(share(suspects, job, suspects_per_job), positions, range)
+  })
+
+  spec shares = found
+  prove every job, more in shares {
+    has_looked_at(more, [], share(suspects, job, suspects_per_job), positions, range)
+  }
+
+  for job, more in take found {
+    spec done = min(job * suspects_per_job, suspects.size)
+
+    invariant has_looked_at(findings, old findings, suspects[..done], positions, range)
+
+    proof looks_add_up(
+      old findings,
+      findings,
+      more,
+      suspects[..done],
+      share(suspects, job, suspects_per_job),
+      positions,
+      range,
+    )
+    prove suspects[..min((job + 1) * suspects_per_job, suspects.size)]
+      == suspects[..done] + share(suspects, job, suspects_per_job)
+    findings.append(more)
+  }
+}
+
+proof fn looks_add_up(
+  before: [Finding],
+  findings: [Finding],
+  more: [Finding],
+  first: [u32],
+  second: [u32],
+  positions: [Position],
+  range: Range,
+) {
+  require has_looked_at(findings, before, first, positions, range)
+  require has_looked_at(more, [], second, positions, range)
+  claim has_looked_at(findings + more, before, first + second, positions, range)
+}
+
+// Returns one of the lots that the suspects make, if each but the last has this size.
+inline fn share(suspects: [u32], number: Size, size: Size) -> [u32] {
+  suspects[number * size..min((number + 1) * size, suspects.size)]
+}
+
 fn look_closer_apart(suspects: [u32], positions: [Position], range: Range) -> List<Finding> {
-  claim every finding in result { is_sound(finding, positions, range) }
+  claim has_looked_at(result, [], suspects, positions, range)
 
   var findings = List<Finding>()
   look_closer(suspects, positions, range, edit findings)
@@ -122,14 +252,32 @@ inline fn judge_stray(
 
 // A stray may be within a population all the same, or have repairs.
 fn look_closer(suspects: [u32], positions: [Position], range: Range, edit findings: List<Finding>) {
-  proved require every finding in findings { is_sound(finding, positions, range) }
-  claim every finding in findings { is_sound(finding, positions, range) }
+  claim has_looked_at(findings, old findings, suspects, positions, range)
 
-  for records in suspects.chunks(lanes) {
+  for number in 0..suspects.size.ceil_div(lanes) {
+    invariant has_looked_at(
+      findings,
+      old findings,
+      suspects[..min(number * lanes, suspects.size)],
+      positions,
+      range,
+    )
+
+    records = share(suspects, number, lanes)
     possible = range.screen(positions, records)
     for lane, record in records {
+      invariant has_looked_at(
+        findings,
+        old findings,
+        suspects[..number * lanes + lane],
+        positions,
+        range,
+      )
+
+      prove suspects[..number * lanes + lane + 1] == suspects[..number * lanes + lane] + [record]
       typed = positions[record]
       is_possible = (possible >> lane) & 1 == 1
+      prove is_possible or (range.is_beyond_repair(typed) and not range.takes_in(typed))
       if is_possible and range.population_at(typed) is not none { continue }
       findings.push(Finding {
         record,

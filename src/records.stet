@@ -23,6 +23,13 @@ pub data Records {
 
 pub inline fn Records.size(self) -> Size { @places.size }
 
+// Whether each list has every record, and only those that were typed are anywhere.
+pub spec fn Records.is_whole(self) -> Bool {
+  @positions.size == @places.size
+    and @collections.size == @places.size
+    and every record, place in @places { place is :typed or @positions[record] == nowhere }
+}
+
 pub fn Records.clear(edit self) {
   @places.clear()
   @positions.clear()

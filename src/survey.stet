@@ -76,7 +76,7 @@ pub spec fn Surveyor.follows(self, rules: Rules) -> Bool {
 
 // Whether each of this many records is either a stray or a member of one population, just once.
 pub spec fn Surveyor.accounts_for(self, count: Int) -> Bool {
-  every record: u32 {
+  count <= 1 << 32 and every record: u32 {
     @strays.count_of(record) + @members.sum(members => members.count_of(record))
       == Int(record < count)
   }
@@ -97,6 +97,18 @@ pub spec fn Surveyor.has_established(self, positions: [Position]) -> Bool {
         }
       })
       and population.is_centered_on(pick(positions.map(position => position.counted()), members))
+  }
+}
+
+// A record that's not among the strays is within a population.
+pub proof fn strays_are_all_that_is_left(surveyor: Surveyor, positions: [Position], record: Int) {
+  require surveyor.accounts_for(positions.size), surveyor.has_established(positions)
+  require 0 <= record < positions.size <= 1 << 32
+  claim surveyor.strays.count_of(u32(record)) <= 1
+  claim surveyor.strays.count_of(u32(record)) == 1 or surveyor.range.takes_in(positions[record])
+
+  if surveyor.strays.count_of(u32(record)) == 0 {
+    prove any members in surveyor.members { members.count_of(u32(record)) > 0 }
   }
 }
 
@@ -206,7 +218,7 @@ spec fn Surveyor.placings(self, record: u32) -> Int {
 // Links the records into groups and trims each group. What's trimmed away is linked again, since
 // it may be a second population, or the thinly sampled country around a busy field station.
 fn Surveyor.find_candidates(edit self, collections: [u32]) {
-  claim @has_sound_candidates() and @pending.is_empty()
+  claim @has_sound_candidates() and @pending.is_empty() and @records.size < 1 << 32
   claim every record: u32 { @placings(record) == Int(record < @records.size) }
 
   @strays.clear()
