@@ -37,6 +37,43 @@ pub fn Batch.new(layout: Layout, has_offsets: Bool = false) -> Batch {
 
 pub inline fn Batch.name(self, run: Run) -> [u8] { @names[run.name.start..run.name.end] }
 
+// Whether each record is in just one run, and in just one holding, which is its collection's.
+pub spec fn Batch.is_whole(self) -> Bool {
+  @records.is_whole() and divide(@runs, @records.size()) and hold(@holdings, @records.collections)
+}
+
+pub spec fn divide(runs: [Run], count: Int) -> Bool {
+  lead_up_to(runs, count) and (runs.last()?.records.end else 0) == count
+}
+
+// Whether each run starts where the one before it ends. The last one may not have been ended yet.
+spec fn lead_up_to(runs: [Run], count: Int) -> Bool {
+  (count == 0 or not runs.is_empty()) and every number, run in runs {
+    run.records.start == (runs.get(number - 1)?.records.end else 0)
+      and run.records.start < count
+      and (number == runs.size - 1 or run.records.start < run.records.end)
+  }
+}
+
+// Whether each holding has the collection of all the records from its start to the next one's.
+pub spec fn hold(holdings: [Holding], collections: [u32]) -> Bool {
+  start_of(holdings, 0, collections.size) == 0 and every number, holding in holdings {
+    end = start_of(holdings, number + 1, collections.size)
+    holding.start < end <= collections.size
+      and every record in holding.start..end { collections[record] == holding.collection }
+  }
+}
+
+pub spec fn start_of(holdings: [Holding], number: Int, count: Int) -> Int {
+  if holdings.get(number) is some(holding) { holding.start } else { count }
+}
+
+spec fn Batch.is_in_order(self) -> Bool {
+  @records.is_whole()
+    and lead_up_to(@runs, @records.size())
+    and hold(@holdings, @records.collections)
+}
+
 // The scratch memory for parsing.
 pub data Tools { scanner: Scanner, columns: Columns }
 
@@ -47,15 +84,20 @@ pub fn Tools.new(layout: Layout) -> Tools {
 // `bytes[..size]` has whole rows. Lines are counted from 0, in a failure too.
 pub fn Batch.parse(edit self, edit tools: Tools, bytes: [u8], size: Size) {
   require size <= bytes.size
+  claim if succeeds { @is_whole() }
 
   @records.clear()
   @runs.clear()
   @holdings.clear()
   @names.clear()
   @lines = Lines.new()
-  lines = tools.scanner.split(bytes, size, part => match part {
-    :window(window) => @add_window(window, edit tools.columns)
-    :row(row, offset) => @add_row(row, offset)
+  lines = tools.scanner.split(bytes, size, part => {
+    invariant @is_in_order()
+
+    match part {
+      :window(window) => @add_window(window, edit tools.columns)
+      :row(row, offset) => @add_row(row, offset)
+    }
   })
 
   @lines.end_at(lines)
@@ -64,6 +106,9 @@ pub fn Batch.parse(edit self, edit tools: Tools, bytes: [u8], size: Size) {
 }
 
 fn Batch.add_window(edit self, window: Window, edit picked: Columns) {
+  proved require @is_in_order()
+  claim @is_in_order()
+
   first = @records.size()
   @lines.note(first, window.first_line)
   if @has_offsets { @add_offsets(window) }
@@ -82,13 +127,24 @@ fn Batch.add_offsets(edit self, window: Window) {
 
 // An archive is grouped, so a cell usually has the name that the row before had.
 simd fn Batch.add_names(edit self, window: Window, picked: Columns, first: Size) {
+  proved require picked.species.divide(window.rows) and picked.collections.divide(window.rows)
+  proved require lead_up_to(@runs, first) and hold(@holdings, @records.collections)
+  proved require @records.collections.size == first
+  claim lead_up_to(@runs, first + window.rows) and hold(@holdings, @records.collections)
+  claim @records.collections.size == first + window.rows
+
   for change in 0..picked.species.size {
+    invariant lead_up_to(@runs, first + picked.species.row(change))
+
     row = picked.species.row(change)
     @note_species(first + row, window.cell(row, @layout.species))
   }
 
   @records.collections.grow_by(window.rows + 16, 0)
   for change in 0..picked.collections.size {
+    invariant @records.collections.size == first + window.rows + 16
+    invariant hold(@holdings, @records.collections[..first + picked.collections.row(change)])
+
     (row, next) = (picked.collections.row(change), picked.collections.row(change + 1))
     (start, end) = window.bounds(row * window.width + @layout.collection)
     collection = @recent.number(window.text, start, end - start, () => {
@@ -96,21 +152,45 @@ simd fn Batch.add_names(edit self, window: Window, picked: Columns, first: Size)
     })
 
     @holdings.push(Holding { start: first + row, collection })
-    for at in first + row..first + next by 16 {
-      edit some_records = @records.collections[at..at + 16]
-      for k in 0..16 { some_records[k] = collection }
-    }
+    fill_past(edit @records.collections, first + row, first + next, collection)
   }
 
   @records.collections.truncate(first + window.rows)
 }
 
+// Fills `collections[start..end]`, and may overwrite up to 15 more.
+inline fn fill_past(edit collections: [u32], start: Size, end: Size, collection: u32) {
+  proved require start <= end <= collections.size
+  claim every record in 0..start { collections[record] == (old collections)[record] }
+  claim every record in start..end { collections[record] == collection }
+
+  var at = start
+  while at < end {
+    invariant start <= at <= collections.size
+    invariant every record in 0..start { collections[record] == (old collections)[record] }
+    invariant every record in start..at { collections[record] == collection }
+
+    edit some_records = collections[at..at + 16]
+    for k in 0..16 { some_records[k] = collection }
+    at += 16
+  }
+}
+
 fn Batch.add_positions(edit self, window: Window, edit picked: Columns, first: Size) {
+  proved require @records.places.size == first and @records.positions.size == first
+  proved require @records.collections.size == first + window.rows
+    and @records.has_no_stray_position()
+  claim @records.is_whole()
+
   @records.places.grow_by(window.rows, :typed)
   @records.positions.grow_by(window.rows.round_up(columns.lanes), nowhere)
   picked.parse(window, @layout, edit @records.positions[first..])
   @records.positions.truncate(first + window.rows)
-  picked.each_unread(window.rows, row => @read_position(window, row, first + row))
+  picked.each_unread(window.rows, row => {
+    invariant @records.is_whole()
+
+    @read_position(window, row, first + row)
+  })
 }
 
 fn Batch.read_position(edit self, window: Window, row: Size, index: Size) {
@@ -121,6 +201,9 @@ fn Batch.read_position(edit self, window: Window, row: Size, index: Size) {
 }
 
 fn Batch.add_row(edit self, row: Row, offset: Size) {
+  proved require @is_in_order()
+  claim @is_in_order()
+
   index = @records.size()
   @lines.note(index, row.line)
   if @has_offsets { @records.offsets.push(u32(offset + row.start())) }
@@ -137,6 +220,8 @@ fn Batch.add_row(edit self, row: Row, offset: Size) {
 }
 
 inline fn Batch.place_of(self, latitude: [u8], longitude: [u8]) -> (Place, Position) {
+  claim result.0 is :typed or result.1 == nowhere
+
   dialect = @layout.dialect
   match (degrees.parse(dialect.unwrap(latitude)), degrees.parse(dialect.unwrap(longitude))) {
     (:valid(north), :valid(east)) => (:typed, Position { latitude: north, longitude: east })
@@ -157,6 +242,9 @@ inline fn with_name<T: Owned>(cell: [u8], dialect: Dialect, use: fn([u8]) -> T) 
 
 // Starts a run at this record, unless its species is the last run's.
 fn Batch.note_species(edit self, index: Size, cell: [u8]) {
+  proved require lead_up_to(@runs, index)
+  claim lead_up_to(@runs, index + 1)
+
   dialect = @layout.dialect
   with_name(cell, dialect, name => {
     if @runs.last() is some(last) and @name(last) == name { return }

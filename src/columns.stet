@@ -11,6 +11,25 @@ pub type Changes { rows: [u16; most_rows + 1] = [0; most_rows + 1], pub readonly
 // Past the last change, this is the number of rows.
 pub inline fn Changes.row(self, change: Size) -> u16 { @rows[change] }
 
+// Whether the changes start at the first of this many rows, and are in order.
+pub spec fn Changes.divide(self, rows: Int) -> Bool {
+  @size <= most_rows and @rows[0] == 0 and @rows[@size] == rows and are_rising(@rows, @size + 1)
+}
+
+spec fn are_rising(rows: [u16], count: Int) -> Bool {
+  count <= rows.size and every later in 0..count {
+    every earlier in 0..later { rows[earlier] < rows[later] }
+  }
+}
+
+// Whether the first `count` changes are those for the rows before this one.
+spec fn Changes.lead_up_to(self, count: Int, row: Int) -> Bool {
+  0 <= count <= row
+    and are_rising(@rows, count)
+    and (every change in 0..count { @rows[change] < row })
+    and (row == 0 or (count > 0 and @rows[0] == 0))
+}
+
 // There are four words for each coordinate: the first three of its text, and then its cell's
 // bounds.
 type Words = [u32; 4 * most_rows]
@@ -57,23 +76,28 @@ inline fn Pattern.matches(self, text: [u8], start: u16) -> Bool {
 }
 
 pub simd fn Columns.pick(edit self, window: Window, layout: Layout) {
+  claim @species.divide(window.rows) and @collections.divide(window.rows)
+
   text = window.text
   (species_at, collection_at) = (Cell(layout.species), Cell(layout.collection))
   (latitude_at, longitude_at) = (Cell(layout.latitude), Cell(layout.longitude))
   var species = no_match, collection = no_match, species_count: Size = 0, collection_count: Size = 0
   var first: Cell = 0
   for row in 0..window.rows {
+    invariant @species.lead_up_to(species_count, row)
+    invariant @collections.lead_up_to(collection_count, row)
+
     marks = window.marks_from(first)
     copy_number(text, marks.load_le32(2 * latitude_at), edit @latitudes[4 * row..4 * row + 4])
     copy_number(text, marks.load_le32(2 * longitude_at), edit @longitudes[4 * row..4 * row + 4])
-    if not species.matches(text, marks.load_le16(2 * species_at)) {
+    if row == 0 or not species.matches(text, marks.load_le16(2 * species_at)) {
       species =
         Pattern.of(text, marks.load_le16(2 * species_at), marks.load_le16(2 * species_at + 2))
       @species.rows[species_count] = u16(row)
       species_count += 1
     }
 
-    if not collection.matches(text, marks.load_le16(2 * collection_at)) {
+    if row == 0 or not collection.matches(text, marks.load_le16(2 * collection_at)) {
       collection =
         Pattern.of(text, marks.load_le16(2 * collection_at), marks.load_le16(2 * collection_at + 2))
       @collections.rows[collection_count] = u16(row)

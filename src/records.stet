@@ -25,9 +25,11 @@ pub inline fn Records.size(self) -> Size { @places.size }
 
 // Whether each list has every record, and only those that were typed are anywhere.
 pub spec fn Records.is_whole(self) -> Bool {
-  @positions.size == @places.size
-    and @collections.size == @places.size
-    and every record, place in @places { place is :typed or @positions[record] == nowhere }
+  @positions.size == @places.size and @collections.size == @places.size and @has_no_stray_position()
+}
+
+pub spec fn Records.has_no_stray_position(self) -> Bool {
+  every record, place in @places { place is :typed or @positions.get(record) == nowhere }
 }
 
 pub fn Records.clear(edit self) {
