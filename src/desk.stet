@@ -30,6 +30,8 @@ pub data Desk {
 
 // Parses a piece of a stream into the batch.
 pub fn Desk.parse(edit self, piece: Piece) -> Page {
+  claim if succeeds { @batch.is_whole() }
+
   @batch.parse(edit @tools, piece.bytes, piece.bytes.size) catch bad {
     fail BadQuote { line: piece.first_line + bad.line, fault: bad.fault }
   }
@@ -47,6 +49,8 @@ pub fn Desk.parse(edit self, piece: Piece) -> Page {
 
 // Reads a piece of a file, and parses it into the batch.
 pub fn Desk.read(edit self, file: io.File, extent: Extent) -> Page {
+  claim if succeeds { @batch.is_whole() }
+
   if not extent.read(file, edit @buffer) { fail CannotCut {} }
   @last_read = Span { start: extent.start, end: extent.start + extent.size }
   @batch.parse(edit @tools, @buffer, extent.size) catch _ { fail CannotCut {} }
