@@ -4,6 +4,7 @@ import ./cloud { lanes }
 import ./globe { Position }
 import ./range { Range, Repair }
 import ./records { Place, Records, nowhere }
+import ./shuffles
 import ./survey { Rules, Surveyor }
 
 pub type Status = accepted | questioned | unassessed
@@ -79,6 +80,87 @@ pub spec fn Assessor.has_judged(self, species: Records, has_name: Bool) -> Bool 
   (every record in 0..species.size() {
     count_for(@findings, record) == Int(verdict_on(species, record, has_name, range) is not :within)
   }) and every finding in @findings { finding.is_right(species, has_name, range) }
+}
+
+// Counts the records that have a status, of one collection or else of all.
+pub spec fn Assessor.count(
+  self,
+  species: Records,
+  has_name: Bool,
+  status: Status,
+  collection: u32?,
+) -> Int {
+  range_list(0, species.size()).count(record => {
+    verdict_on(species, record, has_name, @surveyor.range).status == status
+      and (collection is none or species.collections.get(record) == collection)
+  })
+}
+
+pub spec fn count_found(
+  findings: [Finding],
+  species: Records,
+  status: Status,
+  collection: u32?,
+) -> Int {
+  findings.count(finding => {
+    finding.verdict.status == status
+      and (collection is none or species.collections.get(finding.record) == collection)
+  })
+}
+
+// Counting the findings is as good as counting the records, and what's left over is accepted.
+pub proof fn findings_count_records(
+  assessor: Assessor,
+  species: Records,
+  has_name: Bool,
+  collection: u32?,
+) {
+  spec findings = assessor.findings
+
+  require species.is_whole(), assessor.has_judged(species, has_name)
+
+  claim every status: Status {
+    if status is not :accepted {
+      count_found(findings, species, status, collection)
+        == assessor.count(species, has_name, status, collection)
+    }
+  }
+
+  claim assessor.count(species, has_name, :accepted, collection)
+      + assessor.count(species, has_name, :questioned, collection)
+      + assessor.count(species, has_name, :unassessed, collection)
+    == if collection is some(number) {
+      species.collections.count_of(number)
+    } else {
+      species.size()
+    }
+
+  spec range = assessor.surveyor.range
+  spec all = range_list(0, species.size())
+  spec found = findings.map(finding => Int(finding.record))
+  spec outside = all.filter(record => verdict_on(species, record, has_name, range) is not :within)
+  prove every record in found + outside { found.count_of(record) == outside.count_of(record) } by {
+    prove 0 <= record < species.size()
+    prove found.count_of(record) == count_for(findings, record)
+    shuffles.only_at(all, record)
+  }
+
+  prove every status: Status {
+    if status is not :accepted {
+      count_found(findings, species, status, collection)
+        == assessor.count(species, has_name, status, collection)
+    }
+  } by {
+    permutation_filter(found, outside, record => {
+      verdict_on(species, record, has_name, range).status == status
+        and (collection is none or species.collections.get(record) == collection)
+    })
+  }
+
+  prove every number: u32 {
+    species.collections.count_of(number)
+      == all.count(record => species.collections.get(record) == number)
+  }
 }
 
 pub fn Assessor.assess(edit self, species: Records, has_name: Bool) {

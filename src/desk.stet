@@ -59,6 +59,8 @@ pub fn Desk.read(edit self, file: io.File, extent: Extent) -> Page {
 }
 
 fn Desk.page(edit self, number: u32, take origin: Origin) -> Page {
+  proved require @batch.is_whole()
+
   @ledger.count_records(number, @batch)
   Page { number, records: @batch.records.size(), lines: @batch.lines, origin }
 }

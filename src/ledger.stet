@@ -1,10 +1,10 @@
 // What one core has found, keeping no more than the report needs. Species reach it in any order.
-import ./assess { Assessor, Finding }
-import ./batch { Batch }
+import ./assess { Assessor, Finding, Status, count_found }
+import ./batch { Batch, start_of }
 import ./globe { Position }
 import ./page { Proposal, RecordId, Remarks }
 import ./range { Population, Repair }
-import ./sample { Sample }
+import ./sample { Sample, Specimen }
 import ./span { Span }
 import ./tally { Collection, Tally }
 
@@ -52,11 +52,40 @@ pub data Ledger {
   remarks: Map<u32, Remarks> = Map(),  // by page
   population_count: Int = 0,
   repair_count: Int = 0,
+  entered: ProofOnly<List<Specimen>> = proof_only([]),
+  entered_species: ProofOnly<List<List<u8>>> = proof_only([]),
+}
+
+pub spec fn Ledger.tally_of(self, collection: u32) -> Tally {
+  @holders.get(collection)?.counts.tally else Tally {}
 }
 
 pub fn Ledger.count_records(edit self, page: u32, batch: Batch) {
+  spec collections = batch.records.collections
+  proved require batch.is_whole()
+  claim every collection: u32 {
+    @tally_of(collection).records
+        == (old self).tally_of(collection).records + collections.count_of(collection)
+      and @tally_of(collection).questioned == (old self).tally_of(collection).questioned
+      and @tally_of(collection).unassessed == (old self).tally_of(collection).unassessed
+  }
+
   var end = batch.records.size()
-  for holding in reverse batch.holdings {
+  for number, holding in reverse batch.holdings {
+    invariant end == start_of(batch.holdings, number, collections.size) and end <= collections.size
+    invariant every collection: u32 {
+      @tally_of(collection).records
+          == (old self).tally_of(collection).records + collections[end..].count_of(collection)
+        and @tally_of(collection).questioned == (old self).tally_of(collection).questioned
+        and @tally_of(collection).unassessed == (old self).tally_of(collection).unassessed
+    }
+
+    prove collections[holding.start..] == collections[holding.start..end] + collections[end..]
+    prove every collection: u32 {
+      collections[holding.start..end].count_of(collection)
+        == if collection == holding.collection { end - holding.start } else { 0 }
+    }
+
     @holders.grow_to(Int(holding.collection) + 1, Holder {})
     edit holder = @holders[holding.collection]
     first = RecordId { page, index: u32(holding.start) }
@@ -73,17 +102,18 @@ pub fn Ledger.enter<E>(
   assessed: Assessor,
   quote: fn(Size, edit List<u8>) fails E,
 ) {
+  proved require assessed.has_judged(sample.records, not sample.name.is_empty())
+  claim if succeeds {
+    @entered == old @entered + sample.specimens
+      and @entered_species == old @entered_species + [sample.name]
+  }
+
+  claim if succeeds { has_counted(self, old self, sample, assessed) }
+
   populations = assessed.surveyor.range.populations
-  var tally = Tally { records: sample.records.size() }
+  tally = @count_findings(sample, assessed)
   for finding in assessed.findings {
-    collection = sample.records.collections[finding.record]
-    @holders.grow_to(Int(collection) + 1, Holder {})
-    edit counts = @holders[collection].counts
-    tally.mark(finding.verdict.status)
-    counts.tally.mark(finding.verdict.status)
-    if finding.repairs.first() is some(simplest) {
-      counts.mistakes[Int(simplest.mistake)] += 1
-      @repair_count += finding.repairs.size
+    if not finding.repairs.is_empty() {
       if @report is :summary { @add_example(sample, finding) }
       if @report is :repairs { @add_proposals(sample, finding, populations, quote) }
     }
@@ -96,6 +126,72 @@ pub fn Ledger.enter<E>(
 
   @population_count += populations.size
   @add_species(sample, tally, populations)
+  @entered = proof_only(@entered + sample.specimens)
+  @entered_species = proof_only(@entered_species + [sample.name])
+}
+
+// Whether each of a sample's records that isn't accepted has been counted once, for its own
+// collection and status, and each repair once too.
+spec fn has_counted(ledger: Ledger, before: Ledger, sample: Sample, assessed: Assessor) -> Bool {
+  has_name = not sample.name.is_empty()
+  ledger.repair_count
+      == before.repair_count + assessed.findings.sum(finding => finding.repairs.size)
+    and every collection: u32 {
+      (now, was) = (ledger.tally_of(collection), before.tally_of(collection))
+      now.records == was.records
+        and now.questioned
+          == was.questioned + assessed.count(sample.records, has_name, :questioned, collection)
+        and now.unassessed
+          == was.unassessed + assessed.count(sample.records, has_name, :unassessed, collection)
+    }
+}
+
+// Counts the findings against their collections, and returns the species' own tally.
+fn Ledger.count_findings(edit self, sample: Sample, assessed: Assessor) -> Tally {
+  spec has_name = not sample.name.is_empty()
+  proved require assessed.has_judged(sample.records, has_name)
+  claim has_counted(self, old self, sample, assessed)
+  claim every status: Status {
+    result.count(status) == assessed.count(sample.records, has_name, status, none)
+  }
+
+  var tally = Tally { records: sample.records.size() }
+  for at, finding in assessed.findings {
+    spec done = assessed.findings[..at]
+
+    invariant tally.records == sample.records.size()
+    invariant tally.questioned == count_found(done, sample.records, :questioned, none)
+    invariant tally.unassessed == count_found(done, sample.records, :unassessed, none)
+    invariant @repair_count == old @repair_count + done.sum(earlier => earlier.repairs.size)
+    invariant every collection: u32 {
+      (now, was) = (@tally_of(collection), (old self).tally_of(collection))
+      now.records == was.records
+        and now.questioned
+          == was.questioned + count_found(done, sample.records, :questioned, collection)
+        and now.unassessed
+          == was.unassessed + count_found(done, sample.records, :unassessed, collection)
+    }
+
+    collection = sample.records.collections[finding.record]
+    @holders.grow_to(Int(collection) + 1, Holder {})
+    edit counts = @holders[collection].counts
+    tally.mark(finding.verdict.status)
+    counts.tally.mark(finding.verdict.status)
+    if finding.repairs.first() is some(simplest) { counts.mistakes[Int(simplest.mistake)] += 1 }
+    @repair_count += finding.repairs.size
+  }
+
+  proof assess.findings_count_records(assessed, sample.records, has_name, none)
+  prove every collection: u32 {
+    count_found(assessed.findings, sample.records, :questioned, collection)
+        == assessed.count(sample.records, has_name, :questioned, collection)
+      and count_found(assessed.findings, sample.records, :unassessed, collection)
+        == assessed.count(sample.records, has_name, :unassessed, collection)
+  } by {
+    assess.findings_count_records(assessed, sample.records, has_name, collection)
+  }
+
+  tally
 }
 
 fn Ledger.add_species(edit self, sample: Sample, tally: Tally, populations: [Population]) {

@@ -22,7 +22,7 @@ pub proof fn is_inverse(order: [u32], places: [Int]) {
   }
 }
 
-proof fn only_at<T: Exact>(items: [T], at: Int) {
+pub proof fn only_at<T: Exact>(items: [T], at: Int) {
   require 0 <= at < items.size,
     every other, item in items { not identical(item, items[at]) or other == at }
   claim items.count_of(items[at]) == 1

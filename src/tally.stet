@@ -6,9 +6,17 @@ import ./mistakes { Mistake }
 pub data Tally { records: Int = 0, questioned: Int = 0, unassessed: Int = 0 }
 
 pub fn Tally.accepted(self) -> Int {
-  claim result + @questioned + @unassessed == @records
+  claim result == @count(:accepted)
 
   @assessed() - @questioned
+}
+
+pub spec fn Tally.count(self, status: Status) -> Int {
+  match status {
+    :accepted => @records - @questioned - @unassessed
+    :questioned => @questioned
+    :unassessed => @unassessed
+  }
 }
 
 pub fn Tally.assessed(self) -> Int { @records - @unassessed }
@@ -19,6 +27,10 @@ pub inline fn Tally.mark(edit self, status: Status) {
 }
 
 pub fn Tally.add(edit self, other: Tally) {
+  claim every status: Status {
+    @count(status) == (old self).count(status) + other.count(status)
+  }
+
   @records += other.records
   @questioned += other.questioned
   @unassessed += other.unassessed
