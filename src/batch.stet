@@ -35,7 +35,13 @@ pub fn Batch.new(layout: Layout, has_offsets: Bool = false) -> Batch {
   Batch { layout, has_offsets }
 }
 
-pub inline fn Batch.name(self, run: Run) -> [u8] { @names[run.name.start..run.name.end] }
+pub inline fn Batch.name(self, run: Run) -> [u8] {
+  claim result == @name_of(run)
+
+  @names[run.name.start..run.name.end]
+}
+
+pub spec fn Batch.name_of(self, run: Run) -> [u8] { run.name.of(@names) }
 
 // Whether each record is in just one run, and in just one holding, which is its collection's.
 pub spec fn Batch.is_whole(self) -> Bool {

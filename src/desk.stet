@@ -67,6 +67,11 @@ fn Desk.page(edit self, number: u32, take origin: Origin) -> Page {
 
 // Assesses the sample, whose records are in this file.
 pub fn Desk.assess_in_file(edit self, file: io.File) {
+  claim if succeeds {
+    @ledger.entered == old @ledger.entered + @sample.specimens
+      and @ledger.entered_species == old @ledger.entered_species + @sample.marks()
+  }
+
   @assessor.assess(@sample.records, not @sample.name.is_empty())
   @ledger.enter(@sample, @assessor, (record, edit out) => {
     row = @sample.row(record)
@@ -91,6 +96,8 @@ fn quote_row(bytes: [u8], layout: Layout, edit out: List<u8>) {
 
 // Assesses the sample, whose records are in these pages of a stream.
 pub fn Desk.assess_in_pages(edit self, pages: [Page]) {
+  claim @ledger.entered == old @ledger.entered + @sample.specimens
+
   @assessor.assess(@sample.records, not @sample.name.is_empty())
   @ledger.enter(@sample, @assessor, (record, edit out) => {
     id = @sample.id(record)

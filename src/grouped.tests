@@ -35,10 +35,10 @@ test "edges are joined in order, whichever core gets there first" (seed: u8) {
 
 test "a species that comes back is noticed" {
   var stitcher = Stitcher.new()
-  _ = stitcher.sew(0, false, [edge("a", 0), edge("c", 0)], [fingerprint(edge("b", 0))])
+  _ = stitcher.sew(0, false, [edge("a", 0), edge("c", 0)], [fingerprint("b")])
   match each(0..3) {
     0 => expect stitcher.sew(1, false, [edge("b", 1)], []) fails Scattered {}
     1 => expect stitcher.sew(1, false, [edge("c", 1), edge("c", 1)], []) fails Scattered {}
-    else => expect stitcher.sew(2, false, [], [fingerprint(edge("a", 2))]) fails Scattered {}
+    else => expect stitcher.sew(2, false, [], [fingerprint("a")]) fails Scattered {}
   }
 }

@@ -53,7 +53,7 @@ pub data Ledger {
   population_count: Int = 0,
   repair_count: Int = 0,
   entered: ProofOnly<List<Specimen>> = proof_only([]),
-  entered_species: ProofOnly<List<List<u8>>> = proof_only([]),
+  entered_species: ProofOnly<List<u64>> = proof_only([]),  // by fingerprint
 }
 
 pub spec fn Ledger.tally_of(self, collection: u32) -> Tally {
@@ -105,7 +105,7 @@ pub fn Ledger.enter<E>(
   proved require assessed.has_judged(sample.records, not sample.name.is_empty())
   claim if succeeds {
     @entered == old @entered + sample.specimens
-      and @entered_species == old @entered_species + [sample.name]
+      and @entered_species == old @entered_species + sample.marks()
   }
 
   claim if succeeds { has_counted(self, old self, sample, assessed) }
@@ -127,7 +127,7 @@ pub fn Ledger.enter<E>(
   @population_count += populations.size
   @add_species(sample, tally, populations)
   @entered = proof_only(@entered + sample.specimens)
-  @entered_species = proof_only(@entered_species + [sample.name])
+  @entered_species = proof_only(@entered_species + sample.marks())
 }
 
 // Whether each of a sample's records that isn't accepted has been counted once, for its own

@@ -1,4 +1,5 @@
 // All the records of one species, gathered from wherever they are in the archive.
+import xxh
 import ./globe { Position }
 import ./page { Page, RecordId }
 import ./records { Place, Records }
@@ -60,6 +61,14 @@ spec fn lead_to(stretches: [Stretch], specimens: [Specimen]) -> Bool {
         }
       }
     }
+}
+
+// If two names have the same one, the file is only taken for a scattered one, which is slower.
+pub fn fingerprint(name: [u8]) -> u64 { xxh.xxh64(name) }
+
+// Records with no species leave no fingerprint, since they needn't be assessed together.
+pub spec fn Sample.marks(self) -> [u64] {
+  if @name.is_empty() { [] } else { [fingerprint(@name)] }
 }
 
 pub fn Sample.new() -> Sample {
