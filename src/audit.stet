@@ -8,6 +8,7 @@ import ./ledger { Example, Holder, Ledger, Report, Species }
 import ./names { CollectionNames, Names, SpeciesNames }
 import ./page { Page, RecordId }
 import ./pieces { CannotCut, Cutter, Stream }
+import ./roll { Roll }
 import ./rows { BadQuote }
 import ./shelves { Shelf }
 import ./survey { Rules }
@@ -122,8 +123,24 @@ fn office(layout: Layout, request: Request, is_file: Bool) -> Office {
   Office { layout, rules: request.rules, report: request.report, is_file }
 }
 
+// Whether no page is missing, and each of their records was assessed once, with its own species.
+fn is_all_assessed(pages: [Page], ledgers: [Ledger]) -> Bool {
+  var read = Roll {}, assessed = Roll {}
+  for ledger in ledgers {
+    read.add(ledger.read)
+    assessed.add(ledger.assessed)
+  }
+
+  assessed == read
+    and assessed.records == pages.sum(listed => listed.records)
+    and every number in 0..pages.size { pages[number].number == number }
+}
+
 fn put_together(layout: Layout, take pages: List<Page>) -> Audit {
+  claim is_all_assessed returned true
+
   var ledgers = Desks.close()
+  if not is_all_assessed(pages, ledgers) { panic("a record was lost, repeated or misfiled") }
   collection_names = CollectionNames.all()
   var next_line = 2
   for edit page in pages {

@@ -7,6 +7,7 @@ import ./made_up
 import ./plain
 import ./tables
 import ./summary
+import ./span
 
 with Fs, Disk, FileInfo, FileControl = FakeDisk.new(), Stdout, Console = FakeStdout.new()
 
@@ -89,4 +90,16 @@ test "the records report stops if the file was rewritten, but not if it only gre
 
   io.open_to_write("in").write_at(text.size - 2, "3")
   expect listing.print(audit, file) fails io.Error { reason: :changed, .. }
+}
+
+test "the roll call refuses a lost page, a lost desk or a species that wasn't assessed" {
+  var roll = Roll {}
+  roll.call(1, 0, span.Span { start: 0, end: 3 })
+  ledger = Ledger { report: :summary, read: roll, assessed: roll }
+  first = Page { number: 0, records: 3, lines: page.Lines.new(), origin: :not_needed }
+  expect is_all_assessed([first], [ledger])
+  expect not is_all_assessed([Page { ..first, number: 1 }], [ledger])
+  expect not is_all_assessed([first], [])
+  expect not is_all_assessed([first], [Ledger { ..ledger, assessed: Roll {} }])
+  expect not is_all_assessed([first], [Ledger { ..ledger, assessed: Roll { ..roll, checksum: 0 } }])
 }

@@ -4,7 +4,8 @@ import ./batch { Batch, start_of }
 import ./globe { Position }
 import ./page { Proposal, RecordId, Remarks }
 import ./range { Population, Repair }
-import ./sample { Sample, Specimen }
+import ./roll { Roll }
+import ./sample { Sample, Specimen, fingerprint }
 import ./span { Span }
 import ./tally { Collection, Tally }
 
@@ -52,6 +53,8 @@ pub data Ledger {
   remarks: Map<u32, Remarks> = Map(),  // by page
   population_count: Int = 0,
   repair_count: Int = 0,
+  read: Roll = Roll {},
+  assessed: Roll = Roll {},
   entered: ProofOnly<List<Specimen>> = proof_only([]),
   entered_species: ProofOnly<List<u64>> = proof_only([]),  // by fingerprint
 }
@@ -70,6 +73,7 @@ pub fn Ledger.count_records(edit self, page: u32, batch: Batch) {
       and @tally_of(collection).unassessed == (old self).tally_of(collection).unassessed
   }
 
+  for run in batch.runs { @read.call(fingerprint(batch.name(run)), page, run.records) }
   var end = batch.records.size()
   for number, holding in reverse batch.holdings {
     invariant end == start_of(batch.holdings, number, collections.size) and end <= collections.size
@@ -124,6 +128,7 @@ pub fn Ledger.enter<E>(
     }
   }
 
+  sample.call_roll(edit @assessed)
   @population_count += populations.size
   @add_species(sample, tally, populations)
   @entered = proof_only(@entered + sample.specimens)

@@ -3,6 +3,7 @@ import xxh
 import ./globe { Position }
 import ./page { Page, RecordId }
 import ./records { Place, Records }
+import ./roll { Roll }
 import ./span { Span }
 
 // The sample's records from `start` on were next to each other in one page, from `first` on. If
@@ -120,6 +121,15 @@ pub fn Sample.append(edit self, more: Sample) {
 
   @records.append(more.records)
   @specimens = proof_only(@specimens + more.specimens)
+}
+
+pub fn Sample.call_roll(self, edit roll: Roll) {
+  species = fingerprint(@name)
+  for number, stretch in @stretches {
+    size = (@stretches.get(number + 1)?.start else @records.size()) - stretch.start
+    start: Size = stretch.first.index
+    roll.call(species, stretch.first.page, Span { start, end: start + size })
+  }
 }
 
 inline fn Sample.stretch_of(self, record: Size) -> Size {
