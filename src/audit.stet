@@ -56,23 +56,32 @@ pub fn Audit.of_stream(take reader: io.Reader, request: Request) -> Audit {
   }
 }
 
-// Reads a file on all cores. If it can't be cut, has a broken quote or changes meanwhile, this
-// starts again and reads it just once, as a stream.
+// If the file changes meanwhile, this starts again and reads it just once, as a stream. That goes
+// for a broken header or quote too, which may only have been half written.
 pub fn Audit.of_file(file: io.File, request: Request) -> Audit {
-  var reader = file.reader()
-  size = reader.size() else 0
-  if size <= request.piece_bytes { return Audit.of_stream(reader, request) }
-
   before = file.stat()
-  layout = Layout.of(reader.read_line() else [])
-  cutter = Cutter.new(layout, request.piece_bytes, reader.position(), size)
-  audit = (read_grouped(file, cutter, layout, request) catch Scattered(_) {
-    read_shelved(file, cutter, layout, request)
-  }) catch CannotCut(_) {
+  if before.kind is not :file { return Audit.of_stream(file.reader(), request) }
+  audit = read_file(file, request) catch e {
+    if file.stat() == before { fail e }
     return Audit.of_stream(file.reader(), request)
   }
 
   if file.stat() == before { audit } else { Audit.of_stream(file.reader(), request) }
+}
+
+// Reads a file on all cores. If it can't be cut or has a broken quote, it's read as a stream.
+fn read_file(file: io.File, request: Request) -> Audit {
+  var reader = file.reader()
+  size = reader.size() else 0
+  if size <= request.piece_bytes { return Audit.of_stream(reader, request) }
+
+  layout = Layout.of(reader.read_line() else [])
+  cutter = Cutter.new(layout, request.piece_bytes, reader.position(), size)
+  (read_grouped(file, cutter, layout, request) catch Scattered(_) {
+    read_shelved(file, cutter, layout, request)
+  }) catch CannotCut(_) {
+    Audit.of_stream(file.reader(), request)
+  }
 }
 
 fn read_grouped(file: io.File, cutter: Cutter, layout: Layout, request: Request) -> Audit {

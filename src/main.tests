@@ -1,6 +1,7 @@
 // These tests run the real main on a simulated machine.
 import random
-import server/scenarios { CommandResult, read_file, run_command, start_command }
+import sim
+import server/scenarios { CommandResult, read_file, run_command, start_command, write_file }
 import ./helpers { at, disk, header, lines }
 import ./made_up
 import ./plain
@@ -223,4 +224,65 @@ test "and on generated archives" (seed: u32, is_near: Bool, min_records: u8) wit
   input = made_up.archive(edit rng, 80)
   rules = Rules { gap_km: if is_near { 60 } else { 500 }, min_records: 2 + min_records % 10 }
   with_tool(() => check_against_plain(input, rules))
+}
+
+// A test's file is only cut if the pieces are small.
+fn main_in_pieces(piece_bytes: Size) -> u8 {
+  options = cli.read<Options>("specimens") catch e { return cli.report(e) }
+  run(options, piece_bytes)
+}
+
+// Each changes the start of a file as well as its end, so a mix of the two has neither's report.
+table Rewrite | species: Str | ending: Str {
+  same_size   | "toad"       | "gecko,Kew,18,-179.5\n"
+  longer      | "toads"      | "gecko,Kew,17,-179.5\ngecko,Kew,16,179\n"
+  shorter     | "to"         | ""
+}
+
+fn rewritten(rewrite: Rewrite) -> Text {
+  careless().trim_suffix("gecko,Kew,17,-179.5\n").replace("frog", rewrite.species) + rewrite.ending
+}
+
+// Runs the command again and again, and rewrites its input before each file operation in turn.
+fn outcomes_of_rewrites(command: Str, before: Str, after: Str) -> List<CommandResult> {
+  var outcomes = List<CommandResult>()
+  loop {
+    write_file("in", before)
+    (outcome, written) = sim.pause_at_file_operation(
+      outcomes.size + 1,
+      1m,
+      () => run_command(command),
+      _ => write_file("in", after),
+    )
+
+    if written is none { return outcomes }
+    outcomes.push(outcome)
+  }
+}
+
+test "a file that changes at any point in the audit is read again" with scenarios {
+  command = each("-r species", "-r repairs")
+  after = rewritten(each(Rewrite.all))
+  before = each(careless(), "{careless()}frog,Kew,-19,47\n", "{careless()}\"half a ro", "")
+  piece_bytes = each(400, pieces.default_piece_bytes)
+  scenarios.run(() => main_in_pieces(piece_bytes), autostart: false, () => {
+    expected = run_command(command, input: after)
+    outcomes = outcomes_of_rewrites("in {command}", before, after)
+    expect expected.exit_code == 0 and outcomes.size >= 4
+    for outcome in outcomes { expect outcome == expected }
+  })
+}
+
+test "the records report is all of one version of a file, or else is cut short" with scenarios {
+  after = rewritten(each(Rewrite.all))
+  scenarios.run(() => main_in_pieces(400), autostart: false, () => {
+    (was, now) =
+      (run_command("-r records", input: careless()), run_command("-r records", input: after))
+    outcomes = outcomes_of_rewrites("in -r records", careless(), after)
+    audited = outcomes.count(outcome => outcome == now)
+    expect 0 < audited < outcomes.size
+    for outcome in outcomes[audited..] {
+      expect outcome.exit_code == 3 and was.stdout.starts_with(outcome.stdout)
+    }
+  })
 }
