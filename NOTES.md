@@ -3,6 +3,7 @@
 ## Open questions about the spec
 - **What makes a population "established"?** The spec doesn't say. Here it takes 10 records that are linked by steps of at most 500 km, and that aren't a mistyped copy of a better supported population. Both numbers are options.
 - **When is a mirror image a real population?** Coordinates alone can't always say, so the rule below weighs the collections behind each side. A real population that one collection found, just where a typing mistake would put a better supported one, is questioned. A mistake that's better supported than the truth is accepted, and if it's a swap, the true records may be the ones that get repairs.
+- **Where two populations both hold a repair, which should be named?** Today it's whichever the search comes to first, as described below, which needn't be the nearer or the better supported. Either of those would be easier to explain, but would change some reports, since the same choice decides which population a mistyped copy is weighed against.
 - **Should a minus sign that was wrongly added be repaired too?** The spec names only missing ones, so a repair never removes a sign. Such a record is still questioned.
 - **Are longitudes from 180 to 360 valid?** Darwin Core says no, so they're questioned as off the globe.
 
@@ -21,6 +22,7 @@
 - A population's radius is at least 10 km.
 - A position off the globe, or at exactly 0, 0, is always questioned, and never counts toward a population.
 - A record is unassessed if a coordinate is blank or isn't a number, or if it has no species. One with the wrong number of cells is unassessed too, and is counted under the blank species and collection.
+- Where two populations both hold a repair, it's listed once. Space is cut into cubes that are twice the gap across, and the population that's named is the one with a record in reach in the repair's own cube, or else in the first other cube in order of x, y and z. If both have one there, it's the lower-numbered. The order of the records makes no difference.
 - A record with several repairs has them all listed, simplest mistake first. Only the first counts against its collection.
 - Coordinates are rounded to seven decimal places, and proposed ones are printed without trailing zeros.
 - Names are compared byte for byte, without the spaces around them. They needn't be UTF-8, and the order of the records changes no verdict.
