@@ -114,9 +114,23 @@ pub fn Ledger.enter<E>(
 
   claim if succeeds { has_counted(self, old self, sample, assessed) }
 
+  // The repairs report is given each repair once, for its own record, and no others.
+  claim if succeeds and @report is :repairs {
+    every id: RecordId {
+      @repairs_for(id) == (old self).repairs_for(id) + found_for(id, sample, assessed.findings)
+    }
+  }
+
   populations = assessed.surveyor.range.populations
   tally = @count_findings(sample, assessed)
-  for finding in assessed.findings {
+  for at, finding in assessed.findings {
+    invariant if @report is :repairs {
+      every id: RecordId {
+        @repairs_for(id)
+          == (old self).repairs_for(id) + found_for(id, sample, assessed.findings[..at])
+      }
+    }
+
     if not finding.repairs.is_empty() {
       if @report is :summary { @add_example(sample, finding) }
       if @report is :repairs { @add_proposals(sample, finding, populations, quote) }
@@ -133,6 +147,18 @@ pub fn Ledger.enter<E>(
   @add_species(sample, tally, populations)
   @entered = proof_only(@entered + sample.specimens)
   @entered_species = proof_only(@entered_species + sample.marks())
+}
+
+spec fn Ledger.repairs_for(self, id: RecordId) -> [Repair] {
+  if @remarks.get(id.page) is some(remarks) { proposed(remarks.proposals, id.index) } else { [] }
+}
+
+spec fn proposed(proposals: [Proposal], index: u32) -> [Repair] {
+  proposals.flat_map(proposal => if proposal.index == index { [proposal.repair] } else { [] })
+}
+
+spec fn found_for(id: RecordId, sample: Sample, findings: [Finding]) -> [Repair] {
+  findings.flat_map(finding => if sample.has_id(finding.record, id) { finding.repairs } else { [] })
 }
 
 // Whether each of a sample's records that isn't accepted has been counted once, for its own
@@ -255,11 +281,26 @@ fn Ledger.add_proposals<E>(
   populations: [Population],
   quote: fn(Size, edit List<u8>) fails E,
 ) {
+  proved require finding.record < sample.records.size()
+  claim if succeeds {
+    every id: RecordId {
+      @repairs_for(id)
+        == (old self).repairs_for(id)
+          + if sample.has_id(finding.record, id) { finding.repairs } else { [] }
+    }
+  }
+
   id = sample.id(finding.record)
   edit remarks = @remarks.get_or_insert_by(id.page, () => Remarks {})
   start = remarks.cells.size
   quote(finding.record, edit remarks.cells)
-  for repair in finding.repairs {
+  spec earlier = remarks.proposals
+  for done, repair in finding.repairs {
+    invariant every index: u32 {
+      proposed(remarks.proposals, index)
+        == proposed(earlier, index) + if index == id.index { finding.repairs[..done] } else { [] }
+    }
+
     km = globe.km_between(repair.position.direction(), populations[repair.population].middle)
     remarks.proposals.push(Proposal {
       index: id.index,

@@ -75,6 +75,19 @@ const first_probe_bytes = 2048
 const most_probe_bytes = 1 << 26
 
 pub fn Cutter.next(edit self, file: io.File) -> Extent? {
+  // Each piece starts where the last one ended, and they go on to the end of the file.
+  claim if succeeds {
+    if result is some(extent) {
+      extent.start == old @at
+        and @at == extent.start + extent.size <= @end
+        and extent.number == old @number
+        and @number == old @number + 1
+        and extent.is_last == (@at == @end)
+    } else {
+      @at >= @end
+    }
+  }
+
   if @at >= @end { return none }
   cut = @cut_after(file, @at + @piece_bytes)
   extent = Extent { number: @number, start: @at, size: cut - @at, is_last: cut == @end }

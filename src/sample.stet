@@ -146,10 +146,14 @@ pub fn Sample.row(self, record: Size) -> Span {
   }
 }
 
+pub spec fn Sample.has_id(self, record: Int, id: RecordId) -> Bool {
+  @specimens.get(record) is some(specimen)
+    and specimen.page == id.page
+    and specimen.index == id.index
+}
+
 pub inline fn Sample.id(self, record: Size) -> RecordId {
-  claim if @specimens.get(record) is some(specimen) {
-    result.page == specimen.page and result.index == specimen.index
-  }
+  claim record >= @records.size() or @has_id(record, result)
 
   stretch = @stretches[@stretch_of(record)]
   RecordId { page: stretch.first.page, index: stretch.first.index + u32(record - stretch.start) }
