@@ -3,7 +3,7 @@
 // A site that nothing covers yet becomes a leader, and covers the others in its reach. That leaves
 // far fewer clusters than sites, and only those whose leaders are close have to be compared.
 import masks
-import ./cloud { Block, Cloud, lanes }
+import ./cloud { Block, Cloud, has_lane, lanes }
 import ./globe { Direction }
 import ./grid { Grid, Landmark, Reach }
 
@@ -12,7 +12,7 @@ data Cluster { leader: Direction, start: Size, end: Size, parent: u32 }
 
 // `of_site` has each site's island. They're numbered in the order of their first sites.
 pub type Islands {
-  reach: Reach,
+  pub readonly reach: Reach,
   pub readonly of_site: List<u32> = [],
   pub readonly count: Size = 0,
   uncovered: List<u64> = [],  // a bit for each site
@@ -24,6 +24,15 @@ pub type Islands {
 }
 
 pub fn Islands.new(reach: Reach) -> Islands { Islands { reach } }
+
+// Whether no two sites that are in reach of each other are on different islands.
+pub spec fn keeps_together(of_site: [u32], sites: Cloud, reach: Reach) -> Bool {
+  of_site.size == sites.size and every a in 0..sites.size {
+    every b in 0..sites.size {
+      if reach.spans(sites.direction(a), sites.direction(b)) { of_site[a] == of_site[b] }
+    }
+  }
+}
 
 // Each leader looks at every site, so with more of them than this it's quicker to use a grid.
 const default_most_leaders = 1024
@@ -47,12 +56,26 @@ pub fn Islands.find(edit self, sites: Cloud, most_leaders: Size = default_most_l
 // each.
 simd fn Islands.compare_all(edit self, sites: Cloud) {
   require sites.size <= 64
+  proved require @of_site.size == sites.size
+  claim keeps_together(@of_site, sites, @reach)
 
   @near.grow_to(64 * 8, 0)
   edit near = @near[..64 * 8]
   for number in 0..min(sites.blocks, 8) {
+    invariant every site in 0..sites.size {
+      every earlier in 0..number {
+        is_marked(near[8 * site + earlier], earlier, sites, sites.direction(site), @reach)
+      }
+    }
+
     block = sites.block(number)
     for site in 0..sites.size {
+      invariant every other in 0..sites.size {
+        every earlier in 0..number + Int(other < site) {
+          is_marked(near[8 * other + earlier], earlier, sites, sites.direction(other), @reach)
+        }
+      }
+
       near[8 * site + number] = block.within(sites.direction(site), @reach.separation)
     }
   }
@@ -60,12 +83,27 @@ simd fn Islands.compare_all(edit self, sites: Cloud) {
   var unreached = first_bits(sites.size)
   @count = 0
   while unreached != 0 {
+    invariant has_spread(@of_site, unreached, 0, @count, sites, @reach)
+
     var frontier = unreached & ~masks.clear_first_set_bit(unreached)
     while frontier != 0 {
+      invariant has_spread(@of_site, unreached, frontier, @count, sites, @reach)
+
       unreached &= ~frontier
       site = masks.first_set_bit(frontier)
       @of_site[site] = u32(@count)
-      frontier = masks.clear_first_set_bit(frontier) | (near.load_le64(8 * site) & unreached)
+      neighbors = word_at(near, site)
+      prove every other in 0..sites.size {
+        has_bit(neighbors, other) == @reach.spans(sites.direction(other), sites.direction(site))
+      } by {
+        prove is_marked(near[8 * site + other / 8], other / 8, sites, sites.direction(site), @reach)
+      }
+
+      prove every other in 0..sites.size {
+        has_bit(neighbors, other) == @reach.spans(sites.direction(site), sites.direction(other))
+      }
+
+      frontier = masks.clear_first_set_bit(frontier) | (neighbors & unreached)
     }
 
     @count += 1
@@ -73,7 +111,50 @@ simd fn Islands.compare_all(edit self, sites: Cloud) {
 }
 
 inline fn first_bits(count: Size) -> u64 {
+  claim every bit in 0..64 { has_bit(result, bit) == (bit < count) }
+
   if count >= 64 { u64.max_value() } else { (u64(1) << count) - 1 }
+}
+
+// Returns the lanes of eight blocks as one word.
+inline fn word_at(bytes: [u8], number: Size) -> u64 {
+  claim 8 * number + 8 <= bytes.size
+  claim every bit in 0..64 {
+    has_bit(result, bit) == has_lane(bytes[8 * number + bit / 8], bit % 8)
+  }
+
+  bytes.load_le64(8 * number)
+}
+
+// Whether a byte has a bit for each site of this block that's in reach.
+spec fn is_marked(bits: u8, block: Int, sites: Cloud, from: Direction, reach: Reach) -> Bool {
+  0 <= block < sites.blocks and every lane in 0..lanes {
+    has_lane(bits, lane) == reach.spans(sites.direction(block * lanes + lane), from)
+  }
+}
+
+// Whether each finished site's neighbors are on its island, or are about to be put on it.
+spec fn has_spread(
+  of_site: [u32],
+  unreached: u64,
+  frontier: u64,
+  island: Int,
+  sites: Cloud,
+  reach: Reach,
+) -> Bool {
+  of_site.size == sites.size <= 64 and every a in 0..sites.size {
+    every b in 0..sites.size {
+      if not has_bit(unreached, a)
+          and not has_bit(frontier, a)
+          and reach.spans(sites.direction(a), sites.direction(b)) {
+        if has_bit(frontier, b) {
+          of_site[a] == island
+        } else {
+          not has_bit(unreached, b) and of_site[a] == of_site[b]
+        }
+      }
+    }
+  }
 }
 
 // Sets `of_site` to each site's cluster. Gives up once it seems to be heading for too many.
