@@ -70,9 +70,11 @@ pub inline fn take_first_lane(edit bits: u8) -> Lane {
     has_lane(bits, lane) == (has_lane(old bits, lane) and lane != result)
   }
 
-  lane = bits.trailing_zeros()
+  claim every lane in 0..result { not has_lane(old bits, lane) }
+
+  first = bits.trailing_zeros()
   bits &= bits - 1
-  lane
+  first
 }
 
 pub spec fn has_direction(blocks: [Block], direction: Direction) -> Bool {
@@ -96,9 +98,25 @@ pub inline fn any_within(blocks: [Block], from: Direction, limit: Int) -> Bool {
   blocks.any(block => block.within(from, limit) != 0)
 }
 
+// Seats are lanes that are numbered on from block to block.
+pub spec fn seated_at(blocks: [Block], seat: Int) -> Direction? {
+  if 0 <= seat < blocks.size * lanes { blocks[seat / lanes].direction(seat % lanes) } else { none }
+}
+
+pub proof fn seat_is_in(blocks: [Block], seat: Int, start: Int, end: Int) {
+  require 0 <= start * lanes <= seat < end * lanes <= blocks.size * lanes
+  claim seated_at(blocks, seat) is some(direction) and has_direction(blocks[start..end], direction)
+
+  prove blocks[start..end][seat / lanes - start] == blocks[seat / lanes]
+}
+
 // Adds a direction to a run of `size` of them that ends the list. A run starts on a new block,
 // whose spare lanes repeat its first.
 pub inline fn add_to_blocks(edit blocks: List<Block>, size: Size, direction: Direction) {
+  spec seat = (old blocks.size - Int(size % lanes != 0)) * lanes + size % lanes
+  claim blocks.size == seat / lanes + 1 and seated_at(blocks, seat) == direction
+  claim every earlier in 0..seat { seated_at(blocks, earlier) == seated_at(old blocks, earlier) }
+
   if size % lanes == 0 {
     blocks.push(Block.filled(direction))
   } else {
@@ -253,6 +271,12 @@ pub fn Cloud.select(edit self, from: Cloud, indexes: [u32]) {
 // Sets `near` to the bits of `Block.within`, for each block from `first` on.
 pub simd fn Cloud.mark_within(self, from: Direction, limit: Int, first: Size, edit near: [u8]) {
   require near.size >= @blocks
+  claim every number in first..@blocks {
+    every lane in 0..lanes {
+      has_lane(near[number], lane)
+        == (globe.separation(@direction(number * lanes + lane), from) <= limit)
+    }
+  }
 
   var row = [0; lanes]
   for number in first..@blocks {

@@ -79,9 +79,32 @@ pub spec fn Reach.spans(self, a: Direction, b: Direction) -> Bool {
 pub inline fn Reach.times(self, steps: Int) -> Int {
   require 1 <= steps <= 3
 
-  // Nothing is farther away than the far side of the globe.
-  chord = min(steps * (@chord + 1), 3 * unit)
+  // No two directions are this far apart.
+  chord = min(steps * (@chord + 1), 4 * unit)
   chord * chord
+}
+
+pub proof fn steps_add_up(reach: Reach, a: Direction, b: Direction, c: Direction, d: Direction) {
+  require reach.spans(a, b), reach.spans(b, c)
+  claim globe.separation(c, a) <= reach.times(2)
+  claim if reach.spans(c, d) { globe.separation(a, d) <= reach.times(3) }
+
+  squares_add_up(a.x - b.x, b.x - c.x, c.x - d.x)
+  squares_add_up(a.y - b.y, b.y - c.y, c.y - d.y)
+  squares_add_up(a.z - b.z, b.z - c.z, c.z - d.z)
+  prove globe.separation(c, a) <= 4 * reach.separation
+  prove if reach.spans(c, d) { globe.separation(a, d) <= 9 * reach.separation }
+}
+
+proof fn squares_add_up(a: Int, b: Int, c: Int) {
+  claim (a + b) * (a + b) <= 2 * (a * a + b * b)
+  claim (a + b + c) * (a + b + c) <= 3 * (a * a + b * b + c * c)
+
+  prove (a - b) * (a - b) >= 0 and (b - c) * (b - c) >= 0 and (a - c) * (a - c) >= 0
+}
+
+pub proof fn reach_goes_both_ways(reach: Reach, a: Direction, b: Direction) {
+  claim reach.spans(a, b) == reach.spans(b, a)
 }
 
 pub fn Reach.new(km: Kilometers) -> Reach {

@@ -3,12 +3,13 @@
 // A site that nothing covers yet becomes a leader, and covers the others in its reach. That leaves
 // far fewer clusters than sites, and only those whose leaders are close have to be compared.
 import masks
-import ./cloud { Block, Cloud, has_lane, lanes }
+import ./cloud { Block, Cloud, has_direction, has_lane, lanes, seated_at, take_first_lane }
+import ./forest { Forest }
 import ./globe { Direction }
 import ./grid { Grid, Landmark, Reach }
 
-// Its sites are in `members[start..end]`. It's on the same island as the cluster `parent`.
-data Cluster { leader: Direction, start: Size, end: Size, parent: u32 }
+// Its sites are in `members[start..end]`.
+data Cluster { leader: Direction, start: Size, end: Size }
 
 // `of_site` has each site's island. They're numbered in the order of their first sites.
 pub type Islands {
@@ -21,6 +22,7 @@ pub type Islands {
   leaders: List<Block> = [],
   members: List<Block> = [],
   distant_pairs: List<(u32, u32)> = [],
+  forest: Forest = Forest.new(),  // which clusters are on one island
 }
 
 pub fn Islands.new(reach: Reach) -> Islands { Islands { reach } }
@@ -45,8 +47,24 @@ pub fn Islands.find(edit self, sites: Cloud, most_leaders: Size = default_most_l
   if sites.size <= min(64, most_leaders) {
     @compare_all(sites)
   } else if @cover(sites, most_leaders) {
+    spec covered = self
     @join_clusters()
+    prove every a in 0..sites.size {
+      every b in 0..sites.size {
+        if @reach.spans(sites.direction(a), sites.direction(b)) {
+          @forest.joins(@of_site[a], @of_site[b])
+        }
+      }
+    } by {
+      grid.reach_goes_both_ways(@reach, sites.direction(a), sites.direction(b))
+      prove covered.is_in(@of_site[a], sites.direction(a))
+        and covered.is_in(@of_site[b], sites.direction(b))
+      prove covered.are_touching(@of_site[a], @of_site[b])
+        and covered.are_touching(@of_site[b], @of_site[a])
+    }
+
     @number_islands()
+    prove keeps_together(@of_site, sites, @reach)
   } else {
     @flood(sites)
   }
@@ -157,19 +175,71 @@ spec fn has_spread(
   }
 }
 
+// Whether a place is one of a cluster's sites.
+spec fn Islands.is_in(self, number: Int, place: Direction) -> Bool {
+  @clusters.get(number) is some(cluster)
+    and cluster.start <= cluster.end <= @members.size
+    and has_direction(@members[cluster.start..cluster.end], place)
+    and @reach.spans(place, cluster.leader)
+}
+
+spec fn Islands.has_leaders(self) -> Bool {
+  @leaders.size == (@clusters.size + lanes - 1) / lanes
+    and every number, cluster in @clusters { seated_at(@leaders, number) == cluster.leader }
+}
+
+// Whether each site that has a seat is in its cluster, which may be the `last` one that's not
+// listed yet. No seat is taken from `free` on.
+spec fn Islands.has_seated(self, seats: [Int], sites: Cloud, last: Cluster, free: Int) -> Bool {
+  seats.size == sites.size and @of_site.size == sites.size and every site, seat in seats {
+    cluster = @clusters.get(@of_site[site]) else last
+    seat < 0
+      or (seat < free
+        and @of_site[site] <= @clusters.size - Int(last.end == 0)
+        and cluster.start * lanes <= seat < cluster.end * lanes <= @members.size * lanes
+        and seated_at(@members, seat) == sites.direction(site)
+        and @reach.spans(sites.direction(site), cluster.leader))
+  }
+}
+
+const no_cluster = Cluster { leader: globe.center, start: 0, end: 0 }
+
 // Sets `of_site` to each site's cluster. Gives up once it seems to be heading for too many.
 simd fn Islands.cover(edit self, sites: Cloud, most_leaders: Size) -> Bool {
+  proved require @of_site.size == sites.size
+  claim if result {
+    @has_leaders() and every site, number in @of_site { @is_in(number, sites.direction(site)) }
+  }
+
   words = sites.size.ceil_div(64)
   @clusters.clear()
   @leaders.clear()
   @members.clear()
   @near.grow_to(8 * words, 0)
   @uncovered.clear()
-  for word in 0..words { @uncovered.push(first_bits(sites.size - 64 * word)) }
+  for word in 0..words {
+    invariant @uncovered.size == word
+    invariant every site in 0..min(64 * word, sites.size) {
+      has_bit(@uncovered[site / 64], site % 64)
+    }
 
+    @uncovered.push(first_bits(sites.size - 64 * word))
+  }
+
+  spec var seats = range_list(0, sites.size).map(_ => -1)
   var covered: Size = 0
   for first in 0..words {
+    invariant @has_leaders() and @has_seated(seats, sites, no_cluster, @members.size * lanes)
+    invariant @uncovered.size == words and every site, seat in seats {
+      seat >= 0 or (site >= 64 * first and has_bit(@uncovered[site / 64], site % 64))
+    }
+
     while @uncovered[first] != 0 {
+      invariant @has_leaders() and @has_seated(seats, sites, no_cluster, @members.size * lanes)
+      invariant @uncovered.size == words and every site, seat in seats {
+        seat >= 0 or (site >= 64 * first and has_bit(@uncovered[site / 64], site % 64))
+      }
+
       number = u32(@clusters.size)
       if number >= most_leaders / 32 and number * sites.size > most_leaders * covered {
         return false
@@ -180,74 +250,193 @@ simd fn Islands.cover(edit self, sites: Cloud, most_leaders: Size) -> Bool {
       start = @members.size
       var size: Size = 0
       for word in first..words {
-        var near = @near.load_le64(8 * word) & @uncovered[word]
+        invariant @members.size == start + (size + lanes - 1) / lanes
+        invariant @has_seated(
+          seats,
+          sites,
+          Cluster { leader, start, end: @members.size },
+          start * lanes + size,
+        )
+        invariant @uncovered.size == words and every site, seat in seats {
+          seat >= 0 or (site >= 64 * first and has_bit(@uncovered[site / 64], site % 64))
+        }
+
+        var near = word_at(@near, word) & @uncovered[word]
         @uncovered[word] ^= near
         while near != 0 {
+          invariant @members.size == start + (size + lanes - 1) / lanes
+          invariant @has_seated(
+            seats,
+            sites,
+            Cluster { leader, start, end: @members.size },
+            start * lanes + size,
+          )
+          invariant every site, seat in seats {
+            seat >= 0
+              or (site >= 64 * first and has_bit(@uncovered[site / 64], site % 64))
+              or (site / 64 == word and has_bit(near, site % 64))
+          }
+
+          invariant every bit in 0..min(64, sites.size - 64 * word) {
+            if has_bit(near, bit) { @reach.spans(sites.direction(64 * word + bit), leader) }
+          }
+
           site = 64 * word + masks.first_set_bit(near)
           near = masks.clear_first_set_bit(near)
           @of_site[site] = number
           cloud.add_to_blocks(edit @members, size, sites.direction(site))
+          spec seats = seats.with_item_at(site, start * lanes + size)
           size += 1
         }
       }
 
       covered += size
       cloud.add_to_blocks(edit @leaders, number, leader)
-      @clusters.push(Cluster { leader, start, end: @members.size, parent: number })
+      @clusters.push(Cluster { leader, start, end: @members.size })
     }
+  }
+
+  prove every site, number in @of_site { @is_in(number, sites.direction(site)) } by {
+    prove seats[site] >= 0
+    cloud.seat_is_in(@members, seats[site], @clusters[number].start, @clusters[number].end)
   }
 
   true
 }
 
+// Whether some site of one cluster is in reach of some site of another.
+spec fn Islands.are_touching(self, a: Int, b: Int) -> Bool {
+  any here: Direction {
+    any there: Direction {
+      @is_in(a, here) and @is_in(b, there) and @reach.spans(here, there)
+    }
+  }
+}
+
+// Whether each two clusters that touch have been joined or put off, up to this pair of them.
+// `given` has the clusters.
+spec fn Islands.has_tried_before(self, given: Islands, earlier: Int, later: Int) -> Bool {
+  @forest.roots.size == given.clusters.size and every b in 0..min(later + 1, given.clusters.size) {
+    every a in 0..b {
+      if (b < later or a < earlier) and given.are_touching(a, b) {
+        @forest.joins(a, b) or any pair in @distant_pairs { pair.0 == a and pair.1 == b }
+      }
+    }
+  }
+}
+
 // Two clusters can touch only if their leaders are within three reaches. Nearer ones are tried
 // first, since they usually do touch, and that joins most of the others.
 simd fn Islands.join_clusters(edit self) {
+  spec given = old self
+  proved require @has_leaders()
+  claim @forest.roots.size == @clusters.size and every b in 0..@clusters.size {
+    every a in 0..b {
+      if given.are_touching(a, b) { @forest.joins(a, b) }
+    }
+  }
+
+  @forest.restart(@clusters.size)
   @distant_pairs.clear()
-  for later in 1..@clusters.size {
+  for later in 0..@clusters.size {
+    invariant @has_tried_before(given, 0, later)
+
     leader = @clusters[later].leader
+    prove every a in 0..later {
+      if given.are_touching(a, later) {
+        globe.separation(@clusters[a].leader, leader) <= @reach.times(3)
+      }
+    } by {
+      leaders_are_close(given, a, later)
+    }
+
     for block in 0..later.ceil_div(lanes) {
+      invariant @has_tried_before(given, block * lanes, later)
+
       var close = @leaders[block].within(leader, @reach.times(3))
+      spec var tried = 0
       while close != 0 {
-        earlier = block * lanes + close.trailing_zeros()
-        close &= close - 1
+        invariant 0 <= tried <= lanes and @has_tried_before(given, block * lanes + tried, later)
+        invariant every lane in 0..tried { not has_lane(close, lane) }
+        invariant every lane in tried..min(lanes, later - block * lanes) {
+          if given.are_touching(block * lanes + lane, later) { has_lane(close, lane) }
+        }
+
+        earlier = block * lanes + take_first_lane(edit close)
         if earlier >= later { break }
         if globe.separation(leader, @clusters[earlier].leader) / 3 <= @reach.separation {
-          @join_if_touching(u32(earlier), u32(later))
+          @join_if_touching(u32(earlier), u32(later), proof_only(given))
         } else {
           @distant_pairs.push((u32(earlier), u32(later)))
         }
+
+        spec tried = earlier - block * lanes + 1
       }
     }
   }
 
-  while @distant_pairs.pop() is some((earlier, later)) { @join_if_touching(earlier, later) }
-}
+  while @distant_pairs.pop() is some((earlier, later)) {
+    invariant @has_tried_before(given, 0, @clusters.size)
 
-inline fn Islands.join_if_touching(edit self, a: u32, b: u32) {
-  (a_root, b_root) = (@root(a), @root(b))
-  if a_root != b_root and @touch(@clusters[a], @clusters[b]) {
-    @clusters[max(a_root, b_root)].parent = min(a_root, b_root)
+    @join_if_touching(earlier, later, proof_only(given))
   }
 }
 
-// Returns the first cluster of this one's island, and shortens the way there.
-inline fn Islands.root(edit self, cluster: u32) -> u32 {
-  var at = cluster
-  while @clusters[at].parent != at {
-    @clusters[at].parent = @clusters[@clusters[at].parent].parent
-    at = @clusters[at].parent
+proof fn leaders_are_close(islands: Islands, a: Int, b: Int) {
+  require 0 <= a < islands.clusters.size, 0 <= b < islands.clusters.size
+  claim if islands.are_touching(a, b) {
+    globe.separation(islands.clusters[a].leader, islands.clusters[b].leader)
+      <= islands.reach.times(3)
   }
 
-  at
+  (first, second) = (islands.clusters[a].leader, islands.clusters[b].leader)
+  prove every here: Direction {
+    every there: Direction {
+      if islands.is_in(a, here) and islands.is_in(b, there) and islands.reach.spans(here, there) {
+        globe.separation(first, second) <= islands.reach.times(3)
+      }
+    }
+  } by {
+    grid.reach_goes_both_ways(islands.reach, here, first)
+    grid.steps_add_up(islands.reach, first, here, there, second)
+  }
+}
+
+inline fn Islands.join_if_touching(edit self, a: u32, b: u32, given: ProofOnly<Islands>) {
+  proved require given.clusters == @clusters and given.members == @members and given.reach == @reach
+  claim @forest.keeps_joins_of(old @forest)
+  claim if given.are_touching(a, b) { @forest.joins(a, b) }
+
+  (a_root, b_root) = (@forest.root(a), @forest.root(b))
+  if a_root != b_root and @touch(@clusters[a], @clusters[b]) { @forest.join(a_root, b_root) }
 }
 
 simd fn Islands.touch(self, a: Cluster, b: Cluster) -> Bool {
-  for block in @members[b.start..b.end] {
+  claim if not result and a.start <= a.end <= @members.size and b.start <= b.end <= @members.size {
+    every there: Direction {
+      if has_direction(@members[b.start..b.end], there) { not @reaches(a, there) }
+    }
+  }
+
+  blocks = @members[b.start..b.end]
+  for done, block in blocks {
+    invariant every earlier in blocks[..done] {
+      every lane in 0..lanes { not @reaches(a, earlier.direction(lane)) }
+    }
+
     var facing = block.within(a.leader, @reach.times(2))
+    prove every lane in 0..lanes {
+      has_lane(facing, lane) or not @reaches(a, block.direction(lane))
+    } by {
+      reached_is_close(self, a, block.direction(lane))
+    }
+
     while facing != 0 {
-      site = block.direction(facing.trailing_zeros())
-      facing &= facing - 1
+      invariant every lane in 0..lanes {
+        has_lane(facing, lane) or not @reaches(a, block.direction(lane))
+      }
+
+      site = block.direction(take_first_lane(edit facing))
       if cloud.any_within(@members[a.start..a.end], site, @reach.separation) { return true }
     }
   }
@@ -255,16 +444,40 @@ simd fn Islands.touch(self, a: Cluster, b: Cluster) -> Bool {
   false
 }
 
-// A parent comes before its children, so it has its island's number by the time that they ask.
-fn Islands.number_islands(edit self) {
-  @count = 0
-  for number in 0..@clusters.size {
-    parent = @clusters[number].parent
-    @clusters[number].parent = if parent == number { u32(@count) } else { @clusters[parent].parent }
-    @count += Int(parent == number)
+// Whether a place is in reach of one of a cluster's sites.
+spec fn Islands.reaches(self, cluster: Cluster, there: Direction) -> Bool {
+  cluster.start <= cluster.end <= @members.size and any here: Direction {
+    has_direction(@members[cluster.start..cluster.end], here)
+      and @reach.spans(here, cluster.leader)
+      and @reach.spans(here, there)
+  }
+}
+
+proof fn reached_is_close(islands: Islands, cluster: Cluster, there: Direction) {
+  claim if islands.reaches(cluster, there) {
+    globe.separation(there, cluster.leader) <= islands.reach.times(2)
   }
 
-  for edit island in @of_site { island = @clusters[island].parent }
+  prove every here: Direction {
+    if islands.reach.spans(here, cluster.leader) and islands.reach.spans(here, there) {
+      globe.separation(there, cluster.leader) <= islands.reach.times(2)
+    }
+  } by {
+    grid.reach_goes_both_ways(islands.reach, here, cluster.leader)
+    grid.steps_add_up(islands.reach, cluster.leader, here, there, there)
+  }
+}
+
+// Gives each site the number of its cluster's island.
+fn Islands.number_islands(edit self) {
+  claim every a in 0..@of_site.size {
+    every b in 0..@of_site.size {
+      if (old @forest).joins((old @of_site)[a], (old @of_site)[b]) { @of_site[a] == @of_site[b] }
+    }
+  }
+
+  @count = @forest.number_trees()
+  for edit island in @of_site { island = @forest.numbers[island] }
 }
 
 // A site leaves the grid as it's reached, so that no later search has to look at it.
