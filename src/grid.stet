@@ -125,9 +125,17 @@ pub spec fn Grid.has(self, landmark: Landmark) -> Bool {
   @cubes.get(@lattice.cube(landmark.direction)) is some(landmarks) and landmarks.has(landmark)
 }
 
+pub spec fn Grid.count_of(self, landmark: Landmark) -> Int {
+  if @cubes.get(@lattice.cube(landmark.direction)) is some(landmarks) {
+    landmarks.count_of(landmark)
+  } else {
+    0
+  }
+}
+
 pub fn Grid.new(reach: Reach) -> Grid {
   claim result.reach == reach
-  claim every landmark: Landmark { not result.has(landmark) }
+  claim every landmark: Landmark { not result.has(landmark) and result.count_of(landmark) == 0 }
 
   Grid { reach, lattice: Lattice.new(2 * reach.chord), cubes: Map() }
 }
@@ -135,6 +143,9 @@ pub fn Grid.new(reach: Reach) -> Grid {
 pub fn Grid.add(edit self, landmark: Landmark) {
   claim @reach == old @reach
   claim every other: Landmark { @has(other) == (other == landmark or (old self).has(other)) }
+  claim every other: Landmark {
+    @count_of(other) == (old self).count_of(other) + Int(other == landmark)
+  }
 
   @cubes.get_or_insert(@lattice.cube(landmark.direction), []).push(landmark)
 }
@@ -262,19 +273,83 @@ inline fn Grid.find_in(
 
 // Moves every landmark that's within reach to the end of `found`.
 pub fn Grid.move_near(edit self, target: Direction, edit found: List<Landmark>) {
+  claim @reach == old @reach and @has_moved(old self, found, old found)
+  claim every other: Landmark {
+    if @reach.spans(other.direction, target) { @count_of(other) == 0 }
+  }
+
   (x_first, x_last) = @lattice.places_near(target.x, @reach.chord)
   (y_first, y_last) = @lattice.places_near(target.y, @reach.chord)
   (z_first, z_last) = @lattice.places_near(target.z, @reach.chord)
-  for x in x_first..=x_last {
-    for y in y_first..=y_last {
-      for z in z_first..=z_last {
-        edit landmarks = @cubes.get(pack(x, y, z)) else continue
-        for i in reverse 0..landmarks.size {
-          if globe.separation(landmarks[i].direction, target) <= @reach.separation {
-            found.push(landmarks.swap_remove(i))
-          }
-        }
+  prove every other: Landmark {
+    if @reach.spans(other.direction, target) {
+      x_first <= @lattice.place(other.direction.x) <= x_last
+        and y_first <= @lattice.place(other.direction.y) <= y_last
+        and z_first <= @lattice.place(other.direction.z) <= z_last
+    }
+  } by {
+    near_cubes(@lattice, @reach, other.direction, target)
+  }
+
+  for x in x_first..x_last + 1 {
+    invariant @has_moved(old self, found, old found)
+    invariant @has_none_before((x, y_first, z_first), target, _ => true)
+
+    for y in y_first..y_last + 1 {
+      invariant @has_moved(old self, found, old found)
+      invariant @has_none_before((x, y, z_first), target, _ => true)
+
+      for z in z_first..z_last + 1 {
+        invariant @has_moved(old self, found, old found)
+        invariant @has_none_before((x, y, z), target, _ => true)
+
+        @move_from(pack(x, y, z), target, edit found)
       }
+    }
+  }
+
+  prove every other: Landmark { not @has_near(other, target) }
+}
+
+// Whether each landmark that has left the grid has been added to `found`, and nothing else has.
+pub spec fn Grid.has_moved(
+  self,
+  before: Grid,
+  found: [Landmark],
+  found_before: [Landmark],
+) -> Bool {
+  every landmark: Landmark {
+    0 <= @count_of(landmark) <= before.count_of(landmark)
+      and @count_of(landmark) + found.count_of(landmark)
+        == before.count_of(landmark) + found_before.count_of(landmark)
+  }
+}
+
+inline fn Grid.move_from(edit self, cube: CubeKey, target: Direction, edit found: List<Landmark>) {
+  claim @has_moved(old self, found, old found)
+  claim every other: Landmark {
+    if @has_near(other, target) {
+      (old self).has_near(other, target) and @lattice.cube(other.direction) != cube
+    }
+  }
+
+  edit landmarks = @cubes.get(cube) else return
+  spec before = landmarks
+  for i in reverse 0..landmarks.size {
+    invariant i <= landmarks.size
+      and every other in landmarks { @lattice.cube(other.direction) == cube }
+    invariant every later in i..landmarks.size {
+      not @reach.spans(landmarks[later].direction, target)
+    }
+
+    invariant every other: Landmark {
+      landmarks.count_of(other) <= before.count_of(other)
+        and landmarks.count_of(other) + found.count_of(other)
+          == before.count_of(other) + (old found).count_of(other)
+    }
+
+    if globe.separation(landmarks[i].direction, target) <= @reach.separation {
+      found.push(landmarks.swap_remove(i))
     }
   }
 }

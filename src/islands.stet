@@ -7,6 +7,7 @@ import ./cloud { Block, Cloud, has_direction, has_lane, lanes, seated_at, take_f
 import ./forest { Forest }
 import ./globe { Direction }
 import ./grid { Grid, Landmark, Reach }
+import ./shuffles
 
 // Its sites are in `members[start..end]`.
 data Cluster { leader: Direction, start: Size, end: Size }
@@ -25,7 +26,11 @@ pub type Islands {
   forest: Forest = Forest.new(),  // which clusters are on one island
 }
 
-pub fn Islands.new(reach: Reach) -> Islands { Islands { reach } }
+pub fn Islands.new(reach: Reach) -> Islands {
+  claim result.reach == reach
+
+  Islands { reach }
+}
 
 // Whether no two sites that are in reach of each other are on different islands.
 pub spec fn keeps_together(of_site: [u32], sites: Cloud, reach: Reach) -> Bool {
@@ -40,7 +45,7 @@ pub spec fn keeps_together(of_site: [u32], sites: Cloud, reach: Reach) -> Bool {
 const default_most_leaders = 1024
 
 pub fn Islands.find(edit self, sites: Cloud, most_leaders: Size = default_most_leaders) {
-  claim @of_site.size == sites.size
+  claim keeps_together(@of_site, sites, @reach)
 
   @of_site.clear()
   @of_site.grow_to(sites.size, 0)
@@ -64,7 +69,6 @@ pub fn Islands.find(edit self, sites: Cloud, most_leaders: Size = default_most_l
     }
 
     @number_islands()
-    prove keeps_together(@of_site, sites, @reach)
   } else {
     @flood(sites)
   }
@@ -482,23 +486,148 @@ fn Islands.number_islands(edit self) {
 
 // A site leaves the grid as it's reached, so that no later search has to look at it.
 fn Islands.flood(edit self, sites: Cloud) {
+  proved require @of_site.size == sites.size
+  claim keeps_together(@of_site, sites, @reach)
+
   var unreached = Grid.new(@reach)
   for owner in 0..sites.size {
+    invariant unreached.reach == @reach and every landmark: Landmark {
+      unreached.count_of(landmark) == Int(landmark.owner < owner and is_site(landmark, sites))
+    }
+
     unreached.add(Landmark { direction: sites.direction(owner), owner })
   }
 
   var is_reached = List.filled(sites.size, false), frontier = List<Landmark>(), left = sites.size
   @count = 0
   for first in 0..sites.size {
+    invariant unreached.reach == @reach
+      and frontier.is_empty()
+      and left == is_reached.count_of(false)
+    invariant has_the_rest(unreached, frontier, is_reached, sites)
+    invariant has_flooded(@of_site, @count, unreached, is_reached, sites)
+    invariant every earlier in 0..first { is_reached[earlier] }
+
     if is_reached[first] { continue }
     unreached.move_near(sites.direction(first), edit frontier)
+    prove unreached.count_of(landmark_at(first, sites)) == 0
     while frontier.pop() is some(site) {
+      invariant unreached.reach == @reach and left == is_reached.count_of(false)
+      invariant has_the_rest(unreached, frontier, is_reached, sites)
+      invariant has_flooded(@of_site, @count, unreached, is_reached, sites)
+      invariant every earlier in 0..first { is_reached[earlier] }
+      invariant unreached.count_of(landmark_at(first, sites)) == 0
+
+      prove is_site(site, sites)
+        and not is_reached[site.owner]
+        and site == landmark_at(site.owner, sites)
       @of_site[site.owner] = u32(@count)
       is_reached[site.owner] = true
       left -= 1
-      if left > frontier.size { unreached.move_near(site.direction, edit frontier) }
+      prove has_the_rest(unreached, frontier, is_reached, sites)
+      if left > frontier.size {
+        unreached.move_near(site.direction, edit frontier)
+      } else {
+        prove every other in 0..sites.size {
+          unreached.count_of(landmark_at(other, sites)) == 0
+        } by {
+          frontier_is_smaller(unreached, frontier, is_reached, sites, other)
+        }
+      }
+
+      prove every other in 0..sites.size {
+        @reach.spans(site.direction, sites.direction(other))
+          == @reach.spans(sites.direction(other), site.direction)
+      } by {
+        grid.reach_goes_both_ways(@reach, site.direction, sites.direction(other))
+      }
+    }
+
+    prove every other in 0..sites.size {
+      is_reached[other] or unreached.count_of(landmark_at(other, sites)) == 1
     }
 
     @count += 1
+  }
+}
+
+spec fn is_site(landmark: Landmark, sites: Cloud) -> Bool {
+  landmark.owner < sites.size and landmark.direction == sites.direction(landmark.owner)
+}
+
+spec fn landmark_at(site: Size, sites: Cloud) -> Landmark {
+  Landmark {
+    direction: if site < sites.size { sites.direction(site) } else { globe.center },
+    owner: site,
+  }
+}
+
+// Whether each site that hasn't been reached is either in the grid or on the frontier, just once.
+spec fn has_the_rest(
+  unreached: Grid,
+  frontier: [Landmark],
+  is_reached: [Bool],
+  sites: Cloud,
+) -> Bool {
+  is_reached.size == sites.size and every landmark: Landmark {
+    unreached.count_of(landmark) >= 0
+      and unreached.count_of(landmark) + frontier.count_of(landmark)
+        == Int(is_site(landmark, sites) and not is_reached[landmark.owner])
+  }
+}
+
+// Whether each reached site's neighbors are on its island, or are about to be put on it.
+spec fn has_flooded(
+  of_site: [u32],
+  island: Int,
+  unreached: Grid,
+  is_reached: [Bool],
+  sites: Cloud,
+) -> Bool {
+  of_site.size == sites.size and is_reached.size == sites.size and every a in 0..sites.size {
+    every b in 0..sites.size {
+      if is_reached[a] and unreached.reach.spans(sites.direction(a), sites.direction(b)) {
+        if is_reached[b] {
+          of_site[a] == of_site[b]
+        } else {
+          of_site[a] == island and unreached.count_of(landmark_at(b, sites)) == 0
+        }
+      }
+    }
+  }
+}
+
+// If a site is still in the grid, the frontier isn't all that's left.
+proof fn frontier_is_smaller(
+  unreached: Grid,
+  frontier: [Landmark],
+  is_reached: [Bool],
+  sites: Cloud,
+  site: Size,
+) {
+  require has_the_rest(unreached, frontier, is_reached, sites), site < sites.size
+  claim unreached.count_of(landmark_at(site, sites)) == 0
+    or frontier.size < is_reached.count_of(false)
+
+  if unreached.count_of(landmark_at(site, sites)) != 0 {
+    spec found = frontier + [landmark_at(site, sites)]
+    spec left = range_list(0, sites.size).filter(other => not is_reached[other])
+    prove every landmark in found {
+      found.count_of(landmark) == 1 and is_site(landmark, sites) and not is_reached[landmark.owner]
+    }
+
+    prove every a in 0..found.size {
+      every b in 0..found.size { a == b or found[a].owner != found[b].owner }
+    } by {
+      shuffles.found_once(found, a)
+    }
+
+    prove every landmark in found { left.has(landmark.owner) } by {
+      shuffles.only_at(range_list(0, sites.size), landmark.owner)
+      prove left.count_of(landmark.owner) == 1
+    }
+
+    pigeonhole(found, landmark => Int(landmark.owner), left)
+    prove left.size == is_reached.count_of(false)
   }
 }

@@ -21,6 +21,7 @@ pub type Linker {
   next_record: List<Size> = [],
   chosen: ProofOnly<List<Size>> = proof_only([]),  // each group's island
 }
+  claim @linked.reach == @thinned.reach
 
 // Some sites that are linked. Its `label` is its number among the groups, from 1, or 0 if it has
 // too few records to be one.
@@ -93,6 +94,17 @@ pub fn Linker.link(edit self, records: Cloud, edit order: [u32]) {
     }
   }
 
+  // No group stops short of a record whose site is in reach of one of its own records' sites.
+  claim every group in @groups {
+    if group.records.end <= order.size {
+      every member in group.records.of(order) {
+        every other in order {
+          if @are_neighbors(member, other) { group.records.of(order).has(other) }
+        }
+      }
+    }
+  }
+
   @thinned.thin(records)
   @linked.find(@thinned.cloud)
   @count_islands()
@@ -143,6 +155,14 @@ pub fn Linker.link(edit self, records: Cloud, edit order: [u32]) {
 
     sites_stand_for_members(self, records, Int(@chosen[number]), group.sites.of(@sites), members)
   }
+}
+
+// Whether the sites of two records that were just linked are in reach of each other.
+pub spec fn Linker.are_neighbors(self, a: u32, b: u32) -> Bool {
+  (here, there) = (@thinned.of_record.get(a) else -1, @thinned.of_record.get(b) else -1)
+  0 <= here < @thinned.cloud.size
+    and 0 <= there < @thinned.cloud.size
+    and @reach().spans(@thinned.cloud.direction(here), @thinned.cloud.direction(there))
 }
 
 spec fn Linker.island_of(self, site: Int) -> Int {

@@ -28,9 +28,9 @@ pub proof fn only_at<T: Exact>(items: [T], at: Int) {
   claim items.count_of(items[at]) == 1
 }
 
-pub proof fn found_once(items: [u32], at: Int) {
+pub proof fn found_once<T: Exact>(items: [T], at: Int) {
   require 0 <= at < items.size, items.count_of(items[at]) <= 1
-  claim every other, item in items { item != items[at] or other == at }
+  claim every other, item in items { not identical(item, items[at]) or other == at }
 }
 
 pub proof fn same_counts<T: Exact, U: Exact>(xs: [T], x: T, ys: [U], y: U) {
