@@ -33,8 +33,13 @@ pub type Assessor {
   suspects: List<u32> = [],
 }
   claim @surveyor.follows(@rules)
+  claim every method { @rules == old @rules }
 
-pub fn Assessor.new(rules: Rules) -> Assessor { Assessor { rules, surveyor: Surveyor.new(rules) } }
+pub fn Assessor.new(rules: Rules) -> Assessor {
+  claim result.rules == rules
+
+  Assessor { rules, surveyor: Surveyor.new(rules) }
+}
 
 // Few species have more records than this, so it isn't worth keeping the memory for them.
 const most_records_kept = 1 << 14
