@@ -145,7 +145,6 @@ pub proof fn findings_count_records(
   spec found = findings.map(finding => Int(finding.record))
   spec outside = all.filter(record => verdict_on(species, record, has_name, range) is not :within)
   prove every record in found + outside { found.count_of(record) == outside.count_of(record) } by {
-    prove 0 <= record < species.size()
     prove found.count_of(record) == count_for(findings, record)
     shuffles.only_at(all, record)
   }
@@ -160,11 +159,6 @@ pub proof fn findings_count_records(
       verdict_on(species, record, has_name, range).status == status
         and (collection is none or species.collections.get(record) == collection)
     })
-  }
-
-  prove every number: u32 {
-    species.collections.count_of(number)
-      == all.count(record => species.collections.get(record) == number)
   }
 }
 
@@ -265,43 +259,13 @@ fn look_closer_on_cores(
     look_closer_apart(share(suspects, job, suspects_per_job), positions, range)
   })
 
-  spec shares = found
-  prove every job, more in shares {
-    has_looked_at(more, [], share(suspects, job, suspects_per_job), positions, range)
-  }
-
   for job, more in take found {
     spec done = min(job * suspects_per_job, suspects.size)
 
     invariant has_looked_at(findings, old findings, suspects[..done], positions, range)
 
-    proof looks_add_up(
-      old findings,
-      findings,
-      more,
-      suspects[..done],
-      share(suspects, job, suspects_per_job),
-      positions,
-      range,
-    )
-    prove suspects[..min((job + 1) * suspects_per_job, suspects.size)]
-      == suspects[..done] + share(suspects, job, suspects_per_job)
     findings.append(more)
   }
-}
-
-proof fn looks_add_up(
-  before: [Finding],
-  findings: [Finding],
-  more: [Finding],
-  first: [u32],
-  second: [u32],
-  positions: [Position],
-  range: Range,
-) {
-  require has_looked_at(findings, before, first, positions, range)
-  require has_looked_at(more, [], second, positions, range)
-  claim has_looked_at(findings + more, before, first + second, positions, range)
 }
 
 // Returns one of the lots that the suspects make, if each but the last has this size.
@@ -361,10 +325,8 @@ fn look_closer(suspects: [u32], positions: [Position], range: Range, edit findin
         range,
       )
 
-      prove suspects[..number * lanes + lane + 1] == suspects[..number * lanes + lane] + [record]
       typed = positions[record]
       is_possible = (possible >> lane) & 1 == 1
-      prove is_possible or (range.is_beyond_repair(typed) and not range.takes_in(typed))
       if is_possible and range.population_at(typed) is not none { continue }
       findings.push(Finding {
         record,

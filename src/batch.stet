@@ -140,15 +140,12 @@ simd fn Batch.add_names(edit self, window: Window, picked: Columns, first: Size)
   claim @records.collections.size == first + window.rows
 
   for change in 0..picked.species.size {
-    invariant lead_up_to(@runs, first + picked.species.row(change))
-
     row = picked.species.row(change)
     @note_species(first + row, window.cell(row, @layout.species))
   }
 
   @records.collections.grow_by(window.rows + 16, 0)
   for change in 0..picked.collections.size {
-    invariant @records.collections.size == first + window.rows + 16
     invariant hold(@holdings, @records.collections[..first + picked.collections.row(change)])
 
     (row, next) = (picked.collections.row(change), picked.collections.row(change + 1))
@@ -172,10 +169,6 @@ inline fn fill_past(edit collections: [u32], start: Size, end: Size, collection:
 
   var at = start
   while at < end {
-    invariant start <= at <= collections.size
-    invariant every record in 0..start { collections[record] == (old collections)[record] }
-    invariant every record in start..at { collections[record] == collection }
-
     edit some_records = collections[at..at + 16]
     for k in 0..16 { some_records[k] = collection }
     at += 16

@@ -21,8 +21,6 @@ pub inline fn Block.of(positions: [Position]) -> Block {
   for lane in 0..lanes { latitudes[lane] = F64(positions[lane].off_equator()) }
   for lane in 0..lanes { longitudes[lane] = F64(positions[lane].off_meridian()) }
   for lane in 0..lanes {
-    invariant every done in 0..lane { block.direction(done) == positions[done].counted() }
-
     direction = positions[lane].mirror(Direction.in_first_octant(latitudes[lane], longitudes[lane]))
     is_usable = positions[lane].is_usable()
     block.xs[lane] = if is_usable { direction.x } else { 0 }
@@ -103,13 +101,6 @@ pub spec fn seated_at(blocks: [Block], seat: Int) -> Direction? {
   if 0 <= seat < blocks.size * lanes { blocks[seat / lanes].direction(seat % lanes) } else { none }
 }
 
-pub proof fn seat_is_in(blocks: [Block], seat: Int, start: Int, end: Int) {
-  require 0 <= start * lanes <= seat < end * lanes <= blocks.size * lanes
-  claim seated_at(blocks, seat) is some(direction) and has_direction(blocks[start..end], direction)
-
-  prove blocks[start..end][seat / lanes - start] == blocks[seat / lanes]
-}
-
 // Adds a direction to a run of `size` of them that ends the list. A run starts on a new block,
 // whose spare lanes repeat its first.
 pub inline fn add_to_blocks(edit blocks: List<Block>, size: Size, direction: Direction) {
@@ -133,10 +124,6 @@ pub inline fn add_run(edit blocks: List<Block>, directions: [Direction]) {
     invariant blocks.size == start + (size + lanes - 1) / lanes and blocks[..start] == old blocks
     invariant every i in 0..size {
       blocks[start + i / lanes].direction(i % lanes) == directions[i]
-    }
-
-    invariant every number in start..blocks.size {
-      every lane in 0..lanes { directions.has(blocks[number].direction(lane)) }
     }
 
     add_to_blocks(edit blocks, size, direction)
@@ -221,7 +208,6 @@ pub simd fn Cloud.fill(edit self, positions: [Position]) {
   }
 
   for number in 0..whole {
-    invariant @size == positions.size and @blocks == (@size + lanes - 1) / lanes
     invariant every i in 0..number * lanes { @direction(i) == positions[i].counted() }
 
     @set_block(number, Block.of(positions.chunk(number, lanes)))

@@ -22,14 +22,6 @@ spec fn are_rising(rows: [u16], count: Int) -> Bool {
   }
 }
 
-// Whether the first `count` changes are those for the rows before this one.
-spec fn Changes.lead_up_to(self, count: Int, row: Int) -> Bool {
-  0 <= count <= row
-    and are_rising(@rows, count)
-    and (every change in 0..count { @rows[change] < row })
-    and (row == 0 or (count > 0 and @rows[0] == 0))
-}
-
 // There are four words for each coordinate: the first three of its text, and then its cell's
 // bounds.
 type Words = [u32; 4 * most_rows]
@@ -84,9 +76,6 @@ pub simd fn Columns.pick(edit self, window: Window, layout: Layout) {
   var species = no_match, collection = no_match, species_count: Size = 0, collection_count: Size = 0
   var first: Cell = 0
   for row in 0..window.rows {
-    invariant @species.lead_up_to(species_count, row)
-    invariant @collections.lead_up_to(collection_count, row)
-
     marks = window.marks_from(first)
     copy_number(text, marks.load_le32(2 * latitude_at), edit @latitudes[4 * row..4 * row + 4])
     copy_number(text, marks.load_le32(2 * longitude_at), edit @longitudes[4 * row..4 * row + 4])

@@ -39,11 +39,6 @@ pub inline fn Forest.root(edit self, item: u32) -> u32 {
   var at = item
   while @parents[at] != at {
     invariant @roots.get(at) == @roots.get(item) and @parents.size == old @parents.size
-    invariant every other, parent in @parents {
-      parent <= other
-        and @roots[other] == @roots[parent]
-        and (parent == other) == ((old @parents)[other] == other)
-    }
 
     @parents[at] = @parents[@parents[at]]
     at = @parents[at]

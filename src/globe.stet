@@ -109,8 +109,6 @@ proof fn half_turn_mirrors(position: Position) {
   claim half_turned(position).direction().y == -position.direction().y
   claim half_turned(position).direction().z == position.direction().z
 
-  prove half_turned(position).off_meridian() == position.off_meridian()
-
   octant_has_exact_edges(position.off_equator())
 }
 

@@ -46,7 +46,6 @@ proof fn place_is_narrow(lattice: Lattice, chord: Size, a: Axis, b: Axis) {
   require lattice.is_finer_than(2 * (chord / 4)), lattice.place(a) == lattice.place(b)
   claim 4 * (a - b) * (a - b) <= chord * chord
 
-  prove -(1 << 40) < (a - b) * lattice.scale < 1 << 40
   prove -chord <= 2 * (a - b) <= chord
 }
 
@@ -92,15 +91,11 @@ pub proof fn steps_add_up(reach: Reach, a: Direction, b: Direction, c: Direction
   squares_add_up(a.x - b.x, b.x - c.x, c.x - d.x)
   squares_add_up(a.y - b.y, b.y - c.y, c.y - d.y)
   squares_add_up(a.z - b.z, b.z - c.z, c.z - d.z)
-  prove globe.separation(c, a) <= 4 * reach.separation
-  prove if reach.spans(c, d) { globe.separation(a, d) <= 9 * reach.separation }
 }
 
 proof fn squares_add_up(a: Int, b: Int, c: Int) {
   claim (a + b) * (a + b) <= 2 * (a * a + b * b)
   claim (a + b + c) * (a + b + c) <= 3 * (a * a + b * b + c * c)
-
-  prove (a - b) * (a - b) >= 0 and (b - c) * (b - c) >= 0 and (a - c) * (a - c) >= 0
 }
 
 pub proof fn reach_goes_both_ways(reach: Reach, a: Direction, b: Direction) {
@@ -226,6 +221,7 @@ proof fn near_cubes(lattice: Lattice, reach: Reach, place: Direction, target: Di
       and lattice.is_near(place.z, target.z, reach.chord)
   }
 
+  // No one axis can differ by more than the whole chord.
   if reach.spans(place, target) {
     near_places(lattice, reach.chord, place.x, target.x)
     near_places(lattice, reach.chord, place.y, target.y)
@@ -240,8 +236,6 @@ spec fn Lattice.is_near(self, axis: Axis, target: Axis, chord: Size) -> Bool {
 proof fn near_places(lattice: Lattice, chord: Size, axis: Axis, target: Axis) {
   require (axis - target) * (axis - target) < (chord + 1) * (chord + 1)
   claim lattice.is_near(axis, target, chord)
-
-  prove -chord <= axis - target <= chord
 }
 
 inline fn Grid.find_in(
@@ -264,7 +258,6 @@ inline fn Grid.find_in(
 
   for landmark in try @cubes.get(cube) {
     is_near = globe.separation(landmark.direction, target) <= @reach.separation
-    prove @has_near(landmark, target) == is_near
     if is_near and is_wanted(landmark.owner) { return landmark.owner }
   }
 
@@ -292,23 +285,16 @@ pub fn Grid.move_near(edit self, target: Direction, edit found: List<Landmark>) 
   }
 
   for x in x_first..x_last + 1 {
-    invariant @has_moved(old self, found, old found)
-    invariant @has_none_before((x, y_first, z_first), target, _ => true)
-
     for y in y_first..y_last + 1 {
-      invariant @has_moved(old self, found, old found)
       invariant @has_none_before((x, y, z_first), target, _ => true)
 
       for z in z_first..z_last + 1 {
-        invariant @has_moved(old self, found, old found)
         invariant @has_none_before((x, y, z), target, _ => true)
 
         @move_from(pack(x, y, z), target, edit found)
       }
     }
   }
-
-  prove every other: Landmark { not @has_near(other, target) }
 }
 
 // Whether each landmark that has left the grid has been added to `found`, and nothing else has.

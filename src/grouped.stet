@@ -31,17 +31,8 @@ pub fn assess_piece(edit desk: Desk, file: io.File, extent: Extent) -> Page {
 
   page = desk.read(file, extent)
   (edges, closed) = assess_inner(edit desk, file, page)
-  spec sent = edges
   whole = Seams.sew(extent.number, extent.is_last, edges, closed)
-  spec received = whole
   assess_whole(edit desk, file, whole)
-  prove every specimen: Specimen {
-    desk.ledger.entered.count_of(specimen) + count_in(sent, specimen)
-      == earlier.entered.count_of(specimen)
-        + count_read(desk.batch, page, desk.batch.runs.size, true, specimen)
-        + count_read(desk.batch, page, desk.batch.runs.size, false, specimen)
-        + count_in(received, specimen)
-  }
 
   page
 }
@@ -136,7 +127,6 @@ fn assess_nameless(edit desk: Desk, file: io.File, page: Page) {
   }
 
   for number in 0..desk.batch.runs.size {
-    invariant desk.ledger.entered_species == earlier.entered_species
     invariant every specimen: Specimen {
       desk.ledger.entered.count_of(specimen)
         == earlier.entered.count_of(specimen) + count_read(batch, page, number, false, specimen)
@@ -164,16 +154,7 @@ fn assess_whole(edit desk: Desk, file: io.File, take samples: List<Sample>) {
       == earlier.entered_species + samples.flat_map(sample => sample.marks())
   }
 
-  spec all = samples
-  for done, sample in take samples {
-    invariant every specimen: Specimen {
-      desk.ledger.entered.count_of(specimen)
-        == earlier.entered.count_of(specimen) + count_in(all[..done], specimen)
-    }
-
-    invariant desk.ledger.entered_species
-      == earlier.entered_species + all[..done].flat_map(other => other.marks())
-
+  for sample in take samples {
     small = replace(edit desk.sample, sample)
     desk.assess_in_file(file)
     desk.assessor.release_after(desk.sample.records.size())

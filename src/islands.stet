@@ -52,7 +52,6 @@ pub fn Islands.find(edit self, sites: Cloud, most_leaders: Size = default_most_l
   if sites.size <= min(64, most_leaders) {
     @compare_all(sites)
   } else if @cover(sites, most_leaders) {
-    spec covered = self
     @join_clusters()
     prove every a in 0..sites.size {
       every b in 0..sites.size {
@@ -62,10 +61,6 @@ pub fn Islands.find(edit self, sites: Cloud, most_leaders: Size = default_most_l
       }
     } by {
       grid.reach_goes_both_ways(@reach, sites.direction(a), sites.direction(b))
-      prove covered.is_in(@of_site[a], sites.direction(a))
-        and covered.is_in(@of_site[b], sites.direction(b))
-      prove covered.are_touching(@of_site[a], @of_site[b])
-        and covered.are_touching(@of_site[b], @of_site[a])
     }
 
     @number_islands()
@@ -84,12 +79,6 @@ simd fn Islands.compare_all(edit self, sites: Cloud) {
   @near.grow_to(64 * 8, 0)
   edit near = @near[..64 * 8]
   for number in 0..min(sites.blocks, 8) {
-    invariant every site in 0..sites.size {
-      every earlier in 0..number {
-        is_marked(near[8 * site + earlier], earlier, sites, sites.direction(site), @reach)
-      }
-    }
-
     block = sites.block(number)
     for site in 0..sites.size {
       invariant every other in 0..sites.size {
@@ -223,9 +212,6 @@ simd fn Islands.cover(edit self, sites: Cloud, most_leaders: Size) -> Bool {
   @uncovered.clear()
   for word in 0..words {
     invariant @uncovered.size == word
-    invariant every site in 0..min(64 * word, sites.size) {
-      has_bit(@uncovered[site / 64], site % 64)
-    }
 
     @uncovered.push(first_bits(sites.size - 64 * word))
   }
@@ -233,7 +219,6 @@ simd fn Islands.cover(edit self, sites: Cloud, most_leaders: Size) -> Bool {
   spec var seats = range_list(0, sites.size).map(_ => -1)
   var covered: Size = 0
   for first in 0..words {
-    invariant @has_leaders() and @has_seated(seats, sites, no_cluster, @members.size * lanes)
     invariant @uncovered.size == words and every site, seat in seats {
       seat >= 0 or (site >= 64 * first and has_bit(@uncovered[site / 64], site % 64))
     }
@@ -268,7 +253,6 @@ simd fn Islands.cover(edit self, sites: Cloud, most_leaders: Size) -> Bool {
         var near = word_at(@near, word) & @uncovered[word]
         @uncovered[word] ^= near
         while near != 0 {
-          invariant @members.size == start + (size + lanes - 1) / lanes
           invariant @has_seated(
             seats,
             sites,
@@ -298,11 +282,6 @@ simd fn Islands.cover(edit self, sites: Cloud, most_leaders: Size) -> Bool {
       cloud.add_to_blocks(edit @leaders, number, leader)
       @clusters.push(Cluster { leader, start, end: @members.size })
     }
-  }
-
-  prove every site, number in @of_site { @is_in(number, sites.direction(site)) } by {
-    prove seats[site] >= 0
-    cloud.seat_is_in(@members, seats[site], @clusters[number].start, @clusters[number].end)
   }
 
   true
@@ -343,8 +322,6 @@ simd fn Islands.join_clusters(edit self) {
   @forest.restart(@clusters.size)
   @distant_pairs.clear()
   for later in 0..@clusters.size {
-    invariant @has_tried_before(given, 0, later)
-
     leader = @clusters[later].leader
     prove every a in 0..later {
       if given.are_touching(a, later) {
@@ -401,7 +378,6 @@ proof fn leaders_are_close(islands: Islands, a: Int, b: Int) {
       }
     }
   } by {
-    grid.reach_goes_both_ways(islands.reach, here, first)
     grid.steps_add_up(islands.reach, first, here, there, second)
   }
 }
@@ -423,11 +399,7 @@ simd fn Islands.touch(self, a: Cluster, b: Cluster) -> Bool {
   }
 
   blocks = @members[b.start..b.end]
-  for done, block in blocks {
-    invariant every earlier in blocks[..done] {
-      every lane in 0..lanes { not @reaches(a, earlier.direction(lane)) }
-    }
-
+  for block in blocks {
     var facing = block.within(a.leader, @reach.times(2))
     prove every lane in 0..lanes {
       has_lane(facing, lane) or not @reaches(a, block.direction(lane))
@@ -460,15 +432,6 @@ spec fn Islands.reaches(self, cluster: Cluster, there: Direction) -> Bool {
 proof fn reached_is_close(islands: Islands, cluster: Cluster, there: Direction) {
   claim if islands.reaches(cluster, there) {
     globe.separation(there, cluster.leader) <= islands.reach.times(2)
-  }
-
-  prove every here: Direction {
-    if islands.reach.spans(here, cluster.leader) and islands.reach.spans(here, there) {
-      globe.separation(there, cluster.leader) <= islands.reach.times(2)
-    }
-  } by {
-    grid.reach_goes_both_ways(islands.reach, here, cluster.leader)
-    grid.steps_add_up(islands.reach, cluster.leader, here, there, there)
   }
 }
 
@@ -510,7 +473,6 @@ fn Islands.flood(edit self, sites: Cloud) {
 
     if is_reached[first] { continue }
     unreached.move_near(sites.direction(first), edit frontier)
-    prove unreached.count_of(landmark_at(first, sites)) == 0
     while frontier.pop() is some(site) {
       invariant unreached.reach == @reach and left == is_reached.count_of(false)
       invariant has_the_rest(unreached, frontier, is_reached, sites)
@@ -538,8 +500,6 @@ fn Islands.flood(edit self, sites: Cloud) {
       prove every other in 0..sites.size {
         @reach.spans(site.direction, sites.direction(other))
           == @reach.spans(sites.direction(other), site.direction)
-      } by {
-        grid.reach_goes_both_ways(@reach, site.direction, sites.direction(other))
       }
     }
 
@@ -618,13 +578,10 @@ proof fn frontier_is_smaller(
 
     prove every a in 0..found.size {
       every b in 0..found.size { a == b or found[a].owner != found[b].owner }
-    } by {
-      shuffles.found_once(found, a)
     }
 
     prove every landmark in found { left.has(landmark.owner) } by {
       shuffles.only_at(range_list(0, sites.size), landmark.owner)
-      prove left.count_of(landmark.owner) == 1
     }
 
     pigeonhole(found, landmark => Int(landmark.owner), left)

@@ -85,10 +85,6 @@ pub fn Ledger.count_records(edit self, page: u32, batch: Batch) {
     }
 
     prove collections[holding.start..] == collections[holding.start..end] + collections[end..]
-    prove every collection: u32 {
-      collections[holding.start..end].count_of(collection)
-        == if collection == holding.collection { end - holding.start } else { 0 }
-    }
 
     @holders.grow_to(Int(holding.collection) + 1, Holder {})
     edit holder = @holders[holding.collection]
@@ -190,7 +186,6 @@ fn Ledger.count_findings(edit self, sample: Sample, assessed: Assessor) -> Tally
   for at, finding in assessed.findings {
     spec done = assessed.findings[..at]
 
-    invariant tally.records == sample.records.size()
     invariant tally.questioned == count_found(done, sample.records, :questioned, none)
     invariant tally.unassessed == count_found(done, sample.records, :unassessed, none)
     invariant @repair_count == old @repair_count + done.sum(earlier => earlier.repairs.size)

@@ -300,11 +300,6 @@ fn Linker.lay_out_groups(edit self) {
   for at in 0..@islands.size {
     invariant is_layout(@groups, @chosen, @islands, @min_records)
     invariant records == end_of(@groups, @groups.size) and sites >= @sites.size
-    invariant @islands.size == old @islands.size and every number, was in old @islands {
-      @islands[number].records == was.records
-        and @islands[number].sites == was.sites
-        and (number < at or @islands[number].label == 0)
-    }
 
     invariant @next_record.size == @groups.size + 1 and every number, group in @groups {
       @next_record[number + 1] == group.records.start
@@ -429,10 +424,6 @@ pub fn Linker.thin(edit self, records: Cloud) -> Span {
     invariant every done in 0..site { @sites[start + done] == @thinned.cloud.direction(done) }
 
     @sites.push(@thinned.cloud.direction(site))
-  }
-
-  prove every site in 0..@thinned.cloud.size {
-    @sites[start..][site] == @thinned.cloud.direction(site)
   }
 
   Span { start, end: @sites.size }

@@ -159,11 +159,6 @@ simd fn Range.population_toward(self, target: Direction) -> Size? {
 
   var found: Size? = none
   for index, population in @populations {
-    invariant if found is some(earlier) { @holds(earlier, target) }
-    invariant if found is none {
-      every earlier in 0..index { not @holds(earlier, target) }
-    }
-
     if population.encircles(target)
         and @is_near_landmark(index, target)
         and (found is none
@@ -277,6 +272,7 @@ proof fn screening_is_safe(range: Range, typed: Position) {
       }
     }
   } by {
+    // So the test as it's typed and the one swapped stand for every mistake.
     retyping_changes_only_signs(typed, meant)
     dropping_signs_brings_nearer(meant.direction(), population.middle)
   }

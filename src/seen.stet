@@ -43,10 +43,7 @@ fn doubled(slots: [u64]) -> List<u64> {
     and every kept: u64 { kept == 0 or result.has(kept) == slots.has(kept) }
 
   var larger = List<u64>.filled(2 * slots.size, 0)
-  for at, kept in slots {
-    invariant can_find_all(larger)
-    invariant every other: u64 { other == 0 or larger.has(other) == slots[..at].has(other) }
-
+  for kept in slots {
     if kept != 0 { _ = insert(edit larger, kept) }
   }
 

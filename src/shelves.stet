@@ -146,10 +146,6 @@ fn ends_of(shelves: [Shelf], species_count: Size) -> List<Size> {
       end == runs_of(shelves, other) + if other < species { ends.get(other - 1) else 0 } else { 0 }
     }
 
-    invariant every later in 0..species {
-      every earlier in 0..later { ends[earlier] + runs_of(shelves, later) <= ends[later] }
-    }
-
     total += ends[species]
     ends[species] = total
   }
@@ -163,11 +159,7 @@ fn gather(edit sample: Sample, name: [u8], runs: [Whereabouts], shelves: [Shelf]
   claim sample.specimens == runs.flat_map(at => specimens_at(at, name, shelves, pages))
 
   sample.restart(name)
-  for done, at in runs {
-    invariant sample.name == name
-    invariant sample.specimens
-      == runs[..done].flat_map(earlier => specimens_at(earlier, name, shelves, pages))
-
+  for at in runs {
     sample.add(pages[at.page], shelves[at.page].records, shelves[at.page].span(at.run))
   }
 }

@@ -13,9 +13,6 @@ pub proof fn is_inverse(order: [u32], places: [Int]) {
   claim is_shuffle(order)
 
   pigeonhole_in_range(places, place => place, 0, order.size)
-  prove every at, index in order { index < places.size and places[index] == at } by {
-    prove any place in places { place == at }
-  }
 
   prove every index: u32 { order.count_of(index) == Int(index < order.size) } by {
     if index < order.size { only_at(order, places[index]) }
@@ -43,8 +40,6 @@ pub proof fn is_in_span(order: [u32], index: u32, start: Int, end: Int) {
   require is_shuffle(order), index < order.size, 0 <= start <= end <= order.size
   require every at, other in order { other != index or start <= at < end }
   claim order[start..end].has(index)
-
-  prove order.has(index)
 }
 
 // Taking a list's items in a shuffled order loses and repeats none.
@@ -59,7 +54,6 @@ pub proof fn keeps_counts(order: [u32], items: [u32], taken: [u32]) {
   spec indexes = order.map(index => Int(index))
   spec all = range_list(0, order.size)
   prove every index in indexes + all { indexes.count_of(index) == all.count_of(index) } by {
-    prove 0 <= index < order.size
     same_counts(indexes, index, order, u32(index))
     only_at(all, index)
   }

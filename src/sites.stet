@@ -202,10 +202,10 @@ fn Table.fill(edit self, records: Cloud, lattice: Lattice, bits: Int) -> Bool {
   @slot_of_site.clear()
   var first: Size = 0
   while first < records.size {
-    invariant first <= records.size <= @slot_of_record.size
-    invariant first % lanes == 0 or first == records.size
+    // Between batches, the table holds just the records before `first`.
     invariant is_index_of(@slot_of_site, @slots)
-    invariant are_homes(@slots, @slot_of_record[..first], records, lattice)
+      and first <= records.size <= @slot_of_record.size
+      and are_homes(@slots, @slot_of_record[..first], records, lattice)
 
     count = min(records.size - first, batch_size)
     if @slot_of_site.size + count > size / 4 {
@@ -222,7 +222,6 @@ fn Table.fill(edit self, records: Cloud, lattice: Lattice, bits: Int) -> Bool {
     proof batch_adds_homes(@batch, before, @slots, earlier, records, lattice)
     @slot_of_site.extend(@batch.new_slots[..@batch.new_count])
     @slot_of_record[first..first + count].copy_from(@batch.homes[..count])
-    prove @slot_of_record[..first + count] == earlier + @batch.homes[..count]
     first += count
   }
 
@@ -248,11 +247,6 @@ proof fn batch_adds_homes(
   spec homes = earlier + batch.homes[..count]
   prove every i in 0..count { homes[earlier.size + i] == batch.entered[i] }
   prove every i, home in earlier { homes[i] == home }
-  prove every at: u32 {
-    batch.entered.count_of(at) == batch.homes[..count].count_of(at)
-  } by {
-    same_counts(batch.entered, at, batch.homes[..count], at)
-  }
 }
 
 // Only one slot can have a cube, but a loop spares the proof from showing that.
@@ -265,7 +259,6 @@ fn Table.drop_cube(edit self, cube: u64, edit labels: [u32]) {
   }
 
   while @slot_of_site.find_where(slot => @slots[slot].cube == cube) is some(site) {
-    invariant is_index_of(@slot_of_site, @slots) and @slots.size == old @slots.size
     invariant every at, was in old @slots {
       @slots[at] == was or (was.cube == cube and @slots[at].cube == 0 and labels.get(at) == 0)
     }
@@ -273,8 +266,6 @@ fn Table.drop_cube(edit self, cube: u64, edit labels: [u32]) {
     slot = @slot_of_site.remove(site)
     (@slots[slot], labels[slot]) = (Slot {}, 0)
   }
-
-  prove every at, slot in @slots { slot.cube == 0 or @slot_of_site.has(u32(at)) }
 }
 
 // Clears the slots, and gives `sizes` the number of records that each site had.
@@ -288,9 +279,6 @@ fn Table.empty(edit self, edit sizes: List<u32>) {
   for site, slot in @slot_of_site {
     invariant is_index_of(@slot_of_site[site..], @slots) and @slots.size == old @slots.size
     invariant every at, slot in @slots { slot.cube == 0 or slot == (old @slots)[at] }
-    invariant every done in 0..site {
-      (old @slots).get(@slot_of_site[done])?.records == sizes[done]
-    }
 
     sizes[site] = replace(edit @slots[slot], Slot {}).records
   }
@@ -399,14 +387,6 @@ simd fn Batch.load(
 
   @waiting_count = count
   @entered = proof_only(range_list(0, count).map(_ => waits))
-  prove every i: u8 { @waiting[..count].count_of(i) == Int(i < count) } by {
-    counts_up(@waiting[..count], i)
-  }
-}
-
-proof fn counts_up(numbers: [u8], number: u8) {
-  require every i, listed in numbers { listed == i }
-  claim numbers.count_of(number) == Int(number < numbers.size)
 }
 
 // Most of a common species' records are in a known site, and don't stand for it.
@@ -418,8 +398,6 @@ fn Batch.count_known(edit self, edit slots: [Slot]) {
 
   var waiting = 0
   for i in 0..@waiting_count {
-    invariant @has_same_records(old self) and @is_entered(slots, old slots) and 0 <= waiting <= i
-    invariant every at, slot in slots { slot.cube == (old slots)[at].cube }
     invariant every later in i..@waiting_count { @entered[later] == waits }
     invariant every k: u8 {
       @waiting[..waiting].count_of(k) == Int(k < i and @entered[k] == waits)
@@ -450,7 +428,6 @@ fn Batch.enter(edit self, edit slots: [Slot], size: Size, before: ProofOnly<List
   var new_count = 0
   for turn in 0..@waiting_count {
     invariant @has_same_records(old self) and @is_entered(slots, before) and @is_waiting(turn)
-    invariant 0 <= new_count <= turn
     invariant every at, was in old slots { was.cube == 0 or slots[at].cube == was.cube }
     invariant every at: u32 {
       @new_slots[..new_count].count_of(at)
@@ -506,7 +483,6 @@ pub inline fn Sites.label(edit self, site: Size, label: u32) {
   }
 
   @labels[@table.slot_of_site[site]] = label
-  proof found_once(@table.slot_of_site, site)
 }
 
 // Whether each label's records have room, from its start on, without running into another's.

@@ -162,11 +162,7 @@ pub fn Surveyor.pass_over(edit self, records: Size) {
   @range.clear()
   @members = proof_only([])
   @strays.clear()
-  for record in 0..records {
-    invariant every other: u32 { @strays.count_of(other) == Int(other < record) }
-
-    @strays.push(u32(record))
-  }
+  for record in 0..records { @strays.push(u32(record)) }
 }
 
 // What `has_established` says of one population, in terms of the cloud.
@@ -236,10 +232,6 @@ fn Surveyor.find_candidates(edit self, collections: [u32]) {
       @placings(record) + distant.count_of(record) == Int(record < @records.size)
     }
 
-    prove every record in distant { record < @records.size } by {
-      prove distant.count_of(record) > 0 and @placings(record) >= 0
-    }
-
     @link_again(distant)
     @trim_groups(distant.size, collections)
   }
@@ -272,13 +264,7 @@ fn Surveyor.link_again(edit self, distant: [u32]) {
   edit order = @order[..distant.size]
   @linker.link(@selected, edit order)
   spec linked = order
-  for at in 0..order.size {
-    invariant every i, index in linked {
-      if i < at { distant.get(index) == order[i] } else { order[i] == index }
-    }
-
-    order[at] = distant[order[at]]
-  }
+  for edit index in order { index = distant[index] }
 
   proof shuffles.keeps_counts(linked, distant, order)
   prove every candidate in @candidates {
@@ -321,14 +307,11 @@ fn Surveyor.trim_groups(edit self, count: Size, collections: [u32]) {
     }
 
     group = @linker.groups[number]
-    spec sites = @linker.sites
     @trim_group(
       copy @order[..count][group.records.start..group.records.end],
       group.sites,
       collections,
     )
-    prove every other in @linker.groups { other.sites.of(@linker.sites) == other.sites.of(sites) }
-    prove @order[..group.records.end] == @order[..done] + group.records.of(@order)
   }
 
   prove @order[..count] == @order[..grouped] + @order[grouped..count]
