@@ -164,7 +164,7 @@ pub proof fn findings_count_records(
 
 pub fn Assessor.assess(edit self, species: Records, has_name: Bool) {
   claim if species.is_whole() { @has_judged(species, has_name) }
-  claim if species.is_whole() { @surveyor.has_established(species.positions) }
+  claim if species.is_whole() { @surveyor.is_survey_of(species.positions) }
   claim has_name or @surveyor.range.populations.is_empty()
 
   if has_name {

@@ -102,6 +102,8 @@ pub fn Ledger.enter<E>(
   assessed: Assessor,
   quote: fn(Size, edit List<u8>) fails E,
 ) {
+  // Nothing reaches a report unless it was judged by populations of this sample's own records.
+  proved require assessed.surveyor.is_survey_of(sample.records.positions)
   proved require assessed.has_judged(sample.records, not sample.name.is_empty())
   claim if succeeds {
     @entered == old @entered + sample.specimens

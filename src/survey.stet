@@ -74,6 +74,10 @@ pub spec fn Surveyor.follows(self, rules: Rules) -> Bool {
     and @range.reach.separation == globe.separation_of_km(F64(rules.gap_km))
 }
 
+pub spec fn Surveyor.is_survey_of(self, positions: [Position]) -> Bool {
+  @accounts_for(positions.size) and @has_established(positions)
+}
+
 // Whether each of this many records is either a stray or a member of one population, just once.
 pub spec fn Surveyor.accounts_for(self, count: Int) -> Bool {
   count <= 1 << 32 and every record: u32 {
@@ -102,8 +106,7 @@ pub spec fn Surveyor.has_established(self, positions: [Position]) -> Bool {
 
 // A record that's not among the strays is within a population.
 pub proof fn strays_are_all_that_is_left(surveyor: Surveyor, positions: [Position], record: Int) {
-  require surveyor.accounts_for(positions.size), surveyor.has_established(positions)
-  require 0 <= record < positions.size <= 1 << 32
+  require surveyor.is_survey_of(positions), 0 <= record < positions.size <= 1 << 32
   claim surveyor.strays.count_of(u32(record)) <= 1
   claim surveyor.strays.count_of(u32(record)) == 1 or surveyor.range.takes_in(positions[record])
 
@@ -120,13 +123,12 @@ spec fn pick(directions: [Direction], members: [u32]) -> [Direction] {
 // collection. A position that isn't usable is passed over.
 pub fn Surveyor.survey(edit self, positions: [Position], collections: [u32]) {
   require collections.size == positions.size
-  claim @accounts_for(positions.size) and @has_established(positions)
+  claim @is_survey_of(positions)
 
   if positions.size < @min_records { return @pass_over(positions.size) }
   @pass_over(0)
   @records.fill(positions)
   @find_candidates(collections)
-  spec found = @candidates
   @candidates.sort_by(candidate => {
     (-candidate.support, -candidate.population.records, candidate.population.middle)
   })
