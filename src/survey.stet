@@ -8,6 +8,8 @@ import ./shuffles
 import ./span { Span }
 import ./trim { Edge, Trimmer }
 
+part proofs/survey
+
 pub type MinRecords = Int where it >= 2
 
 pub const default_gap_km = 500
@@ -104,17 +106,6 @@ pub spec fn Surveyor.has_established(self, positions: [Position]) -> Bool {
   }
 }
 
-// A record that's not among the strays is within a population.
-pub proof fn strays_are_all_that_is_left(surveyor: Surveyor, positions: [Position], record: Int) {
-  require surveyor.is_survey_of(positions), 0 <= record < positions.size <= 1 << 32
-  claim surveyor.strays.count_of(u32(record)) <= 1
-  claim surveyor.strays.count_of(u32(record)) == 1 or surveyor.range.takes_in(positions[record])
-
-  if surveyor.strays.count_of(u32(record)) == 0 {
-    prove any members in surveyor.members { members.count_of(u32(record)) > 0 }
-  }
-}
-
 spec fn pick(directions: [Direction], members: [u32]) -> [Direction] {
   members.map(member => directions.get(member) else globe.center)
 }
@@ -167,52 +158,6 @@ pub fn Surveyor.pass_over(edit self, records: Size) {
   for record in 0..records { @strays.push(u32(record)) }
 }
 
-// What `has_established` says of one population, in terms of the cloud.
-spec fn is_sound(
-  population: Population,
-  core: [u32],
-  sites: [Direction],
-  records: Cloud,
-  reach: Reach,
-) -> Bool {
-  population.records == core.size
-    and stand_for(sites, core, records, reach)
-    and (every member in core {
-      member < records.size and population.encircles(records.direction(member))
-    })
-    and population.is_centered_on(pick(records.directions(), core))
-}
-
-spec fn Surveyor.has_sound_populations(self) -> Bool {
-  @members.size == @range.populations.size and every index, members in @members {
-    members.size >= @min_records
-      and is_sound(@range.populations[index], members, @range.sites[index], @records, @range.reach)
-  }
-}
-
-spec fn Surveyor.has_sound_candidates(self) -> Bool {
-  every candidate in @candidates { @is_sound_candidate(candidate) }
-}
-
-spec fn Surveyor.is_sound_candidate(self, candidate: Candidate) -> Bool {
-  candidate.core.size >= @min_records
-    and candidate.sites.start <= candidate.sites.end <= @linker.sites.size
-    and is_sound(
-      candidate.population,
-      candidate.core,
-      candidate.sites.of(@linker.sites),
-      @records,
-      @range.reach,
-    )
-}
-
-// Returns how many times a record is among the strays, what's pending and the candidates.
-spec fn Surveyor.placings(self, record: u32) -> Int {
-  @strays.count_of(record)
-    + @pending.sum(distant => distant.count_of(record))
-    + @candidates.sum(candidate => candidate.core.count_of(record))
-}
-
 // Links the records into groups and trims each group. What's trimmed away is linked again, since
 // it may be a second population, or the thinly sampled country around a busy field station.
 fn Surveyor.find_candidates(edit self, collections: [u32]) {
@@ -237,22 +182,6 @@ fn Surveyor.find_candidates(edit self, collections: [u32]) {
     @link_again(distant)
     @trim_groups(distant.size, collections)
   }
-}
-
-// Whether the linker's groups are spans of the first `count` records in `order`.
-spec fn Surveyor.has_linked(self, count: Int) -> Bool {
-  0 <= count <= @order.size
-    and count < 1 << 32
-    and are_in_a_row(@linker.groups)
-    and every group in @linker.groups { @is_group(group, count) }
-}
-
-spec fn Surveyor.is_group(self, group: Group, count: Int) -> Bool {
-  group.records.end - group.records.start >= @min_records
-    and group.sites.start <= group.sites.end <= @linker.sites.size
-    and if group.records.end <= count {
-      stand_for(group.sites.of(@linker.sites), group.records.of(@order), @records, @range.reach)
-    }
 }
 
 fn Surveyor.link_again(edit self, distant: [u32]) {
@@ -376,14 +305,6 @@ fn Surveyor.propose(
 }
 
 data Circle { sum: Sum, middle: Direction, extent: Separation }
-
-spec fn Circle.is_around(self, core: [u32], records: Cloud) -> Bool {
-  @sum.is_sum_of(pick(records.directions(), core))
-    and @middle == @sum.middle()
-    and every member in core {
-      member < records.size and globe.separation(records.direction(member), @middle) <= @extent
-    }
-}
 
 // Leaves the records' directions in `selected`.
 inline fn Surveyor.encircle(edit self, core: [u32]) -> Circle {

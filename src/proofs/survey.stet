@@ -1,0 +1,83 @@
+// The lemmas about the survey, and the words that only those and its helpers use.
+part of survey
+
+// A record that's not among the strays is within a population.
+pub proof fn strays_are_all_that_is_left(surveyor: Surveyor, positions: [Position], record: Int) {
+  require surveyor.is_survey_of(positions), 0 <= record < positions.size <= 1 << 32
+  claim surveyor.strays.count_of(u32(record)) <= 1
+  claim surveyor.strays.count_of(u32(record)) == 1 or surveyor.range.takes_in(positions[record])
+
+  if surveyor.strays.count_of(u32(record)) == 0 {
+    prove any members in surveyor.members { members.count_of(u32(record)) > 0 }
+  }
+}
+
+// What `has_established` says of one population, in terms of the cloud.
+spec fn is_sound(
+  population: Population,
+  core: [u32],
+  sites: [Direction],
+  records: Cloud,
+  reach: Reach,
+) -> Bool {
+  population.records == core.size
+    and stand_for(sites, core, records, reach)
+    and (every member in core {
+      member < records.size and population.encircles(records.direction(member))
+    })
+    and population.is_centered_on(pick(records.directions(), core))
+}
+
+spec fn Surveyor.has_sound_populations(self) -> Bool {
+  @members.size == @range.populations.size and every index, members in @members {
+    members.size >= @min_records
+      and is_sound(@range.populations[index], members, @range.sites[index], @records, @range.reach)
+  }
+}
+
+spec fn Surveyor.has_sound_candidates(self) -> Bool {
+  every candidate in @candidates { @is_sound_candidate(candidate) }
+}
+
+spec fn Surveyor.is_sound_candidate(self, candidate: Candidate) -> Bool {
+  candidate.core.size >= @min_records
+    and candidate.sites.start <= candidate.sites.end <= @linker.sites.size
+    and is_sound(
+      candidate.population,
+      candidate.core,
+      candidate.sites.of(@linker.sites),
+      @records,
+      @range.reach,
+    )
+}
+
+// Returns how many times a record is among the strays, what's pending and the candidates.
+spec fn Surveyor.placings(self, record: u32) -> Int {
+  @strays.count_of(record)
+    + @pending.sum(distant => distant.count_of(record))
+    + @candidates.sum(candidate => candidate.core.count_of(record))
+}
+
+// Whether the linker's groups are spans of the first `count` records in `order`.
+spec fn Surveyor.has_linked(self, count: Int) -> Bool {
+  0 <= count <= @order.size
+    and count < 1 << 32
+    and are_in_a_row(@linker.groups)
+    and every group in @linker.groups { @is_group(group, count) }
+}
+
+spec fn Surveyor.is_group(self, group: Group, count: Int) -> Bool {
+  group.records.end - group.records.start >= @min_records
+    and group.sites.start <= group.sites.end <= @linker.sites.size
+    and if group.records.end <= count {
+      stand_for(group.sites.of(@linker.sites), group.records.of(@order), @records, @range.reach)
+    }
+}
+
+spec fn Circle.is_around(self, core: [u32], records: Cloud) -> Bool {
+  @sum.is_sum_of(pick(records.directions(), core))
+    and @middle == @sum.middle()
+    and every member in core {
+      member < records.size and globe.separation(records.direction(member), @middle) <= @extent
+    }
+}
