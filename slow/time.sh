@@ -1,5 +1,5 @@
 #!/bin/sh
-# Times a build on the export that TICKET.md describes: slow/time.sh PROGRAM [ARCHIVE]
+# Times a build on the export that README.md describes: slow/time.sh PROGRAM [ARCHIVE]
 # It makes the archive if it's missing, which takes a minute and 2 GB.
 set -eu
 

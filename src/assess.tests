@@ -139,3 +139,11 @@ test "suspects that are shared among cores each get one finding" {
   expect assessor.findings.map(finding => (Int(finding.record), finding.repairs.size)).sorted()
     == List.filled_by(suspects_per_job + 3, i => (10 + i, 1 - i % 2))
 }
+
+test "an assessor that has let go of a common species' memory still has its rules" {
+  var species = Records {}, assessor = Assessor.new(Rules { min_records: 3 })
+  for _ in 0..3 { species.push(:typed, at(-19.0, 47.0), 0) }
+  assessor.release_after(most_records_kept + 1)
+  assessor.assess(species, true)
+  expect assessor.findings.is_empty()
+}

@@ -79,6 +79,12 @@ test "a quoted cell that looks like rows doesn't fool the cuts" {
   expect listed(30) == listed(1000)
 }
 
+test "a file is cut where no row is tidy, or where one is very long" {
+  middle = each("frog,A,1\n".repeat(5000), "frog,{"x".repeat(40_000)},1,2\n")
+  Fs.files["in"] = "{header}\n{"frog,A,1,2\n".repeat(20)}{middle}toad,A,1,2\n".into_bytes()
+  expect printed(:species, 10_000, true) == printed(:species, 1 << 20, false)
+}
+
 test "the records report stops if the file was rewritten, but not if it only grew" {
   text = "{header}\n{"frog,A,1,2\n".repeat(20)}"
   Fs.files["in"] = copy text.bytes

@@ -37,6 +37,19 @@ test "strays don't change a population at all" {
     == surveyed([source(madagascar(40))]).populations
 }
 
+// Each stray is linked to the last, so most of them have to be trimmed away.
+test "nor does a trail of them that leads out of it" (heading: u8, count: u8) {
+  turn = F64(heading) / 256.0 * 6.283
+  trail = List.filled_by(1 + count % 6, step => {
+    degrees = 4.0 + 3.0 * F64(step)
+    at(-19.0 + degrees * turn.sin(), 47.0 + degrees * turn.cos())
+  })
+
+  home = disk(-19.0, 47.0, 100.0, 40)
+  expect surveyed([source(home), source(trail, [1])]).populations
+    == surveyed([source(home)]).populations
+}
+
 test "a population that spans the date line is one population" {
   [fiji] = surveyed([source(disk(-17.0, 180.0, 300.0, 100))]).populations else panic("not just one")
   expect fiji.records == 100 and fiji.sum.spread_km().is_near(212.0, 1.0)

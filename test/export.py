@@ -1,4 +1,4 @@
-"""Makes up a whole archive's export, as TICKET.md describes it: python3 export.py [SPECIES] > FILE
+"""Makes up a whole archive's export, grouped by species: python3 export.py [SPECIES] > FILE
 
 The default of 200,000 species gives 20 million records. Fewer species give a smaller archive of the
 same shape, without its commonest species.

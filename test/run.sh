@@ -27,6 +27,13 @@ cat "$(dirname "$0")/../examples/frogs.csv" | expect_exit 0 "$PROGRAM"
 expect_text out '9  questioned, 6 with a proposed repair'
 expect_text out 'Old College  latitude lost its minus sign'
 
+# A pipe that has a name can't be read again either, though writing to it changes its time.
+mkfifo pipe
+{ head -n 2 in; sleep 0.1; tail -n +3 in; } > pipe &
+expect_exit 0 "$PROGRAM" pipe --min-records 2 --report records
+expect_text out '4,,frog,B,19,47,questioned'
+wait
+
 expect_exit 2 "$PROGRAM" missing
 expect_text err 'no such file or folder'
 
