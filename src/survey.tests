@@ -98,6 +98,15 @@ test "a mistake that every collection makes now and then isn't a population" {
   expect sizes([source(madagascar(300)), source(mirrored(30))]) == [300]
 }
 
+// The country has the most support, but too few records to overrule the mirror image by itself.
+test "good records from the country around a station don't vouch for the station's mirror image" {
+  station = source(disk(-19.0, 47.0, 20.0, 300), [1, 2])
+  mirror = source(disk(19.0, 47.0, 15.0, 14), [1, 2])
+  country = source(disk(-19.0, 47.0, 700.0, 24), List.filled_by(12, i => u32(10 + i)))
+  expect sizes([station, mirror]) == [300]
+  expect sizes([station, mirror, country]) == [21, 303]
+}
+
 test "a repeated mistake near the equator isn't a population, though it's linked to the real one" {
   expect sizes([source(disk(-1.9, 30.0, 60.0, 70)), source(disk(1.9, 30.0, 60.0, 30), [9])]) == [70]
 }
