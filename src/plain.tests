@@ -96,10 +96,15 @@ pub fn established(points: [Point], rules: Rules) -> List<Established> {
     (-shares(core).sum(count => u64(count).bit_width()), -core.size, sum(core).middle())
   }) {
     is_one_sided = shares(core).any(count => 4 * count >= 3 * core.size)
-    explained = core.count(point => repairs(found, point.position, reach).any(repair => {
-      other = found[repair.population].population
-      is_one_sided or (other.collections > 1 and other.records >= 2 * core.size)
-    }))
+    overruling = found.filter(other => {
+      is_one_sided
+        or (other.population.collections > 1 and other.population.records >= 2 * core.size)
+    })
+
+    explained = core.count(point => {
+      population_at(found, point.position, reach) is none
+        and not repairs(overruling, point.position, reach).is_empty()
+    })
 
     if 3 * explained >= 2 * core.size { continue }
     middle = sum(core).middle()

@@ -107,6 +107,30 @@ test "good records from the country around a station don't vouch for the station
   expect sizes([station, mirror, country]) == [21, 303]
 }
 
+test "a station's mirror image isn't a population, whatever else is found in its hemisphere" (
+  seed: u32,
+) {
+  var rng = random.new(seed)
+  (north, east) = (20.0 + 30.0 * rng.float(), 360.0 * rng.float() - 180.0)
+  var sources: List<Source> = [
+    source(disk(-north, east, 20.0, 300), [1, 2]),
+    source(disk(north, east, 15.0, 10 + rng.below(30)), [1, 2]),
+  ]
+
+  for _ in 0..rng.below(3) {
+    country = disk(-north, east, 900.0 * rng.float(), 10 + rng.below(40))
+    sources.push(source(country, List.filled_by(1 + rng.below(20), i => u32(10 + i))))
+  }
+
+  // With this many more populations, a range uses its grid.
+  for island in 0..each(0, 36) {
+    place = at(-3.0, 10.0 * F64(island) - 180.0)
+    sources.push(source(List.filled(30, place), List.filled_by(15, i => u32(40 + i))))
+  }
+
+  expect surveyed(sources).populations.all(population => population.middle.latitude() < 0.0)
+}
+
 test "a repeated mistake near the equator isn't a population, though it's linked to the real one" {
   expect sizes([source(disk(-1.9, 30.0, 60.0, 70)), source(disk(1.9, 30.0, 60.0, 30), [9])]) == [70]
 }
