@@ -3,7 +3,7 @@
 ## Open questions about the spec
 - **What makes a population "established"?** The spec doesn't say. Here it takes 10 records that are linked by steps of at most 500 km, and that aren't a mistyped copy of a better supported population. Both numbers are options.
 - **When is a mirror image a real population?** Coordinates alone can't always say, so the rule below weighs the collections behind each side. A real population that one collection found, just where a typing mistake would put a better supported one, is questioned. A mistake that's better supported than the truth is accepted, and if it's a swap, the true records may be the ones that get repairs.
-- **Where two populations both hold a repair, which should be named?** Today it's whichever the search comes to first, as described below, which needn't be the nearer or the better supported. Either of those would be easier to explain, but would change some reports, since the same choice decides which population a mistyped copy is weighed against.
+- **Where two populations both hold a repair, which should be named?** Today it's whichever the search comes to first, as described below, which needn't be the nearer or the better supported. Either of those would be easier to explain. The choice changes no verdict, but only the `population` and `km_from_middle` of the repairs report.
 - **Should a minus sign that was wrongly added be repaired too?** The spec names only missing ones, so a repair never removes a sign. Such a record is still questioned.
 - **Are longitudes from 180 to 360 valid?** Darwin Core says no, so they're questioned as off the globe.
 

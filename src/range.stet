@@ -170,6 +170,43 @@ simd fn Range.population_toward(self, target: Direction) -> Size? {
   found
 }
 
+// Returns whether a position lies within a population that's wanted. Where populations overlap,
+// that needn't be the one that `population_at` names.
+pub inline fn Range.is_within_any(
+  self,
+  position: Position,
+  is_wanted: fn(Population) -> Bool,
+) -> Bool {
+  claim result == any index, population in @populations {
+    is_wanted(population) and @is_within(index, position)
+  }
+
+  if not position.is_usable() { return false }
+  target = position.direction()
+  if @grid is some(grid) {
+    owner = grid.find(target, index => {
+      is_wanted(@populations[index]) and @populations[index].encircles(target)
+    })
+
+    prove every index in 0..@populations.size {
+      every site in @sites[index] {
+        grid.has_near(Landmark { direction: site, owner: index }, target)
+          == @reach.spans(site, target)
+      }
+    }
+
+    return owner is not none
+  }
+
+  for index, population in @populations {
+    if is_wanted(population) and population.encircles(target) and @is_near_landmark(index, target) {
+      return true
+    }
+  }
+
+  false
+}
+
 inline fn Range.is_near_landmark(self, index: Size, target: Direction) -> Bool {
   proved require index < @populations.size
   claim result == any site in @sites[index] { @reach.spans(site, target) }

@@ -383,9 +383,9 @@ fn Surveyor.is_echo(self, candidate: Candidate, positions: [Position]) -> Bool {
     while possible != 0 {
       repairs = @range.repairs(positions[records[possible.trailing_zeros()]])
       possible &= possible - 1
-      explained += Int(
-        repairs.any(repair => outweighs(@range.populations[repair.population], candidate))
-      )
+      explained += Int(repairs.any(repair => {
+        @range.is_within_any(repair.position, population => outweighs(population, candidate))
+      }))
     }
 
     seen += records.size
