@@ -143,6 +143,11 @@ test "one collection doesn't overrule several that have equal shares" {
   expect sizes([source(madagascar(2000), [9]), source(mirrored(12), [1, 2])]) == [2000, 12]
 }
 
+test "a swapped copy that's only as well supported doesn't overrule the true records" {
+  truth = madagascar(12)
+  expect sizes([source(truth, [1]), source(truth.map(place => place.swapped()), [9])]) == [12, 12]
+}
+
 test "the order of the records doesn't matter" (places: List<(i8, i8)>, seed: u8) {
   var positions = madagascar(12) + places.map(((north, east)) => at(F64(north % 9), F64(east % 9)))
   before = surveyed([source(positions, [1])]).populations
