@@ -1,5 +1,6 @@
 import random
 import ./helpers { at, disk }
+import ./mistakes { Mistake }
 
 // Some records, which are dealt out in turn to the collections with these numbers.
 data Source { positions: List<Position>, collections: List<u32> }
@@ -146,6 +147,22 @@ test "one collection doesn't overrule several that have equal shares" {
 test "a swapped copy that's only as well supported doesn't overrule the true records" {
   truth = madagascar(12)
   expect sizes([source(truth, [1]), source(truth.map(place => place.swapped()), [9])]) == [12, 12]
+}
+
+test "where the evidence for two groups is the same, neither is taken for a copy" (seed: u32) {
+  var rng = random.new(seed)
+  mistake = each(Mistake.all)
+  typed = disk(10.0 + 10.0 * rng.float(), 40.0 + 20.0 * rng.float(), 100.0, 10 + rng.below(60))
+  meant = typed.filter_map(place => mistake.undo(place))
+
+  // The first collection has anything from a quarter of the records to all of them.
+  holders = List.filled_by(1 + rng.below(4), i => u32(i)) + List.filled(rng.below(12), u32(0))
+  expect sizes([source(typed, holders), source(meant, holders.map(holder => holder + 10))])
+    == [typed.size, typed.size]
+}
+
+test "of two groups with equal support, the one with more records is the better supported" {
+  expect sizes([source(madagascar(60), [1]), source(mirrored(40), [9])]) == [60]
 }
 
 test "the order of the records doesn't matter" (places: List<(i8, i8)>, seed: u8) {
