@@ -16,8 +16,8 @@
 6. A few distant records don't move a population's middle, and a collection can't make its mistake a population by repeating it, against better evidence.
 
 ## Other rules
-- A group's support is the sum, over its collections, of the binary digits in each one's count of records. So three collections of 20 outrank one of 1,000. A species' populations are numbered in that order.
-- A group is a mistyped copy if two thirds of its records can be repaired into populations with more support. Unless three quarters of it come from one collection, each of those also needs several collections and twice its records.
+- A group's support is the sum, over its collections, of the binary digits in each one's count of records. So three collections of 20 outrank one of 1,000. Where that's equal, the one with more records is the better supported. A species' populations are numbered in that order.
+- A group is a mistyped copy if two thirds of its records can be repaired into better supported populations, so two that are tied both stand. Unless three quarters of it come from one collection, each of those also needs several collections and twice its records.
 - Nearness is measured to one record in each cube that's a quarter of the gap across. So a step that's somewhat shorter than the gap may not count.
 - A population's radius is at least 10 km.
 - A position off the globe, or at exactly 0, 0, is always questioned, and never counts toward a population.

@@ -89,16 +89,18 @@ fn shares(core: [Point]) -> List<Int> {
   core.group_by(point => copy point.collection).map((_, share) => share.size)
 }
 
+fn support(core: [Point]) -> Int { shares(core).sum(count => u64(count).bit_width()) }
+
 pub fn established(points: [Point], rules: Rules) -> List<Established> {
   reach = Reach.new(rules.gap_km)
   var found = List<Established>()
-  for core in cores(points, rules).sorted_by(core => {
-    (-shares(core).sum(count => u64(count).bit_width()), -core.size, sum(core).middle())
-  }) {
+  for core in cores(points, rules)
+      .sorted_by(core => { (-support(core), -core.size, sum(core).middle()) }) {
     is_one_sided = shares(core).any(count => 4 * count >= 3 * core.size)
     overruling = found.filter(other => {
-      is_one_sided
-        or (other.population.collections > 1 and other.population.records >= 2 * core.size)
+      rival = other.population
+      is_tied = rival.support == support(core) and rival.records == core.size
+      not is_tied and (is_one_sided or (rival.collections > 1 and rival.records >= 2 * core.size))
     })
 
     explained = core.count(point => {
@@ -115,6 +117,7 @@ pub fn established(points: [Point], rules: Rules) -> List<Established> {
       extent: max(farthest, globe.separation_of_km(10.0)),
       records: core.size,
       collections: shares(core).size,
+      support: support(core),
     }
 
     found.push(Established { population, landmarks: sites(core, reach).values() })
@@ -265,7 +268,7 @@ pub fn reports(input: Str, rules: Rules) -> Map<Text, Text> {
     own = specimens.filter(specimen => specimen.species == name)
     species_rows.add("{name_and_counts(name, own)},{range.size}\n")
     for index, one in range {
-      Population { middle, sum: total, extent, records: count, collections: holders } =
+      Population { middle, sum: total, extent, records: count, collections: holders, .. } =
         one.population
       populations.add("{name_cell(name)},{index + 1},{count},{holders},")
       populations.add("{middle.latitude().to_fixed(3)},{middle.longitude().to_fixed(3)},")

@@ -10,6 +10,7 @@ pub data Population {
   extent: Separation,  // from the middle to the edge
   records: Size,
   collections: Size,
+  support: Int,  // what its collections' records add up to, as witnesses
 }
 
 pub inline fn Population.encircles(self, direction: Direction) -> Bool {

@@ -10,6 +10,7 @@ fn Range.add_circle(edit self, middle: Position, radius_km: F64, sites: [Positio
     extent: globe.separation_of_km(radius_km),
     records: 10,
     collections: 1,
+    support: 4,
   }
 
   @establish(population, sites.map(site => site.direction()))

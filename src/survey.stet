@@ -25,13 +25,7 @@ const min_extent_km = 10.0
 
 // A group of records that's a population unless it turns out to be an echo of another. `core` has
 // their indexes, and `sites` is a span of the linker's.
-data Candidate {
-  population: Population,
-  support: Int,
-  is_one_sided: Bool,
-  core: List<u32>,
-  sites: Span,
-}
+data Candidate { population: Population, is_one_sided: Bool, core: List<u32>, sites: Span }
 
 // Surveys one species after another, and reuses its memory for each.
 //
@@ -121,7 +115,7 @@ pub fn Surveyor.survey(edit self, positions: [Position], collections: [u32]) {
   @records.fill(positions)
   @find_candidates(collections)
   @candidates.sort_by(candidate => {
-    (-candidate.support, -candidate.population.records, candidate.population.middle)
+    (-candidate.population.support, -candidate.population.records, candidate.population.middle)
   })
 
   @candidates.reverse()
@@ -298,10 +292,11 @@ fn Surveyor.propose(
     extent: max(circle.extent, @min_extent),
     records: core.size,
     collections: backing.collections,
+    support: backing.support,
   }
 
   is_one_sided = 4 * backing.largest_share >= 3 * core.size
-  @candidates.push(Candidate { population, support: backing.support, is_one_sided, core, sites })
+  @candidates.push(Candidate { population, is_one_sided, core, sites })
 }
 
 data Circle { sum: Sum, middle: Direction, extent: Separation }
@@ -372,7 +367,7 @@ fn Witnesses.weigh(edit self, records: [u32], collections: [u32]) -> Backing {
 
 // A mistake that's made often enough builds a mirror image of a real population. A candidate is
 // such an echo if two thirds of its records can be repaired into populations that outweigh it.
-// `range` has the populations with more support than it.
+// `range` has all those that might, since the better supported are established first.
 fn Surveyor.is_echo(self, candidate: Candidate, positions: [Position]) -> Bool {
   if not @range.populations.any(population => outweighs(population, candidate)) { return false }
 
@@ -396,10 +391,11 @@ fn Surveyor.is_echo(self, candidate: Candidate, positions: [Position]) -> Bool {
   true
 }
 
-// Real populations can mirror each other. So unless a candidate is one-sided, with three quarters
-// of its records from one collection, it takes several collections and twice the records to
-// overrule it.
-fn outweighs(better_supported: Population, candidate: Candidate) -> Bool {
-  is_much_larger = better_supported.records >= 2 * candidate.population.records
-  candidate.is_one_sided or (better_supported.collections > 1 and is_much_larger)
+// Only a better supported population can overrule a candidate, and even those can be mirrored by a
+// real one. So unless a candidate is one-sided, with three quarters of its records from one
+// collection, it also takes several collections and twice the records.
+fn outweighs(rival: Population, candidate: Candidate) -> Bool {
+  own = candidate.population
+  (rival.support, rival.records) > (own.support, own.records)
+    and (candidate.is_one_sided or (rival.collections > 1 and rival.records >= 2 * own.records))
 }
