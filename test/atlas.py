@@ -8,7 +8,16 @@ import os
 import resource
 import subprocess
 
-CELLS, CELLS_PER_ROW = 150_000, 600
+CELLS, CELLS_PER_ROW = 80_000, 400
+
+# What each cell has, all of which makes one population: each record's collection and latitude's sign.
+KINDS = {
+    "shared by two collections": lambda cell: [("A", -1), ("B", -1)] * 5,
+    "from one collection": lambda cell: [("A", -1)] * 10,
+    "of different sizes": lambda cell: [("A", -1), ("B", -1)] * (5 + cell % 5),
+    "with a mistyped copy": lambda cell: [("A", -1), ("B", -1), ("C", -1), ("D", 1), ("D", 1)] * 5,
+    "with a stray": lambda cell: [("A", -1), ("B", -1)] * 5 + [("C", 1)],
+}
 
 # As measured, one species takes about twice as long. Quadratic work makes that thirty times or more.
 MOST_SLOWDOWN = 10
@@ -19,13 +28,14 @@ def cpu_seconds():
     return usage.ru_utime + usage.ru_stime
 
 
-def audit_seconds(species):
+def audit_seconds(records_in, species):
     with open("atlas.csv", "w") as out:
         out.write("species,collection,latitude,longitude\n")
         for cell in range(CELLS):
             row, column = divmod(cell, CELLS_PER_ROW)
-            name, place = cell * species // CELLS, f"{-35 - row / 10:.1f},{100 + column / 10:.1f}"
-            out.write(f"{name},A,{place}\n{name},B,{place}\n" * 5)
+            name, north, east = cell * species // CELLS, 35 + row / 10, 100 + column / 10
+            for collection, sign in records_in(cell):
+                out.write(f"{name},{collection},{sign * north:.1f},{east:.1f}\n")
 
     start = cpu_seconds()
     command = [os.environ["PROGRAM"], "atlas.csv", "--gap", "2", "--report", "populations"]
@@ -35,9 +45,13 @@ def audit_seconds(species):
 
 
 def main():
-    together, apart = audit_seconds(1), audit_seconds(100)
-    print(f"{together:.2f} s as one species, {apart:.2f} s as a hundred")
-    assert together < MOST_SLOWDOWN * apart
+    slow = []
+    for kind, records_in in KINDS.items():
+        together, apart = audit_seconds(records_in, 1), audit_seconds(records_in, 100)
+        print(f"cells {kind}: {together:.2f} s as one species, {apart:.2f} s as a hundred")
+        if together >= MOST_SLOWDOWN * apart:
+            slow.append(kind)
+    assert not slow, slow
 
 
 main()
