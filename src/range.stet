@@ -63,7 +63,7 @@ pub spec fn Range.takes_in(self, position: Position) -> Bool {
   any index in 0..@populations.size { @is_within(index, position) }
 }
 
-const most_populations_scanned = 32
+pub const most_populations_scanned = 32
 const most_landmarks_scanned = 4096
 
 pub fn Range.new(reach: Reach) -> Range {

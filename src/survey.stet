@@ -3,7 +3,7 @@ import ./cloud { Cloud, Sum, lanes }
 import ./globe { Direction, Position, Separation }
 import ./grid { Kilometers, Reach }
 import ./links { Group, Linker, are_in_a_row, end_of, stand_for }
-import ./range { Population, Range }
+import ./range { Population, Range, most_populations_scanned }
 import ./shuffles
 import ./span { Span }
 import ./trim { Edge, Trimmer }
@@ -369,7 +369,11 @@ fn Witnesses.weigh(edit self, records: [u32], collections: [u32]) -> Backing {
 // such an echo if two thirds of its records can be repaired into populations that outweigh it.
 // `range` has all those that might, since the better supported are established first.
 fn Surveyor.is_echo(self, candidate: Candidate, positions: [Position]) -> Bool {
-  if not @range.populations.any(population => outweighs(population, candidate)) { return false }
+  // This often settles it, but asking it of a long list for every candidate would be quadratic.
+  if @range.populations.size <= most_populations_scanned
+      and not @range.populations.any(population => outweighs(population, candidate)) {
+    return false
+  }
 
   size = candidate.core.size
   var explained = 0, seen = 0

@@ -19,7 +19,7 @@ KINDS = {
     "with a stray": lambda cell: [("A", -1), ("B", -1)] * 5 + [("C", 1)],
 }
 
-# As measured, one species takes about twice as long. Quadratic work makes that thirty times or more.
+# As measured, one species takes up to twice as long. Quadratic work makes that 13 to 60 times.
 MOST_SLOWDOWN = 10
 
 
