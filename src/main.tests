@@ -286,3 +286,43 @@ test "the records report is all of one version of a file, or else is cut short" 
     }
   })
 }
+
+// Lets a command run up to its nth file operation from now, and rewrites its input there. It's then
+// held until the next call, or `finish`. Returns false if it ended first.
+fn rewrite_before(operation: Int, text: Str) -> Bool {
+  (_, written) = sim.pause_at_file_operation(
+    operation,
+    1m,
+    () => {
+      stall(none)
+      sim.sleep(1s)
+    },
+    _ => {
+      write_file("in", text)
+      stall("in")
+    },
+  )
+
+  written is not none
+}
+
+fn stall(path: Text?) {
+  _ = scenarios.main_host().edit_disk(fake => fake.stall(path))
+}
+
+fn finish(process: scenarios.HostProcess) -> CommandResult {
+  stall(none)
+  exit_code = process.wait_for_exit(1m) else panic("it never ended")
+  CommandResult { exit_code, stdout: process.stdout(), stderr: process.stderr() }
+}
+
+test "a file that's still being written doesn't pass for whole" with scenarios {
+  with_tool(() => {
+    process = start_command("in -r species")
+    var rows = 0
+    while rewrite_before(1, small + "h,frog,Kew,-19,47\n".repeat(rows + 1)) { rows += 1 }
+    outcome = finish(process)
+    expect rows >= 4 and outcome.stdout.starts_with("species,")
+    expect outcome.exit_code == 3
+  })
+}
