@@ -326,3 +326,43 @@ test "a file that's still being written doesn't pass for whole" with scenarios {
     expect outcome.exit_code == 3
   })
 }
+
+// Returns none if the command ends before the second change.
+fn outcome_of_two_rewrites(command: Str, first: Int, second: Int, last: Str) -> CommandResult? {
+  write_file("in", careless())
+  process = start_command("in {command}")
+  is_rewritten =
+    rewrite_before(first, careless().replace("frog", "newt")) and rewrite_before(second, last)
+  outcome = finish(process)
+  if is_rewritten { outcome } else { none }
+}
+
+test "after any two changes, a report is of the file as it now is, or says that it may not be"
+    with scenarios {
+  rewrite = each(Rewrite.all)
+  piece_bytes = each(1000, pieces.default_piece_bytes)
+  scenarios.run(() => main_in_pieces(piece_bytes), autostart: false, () => {
+    expected = run_command("-r species", input: rewritten(rewrite))
+    var first = 1, second = 1, outcomes = List<CommandResult>()
+    loop {
+      if outcome_of_two_rewrites("-r species", first, second, rewritten(rewrite)) is some(outcome) {
+        outcomes.push(outcome)
+        second += 1
+      } else {
+        if second == 1 { break }
+        (first, second) = (first + 1, 1)
+      }
+    }
+
+    expect outcomes.has(expected)
+    for outcome in outcomes.filter(outcome => outcome != expected) {
+      // A read that finds the file cut short fails, and then there's no report at all.
+      if rewrite is :shorter and outcome.stdout == "" {
+        expect outcome.exit_code == 2
+      } else {
+        expect outcome.exit_code == 3 and outcome.stdout.starts_with("species,")
+        expect outcome.stderr == "specimens: the report may be incomplete: the file kept changing\n"
+      }
+    }
+  })
+}
