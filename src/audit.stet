@@ -26,6 +26,7 @@ pub data Audit {
   examples: List<Example> = [],
   population_count: Int = 0,
   repair_count: Int = 0,
+  kept_changing: Bool = false,  // the file changed during its last reading too
 }
 
 pub fn Audit.total(self) -> Collection {
@@ -56,17 +57,26 @@ pub fn Audit.of_stream(take reader: io.Reader, request: Request) -> Audit {
   }
 }
 
-// If the file changes meanwhile, this starts again and reads it just once, as a stream. That goes
-// for a broken header or quote too, which may only have been half written.
+// If the file changes meanwhile, this starts again. That goes for a broken header or quote too,
+// which may only have been half written.
 pub fn Audit.of_file(file: io.File, request: Request) -> Audit {
   before = file.stat()
   if before.kind is not :file { return Audit.of_stream(file.reader(), request) }
   audit = read_file(file, request) catch e {
     if file.stat() == before { fail e }
-    return Audit.of_stream(file.reader(), request)
+    return read_again(file, request)
   }
 
-  if file.stat() == before { audit } else { Audit.of_stream(file.reader(), request) }
+  if file.stat() == before { audit } else { read_again(file, request) }
+}
+
+// This is the last try, so that a file that keeps growing still gets a report. As a stream, it's
+// read just once.
+fn read_again(file: io.File, request: Request) -> Audit {
+  before = file.stat()
+  var audit = Audit.of_stream(file.reader(), request)
+  audit.kept_changing = file.stat() != before
+  audit
 }
 
 // Reads a file on all cores. If it can't be cut or has a broken quote, it's read as a stream.

@@ -43,7 +43,7 @@ fn print_report(audited: Audit, file: read io.File?, options: Options) {
 
 const bad_input = 1
 const unreadable = 2
-const output_lost = 3
+const incomplete = 3
 
 // Returns the input too, if it can be read again.
 fn read_input(options: Options, piece_bytes: Size) -> (Audit, io.File?) {
@@ -64,7 +64,11 @@ fn run(options: Options, piece_bytes: Size) -> u8 {
   }
 
   print_report(audited, file, options) catch e {
-    return io.report(output_lost, "specimens: the report is incomplete: {e}")
+    return io.report(incomplete, "specimens: the report is incomplete: {e}")
+  }
+
+  if audited.kept_changing {
+    return io.report(incomplete, "specimens: the report may be incomplete: the file kept changing")
   }
 
   0
