@@ -396,8 +396,8 @@ pub inline fn Sum.middle(self) -> Direction {
   Direction.toward(F64(@x), F64(@y), F64(@z)) else Direction { x: 0, y: 0, z: unit }
 }
 
-// Returns the root mean square distance from the middle, to within half a kilometer. The more the
-// directions disagree, the shorter their sum is, so that's all that it takes.
+// Returns the root mean square of the straight lines from the middle, as a distance over the
+// ground. The more the directions disagree, the shorter their sum is, so that's all that it takes.
 pub fn Sum.spread_km(self) -> F64 {
   require @count > 0
 
