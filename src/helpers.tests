@@ -32,6 +32,21 @@ pub fn disk(latitude: F64, longitude: F64, radius_km: F64, count: Size) -> List<
   })
 }
 
+// Returns positions in columns of three, which run south and then west, this many degrees apart.
+pub fn plot(
+  latitude: F64,
+  longitude: F64,
+  count: Size,
+  step: (F64, F64) = (0.1, 0.1),
+) -> List<Position> {
+  List.filled_by(count, i => at(latitude - step.0 * F64(i % 3), longitude - step.1 * F64(i / 3)))
+}
+
+// Returns positions that run west, a hundredth of a degree apart.
+pub fn transect(latitude: F64, longitude: F64, count: Size) -> List<Position> {
+  List.filled_by(count, i => at(latitude, longitude - 0.01 * F64(i)))
+}
+
 pub fn cloud_of(positions: [Position]) -> Cloud {
   var filled = Cloud.new()
   filled.fill(positions)
@@ -46,6 +61,16 @@ pub fn lines(species: Str, collection: Str, positions: [Position]) -> Text {
   for position in positions {
     (north, east) = (degrees.format(position.latitude), degrees.format(position.longitude))
     text.add("{species},{collection},{north},{east}\n")
+  }
+
+  text
+}
+
+// The same, but the positions are dealt out in turn to collections that each have one letter.
+pub fn dealt(species: Str, letters: Str, positions: [Position]) -> Text {
+  var text = ""
+  for i, position in positions {
+    text.add(lines(species, "{Char(letters[i % letters.size])}", [position]))
   }
 
   text
