@@ -4,7 +4,7 @@ import ./degrees
 import ./globe { Position }
 import ./helpers { at }
 
-fn pick<T: Copy>(edit rng: Rng, choices: [T]) -> T { choices[rng.below(choices.size)] }
+pub fn pick<T: Copy>(edit rng: Rng, choices: [T]) -> T { choices[rng.below(choices.size)] }
 
 // Returns up to three populations that may touch or mirror each other, with typing mistakes.
 // Coarse coordinates give ties.

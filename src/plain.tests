@@ -63,12 +63,45 @@ fn groups(points: [Point], reach: Reach) -> List<List<Point>> {
   points.group_by(point => first_of.get(lattice.cube(point.direction())) else -1).values()
 }
 
+fn extent(points: [Point]) -> Int {
+  middle = sum(points).middle()
+  max(points.map(point => point.separation(middle)).max() else 0, globe.separation_of_km(10.0))
+}
+
+// `angle` is the latitude, or else the longitude, and then east stands for north.
+fn without_north(
+  group: [Point],
+  rules: Rules,
+  angle: fn(Position) -> Int,
+  restored: fn(Position) -> Position,
+) -> List<Point> {
+  north = group.filter(point => angle(point.position) > 0)
+  south = group.filter(point => angle(point.position) < 0)
+  is_suspect = group.all(point => angle(point.position).abs() >= 2_500_000)
+    and north.size >= 3
+    and shares(north).any(count => 4 * count >= 3 * north.size)
+    and south.size >= rules.min_records
+    and (support(south), south.size) > (support(north), north.size)
+  if not is_suspect { return copy group }
+
+  (middle, limit) = (sum(south).middle(), extent(south))
+  inside = north.count(point => globe.separation(restored(point.position).direction(), middle) <= limit)
+  if 3 * inside >= 2 * north.size { south } else { copy group }
+}
+
+fn without_mirror_images(group: [Point], rules: Rules) -> List<Point> {
+  rest = without_north(group, rules, typed => typed.latitude, typed => Position { ..typed, latitude: -typed.latitude })
+  if rest.any(point => Int(point.position.longitude).abs() > 900_000_000) { return rest }
+  without_north(rest, rules, typed => typed.longitude, typed => Position { ..typed, longitude: -typed.longitude })
+}
+
 fn cores(points: [Point], rules: Rules) -> List<List<Point>> {
   spared = globe.separation_of_km(F64(rules.gap_km) / 2.0)
   var found = List<List<Point>>(), pending: List<List<Point>> = [copy points]
   while pending.pop() is some(rest) {
-    for group in groups(rest, Reach.new(rules.gap_km)) {
-      if group.size < rules.min_records { continue }
+    for linked in groups(rest, Reach.new(rules.gap_km)) {
+      if linked.size < rules.min_records { continue }
+      group = without_mirror_images(linked, rules)
       var middle = sum(group).middle()
       for _ in 0..3 {
         limit = median(group, middle)
@@ -109,12 +142,10 @@ pub fn established(points: [Point], rules: Rules) -> List<Established> {
     })
 
     if 3 * explained >= 2 * core.size { continue }
-    middle = sum(core).middle()
-    farthest = core.map(point => point.separation(middle)).max() else 0
     population = Population {
-      middle,
+      middle: sum(core).middle(),
       sum: sum(core),
-      extent: max(farthest, globe.separation_of_km(10.0)),
+      extent: extent(core),
       records: core.size,
       collections: shares(core).size,
       support: support(core),

@@ -1,6 +1,8 @@
 import random
-import ./helpers { at, disk }
+import ./helpers { at, disk, plot }
+import ./made_up
 import ./mistakes { Mistake }
+import ./plain
 
 // Some records, which are dealt out in turn to the collections with these numbers.
 data Source { positions: List<Position>, collections: List<u32> }
@@ -9,13 +11,19 @@ fn source(take positions: List<Position>, collections: [u32] = [1, 2, 3]) -> Sou
   Source { positions, collections: copy collections }
 }
 
-fn surveyed(sources: [Source]) -> Range {
+// Returns each record's position and collection.
+fn records_of(sources: [Source]) -> (List<Position>, List<u32>) {
   collections = sources.flat_map(from => {
     List.filled_by(from.positions.size, i => from.collections[i % from.collections.size])
   })
 
-  var surveyor = Surveyor.new(Rules {})
-  surveyor.survey(sources.flat_map(from => copy from.positions), collections)
+  (sources.flat_map(from => copy from.positions), collections)
+}
+
+fn surveyed(sources: [Source], rules: Rules = Rules {}) -> Range {
+  (positions, collections) = records_of(sources)
+  var surveyor = Surveyor.new(rules)
+  surveyor.survey(positions, collections)
   surveyor.range
 }
 
@@ -134,6 +142,87 @@ test "a station's mirror image isn't a population, whatever else is found in its
 
 test "a repeated mistake near the equator isn't a population, though it's linked to the real one" {
   expect sizes([source(disk(-1.9, 30.0, 60.0, 70)), source(disk(1.9, 30.0, 60.0, 30), [9])]) == [70]
+}
+
+// The copy may be too near to be trimmed, linked but distant, or a group of its own.
+test "a collection's lost signs never change a population that keeps clear of the line" (
+  seed: u32,
+) {
+  var rng = random.new(seed)
+  radius_km = 5.0 + 100.0 * rng.float()
+  clear = 0.26 + radius_km / 110.0
+  (south, west) = (clear + 4.0 * rng.float().powi(2), clear + 4.0 * rng.float().powi(2))
+  var truth = disk(-south, -west, radius_km, 12 + rng.below(50))
+  rng.shuffle(edit truth)
+  loses_latitude = each(true, false)
+  slips = List.filled_by(3 + rng.below(100), i => {
+    meant = truth[i % truth.size]
+    if loses_latitude {
+      Position { ..meant, latitude: -meant.latitude }
+    } else {
+      Position { ..meant, longitude: -meant.longitude }
+    }
+  })
+
+  range = surveyed([source(truth), source(slips, [9])])
+  expect range.populations == surveyed([source(truth)]).populations
+  for i, slip in slips {
+    expect range.repairs(slip).any(repair => repair.position == truth[i % truth.size])
+  }
+}
+
+test "a population that spans the date line is one, whoever collected each side" (seed: u32) {
+  var rng = random.new(seed)
+  north = made_up.pick(edit rng, [-89.0, -17.0, -0.5, 0.1, 65.0])
+  west = plot(north, -179.0 - 0.3 * rng.float(), 10 + rng.below(11))
+  east = west[rng.below(8)..].map(place => Position { ..place, longitude: -place.longitude })
+  western = List.filled_by(each(1, 3), i => u32(i))
+  eastern = List.filled_by(each(1, 3), i => u32(10 + i))
+  expect sizes([source(west, western), source(east, eastern)]) == [west.size + east.size]
+}
+
+// Returns a few plots, which more or less mirror each other across either line or both. Their
+// sizes, collections and places are often right at a limit.
+fn near_mirrors(edit rng: random.Rng) -> List<Source> {
+  south = made_up.pick(edit rng, [0.0, 0.2499999, 0.25, 0.25, 1.0, 2.0, 19.0, 89.0])
+  west = made_up.pick(edit rng, [0.0, 0.2499999, 0.25, 0.25, 1.0, 2.0, 90.0, 178.0])
+  List.filled_by(2 + rng.below(3), number => {
+    step = made_up.pick(edit rng, [0.0, 0.03, 0.1, 0.1])
+    is_north = number > 0 and rng.below(2) == 0
+    is_east = number > 0 and rng.below(2) == 0
+    positions = plot(-south, -west, 2 + rng.below(14), step: (step, step)).map(place => Position {
+      latitude: if is_north { -place.latitude } else { place.latitude },
+      longitude: if is_east { -place.longitude } else { place.longitude },
+    })
+
+    source(positions, List.filled(1 + rng.below(4), u32(rng.below(4))) + [u32(rng.below(4))])
+  })
+}
+
+test "near the equator and the prime meridian, the populations are the plain version's" (
+  seed: u32,
+) {
+  var rng = random.new(seed)
+  for _ in 0..20 {
+    sources = near_mirrors(edit rng)
+    rules = Rules {
+      gap_km: made_up.pick(edit rng, [100, 500, 5000]),
+      min_records: 2 + rng.below(9),
+    }
+
+    (positions, collections) = records_of(sources)
+    points = List.filled_by(positions.size, i => plain.Point {
+      position: positions[i],
+      collection: [u8(collections[i])],
+    })
+
+    model = plain.established(points.filter(point => point.position.is_usable()), rules)
+    range = surveyed(sources, rules)
+    expect range.populations == model.map(one => one.population)
+    for typed in positions {
+      expect range.repairs(typed) == plain.repairs(model, typed, range.reach)
+    }
+  }
 }
 
 test "mirrored populations are both real if several collections vouch for each" {
