@@ -1,7 +1,7 @@
 # Notes
 
 ## Open questions about the spec
-- **Should a repeated mistake be looked for inside a population too?** Near the equator or the prime meridian, a mirror image can be close enough to link to the real records, and trimming then leaves part of it in. Rule 6 below doesn't hold there. With 60 good records within 300 km of 4°S, one that lost its minus sign is questioned. But of 30 from one collection, 26 are accepted, and the middle moves 260 km. `--gap 200` catches them all. Testing each collection against the others' records would too, but it would also question a collection that's the only one to sample its side of the line.
+- **Should other mistakes be looked for inside a group too?** Only one lost sign is. A repeated swap where the latitude and longitude are nearly equal, as at 30°N 31.5°E, can still join the real population and move its middle. So can records that lost both signs near 0, 0. Rule 6 doesn't hold there.
 
 ## Rules that must always hold
 1. Every record appears exactly once, as accepted, questioned or unassessed.
@@ -9,7 +9,8 @@
 3. A repair is proposed only if it lands within an established population of that record's species. It's within the population that it names, and within no lower-numbered one.
 4. A repair only swaps the two coordinates or restores minus signs, and a record that's fine where it is never gets one.
 5. A population that spans the date line is one population, whoever collected each side.
-6. A few distant records don't move a population's middle, and a collection can't make a swap or a lost minus sign a population by repeating it, against better evidence.
+6. A few distant records don't move a population's middle, and a collection can't make a swap or a lost minus sign a population by repeating it, against better evidence. That's within the limits in README.md: a range that comes within 0.25° of the equator or the prime meridian still hides a lost sign, and a real far side that mostly one collection sampled can be questioned.
+7. Records that are set aside as a mirror image never move a population's middle, and each still appears exactly once.
 
 ## Other rules
 - A population is established by 10 records that are linked by steps of at most 500 km, and that aren't a mistyped copy of a better supported population. Both numbers are options.
@@ -17,6 +18,7 @@
 - A group is a mistyped copy if two thirds of its records can be repaired into better supported populations, so two that are tied both stand. Unless three quarters of it come from one collection, each of those also needs several collections and twice its records.
 - So a real population that one collection found, just where a typing mistake would put a better supported one, is questioned. A mistake that's better supported than the truth is accepted, and if it's a swap or an added minus sign, the true records may be the ones that get repairs.
 - A repair never removes a minus sign, and rule 6 doesn't cover one that was wrongly added. A few such records are questioned, with no repair for it. Enough of them become a population and are accepted, even if they're all from one collection.
+- A mirror image is looked for in every group, including those that trimmed records make. A record that's set aside isn't linked again, but it's accepted if it's within a population.
 - Nearness is measured to one record in each cube that's a quarter of the gap across. So a step that's somewhat shorter than the gap may not count.
 - A population's radius is at least 10 km.
 - The spread comes from the vector sum, which measures straight through the Earth. So for a range that covers much of the globe, it's a few percent less than over the ground.

@@ -85,14 +85,25 @@ fn without_north(
   if not is_suspect { return copy group }
 
   (middle, limit) = (sum(south).middle(), extent(south))
-  inside = north.count(point => globe.separation(restored(point.position).direction(), middle) <= limit)
+  inside =
+    north.count(point => globe.separation(restored(point.position).direction(), middle) <= limit)
   if 3 * inside >= 2 * north.size { south } else { copy group }
 }
 
 fn without_mirror_images(group: [Point], rules: Rules) -> List<Point> {
-  rest = without_north(group, rules, typed => typed.latitude, typed => Position { ..typed, latitude: -typed.latitude })
+  rest = without_north(
+    group,
+    rules,
+    typed => typed.latitude,
+    typed => Position { ..typed, latitude: -typed.latitude },
+  )
   if rest.any(point => Int(point.position.longitude).abs() > 900_000_000) { return rest }
-  without_north(rest, rules, typed => typed.longitude, typed => Position { ..typed, longitude: -typed.longitude })
+  without_north(
+    rest,
+    rules,
+    typed => typed.longitude,
+    typed => Position { ..typed, longitude: -typed.longitude },
+  )
 }
 
 fn cores(points: [Point], rules: Rules) -> List<List<Point>> {

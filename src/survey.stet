@@ -1,8 +1,10 @@
 // Finds one species' established populations among its records.
 import ./cloud { Cloud, Sum, lanes }
+import ./degrees { per_degree }
 import ./globe { Direction, Position, Separation }
 import ./grid { Kilometers, Reach }
 import ./links { Group, Linker, are_in_a_row, end_of, stand_for }
+import ./mirrors { Mirror, Sides }
 import ./range { Population, Range, most_populations_scanned }
 import ./shuffles
 import ./span { Span }
@@ -23,6 +25,9 @@ pub data Rules {
 // A population whose records are all from one spot still has some room around it.
 const min_extent_km = 10.0
 
+// Fewer records than this across a line aren't a repeated mistake.
+const min_mirrored_records = 3
+
 // A group of records that's a population unless it turns out to be an echo of another. `core` has
 // their indexes, and `sites` is a span of the linker's.
 data Candidate { population: Population, is_one_sided: Bool, core: List<u32>, sites: Span }
@@ -35,6 +40,7 @@ pub type Surveyor {
   pub readonly range: Range,
   pub readonly strays: List<u32> = [],  // the records that helped to establish no population
   pub readonly members: ProofOnly<List<List<u32>>> = proof_only([]),  // the others, by population
+  set_aside: ProofOnly<List<u32>> = proof_only([]),  // the strays that are a mirror image
   pub readonly min_records: MinRecords,
   spared: Separation,
   min_extent: Separation,
@@ -48,6 +54,7 @@ pub type Surveyor {
   witnesses: Witnesses = Witnesses {},
 }
   claim @linker.reach() == @range.reach and @linker.min_records == @min_records
+  claim every record in @set_aside { @strays.has(record) }
   claim every method {
     @range.reach == old @range.reach and @min_records == old @min_records
   }
@@ -110,10 +117,15 @@ pub fn Surveyor.survey(edit self, positions: [Position], collections: [u32]) {
   require collections.size == positions.size
   claim @is_survey_of(positions)
 
+  // A middle comes from the members alone, so a mirror image that's set aside never moves one.
+  claim every record in @set_aside {
+    every members in @members { not members.has(record) }
+  }
+
   if positions.size < @min_records { return @pass_over(positions.size) }
   @pass_over(0)
   @records.fill(positions)
-  @find_candidates(collections)
+  @find_candidates(positions, collections)
   @candidates.sort_by(candidate => {
     (-candidate.population.support, -candidate.population.records, candidate.population.middle)
   })
@@ -148,23 +160,25 @@ pub fn Surveyor.pass_over(edit self, records: Size) {
 
   @range.clear()
   @members = proof_only([])
+  @set_aside = proof_only([])
   @strays.clear()
   for record in 0..records { @strays.push(u32(record)) }
 }
 
 // Links the records into groups and trims each group. What's trimmed away is linked again, since
 // it may be a second population, or the thinly sampled country around a busy field station.
-fn Surveyor.find_candidates(edit self, collections: [u32]) {
+fn Surveyor.find_candidates(edit self, positions: [Position], collections: [u32]) {
   claim @has_sound_candidates() and @pending.is_empty() and @records.size < 1 << 32
   claim every record: u32 { @placings(record) == Int(record < @records.size) }
 
+  @set_aside = proof_only([])
   @strays.clear()
   @pending.clear()
   @candidates.clear()
   @order.grow_to(@records.size, 0)
   @linker.clear()
   @linker.link(@records, edit @order[..@records.size])
-  @trim_groups(@records.size, collections)
+  @trim_groups(@records.size, positions, collections)
   while @pending.pop() is some(distant) {
     invariant @has_sound_candidates()
     invariant every record: u32 { @placings(record) == Int(record < @records.size) }
@@ -174,7 +188,7 @@ fn Surveyor.find_candidates(edit self, collections: [u32]) {
     }
 
     @link_again(distant)
-    @trim_groups(distant.size, collections)
+    @trim_groups(distant.size, positions, collections)
   }
 }
 
@@ -209,7 +223,7 @@ fn Surveyor.link_again(edit self, distant: [u32]) {
 }
 
 // The linker has just filled the first `count` of `order`.
-fn Surveyor.trim_groups(edit self, count: Size, collections: [u32]) {
+fn Surveyor.trim_groups(edit self, count: Size, positions: [Position], collections: [u32]) {
   proved require @has_linked(count) and @has_sound_candidates()
   claim @has_sound_candidates()
   claim every record: u32 {
@@ -232,14 +246,102 @@ fn Surveyor.trim_groups(edit self, count: Size, collections: [u32]) {
     }
 
     group = @linker.groups[number]
-    @trim_group(
-      copy @order[..count][group.records.start..group.records.end],
-      group.sites,
-      collections,
-    )
+    var core = copy @order[..count][group.records.start..group.records.end]
+    sites = @set_aside_images(edit core, group.sites, positions, collections)
+    @trim_group(core, sites, collections)
   }
 
   prove @order[..count] == @order[..grouped] + @order[grouped..count]
+}
+
+// Near a line, a repeated lost sign is linked to the true records, and too close to be trimmed.
+// Returns the sites of what remains.
+fn Surveyor.set_aside_images(
+  edit self,
+  edit core: List<u32>,
+  sites: Span,
+  positions: [Position],
+  collections: [u32],
+) -> Span {
+  proved require @has_sound_candidates() and @min_records <= core.size < 1 << 32
+  proved require sites.start <= sites.end <= @linker.sites.size
+  proved require stand_for(sites.of(@linker.sites), core, @records, @range.reach)
+  claim @has_sound_candidates() and @min_records <= core.size < 1 << 32
+  claim @linker.groups == old @linker.groups and (old @linker.sites).is_prefix_of(@linker.sites)
+  claim result.start <= result.end <= @linker.sites.size
+  claim stand_for(result.of(@linker.sites), core, @records, @range.reach)
+  claim every record: u32 {
+    @placings(record) + core.count_of(record)
+      == (old self).placings(record) + (old core).count_of(record)
+  }
+
+  linked = core.size
+  @set_aside_image(:equator, edit core, positions, collections)
+  @set_aside_image(:prime_meridian, edit core, positions, collections)
+  if core.size == linked { return sites }
+  @selected.select(@records, core)
+  @linker.thin(@selected)
+}
+
+fn Surveyor.set_aside_image(
+  edit self,
+  mirror: Mirror,
+  edit core: List<u32>,
+  positions: [Position],
+  collections: [u32],
+) {
+  proved require @min_records <= core.size < 1 << 32
+    and every member in core { member < @records.size }
+  claim core == old core or @min_records <= core.size < old core.size
+  claim every member in core { (old core).has(member) }
+  claim every record: u32 {
+    @strays.count_of(record) + core.count_of(record)
+      == (old @strays).count_of(record) + (old core).count_of(record)
+  }
+
+  claim every record in old core { core.has(record) or @set_aside.has(record) }
+
+  // A group that comes within 90 degrees of the date line is never cut into east and west.
+  claim if mirror is :prime_meridian and any record in old core {
+    positions.get(record) is some(typed)
+      and not (-90 * per_degree <= typed.longitude <= 90 * per_degree)
+  } {
+    core == old core
+  }
+
+  sides = mirror.split(core, positions) else return
+  if not @is_image(mirror, sides, positions, collections) { return }
+  @strays.extend(sides.unsigned)
+  @set_aside = proof_only(@set_aside + sides.unsigned)
+  core = sides.signed
+}
+
+// Whether the records without a sign are mostly one collection's copy of the better supported rest.
+fn Surveyor.is_image(
+  edit self,
+  mirror: Mirror,
+  sides: Sides,
+  positions: [Position],
+  collections: [u32],
+) -> Bool {
+  proved require sides.signed.size < 1 << 32
+    and every member in sides.signed { member < @records.size }
+
+  Sides { signed, unsigned } = sides
+  if unsigned.size < min_mirrored_records or signed.size < @min_records { return false }
+  own = @witnesses.weigh(unsigned, collections)
+  rival = @witnesses.weigh(signed, collections)
+  if not own.is_one_sided() or (rival.support, rival.records) <= (own.support, own.records) {
+    return false
+  }
+
+  circle = @encircle(signed)
+  extent = max(circle.extent, @min_extent)
+  inside = unsigned.count(record => {
+    globe.separation(mirror.reflect(positions[record]).direction(), circle.middle) <= extent
+  })
+
+  3 * inside >= 2 * unsigned.size
 }
 
 fn Surveyor.trim_group(edit self, take core: List<u32>, sites: Span, collections: [u32]) {
@@ -295,8 +397,7 @@ fn Surveyor.propose(
     support: backing.support,
   }
 
-  is_one_sided = 4 * backing.largest_share >= 3 * core.size
-  @candidates.push(Candidate { population, is_one_sided, core, sites })
+  @candidates.push(Candidate { population, is_one_sided: backing.is_one_sided(), core, sites })
 }
 
 data Circle { sum: Sum, middle: Direction, extent: Separation }
@@ -338,7 +439,9 @@ fn split_at(edge: Edge, records: [u32], directions: Cloud) -> (List<u32>, List<u
 // Counts records by collection. `counts` is all zeros between calls.
 type Witnesses { counts: List<u32> = [], seen: List<u32> = [] }
 
-data Backing { support: Int, collections: Size, largest_share: Size }
+data Backing { support: Int, records: Size, collections: Size, largest_share: Size }
+
+fn Backing.is_one_sided(self) -> Bool { 4 * @largest_share >= 3 * @records }
 
 // Each collection is one witness. Doubling its records adds only a point, so that a single
 // careless collection doesn't outvote several that agree.
@@ -354,7 +457,13 @@ fn Witnesses.weigh(edit self, records: [u32], collections: [u32]) -> Backing {
     @counts[collection] += u32(at - start)
   }
 
-  var backing = Backing { support: 0, collections: @seen.size, largest_share: 0 }
+  var backing = Backing {
+    support: 0,
+    records: records.size,
+    collections: @seen.size,
+    largest_share: 0,
+  }
+
   for collection in @seen {
     count = replace(edit @counts[collection], 0)
     backing.support += count.bit_width()

@@ -27,8 +27,8 @@ fn surveyed(sources: [Source], rules: Rules = Rules {}) -> Range {
   surveyor.range
 }
 
-fn sizes(sources: [Source]) -> List<Size> {
-  surveyed(sources).populations.map(population => population.records)
+fn sizes(sources: [Source], rules: Rules = Rules {}) -> List<Size> {
+  surveyed(sources, rules).populations.map(population => population.records)
 }
 
 fn madagascar(count: Size) -> List<Position> { disk(-19.0, 47.0, 200.0, count) }
@@ -169,6 +169,31 @@ test "a collection's lost signs never change a population that keeps clear of th
   for i, slip in slips {
     expect range.repairs(slip).any(repair => repair.position == truth[i % truth.size])
   }
+}
+
+test "two of three are enough to fit, even at the very edge of the circle" {
+  truth = plot(-0.9, 30.0, 12)
+  meant = each(truth)
+  slip = Position { ..meant, latitude: -meant.latitude }
+  expect sizes([source(truth), source([slip, slip, at(0.3, 30.0)], [9])]) == [12]
+}
+
+test "east is tried against west as far as 90 degrees" {
+  (east, records) = each((90.0, 10), (90.0000001, 13))
+  truth = source(List.filled(10, at(89.5, -east)))
+  expect sizes([truth, source(List.filled(3, at(89.5, east)), [9])]) == [records]
+}
+
+test "a mirror image is set aside from what's trimmed and linked again too" {
+  station = source(disk(0.0, 33.0, 5.0, 100))
+  expect sizes([station, source(plot(-0.9, 30.0, 12)), source(List.filled(4, at(1.0, 29.9)), [9])])
+    == [100, 12]
+}
+
+test "what remains is one group, even if only its mirror image linked it" {
+  ends = source(List.filled(10, at(-0.3, 30.0)) + List.filled(10, at(-0.3, 31.2)))
+  expect sizes([ends], Rules { gap_km: 100 }) == [10, 10]
+  expect sizes([ends, source(List.filled(3, at(0.3, 30.6)), [9])], Rules { gap_km: 100 }) == [20]
 }
 
 test "a population that spans the date line is one, whoever collected each side" (seed: u32) {
