@@ -219,6 +219,25 @@ test "a mirror image is set aside only if it meets every condition" with scenari
   })
 }
 
+test "a middle that rounds to zero has no minus sign" with scenarios {
+  input = "{header}\n"
+    + "Equator toad,A,-0.0002,32.5\n".repeat(10)
+    + "Greenwich newt,A,51.4779,-0.0003\n".repeat(10)
+    + "Just west,A,51.4779,-0.0012\n".repeat(10)
+  with_tool(() => {
+    expect run_command("-r populations", input: input).stdout == """
+      species,population,records,collections,latitude,longitude,spread_km,radius_km
+      Equator toad,1,10,1,0.000,32.500,0,10
+      Greenwich newt,1,10,1,51.478,0.000,0,10
+      Just west,1,10,1,51.478,-0.001,0,10
+
+      """
+
+    printed = run_command("", input: input).stdout
+    expect printed.count(" 0.000 ") == 2 and printed.count(" -0.001 ") == 1
+  })
+}
+
 test "an archive with no records has an empty report" with scenarios {
   with_tool(() => {
     expect run_command("", input: header).stdout.ends_with("Proposed repairs: none\n")

@@ -265,6 +265,8 @@ fn name_cell(name: [u8]) -> Text {
   cell.utf8_lossy()
 }
 
+fn angle_cell(angle: F64) -> Text { angle.to_fixed(3).replace("-0.000", "0.000") }
+
 // Returns the rows of each CSV report, by its name, with the default threshold for a habit.
 pub fn reports(input: Str, rules: Rules) -> Map<Text, Text> {
   (header, body) = input.cut('\n')
@@ -313,7 +315,7 @@ pub fn reports(input: Str, rules: Rules) -> Map<Text, Text> {
       Population { middle, sum: total, extent, records: count, collections: holders, .. } =
         one.population
       populations.add("{name_cell(name)},{index + 1},{count},{holders},")
-      populations.add("{middle.latitude().to_fixed(3)},{middle.longitude().to_fixed(3)},")
+      populations.add("{angle_cell(middle.latitude())},{angle_cell(middle.longitude())},")
       populations.add(
         "{total.spread_km().to_fixed(0)},{globe.km_of_separation(F64(extent)).to_fixed(0)}\n"
       )
