@@ -28,6 +28,7 @@
 - Where several populations hold a repair, it's listed once. It names the lowest-numbered, and `km_from_middle` is measured from that one's middle.
 - A record with several repairs has them all listed, simplest mistake first. Only the first counts against its collection.
 - Coordinates are rounded to seven decimal places, and proposed ones are printed without trailing zeros. The summary shows typed ones that way too.
+- A middle is printed to three decimal places, and one that rounds to zero is 0.000, with no minus sign.
 - Names are compared byte for byte, without the spaces around them. They needn't be UTF-8, and the order of the records changes no verdict.
 - If a file changes during the audit, it's read again from the start, even if it seemed broken. That's done just once, so that a file that keeps growing still gets a report, with a warning and exit code 3. A change is noticed by the file's size or time, so a writer that pauses for a whole reading goes unseen. The records report reads the file once more as it prints, so rows that were added since the audit are left out.
 - Blank lines aren't records. A record's `line` is the line of the file that it starts on.

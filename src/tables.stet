@@ -55,13 +55,13 @@ pub fn populations(audit: Audit, write: fn([u8]) fails io.Error) {
   }
 }
 
-// The summary shows the same cells.
+// The summary shows the same cells. Rounding first keeps a middle from printing as -0.000.
 pub fn population_cells(population: Population) -> List<Text> {
   [
     "{population.records}",
     "{population.collections}",
-    population.middle.latitude().to_fixed(3),
-    population.middle.longitude().to_fixed(3),
+    population.middle.latitude().round_to(3).to_fixed(3),
+    population.middle.longitude().round_to(3).to_fixed(3),
     population.sum.spread_km().to_fixed(0),
     globe.km_of_separation(F64(population.extent)).to_fixed(0),
   ]
