@@ -219,6 +219,29 @@ test "a mirror image is set aside only if it meets every condition" with scenari
   })
 }
 
+test "a repair names the lowest-numbered population that holds it" with scenarios {
+  country = [
+    at(-16.3, 53.0),
+    at(-16.74, 54.71),
+    at(-18.09, 55.88),
+    at(-19.89, 56.0),
+    at(-21.46, 54.93),
+    at(-22.15, 53.01),
+    at(-21.61, 50.96),
+    at(-20.0, 49.63),
+    at(-17.92, 49.58),
+    at(-16.16, 50.85),
+  ]
+  input = "{header}\n"
+    + dealt("Station frog", "ABC", plot(-19.0, 53.0, 15, step: (0.01, 0.01)))
+    + lines("Station frog", "D", country)
+    + "Station frog,X,19.02,52.97\n"
+  with_tool(() => {
+    expect run_command("-r repairs", input: input).stdout.cut('\n').1
+      == "27,,Station frog,X,19.02,52.97,latitude_minus,-19.02,52.97,1,2\n"
+  })
+}
+
 test "a middle that rounds to zero has no minus sign" with scenarios {
   input = "{header}\n"
     + "Equator toad,A,-0.0002,32.5\n".repeat(10)

@@ -168,23 +168,14 @@ pub fn established(points: [Point], rules: Rules) -> List<Established> {
   found
 }
 
-// Where populations overlap, the cube that a landmark is in decides between them.
+// Where populations overlap, this is the lowest-numbered.
 pub fn population_at(range: [Established], position: Position, reach: Reach) -> Size? {
   if not position.is_on_globe() or position.is_placeholder() { return none }
   target = position.direction()
-  lattice = Lattice.new(2 * reach.chord)
-  var choices = List<(Bool, Int, Size)>()
-  for index, one in range {
-    if globe.separation(target, one.population.middle) > one.population.extent { continue }
-    for landmark in one.landmarks {
-      cube = lattice.cube(landmark)
-      if globe.separation(landmark, target) <= reach.separation {
-        choices.push((cube != lattice.cube(target), cube, index))
-      }
-    }
-  }
-
-  (try choices.min()).2
+  range.find_where(one => {
+    globe.separation(target, one.population.middle) <= one.population.extent
+      and one.landmarks.any(landmark => globe.separation(landmark, target) <= reach.separation)
+  })
 }
 
 pub fn repairs(range: [Established], typed: Position, reach: Reach) -> List<Repair> {

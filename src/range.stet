@@ -1,7 +1,7 @@
 // A species' established populations, and the repairs that lead into them.
 import ./cloud { Block, Sum, has_direction, has_just, has_lane, lanes }
 import ./globe { Direction, Position, Separation }
-import ./grid { Grid, Landmark, Lattice, Reach }
+import ./grid { Grid, Landmark, Reach }
 import ./mistakes { Mistake, is_retyping }
 
 pub data Population {
@@ -133,7 +133,7 @@ fn add_blocks(edit grid: Grid, blocks: [Block], owner: Size) {
   }
 }
 
-// Returns the index of a population that this position lies within.
+// Returns the index of the first population that this position lies within.
 pub fn Range.population_at(self, position: Position) -> Size? {
   claim if result is some(index) { @is_within(index, position) } else { not @takes_in(position) }
 
@@ -142,12 +142,9 @@ pub fn Range.population_at(self, position: Position) -> Size? {
 
 simd fn Range.population_toward(self, target: Direction) -> Size? {
   claim if result is some(index) { @holds(index, target) }
-  claim if result is none {
-    every index in 0..@populations.size { not @holds(index, target) }
-  }
+  claim every index in 0..(result else @populations.size) { not @holds(index, target) }
 
   if @grid is some(grid) {
-    owner = grid.find(target, index => @populations[index].encircles(target))
     prove every index in 0..@populations.size {
       every site in @sites[index] {
         grid.has_near(Landmark { direction: site, owner: index }, target)
@@ -155,20 +152,23 @@ simd fn Range.population_toward(self, target: Direction) -> Size? {
       }
     }
 
-    return owner
-  }
+    // The grid may come to any of them first, so it's asked until it has no earlier one.
+    var first = try grid.find(target, index => @populations[index].encircles(target))
+    while first > 0 {
+      invariant @holds(first, target)
 
-  var found: Size? = none
-  for index, population in @populations {
-    if population.encircles(target)
-        and @is_near_landmark(index, target)
-        and (found is none
-          or @search_rank(index, target) < @search_rank(found else index, target)) {
-      found = index
+      first = grid.find(target, index => index < first and @populations[index].encircles(target))
+        else break
     }
+
+    return first
   }
 
-  found
+  for index, population in @populations {
+    if population.encircles(target) and @is_near_landmark(index, target) { return index }
+  }
+
+  none
 }
 
 // Returns whether a position lies within a population that's wanted. Where populations overlap,
@@ -213,23 +213,6 @@ inline fn Range.is_near_landmark(self, index: Size, target: Direction) -> Bool {
   claim result == any site in @sites[index] { @reach.spans(site, target) }
 
   cloud.any_within(@landmarks_of(index), target, @reach.separation)
-}
-
-// Where populations overlap, the answer is the one that a grid would come to first. That looks in
-// the target's own cube, and then in the others in order.
-fn Range.search_rank(self, index: Size, target: Direction) -> Int {
-  lattice = Lattice.new(2 * @reach.chord)
-  var rank = Int.max_value()
-  for block in @landmarks_of(index) {
-    var near = block.within(target, @reach.separation)
-    while near != 0 {
-      cube = lattice.cube(block.direction(near.trailing_zeros()))
-      near &= near - 1
-      rank = min(rank, if cube == lattice.cube(target) { -1 } else { cube })
-    }
-  }
-
-  rank
 }
 
 // Returns a bit for each of these records that might be in a population or have a repair. There can
@@ -359,6 +342,7 @@ pub spec fn Range.is_repair(self, repair: Repair, typed: Position) -> Bool {
   is_retyping(typed, repair.position)
     and repair.mistake.undo(typed) == repair.position
     and @is_within(repair.population, repair.position)
+    and every earlier in 0..repair.population { not @is_within(earlier, repair.position) }
 }
 
 // Returns each place in a population that a typing mistake could have turned into this position,

@@ -44,13 +44,13 @@ test "every plausible repair is listed once, simplest first" {
 }
 
 // The cubes are about 1,000 km across, and the repair is at -20, 47.
-test "where two populations hold a repair, the cubes of their landmarks decide which is named" {
-  (first, second, named) = each(
-    (at(-21.0, 48.0), at(-19.0, 46.0), 0),  // both in its cube, so the lower number
-    (at(-19.0, 46.0), at(-21.0, 48.0), 0),
-    (at(-23.0, 47.0), at(-17.0, 47.0), 1),  // only the second is in its cube
-    (at(-20.0, 51.0), at(-23.0, 47.0), 1),  // neither is, and their cubes have the same x
-    (at(-23.0, 47.0), at(-20.0, 51.0), 0),
+test "where two populations hold a repair, the first is named, wherever their landmarks are" {
+  (first, second) = each(
+    (at(-21.0, 48.0), at(-19.0, 46.0)),  // both are in its cube
+    (at(-19.0, 46.0), at(-21.0, 48.0)),
+    (at(-23.0, 47.0), at(-17.0, 47.0)),  // only the second is
+    (at(-20.0, 51.0), at(-23.0, 47.0)),  // neither is
+    (at(-23.0, 47.0), at(-20.0, 51.0)),
   )
 
   var range = Range.new(Reach.new(500))
@@ -60,7 +60,7 @@ test "where two populations hold a repair, the cubes of their landmarks decide w
   for _ in 0..each(0, 40) { range.add_circle(at(70.0, -100.0), 10.0, [at(70.0, -100.0)]) }
   expect range.is_near_landmark(0, at(-20.0, 47.0).direction())
     and range.is_near_landmark(1, at(-20.0, 47.0).direction())
-  expect range.repairs(at(20.0, 47.0)).map(repair => repair.population) == [named]
+  expect range.repairs(at(20.0, 47.0)).map(repair => repair.population) == [0]
 }
 
 test "a record in one population isn't moved to another" {
