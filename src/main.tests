@@ -219,6 +219,38 @@ test "a mirror image is set aside only if it meets every condition" with scenari
   })
 }
 
+test "a separate copy is overruled right at each limit, and stands just short of it"
+    with scenarios {
+  south = plot(-20.0, 47.0, 30)
+  north = transect(20.1, 46.9, 12)
+  beyond = transect(20.1, 48.11, 5)
+  input = "{header}\n"
+    + dealt("Three quarters", "ABC", south[..18])
+    + dealt("Three quarters", "XXXXXXXXXYYY", north)
+    + dealt("Under three quarters", "ABC", south[..18])
+    + dealt("Under three quarters", "XXXXXXXXYYYY", north)
+    + dealt("Twice", "ABC", south[..24])
+    + dealt("Twice", "XY", north)
+    + dealt("Under twice", "ABC", south[..23])
+    + dealt("Under twice", "XY", north)
+    + dealt("Two thirds", "ABC", south)
+    + dealt("Two thirds", "X", north[..8] + beyond[..4])
+    + dealt("Under two thirds", "ABC", south)
+    + dealt("Under two thirds", "X", north[..7] + beyond)
+  with_tool(() => {
+    expect run_command("-r species", input: input).stdout == """
+      species,records,accepted,questioned,unassessed,populations
+      Three quarters,30,18,12,0,1
+      Under three quarters,30,30,0,0,2
+      Twice,36,24,12,0,1
+      Under twice,35,35,0,0,2
+      Two thirds,42,30,12,0,1
+      Under two thirds,42,42,0,0,2
+
+      """
+  })
+}
+
 test "a repair names the lowest-numbered population that holds it" with scenarios {
   country = [
     at(-16.3, 53.0),
