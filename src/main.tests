@@ -124,6 +124,46 @@ test "the summary has the totals, recurring mistakes, populations and repairs" w
   })
 }
 
+test "the summary names each mistake rightly" with scenarios {
+  slips = [
+    at(30.1, -60.2),
+    at(-30.1, 60.2),
+    at(-60.2, -30.1),
+    at(30.1, 60.2),
+    at(-60.2, 30.1),
+    at(60.2, -30.1),
+    at(60.2, 30.1),
+  ]
+  input = "{header}\n"
+    + dealt("Pampas frog", "ABC", plot(-30.0, -60.0, 12))
+    + dealt("Pampas frog", "TUVWXYZ", slips)
+  with_tool(() => {
+    expect run_command("", input: input).stdout == """
+      19  records
+      12  accepted
+       7  questioned, 7 with a proposed repair
+       0  unassessed
+
+      Recurring mistakes: none
+
+      Populations
+      species      records  collections  latitude  longitude  spread km  radius km
+      Pampas frog       12            3   -30.100    -60.150         14         18
+
+      Proposed repairs
+      line  species      collection  typed         proposed      mistake
+        14  Pampas frog  T           30.1, -60.2   -30.1, -60.2  latitude lost its minus sign
+        15  Pampas frog  U           -30.1, 60.2   -30.1, -60.2  longitude lost its minus sign
+        16  Pampas frog  V           -60.2, -30.1  -30.1, -60.2  coordinates swapped
+        17  Pampas frog  W           30.1, 60.2    -30.1, -60.2  both minus signs lost
+        18  Pampas frog  X           -60.2, 30.1   -30.1, -60.2  swapped, and latitude lost its minus sign
+        19  Pampas frog  Y           60.2, -30.1   -30.1, -60.2  swapped, and longitude lost its minus sign
+        20  Pampas frog  Z           60.2, 30.1    -30.1, -60.2  swapped, and both minus signs lost
+
+      """
+  })
+}
+
 test "the summary says what it leaves out, and is safe for a terminal" with scenarios {
   with_tool(() => {
     input = careless()
