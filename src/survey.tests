@@ -98,6 +98,10 @@ test "one collection's repeated mistake isn't a population, even if it has the m
   expect sizes([source(madagascar(60)), source(disk(47.0, -19.0, 120.0, 500), [9])]) == [60]
 }
 
+test "but a minus sign that it keeps adding is, since no repair removes one" {
+  expect sizes([source(mirrored(60)), source(madagascar(20), [9])]) == [60, 20]
+}
+
 test "a slip or two elsewhere doesn't vouch for one collection's repeated mistake" {
   expect sizes([source(madagascar(60)), source(mirrored(40), [9]), source(mirrored(2), [1, 2])])
     == [60]
