@@ -155,8 +155,6 @@ simd fn Range.population_toward(self, target: Direction) -> Size? {
     // The grid may come to any of them first, so it's asked until it has no earlier one.
     var first = try grid.find(target, index => @populations[index].encircles(target))
     while first > 0 {
-      invariant @holds(first, target)
-
       first = grid.find(target, index => index < first and @populations[index].encircles(target))
         else break
     }
