@@ -2,6 +2,7 @@
 
 ## Open questions about the spec
 - **Should other mistakes be looked for inside a group too?** Only one lost sign is. A repeated swap where the latitude and longitude are nearly equal, as at 30°N 31.5°E, can still join the real population and move its middle. So can records that lost both signs near 0, 0. Rule 6 doesn't hold there.
+- **Should a side be set aside if the same collection sampled the other too?** Today it is, since more records are better support. So a real range that one collection sampled thinly across a line can lose its smaller northern or eastern side.
 
 ## Rules that must always hold
 1. Every record appears exactly once, as accepted, questioned or unassessed.
@@ -19,6 +20,7 @@
 - So a real population that one collection found, just where a typing mistake would put a better supported one, is questioned. A mistake that's better supported than the truth is accepted, and if it's a swap or an added minus sign, the true records may be the ones that get repairs.
 - A repair never removes a minus sign, and rule 6 doesn't cover one that was wrongly added. A few such records are questioned, with no repair for it. Enough of them become a population and are accepted, even if they're all from one collection.
 - A mirror image is looked for in every group, including those that trimmed records make. A record that's set aside isn't linked again, but it's accepted if it's within a population.
+- Two clusters that trimming parts are separate groups, at the date line as anywhere else. So one collection's cluster at 178.5°E can be taken for a mistyped copy of one at 178.5°W.
 - Nearness is measured to one record in each cube that's a quarter of the gap across. So a step that's somewhat shorter than the gap may not count.
 - A population's radius is at least 10 km.
 - The spread comes from the vector sum, which measures straight through the Earth. So for a range that covers much of the globe, it's a few percent less than over the ground.
