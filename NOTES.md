@@ -1,26 +1,32 @@
 # Notes
 
 ## Open questions about the spec
-- **Should other mistakes be looked for inside a group too?** Only one lost sign is. A repeated swap where the latitude and longitude are nearly equal, as at 30°N 31.5°E, can still join the real population and move its middle. So can records that lost both signs near 0, 0. Rule 6 doesn't hold there.
-- **Should a side be set aside if the same collection sampled the other too?** Today it is, since more records are better support. So a real range that one collection sampled thinly across a line can lose its smaller northern or eastern side.
+- **Should `right` be refused for a coordinate beyond ±180?** Such a decision applies to nothing, but its position is also off the globe. Today it's refused, since otherwise a record that was called right would still be questioned.
+- **Can two rows contradict each other if they could never apply to a record,** as with a blank species or an unreadable coordinate? Today they can't, and both count as unused.
 
 ## Rules that must always hold
 1. Every record appears exactly once, as accepted, questioned or unassessed.
 2. My originals are never altered: the file stays as it is, and the CSV reports quote its cells as they were written.
 3. A repair is proposed only if it lands within an established population of that record's species. It's within the population that it names, and within no lower-numbered one.
-4. A repair only swaps the two coordinates or restores minus signs, and a record that's fine where it is never gets one.
+4. A repair only swaps the two coordinates or restores minus signs, and an accepted record never gets one.
 5. A population that spans the date line is one population, whoever collected each side.
-6. A few distant records don't move a population's middle, and a collection can't make a swap or a lost minus sign a population by repeating it, against better evidence. That's within the limits in README.md: a range that comes within 0.25° of the equator or the prime meridian still hides a lost sign, and a real far side that mostly one collection sampled can be questioned.
+6. A few distant records don't move a population's middle, and a collection can't make a swap or a lost minus sign a population by repeating it, against better evidence. A record that I called right is the best evidence. The rule has these limits, which README.md gives too:
+   - A range that comes within 0.25° of the equator or the prime meridian still hides a lost sign.
+   - Inside a group, only one lost sign is looked for. A repeated swap where the latitude and longitude are nearly equal, as at 30°N 31.5°E, can join the real population and move its middle. So can records that lost both signs near 0, 0.
+   - A real northern or eastern side that mostly one collection sampled can be set aside and questioned. That's so even if the same collection sampled the other side too, since more records are better support.
 7. Records that are set aside as a mirror image never move a population's middle, and each still appears exactly once.
+8. A record that I called right is always accepted and never gets a repair. One that I called wrong is always questioned.
+9. The populations are exactly those that I'd get by deleting the wrong records from the archive and keeping my other decisions.
+10. A species with no decided record gets exactly the verdicts, populations and repairs that it gets without `--decisions`.
 
 ## Other rules
 - A population is established by 10 records that are linked by steps of at most 500 km, and that aren't a mistyped copy of a better supported population. Both numbers are options.
-- A group's support is the sum, over its collections, of the binary digits in each one's count of records. So three collections of 20 outrank one of 1,000. Where that's equal, the one with more records is the better supported. A species' populations are numbered in that order.
-- A group is a mistyped copy if two thirds of its records can be repaired into better supported populations, so two that are tied both stand. Unless three quarters of it come from one collection, each of those also needs several collections and twice its records.
+- A group's support is the sum, over its collections, of the binary digits in each one's count of records. So three collections of 20 outrank one of 1,000. Where that's equal, the one with more records is the better supported. A confirmed group outranks every unconfirmed one. A species' populations are numbered in that order.
+- An unconfirmed group is a mistyped copy if two thirds of its records can be repaired into better supported populations, so two that are tied both stand. Unless three quarters of it come from one collection, each of those also needs to be confirmed, or to have several collections and twice its records.
 - So a real population that one collection found, just where a typing mistake would put a better supported one, is questioned. A mistake that's better supported than the truth is accepted, and if it's a swap or an added minus sign, the true records may be the ones that get repairs.
 - A repair never removes a minus sign, and rule 6 doesn't cover one that was wrongly added. A few such records are questioned, with no repair for it. Enough of them become a population and are accepted, even if they're all from one collection.
 - A mirror image is looked for in every group, including those that trimmed records make. A record that's set aside isn't linked again, but it's accepted if it's within a population.
-- Two clusters that trimming parts are separate groups, at the date line as anywhere else. So one collection's cluster at 178.5°E can be taken for a mistyped copy of one at 178.5°W.
+- Two clusters that trimming parts are separate groups, at the date line as anywhere else. So one collection's cluster at 178.5°E can be taken for a mistyped copy of one at 178.5°W, and so can several collections' if only the western one is confirmed.
 - Nearness is measured to one record in each cube that's a quarter of the gap across. So a step that's somewhat shorter than the gap may not count.
 - A population's radius is at least 10 km.
 - The spread comes from the vector sum, which measures straight through the Earth. So for a range that covers much of the globe, it's a few percent less than over the ground.
@@ -33,6 +39,9 @@
 - A middle is printed to three decimal places, and one that rounds to zero is 0.000, with no minus sign.
 - Names are compared byte for byte, without the spaces around them. They needn't be UTF-8, and the order of the records changes no verdict.
 - If a file changes during the audit, it's read again from the start, even if it seemed broken. That's done just once, so that a file that keeps growing still gets a report, with a warning and exit code 3. A change is noticed by the file's size or time, so a writer that pauses for a whole reading goes unseen. The records report reads the file once more as it prints, so rows that were added since the audit are left out.
+- A wrong record's repair leaves it at the same place, and so isn't proposed, if it changes nothing, turns a longitude of 180 into -180, or changes only the longitude at a pole.
+- The decisions are read before the archive, so their fault is the one that's reported if both have one. A row with the wrong number of cells is refused even if it seems to have no decision. `right` off the globe or at 0, 0 is refused even if its species is blank. `--decisions -` is a bad option.
+- If the file of decisions changes while it's read, it's read once more. If it changes then too, it counts as unreadable.
 - Blank lines aren't records. A record's `line` is the line of the file that it starts on.
 - A header with a tab makes the file tab-separated, and quotes then mean nothing. In CSV, a quote inside an unquoted cell is an ordinary character.
 - CSV reports don't escape cells that a spreadsheet would run as formulas, since that would alter the originals.
