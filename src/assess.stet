@@ -11,6 +11,8 @@ pub type Status = accepted | questioned | unassessed
 
 pub table Verdict  | status: Status | reason: Str {
   within           | :accepted      | ""
+  reviewed_right   | :accepted      | "reviewed as right"
+  reviewed_wrong   | :questioned    | "reviewed as wrong"
   outlier          | :questioned    | "outside every population"
   off_globe        | :questioned    | "off the globe"
   placeholder      | :questioned    | "both coordinates are zero"
@@ -24,8 +26,8 @@ pub table Verdict  | status: Status | reason: Str {
 // `record` is an index into the species' records, and `repairs` may be empty.
 pub data Finding { record: u32, verdict: Verdict, repairs: List<Repair> = [] }
 
-// Assesses one species after another. `findings` has one for each record that isn't accepted, in no
-// particular order.
+// Assesses one species after another. `findings` has one for each record whose verdict has a
+// reason, in no particular order.
 pub type Assessor {
   pub readonly rules: Rules,
   pub readonly surveyor: Surveyor,
@@ -50,6 +52,8 @@ pub fn Assessor.release_after(edit self, records: Size) {
 
 // The rule for a record's verdict, given its species' populations.
 pub spec fn verdict_on(species: Records, record: Int, has_name: Bool, range: Range) -> Verdict {
+  if species.decision(record) is :right { return :reviewed_right }
+  if species.decision(record) is :wrong { return :reviewed_wrong }
   position = species.positions.get(record) else nowhere
   match species.places.get(record) else :wrong_cell_count {
     :wrong_cell_count => :wrong_cell_count
@@ -65,21 +69,25 @@ pub spec fn verdict_on(species: Records, record: Int, has_name: Bool, range: Ran
 }
 
 // Whether a finding has its record's verdict, and all of its repairs. Only a questioned record
-// that's in no population has any.
+// has any, and only if it's wrong or in no population.
 pub spec fn Finding.is_right(self, species: Records, has_name: Bool, range: Range) -> Bool {
   @record < species.positions.size
     and @verdict == verdict_on(species, @record, has_name, range)
-    and not range.takes_in(species.positions[@record])
-    and range.are_repairs(@repairs, species.positions[@record])
     and (@repairs.is_empty() or @verdict.status is :questioned)
+    and match species.decision(@record) {
+      :undecided => not range.takes_in(species.positions[@record])
+        and range.are_repairs(@repairs, species.positions[@record])
+      :right => @repairs.is_empty()
+      :wrong => range.are_moves(@repairs, species.positions[@record])
+    }
 }
 
 pub spec fn count_for(findings: [Finding], record: Int) -> Int {
   findings.count(finding => finding.record == record)
 }
 
-// Whether every record has exactly one verdict. Either it's within a population and has no finding,
-// or it has just one.
+// Whether every record has exactly one verdict. Either it's undecided, within a population and has
+// no finding, or it has just one.
 pub spec fn Assessor.has_judged(self, species: Records, has_name: Bool) -> Bool {
   range = @surveyor.range
   (every record in 0..species.size() {
@@ -167,10 +175,46 @@ pub fn Assessor.assess(edit self, species: Records, has_name: Bool) {
   claim if species.is_whole() { @surveyor.is_survey_of(species.positions) }
   claim has_name or @surveyor.range.populations.is_empty()
 
-  if has_name {
-    @surveyor.survey(species.positions, species.collections)
-  } else {
-    @surveyor.pass_over(species.size())
+  // Whatever the populations are, a right record is accepted with no repair, and a wrong one is
+  // questioned.
+  claim if species.is_whole() {
+    every finding in @findings {
+      if species.decision(finding.record) is :right {
+        finding.verdict.status is :accepted and finding.repairs.is_empty()
+      }
+    }
+  }
+
+  claim if species.is_whole() {
+    every record in 0..species.size() {
+      if species.decision(record) is :wrong {
+        any finding in @findings {
+          finding.record == record and finding.verdict.status is :questioned
+        }
+      }
+    }
+  }
+
+  if has_name { @surveyor.survey(species) } else { @surveyor.pass_over(species.size()) }
+  @judge_undecided(species, has_name)
+  judge_decided(species, @surveyor.range, edit @findings)
+}
+
+// Sets `findings` to one for each undecided record that's in no population.
+fn Assessor.judge_undecided(edit self, species: Records, has_name: Bool) {
+  proved require if species.is_whole() { @surveyor.is_survey_of(species.positions) }
+  proved require has_name or @surveyor.range.populations.is_empty()
+  claim if species.is_whole() {
+    every finding in @findings { finding.is_right(species, has_name, @surveyor.range) }
+  }
+
+  claim every record in 0..species.size() {
+    if species.is_whole() {
+      count_for(@findings, record) == Int(
+        species.decision(record) is :undecided
+          and not @surveyor.range.takes_in(species.positions[record])
+      )
+    }
   }
 
   // A record that helped to establish a population is within it, so only the strays are judged.
@@ -181,7 +225,11 @@ pub fn Assessor.assess(edit self, species: Records, has_name: Bool) {
   for at, record in @surveyor.strays {
     invariant every other: u32 {
       count_for(@findings, other) + @suspects.count_of(other)
-        == @surveyor.strays[..at].count_of(other)
+        == if species.decision(other) is :undecided {
+          @surveyor.strays[..at].count_of(other)
+        } else {
+          0
+        }
     }
 
     invariant if species.is_whole() {
@@ -190,10 +238,12 @@ pub fn Assessor.assess(edit self, species: Records, has_name: Bool) {
 
     invariant every suspect in @suspects {
       has_population
+        and species.decision(suspect) is :undecided
         and species.places.get(suspect) == :typed
         and species.positions.get(suspect) != nowhere
     }
 
+    if species.decision(record) is not :undecided { continue }
     place = species.places[record]
     verdict = judge_stray(place, species.positions[record], has_name, has_population)
     if has_population and place is :typed and verdict is not :placeholder {
@@ -207,11 +257,39 @@ pub fn Assessor.assess(edit self, species: Records, has_name: Bool) {
   look_closer_on_cores(@suspects, species.positions, range, edit @findings)
   prove every record in 0..species.size() {
     if species.is_whole() {
-      count_for(@findings, record) == Int(not range.takes_in(species.positions[record]))
+      count_for(@findings, record) == Int(
+        species.decision(record) is :undecided and not range.takes_in(species.positions[record])
+      )
     }
   } by {
     survey.strays_are_all_that_is_left(@surveyor, species.positions, record)
     prove if count_for(settled, record) > 0 { not range.takes_in(species.positions[record]) }
+  }
+}
+
+// Adds a finding for each record that has a decision.
+fn judge_decided(species: Records, range: Range, edit findings: List<Finding>) {
+  claim every record in 0..species.size() {
+    count_for(findings, record)
+      == count_for(old findings, record) + Int(species.decision(record) is not :undecided)
+  }
+
+  claim every finding in findings {
+    (old findings).has(finding)
+      or every has_name: Bool { finding.is_right(species, has_name, range) }
+  }
+
+  for record, decision in species.decisions {
+    typed = species.positions[record]
+    match decision {
+      :undecided => {}
+      :right => findings.push(Finding { record: u32(record), verdict: :reviewed_right })
+      :wrong => findings.push(Finding {
+        record: u32(record),
+        verdict: :reviewed_wrong,
+        repairs: range.moves(typed),
+      })
+    }
   }
 }
 

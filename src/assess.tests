@@ -6,6 +6,7 @@ import ./layout { Layout }
 import ./made_up
 import ./names { CollectionNames, Names }
 import ./plain
+import ./records { Decision }
 
 with CollectionNames = Names.new()
 
@@ -146,4 +147,36 @@ test "an assessor that has let go of a common species' memory still has its rule
   assessor.release_after(most_records_kept + 1)
   assessor.assess(species, true)
   expect assessor.findings.is_empty()
+}
+
+// Returns the verdict and the repairs of one decided record, among others that are undecided.
+fn decided(others: [Position], typed: Position, decision: Decision) -> (Verdict, List<Position>) {
+  var species = Records {}, assessor = Assessor.new(Rules {})
+  for position in others + [typed] { species.push(:typed, position, 0) }
+  species.decisions = List.filled(others.size, Decision.undecided) + [decision]
+  assessor.assess(species, true)
+  [finding] =
+    assessor.findings.filter(found => found.record == others.size) else panic("not just one")
+  (finding.verdict, finding.repairs.map(repair => repair.position))
+}
+
+test "a right record is accepted with no repair, wherever it is, even with no population" {
+  home = disk(-19.0, 47.0, 200.0, each(0, 20))
+  expect decided(home, at(each(-19.0, 19.0, 60.0), 47.0), :right) == (:reviewed_right, [])
+}
+
+test "a wrong record is questioned, wherever it is, even with no population" {
+  home = disk(-19.0, 47.0, 200.0, each(0, 20))
+  typed = each(at(-19.0, 47.0), at(0.0, 0.0), at(95.0, 47.0))
+  expect decided(home, typed, :wrong) == (:reviewed_wrong, [])
+}
+
+test "a wrong record gets its repairs even if it's within a population" {
+  expect decided(disk(52.0, 0.0, 200.0, 20), at(52.1, 0.8), :wrong).1 == [at(52.1, -0.8)]
+  expect decided(disk(80.0, 0.0, 200.0, 20), at(80.0, 1e-7), :wrong).1 == [at(80.0, -1e-7)]
+}
+
+test "but none that leaves it at the same place" {
+  typed = each(at(30.0, 30.0), at(-17.0, 180.0), at(90.0, 40.0), at(-90.0, 40.0), at(-90.0, 90.0))
+  expect decided(List.filled(10, typed), typed, :wrong) == (:reviewed_wrong, [])
 }

@@ -34,6 +34,14 @@ pub inline fn Position.swapped(self) -> Position {
 // Databases often hold 0, 0 where the place is unknown.
 pub fn Position.is_placeholder(self) -> Bool { @latitude == 0 and @longitude == 0 }
 
+// The date line has two longitudes, and a pole has them all.
+pub fn Position.is_same_place(self, other: Position) -> Bool {
+  @latitude == other.latitude
+    and (@longitude == other.longitude
+      or (Int(@longitude) - other.longitude).abs() == 360 * per_degree
+      or @off_equator() == right_angle)
+}
+
 // Whether a record here can belong to a population.
 pub inline fn Position.is_usable(self) -> Bool {
   claim result == (@is_on_globe() and not @is_placeholder())

@@ -3,6 +3,7 @@ import random { Rng }
 import ./degrees
 import ./globe { Position }
 import ./helpers { at }
+import ./records { Decision }
 
 pub fn pick<T: Copy>(edit rng: Rng, choices: [T]) -> T { choices[rng.below(choices.size)] }
 
@@ -34,6 +35,15 @@ pub fn positions(edit rng: Rng, count: Size) -> List<Position> {
       at(longitude.abs(), latitude.abs()),
     ])
   })
+}
+
+// Right records are rare enough that many groups have none.
+pub fn decision(edit rng: Rng) -> Decision {
+  match rng.below(20) {
+    0 => :right
+    1..=3 => :wrong
+    else => :undecided
+  }
 }
 
 const long_name = "Ornithorhynchus anatinus subsp. longissimus (Shaw & Nodder 1799) var."

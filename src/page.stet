@@ -33,8 +33,8 @@ pub inline fn Lines.of(self, index: Size) -> Int {
 // `cells` is a span of its remarks' cells, and `km` is the distance from the population's middle.
 pub data Proposal { index: u32, km: u16, repair: Repair, cells: Span }
 
-// What one core found out about some of a page's records, in no particular order. Few records
-// aren't accepted, so `verdicts` has a number of varying length for each of those.
+// What one core found out about some of a page's records, in no particular order. Few verdicts
+// have a reason, so `verdicts` has a number of varying length for each of those.
 pub data Remarks { verdicts: List<u8> = [], proposals: List<Proposal> = [], cells: List<u8> = [] }
 
 pub inline fn Remarks.add_verdict(edit self, index: u32, verdict: Verdict) {

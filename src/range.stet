@@ -351,7 +351,27 @@ pub fn Range.repairs(self, typed: Position) -> List<Repair> {
   if @population_at(typed) is none { @ways_in(typed) } else { [] }
 }
 
-// Returns the repairs for a position that's known to be in no population.
+// Whether these are a wrong record's repairs: the usual ones, but for any that wouldn't move it.
+pub spec fn Range.are_moves(self, repairs: [Repair], typed: Position) -> Bool {
+  (every repair in repairs {
+    @is_repair(repair, typed) and not repair.position.is_same_place(typed)
+  })
+    and repairs.all_distinct(repair => repair.position)
+    and every meant: Position {
+      if is_retyping(typed, meant) and not meant.is_same_place(typed) and @takes_in(meant) {
+        any repair in repairs { repair.position == meant }
+      }
+    }
+}
+
+// Returns the repairs for a position that's known to be wrong, even if it's in a population.
+pub fn Range.moves(self, typed: Position) -> List<Repair> {
+  claim @are_moves(result, typed)
+
+  @ways_in(typed).filter(repair => not repair.position.is_same_place(typed))
+}
+
+// Returns the repairs for a position, without asking whether it needs any.
 pub simd fn Range.ways_in(self, typed: Position) -> List<Repair> {
   claim @are_repairs(result, typed)
 

@@ -12,16 +12,40 @@ pub type Place =
 // A record whose place isn't `typed` has this position.
 pub const nowhere = Position { latitude: 0, longitude: 0 }
 
+// What a record's label showed about its coordinates as they were typed.
+pub table Decision | word: Str {
+  undecided        | ""
+  right            | "right"
+  wrong            | "wrong"
+}
+
 // `offsets` is empty unless records will be read again. Then each run of records that was added has
-// where each one starts in its piece, and lastly where the next does.
+// where each one starts in its piece, and lastly where the next does. `decisions` is empty until
+// all of a species' records have been gathered, and stays so if no decision names the species.
 pub data Records {
   places: List<Place> = [],
   positions: List<Position> = [],
   collections: List<u32> = [],
   offsets: List<u32> = [],
+  decisions: List<Decision> = [],
 }
 
 pub inline fn Records.size(self) -> Size { @places.size }
+
+pub inline fn Records.decision(self, record: Int) -> Decision {
+  @decisions.get(record) else :undecided
+}
+
+// Returns the positions, with each wrong record's as if it had been left blank.
+pub fn Records.trusted_positions(self) -> List<Position> {
+  claim result.size == @positions.size and every record, typed in @positions {
+    result[record] == if @decision(record) is :wrong { nowhere } else { typed }
+  }
+
+  List.filled_by(@positions.size, record => {
+    if @decision(record) is :wrong { nowhere } else { @positions[record] }
+  })
+}
 
 // Whether each list has every record, and only those that were typed are anywhere.
 pub spec fn Records.is_whole(self) -> Bool {
@@ -37,6 +61,7 @@ pub fn Records.clear(edit self) {
   @positions.clear()
   @collections.clear()
   @offsets.clear()
+  @decisions.clear()
 }
 
 pub inline fn Records.push(edit self, place: Place, position: Position, collection: u32) {

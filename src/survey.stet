@@ -6,6 +6,7 @@ import ./grid { Kilometers, Reach }
 import ./links { Group, Linker, are_in_a_row, end_of, stand_for }
 import ./mirrors { Mirror, Sides }
 import ./range { Population, Range, most_populations_scanned }
+import ./records { Records }
 import ./shuffles
 import ./span { Span }
 import ./trim { Edge, Trimmer }
@@ -111,21 +112,32 @@ spec fn pick(directions: [Direction], members: [u32]) -> [Direction] {
   members.map(member => directions.get(member) else globe.center)
 }
 
-// Sets `range` to the populations of these records. `collections` has the number of each one's
-// collection. A position that isn't usable is passed over.
-pub fn Surveyor.survey(edit self, positions: [Position], collections: [u32]) {
-  require collections.size == positions.size
-  claim @is_survey_of(positions)
+// Sets `range` to the populations of these records. One that's wrong, or whose position isn't
+// usable, is passed over.
+pub fn Surveyor.survey(edit self, species: Records) {
+  require species.collections.size == species.positions.size
+  claim @is_survey_of(species.positions)
+
+  // A wrong record helps to establish no population.
+  claim every members in @members {
+    every member in members { species.decision(member) is not :wrong }
+  }
 
   // A middle comes from the members alone, so a mirror image that's set aside never moves one.
   claim every record in @set_aside {
     every members in @members { not members.has(record) }
   }
 
+  positions = species.positions
   if positions.size < @min_records { return @pass_over(positions.size) }
   @pass_over(0)
-  @records.fill(positions)
-  @find_candidates(positions, collections)
+  if species.decisions.is_empty() {
+    @records.fill(positions)
+  } else {
+    @records.fill(species.trusted_positions())
+  }
+
+  @find_candidates(species)
   @candidates.sort_by(candidate => {
     (-candidate.population.support, -candidate.population.records, candidate.population.middle)
   })
@@ -167,7 +179,7 @@ pub fn Surveyor.pass_over(edit self, records: Size) {
 
 // Links the records into groups and trims each group. What's trimmed away is linked again, since
 // it may be a second population, or the thinly sampled country around a busy field station.
-fn Surveyor.find_candidates(edit self, positions: [Position], collections: [u32]) {
+fn Surveyor.find_candidates(edit self, species: Records) {
   claim @has_sound_candidates() and @pending.is_empty() and @records.size < 1 << 32
   claim every record: u32 { @placings(record) == Int(record < @records.size) }
 
@@ -178,7 +190,7 @@ fn Surveyor.find_candidates(edit self, positions: [Position], collections: [u32]
   @order.grow_to(@records.size, 0)
   @linker.clear()
   @linker.link(@records, edit @order[..@records.size])
-  @trim_groups(@records.size, positions, collections)
+  @trim_groups(@records.size, species)
   while @pending.pop() is some(distant) {
     invariant @has_sound_candidates()
     invariant every record: u32 { @placings(record) == Int(record < @records.size) }
@@ -188,7 +200,7 @@ fn Surveyor.find_candidates(edit self, positions: [Position], collections: [u32]
     }
 
     @link_again(distant)
-    @trim_groups(distant.size, positions, collections)
+    @trim_groups(distant.size, species)
   }
 }
 
@@ -223,7 +235,7 @@ fn Surveyor.link_again(edit self, distant: [u32]) {
 }
 
 // The linker has just filled the first `count` of `order`.
-fn Surveyor.trim_groups(edit self, count: Size, positions: [Position], collections: [u32]) {
+fn Surveyor.trim_groups(edit self, count: Size, species: Records) {
   proved require @has_linked(count) and @has_sound_candidates()
   claim @has_sound_candidates()
   claim every record: u32 {
@@ -247,8 +259,8 @@ fn Surveyor.trim_groups(edit self, count: Size, positions: [Position], collectio
 
     group = @linker.groups[number]
     var core = copy @order[..count][group.records.start..group.records.end]
-    sites = @set_aside_images(edit core, group.sites, positions, collections)
-    @trim_group(core, sites, collections)
+    sites = @set_aside_images(edit core, group.sites, species)
+    @trim_group(core, sites, species)
   }
 
   prove @order[..count] == @order[..grouped] + @order[grouped..count]
@@ -260,8 +272,7 @@ fn Surveyor.set_aside_images(
   edit self,
   edit core: List<u32>,
   sites: Span,
-  positions: [Position],
-  collections: [u32],
+  species: Records,
 ) -> Span {
   proved require @has_sound_candidates() and @min_records <= core.size < 1 << 32
   proved require sites.start <= sites.end <= @linker.sites.size
@@ -276,20 +287,14 @@ fn Surveyor.set_aside_images(
   }
 
   linked = core.size
-  @set_aside_image(:equator, edit core, positions, collections)
-  @set_aside_image(:prime_meridian, edit core, positions, collections)
+  @set_aside_image(:equator, edit core, species)
+  @set_aside_image(:prime_meridian, edit core, species)
   if core.size == linked { return sites }
   @selected.select(@records, core)
   @linker.thin(@selected)
 }
 
-fn Surveyor.set_aside_image(
-  edit self,
-  mirror: Mirror,
-  edit core: List<u32>,
-  positions: [Position],
-  collections: [u32],
-) {
+fn Surveyor.set_aside_image(edit self, mirror: Mirror, edit core: List<u32>, species: Records) {
   proved require @min_records <= core.size < 1 << 32
     and every member in core { member < @records.size }
   claim core == old core or @min_records <= core.size < old core.size
@@ -303,34 +308,28 @@ fn Surveyor.set_aside_image(
 
   // A group that comes within 90 degrees of the date line is never cut into east and west.
   claim if mirror is :prime_meridian and any record in old core {
-    positions.get(record) is some(typed)
+    species.positions.get(record) is some(typed)
       and not (-90 * per_degree <= typed.longitude <= 90 * per_degree)
   } {
     core == old core
   }
 
-  sides = mirror.split(core, positions) else return
-  if not @is_image(mirror, sides, positions, collections) { return }
+  sides = mirror.split(core, species.positions) else return
+  if not @is_image(mirror, sides, species) { return }
   @strays.extend(sides.unsigned)
   @set_aside = proof_only(@set_aside + sides.unsigned)
   core = sides.signed
 }
 
 // Whether the records without a sign are mostly one collection's copy of the better supported rest.
-fn Surveyor.is_image(
-  edit self,
-  mirror: Mirror,
-  sides: Sides,
-  positions: [Position],
-  collections: [u32],
-) -> Bool {
+fn Surveyor.is_image(edit self, mirror: Mirror, sides: Sides, species: Records) -> Bool {
   proved require sides.signed.size < 1 << 32
     and every member in sides.signed { member < @records.size }
 
   Sides { signed, unsigned } = sides
   if unsigned.size < min_mirrored_records or signed.size < @min_records { return false }
-  own = @witnesses.weigh(unsigned, collections)
-  rival = @witnesses.weigh(signed, collections)
+  own = @witnesses.weigh(unsigned, species)
+  rival = @witnesses.weigh(signed, species)
   if not own.is_one_sided() or (rival.support, rival.records) <= (own.support, own.records) {
     return false
   }
@@ -338,13 +337,13 @@ fn Surveyor.is_image(
   circle = @encircle(signed)
   extent = max(circle.extent, @min_extent)
   inside = unsigned.count(record => {
-    globe.separation(mirror.reflect(positions[record]).direction(), circle.middle) <= extent
+    globe.separation(mirror.reflect(species.positions[record]).direction(), circle.middle) <= extent
   })
 
   3 * inside >= 2 * unsigned.size
 }
 
-fn Surveyor.trim_group(edit self, take core: List<u32>, sites: Span, collections: [u32]) {
+fn Surveyor.trim_group(edit self, take core: List<u32>, sites: Span, species: Records) {
   proved require @has_sound_candidates() and @min_records <= core.size < 1 << 32
   proved require sites.start <= sites.end <= @linker.sites.size
   proved require stand_for(sites.of(@linker.sites), core, @records, @range.reach)
@@ -356,7 +355,7 @@ fn Surveyor.trim_group(edit self, take core: List<u32>, sites: Span, collections
 
   circle = @encircle(core)
   edge = @trimmer.edge(@selected, circle.middle, circle.extent, @spared)
-    else return @propose(core, circle, sites, collections)
+    else return @propose(core, circle, sites, species)
 
   (near, distant) = split_at(edge, core, @selected)
   if distant.size >= @min_records { @pending.push(distant) } else { @strays.extend(distant) }
@@ -367,7 +366,7 @@ fn Surveyor.trim_group(edit self, take core: List<u32>, sites: Span, collections
     candidate.sites.of(@linker.sites) == candidate.sites.of(old @linker.sites)
   }
 
-  @propose(near, trimmed, thinned, collections)
+  @propose(near, trimmed, thinned, species)
 }
 
 fn Surveyor.propose(
@@ -375,7 +374,7 @@ fn Surveyor.propose(
   take core: List<u32>,
   circle: Circle,
   sites: Span,
-  collections: [u32],
+  species: Records,
 ) {
   proved require @has_sound_candidates()
     and core.size >= @min_records
@@ -387,7 +386,7 @@ fn Surveyor.propose(
     @placings(record) == (old self).placings(record) + core.count_of(record)
   }
 
-  backing = @witnesses.weigh(core, collections)
+  backing = @witnesses.weigh(core, species)
   population = Population {
     middle: circle.middle,
     sum: circle.sum,
@@ -445,7 +444,8 @@ fn Backing.is_one_sided(self) -> Bool { 4 * @largest_share >= 3 * @records }
 
 // Each collection is one witness. Doubling its records adds only a point, so that a single
 // careless collection doesn't outvote several that agree.
-fn Witnesses.weigh(edit self, records: [u32], collections: [u32]) -> Backing {
+fn Witnesses.weigh(edit self, records: [u32], species: Records) -> Backing {
+  collections = species.collections[..]
   var at: Size = 0
   while at < records.size {
     collection = collections[records[at]]

@@ -3,27 +3,34 @@ import ./helpers { at, disk, plot }
 import ./made_up
 import ./mistakes { Mistake }
 import ./plain
+import ./records { Decision }
 
 // Some records, which are dealt out in turn to the collections with these numbers.
-data Source { positions: List<Position>, collections: List<u32> }
+data Source { positions: List<Position>, collections: List<u32>, decision: Decision }
 
-fn source(take positions: List<Position>, collections: [u32] = [1, 2, 3]) -> Source {
-  Source { positions, collections: copy collections }
+fn source(
+  take positions: List<Position>,
+  collections: [u32] = [1, 2, 3],
+  decision: Decision = :undecided,
+) -> Source {
+  Source { positions, collections: copy collections, decision }
 }
 
-// Returns each record's position and collection.
-fn records_of(sources: [Source]) -> (List<Position>, List<u32>) {
-  collections = sources.flat_map(from => {
-    List.filled_by(from.positions.size, i => from.collections[i % from.collections.size])
-  })
+fn records_of(sources: [Source]) -> Records {
+  var species = Records {}
+  for from in sources {
+    for i, position in from.positions {
+      species.push(:typed, position, from.collections[i % from.collections.size])
+      species.decisions.push(from.decision)
+    }
+  }
 
-  (sources.flat_map(from => copy from.positions), collections)
+  species
 }
 
 fn surveyed(sources: [Source], rules: Rules = Rules {}) -> Range {
-  (positions, collections) = records_of(sources)
   var surveyor = Surveyor.new(rules)
-  surveyor.survey(positions, collections)
+  surveyor.survey(records_of(sources))
   surveyor.range
 }
 
@@ -73,9 +80,7 @@ test "so is one at any latitude, however little of it is on one side" (north: i8
   expect positions.any(position => position.longitude < 0)
     and positions.any(position => position.longitude > 0)
 
-  var surveyor = Surveyor.new(Rules { gap_km })
-  surveyor.survey(positions, List.filled(200, 0))
-  expect surveyor.range.populations.map(population => population.records) == [200]
+  expect sizes([source(positions, [0])], Rules { gap_km }) == [200]
 }
 
 test "a range all around the pole is one population" {
@@ -239,7 +244,7 @@ test "near the equator and the prime meridian, the populations are the plain ver
       min_records: 2 + rng.below(9),
     }
 
-    (positions, collections) = records_of(sources)
+    Records { positions, collections, .. } = records_of(sources)
     points = List.filled_by(positions.size, i => plain.Point {
       position: positions[i],
       collection: [u8(collections[i])],
@@ -289,4 +294,36 @@ test "the order of the records doesn't matter" (places: List<(i8, i8)>, seed: u8
   var rng = random.new(seed)
   rng.shuffle(edit positions)
   expect surveyed([source(positions, [1])]).populations == before
+}
+
+test "wrong records aren't a population, and don't make up the numbers for one" {
+  museum = source(List.filled(12, at(51.496, -0.176)), [9], :wrong)
+  expect sizes([source(madagascar(10)), museum]) == [10]
+  expect sizes([source(madagascar(9)), source(madagascar(1), [1], :wrong)]).is_empty()
+}
+
+// Returns a source for each record, in any order, and gives some of them a decision.
+fn reviewed_mirrors(edit rng: random.Rng) -> List<Source> {
+  species =
+    records_of(near_mirrors(edit rng) + [source(made_up.positions(edit rng, rng.below(30)))])
+  var sources = List.filled_by(species.size(), i => {
+    source([species.positions[i]], [species.collections[i]], made_up.decision(edit rng))
+  })
+
+  rng.shuffle(edit sources)
+  sources
+}
+
+test "the populations are those that deleting the wrong records would give" (seed: u32) {
+  var rng = random.new(seed)
+  for _ in 0..20 {
+    sources = reviewed_mirrors(edit rng)
+    rules = Rules {
+      gap_km: made_up.pick(edit rng, [100, 500, 20_000]),
+      min_records: 2 + rng.below(9),
+    }
+
+    expect surveyed(sources, rules).populations
+      == surveyed(sources.filter(from => from.decision is not :wrong), rules).populations
+  }
 }
