@@ -7,10 +7,11 @@ import ./grid { Lattice, Reach }
 import ./layout { Layout }
 import ./mistakes { Mistake }
 import ./range { Population, Repair }
+import ./records { Decision }
 import ./rows
 import ./survey { Rules }
 
-pub data Point { position: Position, collection: List<u8> }
+pub data Point { position: Position, collection: List<u8>, decision: Decision = :undecided }
 
 pub data Established { population: Population, landmarks: List<Direction> }
 
@@ -81,7 +82,8 @@ fn without_north(
     and north.size >= 3
     and shares(north).any(count => 4 * count >= 3 * north.size)
     and south.size >= rules.min_records
-    and (support(south), south.size) > (support(north), north.size)
+    and not has_right(north)
+    and (has_right(south) or (support(south), south.size) > (support(north), north.size))
   if not is_suspect { return copy group }
 
   (middle, limit) = (sum(south).middle(), extent(south))
@@ -135,16 +137,21 @@ fn shares(core: [Point]) -> List<Int> {
 
 fn support(core: [Point]) -> Int { shares(core).sum(count => u64(count).bit_width()) }
 
+fn has_right(points: [Point]) -> Bool { points.any(point => point.decision is :right) }
+
 pub fn established(points: [Point], rules: Rules) -> List<Established> {
   reach = Reach.new(rules.gap_km)
   var found = List<Established>()
-  for core in cores(points, rules)
-      .sorted_by(core => { (-support(core), -core.size, sum(core).middle()) }) {
+  for core in cores(points.filter(point => point.decision is not :wrong), rules).sorted_by(core => {
+    (-Int(has_right(core)), -support(core), -core.size, sum(core).middle())
+  }) {
     is_one_sided = shares(core).any(count => 4 * count >= 3 * core.size)
     overruling = found.filter(other => {
       rival = other.population
       is_tied = rival.support == support(core) and rival.records == core.size
-      not is_tied and (is_one_sided or (rival.collections > 1 and rival.records >= 2 * core.size))
+      rival.is_confirmed
+        or (not is_tied
+          and (is_one_sided or (rival.collections > 1 and rival.records >= 2 * core.size)))
     })
 
     explained = core.count(point => {
@@ -152,7 +159,7 @@ pub fn established(points: [Point], rules: Rules) -> List<Established> {
         and not repairs(overruling, point.position, reach).is_empty()
     })
 
-    if 3 * explained >= 2 * core.size { continue }
+    if not has_right(core) and 3 * explained >= 2 * core.size { continue }
     population = Population {
       middle: sum(core).middle(),
       sum: sum(core),
@@ -160,6 +167,7 @@ pub fn established(points: [Point], rules: Rules) -> List<Established> {
       records: core.size,
       collections: shares(core).size,
       support: support(core),
+      is_confirmed: has_right(core),
     }
 
     found.push(Established { population, landmarks: sites(core, reach).values() })

@@ -10,7 +10,8 @@ pub data Population {
   extent: Separation,  // from the middle to the edge
   records: Size,
   collections: Size,
-  support: Int,  // what its collections' records add up to, as witnesses
+  support: Int,        // what its collections' records add up to, as witnesses
+  is_confirmed: Bool,  // one of its records was reviewed as right
 }
 
 pub inline fn Population.encircles(self, direction: Direction) -> Bool {

@@ -11,6 +11,7 @@ fn Range.add_circle(edit self, middle: Position, radius_km: F64, sites: [Positio
     records: 10,
     collections: 1,
     support: 4,
+    is_confirmed: false,
   }
 
   @establish(population, sites.map(site => site.direction()))

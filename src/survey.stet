@@ -139,7 +139,8 @@ pub fn Surveyor.survey(edit self, species: Records) {
 
   @find_candidates(species)
   @candidates.sort_by(candidate => {
-    (-candidate.population.support, -candidate.population.records, candidate.population.middle)
+    own = candidate.population
+    (not own.is_confirmed, -own.support, -own.records, own.middle)
   })
 
   @candidates.reverse()
@@ -330,7 +331,8 @@ fn Surveyor.is_image(edit self, mirror: Mirror, sides: Sides, species: Records) 
   if unsigned.size < min_mirrored_records or signed.size < @min_records { return false }
   own = @witnesses.weigh(unsigned, species)
   rival = @witnesses.weigh(signed, species)
-  if not own.is_one_sided() or (rival.support, rival.records) <= (own.support, own.records) {
+  if own.is_confirmed or not own.is_one_sided() { return false }
+  if not rival.is_confirmed and (rival.support, rival.records) <= (own.support, own.records) {
     return false
   }
 
@@ -394,6 +396,7 @@ fn Surveyor.propose(
     records: core.size,
     collections: backing.collections,
     support: backing.support,
+    is_confirmed: backing.is_confirmed,
   }
 
   @candidates.push(Candidate { population, is_one_sided: backing.is_one_sided(), core, sites })
@@ -438,7 +441,13 @@ fn split_at(edge: Edge, records: [u32], directions: Cloud) -> (List<u32>, List<u
 // Counts records by collection. `counts` is all zeros between calls.
 type Witnesses { counts: List<u32> = [], seen: List<u32> = [] }
 
-data Backing { support: Int, records: Size, collections: Size, largest_share: Size }
+data Backing {
+  support: Int,
+  records: Size,
+  collections: Size,
+  largest_share: Size,
+  is_confirmed: Bool,
+}
 
 fn Backing.is_one_sided(self) -> Bool { 4 * @largest_share >= 3 * @records }
 
@@ -462,6 +471,8 @@ fn Witnesses.weigh(edit self, records: [u32], species: Records) -> Backing {
     records: records.size,
     collections: @seen.size,
     largest_share: 0,
+    is_confirmed: not species.decisions.is_empty()
+      and records.any(record => species.decision(record) is :right),
   }
 
   for collection in @seen {
@@ -478,6 +489,10 @@ fn Witnesses.weigh(edit self, records: [u32], species: Records) -> Backing {
 // such an echo if two thirds of its records can be repaired into populations that outweigh it.
 // `range` has all those that might, since the better supported are established first.
 fn Surveyor.is_echo(self, candidate: Candidate, positions: [Position]) -> Bool {
+  claim not (result and candidate.population.is_confirmed)
+
+  if candidate.population.is_confirmed { return false }
+
   // This often settles it, but asking it of a long list for every candidate would be quadratic.
   if @range.populations.size <= most_populations_scanned
       and not @range.populations.any(population => outweighs(population, candidate)) {
@@ -506,8 +521,11 @@ fn Surveyor.is_echo(self, candidate: Candidate, positions: [Position]) -> Bool {
 
 // Only a better supported population can overrule a candidate, and even those can be mirrored by a
 // real one. So unless a candidate is one-sided, with three quarters of its records from one
-// collection, it also takes several collections and twice the records.
+// collection, it also takes a right record, or else several collections and twice the records.
 fn outweighs(rival: Population, candidate: Candidate) -> Bool {
+  proved require not candidate.population.is_confirmed
+
+  if rival.is_confirmed { return true }
   own = candidate.population
   (rival.support, rival.records) > (own.support, own.records)
     and (candidate.is_one_sided or (rival.collections > 1 and rival.records >= 2 * own.records))

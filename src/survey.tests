@@ -327,3 +327,56 @@ test "the populations are those that deleting the wrong records would give" (see
       == surveyed(sources.filter(from => from.decision is not :wrong), rules).populations
   }
 }
+
+test "with decisions too, the populations are the plain version's" (seed: u32) {
+  var rng = random.new(seed)
+  for _ in 0..20 {
+    sources = reviewed_mirrors(edit rng)
+    rules = Rules {
+      gap_km: made_up.pick(edit rng, [100, 500, 5000]),
+      min_records: 2 + rng.below(9),
+    }
+
+    points = sources.map(from => plain.Point {
+      position: from.positions[0],
+      collection: [u8(from.collections[0])],
+      decision: from.decision,
+    })
+
+    model = plain.established(points.filter(point => point.position.is_usable()), rules)
+    expect surveyed(sources, rules).populations == model.map(one => one.population)
+  }
+}
+
+fn right(position: Position, collection: u32) -> Source { source([position], [collection], :right) }
+
+test "a confirmed group is never a copy, and comes first" {
+  expect sizes([source(madagascar(300)), source(mirrored(9), [9]), right(at(19.0, 47.0), 9)])
+    == [10, 300]
+}
+
+test "a confirmed group overrules any copy, until that's confirmed too" {
+  sources = [source(madagascar(39), [9]), right(at(-19.0, 47.0), 9), source(mirrored(300))].list()
+  expect sizes(sources) == [40]
+  expect sizes(sources + [right(at(19.0, 47.0), 1)]) == [301, 40]
+}
+
+test "but two thirds of the copy still have to be repairable" {
+  (fitting, populations) = each((8, 1), (7, 2))
+  north = List.filled(fitting, at(19.0, 47.0)) + List.filled(12 - fitting, at(19.0, 48.0))
+  expect sizes([source(List.filled(10, at(-19.0, 47.0)), [9], :right), source(north)]).size
+    == populations
+}
+
+test "a right record that's trimmed away neither confirms its group nor moves its middle" {
+  home = source(disk(-19.0, 47.0, 50.0, 20))
+  expect surveyed([home, right(at(-22.5, 47.0), 1)]).populations == surveyed([home]).populations
+}
+
+test "near the equator, a right record keeps the north, or else speaks for the south" {
+  (south, north) = (source(plot(-0.9, 30.0, 12), [1]), source(List.filled(40, at(1.0, 29.9)), [9]))
+  (in_south, in_north) = (right(at(-1.0, 29.9), 1), right(at(1.0, 29.9), 9))
+  expect sizes([south, north]) == [52]
+  expect sizes([south, in_south, north]) == [13]
+  expect sizes([south, in_south, north, in_north]) == [54]
+}
