@@ -193,8 +193,11 @@ fn Batch.add_positions(edit self, window: Window, edit picked: Columns, first: S
 }
 
 fn Batch.read_position(edit self, window: Window, row: Size, index: Size) {
-  (place, position) =
-    @place_of(window.cell(row, @layout.latitude), window.cell(row, @layout.longitude))
+  (place, position) = place_of(
+    window.cell(row, @layout.latitude),
+    window.cell(row, @layout.longitude),
+    @layout.dialect,
+  )
   @records.places[index] = place
   @records.positions[index] = position
 }
@@ -214,14 +217,14 @@ fn Batch.add_row(edit self, row: Row, offset: Size) {
   }
 
   @note_species(index, row.cell(@layout.species))
-  (place, position) = @place_of(row.cell(@layout.latitude), row.cell(@layout.longitude))
+  (place, position) =
+    place_of(row.cell(@layout.latitude), row.cell(@layout.longitude), @layout.dialect)
   @records.push(place, position, @note_collection(index, row.cell(@layout.collection)))
 }
 
-inline fn Batch.place_of(self, latitude: [u8], longitude: [u8]) -> (Place, Position) {
+pub inline fn place_of(latitude: [u8], longitude: [u8], dialect: Dialect) -> (Place, Position) {
   claim result.0 is :typed or result.1 == nowhere
 
-  dialect = @layout.dialect
   match (degrees.parse(dialect.unwrap(latitude)), degrees.parse(dialect.unwrap(longitude))) {
     (:valid(north), :valid(east)) => (:typed, Position { latitude: north, longitude: east })
     (:not_a_number, _) | (_, :not_a_number) => (:not_a_number, nowhere)
@@ -230,7 +233,7 @@ inline fn Batch.place_of(self, latitude: [u8], longitude: [u8]) -> (Place, Posit
   }
 }
 
-inline fn with_name<T: Owned>(cell: [u8], dialect: Dialect, use: fn([u8]) -> T) -> T {
+pub inline fn with_name<T: Owned>(cell: [u8], dialect: Dialect, use: fn([u8]) -> T) -> T {
   name = dialect.unwrap(cell).trim()
   if dialect.is_quoted(cell) and name.has('"') {
     use(name.replace("\"\"", "\""))

@@ -9,6 +9,7 @@ pub table Field | headings: Literal {
   collection    | "collection, institutionCode, collectionCode, datasetKey"
   latitude      | "latitude, decimalLatitude, lat"
   longitude     | "longitude, decimalLongitude, lon, lng"
+  decision      | "decision"
 }
 
 pub data Layout {
@@ -33,7 +34,7 @@ pub BadHeader is Shown {
   }
 }
 
-pub fn Layout.of(header: [u8]) -> Layout {
+fn split_header(header: [u8]) -> (Dialect, List<List<u8>>) {
   // A file whose lines end in CR would look like one long header, with no records.
   if header.has('\r') { fail BadHeader.lone_carriage_return }
   dialect: Dialect = if header.has('\t') { :tsv } else { :csv }
@@ -42,6 +43,11 @@ pub fn Layout.of(header: [u8]) -> Layout {
     for column in 0..row.size() { headings.push(copy dialect.unwrap(row.cell(column)).trim()) }
   })
 
+  (dialect, headings)
+}
+
+pub fn Layout.of(header: [u8]) -> Layout {
+  (dialect, headings) = split_header(header)
   Layout {
     dialect,
     width: headings.size,
@@ -52,6 +58,9 @@ pub fn Layout.of(header: [u8]) -> Layout {
     longitude: required_column(headings, :longitude),
   }
 }
+
+// A file of decisions has this column too. An archive's is ignored.
+pub fn decision_column(header: [u8]) -> Size { required_column(split_header(header).1, :decision) }
 
 fn required_column(headings: [List<u8>], field: Field) -> Size {
   find_column(headings, field) else fail BadHeader.missing(field)

@@ -25,3 +25,4 @@ expect Layout.of("") fails BadHeader.missing(:species)
 expect Layout.of("species,collection,lat") fails BadHeader.missing(:longitude)
 expect Layout.of("species,collection,lat,lon,Lat") fails BadHeader.repeated(:latitude)
 expect Layout.of("species,collection,lat,lon,x\rfrog,A,1,2,y") fails BadHeader.lone_carriage_return
+expect Layout.of("species,collection,lat,lon,decision,decision").width == 6

@@ -38,7 +38,7 @@ pub inline fn Dialect.unwrap(self, cell: [u8]) -> [u8] {
 }
 
 // Calls `handle` for each line that isn't blank. `bytes` begins at the start of a row.
-pub inline fn each_row(bytes: [u8], dialect: Dialect, first_line: Int, handle: fn(Row)) {
+pub inline fn each_row<E>(bytes: [u8], dialect: Dialect, first_line: Int, handle: fn(Row) fails E) {
   var starts: List<Size> = [0], line = first_line, row_line = first_line
   var cell_start: Size = 0, quoted_until: Size = 0
   for at in marks(bytes, dialect) {
