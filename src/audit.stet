@@ -1,6 +1,7 @@
 // Reads an archive and assesses its species, on all cores, and puts together what each core found.
 import cores
 import io
+import ./decisions { Decisions }
 import ./desk { Desks, Office, at_desk }
 import ./grouped { Scattered, Seams, Stitcher }
 import ./layout { Layout }
@@ -14,7 +15,12 @@ import ./shelves { Shelf }
 import ./survey { Rules }
 import ./tally { Collection, Tally }
 
-pub data Request { report: Report, rules: Rules, piece_bytes: Size }
+pub data Request {
+  report: Report,
+  rules: Rules,
+  piece_bytes: Size,
+  decisions: Frozen<Decisions> = Frozen.of(Decisions.new()),
+}
 
 // Its lists are in the archive's order, and have as much as a `Ledger` keeps for the report.
 pub data Audit {
@@ -41,7 +47,7 @@ pub fn Audit.line(self, id: RecordId) -> Int { @pages[id.page].line(id.index) }
 pub fn Audit.of_stream(take reader: io.Reader, request: Request) -> Audit {
   layout = Layout.of(reader.read_line() else [])
   with Desks = office(layout, request, is_file: false),
-      CollectionNames = Names.new(),
+      CollectionNames = copy request.decisions.collections,
       SpeciesNames = Names.new() {
     (read, _) = cores.fold_stream(
       Stream.new(reader, layout.dialect, request.piece_bytes),
@@ -96,7 +102,7 @@ fn read_file(file: io.File, request: Request) -> Audit {
 
 fn read_grouped(file: io.File, cutter: Cutter, layout: Layout, request: Request) -> Audit {
   with Desks = office(layout, request, is_file: true),
-      CollectionNames = Names.new(),
+      CollectionNames = copy request.decisions.collections,
       Seams = Stitcher.new() {
     // In any order, so that the other cores go on while one assesses a common species.
     var (pages, _) = cores.fold_stream(
@@ -115,7 +121,7 @@ fn read_grouped(file: io.File, cutter: Cutter, layout: Layout, request: Request)
 
 fn read_shelved(file: io.File, cutter: Cutter, layout: Layout, request: Request) -> Audit {
   with Desks = office(layout, request, is_file: true),
-      CollectionNames = Names.new(),
+      CollectionNames = copy request.decisions.collections,
       SpeciesNames = Names.new() {
     (read, _) = cores.fold_stream(
       cutter,
@@ -139,7 +145,13 @@ fn Shelved.add(edit self, take read: (Page, Shelf)) {
 }
 
 fn office(layout: Layout, request: Request, is_file: Bool) -> Office {
-  Office { layout, rules: request.rules, report: request.report, is_file }
+  Office {
+    layout,
+    rules: request.rules,
+    decisions: request.decisions,
+    report: request.report,
+    is_file,
+  }
 }
 
 // Whether no page is missing, and each of their records was assessed once, with its own species.
@@ -190,6 +202,9 @@ fn put_together(layout: Layout, take pages: List<Page>) -> Audit {
   audit.species.sort_by(species => species.first)
   audit.examples.sort_by(example => example.id)
   audit.collections = List.filled_by(holders.size, number => (Size(number), holders[number].counts))
+
+  // The decisions may name collections that the archive doesn't have.
+  audit.collections.retain(((_, counts)) => counts.tally.records > 0)
   audit.collections.sort_by(((number, _)) => holders[number].first)
   audit
 }

@@ -4,6 +4,7 @@ import crc
 import io
 import ./assess { Assessor }
 import ./batch { Batch, Tools }
+import ./decisions { Decisions }
 import ./layout { Layout }
 import ./ledger { Ledger, Report }
 import ./names { Known }
@@ -22,6 +23,7 @@ pub data Desk {
   batch: Batch,
   species: Known = Known.new(),
   sample: Sample = Sample.new(),
+  decisions: Frozen<Decisions>,
   assessor: Assessor,
   ledger: Ledger,
   buffer: List<u8> = [],
@@ -72,6 +74,7 @@ pub fn Desk.assess_in_file(edit self, file: io.File) {
       and @ledger.entered_species == old @ledger.entered_species + @sample.marks()
   }
 
+  @sample.review(@decisions.value, edit @ledger.reviewed)
   @assessor.assess(@sample.records, not @sample.name.is_empty())
   @ledger.enter(@sample, @assessor, (record, edit out) => {
     row = @sample.row(record)
@@ -98,6 +101,7 @@ fn quote_row(bytes: [u8], layout: Layout, edit out: List<u8>) {
 pub fn Desk.assess_in_pages(edit self, pages: [Page]) {
   claim @ledger.entered == old @ledger.entered + @sample.specimens
 
+  @sample.review(@decisions.value, edit @ledger.reviewed)
   @assessor.assess(@sample.records, not @sample.name.is_empty())
   @ledger.enter(@sample, @assessor, (record, edit out) => {
     id = @sample.id(record)
@@ -109,6 +113,7 @@ pub fn Desk.assess_in_pages(edit self, pages: [Page]) {
 pub data Office {
   layout: Layout,
   rules: Rules,
+  decisions: Frozen<Decisions>,
   report: Report,
   is_file: Bool,
   idle: List<Box<Desk>> = [],
@@ -121,6 +126,7 @@ fn Office.borrow(edit self) -> Box<Desk> {
     layout: @layout,
     tools: Tools.new(@layout),
     batch: Batch.new(@layout, has_offsets: @is_file and @report is :repairs),
+    decisions: @decisions,
     assessor: Assessor.new(@rules),
     ledger: Ledger { report: @report },
   })

@@ -53,6 +53,7 @@ pub data Ledger {
   remarks: Map<u32, Remarks> = Map(),  // by page
   population_count: Int = 0,
   repair_count: Int = 0,
+  reviewed: List<Int> = [],  // how many records each of the decisions' entries was counted for
   read: Roll = Roll {},
   assessed: Roll = Roll {},
   entered: ProofOnly<List<Specimen>> = proof_only([]),

@@ -2,7 +2,9 @@
 import cli
 import io
 import ./audit { Audit, Request }
+import ./decisions { Decisions }
 import ./grid { Kilometers }
+import ./labels { BadLine }
 import ./layout { BadHeader }
 import ./ledger { Report }
 import ./listing
@@ -13,7 +15,7 @@ import ./survey { MinRecords, Rules }
 import ./tables
 import ./tally { MinRepeats, Percent, Threshold }
 
-// The originals are never altered: opening the input to read it is all that's done to any file.
+// The originals are never altered: opening an input to read it is all that's done to any file.
 claim never uses files except [files.read]
 
 // Finds specimen records with swapped coordinates or missing minus signs, and proposes repairs.
@@ -21,13 +23,16 @@ claim never uses files except [files.read]
 data Options {
   file: cli.FileOrDash?,
   report: Report = :summary,  // what to print
+  decisions: cli.File?,  // a report with a decision column, which says right or wrong
   gap: Kilometers = survey.default_gap_km,  // the longest step between records of one population
   min_records: MinRecords = survey.default_min_records,  // the smallest population
   min_repeats: MinRepeats = 3,  // the fewest records that make a mistake recurring
   min_percent: Percent = 1,  // and the least share of the collection's assessed records
 }
 
-Options is cli.Cli { file as "FILE", report as "-r --report", gap as "--gap KM" }
+Options is cli.Cli {
+  file as "FILE", report as "-r --report", decisions as "--decisions FILE", gap as "--gap KM"
+}
 
 fn print_report(audited: Audit, file: read io.File?, options: Options) {
   threshold = Threshold { min_repeats: options.min_repeats, min_percent: options.min_percent }
@@ -46,16 +51,30 @@ const unreadable = 2
 const incomplete = 3
 
 // Returns the input too, if it can be read again.
-fn read_input(options: Options, piece_bytes: Size) -> (Audit, io.File?) {
+fn read_input(
+  options: Options,
+  decided: Frozen<Decisions>,
+  piece_bytes: Size,
+) -> (Audit, io.File?) {
   rules = Rules { gap_km: options.gap, min_records: options.min_records }
-  request = Request { report: options.report, rules, piece_bytes }
+  request = Request { report: options.report, rules, piece_bytes, decisions: decided }
   opened = if options.file?.path() is some(path) { io.open(path) } else { io.open_stdin() }
   file = take opened else return (Audit.of_stream(io.stdin(), request), none)
   (Audit.of_file(file, request), file)
 }
 
 fn run(options: Options, piece_bytes: Size) -> u8 {
-  (audited, file) = read_input(options, piece_bytes) catch e {
+  var decided = Frozen.of(Decisions.new())
+  if options.decisions is some(named) {
+    decided = Frozen.of(labels.read(io.open(named.path()), piece_bytes)) catch e {
+      return match e {
+        BadLine(bad) => io.report(bad_input, "specimens: {named}: line {bad.line}: {bad.fault}")
+        io.Error(reason) => io.report(unreadable, "specimens: {reason}")
+      }
+    }
+  }
+
+  (audited, file) = read_input(options, decided, piece_bytes) catch e {
     return match e {
       BadHeader(fault) => io.report(bad_input, "specimens: line 1: {fault}")
       BadQuote(bad) => io.report(bad_input, "specimens: line {bad.line}: {bad.fault.message}")

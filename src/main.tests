@@ -563,3 +563,282 @@ test "after any two changes, a report is of the file as it now is, or says that 
     }
   })
 }
+
+fn check_review(archive: Str, decided: Str, options: Str, expected: CommandResult) {
+  with_tool(() => {
+    write_file("in.csv", archive)
+    write_file("decided.csv", decided)
+    expect run_command("in.csv --decisions decided.csv {options}") == expected
+    expect read_file("in.csv") == archive and read_file("decided.csv") == decided
+  })
+}
+
+test "a decided record's reason says so" with scenarios {
+  archive = """
+    species,collection,latitude,longitude
+    Rana,A,-20.1,47.5
+    Rana,A,-20.6,47.9
+    Rana,B,-19.7,47.2
+    Rana,B,-20.3,48.1
+    Rana,B,-20.2,47.6
+    Rana,A,-12.50,49.20
+    Rana,B,-12.5,49.2
+    Rana,A,20.2,47.6
+    Rana,A,20.3,47.6
+    Rana,A,0,0
+    Rana,A,-20,200
+    Rana,A,,47
+    Bufo,A,-12.5,49.2
+    Bufo,A,5,6
+    Bufo,A,7,8
+
+    """
+
+  decided = """
+    line,id,species,collection,latitude,longitude,status,Decision
+    90,x0,Rana,B,-20.2,47.6,questioned,wrong
+    91,x1,Rana,A,-12.5,49.2,questioned,Right
+    92,x2,Rana,A,20.2,47.6,questioned, right 
+    93,x3,Rana,A,20.3,47.6,questioned,
+    94,x4,Rana,A,0,0,questioned,WRONG
+    95,x5,Rana,A,-20,200,questioned,wrong
+    96,x6,Rana,A,,47,questioned,wrong
+    97,x7,Bufo,A,5,6,questioned,right
+    98,x8,Bufo,A,7,8,questioned,wrong
+
+    """
+
+  expected = """
+    line,id,species,collection,latitude,longitude,status,reason
+    2,,Rana,A,-20.1,47.5,accepted,
+    3,,Rana,A,-20.6,47.9,accepted,
+    4,,Rana,B,-19.7,47.2,accepted,
+    5,,Rana,B,-20.3,48.1,accepted,
+    6,,Rana,B,-20.2,47.6,questioned,reviewed as wrong
+    7,,Rana,A,-12.50,49.20,accepted,reviewed as right
+    8,,Rana,B,-12.5,49.2,questioned,outside every population
+    9,,Rana,A,20.2,47.6,accepted,reviewed as right
+    10,,Rana,A,20.3,47.6,questioned,outside every population
+    11,,Rana,A,0,0,questioned,reviewed as wrong
+    12,,Rana,A,-20,200,questioned,off the globe
+    13,,Rana,A,,47,unassessed,missing coordinate
+    14,,Bufo,A,-12.5,49.2,unassessed,no established population
+    15,,Bufo,A,5,6,accepted,reviewed as right
+    16,,Bufo,A,7,8,questioned,reviewed as wrong
+
+    """
+
+  check_review(archive, decided, "--min-records 3 -r records", CommandResult { stdout: expected })
+}
+
+test "a wrong record gets the repairs that move it, and a right one gets none" with scenarios {
+  archive = """
+    species,collection,latitude,longitude
+    Newt,A,52,-1.5
+    Newt,A,53,-0.1
+    Newt,B,52.4,1.4
+    Newt,B,51.3,0.2
+    Newt,X,52.1,0.8
+    Newt,X,52.2,0.7
+    Gecko,A,29.5,30
+    Gecko,A,30.5,30.2
+    Gecko,B,30.1,29.4
+    Gecko,X,30,30
+    Gecko,X,30.2,29.9
+    Toad,A,-19,146
+    Toad,A,-19.8,145.5
+    Toad,B,-18.6,145.2
+    Toad,X,145.6,-19.2
+    Toad,X,19.1,145.7
+    Toad,X,19.3,145.5
+    Skink,A,-17.3,179.5
+    Skink,A,-16.6,-179.6
+    Skink,B,-17.2,-179.7
+    Skink,X,-17,180
+
+    """
+
+  decided = """
+    species,collection,latitude,longitude,decision
+    Newt,X,52.1,0.8,wrong
+    Gecko,X,30,30,wrong
+    Gecko,X,30.2,29.9,wrong
+    Toad,X,145.6,-19.2,wrong
+    Toad,X,19.1,145.7,right
+    Skink,X,-17,180,wrong
+
+    """
+
+  expected = """
+    line,id,species,collection,latitude,longitude,mistake,proposed_latitude,proposed_longitude,population,km_from_middle
+    6,,Newt,X,52.1,0.8,longitude_minus,52.1,-0.8,1,65
+    12,,Gecko,X,30.2,29.9,swapped,29.9,30.2,1,35
+    16,,Toad,X,145.6,-19.2,swapped,-19.2,145.6,1,8
+    18,,Toad,X,19.3,145.5,latitude_minus,-19.3,145.5,1,20
+
+    """
+
+  check_review(archive, decided, "--min-records 3 -r repairs", CommandResult { stdout: expected })
+}
+
+test "a confirmed population comes first, and overrules its copy" with scenarios {
+  archive = """
+    species,collection,latitude,longitude
+    Outvoted,Survey,-20.6,47.1
+    Outvoted,Survey,-19.4,47.2
+    Outvoted,Survey,-20.1,46.4
+    Outvoted,Survey,-20,47.7
+    Outvoted,A,47.1,-20.1
+    Outvoted,B,47.3,-19.9
+    Outvoted,C,46.9,-20.2
+    Twin,Survey,-20.6,47.1
+    Twin,Survey,-19.4,47.2
+    Twin,Survey,-20.1,46.4
+    Twin,Survey,-20,47.7
+    Twin,X,20.1,47.1
+    Twin,X,19.9,47.3
+    Twin,X,20.2,46.9
+    Both,Survey,-20.6,47.1
+    Both,Survey,-19.4,47.2
+    Both,Survey,-20.1,46.4
+    Both,Survey,-20,47.7
+    Both,X,20.1,47.1
+    Both,X,19.9,47.3
+    Both,X,20.2,46.9
+    Trimmed,Survey,-20.6,47.1
+    Trimmed,Survey,-19.4,47.2
+    Trimmed,Survey,-20.1,46.4
+    Trimmed,Survey,-20,47.7
+    Trimmed,Survey,-23.9,47.1
+    Trimmed,A,47.1,-20.1
+    Trimmed,B,47.3,-19.9
+    Trimmed,C,46.9,-20.2
+
+    """
+
+  decided = """
+    species,collection,latitude,longitude,decision
+    Outvoted,Survey,-20.6,47.1,right
+    Twin,X,19.9,47.3,right
+    Both,X,19.9,47.3,right
+    Both,Survey,-20.6,47.1,right
+    Trimmed,Survey,-23.9,47.1,right
+
+    """
+
+  expected = """
+    species,population,records,collections,latitude,longitude,spread_km,radius_km
+    Outvoted,1,4,1,-20.026,47.100,68,74
+    Twin,1,3,1,20.067,47.100,22,28
+    Twin,2,4,1,-20.026,47.100,68,74
+    Both,1,4,1,-20.026,47.100,68,74
+    Both,2,3,1,20.067,47.100,22,28
+    Trimmed,1,4,1,-20.026,47.100,68,74
+    Trimmed,2,3,3,47.100,-20.067,20,26
+
+    """
+
+  check_review(archive, decided, "--min-records 3 -r populations", CommandResult {
+    stdout: expected,
+  })
+}
+
+test "a right record decides between the sides of the equator" with scenarios {
+  archive = """
+    species,collection,latitude,longitude
+    Real far side,A,-1.3,-78.1
+    Real far side,A,-0.7,-77.9
+    Real far side,B,-1,-78.4
+    Real far side,B,-1.1,-77.6
+    Real far side,X,1,-78
+    Real far side,X,0.9,-78.1
+    Real far side,X,1.1,-77.9
+    Mostly mistyped,A,-1.3,-78.1
+    Mostly mistyped,A,-0.7,-77.9
+    Mostly mistyped,A,-1,-78.4
+    Mostly mistyped,A,-1.1,-77.6
+    Mostly mistyped,X,1,-78
+    Mostly mistyped,X,0.9,-78.1
+    Mostly mistyped,X,1.1,-77.9
+    Mostly mistyped,X,1.2,-78
+    Mostly mistyped,X,0.8,-78
+    Undecided,A,-1.3,-78.1
+    Undecided,A,-0.7,-77.9
+    Undecided,B,-1,-78.4
+    Undecided,B,-1.1,-77.6
+    Undecided,X,1,-78
+    Undecided,X,0.9,-78.1
+    Undecided,X,1.1,-77.9
+    Shared,A,-1.3,-78.1
+    Shared,A,-0.7,-77.9
+    Shared,A,-1,-78.4
+    Shared,A,-1.1,-77.6
+    Shared,X,1,-78
+    Shared,Y,0.9,-78.1
+    Shared,Z,1.1,-77.9
+    Too few,A,10,10
+    Too few,A,10.1,10
+    Too few,B,10,10.1
+
+    """
+
+  decided = """
+    species,collection,latitude,longitude,decision
+    Real far side,X,1,-78,right
+    Mostly mistyped,A,-1.3,-78.1,right
+    Shared,A,-1.3,-78.1,right
+    Too few,A,10,10,right
+    Too few,B,10,10.1,wrong
+
+    """
+
+  expected = """
+    species,records,accepted,questioned,unassessed,populations
+    Real far side,7,7,0,0,1
+    Mostly mistyped,9,4,5,0,1
+    Undecided,7,4,3,0,1
+    Shared,7,7,0,0,1
+    Too few,3,1,1,1,0
+
+    """
+
+  check_review(archive, decided, "--min-records 3 -r species", CommandResult { stdout: expected })
+}
+
+const mantellas = """
+  species,collection,latitude,longitude
+  Mantella baroni,Harbor,-20.1,47.5
+  Mantella baroni,Harbor,-20.6,47.9
+  Mantella baroni,Field,-19.7,47.2
+  Mantella baroni,Field,-20.3,48.1
+  Mantella baroni,Field,-19.9,47.7
+  Mantella baroni,Old College,51.496,-0.176
+  Mantella baroni,Old College,51.496,-0.176
+  Mantella baroni,Old College,51.496,-0.176
+  Mantella baroni,Old College,20.2,47.6
+  Mantella baroni,Field,-12.5,49.2
+
+  """
+
+test "a bad decision is refused by its file and line, with nothing printed" with scenarios {
+  (rows, message) = each(
+    ("Bufo,A,5,6,right\nBufo,A,5.0,6.00,wrong\n", "line 4: the decision contradicts line 3"),
+    (
+      "Mantella baroni,Field,147.6,-20.2,right\n",
+      "line 3: a position off the globe or at 0, 0 can't be right",
+    ),
+  )
+
+  decided = "{header},decision\nMantella baroni,Field,-12.5,49.2,right\n{rows}"
+  expected = CommandResult { exit_code: 1, stderr: "specimens: decided.csv: {message}\n" }
+  check_review(mantellas, decided, "", expected)
+}
+
+test "the decisions have to be in a file that can be read" with scenarios {
+  with_tool(() => {
+    expect run_command("in --decisions x")
+      == CommandResult { exit_code: 2, stderr: "specimens: \"x\": no such file or folder\n" }
+    piped = run_command("in --decisions -", input: "{header},decision\n")
+    expect piped.exit_code == 2 and piped.stdout == ""
+  })
+}

@@ -1,5 +1,6 @@
 // All the records of one species, gathered from wherever they are in the archive.
 import xxh
+import ./decisions { Decisions }
 import ./globe { Position }
 import ./page { Page, RecordId }
 import ./records { Place, Records }
@@ -121,6 +122,14 @@ pub fn Sample.append(edit self, more: Sample) {
 
   @records.append(more.records)
   @specimens = proof_only(@specimens + more.specimens)
+}
+
+// Gives the records their decisions, once they've all been added.
+pub fn Sample.review(edit self, decided: Decisions, edit counts: List<Int>) {
+  claim @specimens == old @specimens and @name == old @name
+  claim decided.are_applied_to(@name, @records)
+
+  decided.apply(@name, edit @records, edit counts)
 }
 
 pub fn Sample.call_roll(self, edit roll: Roll) {
