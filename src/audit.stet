@@ -27,6 +27,8 @@ pub data Audit {
   layout: Layout,
   pages: List<Page>,
   collection_names: List<List<u8>>,  // by number
+  decisions: Frozen<Decisions>,
+  reviewed: List<Int>,  // records, by the first entry that applies to them
   collections: List<(Size, Collection)> = [],
   species: List<Species> = [],
   examples: List<Example> = [],
@@ -40,6 +42,9 @@ pub fn Audit.total(self) -> Collection {
   for (_, counts) in @collections { total.add(counts) }
   total
 }
+
+// Returns how many records one of the decisions' entries applies to.
+pub fn Audit.records_for(self, entry: Size) -> Int { @reviewed[@decisions.firsts[entry]] }
 
 pub fn Audit.line(self, id: RecordId) -> Int { @pages[id.page].line(id.index) }
 
@@ -59,7 +64,7 @@ pub fn Audit.of_stream(take reader: io.Reader, request: Request) -> Audit {
     )
 
     shelves.assess_all(read.shelves, read.pages, (edit desk) => desk.assess_in_pages(read.pages))
-    put_together(layout, read.pages)
+    put_together(layout, read.pages, request.decisions)
   }
 }
 
@@ -115,7 +120,7 @@ fn read_grouped(file: io.File, cutter: Cutter, layout: Layout, request: Request)
     )
 
     pages.sort_by(read => read.number)
-    put_together(layout, pages)
+    put_together(layout, pages, request.decisions)
   }
 }
 
@@ -133,7 +138,7 @@ fn read_shelved(file: io.File, cutter: Cutter, layout: Layout, request: Request)
     )
 
     shelves.assess_all(read.shelves, read.pages, (edit desk) => desk.assess_in_file(file))
-    put_together(layout, read.pages)
+    put_together(layout, read.pages, request.decisions)
   }
 }
 
@@ -167,7 +172,7 @@ fn is_all_assessed(pages: [Page], ledgers: [Ledger]) -> Bool {
     and every number in 0..pages.size { pages[number].number == number }
 }
 
-fn put_together(layout: Layout, take pages: List<Page>) -> Audit {
+fn put_together(layout: Layout, take pages: List<Page>, decided: Frozen<Decisions>) -> Audit {
   claim is_all_assessed returned true
 
   var ledgers = Desks.close()
@@ -180,7 +185,8 @@ fn put_together(layout: Layout, take pages: List<Page>) -> Audit {
   }
 
   var holders = List.filled(collection_names.size, Holder {}), nameless = Species {}
-  var audit = Audit { layout, pages, collection_names }
+  reviewed = List.filled(decided.entries.size, 0)
+  var audit = Audit { layout, pages, collection_names, decisions: decided, reviewed }
   for edit ledger in ledgers {
     for number, holder in ledger.holders {
       if holder.first < holders[number].first { holders[number].first = holder.first }
@@ -191,6 +197,7 @@ fn put_together(layout: Layout, take pages: List<Page>) -> Audit {
       audit.pages[number].remarks.push(replace(edit remarks, page.Remarks {}))
     }
 
+    for entry, records in ledger.reviewed { audit.reviewed[entry] += records }
     nameless.add(ledger.nameless)
     audit.species.append(ledger.species.take())
     audit.examples.append(ledger.examples.take())

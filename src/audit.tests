@@ -32,12 +32,13 @@ fn printed(report: Report, piece_bytes: Size, is_file: Bool, rules: Rules = Rule
   threshold = tally.Threshold { min_repeats: 3, min_percent: 1 }
   Stdout.out.clear()
   io.with_stdout(write => match report {
-    :summary => write(summary.summary(audit, threshold))
+    :summary => write(summary.summary(audit, threshold, has_decisions: false))
     :records => listing.print(audit, file)
     :repairs => tables.repairs(audit)
     :species => tables.species(audit, write)
     :populations => tables.populations(audit, write)
     :collections => tables.collections(audit, threshold, write)
+    :decisions => tables.decisions(audit, write)
   })
 
   Stdout.out

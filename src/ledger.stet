@@ -16,6 +16,7 @@ pub table Report | quotes_records: Bool | lists_species: Bool {
   species        | false                | true
   populations    | false                | true
   collections    | false                | false
+  decisions      | false                | false
 }
 
 // The summary shows this many rows of each list.
@@ -53,7 +54,7 @@ pub data Ledger {
   remarks: Map<u32, Remarks> = Map(),  // by page
   population_count: Int = 0,
   repair_count: Int = 0,
-  reviewed: List<Int> = [],  // how many records each of the decisions' entries was counted for
+  reviewed: List<Int> = [],  // records, by the first of the decisions' entries that applies
   read: Roll = Roll {},
   assessed: Roll = Roll {},
   entered: ProofOnly<List<Specimen>> = proof_only([]),

@@ -28,7 +28,7 @@ data Options {
   min_records: MinRecords = survey.default_min_records,  // the smallest population
   min_repeats: MinRepeats = 3,  // the fewest records that make a mistake recurring
   min_percent: Percent = 1,  // and the least share of the collection's assessed records
-}
+} where report is not :decisions or decisions is not none, "--report decisions needs --decisions"
 
 Options is cli.Cli {
   file as "FILE", report as "-r --report", decisions as "--decisions FILE", gap as "--gap KM"
@@ -37,12 +37,13 @@ Options is cli.Cli {
 fn print_report(audited: Audit, file: read io.File?, options: Options) {
   threshold = Threshold { min_repeats: options.min_repeats, min_percent: options.min_percent }
   io.with_stdout(write => match options.report {
-    :summary => write(summary(audited, threshold))
+    :summary => write(summary(audited, threshold, options.decisions is not none))
     :records => listing.print(audited, file)
     :repairs => tables.repairs(audited)
     :species => tables.species(audited, write)
     :populations => tables.populations(audited, write)
     :collections => tables.collections(audited, threshold, write)
+    :decisions => tables.decisions(audited, write)
   })
 }
 

@@ -336,8 +336,12 @@ test "a middle that rounds to zero has no minus sign" with scenarios {
 test "an archive with no records has an empty report" with scenarios {
   with_tool(() => {
     expect run_command("", input: header).stdout.ends_with("Proposed repairs: none\n")
+    write_file("decided", "{header},decision")
     for report in Report.all {
-      expect run_command("-r {report.name}", input: "{header}\n\n").exit_code == 0
+      (command, input) = ("-r {report.name}", "{header}\n\n")
+      expect run_command(command, input: input).exit_code
+        == if report is :decisions { 2 } else { 0 }
+      expect run_command("{command} --decisions decided", input: input).exit_code == 0
     }
   })
 }
@@ -840,5 +844,108 @@ test "the decisions have to be in a file that can be read" with scenarios {
       == CommandResult { exit_code: 2, stderr: "specimens: \"x\": no such file or folder\n" }
     piped = run_command("in --decisions -", input: "{header},decision\n")
     expect piped.exit_code == 2 and piped.stdout == ""
+  })
+}
+
+test "the summary counts the reviewed records and the unused decisions" with scenarios {
+  decided = """
+    species,collection,latitude,longitude,decision
+    Mantella baroni,Old College,51.496,-0.176,wrong
+    Mantella baroni,Field,-12.5,49.2,right
+    Mantella baroni,Harbor,20.6,47.9,wrong
+
+    """
+
+  expected = """
+    10  records
+     6  accepted
+     4  questioned, 1 with a proposed repair
+     0  unassessed
+
+    Reviewed records: 1 right, 3 wrong
+    Unused decisions: 1
+
+    Recurring mistakes: none
+
+    Populations
+    species          records  collections  latitude  longitude  spread km  radius km
+    Mantella baroni        5            2   -20.120     47.680         48         69
+
+    Proposed repairs
+    line  species          collection   typed       proposed     mistake
+      10  Mantella baroni  Old College  20.2, 47.6  -20.2, 47.6  latitude lost its minus sign
+
+    """
+
+  check_review(mantellas, decided, "--min-records 3", CommandResult { stdout: expected })
+}
+
+test "a repeated row counts its records once, but counts each time that it's unused"
+    with scenarios {
+  with_tool(() => {
+    write_file("in", "{header}\n" + "a,A,1,2\n".repeat(1001) + "a,A,3,4\n".repeat(1002))
+    write_file(
+      "decided",
+      "{header},decision\n" + "a,A,1,2,right\na,A,3,4,wrong\na,B,1,2,wrong\n".repeat(1000),
+    )
+    expect run_command("in --decisions decided").stdout
+      .contains("\n\nReviewed records: 1,001 right, 1,002 wrong\nUnused decisions: 1,000\n\n")
+
+    write_file("decided", "{header},decision\n")
+    expect run_command("in --decisions decided").stdout
+      .contains("\n\nReviewed records: 0 right, 0 wrong\nUnused decisions: 0\n\n")
+  })
+}
+
+test "the decisions report has each row as it was written, with its count of records"
+    with scenarios {
+  archive = """
+    species,collection,latitude,longitude
+    "Hyla, sp.",A,-5.25,30
+    "Hyla, sp.",A,-5.250,30.0
+    "Hyla, sp.",,-5.25,30
+    "Hyla, sp.",A,-5.25,180
+    ,A,1,2
+    "Hyla, sp.",A,x,30
+
+    """
+
+  decided = """
+    species,collection,latitude,longitude,decision
+    " Hyla, sp. ",A,-5.25000001,30,Right
+    "Hyla, sp.",A,-5.25,30,right
+    "Hyla, sp.",A,-5.2500001,30,wrong
+    "Hyla, sp.",B,-5.25,30,
+    "Hyla, sp.",,-5.25,30,wrong
+    "hyla, sp.",A,-5.25,30,wrong
+    "Hyla, sp.",A,-5.25,-180,wrong
+    ,A,1,2,wrong
+    "Hyla, sp.",A,x,30,wrong
+
+    """
+
+  expected = """
+    line,species,collection,latitude,longitude,decision,records
+    2," Hyla, sp. ",A,-5.25000001,30,Right,2
+    3,"Hyla, sp.",A,-5.25,30,right,2
+    4,"Hyla, sp.",A,-5.2500001,30,wrong,0
+    6,"Hyla, sp.",,-5.25,30,wrong,1
+    7,"hyla, sp.",A,-5.25,30,wrong,0
+    8,"Hyla, sp.",A,-5.25,-180,wrong,0
+    9,,A,1,2,wrong,0
+    10,"Hyla, sp.",A,x,30,wrong,0
+
+    """
+
+  check_review(archive, decided, "--min-records 10 -r decisions", CommandResult {
+    stdout: expected,
+  })
+}
+
+test "there's no such report without the decisions" with scenarios {
+  with_tool(() => {
+    outcome = run_command("in -r decisions")
+    expect outcome.exit_code == 2 and outcome.stdout == ""
+    expect outcome.stderr.contains("--report decisions needs --decisions")
   })
 }

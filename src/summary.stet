@@ -8,8 +8,12 @@ import ./mistakes { Mistake }
 import ./tables
 import ./tally { Collection, Threshold }
 
-pub fn summary(audit: Audit, threshold: Threshold) -> Text {
-  totals(audit) + recurring_mistakes(audit, threshold) + populations(audit) + repairs(audit)
+pub fn summary(audit: Audit, threshold: Threshold, has_decisions: Bool) -> Text {
+  totals(audit)
+    + (if has_decisions { reviews(audit) } else { "" })
+    + recurring_mistakes(audit, threshold)
+    + populations(audit)
+    + repairs(audit)
 }
 
 fn totals(audit: Audit) -> Text {
@@ -26,6 +30,18 @@ fn totals(audit: Audit) -> Text {
   ]
 
   unicode.format_table(rows, [:right])
+}
+
+fn reviews(audit: Audit) -> Text {
+  var right = 0, wrong = 0, unused = 0
+  for index, entry in audit.decisions.entries {
+    if entry.decision is :right { right += audit.reviewed[index] }
+    if entry.decision is :wrong { wrong += audit.reviewed[index] }
+    unused += Int(audit.records_for(index) == 0)
+  }
+
+  "\nReviewed records: {right.with_commas()} right, {wrong.with_commas()} wrong\n"
+    + "Unused decisions: {unused.with_commas()}\n"
 }
 
 data Recurrence { collection: Size, mistake: Mistake, count: Int, out_of: Int }

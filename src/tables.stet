@@ -77,6 +77,13 @@ pub fn collections(audit: Audit, threshold: Threshold, write: fn([u8]) fails io.
   }
 }
 
+pub fn decisions(audit: Audit, write: fn([u8]) fails io.Error) {
+  write("line,species,collection,latitude,longitude,decision,records\n")
+  for index, entry in audit.decisions.entries {
+    write(concat(["{entry.line}", entry.cells, ",{audit.records_for(index)}\n"]))
+  }
+}
+
 fn mistake_names(listed: [Mistake], separator: Str) -> Text {
   listed.map(mistake => mistake.name).join(separator)
 }
