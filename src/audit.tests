@@ -1,7 +1,8 @@
 import random
 import system { FakeDisk, FakeStdout }
 import ./assess
-import ./helpers { header }
+import ./helpers { dealt, header }
+import ./labels
 import ./listing
 import ./made_up
 import ./plain
@@ -21,7 +22,12 @@ table Line    | text: Str {
 }
 
 fn printed(report: Report, piece_bytes: Size, is_file: Bool, rules: Rules = Rules {}) -> List<u8> {
-  request = Request { report, rules, piece_bytes }
+  var request = Request { report, rules, piece_bytes }
+  has_decisions = Fs.files.has("decided")
+  if has_decisions {
+    request.decisions = Frozen.of(labels.read(io.open("decided"), piece_bytes))
+  }
+
   file = io.open("in")
   audit = if is_file {
     Audit.of_file(file, request)
@@ -32,7 +38,7 @@ fn printed(report: Report, piece_bytes: Size, is_file: Bool, rules: Rules = Rule
   threshold = tally.Threshold { min_repeats: 3, min_percent: 1 }
   Stdout.out.clear()
   io.with_stdout(write => match report {
-    :summary => write(summary.summary(audit, threshold, has_decisions: false))
+    :summary => write(summary.summary(audit, threshold, has_decisions))
     :records => listing.print(audit, file)
     :repairs => tables.repairs(audit)
     :species => tables.species(audit, write)
@@ -60,19 +66,51 @@ test "a broken quote is reported by its line in the file" {
   expect listed(each(1, 30, 1000)) fails rows.BadQuote { line: 22, fault: :unclosed }
 }
 
-test "every report is the plain version's, however the input is read" (seed: u32, size: u16) {
+fn check_against_plain(seed: u32, size: u16, has_decisions: Bool) {
   var rng = random.new(seed)
   input = made_up.archive(edit rng, 60)
   rules = Rules { min_records: 5 }
   Fs.files["in"] = copy input.bytes
   piece_bytes = 1 + Int(size) % 3000
   is_file = rng.below(4) > 0
-  for name, rows in plain.reports(input, rules) {
+  decided: Text? = if has_decisions { made_up.decisions(edit rng, input) } else { none }
+  if decided is some(text) {
+    Fs.files["decided"] = "{header},decision\n{text}".into_bytes()
+  }
+
+  for name, rows in plain.reports(input, rules, decided) {
     report = Report.from_name(name) else panic("it's a report")
     expect printed(report, piece_bytes, is_file, rules).cut('\n').1 == rows.bytes
   }
 
   expect printed(:summary, piece_bytes, is_file, rules) == printed(:summary, 1 << 20, false, rules)
+}
+
+test "every report is the plain version's, however the input is read" (seed: u32, size: u16) {
+  check_against_plain(seed, size, has_decisions: false)
+}
+
+test "and with decisions too" (seed: u32, size: u16) {
+  check_against_plain(seed, size, has_decisions: true)
+}
+
+test "decisions about some species change nothing about another" (seed: u32, size: u16) {
+  var rng = random.new(seed)
+  positions = made_up.positions(edit rng, 40)
+  (before, own, after) =
+    (dealt("frog", "AB", positions), dealt("newt", "AB", positions), dealt("toad", "AB", positions))
+  Fs.files["in"] = "{header}\n{before}{own}{after}".into_bytes()
+  report = each(Report.records, Report.repairs, Report.populations)
+  undecided = rows_of_newts(report, 1 + Int(size) % 3000)
+  decided = made_up.decisions(edit rng, "{header}\n{before}{after}")
+  unused = made_up.pick(edit rng, ["", "newt,Z,1,2,wrong\n"].list())
+  Fs.files["decided"] = "{header},decision\n{unused}{decided}".into_bytes()
+  expect rows_of_newts(report, 1 + Int(size) % 3000) == undecided
+}
+
+fn rows_of_newts(report: Report, piece_bytes: Size) -> List<Text> {
+  text = printed(report, piece_bytes, true).utf8_lossy()
+  text.lines().filter(line => line.contains("newt,")).map(line => copy line)
 }
 
 test "a quoted cell that looks like rows doesn't fool the cuts" {

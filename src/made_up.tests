@@ -1,9 +1,12 @@
 // Generates species and whole archives, favoring what real ones seldom have.
 import random { Rng }
+import ./batch { place_of, with_name }
 import ./degrees
 import ./globe { Position }
 import ./helpers { at }
+import ./layout { Layout }
 import ./records { Decision }
+import ./rows
 
 pub fn pick<T: Copy>(edit rng: Rng, choices: [T]) -> T { choices[rng.below(choices.size)] }
 
@@ -93,6 +96,38 @@ pub fn archive(edit rng: Rng, most_records: Size) -> Text {
   ]
   header = columns.map(column => headings[column]).join(separator)
   "{header}{ending}{lines.join(ending)}{if rng.below(2) == 0 { ending } else { "" }}"
+}
+
+// Returns rows of species, collection, latitude, longitude and decision, with no header. They're
+// copied from an archive's, even its damaged ones, and none would be refused.
+pub fn decisions(edit rng: Rng, input: Str) -> Text {
+  (header, body) = input.cut('\n')
+  layout = Layout.of(header.trim_suffix("\r"))
+  dialect = layout.dialect
+  var made = Map<(List<u8>, List<u8>, Position), Decision>(), lines = List<Text>()
+  rows.each_row(body else "", dialect, 2, row => {
+    (species, north, east) =
+      (row.cell(layout.species), row.cell(layout.latitude), row.cell(layout.longitude))
+    collection = if rng.below(20) == 0 { "elsewhere".bytes } else { row.cell(layout.collection) }
+    position = place_of(north, east, dialect).1
+    key = (
+      with_name(species, dialect, name => copy name),
+      with_name(collection, dialect, name => copy name),
+      position,
+    )
+    chosen = made.get_or_insert(key, decision(edit rng))
+    if chosen is :right and not position.is_usable() { return }
+    var line = List<u8>()
+    for cell in [species, collection, north, east] {
+      dialect.copy_cell(cell, edit line)
+      line.push(',')
+    }
+
+    lines.push("{line.utf8_lossy()}{chosen.word}\n")
+  })
+
+  rng.shuffle(edit lines)
+  lines.join("")
 }
 
 fn as_cell(text: Str, is_tsv: Bool) -> Text {

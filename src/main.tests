@@ -444,16 +444,21 @@ fn rewritten(rewrite: Rewrite) -> Text {
   careless().trim_suffix("gecko,Kew,17,-179.5\n").replace("frog", rewrite.species) + rewrite.ending
 }
 
-// Runs the command again and again, and rewrites its input before each file operation in turn.
-fn outcomes_of_rewrites(command: Str, before: Str, after: Str) -> List<CommandResult> {
+// Runs the command again and again, and rewrites a file before each file operation in turn.
+fn outcomes_of_rewrites(
+  command: Str,
+  before: Str,
+  after: Str,
+  file: Str = "in",
+) -> List<CommandResult> {
   var outcomes = List<CommandResult>()
   loop {
-    write_file("in", before)
+    write_file(file, before)
     (outcome, written) = sim.pause_at_file_operation(
       outcomes.size + 1,
       1m,
       () => run_command(command),
-      _ => write_file("in", after),
+      _ => write_file(file, after),
     )
 
     if written is none { return outcomes }
@@ -947,5 +952,31 @@ test "there's no such report without the decisions" with scenarios {
     outcome = run_command("in -r decisions")
     expect outcome.exit_code == 2 and outcome.stdout == ""
     expect outcome.stderr.contains("--report decisions needs --decisions")
+  })
+}
+
+test "decisions that change as they're read are read again, and never mixed" with scenarios {
+  command = "in --decisions decided -r decisions"
+  after = "{header},decision\n{"frog,Kew,19,47.6,wrong\n".repeat(5)}"
+  before = each(after.replace("wrong", "right"), after.trim_suffix("ng\n"), "{after}a,A,1,2,right")
+  scenarios.run(() => main_in_pieces(60), autostart: false, files: [("in", small)], () => {
+    write_file("decided", before)
+    was = run_command(command)
+    write_file("decided", after)
+    now = run_command(command)
+    outcomes = outcomes_of_rewrites(command, before, after, file: "decided")
+    noticed = outcomes.count(outcome => outcome == now)
+    expect noticed >= 4 and outcomes[noticed..].all(outcome => outcome == was)
+  })
+}
+
+test "decisions that keep changing get no report" with scenarios {
+  with_tool(() => {
+    write_file("archive", small)
+    process = start_command("archive --decisions in")
+    var decided = "{header},decision\n"
+    while rewrite_before(1, decided) { decided.add("frog,Kew,19,47.6,wrong\n") }
+    outcome = finish(process)
+    expect outcome.exit_code == 2 and outcome.stdout == ""
   })
 }

@@ -186,11 +186,24 @@ pub fn population_at(range: [Established], position: Position, reach: Reach) -> 
   })
 }
 
-pub fn repairs(range: [Established], typed: Position, reach: Reach) -> List<Repair> {
+// Spells each place on the globe in just one way.
+fn spelled(position: Position) -> (Int, Int) {
+  is_pole = Int(position.latitude).abs() == 900_000_000
+  (position.latitude, if is_pole { 0 } else { Int(position.longitude).floor_mod(3_600_000_000) })
+}
+
+pub fn repairs(
+  range: [Established],
+  typed: Position,
+  reach: Reach,
+  decision: Decision = :undecided,
+) -> List<Repair> {
   var found = List<Repair>()
-  if population_at(range, typed, reach) is not none { return found }
+  if decision is :right { return found }
+  if decision is :undecided and population_at(range, typed, reach) is not none { return found }
   for mistake in Mistake.all {
     position = mistake.undo(typed) else continue
+    if decision is :wrong and spelled(position) == spelled(typed) { continue }
     population = population_at(range, position, reach) else continue
     if found.all(earlier => earlier.position != position) {
       found.push(Repair { mistake, position, population })
@@ -206,6 +219,7 @@ data Specimen {
   species: List<u8> = [],
   collection: List<u8> = [],
   position: Position? = none,
+  decision: Decision = :undecided,
   verdict: Text = "",
   repairs: List<Repair> = [],
 }
@@ -266,14 +280,43 @@ fn name_cell(name: [u8]) -> Text {
 
 fn angle_cell(angle: F64) -> Text { angle.to_fixed(3).replace("-0.000", "0.000") }
 
+fn Specimen.applies_to(self, other: Specimen) -> Bool {
+  not @species.is_empty()
+    and @position is not none
+    and @species == other.species
+    and @collection == other.collection
+    and @position == other.position
+}
+
+// Gives the specimens their decisions, and returns the rows of that report.
+fn decide(edit specimens: [Specimen], decided: Str) -> Text {
+  layout = Layout.of("species,collection,latitude,longitude,decision")
+  var report = ""
+  rows.each_row(decided, :csv, 2, row => {
+    word = row.cell(4).utf8_lossy()
+    decision = Decision.from_name(word) else return
+    subject = specimen_in(row, layout)
+    for edit specimen in specimens {
+      if subject.applies_to(specimen) { specimen.decision = decision }
+    }
+
+    cells = List.filled_by(5, column => row.cell(column).utf8_lossy()).join(",")
+    report.add("{row.line},{cells},{specimens.count(specimen => subject.applies_to(specimen))}\n")
+  })
+
+  report
+}
+
 // Returns the rows of each CSV report, by its name, with the default threshold for a habit.
-pub fn reports(input: Str, rules: Rules) -> Map<Text, Text> {
+// `decided` has valid rows, as `made_up.decisions` writes them.
+pub fn reports(input: Str, rules: Rules, decided: Str? = none) -> Map<Text, Text> {
   (header, body) = input.cut('\n')
   layout = Layout.of(header.trim_suffix("\r"))
   reach = Reach.new(rules.gap_km)
   var specimens = List<Specimen>()
   rows.each_row(body else "", layout.dialect, 2, row => specimens.push(specimen_in(row, layout)))
 
+  decisions = decide(edit specimens, decided else "")
   var ranges = Map<List<u8>, List<Established>>()
   for species, own in specimens.group_by(specimen => copy specimen.species) {
     points = own.filter_map(specimen => {
@@ -282,7 +325,7 @@ pub fn reports(input: Str, rules: Rules) -> Map<Text, Text> {
         return none
       }
 
-      Point { position, collection: specimen.collection }
+      Point { position, collection: specimen.collection, decision: specimen.decision }
     })
 
     ranges[species] = established(points, rules)
@@ -292,8 +335,13 @@ pub fn reports(input: Str, rules: Rules) -> Map<Text, Text> {
   for edit specimen in specimens {
     range = ranges.get(specimen.species) else panic("every species has a range")
     if specimen.position is some(typed) {
-      specimen.verdict = verdict(typed, specimen.species, range, reach)
-      specimen.repairs = repairs(range, typed, reach)
+      specimen.verdict = match specimen.decision {
+        :undecided => verdict(typed, specimen.species, range, reach)
+        :right => "accepted,reviewed as right"
+        :wrong => "questioned,reviewed as wrong"
+      }
+
+      specimen.repairs = repairs(range, typed, reach, specimen.decision)
     }
 
     records.add("{specimen.cells},{specimen.verdict}\n")
@@ -334,11 +382,14 @@ pub fn reports(input: Str, rules: Rules) -> Map<Text, Text> {
     collections.add(",{recurring.join(" ")}\n")
   }
 
-  Map.of_pairs([
+  var by_name: Map<Text, Text> = Map.of_pairs([
     ("records", records),
     ("repairs", repairs_made),
     ("species", species_rows),
     ("populations", populations),
     ("collections", collections),
   ])
+
+  if decided is not none { by_name["decisions"] = decisions }
+  by_name
 }
