@@ -163,6 +163,16 @@ pub proof fn findings_count_records(
         == assessor.count(species, has_name, status, collection)
     }
   } by {
+    prove count_found(findings, species, status, collection) == found.count(record => {
+      verdict_on(species, record, has_name, range).status == status
+        and (collection is none or species.collections.get(record) == collection)
+    })
+
+    prove assessor.count(species, has_name, status, collection) == outside.count(record => {
+      verdict_on(species, record, has_name, range).status == status
+        and (collection is none or species.collections.get(record) == collection)
+    })
+
     permutation_filter(found, outside, record => {
       verdict_on(species, record, has_name, range).status == status
         and (collection is none or species.collections.get(record) == collection)

@@ -20,6 +20,9 @@ pub type Decisions {
   pub readonly collections: Names = Names.new(),
   by_species: Map<List<u8>, Map<Spot, Size>> = Map(),
 }
+  claim every _, spots in @by_species {
+    every _, first in spots { first < @entries.size }
+  }
 
 pub fn Decisions.new() -> Decisions { Decisions {} }
 
@@ -34,6 +37,24 @@ pub data Contradiction { earlier_line: Int }
 
 // An entry with no subject applies to nothing.
 pub fn Decisions.add(edit self, take entry: Entry, subject: Subject?) {
+  // Its subject gets its decision, nothing else gets one, and no earlier decision is overturned.
+  claim if succeeds {
+    every species: List<u8> {
+      every collection: u32 {
+        every position: Position {
+          (now, was) =
+            (@about(species, collection, position), (old self).about(species, collection, position))
+          is_subject = subject is some(about)
+            and about.species == species
+            and about.position == position
+            and @collections.listed().get(collection) == about.collection
+          now == (if is_subject { (old entry).decision } else { was })
+            and (was is :undecided or now == was)
+        }
+      }
+    }
+  }
+
   var first = @entries.size
   if subject is some(about) {
     spot = Spot { collection: @collections.number(about.collection), position: about.position }

@@ -67,6 +67,16 @@ fn Desk.page(edit self, number: u32, take origin: Origin) -> Page {
   Page { number, records: @batch.records.size(), lines: @batch.lines, origin }
 }
 
+fn Desk.judge_sample(edit self) {
+  claim @sample.specimens == old @sample.specimens and @sample.name == old @sample.name
+  claim @decisions.value.are_applied_to(@sample.name, @sample.records)
+  claim @assessor.surveyor.is_survey_of(@sample.records.positions)
+  claim @assessor.has_judged(@sample.records, not @sample.name.is_empty())
+
+  @sample.review(@decisions.value, edit @ledger.reviewed)
+  @assessor.assess(@sample.records, not @sample.name.is_empty())
+}
+
 // Assesses the sample, whose records are in this file.
 pub fn Desk.assess_in_file(edit self, file: io.File) {
   claim if succeeds {
@@ -74,8 +84,7 @@ pub fn Desk.assess_in_file(edit self, file: io.File) {
       and @ledger.entered_species == old @ledger.entered_species + @sample.marks()
   }
 
-  @sample.review(@decisions.value, edit @ledger.reviewed)
-  @assessor.assess(@sample.records, not @sample.name.is_empty())
+  @judge_sample()
   @ledger.enter(@sample, @assessor, (record, edit out) => {
     row = @sample.row(record)
     if @last_read.start <= row.start and row.end <= @last_read.end {
@@ -101,8 +110,7 @@ fn quote_row(bytes: [u8], layout: Layout, edit out: List<u8>) {
 pub fn Desk.assess_in_pages(edit self, pages: [Page]) {
   claim @ledger.entered == old @ledger.entered + @sample.specimens
 
-  @sample.review(@decisions.value, edit @ledger.reviewed)
-  @assessor.assess(@sample.records, not @sample.name.is_empty())
+  @judge_sample()
   @ledger.enter(@sample, @assessor, (record, edit out) => {
     id = @sample.id(record)
     :kept(quotes) = pages[id.page].origin else panic("a stream's cells are kept for its repairs")

@@ -164,7 +164,18 @@ pub fn Surveyor.survey(edit self, species: Records) {
     }
   }
 
-  prove @records.directions() == positions.map(position => position.counted())
+  prove every members in @members {
+    every member in members {
+      member < positions.size
+        and species.decision(member) is not :wrong
+        and @records.direction(member) == positions[member].counted()
+    }
+  }
+
+  prove every members in @members {
+    pick(@records.directions(), members)
+      == pick(positions.map(position => position.counted()), members)
+  }
 }
 
 // Takes this many records to have no populations.
