@@ -1,12 +1,11 @@
 # Notes
 
 ## Open questions about the spec
-- **Should `right` be refused for a coordinate beyond ±180?** Such a decision applies to nothing, but its position is also off the globe. Today it's refused, since otherwise a record that was called right would still be questioned.
-- **Can two rows contradict each other if they could never apply to a record,** as with a blank species or an unreadable coordinate? Today they can't, and both count as unused.
+- **May `--output` replace the file of decisions?** The ticket says that a file that's there is replaced without asking, but rule 2 outranks that for my originals. Today the file of decisions counts as one, since nothing else remembers them, so it's refused as the archive is.
 
 ## Rules that must always hold
 1. Every record appears exactly once, as accepted, questioned or unassessed.
-2. My originals are never altered: the file stays as it is, and the CSV reports quote its cells as they were written.
+2. My originals are never altered: the file stays as it is, and the CSV reports quote its cells as they were written. So `--output` never replaces the archive or the file of decisions.
 3. A repair is proposed only if it lands within an established population of that record's species. It's within the population that it names, and within no lower-numbered one.
 4. A repair only swaps the two coordinates or restores minus signs, and an accepted record never gets one.
 5. A population that spans the date line is one population, whoever collected each side.
@@ -18,6 +17,8 @@
 8. A record that I called right is always accepted and never gets a repair. One that I called wrong is always questioned.
 9. The populations are exactly those that I'd get by deleting the wrong records from the archive and keeping my other decisions.
 10. A species with no decided record gets exactly the verdicts, populations and repairs that it gets without `--decisions`.
+11. After a run that exits with 0, the file that `--output` names holds exactly the bytes that the same run would have printed without the option.
+12. That file never holds part of a report, even if I interrupt the run. After a failure it's as it was, or still absent.
 
 ## Other rules
 - A population is established by 10 records that are linked by steps of at most 500 km, and that aren't a mistyped copy of a better supported population. Both numbers are options.
@@ -38,10 +39,14 @@
 - Coordinates are rounded to seven decimal places, and proposed ones are printed without trailing zeros. The summary shows typed ones that way too.
 - A middle is printed to three decimal places, and one that rounds to zero is 0.000, with no minus sign.
 - Names are compared byte for byte, without the spaces around them. They needn't be UTF-8, and the order of the records changes no verdict.
-- If a file changes during the audit, it's read again from the start, even if it seemed broken. That's done just once, so that a file that keeps growing still gets a report, with a warning and exit code 3. A change is noticed by the file's size or time, so a writer that pauses for a whole reading goes unseen. The records report reads the file once more as it prints, so rows that were added since the audit are left out.
+- If a file changes during the audit, it's read again from the start, even if it seemed broken. That's done just once, so that a file that keeps growing still gets a printed report, with a warning and exit code 3. A change is noticed by the file's size or time, so a writer that pauses for a whole reading goes unseen. The records report reads the file once more as it prints, so rows that were added since the audit are left out.
 - A wrong record's repair leaves it at the same place, and so isn't proposed, if it changes nothing, turns a longitude of 180 into -180, or changes only the longitude at a pole.
 - The decisions are read before the archive, so their fault is the one that's reported if both have one. A row with the wrong number of cells is refused even if it seems to have no decision. `right` off the globe or at 0, 0 is refused even if its species is blank. `--decisions -` is a bad option.
+- `right` for a coordinate beyond ±180 is refused, as off the globe. `wrong` there is just unused.
+- Rows that can never apply to a record, as with a blank species or an unreadable coordinate, don't contradict each other. Both count as unused.
 - If the file of decisions changes while it's read, it's read once more. If it changes then too, it counts as unreadable.
+- A report is saved only by a run that exits with 0. One that is or may be incomplete isn't saved, and standard error says so after its usual message. A run that fails leaves no stray file, and no folder is created.
+- A report that can't be saved exits with 3, and the message names the file. That goes for an output that's one of the inputs too. It's found out after the audit, so a fault in an input is the one that's reported.
 - Blank lines aren't records. A record's `line` is the line of the file that it starts on.
 - A header with a tab makes the file tab-separated, and quotes then mean nothing. In CSV, a quote inside an unquoted cell is an ordinary character.
 - CSV reports don't escape cells that a spreadsheet would run as formulas, since that would alter the originals.
