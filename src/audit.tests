@@ -5,6 +5,7 @@ import ./helpers { dealt, header }
 import ./labels
 import ./listing
 import ./made_up
+import ./output
 import ./plain
 import ./tables
 import ./summary
@@ -37,14 +38,14 @@ fn printed(report: Report, piece_bytes: Size, is_file: Bool, rules: Rules = Rule
 
   threshold = tally.Threshold { min_repeats: 3, min_percent: 1 }
   Stdout.out.clear()
-  io.with_stdout(write => match report {
-    :summary => write(summary.summary(audit, threshold, has_decisions))
-    :records => listing.print(audit, file)
-    :repairs => tables.repairs(audit)
-    :species => tables.species(audit, write)
-    :populations => tables.populations(audit, write)
-    :collections => tables.collections(audit, threshold, write)
-    :decisions => tables.decisions(audit, write)
+  output.print((edit out) => match report {
+    :summary => out.add(summary.summary(audit, threshold, has_decisions))
+    :records => listing.write(audit, file, edit out)
+    :repairs => tables.repairs(audit, edit out)
+    :species => tables.species(audit, edit out)
+    :populations => tables.populations(audit, edit out)
+    :collections => tables.collections(audit, threshold, edit out)
+    :decisions => tables.decisions(audit, edit out)
   })
 
   Stdout.out
@@ -124,17 +125,21 @@ test "a file is cut where no row is tidy, or where one is very long" {
   expect printed(:species, 10_000, true) == printed(:species, 1 << 20, false)
 }
 
+fn print_records(audit: Audit, file: io.File) {
+  output.print((edit out) => listing.write(audit, file, edit out))
+}
+
 test "the records report stops if the file was rewritten, but not if it only grew" {
   text = "{header}\n{"frog,A,1,2\n".repeat(20)}"
   Fs.files["in"] = copy text.bytes
   file = io.open("in")
   audit = Audit.of_file(file, Request { report: :records, rules: Rules {}, piece_bytes: 50 })
   io.open_to_write("in").add("toad,A,1,2\n")
-  listing.print(audit, file)
+  print_records(audit, file)
   expect Stdout.out.ends_with("21,,frog,A,1,2,accepted,\n")
 
   io.open_to_write("in").write_at(text.size - 2, "3")
-  expect listing.print(audit, file) fails io.Error { reason: :changed, .. }
+  expect print_records(audit, file) fails io.Error { reason: :changed, .. }
 }
 
 test "the roll call refuses a lost page, a lost desk or a species that wasn't assessed" {

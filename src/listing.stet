@@ -5,6 +5,7 @@ import io
 import ./assess { Verdict }
 import ./audit { Audit }
 import ./layout { Layout }
+import ./output { Output }
 import ./page { Page }
 import ./quoting { Plan, Quotes, stride }
 import ./scan { Cell, Scanner, Window }
@@ -31,16 +32,16 @@ locked port Sheets = Spares<Sheet> { borrow, give_back }
 locked port Readings = Spares<Box<Reading>> { borrow, give_back }
 
 // `file` has the archive, unless it was a stream.
-pub fn print(audit: Audit, file: read io.File?) {
-  Stdout.write("{quoting.headings},status,reason\n")
+pub fn write(audit: Audit, file: read io.File?, edit out: Output) {
+  out.add("{quoting.headings},status,reason\n")
   with Sheets = Spares<Sheet> {}, Readings = Spares<Box<Reading>> {} {
-    _ = cores.fold(
+    out = cores.fold(
       audit.pages,
       :in_order,
-      0,
+      out.take(),
       listed => render(listed, audit.layout, file),
-      (edit _, take sheet) => {
-        Stdout.write(sheet.bytes[..sheet.size])
+      (edit to, take sheet) => {
+        to.add(sheet.bytes[..sheet.size])
         Sheets.give_back(sheet)
       },
     )

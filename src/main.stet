@@ -8,6 +8,7 @@ import ./labels { BadLine }
 import ./layout { BadHeader }
 import ./ledger { Report }
 import ./listing
+import ./output { Output }
 import ./pieces
 import ./rows { BadQuote }
 import ./summary { summary }
@@ -34,17 +35,17 @@ Options is cli.Cli {
   file as "FILE", report as "-r --report", decisions as "--decisions FILE", gap as "--gap KM"
 }
 
-fn print_report(audited: Audit, file: read io.File?, options: Options) {
+fn write_report(audited: Audit, file: read io.File?, options: Options, edit out: Output) {
   threshold = Threshold { min_repeats: options.min_repeats, min_percent: options.min_percent }
-  io.with_stdout(write => match options.report {
-    :summary => write(summary(audited, threshold, options.decisions is not none))
-    :records => listing.print(audited, file)
-    :repairs => tables.repairs(audited)
-    :species => tables.species(audited, write)
-    :populations => tables.populations(audited, write)
-    :collections => tables.collections(audited, threshold, write)
-    :decisions => tables.decisions(audited, write)
-  })
+  match options.report {
+    :summary => out.add(summary(audited, threshold, options.decisions is not none))
+    :records => listing.write(audited, file, edit out)
+    :repairs => tables.repairs(audited, edit out)
+    :species => tables.species(audited, edit out)
+    :populations => tables.populations(audited, edit out)
+    :collections => tables.collections(audited, threshold, edit out)
+    :decisions => tables.decisions(audited, edit out)
+  }
 }
 
 const bad_input = 1
@@ -83,7 +84,7 @@ fn run(options: Options, piece_bytes: Size) -> u8 {
     }
   }
 
-  print_report(audited, file, options) catch e {
+  output.print((edit out) => write_report(audited, file, options, edit out)) catch e {
     return io.report(incomplete, "specimens: the report is incomplete: {e}")
   }
 

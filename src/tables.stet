@@ -1,21 +1,27 @@
 // The reports that are written as CSV, apart from the one in listing.stet.
 import cores
-import io
 import ./audit { Audit }
 import ./degrees
 import ./globe
 import ./mistakes { Mistake }
+import ./output { Output }
 import ./page { Page, Proposal }
 import ./quoting
 import ./range { Population }
 import ./rows
 import ./tally { Tally, Threshold }
 
-// Prints a row for every proposed repair. A record that has several has a row for each.
-pub fn repairs(audit: Audit) {
-  Stdout.write("{quoting.headings},mistake,proposed_latitude,proposed_longitude,")
-  Stdout.write("population,km_from_middle\n")
-  _ = cores.fold(audit.pages, :in_order, 0, repair_rows, (edit _, take text) => Stdout.write(text))
+// Writes a row for every proposed repair. A record that has several has a row for each.
+pub fn repairs(audit: Audit, edit out: Output) {
+  out.add("{quoting.headings},mistake,proposed_latitude,proposed_longitude,")
+  out.add("population,km_from_middle\n")
+  out = cores.fold(
+    audit.pages,
+    :in_order,
+    out.take(),
+    repair_rows,
+    (edit to, take text) => to.add(text),
+  )
 }
 
 fn repair_rows(listed: Page) -> List<u8> {
@@ -39,18 +45,18 @@ fn repair_rows(listed: Page) -> List<u8> {
   out
 }
 
-pub fn species(audit: Audit, write: fn([u8]) fails io.Error) {
-  write("species,{tally_headings},populations\n")
+pub fn species(audit: Audit, edit out: Output) {
+  out.add("species,{tally_headings},populations\n")
   for listed in audit.species {
-    write(named_row(listed.name, "{tally_cells(listed.tally)},{listed.populations.size}"))
+    out.add(named_row(listed.name, "{tally_cells(listed.tally)},{listed.populations.size}"))
   }
 }
 
-pub fn populations(audit: Audit, write: fn([u8]) fails io.Error) {
-  write("species,population,records,collections,latitude,longitude,spread_km,radius_km\n")
+pub fn populations(audit: Audit, edit out: Output) {
+  out.add("species,population,records,collections,latitude,longitude,spread_km,radius_km\n")
   for listed in audit.species {
     for index, population in listed.populations {
-      write(named_row(listed.name, "{index + 1},{population_cells(population).join(",")}"))
+      out.add(named_row(listed.name, "{index + 1},{population_cells(population).join(",")}"))
     }
   }
 }
@@ -67,20 +73,20 @@ pub fn population_cells(population: Population) -> List<Text> {
   ]
 }
 
-pub fn collections(audit: Audit, threshold: Threshold, write: fn([u8]) fails io.Error) {
-  write("collection,{tally_headings},{mistake_names(Mistake.all, ",")},recurring\n")
+pub fn collections(audit: Audit, threshold: Threshold, edit out: Output) {
+  out.add("collection,{tally_headings},{mistake_names(Mistake.all, ",")},recurring\n")
   for (number, collection) in audit.collections {
     counts = collection.mistakes.map(count => "{count}").join(",")
     recurring = mistake_names(collection.recurring(threshold), " ")
     cells = "{tally_cells(collection.tally)},{counts},{recurring}"
-    write(named_row(audit.collection_names[number], cells))
+    out.add(named_row(audit.collection_names[number], cells))
   }
 }
 
-pub fn decisions(audit: Audit, write: fn([u8]) fails io.Error) {
-  write("line,species,collection,latitude,longitude,decision,records\n")
+pub fn decisions(audit: Audit, edit out: Output) {
+  out.add("line,species,collection,latitude,longitude,decision,records\n")
   for index, entry in audit.decisions.entries {
-    write(concat(["{entry.line}", entry.cells, ",{audit.records_for(index)}\n"]))
+    out.add(concat(["{entry.line}", entry.cells, ",{audit.records_for(index)}\n"]))
   }
 }
 
