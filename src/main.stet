@@ -1,4 +1,4 @@
-// The command: reads an archive, audits it and prints a report. It never writes a file.
+// The command: reads an archive, audits it, and prints or saves a report.
 import cli
 import io
 import ./audit { Audit, Request }
@@ -8,7 +8,7 @@ import ./labels { BadLine }
 import ./layout { BadHeader }
 import ./ledger { Report }
 import ./listing
-import ./output { Output }
+import ./output { Incomplete, Output }
 import ./pieces
 import ./rows { BadQuote }
 import ./summary { summary }
@@ -16,14 +16,15 @@ import ./survey { MinRecords, Rules }
 import ./tables
 import ./tally { MinRepeats, Percent, Threshold }
 
-// The originals are never altered: opening an input to read it is all that's done to any file.
-claim never uses files except [files.read]
+// The originals are never altered: but for saving the report, files are only read.
+claim never uses files except [files.read, output.save, output.Output.add]
 
 // Finds specimen records with swapped coordinates or missing minus signs, and proposes repairs.
 // FILE is CSV or tab-separated, with columns for species, collection, latitude and longitude.
 data Options {
   file: cli.FileOrDash?,
   report: Report = :summary,  // what to print
+  output: cli.FileOrDash?,  // save the report here instead, if the run succeeds
   decisions: cli.File?,  // a report with a decision column, which says right or wrong
   gap: Kilometers = survey.default_gap_km,  // the longest step between records of one population
   min_records: MinRecords = survey.default_min_records,  // the smallest population
@@ -32,7 +33,11 @@ data Options {
 } where report is not :decisions or decisions is not none, "--report decisions needs --decisions"
 
 Options is cli.Cli {
-  file as "FILE", report as "-r --report", decisions as "--decisions FILE", gap as "--gap KM"
+  file as "FILE",
+  report as "-r --report",
+  output as "-o --output FILE",
+  decisions as "--decisions FILE",
+  gap as "--gap KM"
 }
 
 fn write_report(audited: Audit, file: read io.File?, options: Options, edit out: Output) {
@@ -65,6 +70,47 @@ fn read_input(
   (Audit.of_file(file, request), file)
 }
 
+fn report_cut_short(cause: io.Error) -> u8 {
+  io.report(incomplete, "specimens: the report is incomplete: {cause}")
+}
+
+fn report_kept_changing() -> u8 {
+  io.report(incomplete, "specimens: the report may be incomplete: the file kept changing")
+}
+
+fn print_report(audited: Audit, file: read io.File?, options: Options) -> u8 {
+  output.print((edit out) => write_report(audited, file, options, edit out)) catch e {
+    return report_cut_short(e)
+  }
+
+  if audited.kept_changing { report_kept_changing() } else { 0 }
+}
+
+// Whether the path leads to the archive or the file of decisions, under any name. There's no `file`
+// for standard input that was partly read already, even if it's redirected from one.
+fn is_input(path: Path, file: read io.File?, options: Options) -> Bool {
+  found = io.stat(path) else return false
+  (file is some(opened) and opened.stat().is_same_file(found))
+    or io.is_same_file(options.file?.path() else "/dev/stdin", path)
+    or (options.decisions?.path() is some(decided) and io.is_same_file(decided, path))
+}
+
+fn save_report(audited: Audit, file: read io.File?, options: Options, target: cli.File) -> u8 {
+  not_saved: LogLine = "specimens: the report wasn't saved to {target}"
+  if audited.kept_changing { return io.report(report_kept_changing(), not_saved) }
+  path = target.path()
+  {
+    if is_input(path, file, options) { return io.report(incomplete, "{not_saved}: it's an input") }
+    output.save(path, (edit out) => write_report(audited, file, options, edit out))
+    0
+  } catch e {
+    match e {
+      Incomplete(stopped) => io.report(report_cut_short(stopped.cause), not_saved)
+      io.Error(reason) => io.report(incomplete, "{not_saved}: {reason}")
+    }
+  }
+}
+
 fn run(options: Options, piece_bytes: Size) -> u8 {
   var decided = Frozen.of(Decisions.new())
   if options.decisions is some(named) {
@@ -84,15 +130,11 @@ fn run(options: Options, piece_bytes: Size) -> u8 {
     }
   }
 
-  output.print((edit out) => write_report(audited, file, options, edit out)) catch e {
-    return io.report(incomplete, "specimens: the report is incomplete: {e}")
+  if options.output?.file() is some(target) {
+    save_report(audited, file, options, target)
+  } else {
+    print_report(audited, file, options)
   }
-
-  if audited.kept_changing {
-    return io.report(incomplete, "specimens: the report may be incomplete: the file kept changing")
-  }
-
-  0
 }
 
 fn main() -> u8 {

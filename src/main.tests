@@ -980,3 +980,162 @@ test "decisions that keep changing get no report" with scenarios {
     expect outcome.exit_code == 2 and outcome.stdout == ""
   })
 }
+
+const frogs = """
+  species,collection,latitude,longitude
+  Mantella baroni,Harbor,-20.1,47.5
+  Mantella baroni,Harbor,-20.6,47.9
+  Mantella baroni,Field,-19.7,47.2
+  Mantella baroni,Field,-20.30,48.1
+  Mantella baroni,"Old College, Leeds",20.20,47.6
+  Mantella baroni,Field,,
+  Rhinella marina,Harbor,5.4,-57.3
+
+  """
+
+const frog_decisions = """
+  species,collection,latitude,longitude,decision
+  Mantella baroni,Field,-19.7,47.2,wrong
+  Rhinella marina,Harbor,5.4,-57.3,right
+
+  """
+
+// Every file and folder on the machine, with hidden ones.
+fn names_on_disk() -> List<Text> {
+  scenarios.main_host().edit_disk(fake => (fake.files.keys() + fake.folders.keys()).sorted())
+}
+
+test "a saved report outlasts a run that fails, and is replaced by one that succeeds"
+    with scenarios {
+  with_tool(() => {
+    write_file("in.csv", frogs)
+    write_file("decided.csv", frog_decisions)
+    write_file("broken.csv", "{frogs}\"Rhinella marina,Harbor,5.5,-57.1\n")
+    expect run_command("in.csv --min-records 3 --report records --output saved.csv")
+      == CommandResult {}
+    expect run_command("saved.csv --min-records 3 --report records") == CommandResult {
+      stdout: """
+        line,id,species,collection,latitude,longitude,status,reason
+        2,,Mantella baroni,Harbor,-20.1,47.5,accepted,
+        3,,Mantella baroni,Harbor,-20.6,47.9,accepted,
+        4,,Mantella baroni,Field,-19.7,47.2,accepted,
+        5,,Mantella baroni,Field,-20.30,48.1,accepted,
+        6,,Mantella baroni,"Old College, Leeds",20.20,47.6,questioned,outside every population
+        7,,Mantella baroni,Field,,,unassessed,missing coordinate
+        8,,Rhinella marina,Harbor,5.4,-57.3,unassessed,no established population
+
+        """,
+    }
+
+    expect run_command("broken.csv --min-records 3 --report records --output saved.csv")
+      == CommandResult { exit_code: 1, stderr: "specimens: line 9: a quoted cell never ends\n" }
+    expect run_command("saved.csv --min-records 3 --report species") == CommandResult {
+      stdout: """
+        species,records,accepted,questioned,unassessed,populations
+        Mantella baroni,6,4,1,1,1
+        Rhinella marina,1,0,0,1,0
+
+        """,
+    }
+
+    command = "--min-records 3 --decisions decided.csv --report repairs -o saved.csv"
+    expect run_command(command, input: frogs) == CommandResult {}
+    expect run_command("saved.csv --report records") == CommandResult {
+      stdout: """
+        line,id,species,collection,latitude,longitude,status,reason
+        2,,Mantella baroni,"Old College, Leeds",20.20,47.6,unassessed,no established population
+
+        """,
+    }
+  })
+}
+
+test "an output of - prints the report" with scenarios {
+  with_tool(() => {
+    write_file("in.csv", frogs)
+    names = names_on_disk()
+    expect run_command("in.csv --min-records 3 --report repairs --output -") == CommandResult {
+      stdout: """
+        line,id,species,collection,latitude,longitude,mistake,proposed_latitude,proposed_longitude,population,km_from_middle
+        6,,Mantella baroni,"Old College, Leeds",20.20,47.6,latitude_minus,-20.2,47.6,1,8
+
+        """,
+    }
+
+    expect names_on_disk() == names
+  })
+}
+
+test "a missing folder is named, and isn't created" with scenarios {
+  with_tool(() => {
+    write_file("in.csv", frogs)
+    names = names_on_disk()
+    expect run_command("in.csv --min-records 3 --output missing/summary.txt") == CommandResult {
+      exit_code: 3,
+      stderr: "specimens: the report wasn't saved to missing/summary.txt: "
+        + "\"missing/summary.txt\": no such file or folder\n",
+    }
+
+    expect names_on_disk() == names
+  })
+}
+
+test "every report is saved just as it's printed" (seed: u32, size: u16, is_named: Bool)
+    with scenarios {
+  var rng = random.new(seed)
+  input = made_up.archive(edit rng, 40)
+  decided = "{header},decision\n{made_up.decisions(edit rng, input)}"
+  scenarios.run(() => main_in_pieces(100 + Int(size) % 3000), autostart: false, () => {
+    write_file("in", input)
+    write_file("decided", decided)
+    for report in Report.all {
+      command = "{if is_named { "in" } else { "-" }} -r {report.name} --decisions decided"
+      printed = run_command(command, input: input)
+      expect run_command("{command} -o out", input: input) == CommandResult {}
+      expect printed.exit_code == 0 and read_file("out") == printed.stdout
+    }
+  })
+}
+
+test "a run that fails says what it always did, and touches nothing" with scenarios {
+  command = each("x", "in --gap 0", "in --decisions x", "in --decisions in", "headless", "broken")
+  target = each("out", "new", "missing/out", "broken")
+  with_tool(() => {
+    write_file("headless", "a,b\n")
+    write_file("broken", "{small}\"")
+    write_file("out", "old")
+    (expected, names) = (run_command(command), names_on_disk())
+    expect expected.exit_code != 0 and run_command("{command} -o {target}") == expected
+    expect read_file("out") == "old" and names_on_disk() == names
+  })
+}
+
+test "neither the archive nor the file of decisions is replaced" with scenarios {
+  target = each("in", "./in", "decided", "./decided")
+  with_tool(() => {
+    write_file("decided", frog_decisions)
+    expect run_command("in --decisions decided -r records -o {target}") == CommandResult {
+      exit_code: 3,
+      stderr: "specimens: the report wasn't saved to {target}: it's an input\n",
+    }
+
+    expect read_file("in") == small and read_file("decided") == frog_decisions
+  })
+}
+
+test "the report of a file that's still being written isn't saved" with scenarios {
+  with_tool(() => {
+    write_file("out", "old")
+    names = names_on_disk()
+    process = start_command("in -r species -o out")
+    var rows = 0
+    while rewrite_before(1, small + "h,frog,Kew,-19,47\n".repeat(rows + 1)) { rows += 1 }
+    expect finish(process) == CommandResult {
+      exit_code: 3,
+      stderr: "specimens: the report may be incomplete: the file kept changing\n"
+        + "specimens: the report wasn't saved to out\n",
+    }
+
+    expect read_file("out") == "old" and names_on_disk() == names
+  })
+}

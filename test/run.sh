@@ -34,6 +34,40 @@ expect_exit 0 "$PROGRAM" pipe --min-records 2 --report records
 expect_text out '4,,frog,B,19,47,questioned'
 wait
 
+# An input is never replaced, whatever it's called and however it reaches standard input.
+cp in original
+ln -s in link
+ln in twin
+for name in in ./in "$PWD/in" link twin; do
+  expect_exit 3 "$PROGRAM" in -o "$name"
+  expect_exit 3 "$PROGRAM" "$name" -o in
+  expect_exit 3 "$PROGRAM" -o "$name" < in
+  expect_exit 3 "$PROGRAM" -o "$name" 0<> in
+  expect_text err "it's an input"
+done
+cmp in original
+{ echo title; cat in; } > titled
+{ read -r _; expect_exit 3 "$PROGRAM" -o titled; } < titled
+tail -n +2 titled | cmp - in
+
+# A saved file keeps its permissions, and a link to it stays a link.
+echo old > saved
+chmod 640 saved
+ln -s saved latest
+cat in | expect_exit 0 "$PROGRAM" -o latest
+[ ! -s out ]
+[ -L latest ]
+[ "$(stat -c %a saved)" = 640 ]
+"$PROGRAM" in | cmp - saved
+
+# These can't be given a whole report or none.
+mkdir folder
+for name in folder pipe /dev/null; do
+  expect_exit 3 "$PROGRAM" in -o $name
+  expect_text err "wasn't saved to $name"
+done
+[ -p pipe ]
+
 expect_exit 2 "$PROGRAM" missing
 expect_text err 'no such file or folder'
 
