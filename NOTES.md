@@ -47,6 +47,8 @@
 - If the file of decisions changes while it's read, it's read once more. If it changes then too, it counts as unreadable.
 - A report is saved only by a run that exits with 0. One that is or may be incomplete isn't saved, and standard error says so after its usual message. A run that fails leaves no stray file, and no folder is created.
 - A report that can't be saved exits with 3, and the message names the file. That goes for an output that's one of the inputs too. It's found out after the audit, so a fault in an input is the one that's reported.
+- The output has to be an ordinary file, or a new name. A folder, a pipe or a device, even /dev/null or /dev/stdout, can't be saved to. A link is followed and stays a link, and a file that's replaced keeps its permissions.
+- A report is on the disk before the run ends. If only the last sync of its folder fails, the report is already in place, so the run exits with 0, and warns that a power cut could undo the save.
 - Blank lines aren't records. A record's `line` is the line of the file that it starts on.
 - A header with a tab makes the file tab-separated, and quotes then mean nothing. In CSV, a quote inside an unquoted cell is an ordinary character.
 - CSV reports don't escape cells that a spreadsheet would run as formulas, since that would alter the originals.

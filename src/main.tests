@@ -1139,3 +1139,95 @@ test "the report of a file that's still being written isn't saved" with scenario
     expect read_file("out") == "old" and names_on_disk() == names
   })
 }
+
+test "a records report that's cut short by a rewrite isn't saved" with scenarios {
+  after = rewritten(each(Rewrite.all))
+  scenarios.run(() => main_in_pieces(400), autostart: false, () => {
+    whole = [careless(), after].map(text => run_command("-r records", input: text).stdout)
+    var operation = 1, refusals = 0
+    loop {
+      write_file("in", careless())
+      write_file("out", "old")
+      names = names_on_disk()
+      (outcome, written) = sim.pause_at_file_operation(
+        operation,
+        1m,
+        () => run_command("in -r records -o out"),
+        _ => write_file("in", after),
+      )
+
+      if written is none { break }
+      expect names_on_disk() == names
+      if outcome == CommandResult {} {
+        expect whole.any(text => read_file("out") == text)
+      } else {
+        expect outcome.exit_code == 3 and outcome.stdout == "" and read_file("out") == "old"
+        expect outcome.stderr.starts_with("specimens: the report is incomplete: \"in\"")
+        expect outcome.stderr.ends_with("\nspecimens: the report wasn't saved to out\n")
+        refusals += 1
+      }
+
+      operation += 1
+    }
+
+    expect refusals >= 3
+  })
+}
+
+test "a disk that fills up leaves the file as it was" with scenarios {
+  (report, room, before) = (each(Report.all), each(0, 20), each<Text?>("old", none))
+  with_tool(() => {
+    write_file("decided", frog_decisions)
+    if before is some(text) { write_file("out", text) }
+    names = names_on_disk()
+    scenarios.main_host().edit_disk(fake => { fake.free_bytes = room })
+    outcome = run_command("in --decisions decided -r {report.name} -o out")
+    expect outcome.exit_code == 3 and outcome.stdout == ""
+    expect outcome.stderr.contains("the report wasn't saved to out")
+    expect read_file("out") == before and names_on_disk() == names
+  })
+}
+
+test "whichever change to the disk fails, the exit code says whether the report was saved"
+    with scenarios {
+  scenarios.run(() => main_in_pieces(60), autostart: false, files: [("in", small)], () => {
+    expected = run_command("in -r records").stdout
+    var outcomes = List<CommandResult>()
+    for change in 0..12 {
+      write_file("out", "old")
+      names = names_on_disk()
+      scenarios.main_host().edit_disk(fake => { fake.failing_changes = [change] })
+      outcome = run_command("in -r records -o out")
+      scenarios.main_host().edit_disk(fake => fake.failing_changes.clear())
+      expect read_file("out") == if outcome.exit_code == 0 { expected } else { "old" }
+      expect names_on_disk() == names
+      outcomes.push(outcome)
+    }
+
+    // The library carries on if it can't copy the permissions, so not every fault is a refusal.
+    refusals = outcomes.filter(outcome => outcome.exit_code != 0)
+    expect refusals.size >= 4 and outcomes.last() == CommandResult {}
+    for outcome in refusals {
+      expect outcome.exit_code == 3 and outcome.stderr.contains("wasn't saved to out")
+    }
+
+    // When the folder is synced, the report is already in place.
+    warning = "is saved, but a power cut could undo that"
+    expect outcomes.count(outcome => outcome.exit_code == 0 and outcome.stderr.contains(warning))
+      == 1
+  })
+}
+
+// Disk errors are left to the test above. With them, this would want a run to fail if the folder
+// can't be synced, though the file is then no longer as it was.
+test "a kill or a power cut leaves the old report or the new one" with scenarios {
+  has_old = each(false, true)
+  scenarios.run(() => main_in_pieces(120), autostart: false, files: [("in", small)], () => {
+    if has_old { write_file("out", "old") }
+    scenarios.check_all_or_nothing("in -r records -o out", except: [:error])
+  })
+}
+
+test "two runs that save to one file never mix their reports" with scenarios {
+  with_tool(() => scenarios.check_concurrent("in -r records -o out", "in -r species -o out"))
+}
