@@ -49,6 +49,7 @@
 - A report that can't be saved exits with 3, and the message names the file. That goes for an output that's one of the inputs too. It's found out after the audit, so a fault in an input is the one that's reported.
 - The output has to be an ordinary file, or a new name. A folder, a pipe or a device, even /dev/null or /dev/stdout, can't be saved to. A link is followed and stays a link, and a file that's replaced keeps its permissions.
 - A report is on the disk before the run ends. If only the last sync of its folder fails, the report is already in place, so the run exits with 0, and warns that a power cut could undo the save.
+- Ctrl-C, SIGTERM, SIGHUP or SIGQUIT during a save removes the unfinished report, and then ends the run by that signal. If the report was already in place, the run exits with 0. A kill, a second Ctrl-C or a power cut can leave a hidden file in the output's folder, which the next save to that name removes.
 - Blank lines aren't records. A record's `line` is the line of the file that it starts on.
 - A header with a tab makes the file tab-separated, and quotes then mean nothing. In CSV, a quote inside an unquoted cell is an ordinary character.
 - CSV reports don't escape cells that a spreadsheet would run as formulas, since that would alter the originals.

@@ -131,7 +131,7 @@ fn run(options: Options, piece_bytes: Size) -> u8 {
   }
 
   if options.output?.file() is some(target) {
-    save_report(audited, file, options, target)
+    output.until_interrupted(() => save_report(audited, file, options, target))
   } else {
     print_report(audited, file, options)
   }

@@ -1,6 +1,7 @@
 // These tests run the real main on a simulated machine.
 import random
 import sim
+import unix
 import server/scenarios { CommandResult, read_file, run_command, start_command, write_file }
 import ./helpers { at, dealt, disk, header, lines, plot, transect }
 import ./made_up
@@ -1230,4 +1231,38 @@ test "a kill or a power cut leaves the old report or the new one" with scenarios
 
 test "two runs that save to one file never mix their reports" with scenarios {
   with_tool(() => scenarios.check_concurrent("in -r records -o out", "in -r species -o out"))
+}
+
+test "a signal at any point leaves the old report, or else the run succeeds" with scenarios {
+  signal = each<unix.SignalKind>(:int, :term, :hup, :quit)
+  command = each("in -r records", "in")
+  scenarios.run(() => main_in_pieces(120), autostart: false, files: [("in", small)], () => {
+    expected = run_command(command).stdout
+    var operation = 1, canceled = 0
+    loop {
+      write_file("out", "old")
+      names = names_on_disk()
+      stall("in")
+      process = start_command("{command} -o out")
+      (outcome, sent) = sim.pause_at_file_operation(
+        operation,
+        1m,
+        () => finish(process),
+        _ => process.signal(signal),
+      )
+
+      if sent is none { break }
+      expect names_on_disk() == names
+      if outcome.exit_code == 0 {
+        expect outcome == CommandResult {} and read_file("out") == expected
+      } else {
+        expect outcome.exit_code == signal.exit_code() and read_file("out") == "old"
+        if outcome.stderr.contains("wasn't saved to out") { canceled += 1 }
+      }
+
+      operation += 1
+    }
+
+    expect canceled >= 3
+  })
 }
