@@ -18,6 +18,7 @@ import ./tally { MinRepeats, Percent, Threshold }
 
 // The originals are never altered: but for saving the report, files are only read.
 claim never uses files except [files.read, output.save, output.Output.add]
+claim before output.save(path, _) { is_input(path, _, _) returned false }
 
 // Finds specimen records with swapped coordinates or missing minus signs, and proposes repairs.
 // FILE is CSV or tab-separated, with columns for species, collection, latitude and longitude.
@@ -96,6 +97,9 @@ fn is_input(path: Path, file: read io.File?, options: Options) -> Bool {
 }
 
 fn save_report(audited: Audit, file: read io.File?, options: Options, target: cli.File) -> u8 {
+  claim before output.save(_, _) { not audited.kept_changing }
+  claim (result == 0) == (output.save returned _)
+
   not_saved: LogLine = "specimens: the report wasn't saved to {target}"
   if audited.kept_changing { return io.report(report_kept_changing(), not_saved) }
   path = target.path()
@@ -112,6 +116,9 @@ fn save_report(audited: Audit, file: read io.File?, options: Options, target: cl
 }
 
 fn run(options: Options, piece_bytes: Size) -> u8 {
+  // A run that fails has saved nothing.
+  claim if result != 0 { (output.save never returned _) }
+
   var decided = Frozen.of(Decisions.new())
   if options.decisions is some(named) {
     decided = Frozen.of(labels.read(io.open(named.path()), piece_bytes)) catch e {
