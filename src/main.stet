@@ -117,7 +117,7 @@ fn save_report(audited: Audit, file: read io.File?, options: Options, target: cl
 
 fn run(options: Options, piece_bytes: Size) -> u8 {
   // A run that fails has saved nothing.
-  claim if result != 0 { (output.save never returned _) }
+  claim if result != 0 { output.save never returned _ }
 
   var decided = Frozen.of(Decisions.new())
   if options.decisions is some(named) {
