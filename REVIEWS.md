@@ -54,3 +54,50 @@ Mistakes that are all accepted:
 - The same rows twice: 30 ABC at -20, 47 and 5 D at 48, 2, doubled, make the five strays a population.
 
 Also, a species named `=1+1` reaches the CSV reports as it is, and README.md has the user open those in a spreadsheet.
+
+## 2027-01-07, at 866b96c
+A second look at the same code, where the review above didn't go. Its findings still stand, and its shorthand is used here. Tried on the built program:
+- 400 generated archives of 0.6 to 3 MB, so that they're read in pieces. They had up to 9,005 columns, 70 KB cells, rows inside quoted cells and mixed line ends. Six reports agreed between a file and a pipe, the repairs agreed on one core, and shuffling changed no verdict, repair or population. Lines and cells were the generator's, and the counts added up.
+- Odd spellings of numbers, in the archive and in decisions. Odd headers, closed streams and extreme options.
+- Saving with SIGHUP, SIGINT or SIGQUIT ignored, as under `nohup`. Also to /dev/stdout when that's a file, over a hard link or another owner's file, and under limits on file size and open files. Nothing was lost. Denied permissions are still untried, since this ran as root.
+- 20 million records with a species each, a collection each or a decision each. The slowest took 17 s and 11 GB, for a collection each. Also 300 million blank lines, and a tail of 500 MB of zeros.
+- Species with barely enough records, and how one decision or one more record changes the verdicts on the rest.
+
+### Bugs, worst first
+**1. Where the true records just miss being a population, one collection's repeated mistake becomes the population, and the careful collections are blamed.**
+- Input: 9 ABC at -20, 47 and 10 D at 47, -20.
+- Right answer: D's aren't a population, and A, B and C get no repairs. By NOTES.md's rule 6, a collection can't make a swap a population by repeating it against better evidence. ABC's support is 6 and D's is 4, and none of the rule's limits applies. With 9 D, all are unassessed.
+- What it did: it accepted D's ten, as a population in the Atlantic. It proposed moving the nine good records there, and named A, B and C for recurring swaps, at 100% each.
+- Calling `F,A,-20,47` right doesn't help: B and C are still blamed. With all nine called right, D's ten are still accepted, as the only population. A lost sign (10 D at 20, 47) is accepted too.
+- More true records needn't help. Add 8 ABC at -23, 47, which is 334 km away. All 17 are then questioned, and the nine keep their repairs.
+- README.md's step 5 allows this answer, if "a better supported one" means a population. If the owner wants that to win, rule 6 needs another limit.
+
+**2. A decision can miss its record when the same number is written with a space or a plus sign in one file only.**
+- Input: 30 ABC at -20.7, 47.7, and the row `F, D, 20.73196525, 47.7`, with its spaces. The decision is `F,D,20.73196525,47.7,right`.
+- Right answer: the record is accepted with no repair, as it is if the archive's row has no spaces. That's rule 8, and README.md says that coordinates are compared as numbers.
+- What it did: the record stayed questioned and kept its repair. The summary said "0 right" and "Unused decisions: 1".
+- Of 10,000 random records with eight decimal places and a space after each comma, 150 missed their decisions. With nine places 23 did, and with seven none did. With `+` before the longitude in place of the spaces, 78 did at eight places. The round trip through a spreadsheet is likely to drop such spaces and signs, though none was tried.
+
+**3. A valid CSV file is refused if a heading has a line break in it.**
+- Input: `printf 'species,collection,lat,lon,"elevation\n(m)"\nF,A,1,2,3\n' | tmp/main`. That's how CSV holds a spreadsheet's two-line heading.
+- Right answer: a report of one record. README.md says that other columns are ignored, and that exit code 1 is for a broken header or quoted cell. This one isn't broken, and the same kind of cell is read in any later row.
+- What it did: it exited with 1, saying "line 1: a quoted cell never ends", which isn't so. A file of decisions is refused in the same way.
+
+### For the owner to decide
+Each of these was seen. They're documented or could be deliberate, but could hurt.
+
+Agreeing with the program can undo its findings, as rule 9 requires:
+- 30 ABC at -1, 30, and 1 D at each of 1, 1.01 and 1.02, 30. D's three get repairs. Call the first one wrong, and the other two are accepted, the recurring mistake goes, and the middle moves to -0.874.
+- 9 ABC at -20, 47, 1 A at -20.1, 47 and 20 D at 47, -20. D's get repairs. Call that one A wrong, and bug 1 takes over: D's are accepted, and A, B and C are blamed.
+
+Mistakes that are all accepted:
+- A lost sign beside the date line: 60 ABC at -17, -179 and 1,000 D at -17, 179 are one population, with its middle at 179.113. Rule 5 asks for that, but rule 6 doesn't list the date line among its limits.
+- One collection under two spellings counts as two that agree: 20 A at -20, 47, with 5 `D` and 5 `d` at 20, 47.
+- Zero for one unknown coordinate: 30 ABC at -20, 47 and 10 D at 0, 47 are two populations.
+
+Populations that are lost or merged:
+- More good records can remove one. 5 ABC at -20, 47 and 5 ABC at -23, 47 are a population. With 9 and 8 there's none, and all are unassessed.
+- A step of 308 km can fail to link at the default gap of 500. Three records at each of (21.2, -4.9), (21, -5.7), (20.1, -8.5) and (19.8, -9.5) make no population. NOTES.md says only "somewhat shorter", and README.md's step 1 says "up to 500 km".
+- One stray can merge two of equal size. 30 ABC at -20, 47 and 30 DEG at -28, 47 each have a radius of 10 km. Add 1 H at -24, 47, and they're one, centered on the stray, with a radius of 445 km.
+
+Also, a sheet with the columns `genus,species,scientificName` is grouped by the epithet alone, without warning, since `species` comes first. A Parus major at 20, 47 got a repair into a population of Rana major at -20, 47.
