@@ -1266,3 +1266,27 @@ test "a signal at any point leaves the old report, or else the run succeeds" wit
     expect canceled >= 3
   })
 }
+
+test "a quoted heading can have a line break, and lines are still counted" with scenarios {
+  archive = """
+    species,collection,"elevation
+    (m)",latitude,longitude
+    F,A,3,1,2
+    F,B,"40
+    or so",5,6
+    F,C,7,8,9
+
+    """
+
+  decided =
+    "\"checked\r\nby\",species,collection,latitude,longitude,decision\r\nme,F,B,5,6,wrong\r\n"
+  expected = """
+    line,id,species,collection,latitude,longitude,status,reason
+    3,,F,A,1,2,unassessed,no established population
+    4,,F,B,5,6,questioned,reviewed as wrong
+    6,,F,C,8,9,unassessed,no established population
+
+    """
+
+  check_review(archive, decided, "--report records", CommandResult { stdout: expected })
+}
