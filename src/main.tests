@@ -1290,3 +1290,60 @@ test "a quoted heading can have a line break, and lines are still counted" with 
 
   check_review(archive, decided, "--report records", CommandResult { stdout: expected })
 }
+
+// There's no tab, since one on the first line would make the file tab-separated.
+table Scrap       | text: Str {
+  word            | "notes"
+  comma           | ","
+  quote           | "\"\""
+  line_feed       | "\n"
+  carriage_return | "\r"
+  row             | "\r\nfrog,A,1,2\r\n"
+}
+
+// Returns an archive that's its own file of decisions, with two more columns that have this
+// heading. The rows come after some blank lines.
+fn with_heading(heading: Str, blank_lines: Size, ending: Str) -> Text {
+  "{heading},{header},decision,{heading}{ending.repeat(1 + blank_lines)}"
+    + "x,frog,A,-19,47,,x{ending}".repeat(10)
+    + "x,frog,B,19,47,wrong,x{ending}"
+}
+
+test "what a quoted heading holds changes nothing but the line numbers" (
+  scraps: List<Scrap>,
+  size: u8,
+  has_mark: Bool,
+  is_crlf: Bool,
+) with scenarios {
+  heading = "\"{scraps.map(scrap => scrap.text).join("")}\""
+  (mark, ending) = (if has_mark { "\u{feff}" } else { "" }, if is_crlf { "\r\n" } else { "\n" })
+  odd = mark + with_heading(heading, 0, ending)
+  usual = with_heading("notes", 2 * heading.count("\n"), ending)
+  scenarios.run(() => main_in_pieces(1 + Int(size)), autostart: false, () => {
+    write_file("odd", odd)
+    write_file("usual", usual)
+    for report in ["records", "repairs", "decisions"] {
+      expected = run_command("usual --decisions usual -r {report}")
+      expect expected.exit_code == 0
+      expect run_command("odd --decisions odd -r {report}") == expected
+      expect run_command("--decisions odd -r {report}", input: odd) == expected
+    }
+  })
+}
+
+test "a broken quote in or after a header of several lines is named by its own line"
+    with scenarios {
+  (rest, message) = each(
+    (",\"c\nd\nfrog,A,1,2,,x,x\n", "line 2: a quoted cell never ends"),
+    (",\"c\nd\"e\n", "line 2: a quoted cell has text after its closing quote"),
+    ("\nfrog,A,1,2,,x\n\"frog,A,1,2,,x\n", "line 4: a quoted cell never ends"),
+    ("\rfrog,A,1,2,,x\r", "line 1: lines have to end in LF or CR LF"),
+  )
+
+  with_tool(() => {
+    write_file("broken", "{header},decision,\"a\nb\"{rest}")
+    expect run_command("broken") == CommandResult { exit_code: 1, stderr: "specimens: {message}\n" }
+    expect run_command("in --decisions broken")
+      == CommandResult { exit_code: 1, stderr: "specimens: broken: {message}\n" }
+  })
+}
