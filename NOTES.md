@@ -51,5 +51,5 @@
 - A report is on the disk before the run ends. If only the last sync of its folder fails, the report is already in place, so the run exits with 0, and warns that a power cut could undo the save.
 - Ctrl-C, SIGTERM, SIGHUP or SIGQUIT during a save removes the unfinished report, and then ends the run by that signal. If the report was already in place, the run exits with 0. A kill, a second Ctrl-C or a power cut can leave a hidden file in the output's folder, which the next save to that name removes.
 - Blank lines aren't records. A record's `line` is the line of the file that it starts on.
-- A header with a tab makes the file tab-separated, and quotes then mean nothing. In CSV, a quote inside an unquoted cell is an ordinary character.
+- A tab in the first line makes the file tab-separated, and quotes then mean nothing. In CSV, a quoted heading can have line breaks, like any quoted cell, and a quote inside an unquoted cell is an ordinary character.
 - CSV reports don't escape cells that a spreadsheet would run as formulas, since that would alter the originals.

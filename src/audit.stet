@@ -4,7 +4,7 @@ import io
 import ./decisions { Decisions }
 import ./desk { Desks, Office, at_desk }
 import ./grouped { Scattered, Seams, Stitcher }
-import ./layout { Layout }
+import ./layout { Layout, read_header }
 import ./ledger { Example, Holder, Ledger, Report, Species }
 import ./names { CollectionNames, Names, SpeciesNames }
 import ./page { Page, RecordId }
@@ -50,12 +50,12 @@ pub fn Audit.line(self, id: RecordId) -> Int { @pages[id.page].line(id.index) }
 
 // Reads a stream in order.
 pub fn Audit.of_stream(take reader: io.Reader, request: Request) -> Audit {
-  layout = Layout.of(reader.read_line() else [])
+  layout = Layout.of(read_header(edit reader))
   with Desks = office(layout, request, is_file: false),
       CollectionNames = copy request.decisions.collections,
       SpeciesNames = Names.new() {
     (read, _) = cores.fold_stream(
-      Stream.new(reader, layout.dialect, request.piece_bytes),
+      Stream.new(reader, layout, request.piece_bytes),
       Stream.next,
       :in_order,
       Shelved {},
@@ -96,7 +96,7 @@ fn read_file(file: io.File, request: Request) -> Audit {
   size = reader.size() else 0
   if size <= request.piece_bytes { return Audit.of_stream(reader, request) }
 
-  layout = Layout.of(reader.read_line() else [])
+  layout = Layout.of(read_header(edit reader))
   cutter = Cutter.new(layout, request.piece_bytes, reader.position(), size)
   (read_grouped(file, cutter, layout, request) catch Scattered(_) {
     read_shelved(file, cutter, layout, request)
@@ -178,7 +178,7 @@ fn put_together(layout: Layout, take pages: List<Page>, decided: Frozen<Decision
   var ledgers = Desks.close()
   if not is_all_assessed(pages, ledgers) { panic("a record was lost, repeated or misfiled") }
   collection_names = CollectionNames.all()
-  var next_line = 2
+  var next_line = layout.first_line
   for edit page in pages {
     page.first_line = next_line
     next_line += page.lines.count

@@ -51,22 +51,19 @@ pub fn read(file: io.File, piece_bytes: Size) -> Decisions {
 // An archive's layout, and the column of the decisions.
 data Header { layout: Layout, decision: Size }
 
-fn Header.of(line: [u8]) -> Header {
-  (Header { layout: Layout.of(line), decision: layout.decision_column(line) }) catch e {
-    fail BadLine {
-      line: 1,
-      fault: match e {
-        BadHeader(fault) => :header(fault)
-        BadQuote(bad) => :quote(bad.fault)
-      },
+fn Header.of(row: [u8]) -> Header {
+  (Header { layout: Layout.of(row), decision: layout.decision_column(row) }) catch e {
+    fail match e {
+      BadHeader(fault) => BadLine { line: 1, fault: :header(fault) }
+      BadQuote(bad) => BadLine { line: bad.line, fault: :quote(bad.fault) }
     }
   }
 }
 
 fn read_once(take reader: io.Reader, piece_bytes: Size) -> Decisions {
-  header = Header.of(reader.read_line() else [])
+  header = Header.of(layout.read_header(edit reader))
   (decided, _) = cores.fold_stream(
-    Stream.new(reader, header.layout.dialect, piece_bytes),
+    Stream.new(reader, header.layout, piece_bytes),
     Stream.next,
     :in_order,
     Decisions.new(),

@@ -1,4 +1,5 @@
-// Works out from the header line where each field of a record is.
+// Reads the header, and works out from it where each field of a record is.
+import io
 import ./rows { Dialect }
 
 // A field's column is the first of its headings that the file has, in any case. The longer ones
@@ -20,6 +21,7 @@ pub data Layout {
   collection: Size,
   latitude: Size,
   longitude: Size,
+  first_line: Int = 2,  // the one after the header
 }
 
 pub type BadHeader = missing(Field) | repeated(Field) | lone_carriage_return
@@ -34,10 +36,38 @@ pub BadHeader is Shown {
   }
 }
 
+// Returns the first row, without its line ending. A quoted heading may take it over several lines.
+pub fn read_header(edit reader: io.Reader) -> List<u8> {
+  var header = reader.read_line() else []
+  var is_open = ends_in_quoted_cell(header, dialect_of(header))
+  while is_open and reader.read_line() is some(line) {
+    header.push('\n')
+    header.extend(line)
+
+    // The line starts inside a quoted cell, as it would after an opening quote.
+    is_open = ends_in_quoted_cell(concat(["\"", line]), :csv)
+  }
+
+  header
+}
+
+fn ends_in_quoted_cell(line: [u8], dialect: Dialect) -> Bool {
+  rows.whole_rows_size(concat([line, "\n"]), dialect) == 0
+}
+
+fn dialect_of(header: [u8]) -> Dialect {
+  if header.cut('\n').0.has('\t') { :tsv } else { :csv }
+}
+
 fn split_header(header: [u8]) -> (Dialect, List<List<u8>>) {
-  // A file whose lines end in CR would look like one long header, with no records.
-  if header.has('\r') { fail BadHeader.lone_carriage_return }
-  dialect: Dialect = if header.has('\t') { :tsv } else { :csv }
+  dialect = dialect_of(header)
+
+  // A file whose lines end in CR would look like one long header, with no records. One that's in a
+  // quoted heading ends no row.
+  if rows.whole_rows_size(header.replace("\r", "\n"), dialect) > 0 {
+    fail BadHeader.lone_carriage_return
+  }
+
   var headings = List<List<u8>>()
   rows.each_row(header, dialect, 1, row => {
     for column in 0..row.size() { headings.push(copy dialect.unwrap(row.cell(column)).trim()) }
@@ -56,6 +86,7 @@ pub fn Layout.of(header: [u8]) -> Layout {
     collection: required_column(headings, :collection),
     latitude: required_column(headings, :latitude),
     longitude: required_column(headings, :longitude),
+    first_line: 2 + rows.count_lines(header),
   }
 }
 

@@ -25,4 +25,11 @@ expect Layout.of("") fails BadHeader.missing(:species)
 expect Layout.of("species,collection,lat") fails BadHeader.missing(:longitude)
 expect Layout.of("species,collection,lat,lon,Lat") fails BadHeader.repeated(:latitude)
 expect Layout.of("species,collection,lat,lon,x\rfrog,A,1,2,y") fails BadHeader.lone_carriage_return
+
+expect Layout.of(
+  "species,collection,lat,\"lon\"\r\"frog\",A,1,2"
+) fails BadHeader.lone_carriage_return
+
+expect Layout.of("species\tcollection\tlat\tlon\t\"x\ry\"") fails BadHeader.lone_carriage_return
+expect Layout.of("species,collection,lat,lon,\"x\n\ty\"").dialect is :csv
 expect Layout.of("species,collection,lat,lon,decision,decision").width == 6

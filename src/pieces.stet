@@ -14,14 +14,14 @@ pub type Stream {
   reader: io.Reader,
   dialect: Dialect,
   piece_bytes: Size,
+  next_line: Int,
   number: u32 = 0,
-  next_line: Int = 2,
 }
 
-pub fn Stream.new(take reader: io.Reader, dialect: Dialect, piece_bytes: Size) -> Stream {
+pub fn Stream.new(take reader: io.Reader, layout: Layout, piece_bytes: Size) -> Stream {
   require piece_bytes > 0
 
-  Stream { reader, dialect, piece_bytes }
+  Stream { reader, dialect: layout.dialect, piece_bytes, next_line: layout.first_line }
 }
 
 // Returns the next run of whole rows, or none at the end of the input.
