@@ -1347,3 +1347,52 @@ test "a broken quote in or after a header of several lines is named by its own l
       == CommandResult { exit_code: 1, stderr: "specimens: broken: {message}\n" }
   })
 }
+
+fn refusal_to_replace(target: Str) -> CommandResult {
+  CommandResult {
+    exit_code: 3,
+    stderr: "specimens: the report wasn't saved to {target}: "
+      + "it looks like an archive or a file of decisions\n",
+  }
+}
+
+test "a piped archive and decisions that the run doesn't read aren't replaced" with scenarios {
+  archive = "{header}\n"
+    + dealt("Rana", "ABC", List.filled(12, at(-20.0, 47.0)))
+    + "Rana,D,20,47\nRana,D,47,-20\n"
+  decided = """
+    line,id,species,collection,latitude,longitude,mistake,proposed_latitude,proposed_longitude,population,km_from_middle,decision
+    14,,Rana,D,20,47,latitude_minus,-20,47,1,0,right
+    15,,Rana,D,47,-20,swapped,-20,47,1,0,wrong
+
+    """
+
+  with_tool(() => {
+    write_file("in.csv", archive)
+    write_file("decided.csv", decided)
+    expect run_command("-o in.csv", input: archive) == refusal_to_replace("in.csv")
+    expect run_command("in.csv --report repairs --output decided.csv")
+      == refusal_to_replace("decided.csv")
+    expect read_file("in.csv") == archive and read_file("decided.csv") == decided
+    expect run_command("in.csv --decisions decided.csv").stdout == """
+      14  records
+      13  accepted
+       1  questioned, 1 with a proposed repair
+       0  unassessed
+
+      Reviewed records: 1 right, 1 wrong
+      Unused decisions: 0
+
+      Recurring mistakes: none
+
+      Populations
+      species  records  collections  latitude  longitude  spread km  radius km
+      Rana          12            3   -20.000     47.000          0         10
+
+      Proposed repairs
+      line  species  collection  typed    proposed  mistake
+        15  Rana     D           47, -20  -20, 47   coordinates swapped
+
+      """
+  })
+}
