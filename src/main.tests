@@ -1396,3 +1396,71 @@ test "a piped archive and decisions that the run doesn't read aren't replaced" w
       """
   })
 }
+
+// Saves a summary over a file that the run doesn't read.
+fn check_saving_over(text: [u8], is_kept: Bool) {
+  write_file("out", text)
+  names = names_on_disk()
+  outcome = run_command("in -o out")
+  if is_kept {
+    expect outcome == refusal_to_replace("out") and scenarios.read_file_bytes("out") == text
+  } else {
+    expect outcome == CommandResult {} and read_file("out") == run_command("in").stdout
+  }
+
+  expect names_on_disk() == names
+}
+
+test "a file is kept if the program can read it as an archive, and is otherwise replaced" (
+  seed: u32,
+  scraps: List<Scrap>,
+  damage: (u8, u8)?,
+) with scenarios {
+  var rng = random.new(seed)
+  heading = "\"{scraps.map(scrap => scrap.text).join("")}\""
+  archive = made_up.pick(edit rng, [made_up.archive(edit rng, 3), with_heading(heading, 0, "\n")])
+  var text = concat([made_up.pick(edit rng, ["", "\u{feff}"].list()), archive])
+  if damage is some((index, byte)) { text[index % min(text.size, 30)] = byte }
+  with_tool(() => check_saving_over(text, is_kept: run_command("", input: text).exit_code == 0))
+}
+
+test "any report is replaced, even after a spreadsheet has saved it" with scenarios {
+  report = each(Report.all)
+  with_tool(() => {
+    write_file("decided", frog_decisions)
+    printed = run_command("in --decisions decided -r {report.name}").stdout
+    quoted = "\"{printed.lines()[0].replace(",", "\",\"")}\""
+    for text in [printed, "\u{feff}{quoted}\r\n", printed.replace(",", "\t")] {
+      check_saving_over(text, is_kept: false)
+    }
+  })
+}
+
+test "but a report of records is kept once its headings have been edited" with scenarios {
+  report = each("records", "repairs", "decisions")
+  with_tool(() => {
+    write_file("decided", frog_decisions)
+    own = copy run_command("in --decisions decided -r {report}").stdout.lines()[0]
+    edits: List<Text> = [
+      "{own},decision",
+      "decision,{own}",
+      "{own},\"checked\nby\"",
+      "{own},",
+      own.trim_prefix("line,"),
+      own.replace("line,", "\"line,id\",").replace(",id,", ","),
+      own.replace("latitude,longitude", "longitude,latitude"),
+      own.upper_ascii(),
+    ]
+
+    for edited in edits { check_saving_over("{edited}\n", is_kept: true) }
+  })
+}
+
+test "only its header says whether a file is kept" with scenarios {
+  with_tool(() => {
+    check_saving_over(each(header, "{header}\n\"never ends"), is_kept: true)
+    for text in ["", "\n{small}", "species,collection,lat\n", "{header},\"never ends\n"].list() {
+      check_saving_over(text, is_kept: false)
+    }
+  })
+}
