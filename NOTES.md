@@ -1,11 +1,11 @@
 # Notes
 
 ## Open questions about the spec
-- **May `--output` replace the file of decisions?** The ticket says that a file that's there is replaced without asking, but rule 2 outranks that for my originals. Today the file of decisions counts as one, since nothing else remembers them, so it's refused as the archive is.
+- **Are a report's headings still its own in another order or case?** The program never writes them that way, so today such a file counts as my work, and `--output` refuses it. Quotes, spaces, tabs for commas, a byte-order mark and CR LF make no difference.
 
 ## Rules that must always hold
 1. Every record appears exactly once, as accepted, questioned or unassessed.
-2. My originals are never altered: the file stays as it is, and the CSV reports quote its cells as they were written. So `--output` never replaces the archive or the file of decisions.
+2. My originals are never altered: the file stays as it is, and the CSV reports quote its cells as they were written. So `--output` never replaces my archive or my decisions, even if the run doesn't read them. The limit is that a compressed archive, or a file with a report's own headings, is protected only when the run can tell that it's an input.
 3. A repair is proposed only if it lands within an established population of that record's species. It's within the population that it names, and within no lower-numbered one.
 4. A repair only swaps the two coordinates or restores minus signs, and an accepted record never gets one.
 5. A population that spans the date line is one population, whoever collected each side.
@@ -46,7 +46,7 @@
 - Rows that can never apply to a record, as with a blank species or an unreadable coordinate, don't contradict each other. Both count as unused.
 - If the file of decisions changes while it's read, it's read once more. If it changes then too, it counts as unreadable.
 - A report is saved only by a run that exits with 0. One that is or may be incomplete isn't saved, and standard error says so after its usual message. A run that fails leaves no stray file, and no folder is created.
-- A report that can't be saved exits with 3, and the message names the file. That goes for an output that's one of the inputs too. It's found out after the audit, so a fault in an input is the one that's reported.
+- A report that can't be saved exits with 3, and the message names the file. That goes for an output that's an input or looks like one, and for one whose header can't be read to find out. It's found out after the audit, so a fault in an input is the one that's reported.
 - The output has to be an ordinary file, or a new name. A folder, a pipe or a device, even /dev/null or /dev/stdout, can't be saved to. A link is followed and stays a link, and a file that's replaced keeps its permissions.
 - A report is on the disk before the run ends. If only the last sync of its folder fails, the report is already in place, so the run exits with 0, and warns that a power cut could undo the save.
 - Ctrl-C, SIGTERM, SIGHUP or SIGQUIT during a save removes the unfinished report, and then ends the run by that signal. If the report was already in place, the run exits with 0. A kill, a second Ctrl-C or a power cut can leave a hidden file in the output's folder, which the next save to that name removes.

@@ -91,7 +91,9 @@ pub fn Layout.of(header: [u8]) -> Layout {
 }
 
 // A file of decisions has this column too. An archive's is ignored.
-pub fn decision_column(header: [u8]) -> Size { required_column(split_header(header).1, :decision) }
+pub fn decision_column(header: [u8]) -> Size { required_column(headings_in(header), :decision) }
+
+pub fn headings_in(header: [u8]) -> List<List<u8>> { split_header(header).1 }
 
 fn required_column(headings: [List<u8>], field: Field) -> Size {
   find_column(headings, field) else fail BadHeader.missing(field)

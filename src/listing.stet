@@ -31,9 +31,11 @@ fn Spares.give_back<T: Owned>(edit self, take spare: T) { @idle.push(spare) }
 locked port Sheets = Spares<Sheet> { borrow, give_back }
 locked port Readings = Spares<Box<Reading>> { borrow, give_back }
 
+pub const headings = "{quoting.headings},status,reason"
+
 // `file` has the archive, unless it was a stream.
 pub fn write(audit: Audit, file: read io.File?, edit out: Output) {
-  out.add("{quoting.headings},status,reason\n")
+  out.add("{headings}\n")
   with Sheets = Spares<Sheet> {}, Readings = Spares<Box<Reading>> {} {
     out = cores.fold(
       audit.pages,

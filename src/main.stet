@@ -5,7 +5,7 @@ import ./audit { Audit, Request }
 import ./decisions { Decisions }
 import ./grid { Kilometers }
 import ./labels { BadLine }
-import ./layout { BadHeader }
+import ./layout { BadHeader, Layout }
 import ./ledger { Report }
 import ./listing
 import ./output { Incomplete, Output }
@@ -19,6 +19,7 @@ import ./tally { MinRepeats, Percent, Threshold }
 // The originals are never altered: but for saving the report, files are only read.
 claim never uses files except [files.read, output.save, output.Output.add]
 claim before output.save(path, _) { is_input(path, _, _) returned false }
+claim before output.save(path, _) { looks_like_input(path) returned false }
 
 // Finds specimen records with swapped coordinates or missing minus signs, and proposes repairs.
 // FILE is CSV or tab-separated, with columns for species, collection, latitude and longitude.
@@ -96,6 +97,24 @@ fn is_input(path: Path, file: read io.File?, options: Options) -> Bool {
     or (options.decisions?.path() is some(decided) and io.is_same_file(decided, path))
 }
 
+// No other report has the columns that an archive needs.
+const report_headers = [listing.headings, tables.repair_headings, tables.decision_headings]
+
+// Whether the path leads to a file whose header would do for an archive, as a file of decisions'
+// does too, and isn't a report's own. It may be behind a pipe, or be meant for another run.
+fn looks_like_input(path: Path) -> Bool {
+  if io.stat(path)?.kind != :file { return false }
+  var reader = io.reader(path)
+  header = layout.read_header(edit reader)
+  {
+    _ = Layout.of(header)
+    headings = layout.headings_in(header)
+    not report_headers.any(own => layout.headings_in(own) == headings)
+  } catch _ {
+    false
+  }
+}
+
 fn save_report(audited: Audit, file: read io.File?, options: Options, target: cli.File) -> u8 {
   claim before output.save(_, _) { not audited.kept_changing }
   claim (result == 0) == (output.save returned _)
@@ -105,6 +124,10 @@ fn save_report(audited: Audit, file: read io.File?, options: Options, target: cl
   path = target.path()
   {
     if is_input(path, file, options) { return io.report(incomplete, "{not_saved}: it's an input") }
+    if looks_like_input(path) {
+      return io.report(incomplete, "{not_saved}: it looks like an archive or a file of decisions")
+    }
+
     output.save(path, (edit out) => write_report(audited, file, options, edit out))
     0
   } catch e {

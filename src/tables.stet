@@ -11,10 +11,12 @@ import ./range { Population }
 import ./rows
 import ./tally { Tally, Threshold }
 
+pub const repair_headings =
+  "{quoting.headings},mistake,proposed_latitude,proposed_longitude,population,km_from_middle"
+
 // Writes a row for every proposed repair. A record that has several has a row for each.
 pub fn repairs(audit: Audit, edit out: Output) {
-  out.add("{quoting.headings},mistake,proposed_latitude,proposed_longitude,")
-  out.add("population,km_from_middle\n")
+  out.add("{repair_headings}\n")
   out = cores.fold(
     audit.pages,
     :in_order,
@@ -83,8 +85,10 @@ pub fn collections(audit: Audit, threshold: Threshold, edit out: Output) {
   }
 }
 
+pub const decision_headings = "line,species,collection,latitude,longitude,decision,records"
+
 pub fn decisions(audit: Audit, edit out: Output) {
-  out.add("line,species,collection,latitude,longitude,decision,records\n")
+  out.add("{decision_headings}\n")
   for index, entry in audit.decisions.entries {
     out.add(concat(["{entry.line}", entry.cells, ",{audit.records_for(index)}\n"]))
   }

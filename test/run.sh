@@ -45,6 +45,8 @@ for name in in ./in "$PWD/in" link twin; do
   expect_exit 3 "$PROGRAM" -o "$name" 0<> in
   expect_text err "it's an input"
 done
+cat in | expect_exit 3 "$PROGRAM" -o link
+expect_text err "wasn't saved to link: it looks like an archive"
 cmp in original
 { echo title; cat in; } > titled
 { read -r _; expect_exit 3 "$PROGRAM" -o titled; } < titled
