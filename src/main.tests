@@ -1464,3 +1464,49 @@ test "only its header says whether a file is kept" with scenarios {
     }
   })
 }
+
+test "a decision finds its record, however either file writes the number" with scenarios {
+  archive = "{header}\n"
+    + dealt("F", "ABC", List.filled(30, at(-20.7, 47.7)) + List.filled(30, at(-20.73, 47.7)))
+    + """
+      F, D, 20.73196525, 47.7
+      F,E,+20.73196525,47.7
+      F,G,20.73196525,47.7
+      F,H, 20.73196525,47.7
+      F,I,2.0731965249e1,47.7
+
+      """
+
+  decided = """
+    species,collection,latitude,longitude,decision
+    F,D,20.73196525,47.7,right
+    F,E,20.7319653,47.7,right
+    F,G,2073196525e-8,47.7,right
+    F,H,20.7319652,47.7,right
+
+    """
+
+  expected = """
+    65  records
+    63  accepted
+     2  questioned, 2 with a proposed repair
+     0  unassessed
+
+    Reviewed records: 3 right, 0 wrong
+    Unused decisions: 1
+
+    Recurring mistakes: none
+
+    Populations
+    species  records  collections  latitude  longitude  spread km  radius km
+    F             60            3   -20.715     47.700          2         10
+
+    Proposed repairs
+    line  species  collection  typed             proposed           mistake
+      65  F        H           20.7319653, 47.7  -20.7319653, 47.7  latitude lost its minus sign
+      66  F        I           20.7319652, 47.7  -20.7319652, 47.7  latitude lost its minus sign
+
+    """
+
+  check_review(archive, decided, "", CommandResult { stdout: expected })
+}
