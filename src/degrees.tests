@@ -60,3 +60,46 @@ test "nor is a long number with one wrong byte" (at: u8, byte: u8, size: u8) {
   cell[at % cell.size] = byte
   check_words(cell.first_items(4 + size % 12), '1')
 }
+
+// What follows the seventh place, and whether it's at least a half. Some are too near to that for a
+// float to tell.
+table Rest   | digits: Str                | rounds_up: Bool {
+  nothing    | ""                         | false
+  four       | "4"                        | false
+  under_half | "499999999999999999999999" | false
+  half       | "5"                        | true
+  over_half  | "500000000000000000000001" | true
+  nines      | "999999999999999999999999" | true
+}
+
+// Writes these digits with the point at this place among them, or beyond either end.
+fn with_point(digits: Str, at: Int) -> Text {
+  if at < 0 { return ".{"0".repeat(-at)}{digits}" }
+  if at >= digits.size { digits.pad_end(at, '0') } else { "{digits[..at]}.{digits[at..]}" }
+}
+
+test "a number is rounded to seven places, with halves away from zero, however it's written" (
+  angle: Degrees,
+  shift: i8,
+) {
+  size = Int(angle).abs()
+  for rest in Rest.all {
+    digits = "{size.zero_pad(places + 1)}{rest.digits}"
+    at = digits.size - rest.digits.size - places
+    (plain, shifted) = (with_point(digits, at), with_point(digits, at - shift))
+    exponent = "{if shift < 0 { "-" } else { "+" }}{Int(shift).abs().zero_pad(30)}"
+    for number in [plain, "000{plain}", "{plain}e0", "{shifted}e{shift}", "{shifted}E{exponent}"] {
+      for (sign, factor) in [("", 1), ("+", 1), ("-", -1)] {
+        rounded = Degrees.of(factor * (size + Int(rest.rounds_up)))
+        for cell in ["{sign}{number}", " {sign}{number}", "{sign}{number}\t "] {
+          expect parse(cell) == if rounded is some(units) { :valid(units) } else { :too_large }
+        }
+      }
+    }
+  }
+}
+
+expect parse(each("180.00000004999999999", "+180.00000004999999999")) == :valid(limit)
+expect parse(each("180.00000005", " 180.00000005", "-18000000005e-8")) == :too_large
+expect parse(each("0e99999999999999999999", "-1e-99999999999999999999", "4.9e-8")) == :valid(0)
+expect parse(each("+", "+-1", "- 1", "e1", "1e", "1e+", "1e1.5", "1e999")) == :not_a_number
