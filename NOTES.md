@@ -19,6 +19,7 @@
 10. A species with no decided record gets exactly the verdicts, populations and repairs that it gets without `--decisions`.
 11. After a run that exits with 0, the file that `--output` names holds exactly the bytes that the same run would have printed without the option.
 12. That file never holds part of a report, even if I interrupt the run. After a failure it's as it was, or still absent.
+13. The same number gets the same verdict and decision, however it's written. With spaces, a plus sign or an exponent, in either file, it's rounded as its plain form is: to seven places, with halves away from zero.
 
 ## Other rules
 - A population is established by 10 records that are linked by steps of at most 500 km, and that aren't a mistyped copy of a better supported population. Both numbers are options.
@@ -36,7 +37,7 @@
 - A record is unassessed if a coordinate is blank or isn't a number, or if it has no species. One with the wrong number of cells is unassessed too, and is counted under the blank species and collection.
 - Where several populations hold a repair, it's listed once. It names the lowest-numbered, and `km_from_middle` is measured from that one's middle.
 - A record with several repairs has them all listed, simplest mistake first. Only the first counts against its collection.
-- Coordinates are rounded to seven decimal places, and proposed ones are printed without trailing zeros. The summary shows typed ones that way too.
+- Proposed coordinates are printed without trailing zeros. The summary shows typed ones that way too.
 - A middle is printed to three decimal places, and one that rounds to zero is 0.000, with no minus sign.
 - Names are compared byte for byte, without the spaces around them. They needn't be UTF-8, and the order of the records changes no verdict.
 - If a file changes during the audit, it's read again from the start, even if it seemed broken. That's done just once, so that a file that keeps growing still gets a printed report, with a warning and exit code 3. A change is noticed by the file's size or time, so a writer that pauses for a whole reading goes unseen. The records report reads the file once more as it prints, so rows that were added since the audit are left out.

@@ -8,7 +8,7 @@ pub type Degrees = i32 where -limit <= it <= limit
 
 pub type Parsed = valid(Degrees) | blank | too_large | not_a_number
 
-// Reads a cell such as "-12.345". Digits after the seventh place are rounded.
+// Reads a cell such as "-12.345". It's rounded to seven places, with halves away from zero.
 pub inline fn parse(cell: [u8]) -> Parsed {
   if parse_plain(cell) is some(units) { in_range(units) } else { parse_unusual(cell) }
 }
@@ -109,9 +109,29 @@ inline fn value_of(digits: u32) -> u32 {
 fn parse_unusual(cell: [u8]) -> Parsed {
   trimmed = cell.trim()
   if trimmed.is_empty() { return :blank }
-  number = trimmed.to_float() else return :not_a_number
-  units = (number * F64(per_degree)).round().to_int(-limit, limit) else return :too_large
-  :valid(i32(units))
+  if parse_plain(trimmed) is some(units) { return in_range(units) }
+
+  // A float gives the number's rough size, but can't tell which side of a half it's on.
+  rough = trimmed.to_float() else return :not_a_number
+  if rough == 0.0 { return :valid(0) }
+  if rough.abs() >= 1000.0 { return :too_large }
+  units = round_digits(trimmed[Int(trimmed[0] is '+' | '-')..])
+  in_range(if rough < 0.0 { -units } else { units })
+}
+
+// Returns the units in a number that has no sign, and is over 0 and under 1,000.
+fn round_digits(number: [u8]) -> Int {
+  (mantissa, exponent) = number.cut(if number.has('E') { 'E' } else { 'e' })
+  shift = (exponent else "0").to_int() else panic("its digits would have to make up for it")
+  var units = 0, wanted = mantissa.find_or_end('.') + shift + places
+  for digit in mantissa {
+    if digit == '.' { continue }
+    if wanted <= 0 { return units + Int(wanted == 0 and digit >= '5') }
+    units = units * 10 + Int(digit - '0')
+    wanted -= 1
+  }
+
+  units * 10.pow(wanted)
 }
 
 // Returns the shortest decimal that reads back as this angle.

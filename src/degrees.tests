@@ -22,7 +22,7 @@ test "the fast path agrees with the general one" (is_negative: Bool, whole: u8, 
   sign = if is_negative { "-" } else { "" }
   cell = "{sign}{whole}.{fraction % 10_000_000}"
   expect parse_plain(cell) is not none
-  expect parse(cell) == parse_unusual(cell)
+  expect parse(cell) == parse_unusual("{cell}e0")
 }
 
 fn read_words(cell: [u8], after: u8) -> i32 {
