@@ -1510,3 +1510,111 @@ test "a decision finds its record, however either file writes the number" with s
 
   check_review(archive, decided, "", CommandResult { stdout: expected })
 }
+
+// Returns this many records at one spot, which are dealt out in turn to these collections.
+fn heap(species: Str, count: Size, letters: Str, north: F64, east: F64) -> Text {
+  dealt(species, letters, List.filled(count, at(north, east)))
+}
+
+test "careful museums with too few records aren't blamed for another's swaps" with scenarios {
+  input =
+    "{header}\n" + heap("Mantella", 9, "ABC", -20.0, 47.0) + heap("Mantella", 10, "D", 47.0, -20.0)
+  with_tool(() => {
+    expect run_command("", input: input).stdout == """
+      19  records
+       0  accepted
+       0  questioned, 0 with a proposed repair
+      19  unassessed
+
+      Recurring mistakes: none
+
+      Populations: none
+
+      Proposed repairs: none
+
+      """
+  })
+}
+
+test "a tenth lost sign doesn't make a population, though only six can be repaired" with scenarios {
+  input = "{header}\n"
+    + heap("Mantella", 60, "ABC", -20.0, 47.0)
+    + heap("Mantella", 6, "D", 20.0, 47.0)
+    + heap("Mantella", 4, "D", 20.2, 47.0)
+  with_tool(() => {
+    expect run_command("", input: input).stdout == """
+      70  records
+      60  accepted
+      10  questioned, 6 with a proposed repair
+       0  unassessed
+
+      Recurring mistakes
+      collection  mistake                       records  share
+      D           latitude lost its minus sign        6  60.0%
+
+      Populations
+      species   records  collections  latitude  longitude  spread km  radius km
+      Mantella       60            3   -20.000     47.000          0         10
+
+      Proposed repairs
+      line  species   collection  typed   proposed  mistake
+        62  Mantella  D           20, 47  -20, 47   latitude lost its minus sign
+        63  Mantella  D           20, 47  -20, 47   latitude lost its minus sign
+        64  Mantella  D           20, 47  -20, 47   latitude lost its minus sign
+        65  Mantella  D           20, 47  -20, 47   latitude lost its minus sign
+        66  Mantella  D           20, 47  -20, 47   latitude lost its minus sign
+        67  Mantella  D           20, 47  -20, 47   latitude lost its minus sign
+
+      """
+  })
+}
+
+test "one collection's copy is overruled by half its records, or by a small group" with scenarios {
+  archive = "{header}\n"
+    + heap("Half", 30, "ABC", -20.0, 47.0)
+    + heap("Half", 5, "D", 20.0, 47.0)
+    + heap("Half", 5, "D", 20.2, 47.0)
+    + heap("Under half", 30, "ABC", -20.0, 47.0)
+    + heap("Under half", 5, "D", 20.0, 47.0)
+    + heap("Under half", 6, "D", 20.2, 47.0)
+    + heap("Shared two thirds", 30, "ABC", -20.0, 47.0)
+    + heap("Shared two thirds", 8, "DE", 20.0, 47.0)
+    + heap("Shared two thirds", 4, "DE", 20.2, 47.0)
+    + heap("Shared under two thirds", 30, "ABC", -20.0, 47.0)
+    + heap("Shared under two thirds", 7, "DE", 20.0, 47.0)
+    + heap("Shared under two thirds", 5, "DE", 20.2, 47.0)
+    + heap("Small and better", 5, "ABC", -20.0, 47.0)
+    + heap("Small and better", 10, "D", 47.0, -20.0)
+    + heap("Small and no better", 4, "AB", -20.0, 47.0)
+    + heap("Small and no better", 10, "D", 47.0, -20.0)
+    + heap("Small against shared", 9, "ABCG", -20.0, 47.0)
+    + heap("Small against shared", 10, "DE", 47.0, -20.0)
+    + heap("Small once trimmed", 9, "ABC", -20.0, 47.0)
+    + heap("Small once trimmed", 8, "ABC", -23.0, 47.0)
+    + heap("Small once trimmed", 10, "D", 20.0, 47.0)
+    + heap("Small and right", 1, "A", -20.0, 47.0)
+    + heap("Small and right", 10, "D", 47.0, -20.0)
+    + heap("Copy called right", 9, "ABC", -20.0, 47.0)
+    + heap("Copy called right", 10, "D", 47.0, -20.0)
+    + heap("Another population", 9, "ABC", -20.0, 47.0)
+    + heap("Another population", 10, "D", 47.0, -20.0)
+    + heap("Another population", 12, "ABC", 5.0, -57.0)
+  decided = "{header},decision\nSmall and right,A,-20,47,right\nCopy called right,D,47,-20,right\n"
+  expected = """
+    species,records,accepted,questioned,unassessed,populations
+    Half,40,30,10,0,1
+    Under half,41,41,0,0,2
+    Shared two thirds,42,30,12,0,1
+    Shared under two thirds,42,42,0,0,2
+    Small and better,15,0,0,15,0
+    Small and no better,14,10,4,0,1
+    Small against shared,19,10,9,0,1
+    Small once trimmed,27,0,0,27,0
+    Small and right,11,1,0,10,0
+    Copy called right,19,10,9,0,1
+    Another population,31,12,19,0,1
+
+    """
+
+  check_review(archive, decided, "--report species", CommandResult { stdout: expected })
+}
