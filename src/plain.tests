@@ -108,12 +108,12 @@ fn without_mirror_images(group: [Point], rules: Rules) -> List<Point> {
   )
 }
 
+// Returns every group once it's trimmed, however small.
 fn cores(points: [Point], rules: Rules) -> List<List<Point>> {
   spared = globe.separation_of_km(F64(rules.gap_km) / 2.0)
   var found = List<List<Point>>(), pending: List<List<Point>> = [copy points]
   while pending.pop() is some(rest) {
     for linked in groups(rest, Reach.new(rules.gap_km)) {
-      if linked.size < rules.min_records { continue }
       group = without_mirror_images(linked, rules)
       var middle = sum(group).middle()
       for _ in 0..3 {
@@ -122,8 +122,7 @@ fn cores(points: [Point], rules: Rules) -> List<List<Point>> {
       }
 
       edge = max(Int(spared), 16 * min(median(group, middle), 1 << 58) + 15)
-      core = group.filter(point => point.separation(middle) <= edge)
-      if core.size >= rules.min_records { found.push(core) }
+      found.push(group.filter(point => point.separation(middle) <= edge))
       pending.push(group.filter(point => point.separation(middle) > edge))
     }
   }
@@ -141,7 +140,7 @@ fn has_right(points: [Point]) -> Bool { points.any(point => point.decision is :r
 
 pub fn established(points: [Point], rules: Rules) -> List<Established> {
   reach = Reach.new(rules.gap_km)
-  var found = List<Established>()
+  var found = List<Established>(), with_small = List<Established>()
   for core in cores(points.filter(point => point.decision is not :wrong), rules).sorted_by(core => {
     (-Int(has_right(core)), -support(core), -core.size, sum(core).middle())
   }) {
@@ -159,7 +158,20 @@ pub fn established(points: [Point], rules: Rules) -> List<Established> {
         and not repairs(overruling, point.position, reach).is_empty()
     })
 
-    if not has_right(core) and 3 * explained >= 2 * core.size { continue }
+    better = with_small.filter(other => {
+      rival = other.population
+      rival.is_confirmed or (rival.support, rival.records) > (support(core), core.size)
+    })
+
+    explained_with_small = core.count(point => {
+      population_at(with_small, point.position, reach) is none
+        and not repairs(better, point.position, reach).is_empty()
+    })
+
+    is_small = core.size < rules.min_records
+    is_copy =
+      3 * explained >= 2 * core.size or (is_one_sided and 2 * explained_with_small >= core.size)
+    if is_copy and not is_small and not has_right(core) { continue }
     population = Population {
       middle: sum(core).middle(),
       sum: sum(core),
@@ -170,7 +182,9 @@ pub fn established(points: [Point], rules: Rules) -> List<Established> {
       is_confirmed: has_right(core),
     }
 
-    found.push(Established { population, landmarks: sites(core, reach).values() })
+    one = Established { population, landmarks: sites(core, reach).values() }
+    if not is_small { found.push(one) }
+    with_small.push(one)
   }
 
   found

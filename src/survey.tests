@@ -380,3 +380,52 @@ test "near the equator, a right record keeps the north, or else speaks for the s
   expect sizes([south, in_south, north]) == [13]
   expect sizes([south, in_south, north, in_north]) == [54]
 }
+
+// The truth may be a population or a small group, and trimming may have parted it from another. Up
+// to half of the copy is of a place where nobody else has been.
+test "a collection's repeated mistake never becomes a population against better evidence" (
+  seed: u32,
+) {
+  var rng = random.new(seed)
+  for mistake in Mistake.all {
+    min_records = made_up.pick(edit rng, [2, 3, 10, 10, 40])
+    (north, east) = (10.0 + 10.0 * rng.float(), 40.0 + 20.0 * rng.float())
+    size = min_records + rng.below(20)
+    fitting = disk(north, east, 4.0, size - rng.below(size / 2 + 1))
+    slips = fitting + disk(north + 0.5, east, 4.0, size - fitting.size)
+
+    // Each true record is from its own collection, so this many are just better supported.
+    enough = u64(size).bit_width() + 1
+    (count, decision) = made_up.pick(edit rng, [
+      (enough, Decision.undecided),
+      (enough + rng.below(40), Decision.undecided),
+      (1 + rng.below(enough), Decision.right),
+    ])
+
+    meant = disk(north, east, 4.0, count).filter_map(place => mistake.undo(place))
+    distant = Position { ..meant[0], latitude: meant[0].latitude + 3 * per_degree }
+    sources = [
+      source(slips, [99]),
+      source(meant, List.filled_by(count, i => u32(i)), decision),
+      source(List.filled(made_up.pick(edit rng, [0, count / 2, 2 * count]), distant)),
+    ]
+
+    range = surveyed(sources, Rules { min_records })
+    expect slips.all(slip => range.population_at(slip) is none)
+    expect meant.all(place => range.repairs(place).is_empty())
+    expect range.populations.all(population => population.records >= min_records)
+  }
+}
+
+test "a station isn't a copy of the small group around it, though its mirror image is in that too" {
+  country =
+    List.filled_by(9, i => at(3.0 * (F64(i) * 0.698).sin(), 30.0 + 3.0 * (F64(i) * 0.698).cos()))
+  expect sizes([source(List.filled(10, at(0.2, 30.0)), [9]), source(country)]) == [10]
+}
+
+test "a few slips from several collections overrule a real population, until it's confirmed" {
+  sources =
+    [source(madagascar(12), [9]), source(madagascar(9).map(place => place.swapped()))].list()
+  expect sizes(sources).is_empty()
+  expect sizes(sources + [right(at(-19.0, 47.0), 9)]) == [13]
+}
