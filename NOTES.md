@@ -2,6 +2,7 @@
 
 ## Open questions about the spec
 - **Are a report's headings still its own in another order or case?** The program never writes them that way, so today such a file counts as my work, and `--output` refuses it. Quotes, spaces, tabs for commas, a byte-order mark and CR LF make no difference.
+- **Does a small group still count against a copy if it looks like a copy itself?** The ticket has small groups linked, trimmed, confirmed and ranked, but not judged. So today every one counts.
 
 ## Rules that must always hold
 1. Every record appears exactly once, as accepted, questioned or unassessed.
@@ -10,6 +11,8 @@
 4. A repair only swaps the two coordinates or restores minus signs, and an accepted record never gets one.
 5. A population that spans the date line is one population, whoever collected each side.
 6. A few distant records don't move a population's middle, and a collection can't make a swap or a lost minus sign a population by repeating it, against better evidence. A record that I called right is the best evidence. The rule has these limits, which README.md gives too:
+   - One collection's copy stands if fewer than half of its records can be repaired into better supported groups.
+   - Small groups are evidence too. So a few slips from several collections can overrule one collection's real population, until I call one of its records right.
    - A range that comes within 0.25° of the equator or the prime meridian still hides a lost sign.
    - Inside a group, only one lost sign is looked for. A repeated swap where the latitude and longitude are nearly equal, as at 30°N 31.5°E, can join the real population and move its middle. So can records that lost both signs near 0, 0.
    - A real northern or eastern side that mostly one collection sampled can be set aside and questioned. That's so even if the same collection sampled the other side too, since more records are better support.
@@ -25,9 +28,10 @@
 - A population is established by 10 records that are linked by steps of at most 500 km, and that aren't a mistyped copy of a better supported population. Both numbers are options.
 - A group's support is the sum, over its collections, of the binary digits in each one's count of records. So three collections of 20 outrank one of 1,000. Where that's equal, the one with more records is the better supported. A confirmed group outranks every unconfirmed one. A species' populations are numbered in that order.
 - An unconfirmed group is a mistyped copy if two thirds of its records can be repaired into better supported populations, so two that are tied both stand. Unless three quarters of it come from one collection, each of those also needs to be confirmed, or to have several collections and twice its records.
-- So a real population that one collection found, just where a typing mistake would put a better supported one, is questioned. A mistake that's better supported than the truth is accepted, and if it's a swap or an added minus sign, the true records may be the ones that get repairs.
+- An unconfirmed group with at least three quarters of its records from one collection is also a copy if at least half of them can be repaired into better supported populations. For this rule alone, groups with fewer than `--min-records` count as if they were populations, even a single right record. So a record that's already within a better supported small group doesn't count as repairable. Small groups are never listed, and no repair is proposed into one.
+- So a real population that one collection found, just where a typing mistake would put a better supported group, is questioned, or unassessed if the species is left with no population. A mistake that's better supported than the truth is accepted, and if it's a swap or an added minus sign, the true records may be the ones that get repairs.
 - A repair never removes a minus sign, and rule 6 doesn't cover one that was wrongly added. A few such records are questioned, with no repair for it. Enough of them become a population and are accepted, even if they're all from one collection.
-- A mirror image is looked for in every group, including those that trimmed records make. A record that's set aside isn't linked again, but it's accepted if it's within a population.
+- A mirror image is looked for in every group, including those that trimmed records make. A record that's set aside isn't linked again, even into a small group, but it's accepted if it's within a population.
 - Two clusters that trimming parts are separate groups, at the date line as anywhere else. So one collection's cluster at 178.5°E can be taken for a mistyped copy of one at 178.5°W, and so can several collections' if only the western one is confirmed.
 - Nearness is measured to one record in each cube that's a quarter of the gap across. So a step that's somewhat shorter than the gap may not count.
 - A population's radius is at least 10 km.

@@ -260,6 +260,7 @@ test "a mirror image is set aside only if it meets every condition" with scenari
   })
 }
 
+// The last two are each one collection's, so half of their records would be enough.
 test "a separate copy is overruled right at each limit, and stands just short of it"
     with scenarios {
   south = plot(-20.0, 47.0, 30)
@@ -286,7 +287,7 @@ test "a separate copy is overruled right at each limit, and stands just short of
       Twice,36,24,12,0,1
       Under twice,35,35,0,0,2
       Two thirds,42,30,12,0,1
-      Under two thirds,42,42,0,0,2
+      Under two thirds,42,30,12,0,1
 
       """
   })

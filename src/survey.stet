@@ -29,8 +29,8 @@ const min_extent_km = 10.0
 // Fewer records than this across a line aren't a repeated mistake.
 const min_mirrored_records = 3
 
-// A group of records that's a population unless it turns out to be an echo of another. `core` has
-// their indexes, and `sites` is a span of the linker's.
+// A group of records that's a population unless it's too small, or turns out to be an echo of
+// another. `core` has their indexes, and `sites` is a span of the linker's.
 data Candidate { population: Population, is_one_sided: Bool, core: List<u32>, sites: Span }
 
 // Surveys one species after another, and reuses its memory for each.
@@ -43,6 +43,7 @@ pub type Surveyor {
   pub readonly members: ProofOnly<List<List<u32>>> = proof_only([]),  // the others, by population
   set_aside: ProofOnly<List<u32>> = proof_only([]),  // the strays that are a mirror image
   pub readonly min_records: MinRecords,
+  rivals: Range,  // the populations, and the small groups as if they were populations too
   spared: Separation,
   min_extent: Separation,
   linker: Linker,
@@ -54,7 +55,7 @@ pub type Surveyor {
   candidates: List<Candidate> = [],
   witnesses: Witnesses = Witnesses {},
 }
-  claim @linker.reach() == @range.reach and @linker.min_records == @min_records
+  claim @linker.reach() == @range.reach
   claim every record in @set_aside { @strays.has(record) }
   claim every method {
     @range.reach == old @range.reach and @min_records == old @min_records
@@ -67,9 +68,10 @@ pub fn Surveyor.new(rules: Rules) -> Surveyor {
   Surveyor {
     range: Range.new(reach),
     min_records: rules.min_records,
+    rivals: Range.new(reach),
     spared: globe.separation_of_km(F64(rules.gap_km) / 2.0),
     min_extent: globe.separation_of_km(min_extent_km),
-    linker: Linker.new(reach, rules.min_records),
+    linker: Linker.new(reach, 1),
   }
 }
 
@@ -144,6 +146,7 @@ pub fn Surveyor.survey(edit self, species: Records) {
   })
 
   @candidates.reverse()
+  @rivals.clear()
   while @candidates.pop() is some(candidate) {
     invariant @has_sound_candidates() and @has_sound_populations()
     invariant every record: u32 {
@@ -153,13 +156,15 @@ pub fn Surveyor.survey(edit self, species: Records) {
         == Int(record < positions.size)
     }
 
-    if @is_echo(candidate, positions) {
+    sites = @linker.sites[candidate.sites.start..candidate.sites.end]
+    if candidate.core.size < @min_records {
+      @rivals.establish(candidate.population, sites)
+      @strays.extend(candidate.core)
+    } else if @is_echo(candidate, positions) {
       @strays.extend(candidate.core)
     } else {
-      @range.establish(
-        candidate.population,
-        @linker.sites[candidate.sites.start..candidate.sites.end],
-      )
+      @rivals.establish(candidate.population, sites)
+      @range.establish(candidate.population, sites)
       @members = proof_only(@members + [candidate.core])
     }
   }
@@ -270,12 +275,29 @@ fn Surveyor.trim_groups(edit self, count: Size, species: Records) {
     }
 
     group = @linker.groups[number]
-    var core = copy @order[..count][group.records.start..group.records.end]
-    sites = @set_aside_images(edit core, group.sites, species)
-    @trim_group(core, sites, species)
+    linked = @order[..count][group.records.start..group.records.end]
+    if @can_matter(linked, species) {
+      var core = copy linked
+      sites = @set_aside_images(edit core, group.sites, species)
+      @trim_group(core, sites, species)
+    } else {
+      @strays.extend(linked)
+    }
   }
 
   prove @order[..count] == @order[..grouped] + @order[grouped..count]
+}
+
+// Whether some of these records might be a population, or outweigh one. A record adds at most a
+// point of support, and a population has a point for each binary digit of its size, or more.
+fn Surveyor.can_matter(self, records: [u32], species: Records) -> Bool {
+  records.size >= @min_records
+    or records.size > u64(@min_records).bit_width()
+    or has_right(records, species)
+}
+
+fn has_right(records: [u32], species: Records) -> Bool {
+  not species.decisions.is_empty() and records.any(record => species.decision(record) is :right)
 }
 
 // Near a line, a repeated lost sign is linked to the true records, and too close to be trimmed.
@@ -286,10 +308,10 @@ fn Surveyor.set_aside_images(
   sites: Span,
   species: Records,
 ) -> Span {
-  proved require @has_sound_candidates() and @min_records <= core.size < 1 << 32
+  proved require @has_sound_candidates() and core.size < 1 << 32
   proved require sites.start <= sites.end <= @linker.sites.size
   proved require stand_for(sites.of(@linker.sites), core, @records, @range.reach)
-  claim @has_sound_candidates() and @min_records <= core.size < 1 << 32
+  claim @has_sound_candidates() and core.size < 1 << 32
   claim @linker.groups == old @linker.groups and (old @linker.sites).is_prefix_of(@linker.sites)
   claim result.start <= result.end <= @linker.sites.size
   claim stand_for(result.of(@linker.sites), core, @records, @range.reach)
@@ -307,8 +329,7 @@ fn Surveyor.set_aside_images(
 }
 
 fn Surveyor.set_aside_image(edit self, mirror: Mirror, edit core: List<u32>, species: Records) {
-  proved require @min_records <= core.size < 1 << 32
-    and every member in core { member < @records.size }
+  proved require core.size < 1 << 32 and every member in core { member < @records.size }
   claim core == old core or @min_records <= core.size < old core.size
   claim every member in core { (old core).has(member) }
   claim every record: u32 {
@@ -357,7 +378,7 @@ fn Surveyor.is_image(edit self, mirror: Mirror, sides: Sides, species: Records) 
 }
 
 fn Surveyor.trim_group(edit self, take core: List<u32>, sites: Span, species: Records) {
-  proved require @has_sound_candidates() and @min_records <= core.size < 1 << 32
+  proved require @has_sound_candidates() and core.size < 1 << 32
   proved require sites.start <= sites.end <= @linker.sites.size
   proved require stand_for(sites.of(@linker.sites), core, @records, @range.reach)
   claim @has_sound_candidates() and (old @linker.sites).is_prefix_of(@linker.sites)
@@ -371,8 +392,8 @@ fn Surveyor.trim_group(edit self, take core: List<u32>, sites: Span, species: Re
     else return @propose(core, circle, sites, species)
 
   (near, distant) = split_at(edge, core, @selected)
-  if distant.size >= @min_records { @pending.push(distant) } else { @strays.extend(distant) }
-  if near.size < @min_records { return @strays.extend(near) }
+  if @can_matter(distant, species) { @pending.push(distant) } else { @strays.extend(distant) }
+  if not @can_matter(near, species) { return @strays.extend(near) }
   trimmed = @encircle(near)
   thinned = @linker.thin(@selected)
   prove every candidate in @candidates {
@@ -389,9 +410,7 @@ fn Surveyor.propose(
   sites: Span,
   species: Records,
 ) {
-  proved require @has_sound_candidates()
-    and core.size >= @min_records
-    and circle.is_around(core, @records)
+  proved require @has_sound_candidates() and circle.is_around(core, @records)
   proved require sites.start <= sites.end <= @linker.sites.size
   proved require stand_for(sites.of(@linker.sites), core, @records, @range.reach)
   claim @has_sound_candidates()
@@ -482,8 +501,7 @@ fn Witnesses.weigh(edit self, records: [u32], species: Records) -> Backing {
     records: records.size,
     collections: @seen.size,
     largest_share: 0,
-    is_confirmed: not species.decisions.is_empty()
-      and records.any(record => species.decision(record) is :right),
+    is_confirmed: has_right(records, species),
   }
 
   for collection in @seen {
@@ -497,37 +515,44 @@ fn Witnesses.weigh(edit self, records: [u32], species: Records) -> Backing {
 }
 
 // A mistake that's made often enough builds a mirror image of a real population. A candidate is
-// such an echo if two thirds of its records can be repaired into populations that outweigh it.
-// `range` has all those that might, since the better supported are established first.
+// such an echo if two thirds of its records can be repaired into populations that outweigh it. If
+// it's one-sided, half is enough, and small groups count too. `range` and `rivals` have all those
+// that might outweigh it, since the better supported come first.
 fn Surveyor.is_echo(self, candidate: Candidate, positions: [Position]) -> Bool {
   claim not (result and candidate.population.is_confirmed)
 
   if candidate.population.is_confirmed { return false }
+  size = candidate.core.size
+  (candidate.is_one_sided and explains(@rivals, size.ceil_div(2), candidate, positions))
+    or explains(@range, (2 * size).ceil_div(3), candidate, positions)
+}
+
+// Whether this many of the candidate's records can be repaired into populations that outweigh it.
+fn explains(range: Range, needed: Int, candidate: Candidate, positions: [Position]) -> Bool {
+  proved require not candidate.population.is_confirmed
 
   // This often settles it, but asking it of a long list for every candidate would be quadratic.
-  if @range.populations.size <= most_populations_scanned
-      and not @range.populations.any(population => outweighs(population, candidate)) {
+  if range.populations.size <= most_populations_scanned
+      and not range.populations.any(population => outweighs(population, candidate)) {
     return false
   }
 
-  size = candidate.core.size
-  var explained = 0, seen = 0
+  var explained = 0, unseen = candidate.core.size
   for records in candidate.core.chunks(lanes) {
-    var possible = @range.screen(positions, records)
+    var possible = range.screen(positions, records)
     while possible != 0 {
-      repairs = @range.repairs(positions[records[possible.trailing_zeros()]])
+      repairs = range.repairs(positions[records[possible.trailing_zeros()]])
       possible &= possible - 1
       explained += Int(repairs.any(repair => {
-        @range.is_within_any(repair.position, population => outweighs(population, candidate))
+        range.is_within_any(repair.position, population => outweighs(population, candidate))
       }))
     }
 
-    seen += records.size
-    if 3 * (seen - explained) > size { return false }
-    if 3 * explained >= 2 * size { break }
+    unseen -= records.size
+    if explained >= needed or explained + unseen < needed { break }
   }
 
-  true
+  explained >= needed
 }
 
 // Only a better supported population can overrule a candidate, and even those can be mirrored by a

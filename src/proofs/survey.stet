@@ -40,8 +40,7 @@ spec fn Surveyor.has_sound_candidates(self) -> Bool {
 }
 
 spec fn Surveyor.is_sound_candidate(self, candidate: Candidate) -> Bool {
-  candidate.core.size >= @min_records
-    and candidate.sites.start <= candidate.sites.end <= @linker.sites.size
+  candidate.sites.start <= candidate.sites.end <= @linker.sites.size
     and is_sound(
       candidate.population,
       candidate.core,
@@ -67,8 +66,7 @@ spec fn Surveyor.has_linked(self, count: Int) -> Bool {
 }
 
 spec fn Surveyor.is_group(self, group: Group, count: Int) -> Bool {
-  group.records.end - group.records.start >= @min_records
-    and group.sites.start <= group.sites.end <= @linker.sites.size
+  group.sites.start <= group.sites.end <= @linker.sites.size
     and if group.records.end <= count {
       stand_for(group.sites.of(@linker.sites), group.records.of(@order), @records, @range.reach)
     }
