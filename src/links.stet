@@ -14,25 +14,22 @@ pub data Group { records: Span, sites: Span }
 
 // `sites` has those of every group since the linker was cleared.
 pub type Linker {
-  pub readonly min_records: Int,
   pub readonly groups: List<Group> = [],
   pub readonly sites: List<Direction> = [],
   thinned: Sites,
   linked: Islands,
   islands: List<Island> = [],
   next_record: List<Size> = [],
-  chosen: ProofOnly<List<Size>> = proof_only([]),  // each group's island
 }
   claim @linked.reach == @thinned.reach
 
-// Some sites that are linked. Its `label` is its number among the groups, from 1, or 0 if it has
-// too few records to be one.
-data Island { records: Size = 0, sites: Size = 0, label: u32 = 0 }
+// Some sites that are linked, which become the group with the same number.
+data Island { records: Size = 0, sites: Size = 0 }
 
-pub fn Linker.new(reach: Reach, min_records: Int) -> Linker {
-  claim result.reach() == reach and result.min_records == min_records
+pub fn Linker.new(reach: Reach) -> Linker {
+  claim result.reach() == reach
 
-  Linker { min_records, thinned: Sites.new(reach), linked: Islands.new(reach) }
+  Linker { thinned: Sites.new(reach), linked: Islands.new(reach) }
 }
 
 pub spec fn Linker.reach(self) -> Reach { @thinned.reach }
@@ -62,18 +59,15 @@ pub spec fn are_in_a_row(groups: [Group]) -> Bool {
 // Returns where the records of the first `count` groups end.
 pub spec fn end_of(groups: [Group], count: Int) -> Int { groups.get(count - 1)?.records.end else 0 }
 
-// Finds each group that has enough records, in the order of their first records. Two sites are in
-// the same group if a chain of sites joins them, with each in reach of the next.
+// Finds the groups, in the order of their first records. Two sites are in the same group if a chain
+// of sites joins them, with each in reach of the next.
 //
-// `order` gets the cloud's indexes, a group at a time, and lastly those that are in no group.
+// `order` gets the cloud's indexes, a group at a time, and lastly those that have no site.
 pub fn Linker.link(edit self, records: Cloud, edit order: [u32]) {
   require order.size == records.size
   claim @reach() == (old self).reach() and (old @sites).is_prefix_of(@sites)
   claim is_shuffle(order) and order.size < 1 << 32 and are_in_a_row(@groups)
-  claim every group in @groups {
-    group.records.end - group.records.start >= @min_records
-      and group.sites.start <= group.sites.end <= @sites.size
-  }
+  claim every group in @groups { group.sites.start <= group.sites.end <= @sites.size }
 
   claim every group in @groups {
     if group.records.end <= order.size {
@@ -101,14 +95,14 @@ pub fn Linker.link(edit self, records: Cloud, edit order: [u32]) {
   spec homes = @thinned.of_record
   spec keys = @thinned.record_labels()
   spec starts = @next_record
-  prove every number, island in @chosen {
-    every record, site in homes { (keys[record] == number + 1) == (@island_of(site) == island) }
+  prove every number in 0..@groups.size {
+    every record, site in homes { (keys[record] == number + 1) == (@island_of(site) == number) }
   }
 
   prove every number, group in @groups {
     keys.count_of(number + 1) == group.records.end - group.records.start
   } by {
-    same_counts(keys, number + 1, @record_islands(), Int(@chosen[number]))
+    same_counts(keys, number + 1, @record_islands(), number)
   }
 
   prove every label in 1..starts.size {
@@ -130,17 +124,15 @@ pub fn Linker.link(edit self, records: Cloud, edit order: [u32]) {
     }
   } by {
     spec members = group.records.of(order)
-    prove every member in members {
-      member < homes.size and @island_of(homes[member]) == @chosen[number]
-    }
+    prove every member in members { member < homes.size and @island_of(homes[member]) == number }
 
     prove every record, site in homes {
-      if @island_of(site) == @chosen[number] { members.has(u32(record)) }
+      if @island_of(site) == number { members.has(u32(record)) }
     } by {
       shuffles.is_in_span(order, u32(record), group.records.start, group.records.end)
     }
 
-    sites_stand_for_members(self, records, Int(@chosen[number]), group.sites.of(@sites), members)
+    sites_stand_for_members(self, records, number, group.sites.of(@sites), members)
   }
 }
 
@@ -160,8 +152,7 @@ fn Linker.count_islands(edit self) {
   }
 
   claim every number, island in @islands {
-    island.label == 0
-      and island.records == @record_islands().count_of(number)
+    island.records == @record_islands().count_of(number)
       and island.sites == @linked.of_site.count(other => other == number)
   }
 
@@ -169,8 +160,7 @@ fn Linker.count_islands(edit self) {
   @islands.grow_to(@linked.count, Island {})
   for site, number in @linked.of_site {
     invariant every other, counted in @islands {
-      counted.label == 0
-        and counted.records == records_on(other, @linked.of_site[..site], homes)
+      counted.records == records_on(other, @linked.of_site[..site], homes)
         and counted.sites == @linked.of_site[..site].count(each => each == other)
     }
 
@@ -190,12 +180,9 @@ fn Linker.count_islands(edit self) {
 
 // Makes room for each group's records and sites. Its span of sites starts out empty.
 fn Linker.lay_out_groups(edit self) {
-  proved require every island in @islands { island.label == 0 }
-  claim is_layout(@groups, @chosen, @islands, @min_records) and (old @sites).is_prefix_of(@sites)
-  claim @islands.size == old @islands.size and every number, was in old @islands {
-    @islands[number].records == was.records and @islands[number].sites == was.sites
-  }
-
+  claim @groups.size == @islands.size
+    and is_layout(@groups, @islands)
+    and (old @sites).is_prefix_of(@sites)
   claim @next_record.size == @groups.size + 1 and every number, group in @groups {
     @next_record[number + 1] == group.records.start
       and group.records.end <= @next_record[0]
@@ -205,30 +192,25 @@ fn Linker.lay_out_groups(edit self) {
 
   var records: Size = 0, sites = @sites.size
   @groups.clear()
-  @chosen = proof_only([])
   @next_record.clear()
   @next_record.push(0)
-  for at in 0..@islands.size {
-    invariant is_layout(@groups, @chosen, @islands, @min_records)
+  for at, island in @islands {
+    invariant @groups.size == at and is_layout(@groups, @islands)
     invariant records == end_of(@groups, @groups.size) and sites >= @sites.size
 
     invariant @next_record.size == @groups.size + 1 and every number, group in @groups {
       @next_record[number + 1] == group.records.start
         and group.records.end <= records
         and @sites.size <= group.sites.start == group.sites.end
-        and group.sites.start + @islands[@chosen[number]].sites <= sites
+        and group.sites.start + @islands[number].sites <= sites
     }
 
-    edit island = @islands[at]
-    if island.records < @min_records { continue }
     @groups.push(Group {
       records: Span { start: records, end: records + island.records },
       sites: Span { start: sites, end: sites },
     })
 
-    @chosen = proof_only(@chosen + [at])
     @next_record.push(records)
-    island.label = u32(@groups.size)
     records += island.records
     sites += island.sites
   }
@@ -237,11 +219,11 @@ fn Linker.lay_out_groups(edit self) {
   @sites.grow_to(sites, globe.center)
 }
 
-// Gives each site its island's label, and puts it among its group's.
+// Labels each site with its group's number, from 1, and puts it among that group's.
 fn Linker.gather_sites(edit self) {
   spec of_site = old @linked.of_site
   proved require of_site.size == @thinned.cloud.size
-  proved require is_layout(@groups, @chosen, @islands, @min_records)
+  proved require @groups.size == @islands.size and is_layout(@groups, @islands)
   proved require every number, island in @islands {
     island.sites == of_site.count(other => other == number)
   }
@@ -251,10 +233,13 @@ fn Linker.gather_sites(edit self) {
   claim every number, group in @groups {
     group.records == (old @groups)[number].records
       and group.sites.start <= group.sites.end <= @sites.size
-      and @are_sites_of(@chosen[number], group.sites.of(@sites))
+      and @are_sites_of(number, group.sites.of(@sites))
   }
 
-  claim every site, island in of_site { @islands.get(island)?.label == @thinned.label_of(site) }
+  claim every site, island in of_site {
+    island < @groups.size and @thinned.label_of(site) == island + 1
+  }
+
   claim every at, was in old @sites {
     @sites[at] == was or any group in old @groups { group.sites.start <= at }
   }
@@ -267,20 +252,18 @@ fn Linker.gather_sites(edit self) {
     invariant every other, group in @groups {
       group.records == (old @groups)[other].records
         and group.sites.start == (old @groups)[other].sites.start
-        and group.sites.end
-          == group.sites.start + of_site[..site].count(each => each == @chosen[other])
+        and group.sites.end == group.sites.start + of_site[..site].count(each => each == other)
         and group.sites.end <= @sites.size
     }
 
     invariant every done in 0..site {
-      @islands.get(of_site[done])?.label == @thinned.label_of(done)
+      of_site[done] < @groups.size and @thinned.label_of(done) == of_site[done] + 1
     }
 
     invariant every other, group in @groups {
-      every done, place in places {
-        if of_site[done] == @chosen[other] {
-          group.sites.start <= place < group.sites.end
-            and @sites[place] == @thinned.cloud.direction(done)
+      every done, at in places {
+        if of_site[done] == other {
+          group.sites.start <= at < group.sites.end and @sites[at] == @thinned.cloud.direction(done)
         }
       }
     }
@@ -288,7 +271,7 @@ fn Linker.gather_sites(edit self) {
     invariant every other, group in @groups {
       every at in group.sites.start..group.sites.end {
         0 <= origins[at] < site
-          and of_site[origins[at]] == @chosen[other]
+          and of_site[origins[at]] == other
           and @sites[at] == @thinned.cloud.direction(origins[at])
       }
     }
@@ -297,20 +280,18 @@ fn Linker.gather_sites(edit self) {
       @sites[at] == was or any group in old @groups { group.sites.start <= at }
     }
 
-    label = @islands[number].label
-    @thinned.label(site, label)
-    spec places += [Int(@groups.get(label - 1)?.sites.end else 0)]
-    if label == 0 { continue }
+    @thinned.label(site, number + 1)
+    place = @groups[number].sites.end
+    spec places += [Int(place)]
     prove of_site[..site].count(each => each == number) < @islands[number].sites
     prove every other, group in @groups {
-      group.sites.end - group.sites.start <= @islands[@chosen[other]].sites
+      group.sites.end - group.sites.start <= @islands[other].sites
     }
 
     prove every group in @groups { not (group.sites.start <= places[site] < group.sites.end) }
-    edit sites = @groups[label - 1].sites
-    @sites[sites.end] = @thinned.cloud.direction(site)
-    spec origins = origins.with_item_at(sites.end, site)
-    sites.end += 1
+    @sites[place] = @thinned.cloud.direction(site)
+    spec origins = origins.with_item_at(place, site)
+    @groups[number].sites.end += 1
   }
 }
 

@@ -2,8 +2,8 @@ import ./globe { Position }
 import ./helpers { at, cloud_of, disk }
 import ./plain
 
-fn grouped(positions: [Position], min_records: Int = 1) -> List<List<Size>> {
-  var linker = Linker.new(Reach.new(500), min_records), order = List<u32>.filled(positions.size, 0)
+fn grouped(positions: [Position]) -> List<List<Size>> {
+  var linker = Linker.new(Reach.new(500)), order = List<u32>.filled(positions.size, 0)
   linker.link(cloud_of(positions), edit order)
   linker.groups.map(group => order[group.records.start..group.records.end].map(i => Size(i)))
 }
@@ -18,10 +18,9 @@ test "the date line and the poles don't split a group" {
   expect grouped([at(89.0, 0.0), at(89.0, 180.0), at(89.0, -90.0)]) == [[0, 1, 2]]
 }
 
-test "a gap splits groups, and small groups are left out" {
+test "a gap splits groups" {
   positions = [at(0.0, 10.0), at(0.0, 18.6), at(0.0, 14.0)]
   expect grouped(positions) == [[0, 2], [1]]
-  expect grouped(positions, min_records: 2) == [[0, 2]]
   expect grouped(disk(50.0, 10.0, 400.0, 80) + disk(-41.0, 174.0, 200.0, 30)).map(ids => ids.size)
     == [80, 30]
 }

@@ -71,7 +71,7 @@ pub fn Surveyor.new(rules: Rules) -> Surveyor {
     rivals: Range.new(reach),
     spared: globe.separation_of_km(F64(rules.gap_km) / 2.0),
     min_extent: globe.separation_of_km(min_extent_km),
-    linker: Linker.new(reach, 1),
+    linker: Linker.new(reach),
   }
 }
 

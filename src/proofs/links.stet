@@ -69,25 +69,17 @@ proof fn one_more_site(island: Int, of_site: [u32], site: Int, homes: [Int]) {
       + if of_site[site] == island { homes.count_of(site) } else { 0 }
 }
 
-// Whether each group is one labeled island, with its own room for that island's records and sites.
-spec fn is_layout(groups: [Group], chosen: [Size], islands: [Island], min_records: Int) -> Bool {
-  chosen.size == groups.size
+// Whether each group has its own room for its island's records and sites.
+spec fn is_layout(groups: [Group], islands: [Island]) -> Bool {
+  groups.size <= islands.size
     and are_in_a_row(groups)
     and (every number, group in groups {
-      chosen[number] < islands.size
-        and islands[chosen[number]].label == number + 1
-        and group.records.end - group.records.start
-          == islands[chosen[number]].records
-          >= min_records
-    })
-    and (every number, island in islands {
-      island.label == 0 or chosen.get(island.label - 1) == number
+      group.records.end - group.records.start == islands[number].records
     })
     and every later in 0..groups.size {
       every earlier in 0..later {
         groups[earlier].records.end <= groups[later].records.start
-          and groups[earlier].sites.start + islands[chosen[earlier]].sites
-            <= groups[later].sites.start
+          and groups[earlier].sites.start + islands[earlier].sites <= groups[later].sites.start
       }
     }
 }
