@@ -14,6 +14,8 @@
    - One collection's copy stands if fewer than half of its records can be repaired into better supported groups.
    - Small groups are evidence too. So a few slips from several collections can overrule one collection's real population, until I call one of its records right.
    - A range that comes within 0.25° of the equator or the prime meridian still hides a lost sign.
+   - A distant record that's linked to a group can hide its mirror image, even if trimming then removes that record.
+   - A lost sign beside the date line can join the population.
    - Inside a group, only one lost sign is looked for. A repeated swap where the latitude and longitude are nearly equal, as at 30°N 31.5°E, can join the real population and move its middle. So can records that lost both signs near 0, 0.
    - A real northern or eastern side that mostly one collection sampled can be set aside and questioned. That's so even if the same collection sampled the other side too, since more records are better support.
 7. Records that are set aside as a mirror image never move a population's middle, and each still appears exactly once.
@@ -21,7 +23,7 @@
 9. The populations are exactly those that I'd get by deleting the wrong records from the archive and keeping my other decisions.
 10. A species with no decided record gets exactly the verdicts, populations and repairs that it gets without `--decisions`.
 11. After a run that exits with 0, the file that `--output` names holds exactly the bytes that the same run would have printed without the option.
-12. That file never holds part of a report, even if I interrupt the run. After a failure it's as it was, or still absent.
+12. That file never holds part of a report, even if I interrupt the run. After a failure it's as it was, or still absent. The limit is that a signal just after a save can end the run with the new report in place.
 13. The same number gets the same verdict and decision, however it's written. With spaces, a plus sign or an exponent, in either file, it's rounded as its plain form is: to seven places, with halves away from zero.
 
 ## Other rules
@@ -50,11 +52,11 @@
 - `right` for a coordinate beyond ±180 is refused, as off the globe. `wrong` there is just unused.
 - Rows that can never apply to a record, as with a blank species or an unreadable coordinate, don't contradict each other. Both count as unused.
 - If the file of decisions changes while it's read, it's read once more. If it changes then too, it counts as unreadable.
-- A report is saved only by a run that exits with 0. One that is or may be incomplete isn't saved, and standard error says so after its usual message. A run that fails leaves no stray file, and no folder is created.
+- But for a signal just after the save, a report is saved only by a run that exits with 0. One that is or may be incomplete isn't saved, and standard error says so after its usual message. A run that fails leaves no stray file, and no folder is created.
 - A report that can't be saved exits with 3, and the message names the file. That goes for an output that's an input or looks like one, and for one whose header can't be read to find out. It's found out after the audit, so a fault in an input is the one that's reported.
 - The output has to be an ordinary file, or a new name. A folder, a pipe or a device, even /dev/null or /dev/stdout, can't be saved to. A link is followed and stays a link, and a file that's replaced keeps its permissions.
 - A report is on the disk before the run ends. If only the last sync of its folder fails, the report is already in place, so the run exits with 0, and warns that a power cut could undo the save.
-- Ctrl-C, SIGTERM, SIGHUP or SIGQUIT during a save removes the unfinished report, and then ends the run by that signal. If the report was already in place, the run exits with 0. A kill, a second Ctrl-C or a power cut can leave a hidden file in the output's folder, which the next save to that name removes.
+- Ctrl-C, SIGTERM, SIGHUP or SIGQUIT during a save removes the unfinished report, and then ends the run by that signal. If the report was already in place, the run usually exits with 0, but the signal can still end it. A kill, a second Ctrl-C or a power cut can leave a hidden file in the output's folder, which the next save to that name removes.
 - Blank lines aren't records. A record's `line` is the line of the file that it starts on.
 - A tab in the first line makes the file tab-separated, and quotes then mean nothing. In CSV, a quoted heading can have line breaks, like any quoted cell, and a quote inside an unquoted cell is an ordinary character.
 - CSV reports don't escape cells that a spreadsheet would run as formulas, since that would alter the originals.
