@@ -17,6 +17,7 @@ KINDS = {
     "of different sizes": lambda cell: [("A", -1), ("B", -1)] * (5 + cell % 5),
     "with a mistyped copy": lambda cell: [("A", -1), ("B", -1), ("C", -1), ("D", 1), ("D", 1)] * 5,
     "with a stray": lambda cell: [("A", -1), ("B", -1)] * 5 + [("C", 1)],
+    "with a better supported small group": lambda cell: [("A", -1)] * 10 + [(c, 1) for c in "BCDEF"],
 }
 
 # As measured, one species takes up to twice as long. Quadratic work makes that 13 to 60 times.
