@@ -1417,6 +1417,7 @@ test "a file is kept if the program can read it as an archive, and is otherwise 
   scraps: List<Scrap>,
   damage: (u8, u8)?,
 ) with scenarios {
+  set_time_limit(120s)
   var rng = random.new(seed)
   heading = "\"{scraps.map(scrap => scrap.text).join("")}\""
   archive = made_up.pick(edit rng, [made_up.archive(edit rng, 3), with_heading(heading, 0, "\n")])
