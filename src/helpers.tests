@@ -75,3 +75,8 @@ pub fn dealt(species: Str, letters: Str, positions: [Position]) -> Text {
 
   text
 }
+
+// Returns this many records at one spot, which are dealt out in turn to these collections.
+pub fn heap(species: Str, count: Size, letters: Str, north: F64, east: F64) -> Text {
+  dealt(species, letters, List.filled(count, at(north, east)))
+}

@@ -1,29 +1,31 @@
-// These tests run the real main on a simulated machine.
+// Runs the real main on a simulated machine, whose file `in` has a small archive. The tests of
+// options and exit codes are here, and command/ has the rest, in a file for each subject.
 import random
 import sim
 import unix
 import server/scenarios { CommandResult, read_file, run_command, start_command, write_file }
-import ./helpers { at, dealt, disk, header, lines, plot, transect }
+import ./helpers { at, dealt, disk, header, heap, lines, plot, transect }
 import ./made_up
 import ./plain
-
-// Three good records of a frog in Madagascar, and one of each other kind.
-const small = """
-  id,species,collection,latitude,longitude
-  a,frog,Paris,-18.90,47.5
-  b,frog,Paris,-19.1,47.5
-  c,frog,Kew,-19,47.7
-  d,frog,Kew,19.0,47.60
-  e,frog,Kew,51.5,-0.1
-  f,"toad, common",Kew,51.5,-0.1
-  g,frog,Paris,,
-
-  """
+import ./command/archives {
+  Rewrite, Scrap, careless, frog_decisions, quoted_heading, rewritten, small, with_heading,
+}
+import ./command/machine { check_review, finish, names_on_disk, rewrite_before, stall }
 
 const example: [u8] = embed "../examples/frogs.csv"
 
-fn with_tool(scene: fn()) {
+pub fn with_tool(scene: fn()) {
   scenarios.run(main, autostart: false, files: [("in", small)], scene)
+}
+
+// A test's file is only cut if the pieces are small.
+pub fn with_tool_in_pieces(piece_bytes: Size, scene: fn()) {
+  scenarios.run(() => main_in_pieces(piece_bytes), autostart: false, files: [("in", small)], scene)
+}
+
+fn main_in_pieces(piece_bytes: Size) -> u8 {
+  options = cli.read<Options>("specimens") catch e { return cli.report(e) }
+  run(options, piece_bytes)
 }
 
 test "every record is listed once with its verdict, and the file is left alone" with scenarios {
@@ -68,16 +70,6 @@ test "the other reports agree with it" with scenarios {
 
       """
   })
-}
-
-// Kew dropped three minus signs, in two species. Oslo made three mistakes, but not the same one.
-fn careless() -> Text {
-  "{header}\n"
-    + lines("frog", "Paris", disk(-19.0, 47.0, 200.0, 20))
-    + lines("frog", "Kew", [at(19.0, 47.0), at(19.5, 47.0)])
-    + lines("frog", "Oslo", [at(19.0, 47.5), at(47.0, -19.0), at(47.5, -19.0)])
-    + lines("gecko", "Paris", disk(-17.0, 180.0, 200.0, 20))
-    + lines("gecko", "Kew", [at(17.0, -179.5)])
 }
 
 test "a collection is highlighted when it repeats the same mistake" with scenarios {
@@ -429,23 +421,6 @@ test "and on generated archives" (seed: u32, is_near: Bool, min_records: u8) wit
   with_tool(() => check_against_plain(input, rules))
 }
 
-// A test's file is only cut if the pieces are small.
-fn main_in_pieces(piece_bytes: Size) -> u8 {
-  options = cli.read<Options>("specimens") catch e { return cli.report(e) }
-  run(options, piece_bytes)
-}
-
-// Each changes the start of a file as well as its end, so a mix of the two has neither's report.
-table Rewrite | species: Str | ending: Str {
-  same_size   | "toad"       | "gecko,Kew,18,-179.5\n"
-  longer      | "toads"      | "gecko,Kew,17,-179.5\ngecko,Kew,16,179\n"
-  shorter     | "to"         | ""
-}
-
-fn rewritten(rewrite: Rewrite) -> Text {
-  careless().trim_suffix("gecko,Kew,17,-179.5\n").replace("frog", rewrite.species) + rewrite.ending
-}
-
 // Runs the command again and again, and rewrites a file before each file operation in turn.
 fn outcomes_of_rewrites(
   command: Str,
@@ -473,7 +448,7 @@ test "a file that changes at any point in the audit is read again" with scenario
   after = rewritten(each(Rewrite.all))
   before = each(careless(), "{careless()}frog,Kew,-19,47\n", "{careless()}\"half a ro", "")
   piece_bytes = each(400, pieces.default_piece_bytes)
-  scenarios.run(() => main_in_pieces(piece_bytes), autostart: false, () => {
+  with_tool_in_pieces(piece_bytes, () => {
     expected = run_command(command, input: after)
     outcomes = outcomes_of_rewrites("in {command}", before, after)
     expect expected.exit_code == 0 and outcomes.size >= 4
@@ -483,7 +458,7 @@ test "a file that changes at any point in the audit is read again" with scenario
 
 test "the records report is all of one version of a file, or else is cut short" with scenarios {
   after = rewritten(each(Rewrite.all))
-  scenarios.run(() => main_in_pieces(400), autostart: false, () => {
+  with_tool_in_pieces(400, () => {
     (was, now) =
       (run_command("-r records", input: careless()), run_command("-r records", input: after))
     outcomes = outcomes_of_rewrites("in -r records", careless(), after)
@@ -493,35 +468,6 @@ test "the records report is all of one version of a file, or else is cut short" 
       expect outcome.exit_code == 3 and was.stdout.starts_with(outcome.stdout)
     }
   })
-}
-
-// Lets a command run up to its nth file operation from now, and rewrites its input there. It's then
-// held until the next call, or `finish`. Returns false if it ended first.
-fn rewrite_before(operation: Int, text: Str) -> Bool {
-  (_, written) = sim.pause_at_file_operation(
-    operation,
-    1m,
-    () => {
-      stall(none)
-      sim.sleep(1s)
-    },
-    _ => {
-      write_file("in", text)
-      stall("in")
-    },
-  )
-
-  written is not none
-}
-
-fn stall(path: Text?) {
-  _ = scenarios.main_host().edit_disk(fake => fake.stall(path))
-}
-
-fn finish(process: scenarios.HostProcess) -> CommandResult {
-  stall(none)
-  exit_code = process.wait_for_exit(1m) else panic("it never ended")
-  CommandResult { exit_code, stdout: process.stdout(), stderr: process.stderr() }
 }
 
 test "a file that's still being written doesn't pass for whole" with scenarios {
@@ -549,7 +495,7 @@ test "after any two changes, a report is of the file as it now is, or says that 
     with scenarios {
   rewrite = each(Rewrite.all)
   piece_bytes = each(1000, pieces.default_piece_bytes)
-  scenarios.run(() => main_in_pieces(piece_bytes), autostart: false, () => {
+  with_tool_in_pieces(piece_bytes, () => {
     expected = run_command("-r species", input: rewritten(rewrite))
     var first = 1, second = 1, outcomes = List<CommandResult>()
     loop {
@@ -572,15 +518,6 @@ test "after any two changes, a report is of the file as it now is, or says that 
         expect outcome.stderr == "specimens: the report may be incomplete: the file kept changing\n"
       }
     }
-  })
-}
-
-fn check_review(archive: Str, decided: Str, options: Str, expected: CommandResult) {
-  with_tool(() => {
-    write_file("in.csv", archive)
-    write_file("decided.csv", decided)
-    expect run_command("in.csv --decisions decided.csv {options}") == expected
-    expect read_file("in.csv") == archive and read_file("decided.csv") == decided
   })
 }
 
@@ -961,7 +898,7 @@ test "decisions that change as they're read are read again, and never mixed" wit
   command = "in --decisions decided -r decisions"
   after = "{header},decision\n{"frog,Kew,19,47.6,wrong\n".repeat(5)}"
   before = each(after.replace("wrong", "right"), after.trim_suffix("ng\n"), "{after}a,A,1,2,right")
-  scenarios.run(() => main_in_pieces(60), autostart: false, files: [("in", small)], () => {
+  with_tool_in_pieces(60, () => {
     write_file("decided", before)
     was = run_command(command)
     write_file("decided", after)
@@ -994,18 +931,6 @@ const frogs = """
   Rhinella marina,Harbor,5.4,-57.3
 
   """
-
-const frog_decisions = """
-  species,collection,latitude,longitude,decision
-  Mantella baroni,Field,-19.7,47.2,wrong
-  Rhinella marina,Harbor,5.4,-57.3,right
-
-  """
-
-// Every file and folder on the machine, with hidden ones.
-fn names_on_disk() -> List<Text> {
-  scenarios.main_host().edit_disk(fake => (fake.files.keys() + fake.folders.keys()).sorted())
-}
 
 test "a saved report outlasts a run that fails, and is replaced by one that succeeds"
     with scenarios {
@@ -1087,7 +1012,7 @@ test "every report is saved just as it's printed" (seed: u32, size: u16, is_name
   var rng = random.new(seed)
   input = made_up.archive(edit rng, 40)
   decided = "{header},decision\n{made_up.decisions(edit rng, input)}"
-  scenarios.run(() => main_in_pieces(100 + Int(size) % 3000), autostart: false, () => {
+  with_tool_in_pieces(100 + Int(size) % 3000, () => {
     write_file("in", input)
     write_file("decided", decided)
     for report in Report.all {
@@ -1144,7 +1069,7 @@ test "the report of a file that's still being written isn't saved" with scenario
 
 test "a records report that's cut short by a rewrite isn't saved" with scenarios {
   after = rewritten(each(Rewrite.all))
-  scenarios.run(() => main_in_pieces(400), autostart: false, () => {
+  with_tool_in_pieces(400, () => {
     whole = [careless(), after].map(text => run_command("-r records", input: text).stdout)
     var operation = 1, refusals = 0
     loop {
@@ -1192,7 +1117,7 @@ test "a disk that fills up leaves the file as it was" with scenarios {
 
 test "whichever change to the disk fails, the exit code says whether the report was saved"
     with scenarios {
-  scenarios.run(() => main_in_pieces(60), autostart: false, files: [("in", small)], () => {
+  with_tool_in_pieces(60, () => {
     expected = run_command("in -r records").stdout
     var outcomes = List<CommandResult>()
     for change in 0..12 {
@@ -1224,7 +1149,7 @@ test "whichever change to the disk fails, the exit code says whether the report 
 // can't be synced, though the file is then no longer as it was.
 test "a kill or a power cut leaves the old report or the new one" with scenarios {
   has_old = each(false, true)
-  scenarios.run(() => main_in_pieces(120), autostart: false, files: [("in", small)], () => {
+  with_tool_in_pieces(120, () => {
     if has_old { write_file("out", "old") }
     scenarios.check_all_or_nothing("in -r records -o out", except: [:error])
   })
@@ -1237,7 +1162,7 @@ test "two runs that save to one file never mix their reports" with scenarios {
 test "a signal at any point leaves the old report, or else the run succeeds" with scenarios {
   signal = each<unix.SignalKind>(:int, :term, :hup, :quit)
   command = each("in -r records", "in")
-  scenarios.run(() => main_in_pieces(120), autostart: false, files: [("in", small)], () => {
+  with_tool_in_pieces(120, () => {
     expected = run_command(command).stdout
     var operation = 1, canceled = 0
     loop {
@@ -1292,35 +1217,17 @@ test "a quoted heading can have a line break, and lines are still counted" with 
   check_review(archive, decided, "--report records", CommandResult { stdout: expected })
 }
 
-// There's no tab, since one on the first line would make the file tab-separated.
-table Scrap       | text: Str {
-  word            | "notes"
-  comma           | ","
-  quote           | "\"\""
-  line_feed       | "\n"
-  carriage_return | "\r"
-  row             | "\r\nfrog,A,1,2\r\n"
-}
-
-// Returns an archive that's its own file of decisions, with two more columns that have this
-// heading. The rows come after some blank lines.
-fn with_heading(heading: Str, blank_lines: Size, ending: Str) -> Text {
-  "{heading},{header},decision,{heading}{ending.repeat(1 + blank_lines)}"
-    + "x,frog,A,-19,47,,x{ending}".repeat(10)
-    + "x,frog,B,19,47,wrong,x{ending}"
-}
-
 test "what a quoted heading holds changes nothing but the line numbers" (
   scraps: List<Scrap>,
   size: u8,
   has_mark: Bool,
   is_crlf: Bool,
 ) with scenarios {
-  heading = "\"{scraps.map(scrap => scrap.text).join("")}\""
+  heading = quoted_heading(scraps)
   (mark, ending) = (if has_mark { "\u{feff}" } else { "" }, if is_crlf { "\r\n" } else { "\n" })
   odd = mark + with_heading(heading, 0, ending)
   usual = with_heading("notes", 2 * heading.count("\n"), ending)
-  scenarios.run(() => main_in_pieces(1 + Int(size)), autostart: false, () => {
+  with_tool_in_pieces(1 + Int(size), () => {
     write_file("odd", odd)
     write_file("usual", usual)
     for report in ["records", "repairs", "decisions"] {
@@ -1419,7 +1326,7 @@ test "a file is kept if the program can read it as an archive, and is otherwise 
 ) with scenarios {
   set_time_limit(120s)
   var rng = random.new(seed)
-  heading = "\"{scraps.map(scrap => scrap.text).join("")}\""
+  heading = quoted_heading(scraps)
   archive = made_up.pick(edit rng, [made_up.archive(edit rng, 3), with_heading(heading, 0, "\n")])
   var text = concat([made_up.pick(edit rng, ["", "\u{feff}"].list()), archive])
   if damage is some((index, byte)) { text[index % min(text.size, 30)] = byte }
@@ -1511,11 +1418,6 @@ test "a decision finds its record, however either file writes the number" with s
     """
 
   check_review(archive, decided, "", CommandResult { stdout: expected })
-}
-
-// Returns this many records at one spot, which are dealt out in turn to these collections.
-fn heap(species: Str, count: Size, letters: Str, north: F64, east: F64) -> Text {
-  dealt(species, letters, List.filled(count, at(north, east)))
 }
 
 test "careful museums with too few records aren't blamed for another's swaps" with scenarios {
