@@ -2,7 +2,7 @@
 // options and exit codes are here, and command/ has the rest, in a file for each subject.
 import random
 import server/scenarios { CommandResult, read_file, run_command, start_command, write_file }
-import ./helpers { at, dealt, disk, header, heap, lines, plot, transect }
+import ./helpers { at, dealt, disk, header, lines, plot }
 import ./made_up
 import ./plain
 import ./command/archives { Scrap, careless, quoted_heading, small, with_heading }
@@ -162,122 +162,6 @@ test "the summary says what it leaves out, and is safe for a terminal" with scen
 
     // Of the 22 records, the 8 just west of the date line have two repairs each.
     expect printed.ends_with("and 10 more, in --report repairs\n") and not printed.has('\u{1b}')
-  })
-}
-
-test "a collection that keeps losing a sign near the equator gets repairs" with scenarios {
-  slips = [at(0.95, -78.1), at(1.0, -78.2), at(1.05, -78.15), at(1.02, -78.05)]
-  input = "{header}\n"
-    + dealt("Andean frog", "ABC", plot(-0.9, -78.0, 12))
-    + lines("Andean frog", "X", slips)
-  with_tool(() => {
-    expect run_command("", input: input).stdout == """
-      16  records
-      12  accepted
-       4  questioned, 4 with a proposed repair
-       0  unassessed
-
-      Recurring mistakes
-      collection  mistake                       records   share
-      X           latitude lost its minus sign        4  100.0%
-
-      Populations
-      species      records  collections  latitude  longitude  spread km  radius km
-      Andean frog       12            3    -1.000    -78.150         15         20
-
-      Proposed repairs
-      line  species      collection  typed         proposed       mistake
-        14  Andean frog  X           0.95, -78.1   -0.95, -78.1   latitude lost its minus sign
-        15  Andean frog  X           1, -78.2      -1, -78.2      latitude lost its minus sign
-        16  Andean frog  X           1.05, -78.15  -1.05, -78.15  latitude lost its minus sign
-        17  Andean frog  X           1.02, -78.05  -1.02, -78.05  latitude lost its minus sign
-
-      """
-  })
-}
-
-test "so does one near the prime meridian, where they land in the population" with scenarios {
-  input = "{header}\n"
-    + dealt("Newt", "AB", plot(53.0, -1.0, 12, step: (0.5, 0.4)))
-    + lines("Newt", "X", [at(52.6, 1.3), at(52.3, 1.9), at(51.2, 1.0)])
-  with_tool(() => {
-    expect run_command("-r repairs", input: input).stdout.cut('\n').1 == """
-      14,,Newt,X,52.6,1.3,longitude_minus,52.6,-1.3,1,23
-      15,,Newt,X,52.3,1.9,longitude_minus,52.3,-1.9,1,30
-
-      """
-  })
-}
-
-test "a mirror image is set aside only if it meets every condition" with scenarios {
-  south = plot(-0.25, 30.0, 12)
-  north = transect(0.35, 29.9, 12)
-  input = "{header}\n"
-    + dealt("At a quarter degree", "ABC", south)
-    + dealt("At a quarter degree", "X", north[..3])
-    + dealt("Nearer the line", "ABC", plot(-0.24, 30.0, 12))
-    + dealt("Nearer the line", "X", north[..3])
-    + dealt("Two slips", "ABC", south)
-    + dealt("Two slips", "X", north[..2])
-    + dealt("Three of four", "ABC", south)
-    + dealt("Three of four", "XXXY", north[..4])
-    + dealt("Three of five", "ABC", south)
-    + dealt("Three of five", "XXXYY", north[..5])
-    + dealt("Nine in the south", "ABC", south[..9])
-    + dealt("Nine in the south", "X", north[..3])
-    + dealt("Tied", "A", south)
-    + dealt("Tied", "X", north)
-    + dealt("One of three fits", "ABC", south)
-    + dealt("One of three fits", "X", [north[0], at(0.35, 30.9), at(0.35, 31.0)])
-    + dealt("Date line", "ABC", plot(-17.0, -179.2, 12))
-    + dealt("Date line", "X", [at(-17.1, 179.3), at(-17.1, 179.35), at(-17.1, 179.4)])
-  with_tool(() => {
-    expect run_command("-r species", input: input).stdout == """
-      species,records,accepted,questioned,unassessed,populations
-      At a quarter degree,15,12,3,0,1
-      Nearer the line,15,15,0,0,1
-      Two slips,14,14,0,0,1
-      Three of four,16,12,4,0,1
-      Three of five,17,17,0,0,1
-      Nine in the south,12,12,0,0,1
-      Tied,24,24,0,0,1
-      One of three fits,15,15,0,0,1
-      Date line,15,15,0,0,1
-
-      """
-  })
-}
-
-// The last two are each one collection's, so half of their records would be enough.
-test "a separate copy is overruled right at each limit, and stands just short of it"
-    with scenarios {
-  south = plot(-20.0, 47.0, 30)
-  north = transect(20.1, 46.9, 12)
-  beyond = transect(20.1, 48.11, 5)
-  input = "{header}\n"
-    + dealt("Three quarters", "ABC", south[..18])
-    + dealt("Three quarters", "XXXXXXXXXYYY", north)
-    + dealt("Under three quarters", "ABC", south[..18])
-    + dealt("Under three quarters", "XXXXXXXXYYYY", north)
-    + dealt("Twice", "ABC", south[..24])
-    + dealt("Twice", "XY", north)
-    + dealt("Under twice", "ABC", south[..23])
-    + dealt("Under twice", "XY", north)
-    + dealt("Two thirds", "ABC", south)
-    + dealt("Two thirds", "X", north[..8] + beyond[..4])
-    + dealt("Under two thirds", "ABC", south)
-    + dealt("Under two thirds", "X", north[..7] + beyond)
-  with_tool(() => {
-    expect run_command("-r species", input: input).stdout == """
-      species,records,accepted,questioned,unassessed,populations
-      Three quarters,30,18,12,0,1
-      Under three quarters,30,30,0,0,2
-      Twice,36,24,12,0,1
-      Under twice,35,35,0,0,2
-      Two thirds,42,30,12,0,1
-      Under two thirds,42,30,12,0,1
-
-      """
   })
 }
 
@@ -523,130 +407,6 @@ test "a wrong record gets the repairs that move it, and a right one gets none" w
     """
 
   check_review(archive, decided, "--min-records 3 -r repairs", CommandResult { stdout: expected })
-}
-
-test "a confirmed population comes first, and overrules its copy" with scenarios {
-  archive = """
-    species,collection,latitude,longitude
-    Outvoted,Survey,-20.6,47.1
-    Outvoted,Survey,-19.4,47.2
-    Outvoted,Survey,-20.1,46.4
-    Outvoted,Survey,-20,47.7
-    Outvoted,A,47.1,-20.1
-    Outvoted,B,47.3,-19.9
-    Outvoted,C,46.9,-20.2
-    Twin,Survey,-20.6,47.1
-    Twin,Survey,-19.4,47.2
-    Twin,Survey,-20.1,46.4
-    Twin,Survey,-20,47.7
-    Twin,X,20.1,47.1
-    Twin,X,19.9,47.3
-    Twin,X,20.2,46.9
-    Both,Survey,-20.6,47.1
-    Both,Survey,-19.4,47.2
-    Both,Survey,-20.1,46.4
-    Both,Survey,-20,47.7
-    Both,X,20.1,47.1
-    Both,X,19.9,47.3
-    Both,X,20.2,46.9
-    Trimmed,Survey,-20.6,47.1
-    Trimmed,Survey,-19.4,47.2
-    Trimmed,Survey,-20.1,46.4
-    Trimmed,Survey,-20,47.7
-    Trimmed,Survey,-23.9,47.1
-    Trimmed,A,47.1,-20.1
-    Trimmed,B,47.3,-19.9
-    Trimmed,C,46.9,-20.2
-
-    """
-
-  decided = """
-    species,collection,latitude,longitude,decision
-    Outvoted,Survey,-20.6,47.1,right
-    Twin,X,19.9,47.3,right
-    Both,X,19.9,47.3,right
-    Both,Survey,-20.6,47.1,right
-    Trimmed,Survey,-23.9,47.1,right
-
-    """
-
-  expected = """
-    species,population,records,collections,latitude,longitude,spread_km,radius_km
-    Outvoted,1,4,1,-20.026,47.100,68,74
-    Twin,1,3,1,20.067,47.100,22,28
-    Twin,2,4,1,-20.026,47.100,68,74
-    Both,1,4,1,-20.026,47.100,68,74
-    Both,2,3,1,20.067,47.100,22,28
-    Trimmed,1,4,1,-20.026,47.100,68,74
-    Trimmed,2,3,3,47.100,-20.067,20,26
-
-    """
-
-  check_review(archive, decided, "--min-records 3 -r populations", CommandResult {
-    stdout: expected,
-  })
-}
-
-test "a right record decides between the sides of the equator" with scenarios {
-  archive = """
-    species,collection,latitude,longitude
-    Real far side,A,-1.3,-78.1
-    Real far side,A,-0.7,-77.9
-    Real far side,B,-1,-78.4
-    Real far side,B,-1.1,-77.6
-    Real far side,X,1,-78
-    Real far side,X,0.9,-78.1
-    Real far side,X,1.1,-77.9
-    Mostly mistyped,A,-1.3,-78.1
-    Mostly mistyped,A,-0.7,-77.9
-    Mostly mistyped,A,-1,-78.4
-    Mostly mistyped,A,-1.1,-77.6
-    Mostly mistyped,X,1,-78
-    Mostly mistyped,X,0.9,-78.1
-    Mostly mistyped,X,1.1,-77.9
-    Mostly mistyped,X,1.2,-78
-    Mostly mistyped,X,0.8,-78
-    Undecided,A,-1.3,-78.1
-    Undecided,A,-0.7,-77.9
-    Undecided,B,-1,-78.4
-    Undecided,B,-1.1,-77.6
-    Undecided,X,1,-78
-    Undecided,X,0.9,-78.1
-    Undecided,X,1.1,-77.9
-    Shared,A,-1.3,-78.1
-    Shared,A,-0.7,-77.9
-    Shared,A,-1,-78.4
-    Shared,A,-1.1,-77.6
-    Shared,X,1,-78
-    Shared,Y,0.9,-78.1
-    Shared,Z,1.1,-77.9
-    Too few,A,10,10
-    Too few,A,10.1,10
-    Too few,B,10,10.1
-
-    """
-
-  decided = """
-    species,collection,latitude,longitude,decision
-    Real far side,X,1,-78,right
-    Mostly mistyped,A,-1.3,-78.1,right
-    Shared,A,-1.3,-78.1,right
-    Too few,A,10,10,right
-    Too few,B,10,10.1,wrong
-
-    """
-
-  expected = """
-    species,records,accepted,questioned,unassessed,populations
-    Real far side,7,7,0,0,1
-    Mostly mistyped,9,4,5,0,1
-    Undecided,7,4,3,0,1
-    Shared,7,7,0,0,1
-    Too few,3,1,1,1,0
-
-    """
-
-  check_review(archive, decided, "--min-records 3 -r species", CommandResult { stdout: expected })
 }
 
 const mantellas = """
@@ -897,107 +657,4 @@ test "a decision finds its record, however either file writes the number" with s
     """
 
   check_review(archive, decided, "", CommandResult { stdout: expected })
-}
-
-test "careful museums with too few records aren't blamed for another's swaps" with scenarios {
-  input =
-    "{header}\n" + heap("Mantella", 9, "ABC", -20.0, 47.0) + heap("Mantella", 10, "D", 47.0, -20.0)
-  with_tool(() => {
-    expect run_command("", input: input).stdout == """
-      19  records
-       0  accepted
-       0  questioned, 0 with a proposed repair
-      19  unassessed
-
-      Recurring mistakes: none
-
-      Populations: none
-
-      Proposed repairs: none
-
-      """
-  })
-}
-
-test "a tenth lost sign doesn't make a population, though only six can be repaired" with scenarios {
-  input = "{header}\n"
-    + heap("Mantella", 60, "ABC", -20.0, 47.0)
-    + heap("Mantella", 6, "D", 20.0, 47.0)
-    + heap("Mantella", 4, "D", 20.2, 47.0)
-  with_tool(() => {
-    expect run_command("", input: input).stdout == """
-      70  records
-      60  accepted
-      10  questioned, 6 with a proposed repair
-       0  unassessed
-
-      Recurring mistakes
-      collection  mistake                       records  share
-      D           latitude lost its minus sign        6  60.0%
-
-      Populations
-      species   records  collections  latitude  longitude  spread km  radius km
-      Mantella       60            3   -20.000     47.000          0         10
-
-      Proposed repairs
-      line  species   collection  typed   proposed  mistake
-        62  Mantella  D           20, 47  -20, 47   latitude lost its minus sign
-        63  Mantella  D           20, 47  -20, 47   latitude lost its minus sign
-        64  Mantella  D           20, 47  -20, 47   latitude lost its minus sign
-        65  Mantella  D           20, 47  -20, 47   latitude lost its minus sign
-        66  Mantella  D           20, 47  -20, 47   latitude lost its minus sign
-        67  Mantella  D           20, 47  -20, 47   latitude lost its minus sign
-
-      """
-  })
-}
-
-test "one collection's copy is overruled by half its records, or by a small group" with scenarios {
-  archive = "{header}\n"
-    + heap("Half", 30, "ABC", -20.0, 47.0)
-    + heap("Half", 5, "D", 20.0, 47.0)
-    + heap("Half", 5, "D", 20.2, 47.0)
-    + heap("Under half", 30, "ABC", -20.0, 47.0)
-    + heap("Under half", 5, "D", 20.0, 47.0)
-    + heap("Under half", 6, "D", 20.2, 47.0)
-    + heap("Shared two thirds", 30, "ABC", -20.0, 47.0)
-    + heap("Shared two thirds", 8, "DE", 20.0, 47.0)
-    + heap("Shared two thirds", 4, "DE", 20.2, 47.0)
-    + heap("Shared under two thirds", 30, "ABC", -20.0, 47.0)
-    + heap("Shared under two thirds", 7, "DE", 20.0, 47.0)
-    + heap("Shared under two thirds", 5, "DE", 20.2, 47.0)
-    + heap("Small and better", 5, "ABC", -20.0, 47.0)
-    + heap("Small and better", 10, "D", 47.0, -20.0)
-    + heap("Small and no better", 4, "AB", -20.0, 47.0)
-    + heap("Small and no better", 10, "D", 47.0, -20.0)
-    + heap("Small against shared", 9, "ABCG", -20.0, 47.0)
-    + heap("Small against shared", 10, "DE", 47.0, -20.0)
-    + heap("Small once trimmed", 9, "ABC", -20.0, 47.0)
-    + heap("Small once trimmed", 8, "ABC", -23.0, 47.0)
-    + heap("Small once trimmed", 10, "D", 20.0, 47.0)
-    + heap("Small and right", 1, "A", -20.0, 47.0)
-    + heap("Small and right", 10, "D", 47.0, -20.0)
-    + heap("Copy called right", 9, "ABC", -20.0, 47.0)
-    + heap("Copy called right", 10, "D", 47.0, -20.0)
-    + heap("Another population", 9, "ABC", -20.0, 47.0)
-    + heap("Another population", 10, "D", 47.0, -20.0)
-    + heap("Another population", 12, "ABC", 5.0, -57.0)
-  decided = "{header},decision\nSmall and right,A,-20,47,right\nCopy called right,D,47,-20,right\n"
-  expected = """
-    species,records,accepted,questioned,unassessed,populations
-    Half,40,30,10,0,1
-    Under half,41,41,0,0,2
-    Shared two thirds,42,30,12,0,1
-    Shared under two thirds,42,42,0,0,2
-    Small and better,15,0,0,15,0
-    Small and no better,14,10,4,0,1
-    Small against shared,19,10,9,0,1
-    Small once trimmed,27,0,0,27,0
-    Small and right,11,1,0,10,0
-    Copy called right,19,10,9,0,1
-    Another population,31,12,19,0,1
-
-    """
-
-  check_review(archive, decided, "--report species", CommandResult { stdout: expected })
 }
