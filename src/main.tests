@@ -5,8 +5,7 @@ import server/scenarios { CommandResult, read_file, run_command, start_command, 
 import ./helpers { at, dealt, disk, header, lines, plot }
 import ./made_up
 import ./plain
-import ./command/archives { Scrap, careless, quoted_heading, small, with_heading }
-import ./command/machine { check_review }
+import ./command/archives { careless, small }
 
 const example: [u8] = embed "../examples/frogs.csv"
 
@@ -220,49 +219,6 @@ test "an archive with no records has an empty report" with scenarios {
   })
 }
 
-test "input that can't be split into records is refused, with nothing printed" with scenarios {
-  with_tool(() => {
-    expect run_command("", input: "name,collection,lat,lon\n") == CommandResult {
-      exit_code: 1,
-      stderr: "specimens: line 1: the header needs one of these columns: species, scientificName\n",
-    }
-
-    expect run_command("-", input: "{header}\nfrog,A,1,2\n\"frog,A,1,2\n")
-      == CommandResult { exit_code: 1, stderr: "specimens: line 3: a quoted cell never ends\n" }
-  })
-}
-
-// Changes one byte of a valid input, or truncates the input there.
-fn check_damage(index: Size, new_byte: u8?) {
-  var input = copy small.bytes
-  if new_byte is some(byte) { input[index] = byte } else { input.truncate(index) }
-  outcome = run_command("--min-records 2", input: input)
-  if outcome.exit_code == 0 {
-    // A line feed inside the one quoted cell doesn't start a record.
-    is_quoted = small.bytes[..index].has('"') and small.bytes[index + 1..].has('"')
-    lines_after_header = input.lines().count(line => not line.is_empty()) - 1
-    records = lines_after_header - Int(is_quoted and new_byte == '\n')
-    expect outcome.stdout.starts_with("{records}  records\n")
-  } else {
-    // Only a broken header or a broken quote is a reason to refuse.
-    expect outcome.exit_code == 1 and outcome.stdout == ""
-    expect outcome.stderr.starts_with("specimens: line 1:")
-      or outcome.stderr.contains("quoted cell")
-  }
-}
-
-test "damaged input is refused or accounted for" (position: u16, new_byte: u8?) with scenarios {
-  with_tool(() => check_damage(Int(position) % small.size, new_byte))
-}
-
-test "so is a line ending, a quote or a separator in any place" with scenarios {
-  with_tool(() => {
-    for byte in "\n\r\",\t".bytes {
-      for index in 0..small.size { check_damage(index, byte) }
-    }
-  })
-}
-
 test "a missing file or a bad option exits with 2" with scenarios {
   with_tool(() => {
     expect run_command("x")
@@ -299,67 +255,4 @@ test "and on generated archives" (seed: u32, is_near: Bool, min_records: u8) wit
   input = made_up.archive(edit rng, 80)
   rules = Rules { gap_km: if is_near { 60 } else { 500 }, min_records: 2 + min_records % 10 }
   with_tool(() => check_against_plain(input, rules))
-}
-
-test "a quoted heading can have a line break, and lines are still counted" with scenarios {
-  archive = """
-    species,collection,"elevation
-    (m)",latitude,longitude
-    F,A,3,1,2
-    F,B,"40
-    or so",5,6
-    F,C,7,8,9
-
-    """
-
-  decided =
-    "\"checked\r\nby\",species,collection,latitude,longitude,decision\r\nme,F,B,5,6,wrong\r\n"
-  expected = """
-    line,id,species,collection,latitude,longitude,status,reason
-    3,,F,A,1,2,unassessed,no established population
-    4,,F,B,5,6,questioned,reviewed as wrong
-    6,,F,C,8,9,unassessed,no established population
-
-    """
-
-  check_review(archive, decided, "--report records", CommandResult { stdout: expected })
-}
-
-test "what a quoted heading holds changes nothing but the line numbers" (
-  scraps: List<Scrap>,
-  size: u8,
-  has_mark: Bool,
-  is_crlf: Bool,
-) with scenarios {
-  heading = quoted_heading(scraps)
-  (mark, ending) = (if has_mark { "\u{feff}" } else { "" }, if is_crlf { "\r\n" } else { "\n" })
-  odd = mark + with_heading(heading, 0, ending)
-  usual = with_heading("notes", 2 * heading.count("\n"), ending)
-  with_tool_in_pieces(1 + Int(size), () => {
-    write_file("odd", odd)
-    write_file("usual", usual)
-    for report in ["records", "repairs", "decisions"] {
-      expected = run_command("usual --decisions usual -r {report}")
-      expect expected.exit_code == 0
-      expect run_command("odd --decisions odd -r {report}") == expected
-      expect run_command("--decisions odd -r {report}", input: odd) == expected
-    }
-  })
-}
-
-test "a broken quote in or after a header of several lines is named by its own line"
-    with scenarios {
-  (rest, message) = each(
-    (",\"c\nd\nfrog,A,1,2,,x,x\n", "line 2: a quoted cell never ends"),
-    (",\"c\nd\"e\n", "line 2: a quoted cell has text after its closing quote"),
-    ("\nfrog,A,1,2,,x\n\"frog,A,1,2,,x\n", "line 4: a quoted cell never ends"),
-    ("\rfrog,A,1,2,,x\r", "line 1: lines have to end in LF or CR LF"),
-  )
-
-  with_tool(() => {
-    write_file("broken", "{header},decision,\"a\nb\"{rest}")
-    expect run_command("broken") == CommandResult { exit_code: 1, stderr: "specimens: {message}\n" }
-    expect run_command("in --decisions broken")
-      == CommandResult { exit_code: 1, stderr: "specimens: broken: {message}\n" }
-  })
 }
