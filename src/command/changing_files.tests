@@ -1,13 +1,12 @@
 // An archive or a file of decisions that changes while it's read.
-import sim
 import server/scenarios { CommandResult, run_command, start_command, write_file }
 import ../helpers { header }
 import ../main { with_tool, with_tool_in_pieces }
 import ../pieces
 import ./archives { Rewrite, careless, rewritten, small }
-import ./machine { finish, rewrite_before }
+import ./machine { at_each_file_operation, finish, rewrite_before }
 
-// Runs the command again and again, and rewrites a file before each file operation in turn.
+// Rewrites the first file that the command reads, before each file operation in turn.
 fn outcomes_of_rewrites(
   command: Str,
   before: Str,
@@ -15,18 +14,15 @@ fn outcomes_of_rewrites(
   file: Str = "in",
 ) -> List<CommandResult> {
   var outcomes = List<CommandResult>()
-  loop {
-    write_file(file, before)
-    (outcome, written) = sim.pause_at_file_operation(
-      outcomes.size + 1,
-      1m,
-      () => run_command(command),
-      _ => write_file(file, after),
-    )
+  at_each_file_operation(
+    command,
+    first_read: file,
+    prepare: () => write_file(file, before),
+    interrupt: _ => write_file(file, after),
+    check: outcome => outcomes.push(outcome),
+  )
 
-    if written is none { return outcomes }
-    outcomes.push(outcome)
-  }
+  outcomes
 }
 
 // Returns none if the command ends before the second change.

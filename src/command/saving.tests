@@ -1,6 +1,5 @@
 // A report is saved whole or not at all.
 import random
-import sim
 import unix
 import server/scenarios { CommandResult, read_file, run_command, start_command, write_file }
 import ../helpers { header }
@@ -8,7 +7,7 @@ import ../ledger { Report }
 import ../made_up
 import ../main { with_tool, with_tool_in_pieces }
 import ./archives { Rewrite, careless, frog_decisions, rewritten, small }
-import ./machine { finish, names_on_disk, rewrite_before, stall }
+import ./machine { at_each_file_operation, finish, names_on_disk, rewrite_before }
 
 const frogs = """
   species,collection,latitude,longitude
@@ -148,31 +147,29 @@ test "a records report that's cut short by a rewrite isn't saved" with scenarios
   after = rewritten(each(Rewrite.all))
   with_tool_in_pieces(400, () => {
     whole = [careless(), after].map(text => run_command("-r records", input: text).stdout)
-    var operation = 1, refusals = 0
-    loop {
-      write_file("in", careless())
-      write_file("out", "old")
-      names = names_on_disk()
-      (outcome, written) = sim.pause_at_file_operation(
-        operation,
-        1m,
-        () => run_command("in -r records -o out"),
-        _ => write_file("in", after),
-      )
-
-      if written is none { break }
-      expect names_on_disk() == names
-      if outcome == CommandResult {} {
-        expect whole.any(text => read_file("out") == text)
-      } else {
-        expect outcome.exit_code == 3 and outcome.stdout == "" and read_file("out") == "old"
-        expect outcome.stderr.starts_with("specimens: the report is incomplete: \"in\"")
-        expect outcome.stderr.ends_with("\nspecimens: the report wasn't saved to out\n")
-        refusals += 1
-      }
-
-      operation += 1
-    }
+    write_file("out", "old")
+    names = names_on_disk()
+    var refusals = 0
+    at_each_file_operation(
+      "in -r records -o out",
+      first_read: "in",
+      prepare: () => {
+        write_file("in", careless())
+        write_file("out", "old")
+      },
+      interrupt: _ => write_file("in", after),
+      check: outcome => {
+        expect names_on_disk() == names
+        if outcome == CommandResult {} {
+          expect whole.any(text => read_file("out") == text)
+        } else {
+          expect outcome.exit_code == 3 and outcome.stdout == "" and read_file("out") == "old"
+          expect outcome.stderr.starts_with("specimens: the report is incomplete: \"in\"")
+          expect outcome.stderr.ends_with("\nspecimens: the report wasn't saved to out\n")
+          refusals += 1
+        }
+      },
+    )
 
     expect refusals >= 3
   })
@@ -241,30 +238,24 @@ test "a signal at any point leaves the old report, or else the run succeeds" wit
   command = each("in -r records", "in")
   with_tool_in_pieces(120, () => {
     expected = run_command(command).stdout
-    var operation = 1, canceled = 0
-    loop {
-      write_file("out", "old")
-      names = names_on_disk()
-      stall("in")
-      process = start_command("{command} -o out")
-      (outcome, sent) = sim.pause_at_file_operation(
-        operation,
-        1m,
-        () => finish(process),
-        _ => process.signal(signal),
-      )
-
-      if sent is none { break }
-      expect names_on_disk() == names
-      if outcome.exit_code == 0 {
-        expect outcome == CommandResult {} and read_file("out") == expected
-      } else {
-        expect outcome.exit_code == signal.exit_code() and read_file("out") == "old"
-        if outcome.stderr.contains("wasn't saved to out") { canceled += 1 }
-      }
-
-      operation += 1
-    }
+    write_file("out", "old")
+    names = names_on_disk()
+    var canceled = 0
+    at_each_file_operation(
+      "{command} -o out",
+      first_read: "in",
+      prepare: () => write_file("out", "old"),
+      interrupt: process => process.signal(signal),
+      check: outcome => {
+        expect names_on_disk() == names
+        if outcome.exit_code == 0 {
+          expect outcome == CommandResult {} and read_file("out") == expected
+        } else {
+          expect outcome.exit_code == signal.exit_code() and read_file("out") == "old"
+          if outcome.stderr.contains("wasn't saved to out") { canceled += 1 }
+        }
+      },
+    )
 
     expect canceled >= 3
   })
