@@ -176,7 +176,7 @@ test "a wrong record gets its repairs even if it's within a population" {
   expect decided(disk(80.0, 0.0, 200.0, 20), at(80.0, 1e-7), :wrong).1 == [at(80.0, -1e-7)]
 }
 
-test "but none that leaves it at the same place" {
+test "a wrong record gets no repair that leaves it at the same place" {
   typed = each(at(30.0, 30.0), at(-17.0, 180.0), at(90.0, 40.0), at(-90.0, 40.0), at(-90.0, 90.0))
   expect decided(List.filled(10, typed), typed, :wrong) == (:reviewed_wrong, [])
 }

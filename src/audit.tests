@@ -91,7 +91,7 @@ test "every report is the plain version's, however the input is read" (seed: u32
   check_against_plain(seed, size, has_decisions: false)
 }
 
-test "and with decisions too" (seed: u32, size: u16) {
+test "every report is the plain version's when there are decisions" (seed: u32, size: u16) {
   check_against_plain(seed, size, has_decisions: true)
 }
 

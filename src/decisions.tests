@@ -21,7 +21,7 @@ test "a decision applies to every record with its species, collection and positi
   expect counts == [2, 1, 0] and decided.firsts == [0, 1, 0]
 }
 
-test "one about 0, 0 doesn't apply to a record that has no position" {
+test "a decision about 0, 0 doesn't apply to a record that has no position" {
   var decided = Decisions.new(), species = Records {}, counts = List<Int>()
   decided.decide("A", nowhere, :wrong)
   species.push(:typed, nowhere, 0)

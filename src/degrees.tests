@@ -55,7 +55,7 @@ test "nothing short is misread from words" {
   }
 }
 
-test "nor is a long number with one wrong byte" (at: u8, byte: u8, size: u8) {
+test "a long number with one wrong byte isn't misread from words" (at: u8, byte: u8, size: u8) {
   var cell = copy each("-179.12345678", "180.0000001", "1.23456789").bytes
   cell[at % cell.size] = byte
   check_words(cell.first_items(4 + size % 12), '1')

@@ -21,7 +21,7 @@ test "a decision can be in any case, padded or quoted, and a blank one is skippe
     ]
 }
 
-test "the file can be laid out in any way that an archive can" {
+test "a file of decisions can be laid out in any way that an archive can" {
   expect entries_in(
     "\u{feff}DECISION\tlng\tlat\tnotes\tdatasetKey\tscientificName\r\nwrong\t2\t1\t\"\tA\ta, b\r\n"
   ) == [(2, ",\"a, b\",A,1,2,wrong", :wrong)]

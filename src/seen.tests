@@ -1,4 +1,4 @@
-test "it agrees with a Set as it grows" (extra: List<u64>) {
+test "a Seen agrees with a Set as it grows" (extra: List<u64>) {
   var seen = Seen.new(), model = Set<u64>()
   spread = List.filled_by(300, i => u64(i % 200) *% 0x9e37_79b9_7f4a_7c15)
   for fingerprint in extra + spread + extra {

@@ -54,7 +54,7 @@ test "strays don't change a population at all" {
 }
 
 // Each stray is linked to the last, so most of them have to be trimmed away.
-test "nor does a trail of them that leads out of it" (heading: u8, count: u8) {
+test "a trail of strays that leads out of a population doesn't change it" (heading: u8, count: u8) {
   turn = F64(heading) / 256.0 * 6.283
   trail = List.filled_by(1 + count % 6, step => {
     degrees = 4.0 + 3.0 * F64(step)
@@ -72,7 +72,10 @@ test "a population that spans the date line is one population" {
   expect globe.km_between(fiji.middle, at(-17.0, 180.0).direction()) < 5.0
 }
 
-test "so is one at any latitude, however little of it is on one side" (north: i8, shift: i8) {
+test "a population spans the date line at any latitude, however little is on one side" (
+  north: i8,
+  shift: i8,
+) {
   gap_km = each(5, 100, 500)
   radius_km = 2.0 * F64(gap_km)
   middle = 180.0 + F64(shift) / 160.0 * radius_km / 111.195
@@ -87,7 +90,7 @@ test "a range all around the pole is one population" {
   expect sizes([source(List.filled_by(180, i => at(70.0, F64(i) * 2.0 - 180.0)))]) == [180]
 }
 
-test "an introduced population is established too" {
+test "a small introduced population is established beside the native one" {
   expect sizes([source(disk(-41.0, 174.0, 99.0, 12), [7]), source(disk(50.0, 9.0, 700.0, 300))])
     == [300, 12]
 }
@@ -103,7 +106,7 @@ test "one collection's repeated mistake isn't a population, even if it has the m
   expect sizes([source(madagascar(60)), source(disk(47.0, -19.0, 120.0, 500), [9])]) == [60]
 }
 
-test "but a minus sign that it keeps adding is, since no repair removes one" {
+test "a minus sign that a collection keeps adding makes a population, as no repair removes one" {
   expect sizes([source(mirrored(60)), source(madagascar(20), [9])]) == [60, 20]
 }
 
@@ -180,14 +183,14 @@ test "a collection's lost signs never change a population that keeps clear of th
   }
 }
 
-test "two of three are enough to fit, even at the very edge of the circle" {
+test "a mirror image is set aside if two of three fit, even at the very edge of the circle" {
   truth = plot(-0.9, 30.0, 12)
   meant = each(truth)
   slip = Position { ..meant, latitude: -meant.latitude }
   expect sizes([source(truth), source([slip, slip, at(0.3, 30.0)], [9])]) == [12]
 }
 
-test "east is tried against west as far as 90 degrees" {
+test "an eastern mirror image is looked for as far as 90 degrees" {
   (east, records) = each((90.0, 10), (90.0000001, 13))
   truth = source(List.filled(10, at(89.5, -east)))
   expect sizes([truth, source(List.filled(3, at(89.5, east)), [9])]) == [records]
@@ -199,7 +202,7 @@ test "a mirror image is set aside from what's trimmed and linked again too" {
     == [100, 12]
 }
 
-test "what remains is one group, even if only its mirror image linked it" {
+test "a group stays one without its mirror image, even if only that linked it" {
   ends = source(List.filled(10, at(-0.3, 30.0)) + List.filled(10, at(-0.3, 31.2)))
   expect sizes([ends], Rules { gap_km: 100 }) == [10, 10]
   expect sizes([ends, source(List.filled(3, at(0.3, 30.6)), [9])], Rules { gap_km: 100 }) == [20]
@@ -328,7 +331,7 @@ test "the populations are those that deleting the wrong records would give" (see
   }
 }
 
-test "with decisions too, the populations are the plain version's" (seed: u32) {
+test "the populations are the plain version's when there are decisions" (seed: u32) {
   var rng = random.new(seed)
   for _ in 0..20 {
     sources = reviewed_mirrors(edit rng)
@@ -361,7 +364,7 @@ test "a confirmed group overrules any copy, until that's confirmed too" {
   expect sizes(sources + [right(at(19.0, 47.0), 1)]) == [301, 40]
 }
 
-test "but two thirds of the copy still have to be repairable" {
+test "a confirmed group overrules a shared copy only if two thirds of that can be repaired" {
   (fitting, populations) = each((8, 1), (7, 2))
   north = List.filled(fitting, at(19.0, 47.0)) + List.filled(12 - fitting, at(19.0, 48.0))
   expect sizes([source(List.filled(10, at(-19.0, 47.0)), [9], :right), source(north)]).size

@@ -57,7 +57,6 @@ test "a tenth lost sign doesn't make a population, though only six can be repair
   })
 }
 
-// The last two are each one collection's, so half of their records would be enough.
 test "a separate copy is overruled right at each limit, and stands just short of it"
     with scenarios {
   south = plot(-20.0, 47.0, 30)
@@ -73,9 +72,9 @@ test "a separate copy is overruled right at each limit, and stands just short of
     + dealt("Under twice", "ABC", south[..23])
     + dealt("Under twice", "XY", north)
     + dealt("Two thirds", "ABC", south)
-    + dealt("Two thirds", "X", north[..8] + beyond[..4])
+    + dealt("Two thirds", "XY", north[..8] + beyond[..4])
     + dealt("Under two thirds", "ABC", south)
-    + dealt("Under two thirds", "X", north[..7] + beyond)
+    + dealt("Under two thirds", "XY", north[..7] + beyond)
   with_tool(() => {
     expect run_command("-r species", input: input).stdout == """
       species,records,accepted,questioned,unassessed,populations
@@ -84,9 +83,19 @@ test "a separate copy is overruled right at each limit, and stands just short of
       Twice,36,24,12,0,1
       Under twice,35,35,0,0,2
       Two thirds,42,30,12,0,1
-      Under two thirds,42,30,12,0,1
+      Under two thirds,42,42,0,0,2
 
       """
+  })
+}
+
+test "one collection's copy is overruled at two thirds, and just short of that too" with scenarios {
+  fitting = each(8, 7)
+  input = "{header}\n"
+    + dealt("Frog", "ABC", plot(-20.0, 47.0, 30))
+    + dealt("Frog", "X", transect(20.1, 46.9, fitting) + transect(20.1, 48.11, 12 - fitting))
+  with_tool(() => {
+    expect run_command("-r species", input: input).stdout.cut('\n').1 == "Frog,42,30,12,0,1\n"
   })
 }
 

@@ -206,7 +206,7 @@ test "the summary counts the reviewed records and the unused decisions" with sce
   check_review(mantellas, decided, "--min-records 3", CommandResult { stdout: expected })
 }
 
-test "a repeated row counts its records once, but counts each time that it's unused"
+test "a repeated decision counts its records once, but counts each time that it's unused"
     with scenarios {
   with_tool(() => {
     write_file("in", "{header}\n" + "a,A,1,2\n".repeat(1001) + "a,A,3,4\n".repeat(1002))
@@ -268,7 +268,7 @@ test "the decisions report has each row as it was written, with its count of rec
   })
 }
 
-test "there's no such report without the decisions" with scenarios {
+test "the decisions report needs a file of decisions" with scenarios {
   with_tool(() => {
     outcome = run_command("in -r decisions")
     expect outcome.exit_code == 2 and outcome.stdout == ""

@@ -40,7 +40,7 @@ test "damaged input is refused or accounted for" (position: u16, new_byte: u8?) 
   with_tool(() => check_damage(Int(position) % small.size, new_byte))
 }
 
-test "so is a line ending, a quote or a separator in any place" with scenarios {
+test "a stray line ending, quote or separator anywhere is refused or accounted for" with scenarios {
   with_tool(() => {
     for byte in "\n\r\",\t".bytes {
       for index in 0..small.size { check_damage(index, byte) }

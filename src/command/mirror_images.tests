@@ -35,7 +35,8 @@ test "a collection that keeps losing a sign near the equator gets repairs" with 
   })
 }
 
-test "so does one near the prime meridian, where they land in the population" with scenarios {
+test "lost signs near the prime meridian get the repairs that land in the population"
+    with scenarios {
   input = "{header}\n"
     + dealt("Newt", "AB", plot(53.0, -1.0, 12, step: (0.5, 0.4)))
     + lines("Newt", "X", [at(52.6, 1.3), at(52.3, 1.9), at(51.2, 1.0)])

@@ -110,7 +110,7 @@ test "any report is replaced, even after a spreadsheet has saved it" with scenar
   })
 }
 
-test "but a report of records is kept once its headings have been edited" with scenarios {
+test "a report of records is kept once its headings have been edited" with scenarios {
   report = each("records", "repairs", "decisions")
   with_tool(() => {
     write_file("decided", frog_decisions)

@@ -39,7 +39,7 @@ test "every record is listed once with its verdict, and the file is left alone" 
   })
 }
 
-test "the other reports agree with it" with scenarios {
+test "the repairs, species and populations reports agree with the records report" with scenarios {
   with_tool(() => {
     expect run_command("in --min-records 3 -r repairs").stdout == """
       line,id,species,collection,latitude,longitude,mistake,proposed_latitude,proposed_longitude,population,km_from_middle
@@ -218,7 +218,11 @@ test "the reports match the plain version's on the example" with scenarios {
   with_tool(() => check_against_plain(example.utf8_lossy(), Rules { gap_km: each(50, 500, 5000) }))
 }
 
-test "and on generated archives" (seed: u32, is_near: Bool, min_records: u8) with scenarios {
+test "the reports match the plain version's on generated archives" (
+  seed: u32,
+  is_near: Bool,
+  min_records: u8,
+) with scenarios {
   var rng = random.new(seed)
   input = made_up.archive(edit rng, 80)
   rules = Rules { gap_km: if is_near { 60 } else { 500 }, min_records: 2 + min_records % 10 }

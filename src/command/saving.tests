@@ -113,7 +113,7 @@ test "a missing folder is named, and isn't created" with scenarios {
   })
 }
 
-test "a run that fails says what it always did, and touches nothing" with scenarios {
+test "a run that fails says the same with --output, and touches nothing" with scenarios {
   command = each("x", "in --gap 0", "in --decisions x", "in --decisions in", "headless", "broken")
   target = each("out", "new", "missing/out", "broken")
   with_tool(() => {
