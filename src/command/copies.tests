@@ -149,6 +149,24 @@ test "one collection's copy is overruled by half its records, or by a small grou
   check_review(archive, decided, "--report species", CommandResult { stdout: expected })
 }
 
+test "a small group counts against a copy, even if it looks like a copy itself" with scenarios {
+  input = "{header}\n"
+    + heap("With slips", 30, "ABC", -20.0, 47.0)
+    + heap("With slips", 6, "ABC", 20.0, 47.0)
+    + heap("With slips", 3, "ABC", 20.2, 47.0)
+    + heap("With slips", 10, "D", 47.0, 20.15)
+    + heap("Without", 30, "ABC", -20.0, 47.0)
+    + heap("Without", 10, "D", 47.0, 20.15)
+  with_tool(() => {
+    expect run_command("-r species", input: input).stdout == """
+      species,records,accepted,questioned,unassessed,populations
+      With slips,49,30,19,0,1
+      Without,40,40,0,0,2
+
+      """
+  })
+}
+
 test "a confirmed population comes first, and overrules its copy" with scenarios {
   archive = """
     species,collection,latitude,longitude

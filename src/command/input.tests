@@ -48,6 +48,36 @@ test "a stray line ending, quote or separator anywhere is refused or accounted f
   })
 }
 
+test "a tab-separated Darwin Core download is listed as CSV, damaged rows and all" with scenarios {
+  rows = [
+    "gbifID\tdatasetKey\tscientificName\tDECIMALLONGITUDE\tdecimalLatitude\tinstitutionCode",
+    "11\tk1\tRana a, 1758\t47\t-20\tMNHN",
+    "12\tk1\tRana a, 1758\t47.0\t-20.00\tMNHN",
+    "",
+    "13\tk2\tRana a, 1758\t47\t20\t\"Kew",
+    "14\tk2\tRana a, 1758\t47 E\t20 S\tKew",
+    "15\tk2\tRana a, 1758\t0\t0\tKew",
+    "16\tk2\t\t47\t-20\tKew",
+    "17\tk2\tRana a, 1758\t47",
+    "",
+  ]
+
+  with_tool(() => {
+    write_file("in.tsv", rows.join("\r\n"))
+    expect run_command("in.tsv --min-records 2 -r records").stdout == """
+      line,id,species,collection,latitude,longitude,status,reason
+      2,11,"Rana a, 1758",MNHN,-20,47,accepted,
+      3,12,"Rana a, 1758",MNHN,-20.00,47.0,accepted,
+      5,13,"Rana a, 1758","""Kew",20,47,questioned,outside every population
+      6,14,"Rana a, 1758",Kew,20 S,47 E,unassessed,unreadable coordinate
+      7,15,"Rana a, 1758",Kew,0,0,questioned,both coordinates are zero
+      8,16,,Kew,-20,47,unassessed,no species
+      9,17,"Rana a, 1758",,,47,unassessed,wrong number of cells
+
+      """
+  })
+}
+
 test "a quoted heading can have a line break, and lines are still counted" with scenarios {
   archive = """
     species,collection,"elevation

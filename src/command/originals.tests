@@ -130,6 +130,21 @@ test "a report of records is kept once its headings have been edited" with scena
   })
 }
 
+test "a report with one heading in another case is kept, and still reads as an archive"
+    with scenarios {
+  mine =
+    "Line,id,species,collection,latitude,longitude,status,reason\n2,x9,Bufo,Kew,5,6,accepted,\n"
+  with_tool(() => {
+    write_file("mine.csv", mine)
+    expect run_command("in -r records -o mine.csv") == refusal_to_replace("mine.csv")
+    expect run_command("mine.csv -r records").stdout == """
+      line,id,species,collection,latitude,longitude,status,reason
+      2,x9,Bufo,Kew,5,6,unassessed,no established population
+
+      """
+  })
+}
+
 test "only its header says whether a file is kept" with scenarios {
   with_tool(() => {
     check_saving_over(each(header, "{header}\n\"never ends"), is_kept: true)

@@ -1,7 +1,7 @@
 // What each report says.
 import random
 import server/scenarios { CommandResult, read_file, run_command, write_file }
-import ../helpers { at, dealt, disk, header, lines, plot }
+import ../helpers { at, dealt, disk, header, heap, lines, plot }
 import ../ledger { Report }
 import ../made_up
 import ../main { with_tool }
@@ -74,6 +74,27 @@ test "a collection is highlighted when it repeats the same mistake" with scenari
 
     expect run_command("-r collections --min-repeats 2", input: careless()).stdout
       .ends_with("Oslo,3,0,3,0,1,0,2,0,0,0,0,swapped\n")
+  })
+}
+
+test "--min-percent is a share of a collection's assessed records" with scenarios {
+  input = "{header}\n"
+    + heap("Rana", 8, "A", -20.0, 47.0)
+    + heap("Rana", 9, "B", -20.0, 47.0)
+    + heap("Rana", 4, "C", -20.0, 47.0)
+    + heap("Rana", 2, "A", 20.0, 47.0)
+    + heap("Rana", 2, "B", 47.0, -20.0)
+    + heap("Rana", 1, "C", 20.0, 47.0)
+    + "Rana,A,,\n".repeat(3)
+  with_tool(() => {
+    expect run_command("-r collections --min-repeats 2 --min-percent 20", input: input).stdout
+      == """
+        collection,records,accepted,questioned,unassessed,latitude_minus,longitude_minus,swapped,both_minus,swapped_latitude_minus,swapped_longitude_minus,swapped_both_minus,recurring
+        A,13,8,2,3,2,0,0,0,0,0,0,latitude_minus
+        B,11,9,2,0,0,0,2,0,0,0,0,
+        C,5,4,1,0,1,0,0,0,0,0,0,
+
+        """
   })
 }
 
@@ -156,6 +177,71 @@ test "the summary says what it leaves out, and is safe for a terminal" with scen
 
     // Of the 22 records, the 8 just west of the date line have two repairs each.
     expect printed.ends_with("and 10 more, in --report repairs\n") and not printed.has('\u{1b}')
+  })
+}
+
+test "the summary shows the first 20 populations, and counts the rest" with scenarios {
+  input = "{header}\n"
+    + List
+      .filled_by(22, i => heap("Frog {(i + 1).zero_pad(2)}", 2, "AB", -20.0, F64(41 + i)))
+      .join("")
+  shown = List.filled_by(20, i => {
+    "Frog {(i + 1).zero_pad(2)}        2            2   -20.000     {41 + i}.000          0         10"
+  })
+
+  with_tool(() => {
+    expect run_command("--min-records 2", input: input).stdout == """
+      44  records
+      44  accepted
+       0  questioned, 0 with a proposed repair
+       0  unassessed
+
+      Recurring mistakes: none
+
+      Populations
+      species  records  collections  latitude  longitude  spread km  radius km
+      {shown.join("\n")}
+      and 2 more, in --report populations
+
+      Proposed repairs: none
+
+      """
+  })
+}
+
+test "--gap decides which records are one population, across the date line too" with scenarios {
+  input = "{header}\n"
+    + heap("Near", 10, "AB", -20.0, 47.0)
+    + heap("Near", 10, "CDE", -20.5, 47.0)
+    + heap("Apart", 10, "AB", -20.0, 47.0)
+    + heap("Apart", 10, "CDE", -21.5, 47.0)
+    + heap("Date line", 10, "AB", -17.0, 179.9)
+    + heap("Date line", 10, "CDE", -17.0, -179.7)
+  with_tool(() => {
+    expect run_command("--gap 100 -r populations", input: input).stdout == """
+      species,population,records,collections,latitude,longitude,spread_km,radius_km
+      Near,1,20,5,-20.250,47.000,28,28
+      Apart,1,10,3,-21.500,47.000,0,10
+      Apart,2,10,2,-20.000,47.000,0,10
+      Date line,1,20,5,-17.000,-179.900,21,21
+
+      """
+  })
+}
+
+test "a record with two repairs has a row for each, simplest mistake first" with scenarios {
+  input = "{header}\n"
+    + heap("Bufo", 12, "ABC", 30.0, -10.0)
+    + heap("Bufo", 10, "AB", -10.0, 31.0)
+    + heap("Bufo", 10, "AB", -10.0, 29.0)
+    + "Bufo,X,10,30\n"
+  with_tool(() => {
+    expect run_command("-r repairs", input: input).stdout == """
+      line,id,species,collection,latitude,longitude,mistake,proposed_latitude,proposed_longitude,population,km_from_middle
+      34,,Bufo,X,10,30,latitude_minus,-10,30,2,0
+      34,,Bufo,X,10,30,swapped_longitude_minus,30,-10,1,0
+
+      """
   })
 }
 
