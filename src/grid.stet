@@ -61,22 +61,22 @@ pub fn Reach.new(km: Kilometers) -> Reach {
   Reach { separation, chord: separation.isqrt() }
 }
 
-// The place of a real record, and the number of whatever it belongs to.
-pub data Landmark { direction: Direction, owner: Size }
+// A stand-in's direction, and the number of the site or population that it belongs to.
+pub data StandIn { direction: Direction, owner: Size }
 
 // Its cubes are twice the reach across, so a search looks in about eight of them.
-pub type Grid { pub readonly reach: Reach, lattice: Lattice, cubes: Map<CubeKey, List<Landmark>> }
-  claim every cube, landmarks in @cubes {
-    every landmark in landmarks { @lattice.cube(landmark.direction) == cube }
+pub type Grid { pub readonly reach: Reach, lattice: Lattice, cubes: Map<CubeKey, List<StandIn>> }
+  claim every cube, stand_ins in @cubes {
+    every stand_in in stand_ins { @lattice.cube(stand_in.direction) == cube }
   }
 
-pub spec fn Grid.has(self, landmark: Landmark) -> Bool {
-  @cubes.get(@lattice.cube(landmark.direction)) is some(landmarks) and landmarks.has(landmark)
+pub spec fn Grid.has(self, stand_in: StandIn) -> Bool {
+  @cubes.get(@lattice.cube(stand_in.direction)) is some(stand_ins) and stand_ins.has(stand_in)
 }
 
-pub spec fn Grid.count_of(self, landmark: Landmark) -> Int {
-  if @cubes.get(@lattice.cube(landmark.direction)) is some(landmarks) {
-    landmarks.count_of(landmark)
+pub spec fn Grid.count_of(self, stand_in: StandIn) -> Int {
+  if @cubes.get(@lattice.cube(stand_in.direction)) is some(stand_ins) {
+    stand_ins.count_of(stand_in)
   } else {
     0
   }
@@ -84,33 +84,33 @@ pub spec fn Grid.count_of(self, landmark: Landmark) -> Int {
 
 pub fn Grid.new(reach: Reach) -> Grid {
   claim result.reach == reach
-  claim every landmark: Landmark { not result.has(landmark) and result.count_of(landmark) == 0 }
+  claim every stand_in: StandIn { not result.has(stand_in) and result.count_of(stand_in) == 0 }
 
   Grid { reach, lattice: Lattice.new(2 * reach.chord), cubes: Map() }
 }
 
-pub fn Grid.add(edit self, landmark: Landmark) {
+pub fn Grid.add(edit self, stand_in: StandIn) {
   claim @reach == old @reach
-  claim every other: Landmark { @has(other) == (other == landmark or (old self).has(other)) }
-  claim every other: Landmark {
-    @count_of(other) == (old self).count_of(other) + Int(other == landmark)
+  claim every other: StandIn { @has(other) == (other == stand_in or (old self).has(other)) }
+  claim every other: StandIn {
+    @count_of(other) == (old self).count_of(other) + Int(other == stand_in)
   }
 
-  @cubes.get_or_insert(@lattice.cube(landmark.direction), []).push(landmark)
+  @cubes.get_or_insert(@lattice.cube(stand_in.direction), []).push(stand_in)
 }
 
-pub spec fn Grid.has_near(self, landmark: Landmark, target: Direction) -> Bool {
-  @has(landmark) and @reach.spans(landmark.direction, target)
+pub spec fn Grid.has_near(self, stand_in: StandIn, target: Direction) -> Bool {
+  @has(stand_in) and @reach.spans(stand_in.direction, target)
 }
 
-// Returns the owner of some landmark that's within reach and whose owner is wanted.
+// Returns the owner of some stand-in that's within reach and whose owner is wanted.
 pub inline fn Grid.find(self, target: Direction, is_wanted: fn(Size) -> Bool) -> Size? {
   claim if result is some(owner) {
-    is_wanted(owner) and any found: Landmark { @has_near(found, target) and found.owner == owner }
+    is_wanted(owner) and any found: StandIn { @has_near(found, target) and found.owner == owner }
   }
 
   claim if result is none {
-    every other: Landmark { not (@has_near(other, target) and is_wanted(other.owner)) }
+    every other: StandIn { not (@has_near(other, target) and is_wanted(other.owner)) }
   }
 
   // Most searches end in the target's own cube, so that comes first.
@@ -120,7 +120,7 @@ pub inline fn Grid.find(self, target: Direction, is_wanted: fn(Size) -> Bool) ->
   (x_first, x_last) = @lattice.places_near(target.x, @reach.chord)
   (y_first, y_last) = @lattice.places_near(target.y, @reach.chord)
   (z_first, z_last) = @lattice.places_near(target.z, @reach.chord)
-  prove every other: Landmark {
+  prove every other: StandIn {
     if @has_near(other, target) {
       x_first <= @lattice.place(other.direction.x) <= x_last
         and y_first <= @lattice.place(other.direction.y) <= y_last
@@ -155,36 +155,36 @@ inline fn Grid.find_in(
   is_wanted: fn(Size) -> Bool,
 ) -> Size? {
   claim if result is some(owner) {
-    is_wanted(owner) and any found: Landmark { @has_near(found, target) and found.owner == owner }
+    is_wanted(owner) and any found: StandIn { @has_near(found, target) and found.owner == owner }
   }
 
   claim if result is none {
-    every other: Landmark {
+    every other: StandIn {
       if @has_near(other, target) and @lattice.cube(other.direction) == cube {
         not is_wanted(other.owner)
       }
     }
   }
 
-  for landmark in try @cubes.get(cube) {
-    is_near = globe.separation(landmark.direction, target) <= @reach.separation
-    if is_near and is_wanted(landmark.owner) { return landmark.owner }
+  for stand_in in try @cubes.get(cube) {
+    is_near = globe.separation(stand_in.direction, target) <= @reach.separation
+    if is_near and is_wanted(stand_in.owner) { return stand_in.owner }
   }
 
   none
 }
 
-// Moves every landmark that's within reach to the end of `found`.
-pub fn Grid.move_near(edit self, target: Direction, edit found: List<Landmark>) {
+// Moves every stand-in that's within reach to the end of `found`.
+pub fn Grid.move_near(edit self, target: Direction, edit found: List<StandIn>) {
   claim @reach == old @reach and @has_moved(old self, found, old found)
-  claim every other: Landmark {
+  claim every other: StandIn {
     if @reach.spans(other.direction, target) { @count_of(other) == 0 }
   }
 
   (x_first, x_last) = @lattice.places_near(target.x, @reach.chord)
   (y_first, y_last) = @lattice.places_near(target.y, @reach.chord)
   (z_first, z_last) = @lattice.places_near(target.z, @reach.chord)
-  prove every other: Landmark {
+  prove every other: StandIn {
     if @reach.spans(other.direction, target) {
       x_first <= @lattice.place(other.direction.x) <= x_last
         and y_first <= @lattice.place(other.direction.y) <= y_last
@@ -207,45 +207,40 @@ pub fn Grid.move_near(edit self, target: Direction, edit found: List<Landmark>) 
   }
 }
 
-// Whether each landmark that has left the grid has been added to `found`, and nothing else has.
-pub spec fn Grid.has_moved(
-  self,
-  before: Grid,
-  found: [Landmark],
-  found_before: [Landmark],
-) -> Bool {
-  every landmark: Landmark {
-    0 <= @count_of(landmark) <= before.count_of(landmark)
-      and @count_of(landmark) + found.count_of(landmark)
-        == before.count_of(landmark) + found_before.count_of(landmark)
+// Whether each stand-in that has left the grid has been added to `found`, and nothing else has.
+pub spec fn Grid.has_moved(self, before: Grid, found: [StandIn], found_before: [StandIn]) -> Bool {
+  every stand_in: StandIn {
+    0 <= @count_of(stand_in) <= before.count_of(stand_in)
+      and @count_of(stand_in) + found.count_of(stand_in)
+        == before.count_of(stand_in) + found_before.count_of(stand_in)
   }
 }
 
-inline fn Grid.move_from(edit self, cube: CubeKey, target: Direction, edit found: List<Landmark>) {
+inline fn Grid.move_from(edit self, cube: CubeKey, target: Direction, edit found: List<StandIn>) {
   claim @has_moved(old self, found, old found)
-  claim every other: Landmark {
+  claim every other: StandIn {
     if @has_near(other, target) {
       (old self).has_near(other, target) and @lattice.cube(other.direction) != cube
     }
   }
 
-  edit landmarks = @cubes.get(cube) else return
-  spec before = landmarks
-  for i in reverse 0..landmarks.size {
-    invariant i <= landmarks.size
-      and every other in landmarks { @lattice.cube(other.direction) == cube }
-    invariant every later in i..landmarks.size {
-      not @reach.spans(landmarks[later].direction, target)
+  edit stand_ins = @cubes.get(cube) else return
+  spec before = stand_ins
+  for i in reverse 0..stand_ins.size {
+    invariant i <= stand_ins.size
+      and every other in stand_ins { @lattice.cube(other.direction) == cube }
+    invariant every later in i..stand_ins.size {
+      not @reach.spans(stand_ins[later].direction, target)
     }
 
-    invariant every other: Landmark {
-      landmarks.count_of(other) <= before.count_of(other)
-        and landmarks.count_of(other) + found.count_of(other)
+    invariant every other: StandIn {
+      stand_ins.count_of(other) <= before.count_of(other)
+        and stand_ins.count_of(other) + found.count_of(other)
           == before.count_of(other) + (old found).count_of(other)
     }
 
-    if globe.separation(landmarks[i].direction, target) <= @reach.separation {
-      found.push(landmarks.swap_remove(i))
+    if globe.separation(stand_ins[i].direction, target) <= @reach.separation {
+      found.push(stand_ins.swap_remove(i))
     }
   }
 }

@@ -1,12 +1,12 @@
 import ./globe { Position }
 import ./helpers { at, disk }
 
-// Checks both searches against a look at every landmark.
+// Checks both searches against a look at every stand-in.
 fn check_searches(positions: [Position], target: Position, km: Kilometers) {
   reach = Reach.new(km)
   var grid = Grid.new(reach), near = List<Size>()
   for owner, position in positions {
-    grid.add(Landmark { direction: position.direction(), owner })
+    grid.add(StandIn { direction: position.direction(), owner })
     if globe.separation(position.direction(), target.direction()) <= reach.separation {
       near.push(owner)
     }
@@ -16,9 +16,9 @@ fn check_searches(positions: [Position], target: Position, km: Kilometers) {
     expect (grid.find(target.direction(), other => other == owner) == owner) == near.has(owner)
   }
 
-  var found = List<Landmark>()
+  var found = List<StandIn>()
   grid.move_near(target.direction(), edit found)
-  expect found.map(landmark => landmark.owner).sorted() == near
+  expect found.map(stand_in => stand_in.owner).sorted() == near
   expect grid.find(target.direction(), _ => true) is none
 }
 

@@ -6,7 +6,7 @@ import masks
 import ./cloud { Block, Cloud, has_direction, has_lane, lanes, seated_at, take_first_lane }
 import ./forest { Forest }
 import ./globe { Direction }
-import ./grid { Grid, Landmark, Reach }
+import ./grid { Grid, StandIn, Reach }
 import ./shuffles
 
 part proofs/islands
@@ -343,14 +343,14 @@ fn Islands.flood(edit self, sites: Cloud) {
 
   var unreached = Grid.new(@reach)
   for owner in 0..sites.size {
-    invariant unreached.reach == @reach and every landmark: Landmark {
-      unreached.count_of(landmark) == Int(landmark.owner < owner and is_site(landmark, sites))
+    invariant unreached.reach == @reach and every stand_in: StandIn {
+      unreached.count_of(stand_in) == Int(stand_in.owner < owner and is_site(stand_in, sites))
     }
 
-    unreached.add(Landmark { direction: sites.direction(owner), owner })
+    unreached.add(StandIn { direction: sites.direction(owner), owner })
   }
 
-  var is_reached = List.filled(sites.size, false), frontier = List<Landmark>(), left = sites.size
+  var is_reached = List.filled(sites.size, false), frontier = List<StandIn>(), left = sites.size
   @count = 0
   for first in 0..sites.size {
     invariant unreached.reach == @reach
@@ -367,11 +367,11 @@ fn Islands.flood(edit self, sites: Cloud) {
       invariant has_the_rest(unreached, frontier, is_reached, sites)
       invariant has_flooded(@of_site, @count, unreached, is_reached, sites)
       invariant every earlier in 0..first { is_reached[earlier] }
-      invariant unreached.count_of(landmark_at(first, sites)) == 0
+      invariant unreached.count_of(stand_in_at(first, sites)) == 0
 
       prove is_site(site, sites)
         and not is_reached[site.owner]
-        and site == landmark_at(site.owner, sites)
+        and site == stand_in_at(site.owner, sites)
       @of_site[site.owner] = u32(@count)
       is_reached[site.owner] = true
       left -= 1
@@ -380,7 +380,7 @@ fn Islands.flood(edit self, sites: Cloud) {
         unreached.move_near(site.direction, edit frontier)
       } else {
         prove every other in 0..sites.size {
-          unreached.count_of(landmark_at(other, sites)) == 0
+          unreached.count_of(stand_in_at(other, sites)) == 0
         } by {
           frontier_is_smaller(unreached, frontier, is_reached, sites, other)
         }
@@ -393,7 +393,7 @@ fn Islands.flood(edit self, sites: Cloud) {
     }
 
     prove every other in 0..sites.size {
-      is_reached[other] or unreached.count_of(landmark_at(other, sites)) == 1
+      is_reached[other] or unreached.count_of(stand_in_at(other, sites)) == 1
     }
 
     @count += 1

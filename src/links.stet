@@ -9,13 +9,14 @@ import ./span { Span }
 
 part proofs/links
 
-// `records` is a span of the `order` that `link` filled, and `sites` of the linker's `sites`.
-pub data Group { records: Span, sites: Span }
+// `records` is a span of the `order` that `link` filled, and `stand_ins` of the linker's
+// `stand_ins`.
+pub data Group { records: Span, stand_ins: Span }
 
-// `sites` has those of every group since the linker was cleared.
+// `stand_ins` has those of every group since the linker was cleared.
 pub type Linker {
   pub readonly groups: List<Group> = [],
-  pub readonly sites: List<Direction> = [],
+  pub readonly stand_ins: List<Direction> = [],
   thinned: Sites,
   linked: Islands,
   islands: List<Island> = [],
@@ -24,7 +25,7 @@ pub type Linker {
   claim @linked.reach == @thinned.reach
 
 // Some sites that are linked, which become the group with the same number.
-data Island { records: Size = 0, sites: Size = 0 }
+data Island { records: Size = 0, stand_ins: Size = 0 }
 
 pub fn Linker.new(reach: Reach) -> Linker {
   claim result.reach() == reach
@@ -34,18 +35,25 @@ pub fn Linker.new(reach: Reach) -> Linker {
 
 pub spec fn Linker.reach(self) -> Reach { @thinned.reach }
 
-pub fn Linker.clear(edit self) { @sites.clear() }
+pub fn Linker.clear(edit self) { @stand_ins.clear() }
 
-// Whether these sites can stand for some records: each is one of the records, and each record is in
+// Whether these can stand for some records: each is one of the records, and each record is in
 // reach of one.
-pub spec fn stand_for(sites: [Direction], members: [u32], records: Cloud, reach: Reach) -> Bool {
+pub spec fn stand_for(
+  stand_ins: [Direction],
+  members: [u32],
+  records: Cloud,
+  reach: Reach,
+) -> Bool {
   (every member in members {
     member < records.size
       and has_site(records.direction(member), reach)
-      and any site in sites { reach.spans(site, records.direction(member)) }
+      and any stand_in in stand_ins { reach.spans(stand_in, records.direction(member)) }
   })
-    and every site in sites {
-      any member in members { member < records.size and records.direction(member) == site }
+    and every stand_in in stand_ins {
+      any member in members {
+        member < records.size and records.direction(member) == stand_in
+      }
     }
 }
 
@@ -60,22 +68,24 @@ pub spec fn are_in_a_row(groups: [Group]) -> Bool {
 pub spec fn end_of(groups: [Group], count: Int) -> Int { groups.get(count - 1)?.records.end else 0 }
 
 // Finds the groups, in the order of their first records. Two sites are in the same group if a chain
-// of sites joins them, with each in reach of the next.
+// of stand-ins joins them, with each in reach of the next.
 //
 // `order` gets the cloud's indexes, a group at a time, and lastly those that have no site.
 pub fn Linker.link(edit self, records: Cloud, edit order: [u32]) {
   require order.size == records.size
-  claim @reach() == (old self).reach() and (old @sites).is_prefix_of(@sites)
+  claim @reach() == (old self).reach() and (old @stand_ins).is_prefix_of(@stand_ins)
   claim is_shuffle(order) and order.size < 1 << 32 and are_in_a_row(@groups)
-  claim every group in @groups { group.sites.start <= group.sites.end <= @sites.size }
+  claim every group in @groups {
+    group.stand_ins.start <= group.stand_ins.end <= @stand_ins.size
+  }
 
   claim every group in @groups {
     if group.records.end <= order.size {
-      stand_for(group.sites.of(@sites), group.records.of(order), records, @reach())
+      stand_for(group.stand_ins.of(@stand_ins), group.records.of(order), records, @reach())
     }
   }
 
-  // No group stops short of a record whose site is in reach of one of its own records' sites.
+  // No group stops short of a record whose stand-in is in reach of one of its own.
   claim every group in @groups {
     if group.records.end <= order.size {
       every member in group.records.of(order) {
@@ -120,7 +130,7 @@ pub fn Linker.link(edit self, records: Cloud, edit order: [u32]) {
 
   prove every number, group in @groups {
     if group.records.end <= order.size {
-      stand_for(group.sites.of(@sites), group.records.of(order), records, @reach())
+      stand_for(group.stand_ins.of(@stand_ins), group.records.of(order), records, @reach())
     }
   } by {
     spec members = group.records.of(order)
@@ -132,11 +142,11 @@ pub fn Linker.link(edit self, records: Cloud, edit order: [u32]) {
       shuffles.is_in_span(order, u32(record), group.records.start, group.records.end)
     }
 
-    sites_stand_for_members(self, records, number, group.sites.of(@sites), members)
+    they_stand_for_members(self, records, number, group.stand_ins.of(@stand_ins), members)
   }
 }
 
-// Whether the sites of two records that were just linked are in reach of each other.
+// Whether the stand-ins of two records that were just linked are in reach of each other.
 pub spec fn Linker.are_neighbors(self, a: u32, b: u32) -> Bool {
   (here, there) = (@thinned.of_record.get(a) else -1, @thinned.of_record.get(b) else -1)
   0 <= here < @thinned.cloud.size
@@ -153,7 +163,7 @@ fn Linker.count_islands(edit self) {
 
   claim every number, island in @islands {
     island.records == @record_islands().count_of(number)
-      and island.sites == @linked.of_site.count(other => other == number)
+      and island.stand_ins == @linked.of_site.count(other => other == number)
   }
 
   @islands.clear()
@@ -161,7 +171,7 @@ fn Linker.count_islands(edit self) {
   for site, number in @linked.of_site {
     invariant every other, counted in @islands {
       counted.records == records_on(other, @linked.of_site[..site], homes)
-        and counted.sites == @linked.of_site[..site].count(each => each == other)
+        and counted.stand_ins == @linked.of_site[..site].count(each => each == other)
     }
 
     prove every other in 0..@islands.size {
@@ -174,86 +184,90 @@ fn Linker.count_islands(edit self) {
 
     edit island = @islands[number]
     island.records += @thinned.sizes[site]
-    island.sites += 1
+    island.stand_ins += 1
   }
 }
 
-// Makes room for each group's records and sites. Its span of sites starts out empty.
+// Makes room for each group's records and stand-ins. Its span of stand-ins starts out empty.
 fn Linker.lay_out_groups(edit self) {
   claim @groups.size == @islands.size
     and is_layout(@groups, @islands)
-    and (old @sites).is_prefix_of(@sites)
+    and (old @stand_ins).is_prefix_of(@stand_ins)
   claim @next_record.size == @groups.size + 1 and every number, group in @groups {
     @next_record[number + 1] == group.records.start
       and group.records.end <= @next_record[0]
-      and old @sites.size <= group.sites.start <= @sites.size
-      and group.sites.start == group.sites.end
+      and old @stand_ins.size <= group.stand_ins.start <= @stand_ins.size
+      and group.stand_ins.start == group.stand_ins.end
   }
 
-  var records: Size = 0, sites = @sites.size
+  var records: Size = 0, stand_ins = @stand_ins.size
   @groups.clear()
   @next_record.clear()
   @next_record.push(0)
   for at, island in @islands {
     invariant @groups.size == at and is_layout(@groups, @islands)
-    invariant records == end_of(@groups, @groups.size) and sites >= @sites.size
+    invariant records == end_of(@groups, @groups.size) and stand_ins >= @stand_ins.size
 
     invariant @next_record.size == @groups.size + 1 and every number, group in @groups {
       @next_record[number + 1] == group.records.start
         and group.records.end <= records
-        and @sites.size <= group.sites.start == group.sites.end
-        and group.sites.start + @islands[number].sites <= sites
+        and @stand_ins.size <= group.stand_ins.start == group.stand_ins.end
+        and group.stand_ins.start + @islands[number].stand_ins <= stand_ins
     }
 
     @groups.push(Group {
       records: Span { start: records, end: records + island.records },
-      sites: Span { start: sites, end: sites },
+      stand_ins: Span { start: stand_ins, end: stand_ins },
     })
 
     @next_record.push(records)
     records += island.records
-    sites += island.sites
+    stand_ins += island.stand_ins
   }
 
   @next_record[0] = records
-  @sites.grow_to(sites, globe.center)
+  @stand_ins.grow_to(stand_ins, globe.center)
 }
 
-// Labels each site with its group's number, from 1, and puts it among that group's.
+// Labels each site with its group's number, from 1, and puts its stand-in among that group's.
 fn Linker.gather_sites(edit self) {
   spec of_site = old @linked.of_site
   proved require of_site.size == @thinned.cloud.size
   proved require @groups.size == @islands.size and is_layout(@groups, @islands)
   proved require every number, island in @islands {
-    island.sites == of_site.count(other => other == number)
+    island.stand_ins == of_site.count(other => other == number)
   }
 
-  proved require every group in @groups { group.sites.start == group.sites.end <= @sites.size }
-  claim @groups.size == old @groups.size and @sites.size == old @sites.size
+  proved require every group in @groups {
+    group.stand_ins.start == group.stand_ins.end <= @stand_ins.size
+  }
+
+  claim @groups.size == old @groups.size and @stand_ins.size == old @stand_ins.size
   claim every number, group in @groups {
     group.records == (old @groups)[number].records
-      and group.sites.start <= group.sites.end <= @sites.size
-      and @are_sites_of(number, group.sites.of(@sites))
+      and group.stand_ins.start <= group.stand_ins.end <= @stand_ins.size
+      and @are_stand_ins_of(number, group.stand_ins.of(@stand_ins))
   }
 
   claim every site, island in of_site {
     island < @groups.size and @thinned.label_of(site) == island + 1
   }
 
-  claim every at, was in old @sites {
-    @sites[at] == was or any group in old @groups { group.sites.start <= at }
+  claim every at, was in old @stand_ins {
+    @stand_ins[at] == was or any group in old @groups { group.stand_ins.start <= at }
   }
 
   spec var places = List<Int>()
-  spec var origins = range_list(0, @sites.size)
+  spec var origins = range_list(0, @stand_ins.size)
   for site, number in @linked.of_site {
-    invariant @groups.size == old @groups.size and @sites.size == old @sites.size
-    invariant places.size == site and origins.size == @sites.size
+    invariant @groups.size == old @groups.size and @stand_ins.size == old @stand_ins.size
+    invariant places.size == site and origins.size == @stand_ins.size
     invariant every other, group in @groups {
       group.records == (old @groups)[other].records
-        and group.sites.start == (old @groups)[other].sites.start
-        and group.sites.end == group.sites.start + of_site[..site].count(each => each == other)
-        and group.sites.end <= @sites.size
+        and group.stand_ins.start == (old @groups)[other].stand_ins.start
+        and group.stand_ins.end
+          == group.stand_ins.start + of_site[..site].count(each => each == other)
+        and group.stand_ins.end <= @stand_ins.size
     }
 
     invariant every done in 0..site {
@@ -263,60 +277,64 @@ fn Linker.gather_sites(edit self) {
     invariant every other, group in @groups {
       every done, at in places {
         if of_site[done] == other {
-          group.sites.start <= at < group.sites.end and @sites[at] == @thinned.cloud.direction(done)
+          group.stand_ins.start <= at < group.stand_ins.end
+            and @stand_ins[at] == @thinned.cloud.direction(done)
         }
       }
     }
 
     invariant every other, group in @groups {
-      every at in group.sites.start..group.sites.end {
+      every at in group.stand_ins.start..group.stand_ins.end {
         0 <= origins[at] < site
           and of_site[origins[at]] == other
-          and @sites[at] == @thinned.cloud.direction(origins[at])
+          and @stand_ins[at] == @thinned.cloud.direction(origins[at])
       }
     }
 
-    invariant every at, was in old @sites {
-      @sites[at] == was or any group in old @groups { group.sites.start <= at }
+    invariant every at, was in old @stand_ins {
+      @stand_ins[at] == was or any group in old @groups { group.stand_ins.start <= at }
     }
 
     @thinned.label(site, number + 1)
-    place = @groups[number].sites.end
+    place = @groups[number].stand_ins.end
     spec places += [Int(place)]
-    prove of_site[..site].count(each => each == number) < @islands[number].sites
+    prove of_site[..site].count(each => each == number) < @islands[number].stand_ins
     prove every other, group in @groups {
-      group.sites.end - group.sites.start <= @islands[other].sites
+      group.stand_ins.end - group.stand_ins.start <= @islands[other].stand_ins
     }
 
-    prove every group in @groups { not (group.sites.start <= places[site] < group.sites.end) }
-    @sites[place] = @thinned.cloud.direction(site)
+    prove every group in @groups {
+      not (group.stand_ins.start <= places[site] < group.stand_ins.end)
+    }
+
+    @stand_ins[place] = @thinned.cloud.direction(site)
     spec origins = origins.with_item_at(place, site)
-    @groups[number].sites.end += 1
+    @groups[number].stand_ins.end += 1
   }
 }
 
-// Adds these records' sites to `sites`, without linking them.
+// Adds these records' stand-ins to `stand_ins`, without linking them.
 pub fn Linker.thin(edit self, records: Cloud) -> Span {
-  claim @reach() == (old self).reach() and (old @sites).is_prefix_of(@sites)
-  claim result.start <= result.end <= @sites.size
+  claim @reach() == (old self).reach() and (old @stand_ins).is_prefix_of(@stand_ins)
+  claim result.start <= result.end <= @stand_ins.size
   claim every record in 0..records.size {
     if has_site(records.direction(record), @reach()) {
-      any site in result.of(@sites) { @reach().spans(site, records.direction(record)) }
+      any stand_in in result.of(@stand_ins) { @reach().spans(stand_in, records.direction(record)) }
     }
   }
 
-  claim every site in result.of(@sites) {
-    any record in 0..records.size { records.direction(record) == site }
+  claim every stand_in in result.of(@stand_ins) {
+    any record in 0..records.size { records.direction(record) == stand_in }
   }
 
-  start = @sites.size
+  start = @stand_ins.size
   @thinned.thin(records)
   for site in 0..@thinned.cloud.size {
-    invariant @sites.size == start + site and (old @sites).is_prefix_of(@sites)
-    invariant every done in 0..site { @sites[start + done] == @thinned.cloud.direction(done) }
+    invariant @stand_ins.size == start + site and (old @stand_ins).is_prefix_of(@stand_ins)
+    invariant every done in 0..site { @stand_ins[start + done] == @thinned.cloud.direction(done) }
 
-    @sites.push(@thinned.cloud.direction(site))
+    @stand_ins.push(@thinned.cloud.direction(site))
   }
 
-  Span { start, end: @sites.size }
+  Span { start, end: @stand_ins.size }
 }

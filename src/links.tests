@@ -25,21 +25,23 @@ test "a gap splits groups" {
     == [80, 30]
 }
 
-test "groups match a plain flood over the sites" (places: List<(i8, i8)>) {
+test "groups match a plain flood over the stand-ins" (places: List<(i8, i8)>) {
   positions = places
     .map(((north, east)) => at(F64(north % 16), F64(east % 16)))
     .filter(position => position.is_usable())
-  stand_ins =
-    plain.sites(positions.map(position => plain.Point { position, collection: [] }), Reach.new(500))
+  by_cube = plain.stand_ins(
+    positions.map(position => plain.Point { position, collection: [] }),
+    Reach.new(500),
+  )
   lattice = grid.Lattice.new(Reach.new(500).chord / 4)
-  sites = positions.map(position => stand_ins[lattice.cube(position.direction())])
+  stand_ins = positions.map(position => by_cube[lattice.cube(position.direction())])
 
   // Each record takes the least label in reach, until nothing changes.
   var labels = List<Size>.filled_by(positions.size, i => i)
   loop {
     before = copy labels
-    for i, a in sites {
-      for k, b in sites {
+    for i, a in stand_ins {
+      for k, b in stand_ins {
         if globe.km_between(a, b) <= 500.0 { labels[i] = min(labels[i], labels[k]) }
       }
     }

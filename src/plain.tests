@@ -13,7 +13,7 @@ import ./survey { Rules }
 
 pub data Point { position: Position, collection: List<u8>, decision: Decision = :undecided }
 
-pub data Established { population: Population, landmarks: List<Direction> }
+pub data Established { population: Population, stand_ins: List<Direction> }
 
 fn Point.direction(self) -> Direction { @position.direction() }
 
@@ -33,28 +33,28 @@ fn median(points: [Point], from: Direction) -> Int {
 }
 
 // Returns the least direction in each cube.
-pub fn sites(points: [Point], reach: Reach) -> Map<Int, Direction> {
+pub fn stand_ins(points: [Point], reach: Reach) -> Map<Int, Direction> {
   var least = Map<Int, Direction>()
   for point in points {
     direction = point.direction()
-    edit site = least.get_or_insert(Lattice.new(reach.chord / 4).cube(direction), direction)
-    if direction < site { site = direction }
+    edit stand_in = least.get_or_insert(Lattice.new(reach.chord / 4).cube(direction), direction)
+    if direction < stand_in { stand_in = direction }
   }
 
   least
 }
 
 fn groups(points: [Point], reach: Reach) -> List<List<Point>> {
-  all_sites = sites(points, reach)
+  by_cube = stand_ins(points, reach)
   var first_of = Map<Int, Int>()
-  for first, start in all_sites {
+  for first, start in by_cube {
     if first_of.has(first) { continue }
     var frontier: List<Direction> = [start]
     while frontier.pop() is some(from) {
-      for cube, site in all_sites {
-        if globe.separation(site, from) <= reach.separation and not first_of.has(cube) {
+      for cube, stand_in in by_cube {
+        if globe.separation(stand_in, from) <= reach.separation and not first_of.has(cube) {
           first_of[cube] = first
-          frontier.push(site)
+          frontier.push(stand_in)
         }
       }
     }
@@ -182,7 +182,7 @@ pub fn established(points: [Point], rules: Rules) -> List<Established> {
       is_confirmed: has_right(core),
     }
 
-    one = Established { population, landmarks: sites(core, reach).values() }
+    one = Established { population, stand_ins: stand_ins(core, reach).values() }
     if not is_small { found.push(one) }
     with_small.push(one)
   }
@@ -196,7 +196,7 @@ pub fn population_at(range: [Established], position: Position, reach: Reach) -> 
   target = position.direction()
   range.find_where(one => {
     globe.separation(target, one.population.middle) <= one.population.extent
-      and one.landmarks.any(landmark => globe.separation(landmark, target) <= reach.separation)
+      and one.stand_ins.any(stand_in => globe.separation(stand_in, target) <= reach.separation)
   })
 }
 

@@ -1,7 +1,7 @@
 // A species' established populations, and the repairs that lead into them.
 import ./cloud { Block, Sum, has_direction, has_just, has_lane, lanes }
 import ./globe { Direction, Position, Separation }
-import ./grid { Grid, Landmark, Reach }
+import ./grid { Grid, StandIn, Reach }
 import ./mistakes { Mistake, is_retyping }
 
 pub data Population {
@@ -23,28 +23,28 @@ pub spec fn Population.is_centered_on(self, directions: [Direction]) -> Bool {
   @sum.is_sum_of(directions) and @middle == @sum.middle()
 }
 
-// Each landmark is a real record. A population's are the blocks from its start to the next one's.
+// A population's stand-ins are in `blocks`, from its start to the next one's.
 // Looking at them all is quickest, unless there are very many, and then they're put in `grid` too.
 pub type Range {
   pub readonly populations: List<Population> = [],
   pub readonly reach: Reach,
-  landmarks: List<Block> = [],
+  blocks: List<Block> = [],
   starts: List<Size> = [0],
   grid: Grid? = none,
-  pub readonly sites: ProofOnly<List<List<Direction>>> = proof_only([]),  // each one's landmarks
+  pub readonly stand_ins: ProofOnly<List<List<Direction>>> = proof_only([]),  // by population
 }
-  claim @sites.size == @populations.size and @starts.size == @populations.size + 1
-  claim @starts[0] == 0 and @starts[@populations.size] == @landmarks.size
+  claim @stand_ins.size == @populations.size and @starts.size == @populations.size + 1
+  claim @starts[0] == 0 and @starts[@populations.size] == @blocks.size
   claim every index in 0..@populations.size {
-    @starts[index] <= @starts[index + 1] <= @landmarks.size
-      and has_just(@landmarks[@starts[index]..@starts[index + 1]], @sites[index])
+    @starts[index] <= @starts[index + 1] <= @blocks.size
+      and has_just(@blocks[@starts[index]..@starts[index + 1]], @stand_ins[index])
   }
-  claim if @grid is some(grid) { grid.reach == @reach and is_map_of(grid, @sites) }
+  claim if @grid is some(grid) { grid.reach == @reach and is_map_of(grid, @stand_ins) }
 
-spec fn is_map_of(grid: Grid, sites: [List<Direction>]) -> Bool {
-  every landmark: Landmark {
-    grid.has(landmark)
-      == (landmark.owner < sites.size and sites[landmark.owner].has(landmark.direction))
+spec fn is_map_of(grid: Grid, stand_ins: [List<Direction>]) -> Bool {
+  every stand_in: StandIn {
+    grid.has(stand_in)
+      == (stand_in.owner < stand_ins.size and stand_ins[stand_in.owner].has(stand_in.direction))
   }
 }
 
@@ -57,7 +57,7 @@ pub spec fn Range.is_within(self, index: Int, position: Position) -> Bool {
 pub spec fn Range.holds(self, index: Int, target: Direction) -> Bool {
   0 <= index < @populations.size
     and @populations[index].encircles(target)
-    and any site in @sites[index] { @reach.spans(site, target) }
+    and any stand_in in @stand_ins[index] { @reach.spans(stand_in, target) }
 }
 
 pub spec fn Range.takes_in(self, position: Position) -> Bool {
@@ -65,7 +65,7 @@ pub spec fn Range.takes_in(self, position: Position) -> Bool {
 }
 
 pub const most_populations_scanned = 32
-const most_landmarks_scanned = 4096
+const most_stand_ins_scanned = 4096
 
 pub fn Range.new(reach: Reach) -> Range {
   claim result.reach == reach
@@ -76,44 +76,45 @@ pub fn Range.new(reach: Reach) -> Range {
 pub fn Range.clear(edit self) {
   claim @populations.is_empty() and @reach == old @reach
 
-  @sites = proof_only([])
+  @stand_ins = proof_only([])
   @populations.clear()
-  @landmarks.clear()
+  @blocks.clear()
   @starts.truncate(1)
   @grid = none
 }
 
-pub simd fn Range.establish(edit self, population: Population, sites: [Direction]) {
+pub simd fn Range.establish(edit self, population: Population, stand_ins: [Direction]) {
   claim @populations == old @populations + [population] and @reach == old @reach
-  claim @sites == old @sites + [sites]
+  claim @stand_ins == old @stand_ins + [stand_ins]
 
-  cloud.add_run(edit @landmarks, sites)
-  @sites = proof_only(@sites + [sites])
-  @starts.push(@landmarks.size)
+  cloud.add_run(edit @blocks, stand_ins)
+  @stand_ins = proof_only(@stand_ins + [stand_ins])
+  @starts.push(@blocks.size)
   @populations.push(population)
   if edit @grid is some(grid) {
-    for at, direction in sites {
-      invariant grid.reach == @reach and is_map_of(grid, old @sites + [sites[..at]])
+    for at, direction in stand_ins {
+      invariant grid.reach == @reach and is_map_of(grid, old @stand_ins + [stand_ins[..at]])
 
-      grid.add(Landmark { direction, owner: @populations.size - 1 })
+      grid.add(StandIn { direction, owner: @populations.size - 1 })
     }
-  } else if @populations.size > most_populations_scanned or sites.size > most_landmarks_scanned {
+  } else if @populations.size > most_populations_scanned
+      or stand_ins.size > most_stand_ins_scanned {
     @grid = @new_grid()
   }
 }
 
-inline fn Range.landmarks_of(self, index: Size) -> [Block] {
-  @landmarks[@starts[index]..@starts[index + 1]]
+inline fn Range.blocks_of(self, index: Size) -> [Block] {
+  @blocks[@starts[index]..@starts[index + 1]]
 }
 
 fn Range.new_grid(self) -> Grid {
-  claim result.reach == @reach and is_map_of(result, @sites)
+  claim result.reach == @reach and is_map_of(result, @stand_ins)
 
   var grid = Grid.new(@reach)
   for owner in 0..@populations.size {
-    invariant grid.reach == @reach and is_map_of(grid, @sites[..owner])
+    invariant grid.reach == @reach and is_map_of(grid, @stand_ins[..owner])
 
-    add_blocks(edit grid, @landmarks_of(owner), owner)
+    add_blocks(edit grid, @blocks_of(owner), owner)
   }
 
   grid
@@ -121,15 +122,15 @@ fn Range.new_grid(self) -> Grid {
 
 fn add_blocks(edit grid: Grid, blocks: [Block], owner: Size) {
   claim grid.reach == old grid.reach
-  claim every landmark: Landmark {
-    grid.has(landmark)
-      == ((old grid).has(landmark)
-        or (landmark.owner == owner and has_direction(blocks, landmark.direction)))
+  claim every stand_in: StandIn {
+    grid.has(stand_in)
+      == ((old grid).has(stand_in)
+        or (stand_in.owner == owner and has_direction(blocks, stand_in.direction)))
   }
 
   for block in blocks {
     for lane in 0..lanes {
-      grid.add(Landmark { direction: block.direction(lane), owner })
+      grid.add(StandIn { direction: block.direction(lane), owner })
     }
   }
 }
@@ -147,9 +148,9 @@ simd fn Range.population_toward(self, target: Direction) -> Size? {
 
   if @grid is some(grid) {
     prove every index in 0..@populations.size {
-      every site in @sites[index] {
-        grid.has_near(Landmark { direction: site, owner: index }, target)
-          == @reach.spans(site, target)
+      every stand_in in @stand_ins[index] {
+        grid.has_near(StandIn { direction: stand_in, owner: index }, target)
+          == @reach.spans(stand_in, target)
       }
     }
 
@@ -164,7 +165,7 @@ simd fn Range.population_toward(self, target: Direction) -> Size? {
   }
 
   for index, population in @populations {
-    if population.encircles(target) and @is_near_landmark(index, target) { return index }
+    if population.encircles(target) and @is_near_stand_in(index, target) { return index }
   }
 
   none
@@ -189,9 +190,9 @@ pub inline fn Range.is_within_any(
     })
 
     prove every index in 0..@populations.size {
-      every site in @sites[index] {
-        grid.has_near(Landmark { direction: site, owner: index }, target)
-          == @reach.spans(site, target)
+      every stand_in in @stand_ins[index] {
+        grid.has_near(StandIn { direction: stand_in, owner: index }, target)
+          == @reach.spans(stand_in, target)
       }
     }
 
@@ -199,7 +200,7 @@ pub inline fn Range.is_within_any(
   }
 
   for index, population in @populations {
-    if is_wanted(population) and population.encircles(target) and @is_near_landmark(index, target) {
+    if is_wanted(population) and population.encircles(target) and @is_near_stand_in(index, target) {
       return true
     }
   }
@@ -207,11 +208,11 @@ pub inline fn Range.is_within_any(
   false
 }
 
-inline fn Range.is_near_landmark(self, index: Size, target: Direction) -> Bool {
+inline fn Range.is_near_stand_in(self, index: Size, target: Direction) -> Bool {
   proved require index < @populations.size
-  claim result == any site in @sites[index] { @reach.spans(site, target) }
+  claim result == any stand_in in @stand_ins[index] { @reach.spans(stand_in, target) }
 
-  cloud.any_within(@landmarks_of(index), target, @reach.separation)
+  cloud.any_within(@blocks_of(index), target, @reach.separation)
 }
 
 // Returns a bit for each of these records that might be in a population or have a repair. There can

@@ -3,7 +3,7 @@ import ./helpers { at }
 import ./made_up
 import ./plain
 
-fn Range.add_circle(edit self, middle: Position, radius_km: F64, sites: [Position]) {
+fn Range.add_circle(edit self, middle: Position, radius_km: F64, stand_ins: [Position]) {
   population = Population {
     middle: middle.direction(),
     sum: Sum { x: 0, y: 0, z: 0, count: 10 },
@@ -14,7 +14,7 @@ fn Range.add_circle(edit self, middle: Position, radius_km: F64, sites: [Positio
     is_confirmed: false,
   }
 
-  @establish(population, sites.map(site => site.direction()))
+  @establish(population, stand_ins.map(stand_in => stand_in.direction()))
 }
 
 fn range_around(middles: [Position]) -> Range {
@@ -45,7 +45,7 @@ test "every plausible repair is listed once, simplest first" {
 }
 
 // The cubes are about 1,000 km across, and the repair is at -20, 47.
-test "where two populations hold a repair, the first is named, wherever their landmarks are" {
+test "where two populations hold a repair, the first is named, wherever their stand-ins are" {
   (first, second) = each(
     (at(-21.0, 48.0), at(-19.0, 46.0)),  // both are in its cube
     (at(-19.0, 46.0), at(-21.0, 48.0)),
@@ -59,8 +59,8 @@ test "where two populations hold a repair, the first is named, wherever their la
 
   // With this many more, the range uses its grid.
   for _ in 0..each(0, 40) { range.add_circle(at(70.0, -100.0), 10.0, [at(70.0, -100.0)]) }
-  expect range.is_near_landmark(0, at(-20.0, 47.0).direction())
-    and range.is_near_landmark(1, at(-20.0, 47.0).direction())
+  expect range.is_near_stand_in(0, at(-20.0, 47.0).direction())
+    and range.is_near_stand_in(1, at(-20.0, 47.0).direction())
   expect range.repairs(at(20.0, 47.0)).map(repair => repair.population) == [0]
 }
 
@@ -83,11 +83,11 @@ test "overlapping populations give the plain version's answers" (seed: u32, coun
   var rng = random.new(seed), range = Range.new(Reach.new(500)), model = List<plain.Established>()
   places =
     made_up.positions(edit rng, 60 + 3 * (Int(count) % 40)).filter(place => place.is_on_globe())
-  for sites in places[min(places.size, 60)..].chunks(3) {
-    range.add_circle(sites[0], 2000.0 * rng.float(), sites)
+  for stand_ins in places[min(places.size, 60)..].chunks(3) {
+    range.add_circle(stand_ins[0], 2000.0 * rng.float(), stand_ins)
     model.push(plain.Established {
       population: range.populations[model.size],
-      landmarks: sites.map(site => site.direction()),
+      stand_ins: stand_ins.map(stand_in => stand_in.direction()),
     })
   }
 

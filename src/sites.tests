@@ -8,7 +8,7 @@ fn check_sites(edit sites: Sites, positions: [Position], reach: Reach) {
     .filter(position => position.is_usable())
     .map(position => plain.Point { position, collection: [] })
   expect List.filled_by(sites.cloud.size, i => sites.cloud.direction(i))
-    == plain.sites(points, reach).values()
+    == plain.stand_ins(points, reach).values()
   expect List.filled_by(sites.cloud.size, i => Int(sites.sizes[i])).sum() == points.size
 }
 

@@ -30,8 +30,8 @@ const min_extent_km = 10.0
 const min_mirrored_records = 3
 
 // A group of records that's a population unless it's too small, or turns out to be an echo of
-// another. `core` has their indexes, and `sites` is a span of the linker's.
-data Candidate { population: Population, is_one_sided: Bool, core: List<u32>, sites: Span }
+// another. `core` has their indexes, and `stand-ins` is a span of the linker's.
+data Candidate { population: Population, is_one_sided: Bool, core: List<u32>, stand_ins: Span }
 
 // Surveys one species after another, and reuses its memory for each.
 //
@@ -93,7 +93,7 @@ pub spec fn Surveyor.accounts_for(self, count: Int) -> Bool {
 }
 
 // Whether each population is established. It has enough records, they're all within it, and its
-// landmarks and its sum come from them alone.
+// stand-ins and its sum come from them alone.
 pub spec fn Surveyor.has_established(self, positions: [Position]) -> Bool {
   @members.size == @range.populations.size and every index, members in @members {
     population = @range.populations[index]
@@ -101,9 +101,9 @@ pub spec fn Surveyor.has_established(self, positions: [Position]) -> Bool {
       and (every member in members {
         member < positions.size and @range.is_within(index, positions[member])
       })
-      and (every site in @range.sites[index] {
+      and (every stand_in in @range.stand_ins[index] {
         any member in members {
-          member < positions.size and positions[member].direction() == site
+          member < positions.size and positions[member].direction() == stand_in
         }
       })
       and population.is_centered_on(pick(positions.map(position => position.counted()), members))
@@ -156,15 +156,15 @@ pub fn Surveyor.survey(edit self, species: Records) {
         == Int(record < positions.size)
     }
 
-    sites = @linker.sites[candidate.sites.start..candidate.sites.end]
+    stand_ins = @linker.stand_ins[candidate.stand_ins.start..candidate.stand_ins.end]
     if candidate.core.size < @min_records {
-      @rivals.establish(candidate.population, sites)
+      @rivals.establish(candidate.population, stand_ins)
       @strays.extend(candidate.core)
     } else if @is_echo(candidate, positions) {
       @strays.extend(candidate.core)
     } else {
-      @rivals.establish(candidate.population, sites)
-      @range.establish(candidate.population, sites)
+      @rivals.establish(candidate.population, stand_ins)
+      @range.establish(candidate.population, stand_ins)
       @members = proof_only(@members + [candidate.core])
     }
   }
@@ -236,13 +236,13 @@ fn Surveyor.link_again(edit self, distant: [u32]) {
 
   proof shuffles.keeps_counts(linked, distant, order)
   prove every candidate in @candidates {
-    candidate.sites.of(@linker.sites) == candidate.sites.of(old @linker.sites)
+    candidate.stand_ins.of(@linker.stand_ins) == candidate.stand_ins.of(old @linker.stand_ins)
   }
 
   prove every group in @linker.groups { @is_group(group, distant.size) } by {
     if group.records.end <= distant.size {
       links.still_stand_for(
-        group.sites.of(@linker.sites),
+        group.stand_ins.of(@linker.stand_ins),
         (group.records.of(linked), @selected),
         (group.records.of(@order), @records),
         @range.reach,
@@ -278,8 +278,8 @@ fn Surveyor.trim_groups(edit self, count: Size, species: Records) {
     linked = @order[..count][group.records.start..group.records.end]
     if @can_matter(linked, species) {
       var core = copy linked
-      sites = @set_aside_images(edit core, group.sites, species)
-      @trim_group(core, sites, species)
+      stand_ins = @set_aside_images(edit core, group.stand_ins, species)
+      @trim_group(core, stand_ins, species)
     } else {
       @strays.extend(linked)
     }
@@ -301,20 +301,21 @@ fn has_right(records: [u32], species: Records) -> Bool {
 }
 
 // Near a line, a repeated lost sign is linked to the true records, and too close to be trimmed.
-// Returns the sites of what remains.
+// Returns the stand-ins of what remains.
 fn Surveyor.set_aside_images(
   edit self,
   edit core: List<u32>,
-  sites: Span,
+  stand_ins: Span,
   species: Records,
 ) -> Span {
   proved require @has_sound_candidates() and core.size < 1 << 32
-  proved require sites.start <= sites.end <= @linker.sites.size
-  proved require stand_for(sites.of(@linker.sites), core, @records, @range.reach)
+  proved require stand_ins.start <= stand_ins.end <= @linker.stand_ins.size
+  proved require stand_for(stand_ins.of(@linker.stand_ins), core, @records, @range.reach)
   claim @has_sound_candidates() and core.size < 1 << 32
-  claim @linker.groups == old @linker.groups and (old @linker.sites).is_prefix_of(@linker.sites)
-  claim result.start <= result.end <= @linker.sites.size
-  claim stand_for(result.of(@linker.sites), core, @records, @range.reach)
+  claim @linker.groups == old @linker.groups
+    and (old @linker.stand_ins).is_prefix_of(@linker.stand_ins)
+  claim result.start <= result.end <= @linker.stand_ins.size
+  claim stand_for(result.of(@linker.stand_ins), core, @records, @range.reach)
   claim every record: u32 {
     @placings(record) + core.count_of(record)
       == (old self).placings(record) + (old core).count_of(record)
@@ -323,7 +324,7 @@ fn Surveyor.set_aside_images(
   linked = core.size
   @set_aside_image(:equator, edit core, species)
   @set_aside_image(:prime_meridian, edit core, species)
-  if core.size == linked { return sites }
+  if core.size == linked { return stand_ins }
   @selected.select(@records, core)
   @linker.thin(@selected)
 }
@@ -377,11 +378,11 @@ fn Surveyor.is_image(edit self, mirror: Mirror, sides: Sides, species: Records) 
   3 * inside >= 2 * unsigned.size
 }
 
-fn Surveyor.trim_group(edit self, take core: List<u32>, sites: Span, species: Records) {
+fn Surveyor.trim_group(edit self, take core: List<u32>, stand_ins: Span, species: Records) {
   proved require @has_sound_candidates() and core.size < 1 << 32
-  proved require sites.start <= sites.end <= @linker.sites.size
-  proved require stand_for(sites.of(@linker.sites), core, @records, @range.reach)
-  claim @has_sound_candidates() and (old @linker.sites).is_prefix_of(@linker.sites)
+  proved require stand_ins.start <= stand_ins.end <= @linker.stand_ins.size
+  proved require stand_for(stand_ins.of(@linker.stand_ins), core, @records, @range.reach)
+  claim @has_sound_candidates() and (old @linker.stand_ins).is_prefix_of(@linker.stand_ins)
   claim @linker.groups == old @linker.groups
   claim every record: u32 {
     @placings(record) == (old self).placings(record) + core.count_of(record)
@@ -389,7 +390,7 @@ fn Surveyor.trim_group(edit self, take core: List<u32>, sites: Span, species: Re
 
   circle = @encircle(core)
   edge = @trimmer.edge(@selected, circle.middle, circle.extent, @spared)
-    else return @propose(core, circle, sites, species)
+    else return @propose(core, circle, stand_ins, species)
 
   (near, distant) = split_at(edge, core, @selected)
   if @can_matter(distant, species) { @pending.push(distant) } else { @strays.extend(distant) }
@@ -397,7 +398,7 @@ fn Surveyor.trim_group(edit self, take core: List<u32>, sites: Span, species: Re
   trimmed = @encircle(near)
   thinned = @linker.thin(@selected)
   prove every candidate in @candidates {
-    candidate.sites.of(@linker.sites) == candidate.sites.of(old @linker.sites)
+    candidate.stand_ins.of(@linker.stand_ins) == candidate.stand_ins.of(old @linker.stand_ins)
   }
 
   @propose(near, trimmed, thinned, species)
@@ -407,12 +408,12 @@ fn Surveyor.propose(
   edit self,
   take core: List<u32>,
   circle: Circle,
-  sites: Span,
+  stand_ins: Span,
   species: Records,
 ) {
   proved require @has_sound_candidates() and circle.is_around(core, @records)
-  proved require sites.start <= sites.end <= @linker.sites.size
-  proved require stand_for(sites.of(@linker.sites), core, @records, @range.reach)
+  proved require stand_ins.start <= stand_ins.end <= @linker.stand_ins.size
+  proved require stand_for(stand_ins.of(@linker.stand_ins), core, @records, @range.reach)
   claim @has_sound_candidates()
   claim every record: u32 {
     @placings(record) == (old self).placings(record) + core.count_of(record)
@@ -429,7 +430,7 @@ fn Surveyor.propose(
     is_confirmed: backing.is_confirmed,
   }
 
-  @candidates.push(Candidate { population, is_one_sided: backing.is_one_sided(), core, sites })
+  @candidates.push(Candidate { population, is_one_sided: backing.is_one_sided(), core, stand_ins })
 }
 
 data Circle { sum: Sum, middle: Direction, extent: Separation }

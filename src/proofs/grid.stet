@@ -49,14 +49,14 @@ pub proof fn reach_goes_both_ways(reach: Reach, a: Direction, b: Direction) {
   claim reach.spans(a, b) == reach.spans(b, a)
 }
 
-// Whether no wanted landmark is in reach, in the cubes that come before this one in a search.
+// Whether no wanted stand-in is in reach, in the cubes that come before this one in a search.
 spec fn Grid.has_none_before(
   self,
   cube: (Int, Int, Int),
   target: Direction,
   is_wanted: fn(Size) -> Bool,
 ) -> Bool {
-  every other: Landmark {
+  every other: StandIn {
     Direction { x, y, z } = other.direction
     if @has_near(other, target) and is_wanted(other.owner) {
       @lattice.place(x) > cube.0

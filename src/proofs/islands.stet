@@ -114,12 +114,12 @@ proof fn reached_is_close(islands: Islands, cluster: Cluster, there: Direction) 
   }
 }
 
-spec fn is_site(landmark: Landmark, sites: Cloud) -> Bool {
-  landmark.owner < sites.size and landmark.direction == sites.direction(landmark.owner)
+spec fn is_site(stand_in: StandIn, sites: Cloud) -> Bool {
+  stand_in.owner < sites.size and stand_in.direction == sites.direction(stand_in.owner)
 }
 
-spec fn landmark_at(site: Size, sites: Cloud) -> Landmark {
-  Landmark {
+spec fn stand_in_at(site: Size, sites: Cloud) -> StandIn {
+  StandIn {
     direction: if site < sites.size { sites.direction(site) } else { globe.center },
     owner: site,
   }
@@ -128,14 +128,14 @@ spec fn landmark_at(site: Size, sites: Cloud) -> Landmark {
 // Whether each site that hasn't been reached is either in the grid or on the frontier, just once.
 spec fn has_the_rest(
   unreached: Grid,
-  frontier: [Landmark],
+  frontier: [StandIn],
   is_reached: [Bool],
   sites: Cloud,
 ) -> Bool {
-  is_reached.size == sites.size and every landmark: Landmark {
-    unreached.count_of(landmark) >= 0
-      and unreached.count_of(landmark) + frontier.count_of(landmark)
-        == Int(is_site(landmark, sites) and not is_reached[landmark.owner])
+  is_reached.size == sites.size and every stand_in: StandIn {
+    unreached.count_of(stand_in) >= 0
+      and unreached.count_of(stand_in) + frontier.count_of(stand_in)
+        == Int(is_site(stand_in, sites) and not is_reached[stand_in.owner])
   }
 }
 
@@ -153,7 +153,7 @@ spec fn has_flooded(
         if is_reached[b] {
           of_site[a] == of_site[b]
         } else {
-          of_site[a] == island and unreached.count_of(landmark_at(b, sites)) == 0
+          of_site[a] == island and unreached.count_of(stand_in_at(b, sites)) == 0
         }
       }
     }
@@ -163,31 +163,31 @@ spec fn has_flooded(
 // If a site is still in the grid, the frontier isn't all that's left.
 proof fn frontier_is_smaller(
   unreached: Grid,
-  frontier: [Landmark],
+  frontier: [StandIn],
   is_reached: [Bool],
   sites: Cloud,
   site: Size,
 ) {
   require has_the_rest(unreached, frontier, is_reached, sites), site < sites.size
-  claim unreached.count_of(landmark_at(site, sites)) == 0
+  claim unreached.count_of(stand_in_at(site, sites)) == 0
     or frontier.size < is_reached.count_of(false)
 
-  if unreached.count_of(landmark_at(site, sites)) != 0 {
-    spec found = frontier + [landmark_at(site, sites)]
+  if unreached.count_of(stand_in_at(site, sites)) != 0 {
+    spec found = frontier + [stand_in_at(site, sites)]
     spec left = range_list(0, sites.size).filter(other => not is_reached[other])
-    prove every landmark in found {
-      found.count_of(landmark) == 1 and is_site(landmark, sites) and not is_reached[landmark.owner]
+    prove every stand_in in found {
+      found.count_of(stand_in) == 1 and is_site(stand_in, sites) and not is_reached[stand_in.owner]
     }
 
     prove every a in 0..found.size {
       every b in 0..found.size { a == b or found[a].owner != found[b].owner }
     }
 
-    prove every landmark in found { left.has(landmark.owner) } by {
-      shuffles.only_at(range_list(0, sites.size), landmark.owner)
+    prove every stand_in in found { left.has(stand_in.owner) } by {
+      shuffles.only_at(range_list(0, sites.size), stand_in.owner)
     }
 
-    pigeonhole(found, landmark => Int(landmark.owner), left)
+    pigeonhole(found, stand_in => Int(stand_in.owner), left)
     prove left.size == is_reached.count_of(false)
   }
 }

@@ -3,17 +3,17 @@ part of links
 
 // It's the same for the same directions in another cloud.
 pub proof fn still_stand_for(
-  sites: [Direction],
+  stand_ins: [Direction],
   a: ([u32], Cloud),
   b: ([u32], Cloud),
   reach: Reach,
 ) {
-  require stand_for(sites, a.0, a.1, reach), a.0.size == b.0.size
+  require stand_for(stand_ins, a.0, a.1, reach), a.0.size == b.0.size
   require every at, member in b.0 {
     member < b.1.size and b.1.direction(member) == a.1.direction(a.0[at])
   }
 
-  claim stand_for(sites, b.0, b.1, reach)
+  claim stand_for(stand_ins, b.0, b.1, reach)
 }
 
 spec fn Linker.island_of(self, site: Int) -> Int {
@@ -22,8 +22,8 @@ spec fn Linker.island_of(self, site: Int) -> Int {
 
 spec fn Linker.record_islands(self) -> [Int] { @thinned.of_record.map(site => @island_of(site)) }
 
-// Whether these are the directions of just one island's sites.
-spec fn Linker.are_sites_of(self, island: Int, directions: [Direction]) -> Bool {
+// Whether these are the stand-ins of just one island's sites.
+spec fn Linker.are_stand_ins_of(self, island: Int, directions: [Direction]) -> Bool {
   (every site in 0..@thinned.cloud.size {
     if @island_of(site) == island { directions.has(@thinned.cloud.direction(site)) }
   })
@@ -34,7 +34,7 @@ spec fn Linker.are_sites_of(self, island: Int, directions: [Direction]) -> Bool 
     }
 }
 
-proof fn sites_stand_for_members(
+proof fn they_stand_for_members(
   linker: Linker,
   records: Cloud,
   island: Int,
@@ -43,7 +43,7 @@ proof fn sites_stand_for_members(
 ) {
   spec homes = linker.thinned.of_record
 
-  require island >= 0, linker.thinned.are_of(records), linker.are_sites_of(island, directions)
+  require island >= 0, linker.thinned.are_of(records), linker.are_stand_ins_of(island, directions)
   require every member in members {
     member < homes.size and linker.island_of(homes[member]) == island
   }
@@ -69,7 +69,7 @@ proof fn one_more_site(island: Int, of_site: [u32], site: Int, homes: [Int]) {
       + if of_site[site] == island { homes.count_of(site) } else { 0 }
 }
 
-// Whether each group has its own room for its island's records and sites.
+// Whether each group has its own room for its island's records and stand-ins.
 spec fn is_layout(groups: [Group], islands: [Island]) -> Bool {
   groups.size <= islands.size
     and are_in_a_row(groups)
@@ -79,7 +79,8 @@ spec fn is_layout(groups: [Group], islands: [Island]) -> Bool {
     and every later in 0..groups.size {
       every earlier in 0..later {
         groups[earlier].records.end <= groups[later].records.start
-          and groups[earlier].sites.start + islands[earlier].sites <= groups[later].sites.start
+          and groups[earlier].stand_ins.start + islands[earlier].stand_ins
+            <= groups[later].stand_ins.start
       }
     }
 }

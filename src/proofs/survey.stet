@@ -16,12 +16,12 @@ pub proof fn strays_are_all_that_is_left(surveyor: Surveyor, positions: [Positio
 spec fn is_sound(
   population: Population,
   core: [u32],
-  sites: [Direction],
+  stand_ins: [Direction],
   records: Cloud,
   reach: Reach,
 ) -> Bool {
   population.records == core.size
-    and stand_for(sites, core, records, reach)
+    and stand_for(stand_ins, core, records, reach)
     and (every member in core {
       member < records.size and population.encircles(records.direction(member))
     })
@@ -31,7 +31,13 @@ spec fn is_sound(
 spec fn Surveyor.has_sound_populations(self) -> Bool {
   @members.size == @range.populations.size and every index, members in @members {
     members.size >= @min_records
-      and is_sound(@range.populations[index], members, @range.sites[index], @records, @range.reach)
+      and is_sound(
+        @range.populations[index],
+        members,
+        @range.stand_ins[index],
+        @records,
+        @range.reach,
+      )
   }
 }
 
@@ -40,11 +46,11 @@ spec fn Surveyor.has_sound_candidates(self) -> Bool {
 }
 
 spec fn Surveyor.is_sound_candidate(self, candidate: Candidate) -> Bool {
-  candidate.sites.start <= candidate.sites.end <= @linker.sites.size
+  candidate.stand_ins.start <= candidate.stand_ins.end <= @linker.stand_ins.size
     and is_sound(
       candidate.population,
       candidate.core,
-      candidate.sites.of(@linker.sites),
+      candidate.stand_ins.of(@linker.stand_ins),
       @records,
       @range.reach,
     )
@@ -66,9 +72,14 @@ spec fn Surveyor.has_linked(self, count: Int) -> Bool {
 }
 
 spec fn Surveyor.is_group(self, group: Group, count: Int) -> Bool {
-  group.sites.start <= group.sites.end <= @linker.sites.size
+  group.stand_ins.start <= group.stand_ins.end <= @linker.stand_ins.size
     and if group.records.end <= count {
-      stand_for(group.sites.of(@linker.sites), group.records.of(@order), @records, @range.reach)
+      stand_for(
+        group.stand_ins.of(@linker.stand_ins),
+        group.records.of(@order),
+        @records,
+        @range.reach,
+      )
     }
 }
 
