@@ -1,4 +1,4 @@
-// Finds which sites are joined by a chain of sites, with each in reach of the next.
+// Finds which sites are joined by a chain of stand-ins, with each in reach of the next.
 //
 // A site that nothing covers yet becomes a leader, and covers the others in its reach. That leaves
 // far fewer clusters than sites, and only those whose leaders are close have to be compared.
@@ -35,10 +35,10 @@ pub fn Islands.new(reach: Reach) -> Islands {
 }
 
 // Whether no two sites that are in reach of each other are on different islands.
-pub spec fn keeps_together(of_site: [u32], sites: Cloud, reach: Reach) -> Bool {
-  of_site.size == sites.size and every a in 0..sites.size {
-    every b in 0..sites.size {
-      if reach.spans(sites.direction(a), sites.direction(b)) { of_site[a] == of_site[b] }
+pub spec fn keeps_together(of_site: [u32], stand_ins: Cloud, reach: Reach) -> Bool {
+  of_site.size == stand_ins.size and every a in 0..stand_ins.size {
+    every b in 0..stand_ins.size {
+      if reach.spans(stand_ins.direction(a), stand_ins.direction(b)) { of_site[a] == of_site[b] }
     }
   }
 }
@@ -46,74 +46,88 @@ pub spec fn keeps_together(of_site: [u32], sites: Cloud, reach: Reach) -> Bool {
 // Each leader looks at every site, so with more of them than this it's quicker to use a grid.
 const default_most_leaders = 1024
 
-pub fn Islands.find(edit self, sites: Cloud, most_leaders: Size = default_most_leaders) {
-  claim keeps_together(@of_site, sites, @reach)
+pub fn Islands.find(edit self, stand_ins: Cloud, most_leaders: Size = default_most_leaders) {
+  claim keeps_together(@of_site, stand_ins, @reach)
 
   @of_site.clear()
-  @of_site.grow_to(sites.size, 0)
-  if sites.size <= min(64, most_leaders) {
-    @compare_all(sites)
-  } else if @cover(sites, most_leaders) {
+  @of_site.grow_to(stand_ins.size, 0)
+  if stand_ins.size <= min(64, most_leaders) {
+    @compare_all(stand_ins)
+  } else if @cover(stand_ins, most_leaders) {
     @join_clusters()
-    prove every a in 0..sites.size {
-      every b in 0..sites.size {
-        if @reach.spans(sites.direction(a), sites.direction(b)) {
+    prove every a in 0..stand_ins.size {
+      every b in 0..stand_ins.size {
+        if @reach.spans(stand_ins.direction(a), stand_ins.direction(b)) {
           @forest.joins(@of_site[a], @of_site[b])
         }
       }
     } by {
-      grid.reach_goes_both_ways(@reach, sites.direction(a), sites.direction(b))
+      grid.reach_goes_both_ways(@reach, stand_ins.direction(a), stand_ins.direction(b))
     }
 
     @number_islands()
   } else {
-    @flood(sites)
+    @flood(stand_ins)
   }
 }
 
 // Most species have so few sites that it's quickest to compare every pair, into a word of bits
 // each.
-simd fn Islands.compare_all(edit self, sites: Cloud) {
-  require sites.size <= 64
-  proved require @of_site.size == sites.size
-  claim keeps_together(@of_site, sites, @reach)
+simd fn Islands.compare_all(edit self, stand_ins: Cloud) {
+  require stand_ins.size <= 64
+  proved require @of_site.size == stand_ins.size
+  claim keeps_together(@of_site, stand_ins, @reach)
 
   @near.grow_to(64 * 8, 0)
   edit near = @near[..64 * 8]
-  for number in 0..min(sites.blocks, 8) {
-    block = sites.block(number)
-    for site in 0..sites.size {
-      invariant every other in 0..sites.size {
+  for number in 0..min(stand_ins.blocks, 8) {
+    block = stand_ins.block(number)
+    for site in 0..stand_ins.size {
+      invariant every other in 0..stand_ins.size {
         every earlier in 0..number + Int(other < site) {
-          is_marked(near[8 * other + earlier], earlier, sites, sites.direction(other), @reach)
+          is_marked(
+            near[8 * other + earlier],
+            earlier,
+            stand_ins,
+            stand_ins.direction(other),
+            @reach,
+          )
         }
       }
 
-      near[8 * site + number] = block.within(sites.direction(site), @reach.separation)
+      near[8 * site + number] = block.within(stand_ins.direction(site), @reach.separation)
     }
   }
 
-  var unreached = first_bits(sites.size)
+  var unreached = first_bits(stand_ins.size)
   @count = 0
   while unreached != 0 {
-    invariant has_spread(@of_site, unreached, 0, @count, sites, @reach)
+    invariant has_spread(@of_site, unreached, 0, @count, stand_ins, @reach)
 
     var frontier = unreached & ~masks.clear_first_set_bit(unreached)
     while frontier != 0 {
-      invariant has_spread(@of_site, unreached, frontier, @count, sites, @reach)
+      invariant has_spread(@of_site, unreached, frontier, @count, stand_ins, @reach)
 
       unreached &= ~frontier
       site = masks.first_set_bit(frontier)
       @of_site[site] = u32(@count)
       neighbors = word_at(near, site)
-      prove every other in 0..sites.size {
-        has_bit(neighbors, other) == @reach.spans(sites.direction(other), sites.direction(site))
+      prove every other in 0..stand_ins.size {
+        has_bit(neighbors, other)
+          == @reach.spans(stand_ins.direction(other), stand_ins.direction(site))
       } by {
-        prove is_marked(near[8 * site + other / 8], other / 8, sites, sites.direction(site), @reach)
+        prove is_marked(
+          near[8 * site + other / 8],
+          other / 8,
+          stand_ins,
+          stand_ins.direction(site),
+          @reach,
+        )
       }
 
-      prove every other in 0..sites.size {
-        has_bit(neighbors, other) == @reach.spans(sites.direction(site), sites.direction(other))
+      prove every other in 0..stand_ins.size {
+        has_bit(neighbors, other)
+          == @reach.spans(stand_ins.direction(site), stand_ins.direction(other))
       }
 
       frontier = masks.clear_first_set_bit(frontier) | (neighbors & unreached)
@@ -142,13 +156,13 @@ inline fn word_at(bytes: [u8], number: Size) -> u64 {
 const no_cluster = Cluster { leader: globe.center, start: 0, end: 0 }
 
 // Sets `of_site` to each site's cluster. Gives up once it seems to be heading for too many.
-simd fn Islands.cover(edit self, sites: Cloud, most_leaders: Size) -> Bool {
-  proved require @of_site.size == sites.size
+simd fn Islands.cover(edit self, stand_ins: Cloud, most_leaders: Size) -> Bool {
+  proved require @of_site.size == stand_ins.size
   claim if result {
-    @has_leaders() and every site, number in @of_site { @is_in(number, sites.direction(site)) }
+    @has_leaders() and every site, number in @of_site { @is_in(number, stand_ins.direction(site)) }
   }
 
-  words = sites.size.ceil_div(64)
+  words = stand_ins.size.ceil_div(64)
   @clusters.clear()
   @leaders.clear()
   @members.clear()
@@ -157,10 +171,10 @@ simd fn Islands.cover(edit self, sites: Cloud, most_leaders: Size) -> Bool {
   for word in 0..words {
     invariant @uncovered.size == word
 
-    @uncovered.push(first_bits(sites.size - 64 * word))
+    @uncovered.push(first_bits(stand_ins.size - 64 * word))
   }
 
-  spec var seats = range_list(0, sites.size).map(_ => -1)
+  spec var seats = range_list(0, stand_ins.size).map(_ => -1)
   var covered: Size = 0
   for first in 0..words {
     invariant @uncovered.size == words and every site, seat in seats {
@@ -168,25 +182,25 @@ simd fn Islands.cover(edit self, sites: Cloud, most_leaders: Size) -> Bool {
     }
 
     while @uncovered[first] != 0 {
-      invariant @has_leaders() and @has_seated(seats, sites, no_cluster, @members.size * lanes)
+      invariant @has_leaders() and @has_seated(seats, stand_ins, no_cluster, @members.size * lanes)
       invariant @uncovered.size == words and every site, seat in seats {
         seat >= 0 or (site >= 64 * first and has_bit(@uncovered[site / 64], site % 64))
       }
 
       number = u32(@clusters.size)
-      if number >= most_leaders / 32 and number * sites.size > most_leaders * covered {
+      if number >= most_leaders / 32 and number * stand_ins.size > most_leaders * covered {
         return false
       }
 
-      leader = sites.direction(64 * first + masks.first_set_bit(@uncovered[first]))
-      sites.mark_within(leader, @reach.separation, 8 * first, edit @near)
+      leader = stand_ins.direction(64 * first + masks.first_set_bit(@uncovered[first]))
+      stand_ins.mark_within(leader, @reach.separation, 8 * first, edit @near)
       start = @members.size
       var size: Size = 0
       for word in first..words {
         invariant @members.size == start + (size + lanes - 1) / lanes
         invariant @has_seated(
           seats,
-          sites,
+          stand_ins,
           Cluster { leader, start, end: @members.size },
           start * lanes + size,
         )
@@ -199,7 +213,7 @@ simd fn Islands.cover(edit self, sites: Cloud, most_leaders: Size) -> Bool {
         while near != 0 {
           invariant @has_seated(
             seats,
-            sites,
+            stand_ins,
             Cluster { leader, start, end: @members.size },
             start * lanes + size,
           )
@@ -209,14 +223,14 @@ simd fn Islands.cover(edit self, sites: Cloud, most_leaders: Size) -> Bool {
               or (site / 64 == word and has_bit(near, site % 64))
           }
 
-          invariant every bit in 0..min(64, sites.size - 64 * word) {
-            if has_bit(near, bit) { @reach.spans(sites.direction(64 * word + bit), leader) }
+          invariant every bit in 0..min(64, stand_ins.size - 64 * word) {
+            if has_bit(near, bit) { @reach.spans(stand_ins.direction(64 * word + bit), leader) }
           }
 
           site = 64 * word + masks.first_set_bit(near)
           near = masks.clear_first_set_bit(near)
           @of_site[site] = number
-          cloud.add_to_blocks(edit @members, size, sites.direction(site))
+          cloud.add_to_blocks(edit @members, size, stand_ins.direction(site))
           spec seats = seats.with_item_at(site, start * lanes + size)
           size += 1
         }
@@ -316,8 +330,8 @@ simd fn Islands.touch(self, a: Cluster, b: Cluster) -> Bool {
         has_lane(facing, lane) or not @reaches(a, block.direction(lane))
       }
 
-      site = block.direction(take_first_lane(edit facing))
-      if cloud.any_within(@members[a.start..a.end], site, @reach.separation) { return true }
+      stand_in = block.direction(take_first_lane(edit facing))
+      if cloud.any_within(@members[a.start..a.end], stand_in, @reach.separation) { return true }
     }
   }
 
@@ -337,63 +351,65 @@ fn Islands.number_islands(edit self) {
 }
 
 // A site leaves the grid as it's reached, so that no later search has to look at it.
-fn Islands.flood(edit self, sites: Cloud) {
-  proved require @of_site.size == sites.size
-  claim keeps_together(@of_site, sites, @reach)
+fn Islands.flood(edit self, stand_ins: Cloud) {
+  proved require @of_site.size == stand_ins.size
+  claim keeps_together(@of_site, stand_ins, @reach)
 
   var unreached = Grid.new(@reach)
-  for owner in 0..sites.size {
+  for owner in 0..stand_ins.size {
     invariant unreached.reach == @reach and every stand_in: StandIn {
-      unreached.count_of(stand_in) == Int(stand_in.owner < owner and is_site(stand_in, sites))
+      unreached.count_of(stand_in) == Int(stand_in.owner < owner and is_among(stand_in, stand_ins))
     }
 
-    unreached.add(StandIn { direction: sites.direction(owner), owner })
+    unreached.add(StandIn { direction: stand_ins.direction(owner), owner })
   }
 
-  var is_reached = List.filled(sites.size, false), frontier = List<StandIn>(), left = sites.size
+  var is_reached = List.filled(stand_ins.size, false)
+  var frontier = List<StandIn>()
+  var left = stand_ins.size
   @count = 0
-  for first in 0..sites.size {
+  for first in 0..stand_ins.size {
     invariant unreached.reach == @reach
       and frontier.is_empty()
       and left == is_reached.count_of(false)
-    invariant has_the_rest(unreached, frontier, is_reached, sites)
-    invariant has_flooded(@of_site, @count, unreached, is_reached, sites)
+    invariant has_the_rest(unreached, frontier, is_reached, stand_ins)
+    invariant has_flooded(@of_site, @count, unreached, is_reached, stand_ins)
     invariant every earlier in 0..first { is_reached[earlier] }
 
     if is_reached[first] { continue }
-    unreached.move_near(sites.direction(first), edit frontier)
-    while frontier.pop() is some(site) {
+    unreached.move_near(stand_ins.direction(first), edit frontier)
+    while frontier.pop() is some(reached) {
       invariant unreached.reach == @reach and left == is_reached.count_of(false)
-      invariant has_the_rest(unreached, frontier, is_reached, sites)
-      invariant has_flooded(@of_site, @count, unreached, is_reached, sites)
+      invariant has_the_rest(unreached, frontier, is_reached, stand_ins)
+      invariant has_flooded(@of_site, @count, unreached, is_reached, stand_ins)
       invariant every earlier in 0..first { is_reached[earlier] }
-      invariant unreached.count_of(stand_in_at(first, sites)) == 0
+      invariant unreached.count_of(stand_in_at(first, stand_ins)) == 0
 
-      prove is_site(site, sites)
-        and not is_reached[site.owner]
-        and site == stand_in_at(site.owner, sites)
-      @of_site[site.owner] = u32(@count)
-      is_reached[site.owner] = true
+      prove is_among(reached, stand_ins)
+        and not is_reached[reached.owner]
+        and reached == stand_in_at(reached.owner, stand_ins)
+      @of_site[reached.owner] = u32(@count)
+      is_reached[reached.owner] = true
       left -= 1
-      prove has_the_rest(unreached, frontier, is_reached, sites)
+      prove has_the_rest(unreached, frontier, is_reached, stand_ins)
       if left > frontier.size {
-        unreached.move_near(site.direction, edit frontier)
+        unreached.move_near(reached.direction, edit frontier)
       } else {
-        prove every other in 0..sites.size {
-          unreached.count_of(stand_in_at(other, sites)) == 0
+        prove every other in 0..stand_ins.size {
+          unreached.count_of(stand_in_at(other, stand_ins)) == 0
         } by {
-          frontier_is_smaller(unreached, frontier, is_reached, sites, other)
+          frontier_is_smaller(unreached, frontier, is_reached, stand_ins, other)
         }
       }
 
-      prove every other in 0..sites.size {
-        @reach.spans(site.direction, sites.direction(other))
-          == @reach.spans(sites.direction(other), site.direction)
+      prove every other in 0..stand_ins.size {
+        @reach.spans(reached.direction, stand_ins.direction(other))
+          == @reach.spans(stand_ins.direction(other), reached.direction)
       }
     }
 
-    prove every other in 0..sites.size {
-      is_reached[other] or unreached.count_of(stand_in_at(other, sites)) == 1
+    prove every other in 0..stand_ins.size {
+      is_reached[other] or unreached.count_of(stand_in_at(other, stand_ins)) == 1
     }
 
     @count += 1

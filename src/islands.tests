@@ -4,10 +4,10 @@ import ./helpers { at, cloud_of }
 test "pairs and clusters find the same islands as the grid does" (seed: u32, count: u8) {
   var rng = random.new(seed)
   km = each(1, 300, 500, 9000, 20_000)
-  sites = cloud_of(List.filled_by(count, _ => at(1.0 + 40.0 * rng.float(), 60.0 * rng.float())))
+  stand_ins = cloud_of(List.filled_by(count, _ => at(1.0 + 40.0 * rng.float(), 60.0 * rng.float())))
   var flooded = Islands.new(Reach.new(km)), clustered = Islands.new(Reach.new(km))
-  flooded.find(sites, most_leaders: 1)
-  clustered.find(sites)
+  flooded.find(stand_ins, most_leaders: 1)
+  clustered.find(stand_ins)
   expect clustered.of_site == flooded.of_site and clustered.count == flooded.count
 }
 

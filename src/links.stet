@@ -17,12 +17,12 @@ pub data Group { records: Span, stand_ins: Span }
 pub type Linker {
   pub readonly groups: List<Group> = [],
   pub readonly stand_ins: List<Direction> = [],
-  thinned: Sites,
+  sites: Sites,
   linked: Islands,
   islands: List<Island> = [],
   next_record: List<Size> = [],
 }
-  claim @linked.reach == @thinned.reach
+  claim @linked.reach == @sites.reach
 
 // Some sites that are linked, which become the group with the same number.
 data Island { records: Size = 0, stand_ins: Size = 0 }
@@ -30,10 +30,10 @@ data Island { records: Size = 0, stand_ins: Size = 0 }
 pub fn Linker.new(reach: Reach) -> Linker {
   claim result.reach() == reach
 
-  Linker { thinned: Sites.new(reach), linked: Islands.new(reach) }
+  Linker { sites: Sites.new(reach), linked: Islands.new(reach) }
 }
 
-pub spec fn Linker.reach(self) -> Reach { @thinned.reach }
+pub spec fn Linker.reach(self) -> Reach { @sites.reach }
 
 pub fn Linker.clear(edit self) { @stand_ins.clear() }
 
@@ -96,14 +96,14 @@ pub fn Linker.link(edit self, records: Cloud, edit order: [u32]) {
     }
   }
 
-  @thinned.thin(records)
-  @linked.find(@thinned.cloud)
+  @sites.thin(records)
+  @linked.find(@sites.stand_ins)
   @count_islands()
   @lay_out_groups()
   @gather_sites()
 
-  spec homes = @thinned.of_record
-  spec keys = @thinned.record_labels()
+  spec homes = @sites.of_record
+  spec keys = @sites.record_labels()
   spec starts = @next_record
   prove every number in 0..@groups.size {
     every record, site in homes { (keys[record] == number + 1) == (@island_of(site) == number) }
@@ -120,7 +120,7 @@ pub fn Linker.link(edit self, records: Cloud, edit order: [u32]) {
       and starts[label] + keys.count_of(label) == @groups[label - 1].records.end
   }
 
-  @thinned.sort_records(edit @next_record, edit order)
+  @sites.sort_records(edit @next_record, edit order)
 
   prove every number, group in @groups {
     every at, record in order {
@@ -148,17 +148,17 @@ pub fn Linker.link(edit self, records: Cloud, edit order: [u32]) {
 
 // Whether the stand-ins of two records that were just linked are in reach of each other.
 pub spec fn Linker.are_neighbors(self, a: u32, b: u32) -> Bool {
-  (here, there) = (@thinned.of_record.get(a) else -1, @thinned.of_record.get(b) else -1)
-  0 <= here < @thinned.cloud.size
-    and 0 <= there < @thinned.cloud.size
-    and @reach().spans(@thinned.cloud.direction(here), @thinned.cloud.direction(there))
+  (here, there) = (@sites.of_record.get(a) else -1, @sites.of_record.get(b) else -1)
+  0 <= here < @sites.stand_ins.size
+    and 0 <= there < @sites.stand_ins.size
+    and @reach().spans(@sites.stand_ins.direction(here), @sites.stand_ins.direction(there))
 }
 
 fn Linker.count_islands(edit self) {
-  spec homes = old @thinned.of_record
-  proved require @linked.of_site.size == @thinned.cloud.size <= @thinned.sizes.size
-  proved require every site in 0..@thinned.cloud.size {
-    @thinned.sizes[site] == homes.count_of(site)
+  spec homes = old @sites.of_record
+  proved require @linked.of_site.size == @sites.stand_ins.size <= @sites.sizes.size
+  proved require every site in 0..@sites.stand_ins.size {
+    @sites.sizes[site] == homes.count_of(site)
   }
 
   claim every number, island in @islands {
@@ -183,7 +183,7 @@ fn Linker.count_islands(edit self) {
     }
 
     edit island = @islands[number]
-    island.records += @thinned.sizes[site]
+    island.records += @sites.sizes[site]
     island.stand_ins += 1
   }
 }
@@ -232,7 +232,7 @@ fn Linker.lay_out_groups(edit self) {
 // Labels each site with its group's number, from 1, and puts its stand-in among that group's.
 fn Linker.gather_sites(edit self) {
   spec of_site = old @linked.of_site
-  proved require of_site.size == @thinned.cloud.size
+  proved require of_site.size == @sites.stand_ins.size
   proved require @groups.size == @islands.size and is_layout(@groups, @islands)
   proved require every number, island in @islands {
     island.stand_ins == of_site.count(other => other == number)
@@ -250,7 +250,7 @@ fn Linker.gather_sites(edit self) {
   }
 
   claim every site, island in of_site {
-    island < @groups.size and @thinned.label_of(site) == island + 1
+    island < @groups.size and @sites.label_of(site) == island + 1
   }
 
   claim every at, was in old @stand_ins {
@@ -271,14 +271,14 @@ fn Linker.gather_sites(edit self) {
     }
 
     invariant every done in 0..site {
-      of_site[done] < @groups.size and @thinned.label_of(done) == of_site[done] + 1
+      of_site[done] < @groups.size and @sites.label_of(done) == of_site[done] + 1
     }
 
     invariant every other, group in @groups {
       every done, at in places {
         if of_site[done] == other {
           group.stand_ins.start <= at < group.stand_ins.end
-            and @stand_ins[at] == @thinned.cloud.direction(done)
+            and @stand_ins[at] == @sites.stand_ins.direction(done)
         }
       }
     }
@@ -287,7 +287,7 @@ fn Linker.gather_sites(edit self) {
       every at in group.stand_ins.start..group.stand_ins.end {
         0 <= origins[at] < site
           and of_site[origins[at]] == other
-          and @stand_ins[at] == @thinned.cloud.direction(origins[at])
+          and @stand_ins[at] == @sites.stand_ins.direction(origins[at])
       }
     }
 
@@ -295,7 +295,7 @@ fn Linker.gather_sites(edit self) {
       @stand_ins[at] == was or any group in old @groups { group.stand_ins.start <= at }
     }
 
-    @thinned.label(site, number + 1)
+    @sites.label(site, number + 1)
     place = @groups[number].stand_ins.end
     spec places += [Int(place)]
     prove of_site[..site].count(each => each == number) < @islands[number].stand_ins
@@ -307,7 +307,7 @@ fn Linker.gather_sites(edit self) {
       not (group.stand_ins.start <= places[site] < group.stand_ins.end)
     }
 
-    @stand_ins[place] = @thinned.cloud.direction(site)
+    @stand_ins[place] = @sites.stand_ins.direction(site)
     spec origins = origins.with_item_at(place, site)
     @groups[number].stand_ins.end += 1
   }
@@ -328,12 +328,12 @@ pub fn Linker.thin(edit self, records: Cloud) -> Span {
   }
 
   start = @stand_ins.size
-  @thinned.thin(records)
-  for site in 0..@thinned.cloud.size {
+  @sites.thin(records)
+  for site in 0..@sites.stand_ins.size {
     invariant @stand_ins.size == start + site and (old @stand_ins).is_prefix_of(@stand_ins)
-    invariant every done in 0..site { @stand_ins[start + done] == @thinned.cloud.direction(done) }
+    invariant every done in 0..site { @stand_ins[start + done] == @sites.stand_ins.direction(done) }
 
-    @stand_ins.push(@thinned.cloud.direction(site))
+    @stand_ins.push(@sites.stand_ins.direction(site))
   }
 
   Span { start, end: @stand_ins.size }

@@ -1,8 +1,8 @@
 // Thins records to sites, which are cubes a quarter of the reach across.
 //
 // A well known species has thousands of records in the same few places, so only sites are linked.
-// One real record stands for each: the one with the least direction, so that the order of the
-// records doesn't matter.
+// Distances to a site are measured to one of its records, its stand-in. That's the one with the
+// least direction, so that the order of the records doesn't matter.
 import ./cloud { Cloud, lanes }
 import ./globe { Axis, Direction, unit }
 import ./grid { CubeKey, Lattice, Reach }
@@ -25,7 +25,7 @@ inline fn Slot.least(self) -> Direction {
 pub type Sites {
   pub readonly reach: Reach,
   lattice: Lattice,
-  pub readonly cloud: Cloud = Cloud.new(),
+  pub readonly stand_ins: Cloud = Cloud.new(),
   pub readonly sizes: List<u32> = [],  // how many records each site has
   table: Table = Table {},
   labels: List<u32> = [],                                         // by slot
@@ -33,7 +33,8 @@ pub type Sites {
 }
   claim @lattice == lattice_for(@reach) and @lattice.is_finer_than(2 * (@reach.chord / 4))
   claim is_clear(@table.slots)
-  claim @cloud.size == @table.slot_of_site.size and @of_record.size <= @table.slot_of_record.size
+  claim @stand_ins.size == @table.slot_of_site.size
+    and @of_record.size <= @table.slot_of_record.size
   claim every slot: u32 { @table.slot_of_site.count_of(slot) <= 1 }
   claim every slot in @table.slot_of_site { slot < @labels.size }
   claim every record, site in @of_record {
@@ -41,7 +42,7 @@ pub type Sites {
     if site == no_site {
       @labels.get(slot) == 0 and not @table.slot_of_site.has(slot)
     } else {
-      0 <= site < @cloud.size and @table.slot_of_site[site] == slot
+      0 <= site < @stand_ins.size and @table.slot_of_site[site] == slot
     }
   }
 
@@ -67,18 +68,19 @@ const most_first_slots = 1 << 13
 // its size, and one of those records stands for it.
 pub spec fn Sites.are_of(self, records: Cloud) -> Bool {
   @of_record.size == records.size
-    and @sizes.size >= @cloud.size
+    and @sizes.size >= @stand_ins.size
     and (every record, site in @of_record {
       if has_site(records.direction(record), @reach) {
-        0 <= site < @cloud.size and @reach.spans(@cloud.direction(site), records.direction(record))
+        0 <= site < @stand_ins.size
+          and @reach.spans(@stand_ins.direction(site), records.direction(record))
       } else {
         site == no_site
       }
     })
-    and (every site in 0..@cloud.size { @sizes[site] == @of_record.count_of(site) })
-    and every site in 0..@cloud.size {
+    and (every site in 0..@stand_ins.size { @sizes[site] == @of_record.count_of(site) })
+    and every site in 0..@stand_ins.size {
       any record in 0..records.size {
-        @of_record[record] == site and records.direction(record) == @cloud.direction(site)
+        @of_record[record] == site and records.direction(record) == @stand_ins.direction(site)
       }
     }
 }
@@ -99,7 +101,10 @@ pub fn Sites.thin(edit self, records: Cloud) {
   @labels.grow_to(@table.slots.size, 0)
   @table.drop_cube(key_of(globe.center, @lattice), edit @labels)
   spec kept = @table.slot_of_site
-  @cloud.fill_by(@table.slot_of_site.size, site => @table.slots[@table.slot_of_site[site]].least())
+  @stand_ins.fill_by(
+    @table.slot_of_site.size,
+    site => @table.slots[@table.slot_of_site[site]].least(),
+  )
   @table.empty(edit @sizes)
   @of_record = proof_only(homes.map(slot => site_in(kept, slot)))
 
@@ -119,17 +124,20 @@ pub fn Sites.thin(edit self, records: Cloud) {
 
   prove every site, slot in kept {
     any record in 0..records.size {
-      homes[record] == slot and records.direction(record) == @cloud.direction(site)
+      homes[record] == slot and records.direction(record) == @stand_ins.direction(site)
     }
   }
 
-  prove every site, slot in kept { key_of(@cloud.direction(site), @lattice) == full[slot].cube }
+  prove every site, slot in kept {
+    key_of(@stand_ins.direction(site), @lattice) == full[slot].cube
+  }
+
   prove every record, site in @of_record {
     if site != no_site {
-      @reach.spans(@cloud.direction(site), records.direction(record))
+      @reach.spans(@stand_ins.direction(site), records.direction(record))
     }
   } by {
-    grid.cube_is_in_reach(@lattice, @reach, @cloud.direction(site), records.direction(record))
+    grid.cube_is_in_reach(@lattice, @reach, @stand_ins.direction(site), records.direction(record))
   }
 }
 
@@ -365,14 +373,14 @@ inline fn slot_for(cube: u64, first: u32, slots: [Slot], size: Size) -> u32 {
 inline fn scatter(cube: CubeKey) -> u64 { u64.wrap(cube) *% 0x9e37_79b9_7f4a_7c15 }
 
 pub spec fn Sites.label_of(self, site: Int) -> Int {
-  if 0 <= site < @cloud.size { @labels[@table.slot_of_site[site]] } else { 0 }
+  if 0 <= site < @stand_ins.size { @labels[@table.slot_of_site[site]] } else { 0 }
 }
 
 pub spec fn Sites.record_labels(self) -> [Int] { @of_record.map(site => @label_of(site)) }
 
 // Gives a label to all of a site's records. Those that have no site have the label 0.
 pub inline fn Sites.label(edit self, site: Size, label: u32) {
-  claim every other in 0..@cloud.size {
+  claim every other in 0..@stand_ins.size {
     @label_of(other) == if other == site { label } else { (old self).label_of(other) }
   }
 

@@ -7,9 +7,9 @@ fn check_sites(edit sites: Sites, positions: [Position], reach: Reach) {
   points = positions
     .filter(position => position.is_usable())
     .map(position => plain.Point { position, collection: [] })
-  expect List.filled_by(sites.cloud.size, i => sites.cloud.direction(i))
+  expect List.filled_by(sites.stand_ins.size, i => sites.stand_ins.direction(i))
     == plain.stand_ins(points, reach).values()
-  expect List.filled_by(sites.cloud.size, i => Int(sites.sizes[i])).sum() == points.size
+  expect List.filled_by(sites.stand_ins.size, i => Int(sites.sizes[i])).sum() == points.size
 }
 
 // Mirror images across the equator and the meridian have the same x.
@@ -35,7 +35,7 @@ test "each record is within reach of the real record that stands for its site" {
   sites.thin(cloud_of(positions))
   for i, position in positions {
     site = sites.table.slot_of_site.find(sites.table.slot_of_record[i]) else panic("it has a site")
-    stand_in = positions.first_where(other => other.direction() == sites.cloud.direction(site))
+    stand_in = positions.first_where(other => other.direction() == sites.stand_ins.direction(site))
     expect stand_in is some(record) and haversine_km(record, position) < 220.0
   }
 }

@@ -2,9 +2,9 @@
 part of islands
 
 // Whether a byte has a bit for each site of this block that's in reach.
-spec fn is_marked(bits: u8, block: Int, sites: Cloud, from: Direction, reach: Reach) -> Bool {
-  0 <= block < sites.blocks and every lane in 0..lanes {
-    has_lane(bits, lane) == reach.spans(sites.direction(block * lanes + lane), from)
+spec fn is_marked(bits: u8, block: Int, stand_ins: Cloud, from: Direction, reach: Reach) -> Bool {
+  0 <= block < stand_ins.blocks and every lane in 0..lanes {
+    has_lane(bits, lane) == reach.spans(stand_ins.direction(block * lanes + lane), from)
   }
 }
 
@@ -14,14 +14,14 @@ spec fn has_spread(
   unreached: u64,
   frontier: u64,
   island: Int,
-  sites: Cloud,
+  stand_ins: Cloud,
   reach: Reach,
 ) -> Bool {
-  of_site.size == sites.size <= 64 and every a in 0..sites.size {
-    every b in 0..sites.size {
+  of_site.size == stand_ins.size <= 64 and every a in 0..stand_ins.size {
+    every b in 0..stand_ins.size {
       if not has_bit(unreached, a)
           and not has_bit(frontier, a)
-          and reach.spans(sites.direction(a), sites.direction(b)) {
+          and reach.spans(stand_ins.direction(a), stand_ins.direction(b)) {
         if has_bit(frontier, b) {
           of_site[a] == island
         } else {
@@ -47,15 +47,15 @@ spec fn Islands.has_leaders(self) -> Bool {
 
 // Whether each site that has a seat is in its cluster, which may be the `last` one that's not
 // listed yet. No seat is taken from `free` on.
-spec fn Islands.has_seated(self, seats: [Int], sites: Cloud, last: Cluster, free: Int) -> Bool {
-  seats.size == sites.size and @of_site.size == sites.size and every site, seat in seats {
+spec fn Islands.has_seated(self, seats: [Int], stand_ins: Cloud, last: Cluster, free: Int) -> Bool {
+  seats.size == stand_ins.size and @of_site.size == stand_ins.size and every site, seat in seats {
     cluster = @clusters.get(@of_site[site]) else last
     seat < 0
       or (seat < free
         and @of_site[site] <= @clusters.size - Int(last.end == 0)
         and cluster.start * lanes <= seat < cluster.end * lanes <= @members.size * lanes
-        and seated_at(@members, seat) == sites.direction(site)
-        and @reach.spans(sites.direction(site), cluster.leader))
+        and seated_at(@members, seat) == stand_ins.direction(site)
+        and @reach.spans(stand_ins.direction(site), cluster.leader))
   }
 }
 
@@ -114,13 +114,13 @@ proof fn reached_is_close(islands: Islands, cluster: Cluster, there: Direction) 
   }
 }
 
-spec fn is_site(stand_in: StandIn, sites: Cloud) -> Bool {
-  stand_in.owner < sites.size and stand_in.direction == sites.direction(stand_in.owner)
+spec fn is_among(stand_in: StandIn, stand_ins: Cloud) -> Bool {
+  stand_in.owner < stand_ins.size and stand_in.direction == stand_ins.direction(stand_in.owner)
 }
 
-spec fn stand_in_at(site: Size, sites: Cloud) -> StandIn {
+spec fn stand_in_at(site: Size, stand_ins: Cloud) -> StandIn {
   StandIn {
-    direction: if site < sites.size { sites.direction(site) } else { globe.center },
+    direction: if site < stand_ins.size { stand_ins.direction(site) } else { globe.center },
     owner: site,
   }
 }
@@ -130,12 +130,12 @@ spec fn has_the_rest(
   unreached: Grid,
   frontier: [StandIn],
   is_reached: [Bool],
-  sites: Cloud,
+  stand_ins: Cloud,
 ) -> Bool {
-  is_reached.size == sites.size and every stand_in: StandIn {
+  is_reached.size == stand_ins.size and every stand_in: StandIn {
     unreached.count_of(stand_in) >= 0
       and unreached.count_of(stand_in) + frontier.count_of(stand_in)
-        == Int(is_site(stand_in, sites) and not is_reached[stand_in.owner])
+        == Int(is_among(stand_in, stand_ins) and not is_reached[stand_in.owner])
   }
 }
 
@@ -145,19 +145,21 @@ spec fn has_flooded(
   island: Int,
   unreached: Grid,
   is_reached: [Bool],
-  sites: Cloud,
+  stand_ins: Cloud,
 ) -> Bool {
-  of_site.size == sites.size and is_reached.size == sites.size and every a in 0..sites.size {
-    every b in 0..sites.size {
-      if is_reached[a] and unreached.reach.spans(sites.direction(a), sites.direction(b)) {
-        if is_reached[b] {
-          of_site[a] == of_site[b]
-        } else {
-          of_site[a] == island and unreached.count_of(stand_in_at(b, sites)) == 0
+  of_site.size == stand_ins.size
+    and is_reached.size == stand_ins.size
+    and every a in 0..stand_ins.size {
+      every b in 0..stand_ins.size {
+        if is_reached[a] and unreached.reach.spans(stand_ins.direction(a), stand_ins.direction(b)) {
+          if is_reached[b] {
+            of_site[a] == of_site[b]
+          } else {
+            of_site[a] == island and unreached.count_of(stand_in_at(b, stand_ins)) == 0
+          }
         }
       }
     }
-  }
 }
 
 // If a site is still in the grid, the frontier isn't all that's left.
@@ -165,18 +167,20 @@ proof fn frontier_is_smaller(
   unreached: Grid,
   frontier: [StandIn],
   is_reached: [Bool],
-  sites: Cloud,
+  stand_ins: Cloud,
   site: Size,
 ) {
-  require has_the_rest(unreached, frontier, is_reached, sites), site < sites.size
-  claim unreached.count_of(stand_in_at(site, sites)) == 0
+  require has_the_rest(unreached, frontier, is_reached, stand_ins), site < stand_ins.size
+  claim unreached.count_of(stand_in_at(site, stand_ins)) == 0
     or frontier.size < is_reached.count_of(false)
 
-  if unreached.count_of(stand_in_at(site, sites)) != 0 {
-    spec found = frontier + [stand_in_at(site, sites)]
-    spec left = range_list(0, sites.size).filter(other => not is_reached[other])
+  if unreached.count_of(stand_in_at(site, stand_ins)) != 0 {
+    spec found = frontier + [stand_in_at(site, stand_ins)]
+    spec left = range_list(0, stand_ins.size).filter(other => not is_reached[other])
     prove every stand_in in found {
-      found.count_of(stand_in) == 1 and is_site(stand_in, sites) and not is_reached[stand_in.owner]
+      found.count_of(stand_in) == 1
+        and is_among(stand_in, stand_ins)
+        and not is_reached[stand_in.owner]
     }
 
     prove every a in 0..found.size {
@@ -184,7 +188,7 @@ proof fn frontier_is_smaller(
     }
 
     prove every stand_in in found { left.has(stand_in.owner) } by {
-      shuffles.only_at(range_list(0, sites.size), stand_in.owner)
+      shuffles.only_at(range_list(0, stand_ins.size), stand_in.owner)
     }
 
     pigeonhole(found, stand_in => Int(stand_in.owner), left)

@@ -20,16 +20,16 @@ spec fn Linker.island_of(self, site: Int) -> Int {
   if 0 <= site < @linked.of_site.size { @linked.of_site[site] } else { -1 }
 }
 
-spec fn Linker.record_islands(self) -> [Int] { @thinned.of_record.map(site => @island_of(site)) }
+spec fn Linker.record_islands(self) -> [Int] { @sites.of_record.map(site => @island_of(site)) }
 
 // Whether these are the stand-ins of just one island's sites.
 spec fn Linker.are_stand_ins_of(self, island: Int, directions: [Direction]) -> Bool {
-  (every site in 0..@thinned.cloud.size {
-    if @island_of(site) == island { directions.has(@thinned.cloud.direction(site)) }
+  (every site in 0..@sites.stand_ins.size {
+    if @island_of(site) == island { directions.has(@sites.stand_ins.direction(site)) }
   })
     and every direction in directions {
-      any site in 0..@thinned.cloud.size {
-        @island_of(site) == island and @thinned.cloud.direction(site) == direction
+      any site in 0..@sites.stand_ins.size {
+        @island_of(site) == island and @sites.stand_ins.direction(site) == direction
       }
     }
 }
@@ -41,9 +41,9 @@ proof fn they_stand_for_members(
   directions: [Direction],
   members: [u32],
 ) {
-  spec homes = linker.thinned.of_record
+  spec homes = linker.sites.of_record
 
-  require island >= 0, linker.thinned.are_of(records), linker.are_stand_ins_of(island, directions)
+  require island >= 0, linker.sites.are_of(records), linker.are_stand_ins_of(island, directions)
   require every member in members {
     member < homes.size and linker.island_of(homes[member]) == island
   }
