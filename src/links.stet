@@ -2,7 +2,7 @@
 import ./cloud { Cloud }
 import ./globe { Direction }
 import ./grid { Reach }
-import ./islands { Islands }
+import ./partition { Partition }
 import ./shuffles { is_shuffle, same_counts }
 import ./sites { Sites, has_site, have_room }
 import ./span { Span }
@@ -18,19 +18,19 @@ pub type Linker {
   pub readonly groups: List<Group> = [],
   pub readonly stand_ins: List<Direction> = [],
   sites: Sites,
-  linked: Islands,
-  islands: List<Island> = [],
+  partition: Partition,
+  sizes: List<GroupSize> = [],
   next_record: List<Size> = [],
 }
-  claim @linked.reach == @sites.reach
+  claim @partition.reach == @sites.reach
 
-// Some sites that are linked, which become the group with the same number.
-data Island { records: Size = 0, stand_ins: Size = 0 }
+// How much room a group needs.
+data GroupSize { records: Size = 0, stand_ins: Size = 0 }
 
 pub fn Linker.new(reach: Reach) -> Linker {
   claim result.reach() == reach
 
-  Linker { sites: Sites.new(reach), linked: Islands.new(reach) }
+  Linker { sites: Sites.new(reach), partition: Partition.new(reach) }
 }
 
 pub spec fn Linker.reach(self) -> Reach { @sites.reach }
@@ -97,8 +97,8 @@ pub fn Linker.link(edit self, records: Cloud, edit order: [u32]) {
   }
 
   @sites.thin(records)
-  @linked.find(@sites.stand_ins)
-  @count_islands()
+  @partition.find(@sites.stand_ins)
+  @measure_groups()
   @lay_out_groups()
   @gather_sites()
 
@@ -106,13 +106,13 @@ pub fn Linker.link(edit self, records: Cloud, edit order: [u32]) {
   spec keys = @sites.record_labels()
   spec starts = @next_record
   prove every number in 0..@groups.size {
-    every record, site in homes { (keys[record] == number + 1) == (@island_of(site) == number) }
+    every record, site in homes { (keys[record] == number + 1) == (@group_of(site) == number) }
   }
 
   prove every number, group in @groups {
     keys.count_of(number + 1) == group.records.end - group.records.start
   } by {
-    same_counts(keys, number + 1, @record_islands(), number)
+    same_counts(keys, number + 1, @record_groups(), number)
   }
 
   prove every label in 1..starts.size {
@@ -134,10 +134,10 @@ pub fn Linker.link(edit self, records: Cloud, edit order: [u32]) {
     }
   } by {
     spec members = group.records.of(order)
-    prove every member in members { member < homes.size and @island_of(homes[member]) == number }
+    prove every member in members { member < homes.size and @group_of(homes[member]) == number }
 
     prove every record, site in homes {
-      if @island_of(site) == number { members.has(u32(record)) }
+      if @group_of(site) == number { members.has(u32(record)) }
     } by {
       shuffles.is_in_span(order, u32(record), group.records.start, group.records.end)
     }
@@ -154,44 +154,44 @@ pub spec fn Linker.are_neighbors(self, a: u32, b: u32) -> Bool {
     and @reach().spans(@sites.stand_ins.direction(here), @sites.stand_ins.direction(there))
 }
 
-fn Linker.count_islands(edit self) {
+fn Linker.measure_groups(edit self) {
   spec homes = old @sites.of_record
-  proved require @linked.of_site.size == @sites.stand_ins.size <= @sites.sizes.size
+  proved require @partition.of_site.size == @sites.stand_ins.size <= @sites.sizes.size
   proved require every site in 0..@sites.stand_ins.size {
     @sites.sizes[site] == homes.count_of(site)
   }
 
-  claim every number, island in @islands {
-    island.records == @record_islands().count_of(number)
-      and island.stand_ins == @linked.of_site.count(other => other == number)
+  claim every number, size in @sizes {
+    size.records == @record_groups().count_of(number)
+      and size.stand_ins == @partition.of_site.count(other => other == number)
   }
 
-  @islands.clear()
-  @islands.grow_to(@linked.count, Island {})
-  for site, number in @linked.of_site {
-    invariant every other, counted in @islands {
-      counted.records == records_on(other, @linked.of_site[..site], homes)
-        and counted.stand_ins == @linked.of_site[..site].count(each => each == other)
+  @sizes.clear()
+  @sizes.grow_to(@partition.count, GroupSize {})
+  for site, number in @partition.of_site {
+    invariant every other, counted in @sizes {
+      counted.records == records_on(other, @partition.of_site[..site], homes)
+        and counted.stand_ins == @partition.of_site[..site].count(each => each == other)
     }
 
-    prove every other in 0..@islands.size {
-      records_on(other, @linked.of_site[..site + 1], homes)
-        == records_on(other, @linked.of_site[..site], homes)
+    prove every other in 0..@sizes.size {
+      records_on(other, @partition.of_site[..site + 1], homes)
+        == records_on(other, @partition.of_site[..site], homes)
           + if other == number { homes.count_of(site) } else { 0 }
     } by {
-      one_more_site(other, @linked.of_site, site, homes)
+      one_more_site(other, @partition.of_site, site, homes)
     }
 
-    edit island = @islands[number]
-    island.records += @sites.sizes[site]
-    island.stand_ins += 1
+    edit size = @sizes[number]
+    size.records += @sites.sizes[site]
+    size.stand_ins += 1
   }
 }
 
 // Makes room for each group's records and stand-ins. Its span of stand-ins starts out empty.
 fn Linker.lay_out_groups(edit self) {
-  claim @groups.size == @islands.size
-    and is_layout(@groups, @islands)
+  claim @groups.size == @sizes.size
+    and is_layout(@groups, @sizes)
     and (old @stand_ins).is_prefix_of(@stand_ins)
   claim @next_record.size == @groups.size + 1 and every number, group in @groups {
     @next_record[number + 1] == group.records.start
@@ -204,25 +204,25 @@ fn Linker.lay_out_groups(edit self) {
   @groups.clear()
   @next_record.clear()
   @next_record.push(0)
-  for at, island in @islands {
-    invariant @groups.size == at and is_layout(@groups, @islands)
+  for at, size in @sizes {
+    invariant @groups.size == at and is_layout(@groups, @sizes)
     invariant records == end_of(@groups, @groups.size) and stand_ins >= @stand_ins.size
 
     invariant @next_record.size == @groups.size + 1 and every number, group in @groups {
       @next_record[number + 1] == group.records.start
         and group.records.end <= records
         and @stand_ins.size <= group.stand_ins.start == group.stand_ins.end
-        and group.stand_ins.start + @islands[number].stand_ins <= stand_ins
+        and group.stand_ins.start + @sizes[number].stand_ins <= stand_ins
     }
 
     @groups.push(Group {
-      records: Span { start: records, end: records + island.records },
+      records: Span { start: records, end: records + size.records },
       stand_ins: Span { start: stand_ins, end: stand_ins },
     })
 
     @next_record.push(records)
-    records += island.records
-    stand_ins += island.stand_ins
+    records += size.records
+    stand_ins += size.stand_ins
   }
 
   @next_record[0] = records
@@ -231,11 +231,11 @@ fn Linker.lay_out_groups(edit self) {
 
 // Labels each site with its group's number, from 1, and puts its stand-in among that group's.
 fn Linker.gather_sites(edit self) {
-  spec of_site = old @linked.of_site
+  spec of_site = old @partition.of_site
   proved require of_site.size == @sites.stand_ins.size
-  proved require @groups.size == @islands.size and is_layout(@groups, @islands)
-  proved require every number, island in @islands {
-    island.stand_ins == of_site.count(other => other == number)
+  proved require @groups.size == @sizes.size and is_layout(@groups, @sizes)
+  proved require every number, size in @sizes {
+    size.stand_ins == of_site.count(other => other == number)
   }
 
   proved require every group in @groups {
@@ -249,9 +249,7 @@ fn Linker.gather_sites(edit self) {
       and @are_stand_ins_of(number, group.stand_ins.of(@stand_ins))
   }
 
-  claim every site, island in of_site {
-    island < @groups.size and @sites.label_of(site) == island + 1
-  }
+  claim every site, size in of_site { size < @groups.size and @sites.label_of(site) == size + 1 }
 
   claim every at, was in old @stand_ins {
     @stand_ins[at] == was or any group in old @groups { group.stand_ins.start <= at }
@@ -259,7 +257,7 @@ fn Linker.gather_sites(edit self) {
 
   spec var places = List<Int>()
   spec var origins = range_list(0, @stand_ins.size)
-  for site, number in @linked.of_site {
+  for site, number in @partition.of_site {
     invariant @groups.size == old @groups.size and @stand_ins.size == old @stand_ins.size
     invariant places.size == site and origins.size == @stand_ins.size
     invariant every other, group in @groups {
@@ -298,9 +296,9 @@ fn Linker.gather_sites(edit self) {
     @sites.label(site, number + 1)
     place = @groups[number].stand_ins.end
     spec places += [Int(place)]
-    prove of_site[..site].count(each => each == number) < @islands[number].stand_ins
+    prove of_site[..site].count(each => each == number) < @sizes[number].stand_ins
     prove every other, group in @groups {
-      group.stand_ins.end - group.stand_ins.start <= @islands[other].stand_ins
+      group.stand_ins.end - group.stand_ins.start <= @sizes[other].stand_ins
     }
 
     prove every group in @groups {

@@ -16,20 +16,20 @@ pub proof fn still_stand_for(
   claim stand_for(stand_ins, b.0, b.1, reach)
 }
 
-spec fn Linker.island_of(self, site: Int) -> Int {
-  if 0 <= site < @linked.of_site.size { @linked.of_site[site] } else { -1 }
+spec fn Linker.group_of(self, site: Int) -> Int {
+  if 0 <= site < @partition.of_site.size { @partition.of_site[site] } else { -1 }
 }
 
-spec fn Linker.record_islands(self) -> [Int] { @sites.of_record.map(site => @island_of(site)) }
+spec fn Linker.record_groups(self) -> [Int] { @sites.of_record.map(site => @group_of(site)) }
 
-// Whether these are the stand-ins of just one island's sites.
-spec fn Linker.are_stand_ins_of(self, island: Int, directions: [Direction]) -> Bool {
+// Whether these are the stand-ins of just one group's sites.
+spec fn Linker.are_stand_ins_of(self, number: Int, directions: [Direction]) -> Bool {
   (every site in 0..@sites.stand_ins.size {
-    if @island_of(site) == island { directions.has(@sites.stand_ins.direction(site)) }
+    if @group_of(site) == number { directions.has(@sites.stand_ins.direction(site)) }
   })
     and every direction in directions {
       any site in 0..@sites.stand_ins.size {
-        @island_of(site) == island and @sites.stand_ins.direction(site) == direction
+        @group_of(site) == number and @sites.stand_ins.direction(site) == direction
       }
     }
 }
@@ -37,19 +37,19 @@ spec fn Linker.are_stand_ins_of(self, island: Int, directions: [Direction]) -> B
 proof fn they_stand_for_members(
   linker: Linker,
   records: Cloud,
-  island: Int,
+  number: Int,
   directions: [Direction],
   members: [u32],
 ) {
   spec homes = linker.sites.of_record
 
-  require island >= 0, linker.sites.are_of(records), linker.are_stand_ins_of(island, directions)
+  require number >= 0, linker.sites.are_of(records), linker.are_stand_ins_of(number, directions)
   require every member in members {
-    member < homes.size and linker.island_of(homes[member]) == island
+    member < homes.size and linker.group_of(homes[member]) == number
   }
 
   require every record, site in homes {
-    if linker.island_of(site) == island {
+    if linker.group_of(site) == number {
       any member in members { member == record }
     }
   }
@@ -57,29 +57,29 @@ proof fn they_stand_for_members(
   claim stand_for(directions, members, records, linker.reach())
 }
 
-// Counts an island's records, given the islands of the first sites, and each record's site.
-spec fn records_on(island: Int, of_site: [u32], homes: [Int]) -> Int {
-  homes.count(site => 0 <= site < of_site.size and of_site[site] == island)
+// Counts a group's records, given the groups of the first sites, and each record's site.
+spec fn records_on(number: Int, of_site: [u32], homes: [Int]) -> Int {
+  homes.count(site => 0 <= site < of_site.size and of_site[site] == number)
 }
 
-proof fn one_more_site(island: Int, of_site: [u32], site: Int, homes: [Int]) {
+proof fn one_more_site(number: Int, of_site: [u32], site: Int, homes: [Int]) {
   require 0 <= site < of_site.size
-  claim records_on(island, of_site[..site + 1], homes)
-    == records_on(island, of_site[..site], homes)
-      + if of_site[site] == island { homes.count_of(site) } else { 0 }
+  claim records_on(number, of_site[..site + 1], homes)
+    == records_on(number, of_site[..site], homes)
+      + if of_site[site] == number { homes.count_of(site) } else { 0 }
 }
 
-// Whether each group has its own room for its island's records and stand-ins.
-spec fn is_layout(groups: [Group], islands: [Island]) -> Bool {
-  groups.size <= islands.size
+// Whether each group has its own room for its records and stand-ins.
+spec fn is_layout(groups: [Group], sizes: [GroupSize]) -> Bool {
+  groups.size <= sizes.size
     and are_in_a_row(groups)
     and (every number, group in groups {
-      group.records.end - group.records.start == islands[number].records
+      group.records.end - group.records.start == sizes[number].records
     })
     and every later in 0..groups.size {
       every earlier in 0..later {
         groups[earlier].records.end <= groups[later].records.start
-          and groups[earlier].stand_ins.start + islands[earlier].stand_ins
+          and groups[earlier].stand_ins.start + sizes[earlier].stand_ins
             <= groups[later].stand_ins.start
       }
     }

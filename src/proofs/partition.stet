@@ -1,5 +1,5 @@
-// The lemmas about finding islands, and the words that only those and its helpers use.
-part of islands
+// The lemmas about finding groups, and the words that only those and its helpers use.
+part of partition
 
 // Whether a byte has a bit for each site of this block that's in reach.
 spec fn is_marked(bits: u8, block: Int, stand_ins: Cloud, from: Direction, reach: Reach) -> Bool {
@@ -8,12 +8,12 @@ spec fn is_marked(bits: u8, block: Int, stand_ins: Cloud, from: Direction, reach
   }
 }
 
-// Whether each finished site's neighbors are on its island, or are about to be put on it.
+// Whether each finished site's neighbors are in its group, or are about to be put in it.
 spec fn has_spread(
   of_site: [u32],
   unreached: u64,
   frontier: u64,
-  island: Int,
+  group: Int,
   stand_ins: Cloud,
   reach: Reach,
 ) -> Bool {
@@ -23,7 +23,7 @@ spec fn has_spread(
           and not has_bit(frontier, a)
           and reach.spans(stand_ins.direction(a), stand_ins.direction(b)) {
         if has_bit(frontier, b) {
-          of_site[a] == island
+          of_site[a] == group
         } else {
           not has_bit(unreached, b) and of_site[a] == of_site[b]
         }
@@ -33,21 +33,27 @@ spec fn has_spread(
 }
 
 // Whether a place is one of a cluster's sites.
-spec fn Islands.is_in(self, number: Int, place: Direction) -> Bool {
+spec fn Partition.is_in(self, number: Int, place: Direction) -> Bool {
   @clusters.get(number) is some(cluster)
     and cluster.start <= cluster.end <= @members.size
     and has_direction(@members[cluster.start..cluster.end], place)
     and @reach.spans(place, cluster.leader)
 }
 
-spec fn Islands.has_leaders(self) -> Bool {
+spec fn Partition.has_leaders(self) -> Bool {
   @leaders.size == (@clusters.size + lanes - 1) / lanes
     and every number, cluster in @clusters { seated_at(@leaders, number) == cluster.leader }
 }
 
 // Whether each site that has a seat is in its cluster, which may be the `last` one that's not
 // listed yet. No seat is taken from `free` on.
-spec fn Islands.has_seated(self, seats: [Int], stand_ins: Cloud, last: Cluster, free: Int) -> Bool {
+spec fn Partition.has_seated(
+  self,
+  seats: [Int],
+  stand_ins: Cloud,
+  last: Cluster,
+  free: Int,
+) -> Bool {
   seats.size == stand_ins.size and @of_site.size == stand_ins.size and every site, seat in seats {
     cluster = @clusters.get(@of_site[site]) else last
     seat < 0
@@ -60,7 +66,7 @@ spec fn Islands.has_seated(self, seats: [Int], stand_ins: Cloud, last: Cluster, 
 }
 
 // Whether some site of one cluster is in reach of some site of another.
-spec fn Islands.are_touching(self, a: Int, b: Int) -> Bool {
+spec fn Partition.are_touching(self, a: Int, b: Int) -> Bool {
   any here: Direction {
     any there: Direction {
       @is_in(a, here) and @is_in(b, there) and @reach.spans(here, there)
@@ -70,7 +76,7 @@ spec fn Islands.are_touching(self, a: Int, b: Int) -> Bool {
 
 // Whether each two clusters that touch have been joined or put off, up to this pair of them.
 // `given` has the clusters.
-spec fn Islands.has_tried_before(self, given: Islands, earlier: Int, later: Int) -> Bool {
+spec fn Partition.has_tried_before(self, given: Partition, earlier: Int, later: Int) -> Bool {
   @forest.roots.size == given.clusters.size and every b in 0..min(later + 1, given.clusters.size) {
     every a in 0..b {
       if (b < later or a < earlier) and given.are_touching(a, b) {
@@ -80,27 +86,29 @@ spec fn Islands.has_tried_before(self, given: Islands, earlier: Int, later: Int)
   }
 }
 
-proof fn leaders_are_close(islands: Islands, a: Int, b: Int) {
-  require 0 <= a < islands.clusters.size, 0 <= b < islands.clusters.size
-  claim if islands.are_touching(a, b) {
-    globe.separation(islands.clusters[a].leader, islands.clusters[b].leader)
-      <= islands.reach.times(3)
+proof fn leaders_are_close(partition: Partition, a: Int, b: Int) {
+  require 0 <= a < partition.clusters.size, 0 <= b < partition.clusters.size
+  claim if partition.are_touching(a, b) {
+    globe.separation(partition.clusters[a].leader, partition.clusters[b].leader)
+      <= partition.reach.times(3)
   }
 
-  (first, second) = (islands.clusters[a].leader, islands.clusters[b].leader)
+  (first, second) = (partition.clusters[a].leader, partition.clusters[b].leader)
   prove every here: Direction {
     every there: Direction {
-      if islands.is_in(a, here) and islands.is_in(b, there) and islands.reach.spans(here, there) {
-        globe.separation(first, second) <= islands.reach.times(3)
+      if partition.is_in(a, here)
+          and partition.is_in(b, there)
+          and partition.reach.spans(here, there) {
+        globe.separation(first, second) <= partition.reach.times(3)
       }
     }
   } by {
-    grid.steps_add_up(islands.reach, first, here, there, second)
+    grid.steps_add_up(partition.reach, first, here, there, second)
   }
 }
 
 // Whether a place is in reach of one of a cluster's sites.
-spec fn Islands.reaches(self, cluster: Cluster, there: Direction) -> Bool {
+spec fn Partition.reaches(self, cluster: Cluster, there: Direction) -> Bool {
   cluster.start <= cluster.end <= @members.size and any here: Direction {
     has_direction(@members[cluster.start..cluster.end], here)
       and @reach.spans(here, cluster.leader)
@@ -108,9 +116,9 @@ spec fn Islands.reaches(self, cluster: Cluster, there: Direction) -> Bool {
   }
 }
 
-proof fn reached_is_close(islands: Islands, cluster: Cluster, there: Direction) {
-  claim if islands.reaches(cluster, there) {
-    globe.separation(there, cluster.leader) <= islands.reach.times(2)
+proof fn reached_is_close(partition: Partition, cluster: Cluster, there: Direction) {
+  claim if partition.reaches(cluster, there) {
+    globe.separation(there, cluster.leader) <= partition.reach.times(2)
   }
 }
 
@@ -139,10 +147,10 @@ spec fn has_the_rest(
   }
 }
 
-// Whether each reached site's neighbors are on its island, or are about to be put on it.
+// Whether each reached site's neighbors are in its group, or are about to be put in it.
 spec fn has_flooded(
   of_site: [u32],
-  island: Int,
+  group: Int,
   unreached: Grid,
   is_reached: [Bool],
   stand_ins: Cloud,
@@ -155,7 +163,7 @@ spec fn has_flooded(
           if is_reached[b] {
             of_site[a] == of_site[b]
           } else {
-            of_site[a] == island and unreached.count_of(stand_in_at(b, stand_ins)) == 0
+            of_site[a] == group and unreached.count_of(stand_in_at(b, stand_ins)) == 0
           }
         }
       }

@@ -9,13 +9,13 @@ import ./globe { Direction }
 import ./grid { Grid, StandIn, Reach }
 import ./shuffles
 
-part proofs/islands
+part proofs/partition
 
 // Its sites are in `members[start..end]`.
 data Cluster { leader: Direction, start: Size, end: Size }
 
-// `of_site` has each site's island. They're numbered in the order of their first sites.
-pub type Islands {
+// `of_site` has each site's group. They're numbered in the order of their first sites.
+pub type Partition {
   pub readonly reach: Reach,
   pub readonly of_site: List<u32> = [],
   pub readonly count: Size = 0,
@@ -25,16 +25,16 @@ pub type Islands {
   leaders: List<Block> = [],
   members: List<Block> = [],
   distant_pairs: List<(u32, u32)> = [],
-  forest: Forest = Forest.new(),  // which clusters are on one island
+  forest: Forest = Forest.new(),  // which clusters are on one group
 }
 
-pub fn Islands.new(reach: Reach) -> Islands {
+pub fn Partition.new(reach: Reach) -> Partition {
   claim result.reach == reach
 
-  Islands { reach }
+  Partition { reach }
 }
 
-// Whether no two sites that are in reach of each other are on different islands.
+// Whether no two sites that are in reach of each other are in different groups.
 pub spec fn keeps_together(of_site: [u32], stand_ins: Cloud, reach: Reach) -> Bool {
   of_site.size == stand_ins.size and every a in 0..stand_ins.size {
     every b in 0..stand_ins.size {
@@ -46,7 +46,7 @@ pub spec fn keeps_together(of_site: [u32], stand_ins: Cloud, reach: Reach) -> Bo
 // Each leader looks at every site, so with more of them than this it's quicker to use a grid.
 const default_most_leaders = 1024
 
-pub fn Islands.find(edit self, stand_ins: Cloud, most_leaders: Size = default_most_leaders) {
+pub fn Partition.find(edit self, stand_ins: Cloud, most_leaders: Size = default_most_leaders) {
   claim keeps_together(@of_site, stand_ins, @reach)
 
   @of_site.clear()
@@ -65,7 +65,7 @@ pub fn Islands.find(edit self, stand_ins: Cloud, most_leaders: Size = default_mo
       grid.reach_goes_both_ways(@reach, stand_ins.direction(a), stand_ins.direction(b))
     }
 
-    @number_islands()
+    @number_groups()
   } else {
     @flood(stand_ins)
   }
@@ -73,7 +73,7 @@ pub fn Islands.find(edit self, stand_ins: Cloud, most_leaders: Size = default_mo
 
 // Most species have so few sites that it's quickest to compare every pair, into a word of bits
 // each.
-simd fn Islands.compare_all(edit self, stand_ins: Cloud) {
+simd fn Partition.compare_all(edit self, stand_ins: Cloud) {
   require stand_ins.size <= 64
   proved require @of_site.size == stand_ins.size
   claim keeps_together(@of_site, stand_ins, @reach)
@@ -156,7 +156,7 @@ inline fn word_at(bytes: [u8], number: Size) -> u64 {
 const no_cluster = Cluster { leader: globe.center, start: 0, end: 0 }
 
 // Sets `of_site` to each site's cluster. Gives up once it seems to be heading for too many.
-simd fn Islands.cover(edit self, stand_ins: Cloud, most_leaders: Size) -> Bool {
+simd fn Partition.cover(edit self, stand_ins: Cloud, most_leaders: Size) -> Bool {
   proved require @of_site.size == stand_ins.size
   claim if result {
     @has_leaders() and every site, number in @of_site { @is_in(number, stand_ins.direction(site)) }
@@ -247,7 +247,7 @@ simd fn Islands.cover(edit self, stand_ins: Cloud, most_leaders: Size) -> Bool {
 
 // Two clusters can touch only if their leaders are within three reaches. Nearer ones are tried
 // first, since they usually do touch, and that joins most of the others.
-simd fn Islands.join_clusters(edit self) {
+simd fn Partition.join_clusters(edit self) {
   spec given = old self
   proved require @has_leaders()
   claim @forest.roots.size == @clusters.size and every b in 0..@clusters.size {
@@ -300,7 +300,7 @@ simd fn Islands.join_clusters(edit self) {
   }
 }
 
-inline fn Islands.join_if_touching(edit self, a: u32, b: u32, given: ProofOnly<Islands>) {
+inline fn Partition.join_if_touching(edit self, a: u32, b: u32, given: ProofOnly<Partition>) {
   proved require given.clusters == @clusters and given.members == @members and given.reach == @reach
   claim @forest.keeps_joins_of(old @forest)
   claim if given.are_touching(a, b) { @forest.joins(a, b) }
@@ -309,7 +309,7 @@ inline fn Islands.join_if_touching(edit self, a: u32, b: u32, given: ProofOnly<I
   if a_root != b_root and @touch(@clusters[a], @clusters[b]) { @forest.join(a_root, b_root) }
 }
 
-simd fn Islands.touch(self, a: Cluster, b: Cluster) -> Bool {
+simd fn Partition.touch(self, a: Cluster, b: Cluster) -> Bool {
   claim if not result and a.start <= a.end <= @members.size and b.start <= b.end <= @members.size {
     every there: Direction {
       if has_direction(@members[b.start..b.end], there) { not @reaches(a, there) }
@@ -338,8 +338,8 @@ simd fn Islands.touch(self, a: Cluster, b: Cluster) -> Bool {
   false
 }
 
-// Gives each site the number of its cluster's island.
-fn Islands.number_islands(edit self) {
+// Gives each site the number of its cluster's group.
+fn Partition.number_groups(edit self) {
   claim every a in 0..@of_site.size {
     every b in 0..@of_site.size {
       if (old @forest).joins((old @of_site)[a], (old @of_site)[b]) { @of_site[a] == @of_site[b] }
@@ -347,11 +347,11 @@ fn Islands.number_islands(edit self) {
   }
 
   @count = @forest.number_trees()
-  for edit island in @of_site { island = @forest.numbers[island] }
+  for edit group in @of_site { group = @forest.numbers[group] }
 }
 
 // A site leaves the grid as it's reached, so that no later search has to look at it.
-fn Islands.flood(edit self, stand_ins: Cloud) {
+fn Partition.flood(edit self, stand_ins: Cloud) {
   proved require @of_site.size == stand_ins.size
   claim keeps_together(@of_site, stand_ins, @reach)
 
