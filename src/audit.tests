@@ -2,7 +2,7 @@ import random
 import system { FakeDisk, FakeStdout }
 import ./assess
 import ./helpers { dealt, header }
-import ./labels
+import ./decision_file
 import ./listing
 import ./made_up
 import ./output
@@ -26,7 +26,7 @@ fn printed(report: Report, piece_bytes: Size, is_file: Bool, rules: Rules = Rule
   var request = Request { report, rules, piece_bytes }
   has_decisions = Fs.files.has("decided")
   if has_decisions {
-    request.decisions = Frozen.of(labels.read(io.open("decided"), piece_bytes))
+    request.decisions = Frozen.of(decision_file.read(io.open("decided"), piece_bytes))
   }
 
   file = io.open("in")

@@ -20,7 +20,7 @@ pub type Linker {
   sites: Sites,
   partition: Partition,
   sizes: List<GroupSize> = [],
-  next_record: List<Size> = [],
+  next_record: List<Size> = [],  // by bucket
 }
   claim @partition.reach == @sites.reach
 
@@ -103,7 +103,7 @@ pub fn Linker.link(edit self, records: Cloud, edit order: [u32]) {
   @gather_sites()
 
   spec homes = @sites.of_record
-  spec keys = @sites.record_labels()
+  spec keys = @sites.record_buckets()
   spec starts = @next_record
   prove every number in 0..@groups.size {
     every record, site in homes { (keys[record] == number + 1) == (@group_of(site) == number) }
@@ -115,9 +115,9 @@ pub fn Linker.link(edit self, records: Cloud, edit order: [u32]) {
     same_counts(keys, number + 1, @record_groups(), number)
   }
 
-  prove every label in 1..starts.size {
-    starts[label] == @groups[label - 1].records.start
-      and starts[label] + keys.count_of(label) == @groups[label - 1].records.end
+  prove every bucket in 1..starts.size {
+    starts[bucket] == @groups[bucket - 1].records.start
+      and starts[bucket] + keys.count_of(bucket) == @groups[bucket - 1].records.end
   }
 
   @sites.sort_records(edit @next_record, edit order)
@@ -229,7 +229,7 @@ fn Linker.lay_out_groups(edit self) {
   @stand_ins.grow_to(stand_ins, globe.center)
 }
 
-// Labels each site with its group's number, from 1, and puts its stand-in among that group's.
+// Puts each site's stand-in among its group's. Its bucket is the group's number plus one.
 fn Linker.gather_sites(edit self) {
   spec of_site = old @partition.of_site
   proved require of_site.size == @sites.stand_ins.size
@@ -249,7 +249,7 @@ fn Linker.gather_sites(edit self) {
       and @are_stand_ins_of(number, group.stand_ins.of(@stand_ins))
   }
 
-  claim every site, size in of_site { size < @groups.size and @sites.label_of(site) == size + 1 }
+  claim every site, size in of_site { size < @groups.size and @sites.bucket_of(site) == size + 1 }
 
   claim every at, was in old @stand_ins {
     @stand_ins[at] == was or any group in old @groups { group.stand_ins.start <= at }
@@ -269,7 +269,7 @@ fn Linker.gather_sites(edit self) {
     }
 
     invariant every done in 0..site {
-      of_site[done] < @groups.size and @sites.label_of(done) == of_site[done] + 1
+      of_site[done] < @groups.size and @sites.bucket_of(done) == of_site[done] + 1
     }
 
     invariant every other, group in @groups {
@@ -293,7 +293,7 @@ fn Linker.gather_sites(edit self) {
       @stand_ins[at] == was or any group in old @groups { group.stand_ins.start <= at }
     }
 
-    @sites.label(site, number + 1)
+    @sites.set_bucket(site, number + 1)
     place = @groups[number].stand_ins.end
     spec places += [Int(place)]
     prove of_site[..site].count(each => each == number) < @sizes[number].stand_ins

@@ -36,22 +36,22 @@ test "groups match a plain flood over the stand-ins" (places: List<(i8, i8)>) {
   lattice = grid.Lattice.new(Reach.new(500).chord / 4)
   stand_ins = positions.map(position => by_cube[lattice.cube(position.direction())])
 
-  // Each record takes the least label in reach, until nothing changes.
-  var labels = List<Size>.filled_by(positions.size, i => i)
+  // Each record takes the least index in reach, until nothing changes.
+  var firsts = List<Size>.filled_by(positions.size, i => i)
   loop {
-    before = copy labels
+    before = copy firsts
     for i, a in stand_ins {
       for k, b in stand_ins {
-        if globe.km_between(a, b) <= 500.0 { labels[i] = min(labels[i], labels[k]) }
+        if globe.km_between(a, b) <= 500.0 { firsts[i] = min(firsts[i], firsts[k]) }
       }
     }
 
-    if labels == before { break }
+    if firsts == before { break }
   }
 
   found = grouped(positions)
   expect found.flatten().size == positions.size
   for ids in found {
-    expect ids == List<Size>.filled_by(positions.size, i => i).filter(i => labels[i] == ids[0])
+    expect ids == List<Size>.filled_by(positions.size, i => i).filter(i => firsts[i] == ids[0])
   }
 }

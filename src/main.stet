@@ -4,7 +4,7 @@ import io
 import ./audit { Audit, Request }
 import ./decisions { Decisions }
 import ./grid { Kilometers }
-import ./labels { BadLine }
+import ./decision_file { BadLine }
 import ./layout { BadHeader, Layout }
 import ./ledger { Report }
 import ./listing
@@ -144,7 +144,7 @@ fn run(options: Options, piece_bytes: Size) -> u8 {
 
   var decided = Frozen.of(Decisions.new())
   if options.decisions is some(named) {
-    decided = Frozen.of(labels.read(io.open(named.path()), piece_bytes)) catch e {
+    decided = Frozen.of(decision_file.read(io.open(named.path()), piece_bytes)) catch e {
       return match e {
         BadLine(bad) => io.report(bad_input, "specimens: {named}: line {bad.line}: {bad.fault}")
         io.Error(reason) => io.report(unreadable, "specimens: {reason}")

@@ -28,7 +28,7 @@ pub type Sites {
   pub readonly stand_ins: Cloud = Cloud.new(),
   pub readonly sizes: List<u32> = [],  // how many records each site has
   table: Table = Table {},
-  labels: List<u32> = [],                                         // by slot
+  buckets: List<u32> = [],                                        // by slot
   pub readonly of_record: ProofOnly<List<Int>> = proof_only([]),  // a site, or `no_site`
 }
   claim @lattice == lattice_for(@reach) and @lattice.is_finer_than(2 * (@reach.chord / 4))
@@ -36,11 +36,11 @@ pub type Sites {
   claim @stand_ins.size == @table.slot_of_site.size
     and @of_record.size <= @table.slot_of_record.size
   claim every slot: u32 { @table.slot_of_site.count_of(slot) <= 1 }
-  claim every slot in @table.slot_of_site { slot < @labels.size }
+  claim every slot in @table.slot_of_site { slot < @buckets.size }
   claim every record, site in @of_record {
     slot = @table.slot_of_record[record]
     if site == no_site {
-      @labels.get(slot) == 0 and not @table.slot_of_site.has(slot)
+      @buckets.get(slot) == 0 and not @table.slot_of_site.has(slot)
     } else {
       0 <= site < @stand_ins.size and @table.slot_of_site[site] == slot
     }
@@ -98,8 +98,8 @@ pub fn Sites.thin(edit self, records: Cloud) {
 
   spec full = @table.slots
   spec homes = @table.slot_of_record[..records.size]
-  @labels.grow_to(@table.slots.size, 0)
-  @table.drop_cube(key_of(globe.center, @lattice), edit @labels)
+  @buckets.grow_to(@table.slots.size, 0)
+  @table.drop_cube(key_of(globe.center, @lattice), edit @buckets)
   spec kept = @table.slot_of_site
   @stand_ins.fill_by(
     @table.slot_of_site.size,
@@ -198,21 +198,21 @@ fn Table.fill(edit self, records: Cloud, lattice: Lattice, bits: Int) -> Bool {
 }
 
 // Only one slot can have a cube, but a loop spares the proof from showing that.
-fn Table.drop_cube(edit self, cube: u64, edit labels: [u32]) {
+fn Table.drop_cube(edit self, cube: u64, edit buckets: [u32]) {
   proved require is_index_of(@slot_of_site, @slots) and cube != 0
   claim is_index_of(@slot_of_site, @slots) and @slot_of_record == old @slot_of_record
   claim @slots.size == old @slots.size
   claim every at, was in old @slots {
-    if was.cube == cube { @slots[at].cube == 0 and labels.get(at) == 0 } else { @slots[at] == was }
+    if was.cube == cube { @slots[at].cube == 0 and buckets.get(at) == 0 } else { @slots[at] == was }
   }
 
   while @slot_of_site.find_where(slot => @slots[slot].cube == cube) is some(site) {
     invariant every at, was in old @slots {
-      @slots[at] == was or (was.cube == cube and @slots[at].cube == 0 and labels.get(at) == 0)
+      @slots[at] == was or (was.cube == cube and @slots[at].cube == 0 and buckets.get(at) == 0)
     }
 
     slot = @slot_of_site.remove(site)
-    (@slots[slot], labels[slot]) = (Slot {}, 0)
+    (@slots[slot], buckets[slot]) = (Slot {}, 0)
   }
 }
 
@@ -372,40 +372,40 @@ inline fn slot_for(cube: u64, first: u32, slots: [Slot], size: Size) -> u32 {
 
 inline fn scatter(cube: CubeKey) -> u64 { u64.wrap(cube) *% 0x9e37_79b9_7f4a_7c15 }
 
-pub spec fn Sites.label_of(self, site: Int) -> Int {
-  if 0 <= site < @stand_ins.size { @labels[@table.slot_of_site[site]] } else { 0 }
+pub spec fn Sites.bucket_of(self, site: Int) -> Int {
+  if 0 <= site < @stand_ins.size { @buckets[@table.slot_of_site[site]] } else { 0 }
 }
 
-pub spec fn Sites.record_labels(self) -> [Int] { @of_record.map(site => @label_of(site)) }
+pub spec fn Sites.record_buckets(self) -> [Int] { @of_record.map(site => @bucket_of(site)) }
 
-// Gives a label to all of a site's records. Those that have no site have the label 0.
-pub inline fn Sites.label(edit self, site: Size, label: u32) {
+// Chooses the bucket that a site's records are sorted into. Those that have no site go in bucket 0.
+pub inline fn Sites.set_bucket(edit self, site: Size, bucket: u32) {
   claim every other in 0..@stand_ins.size {
-    @label_of(other) == if other == site { label } else { (old self).label_of(other) }
+    @bucket_of(other) == if other == site { bucket } else { (old self).bucket_of(other) }
   }
 
-  @labels[@table.slot_of_site[site]] = label
+  @buckets[@table.slot_of_site[site]] = bucket
 }
 
-// Whether each label's records have room, from its start on, without running into another's.
-pub spec fn have_room(labels: [Int], starts: [Size]) -> Bool {
+// Whether each bucket's records have room, from its start on, without running into another's.
+pub spec fn have_room(buckets: [Int], starts: [Size]) -> Bool {
   every a in 0..starts.size {
     every b in 0..starts.size {
       a == b
-        or starts[a] + labels.count_of(a) <= starts[b]
-        or starts[b] + labels.count_of(b) <= starts[a]
+        or starts[a] + buckets.count_of(a) <= starts[b]
+        or starts[b] + buckets.count_of(b) <= starts[a]
     }
   }
 }
 
-pub spec fn is_place_for(at: Int, label: Int, labels: [Int], starts: [Size]) -> Bool {
-  0 <= label < starts.size and starts[label] <= at < starts[label] + labels.count_of(label)
+pub spec fn is_place_for(at: Int, bucket: Int, buckets: [Int], starts: [Size]) -> Bool {
+  0 <= bucket < starts.size and starts[bucket] <= at < starts[bucket] + buckets.count_of(bucket)
 }
 
-// Sorts the records' indexes by label, into `order`. `next` has where each label's indexes start,
+// Sorts the records' indexes by bucket, into `order`. `next` has where each bucket's indexes start,
 // and is left with where they end.
 pub fn Sites.sort_records(self, edit next: [Size], edit order: [u32]) {
-  spec keys = @record_labels()
+  spec keys = @record_buckets()
   require order.size < 1 << 32
   proved require order.size == @of_record.size and have_room(keys, next)
   claim is_shuffle(order)
@@ -414,11 +414,11 @@ pub fn Sites.sort_records(self, edit next: [Size], edit order: [u32]) {
   }
 
   spec var places = List<Int>()
-  labels = @labels[..]
+  buckets = @buckets[..]
   for index, slot in @table.slot_of_record[..order.size] {
     invariant places.size == index
-    invariant every label in 0..next.size {
-      next[label] == (old next)[label] + keys[..index].count_of(label)
+    invariant every bucket in 0..next.size {
+      next[bucket] == (old next)[bucket] + keys[..index].count_of(bucket)
     }
 
     invariant every record, place in places {
@@ -428,8 +428,8 @@ pub fn Sites.sort_records(self, edit next: [Size], edit order: [u32]) {
         and place < next[keys[record]]
     }
 
-    edit at = next[labels[slot]]
-    prove keys[index] == labels[slot]
+    edit at = next[buckets[slot]]
+    prove keys[index] == buckets[slot]
     prove keys[..index].count_of(keys[index]) < keys.count_of(keys[index])
     prove is_place_for(at, keys[index], keys, old next)
     prove every place in places { place != at }
