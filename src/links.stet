@@ -9,8 +9,7 @@ import ./span { Span }
 
 part proofs/links
 
-// `records` is a span of the `order` that `link` filled, and `stand_ins` of the linker's
-// `stand_ins`.
+// `records` is a span of the `order` that `link` filled, and `stand_ins` of the linker's.
 pub data Group { records: Span, stand_ins: Span }
 
 // `stand_ins` has those of every group since the linker was cleared.
@@ -100,7 +99,7 @@ pub fn Linker.link(edit self, records: Cloud, edit order: [u32]) {
   @partition.find(@sites.stand_ins)
   @measure_groups()
   @lay_out_groups()
-  @gather_sites()
+  @gather_stand_ins()
 
   spec homes = @sites.of_record
   spec keys = @sites.record_buckets()
@@ -230,7 +229,7 @@ fn Linker.lay_out_groups(edit self) {
 }
 
 // Puts each site's stand-in among its group's. Its bucket is the group's number plus one.
-fn Linker.gather_sites(edit self) {
+fn Linker.gather_stand_ins(edit self) {
   spec of_site = old @partition.of_site
   proved require of_site.size == @sites.stand_ins.size
   proved require @groups.size == @sizes.size and is_layout(@groups, @sizes)
@@ -249,7 +248,9 @@ fn Linker.gather_sites(edit self) {
       and @are_stand_ins_of(number, group.stand_ins.of(@stand_ins))
   }
 
-  claim every site, size in of_site { size < @groups.size and @sites.bucket_of(site) == size + 1 }
+  claim every site, number in of_site {
+    number < @groups.size and @sites.bucket_of(site) == number + 1
+  }
 
   claim every at, was in old @stand_ins {
     @stand_ins[at] == was or any group in old @groups { group.stand_ins.start <= at }
