@@ -2,6 +2,7 @@
 // shares only the program's smallest parts: rows, numbers, directions, cubes and mistakes.
 import ./cloud { Sum }
 import ./degrees
+import ./evidence { Evidence }
 import ./globe { Direction, Position }
 import ./grid { Lattice, Reach }
 import ./layout { Layout }
@@ -146,7 +147,7 @@ pub fn established(points: [Point], rules: Rules) -> List<Established> {
   }) {
     is_one_sided = shares(core).any(count => 4 * count >= 3 * core.size)
     overruling = found.filter(other => {
-      rival = other.population
+      rival = other.population.evidence
       is_tied = rival.support == support(core) and rival.records == core.size
       rival.is_confirmed
         or (not is_tied
@@ -159,7 +160,7 @@ pub fn established(points: [Point], rules: Rules) -> List<Established> {
     })
 
     better = with_small.filter(other => {
-      rival = other.population
+      rival = other.population.evidence
       rival.is_confirmed or (rival.support, rival.records) > (support(core), core.size)
     })
 
@@ -176,10 +177,13 @@ pub fn established(points: [Point], rules: Rules) -> List<Established> {
       middle: sum(core).middle(),
       sum: sum(core),
       extent: extent(core),
-      records: core.size,
-      collections: shares(core).size,
-      support: support(core),
-      is_confirmed: has_right(core),
+      evidence: Evidence {
+        records: core.size,
+        collections: shares(core).size,
+        support: support(core),
+        is_confirmed: has_right(core),
+        is_one_sided,
+      },
     }
 
     one = Established { population, stand_ins: stand_ins(core, reach).values() }
@@ -373,9 +377,8 @@ pub fn reports(input: Str, rules: Rules, decided: Str? = none) -> Map<Text, Text
     own = specimens.filter(specimen => specimen.species == name)
     species_rows.add("{name_and_counts(name, own)},{range.size}\n")
     for index, one in range {
-      Population { middle, sum: total, extent, records: count, collections: holders, .. } =
-        one.population
-      populations.add("{name_cell(name)},{index + 1},{count},{holders},")
+      Population { middle, sum: total, extent, evidence } = one.population
+      populations.add("{name_cell(name)},{index + 1},{evidence.records},{evidence.collections},")
       populations.add("{angle_cell(middle.latitude())},{angle_cell(middle.longitude())},")
       populations.add(
         "{total.spread_km().to_fixed(0)},{globe.km_of_separation(F64(extent)).to_fixed(0)}\n"

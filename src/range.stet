@@ -1,5 +1,6 @@
 // A species' established populations, and the repairs that lead into them.
 import ./cloud { Block, Sum, has_direction, has_just, has_lane, lanes }
+import ./evidence { Evidence }
 import ./globe { Direction, Position, Separation }
 import ./grid { Grid, StandIn, Reach }
 import ./mistakes { Mistake, is_retyping }
@@ -8,10 +9,7 @@ pub data Population {
   middle: Direction,
   sum: Sum,
   extent: Separation,  // from the middle to the edge
-  records: Size,
-  collections: Size,
-  support: Int,        // what its collections' records add up to, as witnesses
-  is_confirmed: Bool,  // one of its records was reviewed as right
+  evidence: Evidence,
 }
 
 pub inline fn Population.encircles(self, direction: Direction) -> Bool {

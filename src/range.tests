@@ -8,10 +8,13 @@ fn Range.add_circle(edit self, middle: Position, radius_km: F64, stand_ins: [Pos
     middle: middle.direction(),
     sum: Sum { x: 0, y: 0, z: 0, count: 10 },
     extent: globe.separation_of_km(radius_km),
-    records: 10,
-    collections: 1,
-    support: 4,
-    is_confirmed: false,
+    evidence: Evidence {
+      records: 10,
+      collections: 1,
+      support: 4,
+      is_confirmed: false,
+      is_one_sided: true,
+    },
   }
 
   @establish(population, stand_ins.map(stand_in => stand_in.direction()))

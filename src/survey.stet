@@ -1,6 +1,7 @@
 // Finds one species' established populations among its records.
 import ./cloud { Cloud, Sum, lanes }
 import ./degrees { per_degree }
+import ./evidence { Evidence, Witnesses, has_right }
 import ./globe { Direction, Position, Separation }
 import ./grid { Kilometers, Reach }
 import ./links { Group, Linker, are_in_a_row, end_of, stand_for }
@@ -31,7 +32,7 @@ const min_mirrored_records = 3
 
 // A group of records that's a population unless it's too small, or turns out to be an echo of
 // another. `core` has their indexes, and `stand-ins` is a span of the linker's.
-data Candidate { population: Population, is_one_sided: Bool, core: List<u32>, stand_ins: Span }
+data Candidate { population: Population, core: List<u32>, stand_ins: Span }
 
 // Surveys one species after another, and reuses its memory for each.
 //
@@ -53,7 +54,7 @@ pub type Surveyor {
   order: List<u32> = [],
   pending: List<List<u32>> = [],
   candidates: List<Candidate> = [],
-  witnesses: Witnesses = Witnesses {},
+  witnesses: Witnesses = Witnesses.new(),
 }
   claim @linker.reach() == @range.reach
   claim every record in @set_aside { @strays.has(record) }
@@ -97,7 +98,7 @@ pub spec fn Surveyor.accounts_for(self, count: Int) -> Bool {
 pub spec fn Surveyor.has_established(self, positions: [Position]) -> Bool {
   @members.size == @range.populations.size and every index, members in @members {
     population = @range.populations[index]
-    population.records == members.size >= @min_records
+    population.evidence.records == members.size >= @min_records
       and (every member in members {
         member < positions.size and @range.is_within(index, positions[member])
       })
@@ -140,11 +141,9 @@ pub fn Surveyor.survey(edit self, species: Records) {
   }
 
   @find_candidates(species)
-  @candidates.sort_by(candidate => {
-    own = candidate.population
-    (not own.is_confirmed, -own.support, -own.records, own.middle)
-  })
-
+  @candidates.sort_by(
+    candidate => (candidate.population.evidence.rank(), candidate.population.middle)
+  )
   @candidates.reverse()
   @rivals.clear()
   while @candidates.pop() is some(candidate) {
@@ -296,10 +295,6 @@ fn Surveyor.can_matter(self, records: [u32], species: Records) -> Bool {
     or has_right(records, species)
 }
 
-fn has_right(records: [u32], species: Records) -> Bool {
-  not species.decisions.is_empty() and records.any(record => species.decision(record) is :right)
-}
-
 // Near a line, a repeated lost sign is linked to the true records, and too close to be trimmed.
 // Returns the stand-ins of what remains.
 fn Surveyor.set_aside_images(
@@ -364,10 +359,7 @@ fn Surveyor.is_image(edit self, mirror: Mirror, sides: Sides, species: Records) 
   if unsigned.size < min_mirrored_records or signed.size < @min_records { return false }
   own = @witnesses.weigh(unsigned, species)
   rival = @witnesses.weigh(signed, species)
-  if own.is_confirmed or not own.is_one_sided() { return false }
-  if not rival.is_confirmed and (rival.support, rival.records) <= (own.support, own.records) {
-    return false
-  }
+  if own.is_confirmed or not own.is_one_sided or not rival.is_better_than(own) { return false }
 
   circle = @encircle(signed)
   extent = max(circle.extent, @min_extent)
@@ -419,18 +411,14 @@ fn Surveyor.propose(
     @placings(record) == (old self).placings(record) + core.count_of(record)
   }
 
-  backing = @witnesses.weigh(core, species)
   population = Population {
     middle: circle.middle,
     sum: circle.sum,
     extent: max(circle.extent, @min_extent),
-    records: core.size,
-    collections: backing.collections,
-    support: backing.support,
-    is_confirmed: backing.is_confirmed,
+    evidence: @witnesses.weigh(core, species),
   }
 
-  @candidates.push(Candidate { population, is_one_sided: backing.is_one_sided(), core, stand_ins })
+  @candidates.push(Candidate { population, core, stand_ins })
 }
 
 data Circle { sum: Sum, middle: Direction, extent: Separation }
@@ -469,72 +457,29 @@ fn split_at(edge: Edge, records: [u32], directions: Cloud) -> (List<u32>, List<u
   (near, distant)
 }
 
-// Counts records by collection. `counts` is all zeros between calls.
-type Witnesses { counts: List<u32> = [], seen: List<u32> = [] }
-
-data Backing {
-  support: Int,
-  records: Size,
-  collections: Size,
-  largest_share: Size,
-  is_confirmed: Bool,
-}
-
-fn Backing.is_one_sided(self) -> Bool { 4 * @largest_share >= 3 * @records }
-
-// Each collection is one witness. Doubling its records adds only a point, so that a single
-// careless collection doesn't outvote several that agree.
-fn Witnesses.weigh(edit self, records: [u32], species: Records) -> Backing {
-  collections = species.collections[..]
-  var at: Size = 0
-  while at < records.size {
-    collection = collections[records[at]]
-    start = at
-    at += 1
-    while at < records.size and collections[records[at]] == collection { at += 1 }
-    @counts.grow_to(Int(collection) + 1, 0)
-    if @counts[collection] == 0 { @seen.push(collection) }
-    @counts[collection] += u32(at - start)
-  }
-
-  var backing = Backing {
-    support: 0,
-    records: records.size,
-    collections: @seen.size,
-    largest_share: 0,
-    is_confirmed: has_right(records, species),
-  }
-
-  for collection in @seen {
-    count = replace(edit @counts[collection], 0)
-    backing.support += count.bit_width()
-    backing.largest_share = max(backing.largest_share, count)
-  }
-
-  @seen.clear()
-  backing
-}
-
 // A mistake that's made often enough builds a mirror image of a real population. A candidate is
 // such an echo if two thirds of its records can be repaired into populations that outweigh it. If
 // it's one-sided, half is enough, and small groups count too. `range` and `rivals` have all those
 // that might outweigh it, since the better supported come first.
 fn Surveyor.is_echo(self, candidate: Candidate, positions: [Position]) -> Bool {
-  claim not (result and candidate.population.is_confirmed)
+  claim not (result and candidate.population.evidence.is_confirmed)
 
-  if candidate.population.is_confirmed { return false }
+  if candidate.population.evidence.is_confirmed { return false }
   size = candidate.core.size
-  (candidate.is_one_sided and explains(@rivals, size.ceil_div(2), candidate, positions))
+  (candidate.population.evidence.is_one_sided
+      and explains(@rivals, size.ceil_div(2), candidate, positions))
     or explains(@range, (2 * size).ceil_div(3), candidate, positions)
 }
 
 // Whether this many of the candidate's records can be repaired into populations that outweigh it.
 fn explains(range: Range, needed: Int, candidate: Candidate, positions: [Position]) -> Bool {
-  proved require not candidate.population.is_confirmed
+  proved require not candidate.population.evidence.is_confirmed
 
   // This often settles it, but asking it of a long list for every candidate would be quadratic.
   if range.populations.size <= most_populations_scanned
-      and not range.populations.any(population => outweighs(population, candidate)) {
+      and not range.populations.any(
+        population => outweighs(population.evidence, candidate.population.evidence)
+      ) {
     return false
   }
 
@@ -545,7 +490,10 @@ fn explains(range: Range, needed: Int, candidate: Candidate, positions: [Positio
       repairs = range.repairs(positions[records[possible.trailing_zeros()]])
       possible &= possible - 1
       explained += Int(repairs.any(repair => {
-        range.is_within_any(repair.position, population => outweighs(population, candidate))
+        range.is_within_any(
+          repair.position,
+          population => outweighs(population.evidence, candidate.population.evidence),
+        )
       }))
     }
 
@@ -559,11 +507,9 @@ fn explains(range: Range, needed: Int, candidate: Candidate, positions: [Positio
 // Only a better supported population can overrule a candidate, and even those can be mirrored by a
 // real one. So unless a candidate is one-sided, with three quarters of its records from one
 // collection, it also takes a right record, or else several collections and twice the records.
-fn outweighs(rival: Population, candidate: Candidate) -> Bool {
-  proved require not candidate.population.is_confirmed
-
-  if rival.is_confirmed { return true }
-  own = candidate.population
-  (rival.support, rival.records) > (own.support, own.records)
-    and (candidate.is_one_sided or (rival.collections > 1 and rival.records >= 2 * own.records))
+fn outweighs(rival: Evidence, own: Evidence) -> Bool {
+  rival.is_better_than(own)
+    and (own.is_one_sided
+      or rival.is_confirmed
+      or (rival.collections > 1 and rival.records >= 2 * own.records))
 }

@@ -35,7 +35,7 @@ fn surveyed(sources: [Source], rules: Rules = Rules {}) -> Range {
 }
 
 fn sizes(sources: [Source], rules: Rules = Rules {}) -> List<Size> {
-  surveyed(sources, rules).populations.map(population => population.records)
+  surveyed(sources, rules).populations.map(population => population.evidence.records)
 }
 
 fn madagascar(count: Size) -> List<Position> { disk(-19.0, 47.0, 200.0, count) }
@@ -68,7 +68,7 @@ test "a trail of strays that leads out of a population doesn't change it" (headi
 
 test "a population that spans the date line is one population" {
   [fiji] = surveyed([source(disk(-17.0, 180.0, 300.0, 100))]).populations else panic("not just one")
-  expect fiji.records == 100 and fiji.sum.spread_km().is_near(212.0, 1.0)
+  expect fiji.evidence.records == 100 and fiji.sum.spread_km().is_near(212.0, 1.0)
   expect globe.km_between(fiji.middle, at(-17.0, 180.0).direction()) < 5.0
 }
 
@@ -416,7 +416,7 @@ test "a collection's repeated mistake never becomes a population against better 
     range = surveyed(sources, Rules { min_records })
     expect slips.all(slip => range.population_at(slip) is none)
     expect meant.all(place => range.repairs(place).is_empty())
-    expect range.populations.all(population => population.records >= min_records)
+    expect range.populations.all(population => population.evidence.records >= min_records)
   }
 }
 

@@ -66,8 +66,8 @@ pub fn populations(audit: Audit, edit out: Output) {
 // The summary shows the same cells. Rounding first keeps a middle from printing as -0.000.
 pub fn population_cells(population: Population) -> List<Text> {
   [
-    "{population.records}",
-    "{population.collections}",
+    "{population.evidence.records}",
+    "{population.evidence.collections}",
     population.middle.latitude().round_to(3).to_fixed(3),
     population.middle.longitude().round_to(3).to_fixed(3),
     population.sum.spread_km().to_fixed(0),

@@ -20,7 +20,7 @@ spec fn is_sound(
   records: Cloud,
   reach: Reach,
 ) -> Bool {
-  population.records == core.size
+  population.evidence.records == core.size
     and stand_for(stand_ins, core, records, reach)
     and (every member in core {
       member < records.size and population.encircles(records.direction(member))
