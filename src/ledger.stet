@@ -3,7 +3,8 @@ import ./assess { Assessor, Finding, Status, count_found }
 import ./batch { Batch, start_of }
 import ./globe { Position }
 import ./page { Proposal, RecordId, Remarks }
-import ./range { Population, Repair }
+import ./profile { Profile }
+import ./range { Repair }
 import ./roll { Roll }
 import ./sample { Sample, Specimen, fingerprint }
 import ./span { Span }
@@ -32,7 +33,7 @@ pub data Species {
   first: RecordId = no_record,
   name: List<u8> = [],
   tally: Tally = Tally {},
-  populations: List<Population> = [],
+  populations: List<Profile> = [],
 }
 
 // A record that has repairs, for the summary.
@@ -224,7 +225,7 @@ fn Ledger.count_findings(edit self, sample: Sample, assessed: Assessor) -> Tally
   tally
 }
 
-fn Ledger.add_species(edit self, sample: Sample, tally: Tally, populations: [Population]) {
+fn Ledger.add_species(edit self, sample: Sample, tally: Tally, populations: [Profile]) {
   first = sample.id(0)
   if sample.name.is_empty() {
     @nameless.add(Species { first, tally })
@@ -277,7 +278,7 @@ fn Ledger.add_proposals<E>(
   edit self,
   sample: Sample,
   finding: Finding,
-  populations: [Population],
+  populations: [Profile],
   quote: fn(Size, edit List<u8>) fails E,
 ) {
   proved require finding.record < sample.records.size()
@@ -300,7 +301,7 @@ fn Ledger.add_proposals<E>(
         == proposed(earlier, index) + if index == id.index { finding.repairs[..done] } else { [] }
     }
 
-    km = globe.km_between(repair.position.direction(), populations[repair.population].middle)
+    km = globe.km_between(repair.position.direction(), populations[repair.population].circle.middle)
     remarks.proposals.push(Proposal {
       index: id.index,
       km: u16(km.round().to_int() else panic("no two places are that far apart")),

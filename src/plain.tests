@@ -1,5 +1,6 @@
 // A slow, plain version of the CSV reports, which holds everything and compares every pair. It
 // shares only the program's smallest parts: rows, numbers, directions, cubes and mistakes.
+import ./circle { Circle }
 import ./cloud { Sum }
 import ./degrees
 import ./evidence { Evidence }
@@ -7,14 +8,15 @@ import ./globe { Direction, Position }
 import ./grid { Lattice, Reach }
 import ./layout { Layout }
 import ./mistakes { Mistake }
-import ./range { Population, Repair }
+import ./profile { Profile }
+import ./range { Repair }
 import ./records { Decision }
 import ./rows
 import ./survey { Rules }
 
 pub data Point { position: Position, collection: List<u8>, decision: Decision = :undecided }
 
-pub data Established { population: Population, stand_ins: List<Direction> }
+pub data Established { population: Profile, stand_ins: List<Direction> }
 
 fn Point.direction(self) -> Direction { @position.direction() }
 
@@ -173,10 +175,8 @@ pub fn established(points: [Point], rules: Rules) -> List<Established> {
     is_copy =
       3 * explained >= 2 * core.size or (is_one_sided and 2 * explained_with_small >= core.size)
     if is_copy and not is_small and not has_right(core) { continue }
-    population = Population {
-      middle: sum(core).middle(),
-      sum: sum(core),
-      extent: extent(core),
+    population = Profile {
+      circle: Circle { sum: sum(core), middle: sum(core).middle(), extent: extent(core) },
       evidence: Evidence {
         records: core.size,
         collections: shares(core).size,
@@ -199,7 +199,7 @@ pub fn population_at(range: [Established], position: Position, reach: Reach) -> 
   if not position.is_on_globe() or position.is_placeholder() { return none }
   target = position.direction()
   range.find_where(one => {
-    globe.separation(target, one.population.middle) <= one.population.extent
+    globe.separation(target, one.population.circle.middle) <= one.population.circle.extent
       and one.stand_ins.any(stand_in => globe.separation(stand_in, target) <= reach.separation)
   })
 }
@@ -365,7 +365,7 @@ pub fn reports(input: Str, rules: Rules, decided: Str? = none) -> Map<Text, Text
     records.add("{specimen.cells},{specimen.verdict}\n")
     for repair in specimen.repairs {
       meant = repair.position
-      km = globe.km_between(meant.direction(), range[repair.population].population.middle)
+      km = globe.km_between(meant.direction(), range[repair.population].population.circle.middle)
       repairs_made.add("{specimen.cells},{repair.mistake.name},{degrees.format(meant.latitude)},")
       repairs_made.add(
         "{degrees.format(meant.longitude)},{repair.population + 1},{km.to_fixed(0)}\n"
@@ -377,7 +377,7 @@ pub fn reports(input: Str, rules: Rules, decided: Str? = none) -> Map<Text, Text
     own = specimens.filter(specimen => specimen.species == name)
     species_rows.add("{name_and_counts(name, own)},{range.size}\n")
     for index, one in range {
-      Population { middle, sum: total, extent, evidence } = one.population
+      Profile { circle: Circle { middle, sum: total, extent }, evidence } = one.population
       populations.add("{name_cell(name)},{index + 1},{evidence.records},{evidence.collections},")
       populations.add("{angle_cell(middle.latitude())},{angle_cell(middle.longitude())},")
       populations.add(

@@ -1,30 +1,15 @@
 // A species' established populations, and the repairs that lead into them.
-import ./cloud { Block, Sum, has_direction, has_just, has_lane, lanes }
-import ./evidence { Evidence }
+import ./circle { Circle }
+import ./cloud { Block, has_direction, has_just, has_lane, lanes }
 import ./globe { Direction, Position, Separation }
 import ./grid { Grid, StandIn, Reach }
 import ./mistakes { Mistake, is_retyping }
-
-pub data Population {
-  middle: Direction,
-  sum: Sum,
-  extent: Separation,  // from the middle to the edge
-  evidence: Evidence,
-}
-
-pub inline fn Population.encircles(self, direction: Direction) -> Bool {
-  globe.separation(direction, @middle) <= @extent
-}
-
-// Whether its sum is exactly that of these directions, and its middle is where that points.
-pub spec fn Population.is_centered_on(self, directions: [Direction]) -> Bool {
-  @sum.is_sum_of(directions) and @middle == @sum.middle()
-}
+import ./profile { Profile }
 
 // A population's stand-ins are in `blocks`, from its start to the next one's.
 // Looking at them all is quickest, unless there are very many, and then they're put in `grid` too.
 pub type Range {
-  pub readonly populations: List<Population> = [],
+  pub readonly populations: List<Profile> = [],
   pub readonly reach: Reach,
   blocks: List<Block> = [],
   starts: List<Size> = [0],
@@ -54,7 +39,7 @@ pub spec fn Range.is_within(self, index: Int, position: Position) -> Bool {
 
 pub spec fn Range.holds(self, index: Int, target: Direction) -> Bool {
   0 <= index < @populations.size
-    and @populations[index].encircles(target)
+    and @populations[index].circle.encircles(target)
     and any stand_in in @stand_ins[index] { @reach.spans(stand_in, target) }
 }
 
@@ -81,7 +66,7 @@ pub fn Range.clear(edit self) {
   @grid = none
 }
 
-pub simd fn Range.establish(edit self, population: Population, stand_ins: [Direction]) {
+pub simd fn Range.establish(edit self, population: Profile, stand_ins: [Direction]) {
   claim @populations == old @populations + [population] and @reach == old @reach
   claim @stand_ins == old @stand_ins + [stand_ins]
 
@@ -153,17 +138,19 @@ simd fn Range.population_toward(self, target: Direction) -> Size? {
     }
 
     // The grid may come to any of them first, so it's asked until it has no earlier one.
-    var first = try grid.find(target, index => @populations[index].encircles(target))
+    var first = try grid.find(target, index => @populations[index].circle.encircles(target))
     while first > 0 {
-      first = grid.find(target, index => index < first and @populations[index].encircles(target))
-        else break
+      first = grid.find(
+        target,
+        index => index < first and @populations[index].circle.encircles(target),
+      ) else break
     }
 
     return first
   }
 
   for index, population in @populations {
-    if population.encircles(target) and @is_near_stand_in(index, target) { return index }
+    if population.circle.encircles(target) and @is_near_stand_in(index, target) { return index }
   }
 
   none
@@ -174,7 +161,7 @@ simd fn Range.population_toward(self, target: Direction) -> Size? {
 pub inline fn Range.is_within_any(
   self,
   position: Position,
-  is_wanted: fn(Population) -> Bool,
+  is_wanted: fn(Profile) -> Bool,
 ) -> Bool {
   claim result == any index, population in @populations {
     is_wanted(population) and @is_within(index, position)
@@ -184,7 +171,7 @@ pub inline fn Range.is_within_any(
   target = position.direction()
   if @grid is some(grid) {
     owner = grid.find(target, index => {
-      is_wanted(@populations[index]) and @populations[index].encircles(target)
+      is_wanted(@populations[index]) and @populations[index].circle.encircles(target)
     })
 
     prove every index in 0..@populations.size {
@@ -198,7 +185,9 @@ pub inline fn Range.is_within_any(
   }
 
   for index, population in @populations {
-    if is_wanted(population) and population.encircles(target) and @is_near_stand_in(index, target) {
+    if is_wanted(population)
+        and population.circle.encircles(target)
+        and @is_near_stand_in(index, target) {
       return true
     }
   }
@@ -243,13 +232,14 @@ pub simd fn Range.screen(self, positions: [Position], records: [u32]) -> u8 {
     invariant every lane in 0..lanes {
       every earlier in @populations[..index] {
         has_lane(found, lane)
-          or not (earlier.mirrors(straight.direction(lane))
-            or earlier.mirrors(across.direction(lane)))
+          or not (takes_in_unsigned(earlier.circle, straight.direction(lane))
+            or takes_in_unsigned(earlier.circle, across.direction(lane)))
       }
     }
 
-    middle = without_signs(population.middle)
-    found |= straight.within(middle, population.extent) | across.within(middle, population.extent)
+    middle = without_signs(population.circle.middle)
+    found |= straight.within(middle, population.circle.extent)
+      | across.within(middle, population.circle.extent)
   }
 
   prove every lane, record in records {
@@ -269,14 +259,14 @@ pub spec fn Range.is_beyond_repair(self, typed: Position) -> Bool {
 }
 
 // Whether the circle takes in this direction, once it has lost its signs too.
-spec fn Population.mirrors(self, unsigned: Direction) -> Bool {
-  globe.separation(unsigned, without_signs(@middle)) <= @extent
+spec fn takes_in_unsigned(circle: Circle, unsigned: Direction) -> Bool {
+  globe.separation(unsigned, without_signs(circle.middle)) <= circle.extent
 }
 
 proof fn screening_is_safe(range: Range, typed: Position) {
   claim if every population in range.populations {
-    not population.mirrors(without_signs(typed.counted()))
-      and not population.mirrors(without_signs(typed.swapped().counted()))
+    not takes_in_unsigned(population.circle, without_signs(typed.counted()))
+      and not takes_in_unsigned(population.circle, without_signs(typed.swapped().counted()))
   } {
     range.is_beyond_repair(typed)
   }
@@ -285,15 +275,15 @@ proof fn screening_is_safe(range: Range, typed: Position) {
     every population in range.populations {
       if is_retyping(typed, meant)
           and meant.is_usable()
-          and population.encircles(meant.direction()) {
-        population.mirrors(without_signs(typed.counted()))
-          or population.mirrors(without_signs(typed.swapped().counted()))
+          and population.circle.encircles(meant.direction()) {
+        takes_in_unsigned(population.circle, without_signs(typed.counted()))
+          or takes_in_unsigned(population.circle, without_signs(typed.swapped().counted()))
       }
     }
   } by {
     // So the test as it's typed and the one swapped stand for every mistake.
     retyping_changes_only_signs(typed, meant)
-    dropping_signs_brings_nearer(meant.direction(), population.middle)
+    dropping_signs_brings_nearer(meant.direction(), population.circle.middle)
   }
 }
 
@@ -426,12 +416,15 @@ inline fn undo_each(typed: Position) -> [Position; lanes] {
 inline fn Range.encircled(self, block: Block) -> u8 {
   claim every lane in 0..lanes {
     every population in @populations {
-      if population.encircles(block.direction(lane)) { has_lane(result, lane) }
+      if population.circle.encircles(block.direction(lane)) { has_lane(result, lane) }
     }
   }
 
   if @populations.size > most_populations_scanned { return 0xff }
   var found: u8 = 0
-  for population in @populations { found |= block.within(population.middle, population.extent) }
+  for population in @populations {
+    found |= block.within(population.circle.middle, population.circle.extent)
+  }
+
   found
 }

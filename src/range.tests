@@ -1,13 +1,17 @@
 import random
+import ./cloud { Sum }
+import ./evidence { Evidence }
 import ./helpers { at }
 import ./made_up
 import ./plain
 
 fn Range.add_circle(edit self, middle: Position, radius_km: F64, stand_ins: [Position]) {
-  population = Population {
-    middle: middle.direction(),
-    sum: Sum { x: 0, y: 0, z: 0, count: 10 },
-    extent: globe.separation_of_km(radius_km),
+  population = Profile {
+    circle: Circle {
+      sum: Sum { x: 0, y: 0, z: 0, count: 10 },
+      middle: middle.direction(),
+      extent: globe.separation_of_km(radius_km),
+    },
     evidence: Evidence {
       records: 10,
       collections: 1,

@@ -1,12 +1,14 @@
 // Finds one species' established populations among its records.
-import ./cloud { Cloud, Sum, lanes }
+import ./circle { Circle, pick }
+import ./cloud { Cloud, lanes }
 import ./degrees { per_degree }
 import ./evidence { Evidence, Witnesses, has_right }
 import ./globe { Direction, Position, Separation }
 import ./grid { Kilometers, Reach }
 import ./links { Group, Linker, are_in_a_row, end_of, stand_for }
 import ./mirrors { Mirror, Sides }
-import ./range { Population, Range, most_populations_scanned }
+import ./profile { Profile }
+import ./range { Range, most_populations_scanned }
 import ./records { Records }
 import ./shuffles
 import ./span { Span }
@@ -24,15 +26,12 @@ pub data Rules {
   min_records: MinRecords = default_min_records,
 }
 
-// A population whose records are all from one spot still has some room around it.
-const min_extent_km = 10.0
-
 // Fewer records than this across a line aren't a repeated mistake.
 const min_mirrored_records = 3
 
 // A group of records that's a population unless it's too small, or turns out to be an echo of
 // another. `core` has their indexes, and `stand-ins` is a span of the linker's.
-data Candidate { population: Population, core: List<u32>, stand_ins: Span }
+data Candidate { profile: Profile, core: List<u32>, stand_ins: Span }
 
 // Surveys one species after another, and reuses its memory for each.
 //
@@ -46,7 +45,6 @@ pub type Surveyor {
   pub readonly min_records: MinRecords,
   rivals: Range,  // the populations, and the small groups as if they were populations too
   spared: Separation,
-  min_extent: Separation,
   linker: Linker,
   trimmer: Trimmer = Trimmer.new(),
   records: Cloud = Cloud.new(),
@@ -71,7 +69,6 @@ pub fn Surveyor.new(rules: Rules) -> Surveyor {
     min_records: rules.min_records,
     rivals: Range.new(reach),
     spared: globe.separation_of_km(F64(rules.gap_km) / 2.0),
-    min_extent: globe.separation_of_km(min_extent_km),
     linker: Linker.new(reach),
   }
 }
@@ -107,12 +104,10 @@ pub spec fn Surveyor.has_established(self, positions: [Position]) -> Bool {
           member < positions.size and positions[member].direction() == stand_in
         }
       })
-      and population.is_centered_on(pick(positions.map(position => position.counted()), members))
+      and population.circle.is_centered_on(
+        pick(positions.map(position => position.counted()), members)
+      )
   }
-}
-
-spec fn pick(directions: [Direction], members: [u32]) -> [Direction] {
-  members.map(member => directions.get(member) else globe.center)
 }
 
 // Sets `range` to the populations of these records. One that's wrong, or whose position isn't
@@ -142,7 +137,7 @@ pub fn Surveyor.survey(edit self, species: Records) {
 
   @find_candidates(species)
   @candidates.sort_by(
-    candidate => (candidate.population.evidence.rank(), candidate.population.middle)
+    candidate => (candidate.profile.evidence.rank(), candidate.profile.circle.middle)
   )
   @candidates.reverse()
   @rivals.clear()
@@ -157,13 +152,13 @@ pub fn Surveyor.survey(edit self, species: Records) {
 
     stand_ins = @linker.stand_ins[candidate.stand_ins.start..candidate.stand_ins.end]
     if candidate.core.size < @min_records {
-      @rivals.establish(candidate.population, stand_ins)
+      @rivals.establish(candidate.profile, stand_ins)
       @strays.extend(candidate.core)
     } else if @is_echo(candidate, positions) {
       @strays.extend(candidate.core)
     } else {
-      @rivals.establish(candidate.population, stand_ins)
-      @range.establish(candidate.population, stand_ins)
+      @rivals.establish(candidate.profile, stand_ins)
+      @range.establish(candidate.profile, stand_ins)
       @members = proof_only(@members + [candidate.core])
     }
   }
@@ -361,12 +356,10 @@ fn Surveyor.is_image(edit self, mirror: Mirror, sides: Sides, species: Records) 
   rival = @witnesses.weigh(signed, species)
   if own.is_confirmed or not own.is_one_sided or not rival.is_better_than(own) { return false }
 
-  circle = @encircle(signed)
-  extent = max(circle.extent, @min_extent)
-  inside = unsigned.count(record => {
-    globe.separation(mirror.reflect(species.positions[record]).direction(), circle.middle) <= extent
-  })
-
+  circle = Circle.around(signed, @records, edit @selected).with_min_extent()
+  inside = unsigned.count(
+    record => circle.encircles(mirror.reflect(species.positions[record]).direction())
+  )
   3 * inside >= 2 * unsigned.size
 }
 
@@ -380,14 +373,14 @@ fn Surveyor.trim_group(edit self, take core: List<u32>, stand_ins: Span, species
     @placings(record) == (old self).placings(record) + core.count_of(record)
   }
 
-  circle = @encircle(core)
+  circle = Circle.around(core, @records, edit @selected)
   edge = @trimmer.edge(@selected, circle.middle, circle.extent, @spared)
     else return @propose(core, circle, stand_ins, species)
 
   (near, distant) = split_at(edge, core, @selected)
   if @can_matter(distant, species) { @pending.push(distant) } else { @strays.extend(distant) }
   if not @can_matter(near, species) { return @strays.extend(near) }
-  trimmed = @encircle(near)
+  trimmed = Circle.around(near, @records, edit @selected)
   thinned = @linker.thin(@selected)
   prove every candidate in @candidates {
     candidate.stand_ins.of(@linker.stand_ins) == candidate.stand_ins.of(old @linker.stand_ins)
@@ -411,29 +404,8 @@ fn Surveyor.propose(
     @placings(record) == (old self).placings(record) + core.count_of(record)
   }
 
-  population = Population {
-    middle: circle.middle,
-    sum: circle.sum,
-    extent: max(circle.extent, @min_extent),
-    evidence: @witnesses.weigh(core, species),
-  }
-
-  @candidates.push(Candidate { population, core, stand_ins })
-}
-
-data Circle { sum: Sum, middle: Direction, extent: Separation }
-
-// Leaves the records' directions in `selected`.
-inline fn Surveyor.encircle(edit self, core: [u32]) -> Circle {
-  proved require core.size < 1 << 32 and every member in core { member < @records.size }
-  claim result.is_around(core, @records) and @selected.size == core.size
-  claim every at, member in core { @selected.direction(at) == @records.direction(member) }
-
-  @selected.select(@records, core)
-  prove @selected.directions() == pick(@records.directions(), core)
-  sum = @selected.sum()
-  middle = sum.middle()
-  Circle { sum, middle, extent: @selected.farthest(middle) }
+  profile = Profile { circle: circle.with_min_extent(), evidence: @witnesses.weigh(core, species) }
+  @candidates.push(Candidate { profile, core, stand_ins })
 }
 
 // Returns the records that aren't distant, and those that are. Both kinds keep their order.
@@ -462,23 +434,23 @@ fn split_at(edge: Edge, records: [u32], directions: Cloud) -> (List<u32>, List<u
 // it's one-sided, half is enough, and small groups count too. `range` and `rivals` have all those
 // that might outweigh it, since the better supported come first.
 fn Surveyor.is_echo(self, candidate: Candidate, positions: [Position]) -> Bool {
-  claim not (result and candidate.population.evidence.is_confirmed)
+  claim not (result and candidate.profile.evidence.is_confirmed)
 
-  if candidate.population.evidence.is_confirmed { return false }
+  if candidate.profile.evidence.is_confirmed { return false }
   size = candidate.core.size
-  (candidate.population.evidence.is_one_sided
+  (candidate.profile.evidence.is_one_sided
       and explains(@rivals, size.ceil_div(2), candidate, positions))
     or explains(@range, (2 * size).ceil_div(3), candidate, positions)
 }
 
 // Whether this many of the candidate's records can be repaired into populations that outweigh it.
 fn explains(range: Range, needed: Int, candidate: Candidate, positions: [Position]) -> Bool {
-  proved require not candidate.population.evidence.is_confirmed
+  proved require not candidate.profile.evidence.is_confirmed
 
   // This often settles it, but asking it of a long list for every candidate would be quadratic.
   if range.populations.size <= most_populations_scanned
       and not range.populations.any(
-        population => outweighs(population.evidence, candidate.population.evidence)
+        population => outweighs(population.evidence, candidate.profile.evidence)
       ) {
     return false
   }
@@ -492,7 +464,7 @@ fn explains(range: Range, needed: Int, candidate: Candidate, positions: [Positio
       explained += Int(repairs.any(repair => {
         range.is_within_any(
           repair.position,
-          population => outweighs(population.evidence, candidate.population.evidence),
+          population => outweighs(population.evidence, candidate.profile.evidence),
         )
       }))
     }

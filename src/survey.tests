@@ -68,8 +68,8 @@ test "a trail of strays that leads out of a population doesn't change it" (headi
 
 test "a population that spans the date line is one population" {
   [fiji] = surveyed([source(disk(-17.0, 180.0, 300.0, 100))]).populations else panic("not just one")
-  expect fiji.evidence.records == 100 and fiji.sum.spread_km().is_near(212.0, 1.0)
-  expect globe.km_between(fiji.middle, at(-17.0, 180.0).direction()) < 5.0
+  expect fiji.evidence.records == 100 and fiji.circle.sum.spread_km().is_near(212.0, 1.0)
+  expect globe.km_between(fiji.circle.middle, at(-17.0, 180.0).direction()) < 5.0
 }
 
 test "a population spans the date line at any latitude, however little is on one side" (
@@ -149,7 +149,7 @@ test "a station's mirror image isn't a population, whatever else is found in its
     sources.push(source(List.filled(30, place), List.filled_by(15, i => u32(40 + i))))
   }
 
-  expect surveyed(sources).populations.all(population => population.middle.latitude() < 0.0)
+  expect surveyed(sources).populations.all(population => population.circle.middle.latitude() < 0.0)
 }
 
 test "a repeated mistake near the equator isn't a population, though it's linked to the real one" {

@@ -7,7 +7,7 @@ import ./mistakes { Mistake }
 import ./output { Output }
 import ./page { Page, Proposal }
 import ./quoting
-import ./range { Population }
+import ./profile { Profile }
 import ./rows
 import ./tally { Tally, Threshold }
 
@@ -64,14 +64,14 @@ pub fn populations(audit: Audit, edit out: Output) {
 }
 
 // The summary shows the same cells. Rounding first keeps a middle from printing as -0.000.
-pub fn population_cells(population: Population) -> List<Text> {
+pub fn population_cells(population: Profile) -> List<Text> {
   [
     "{population.evidence.records}",
     "{population.evidence.collections}",
-    population.middle.latitude().round_to(3).to_fixed(3),
-    population.middle.longitude().round_to(3).to_fixed(3),
-    population.sum.spread_km().to_fixed(0),
-    globe.km_of_separation(F64(population.extent)).to_fixed(0),
+    population.circle.middle.latitude().round_to(3).to_fixed(3),
+    population.circle.middle.longitude().round_to(3).to_fixed(3),
+    population.circle.sum.spread_km().to_fixed(0),
+    globe.km_of_separation(F64(population.circle.extent)).to_fixed(0),
   ]
 }
 

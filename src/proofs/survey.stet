@@ -1,7 +1,7 @@
 // The lemmas about the survey, and the words that only those and its helpers use.
 part of survey
 
-// A record that's not among the strays is within a population.
+// A record that's not among the strays is within a profile.
 pub proof fn strays_are_all_that_is_left(surveyor: Surveyor, positions: [Position], record: Int) {
   require surveyor.is_survey_of(positions), 0 <= record < positions.size <= 1 << 32
   claim surveyor.strays.count_of(u32(record)) <= 1
@@ -14,18 +14,15 @@ pub proof fn strays_are_all_that_is_left(surveyor: Surveyor, positions: [Positio
 
 // What `has_established` says of one population, in terms of the cloud.
 spec fn is_sound(
-  population: Population,
+  profile: Profile,
   core: [u32],
   stand_ins: [Direction],
   records: Cloud,
   reach: Reach,
 ) -> Bool {
-  population.evidence.records == core.size
+  profile.evidence.records == core.size
     and stand_for(stand_ins, core, records, reach)
-    and (every member in core {
-      member < records.size and population.encircles(records.direction(member))
-    })
-    and population.is_centered_on(pick(records.directions(), core))
+    and profile.circle.is_around(core, records)
 }
 
 spec fn Surveyor.has_sound_populations(self) -> Bool {
@@ -48,7 +45,7 @@ spec fn Surveyor.has_sound_candidates(self) -> Bool {
 spec fn Surveyor.is_sound_candidate(self, candidate: Candidate) -> Bool {
   candidate.stand_ins.start <= candidate.stand_ins.end <= @linker.stand_ins.size
     and is_sound(
-      candidate.population,
+      candidate.profile,
       candidate.core,
       candidate.stand_ins.of(@linker.stand_ins),
       @records,
@@ -80,13 +77,5 @@ spec fn Surveyor.is_group(self, group: Group, count: Int) -> Bool {
         @records,
         @range.reach,
       )
-    }
-}
-
-spec fn Circle.is_around(self, core: [u32], records: Cloud) -> Bool {
-  @sum.is_sum_of(pick(records.directions(), core))
-    and @middle == @sum.middle()
-    and every member in core {
-      member < records.size and globe.separation(records.direction(member), @middle) <= @extent
     }
 }
