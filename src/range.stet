@@ -129,31 +129,14 @@ simd fn Range.population_toward(self, target: Direction) -> Size? {
   claim if result is some(index) { @holds(index, target) }
   claim every index in 0..(result else @populations.size) { not @holds(index, target) }
 
-  if @grid is some(grid) {
-    prove every index in 0..@populations.size {
-      every stand_in in @stand_ins[index] {
-        grid.has_near(StandIn { direction: stand_in, owner: index }, target)
-          == @reach.spans(stand_in, target)
-      }
-    }
+  var first = try @search(target, _ => true)
 
-    // The grid may come to any of them first, so it's asked until it has no earlier one.
-    var first = try grid.find(target, index => @populations[index].circle.encircles(target))
-    while first > 0 {
-      first = grid.find(
-        target,
-        index => index < first and @populations[index].circle.encircles(target),
-      ) else break
-    }
-
-    return first
+  // The grid may come to any of them first, so it's asked until it has no earlier one.
+  while @grid is not none and first > 0 {
+    first = @search(target, index => index < first) else break
   }
 
-  for index, population in @populations {
-    if population.circle.encircles(target) and @is_near_stand_in(index, target) { return index }
-  }
-
-  none
+  first
 }
 
 // Returns whether a position lies within a population that's wanted. Where populations overlap,
@@ -167,13 +150,21 @@ pub inline fn Range.is_within_any(
     is_wanted(population) and @is_within(index, position)
   }
 
-  if not position.is_usable() { return false }
-  target = position.direction()
-  if @grid is some(grid) {
-    owner = grid.find(target, index => {
-      is_wanted(@populations[index]) and @populations[index].circle.encircles(target)
-    })
+  position.is_usable()
+    and @search(position.direction(), index => is_wanted(@populations[index])) is not none
+}
 
+// Returns the index of some wanted population that holds the target. Without a grid, it's the
+// first.
+inline fn Range.search(self, target: Direction, is_wanted: fn(Size) -> Bool) -> Size? {
+  claim if result is some(index) { @holds(index, target) and is_wanted(index) }
+  claim if result is none or @grid is none {
+    every index in 0..(result else @populations.size) {
+      not (is_wanted(index) and @holds(index, target))
+    }
+  }
+
+  if @grid is some(grid) {
     prove every index in 0..@populations.size {
       every stand_in in @stand_ins[index] {
         grid.has_near(StandIn { direction: stand_in, owner: index }, target)
@@ -181,18 +172,20 @@ pub inline fn Range.is_within_any(
       }
     }
 
-    return owner is not none
+    return grid.find(target, index => {
+      is_wanted(index) and @populations[index].circle.encircles(target)
+    })
   }
 
   for index, population in @populations {
-    if is_wanted(population)
+    if is_wanted(index)
         and population.circle.encircles(target)
         and @is_near_stand_in(index, target) {
-      return true
+      return index
     }
   }
 
-  false
+  none
 }
 
 inline fn Range.is_near_stand_in(self, index: Size, target: Direction) -> Bool {
