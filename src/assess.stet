@@ -78,7 +78,7 @@ pub spec fn Finding.is_right(self, species: Records, has_name: Bool, range: Rang
       :undecided => not range.takes_in(species.positions[@record])
         and range.are_repairs(@repairs, species.positions[@record])
       :right => @repairs.is_empty()
-      :wrong => range.are_moves(@repairs, species.positions[@record])
+      :wrong => range.are_repairs_that_move(@repairs, species.positions[@record])
     }
 }
 
@@ -297,7 +297,7 @@ fn judge_decided(species: Records, range: Range, edit findings: List<Finding>) {
       :wrong => findings.push(Finding {
         record: u32(record),
         verdict: :reviewed_wrong,
-        repairs: range.moves(typed),
+        repairs: range.repairs_that_move(typed),
       })
     }
   }
@@ -419,7 +419,7 @@ fn look_closer(suspects: [u32], positions: [Position], range: Range, edit findin
       findings.push(Finding {
         record,
         verdict: if typed.is_on_globe() { :outlier } else { :off_globe },
-        repairs: if is_possible { range.ways_in(typed) } else { [] },
+        repairs: if is_possible { range.repairs(typed) } else { [] },
       })
     }
   }

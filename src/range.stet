@@ -141,11 +141,7 @@ simd fn Range.population_toward(self, target: Direction) -> Size? {
 
 // Returns whether a position lies within a population that's wanted. Where populations overlap,
 // that needn't be the one that `population_at` names.
-pub inline fn Range.is_within_any(
-  self,
-  position: Position,
-  is_wanted: fn(Profile) -> Bool,
-) -> Bool {
+inline fn Range.is_within_any(self, position: Position, is_wanted: fn(Profile) -> Bool) -> Bool {
   claim result == any index, population in @populations {
     is_wanted(population) and @is_within(index, position)
   }
@@ -327,35 +323,8 @@ pub spec fn Range.is_repair(self, repair: Repair, typed: Position) -> Bool {
 }
 
 // Returns each place in a population that a typing mistake could have turned into this position,
-// simplest mistake first. A position that's already in a population needs no repair.
-pub fn Range.repairs(self, typed: Position) -> List<Repair> {
-  claim if @takes_in(typed) { result.is_empty() } else { @are_repairs(result, typed) }
-
-  if @population_at(typed) is none { @ways_in(typed) } else { [] }
-}
-
-// Whether these are a wrong record's repairs: the usual ones, but for any that wouldn't move it.
-pub spec fn Range.are_moves(self, repairs: [Repair], typed: Position) -> Bool {
-  (every repair in repairs {
-    @is_repair(repair, typed) and not repair.position.is_same_place(typed)
-  })
-    and repairs.all_distinct(repair => repair.position)
-    and every meant: Position {
-      if is_retyping(typed, meant) and not meant.is_same_place(typed) and @takes_in(meant) {
-        any repair in repairs { repair.position == meant }
-      }
-    }
-}
-
-// Returns the repairs for a position that's known to be wrong, even if it's in a population.
-pub fn Range.moves(self, typed: Position) -> List<Repair> {
-  claim @are_moves(result, typed)
-
-  @ways_in(typed).filter(repair => not repair.position.is_same_place(typed))
-}
-
-// Returns the repairs for a position, without asking whether it needs any.
-pub simd fn Range.ways_in(self, typed: Position) -> List<Repair> {
+// simplest mistake first. It doesn't ask whether the position needs a repair.
+pub simd fn Range.repairs(self, typed: Position) -> List<Repair> {
   claim @are_repairs(result, typed)
 
   tries = undo_each(typed)
@@ -382,6 +351,34 @@ pub simd fn Range.ways_in(self, typed: Position) -> List<Repair> {
   }
 
   repairs
+}
+
+// Whether these are a wrong record's repairs: the usual ones, but for any that wouldn't move it.
+pub spec fn Range.are_repairs_that_move(self, repairs: [Repair], typed: Position) -> Bool {
+  (every repair in repairs {
+    @is_repair(repair, typed) and not repair.position.is_same_place(typed)
+  })
+    and repairs.all_distinct(repair => repair.position)
+    and every meant: Position {
+      if is_retyping(typed, meant) and not meant.is_same_place(typed) and @takes_in(meant) {
+        any repair in repairs { repair.position == meant }
+      }
+    }
+}
+
+// Returns the repairs for a position that's known to be wrong, even if it's in a population.
+pub fn Range.repairs_that_move(self, typed: Position) -> List<Repair> {
+  claim @are_repairs_that_move(result, typed)
+
+  @repairs(typed).filter(repair => not repair.position.is_same_place(typed))
+}
+
+// Whether a position is in no population, and has a repair that lands within one that's wanted.
+pub inline fn Range.can_repair_into(self, typed: Position, is_wanted: fn(Profile) -> Bool) -> Bool {
+  claim if @takes_in(typed) { not result }
+
+  @population_at(typed) is none
+    and @repairs(typed).any(repair => @is_within_any(repair.position, is_wanted))
 }
 
 // Each lane undoes one mistake, or is left as it was typed.

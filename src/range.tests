@@ -71,8 +71,9 @@ test "where two populations hold a repair, the first is named, wherever their st
   expect range.repairs(at(20.0, 47.0)).map(repair => repair.population) == [0]
 }
 
-test "a record in one population isn't moved to another" {
-  expect range_around([at(-20.0, 47.0), at(20.0, 47.0)]).repairs(at(20.0, 47.0)).is_empty()
+test "a record in one population doesn't count as repairable into another" {
+  range = range_around([at(-20.0, 47.0), at(20.0, 47.0)])
+  expect not range.can_repair_into(at(20.0, 47.0), _ => true)
 }
 
 test "a repair can land on the far side of the date line" {
@@ -83,6 +84,13 @@ test "a repair can land on the far side of the date line" {
 test "neither 0, 0 nor a latitude beyond a pole is in a population" {
   range = range_around([at(0.1, 0.1), at(89.9, 0.0)])
   expect range.population_at(each(at(0.0, 0.0), at(90.1, 0.0))) is none
+}
+
+pub fn check_repairs(range: Range, model: [plain.Established], typed: Position) {
+  expected = plain.repairs(model, typed, range.reach)
+  expect range.population_at(typed) == plain.population_at(model, typed, range.reach)
+  expect range.can_repair_into(typed, _ => true) == not expected.is_empty()
+  if range.population_at(typed) is none { expect range.repairs(typed) == expected }
 }
 
 // With over 32 populations, a range uses its grid.
@@ -100,8 +108,7 @@ test "overlapping populations give the plain version's answers" (seed: u32, coun
 
   for place in places.first_items(30) {
     typed = if rng.below(2) == 0 { place } else { place.swapped() }
-    expect range.population_at(typed) == plain.population_at(model, typed, range.reach)
-    expect range.repairs(typed) == plain.repairs(model, typed, range.reach)
+    check_repairs(range, model, typed)
     if range.screen([typed], [0]) == 0 {
       expect range.population_at(typed) is none and range.repairs(typed).is_empty()
     }

@@ -459,14 +459,11 @@ fn explains(range: Range, needed: Int, candidate: Candidate, positions: [Positio
   for records in candidate.core.chunks(lanes) {
     var possible = range.screen(positions, records)
     while possible != 0 {
-      repairs = range.repairs(positions[records[possible.trailing_zeros()]])
+      typed = positions[records[possible.trailing_zeros()]]
       possible &= possible - 1
-      explained += Int(repairs.any(repair => {
-        range.is_within_any(
-          repair.position,
-          population => outweighs(population.evidence, candidate.profile.evidence),
-        )
-      }))
+      explained += Int(
+        range.can_repair_into(typed, rival => outweighs(rival.evidence, candidate.profile.evidence))
+      )
     }
 
     unseen -= records.size

@@ -3,6 +3,7 @@ import ./helpers { at, disk, plot }
 import ./made_up
 import ./mistakes { Mistake }
 import ./plain
+import ./range { check_repairs }
 import ./records { Decision }
 
 // Some records, which are dealt out in turn to the collections with these numbers.
@@ -179,6 +180,7 @@ test "a collection's lost signs never change a population that keeps clear of th
   range = surveyed([source(truth), source(slips, [9])])
   expect range.populations == surveyed([source(truth)]).populations
   for i, slip in slips {
+    expect range.population_at(slip) is none
     expect range.repairs(slip).any(repair => repair.position == truth[i % truth.size])
   }
 }
@@ -256,9 +258,7 @@ test "near the equator and the prime meridian, the populations are the plain ver
     model = plain.established(points.filter(point => point.position.is_usable()), rules)
     range = surveyed(sources, rules)
     expect range.populations == model.map(one => one.population)
-    for typed in positions {
-      expect range.repairs(typed) == plain.repairs(model, typed, range.reach)
-    }
+    for typed in positions { check_repairs(range, model, typed) }
   }
 }
 
@@ -415,7 +415,7 @@ test "a collection's repeated mistake never becomes a population against better 
 
     range = surveyed(sources, Rules { min_records })
     expect slips.all(slip => range.population_at(slip) is none)
-    expect meant.all(place => range.repairs(place).is_empty())
+    expect meant.all(place => not range.can_repair_into(place, _ => true))
     expect range.populations.all(population => population.evidence.records >= min_records)
   }
 }
