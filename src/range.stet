@@ -47,7 +47,7 @@ pub spec fn Range.takes_in(self, position: Position) -> Bool {
   any index in 0..@populations.size { @is_within(index, position) }
 }
 
-pub const most_populations_scanned = 32
+const most_populations_scanned = 32
 const most_stand_ins_scanned = 4096
 
 pub fn Range.new(reach: Reach) -> Range {
@@ -66,7 +66,7 @@ pub fn Range.clear(edit self) {
   @grid = none
 }
 
-pub simd fn Range.establish(edit self, population: Profile, stand_ins: [Direction]) {
+pub simd fn Range.add(edit self, population: Profile, stand_ins: [Direction]) {
   claim @populations == old @populations + [population] and @reach == old @reach
   claim @stand_ins == old @stand_ins + [stand_ins]
 
@@ -116,6 +116,12 @@ fn add_blocks(edit grid: Grid, blocks: [Block], owner: Size) {
       grid.add(StandIn { direction: block.direction(lane), owner })
     }
   }
+}
+
+// Returns false only if no population is wanted. A long list isn't looked through, since asking
+// that for every group would be quadratic.
+pub inline fn Range.may_have(self, is_wanted: fn(Profile) -> Bool) -> Bool {
+  @populations.size > most_populations_scanned or @populations.any(is_wanted)
 }
 
 // Returns the index of the first population that this position lies within.

@@ -21,7 +21,7 @@ fn Range.add_circle(edit self, middle: Position, radius_km: F64, stand_ins: [Pos
     },
   }
 
-  @establish(population, stand_ins.map(stand_in => stand_in.direction()))
+  @add(population, stand_ins.map(stand_in => stand_in.direction()))
 }
 
 fn range_around(middles: [Position]) -> Range {

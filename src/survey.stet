@@ -1,14 +1,15 @@
 // Finds one species' established populations among its records.
 import ./circle { Circle, pick }
-import ./cloud { Cloud, lanes }
+import ./cloud { Cloud }
+import ./copies { Rivals, Suspect }
 import ./degrees { per_degree }
-import ./evidence { Evidence, Witnesses, has_right }
+import ./evidence { Witnesses, has_right }
 import ./globe { Direction, Position, Separation }
 import ./grid { Kilometers, Reach }
 import ./links { Group, Linker, are_in_a_row, end_of, stand_for }
 import ./mirrors { Mirror, Sides }
 import ./profile { Profile }
-import ./range { Range, most_populations_scanned }
+import ./range { Range }
 import ./records { Records }
 import ./shuffles
 import ./span { Span }
@@ -29,7 +30,7 @@ pub data Rules {
 // Fewer records than this across a line aren't a repeated mistake.
 const min_mirrored_records = 3
 
-// A group of records that's a population unless it's too small, or turns out to be an echo of
+// A group of records that's a population unless it's too small, or turns out to be a copy of
 // another. `core` has their indexes, and `stand-ins` is a span of the linker's.
 data Candidate { profile: Profile, core: List<u32>, stand_ins: Span }
 
@@ -43,7 +44,7 @@ pub type Surveyor {
   pub readonly members: ProofOnly<List<List<u32>>> = proof_only([]),  // the others, by population
   set_aside: ProofOnly<List<u32>> = proof_only([]),  // the strays that are a mirror image
   pub readonly min_records: MinRecords,
-  rivals: Range,  // the populations, and the small groups as if they were populations too
+  rivals: Rivals,
   spared: Separation,
   linker: Linker,
   trimmer: Trimmer = Trimmer.new(),
@@ -67,7 +68,7 @@ pub fn Surveyor.new(rules: Rules) -> Surveyor {
   Surveyor {
     range: Range.new(reach),
     min_records: rules.min_records,
-    rivals: Range.new(reach),
+    rivals: Rivals.new(reach),
     spared: globe.separation_of_km(F64(rules.gap_km) / 2.0),
     linker: Linker.new(reach),
   }
@@ -151,14 +152,15 @@ pub fn Surveyor.survey(edit self, species: Records) {
     }
 
     stand_ins = @linker.stand_ins[candidate.stand_ins.start..candidate.stand_ins.end]
+    suspect = Suspect { evidence: candidate.profile.evidence, records: candidate.core, positions }
     if candidate.core.size < @min_records {
-      @rivals.establish(candidate.profile, stand_ins)
+      @rivals.add(candidate.profile, stand_ins)
       @strays.extend(candidate.core)
-    } else if @is_echo(candidate, positions) {
+    } else if suspect.is_copy(@range, @rivals) {
       @strays.extend(candidate.core)
     } else {
-      @rivals.establish(candidate.profile, stand_ins)
-      @range.establish(candidate.profile, stand_ins)
+      @rivals.add(candidate.profile, stand_ins)
+      @range.add(candidate.profile, stand_ins)
       @members = proof_only(@members + [candidate.core])
     }
   }
@@ -427,58 +429,4 @@ fn split_at(edge: Edge, records: [u32], directions: Cloud) -> (List<u32>, List<u
   }
 
   (near, distant)
-}
-
-// A mistake that's made often enough builds a mirror image of a real population. A candidate is
-// such an echo if two thirds of its records can be repaired into populations that outweigh it. If
-// it's one-sided, half is enough, and small groups count too. `range` and `rivals` have all those
-// that might outweigh it, since the better supported come first.
-fn Surveyor.is_echo(self, candidate: Candidate, positions: [Position]) -> Bool {
-  claim not (result and candidate.profile.evidence.is_confirmed)
-
-  if candidate.profile.evidence.is_confirmed { return false }
-  size = candidate.core.size
-  (candidate.profile.evidence.is_one_sided
-      and explains(@rivals, size.ceil_div(2), candidate, positions))
-    or explains(@range, (2 * size).ceil_div(3), candidate, positions)
-}
-
-// Whether this many of the candidate's records can be repaired into populations that outweigh it.
-fn explains(range: Range, needed: Int, candidate: Candidate, positions: [Position]) -> Bool {
-  proved require not candidate.profile.evidence.is_confirmed
-
-  // This often settles it, but asking it of a long list for every candidate would be quadratic.
-  if range.populations.size <= most_populations_scanned
-      and not range.populations.any(
-        population => outweighs(population.evidence, candidate.profile.evidence)
-      ) {
-    return false
-  }
-
-  var explained = 0, unseen = candidate.core.size
-  for records in candidate.core.chunks(lanes) {
-    var possible = range.screen(positions, records)
-    while possible != 0 {
-      typed = positions[records[possible.trailing_zeros()]]
-      possible &= possible - 1
-      explained += Int(
-        range.can_repair_into(typed, rival => outweighs(rival.evidence, candidate.profile.evidence))
-      )
-    }
-
-    unseen -= records.size
-    if explained >= needed or explained + unseen < needed { break }
-  }
-
-  explained >= needed
-}
-
-// Only a better supported population can overrule a candidate, and even those can be mirrored by a
-// real one. So unless a candidate is one-sided, with three quarters of its records from one
-// collection, it also takes a right record, or else several collections and twice the records.
-fn outweighs(rival: Evidence, own: Evidence) -> Bool {
-  rival.is_better_than(own)
-    and (own.is_one_sided
-      or rival.is_confirmed
-      or (rival.collections > 1 and rival.records >= 2 * own.records))
 }
