@@ -27,9 +27,6 @@ pub data Rules {
   min_records: MinRecords = default_min_records,
 }
 
-// Fewer records than this across a line aren't a repeated mistake.
-const min_mirrored_records = 3
-
 // A group of records that's a population unless it's too small, or turns out to be a copy of
 // another. `core` has their indexes, and `stand-ins` is a span of the linker's.
 data Candidate { profile: Profile, core: List<u32>, stand_ins: Span }
@@ -292,7 +289,6 @@ fn Surveyor.can_matter(self, records: [u32], species: Records) -> Bool {
     or has_right(records, species)
 }
 
-// Near a line, a repeated lost sign is linked to the true records, and too close to be trimmed.
 // Returns the stand-ins of what remains.
 fn Surveyor.set_aside_images(
   edit self,
@@ -341,28 +337,14 @@ fn Surveyor.set_aside_image(edit self, mirror: Mirror, edit core: List<u32>, spe
   }
 
   sides = mirror.split(core, species.positions) else return
-  if not @is_image(mirror, sides, species) { return }
+  is_image = mirror.is_image(sides, species, @min_records, edit @witnesses, () => {
+    Circle.around(sides.signed, @records, edit @selected)
+  })
+
+  if not is_image { return }
   @strays.extend(sides.unsigned)
   @set_aside = proof_only(@set_aside + sides.unsigned)
   core = sides.signed
-}
-
-// Whether the records without a sign are mostly one collection's copy of the better supported rest.
-fn Surveyor.is_image(edit self, mirror: Mirror, sides: Sides, species: Records) -> Bool {
-  proved require sides.signed.size < 1 << 32
-    and every member in sides.signed { member < @records.size }
-
-  Sides { signed, unsigned } = sides
-  if unsigned.size < min_mirrored_records or signed.size < @min_records { return false }
-  own = @witnesses.weigh(unsigned, species)
-  rival = @witnesses.weigh(signed, species)
-  if own.is_confirmed or not own.is_one_sided or not rival.is_better_than(own) { return false }
-
-  circle = Circle.around(signed, @records, edit @selected).with_min_extent()
-  inside = unsigned.count(
-    record => circle.encircles(mirror.reflect(species.positions[record]).direction())
-  )
-  3 * inside >= 2 * unsigned.size
 }
 
 fn Surveyor.trim_group(edit self, take core: List<u32>, stand_ins: Span, species: Records) {
