@@ -11,6 +11,27 @@ const recentering_rounds = 3
 // A record is distant if its separation from `middle` is over `limit`.
 pub data Edge { middle: Direction, limit: Separation }
 
+// Returns the records that aren't distant, and those that are. Both kinds keep their order.
+pub fn Edge.split(self, records: [u32], directions: Cloud) -> (List<u32>, List<u32>) {
+  claim every record: u32 {
+    result.0.count_of(record) + result.1.count_of(record) == records.count_of(record)
+  }
+
+  claim result.0.size <= records.size and every record in result.0 { records.has(record) }
+
+  var near = List<u32>(), distant = List<u32>()
+  near.reserve(records.size)
+  for at, record in records {
+    if globe.separation(directions.direction(at), @middle) > @limit {
+      distant.push(record)
+    } else {
+      near.push(record)
+    }
+  }
+
+  (near, distant)
+}
+
 // `rows` has a separation for each of the `size` directions that were last measured.
 pub type Trimmer {
   rows: List<[Separation; lanes]> = [],
