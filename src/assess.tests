@@ -2,7 +2,7 @@ import random
 import ./batch { Batch, Tools }
 import ./grid
 import ./helpers { at, disk, haversine_km, header, lines }
-import ./layout { Layout }
+import ./layout { layout_of }
 import ./made_up
 import ./names { CollectionNames, Names }
 import ./plain
@@ -15,8 +15,8 @@ data Audited { verdicts: List<Verdict>, findings: List<Finding> = [], population
 
 // Each species' records have to be together.
 fn audited(text: Str) -> Audited {
-  var parsed = Batch.new(Layout.of(header)), assessor = Assessor.new(Rules {})
-  var tools = Tools.new(Layout.of(header))
+  var parsed = Batch.new(layout_of(header)), assessor = Assessor.new(Rules {})
+  var tools = Tools.new(layout_of(header))
   parsed.parse(edit tools, text, text.size)
   var audit = Audited { verdicts: List.filled(parsed.records.size(), Verdict.within) }
   for run in parsed.runs {

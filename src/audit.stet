@@ -4,7 +4,8 @@ import io
 import ./decisions { Decisions }
 import ./desk { Desks, Office, at_desk }
 import ./grouped { Scattered, Seams, Stitcher }
-import ./layout { Layout, read_header }
+import ./headers { Header }
+import ./layout { Layout }
 import ./ledger { Example, Holder, Ledger, Report, Species }
 import ./names { CollectionNames, Names, SpeciesNames }
 import ./page { Page, RecordId }
@@ -50,7 +51,7 @@ pub fn Audit.line(self, id: RecordId) -> Int { @pages[id.page].line(id.index) }
 
 // Reads a stream in order.
 pub fn Audit.of_stream(take reader: io.Reader, request: Request) -> Audit {
-  layout = Layout.of(read_header(edit reader))
+  layout = Layout.of(Header.read(edit reader))
   with Desks = office(layout, request, is_file: false),
       CollectionNames = copy request.decisions.collections,
       SpeciesNames = Names.new() {
@@ -96,7 +97,7 @@ fn read_file(file: io.File, request: Request) -> Audit {
   size = reader.size() else 0
   if size <= request.piece_bytes { return Audit.of_stream(reader, request) }
 
-  layout = Layout.of(read_header(edit reader))
+  layout = Layout.of(Header.read(edit reader))
   cutter = Cutter.new(layout, request.piece_bytes, reader.position(), size)
   (read_grouped(file, cutter, layout, request) catch Scattered(_) {
     read_shelved(file, cutter, layout, request)

@@ -1,11 +1,12 @@
+import ./layout { layout_of }
 import ./helpers { at, header }
 import ./names { Names }
 
 with CollectionNames = Names.new()
 
 fn batch_of(text: Str) -> Batch {
-  var batch = Batch.new(Layout.of(header))
-  var tools = Tools.new(Layout.of(header))
+  var batch = Batch.new(layout_of(header))
+  var tools = Tools.new(layout_of(header))
   batch.parse(edit tools, text, text.size)
   batch
 }

@@ -4,7 +4,8 @@ import cores
 import io
 import ./batch { place_of, with_name }
 import ./decisions { Decisions, Entry, Subject }
-import ./layout { BadHeader, Layout }
+import ./headers { BadHeader, Header }
+import ./layout { Layout }
 import ./pieces { Piece, Stream }
 import ./records { Decision }
 import ./rows { BadQuote, QuoteFault, Row }
@@ -49,25 +50,30 @@ pub fn read(file: io.File, piece_bytes: Size) -> Decisions {
 }
 
 // An archive's layout, and the column of the decisions.
-data Header { layout: Layout, decision: Size }
+data Columns { layout: Layout, decision: Size }
 
-fn Header.of(row: [u8]) -> Header {
-  (Header { layout: Layout.of(row), decision: layout.decision_column(row) }) catch e {
-    fail match e {
-      BadHeader(fault) => BadLine { line: 1, fault: :header(fault) }
-      BadQuote(bad) => BadLine { line: bad.line, fault: :quote(bad.fault) }
+fn Columns.of(header: Header) -> Columns {
+  Columns { layout: Layout.of(header), decision: header.column(:decision) }
+}
+
+fn Columns.read(edit reader: io.Reader) -> Columns {
+  Columns.of(Header.read(edit reader)) catch e {
+    match e {
+      BadHeader(fault) => fail BadLine { line: 1, fault: :header(fault) }
+      BadQuote(bad) => fail BadLine { line: bad.line, fault: :quote(bad.fault) }
+      io.Error(reason) => fail reason
     }
   }
 }
 
 fn read_once(take reader: io.Reader, piece_bytes: Size) -> Decisions {
-  header = Header.of(layout.read_header(edit reader))
+  columns = Columns.read(edit reader)
   (decided, _) = cores.fold_stream(
-    Stream.new(reader, header.layout, piece_bytes),
+    Stream.new(reader, columns.layout, piece_bytes),
     Stream.next,
     :in_order,
     Decisions.new(),
-    piece => Excerpt.of(piece, header),
+    piece => Excerpt.of(piece, columns),
     add_excerpt,
   )
 
@@ -78,13 +84,13 @@ fn read_once(take reader: io.Reader, piece_bytes: Size) -> Decisions {
 // rows before it may contradict an earlier piece.
 data Excerpt { entries: List<(Entry, Subject?)> = [], bad_line: BadLine? = none }
 
-fn Excerpt.of(piece: Piece, header: Header) -> Excerpt {
+fn Excerpt.of(piece: Piece, columns: Columns) -> Excerpt {
   var excerpt = Excerpt {}
   rows.each_row(
     piece.bytes,
-    header.layout.dialect,
+    columns.layout.dialect,
     piece.first_line,
-    row => excerpt.add(row, header),
+    row => excerpt.add(row, columns),
   ) catch e {
     excerpt.bad_line = match e {
       BadLine(bad) => bad
@@ -95,11 +101,11 @@ fn Excerpt.of(piece: Piece, header: Header) -> Excerpt {
   excerpt
 }
 
-fn Excerpt.add(edit self, row: Row, header: Header) {
-  Layout { dialect, width, species, collection, latitude, longitude, .. } = header.layout
+fn Excerpt.add(edit self, row: Row, columns: Columns) {
+  Layout { dialect, width, species, collection, latitude, longitude, .. } = columns.layout
   line = row.line
   if row.size() != width { fail BadLine { line, fault: :wrong_cell_count } }
-  word = dialect.unwrap(row.cell(header.decision)).trim()
+  word = dialect.unwrap(row.cell(columns.decision)).trim()
   decision = Decision.all.first_where(known => word.equals_no_case_ascii(known.word))
     else fail BadLine { line, fault: :unknown_word }
   if decision is :undecided { return }
@@ -109,7 +115,7 @@ fn Excerpt.add(edit self, row: Row, header: Header) {
   if decision is :right and is_impossible { fail BadLine { line, fault: :impossible } }
 
   var cells = List<u8>()
-  for column in [species, collection, latitude, longitude, header.decision] {
+  for column in [species, collection, latitude, longitude, columns.decision] {
     cells.push(',')
     dialect.copy_cell(row.cell(column), edit cells)
   }

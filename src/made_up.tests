@@ -4,7 +4,7 @@ import ./batch { place_of, with_name }
 import ./degrees
 import ./globe { Position }
 import ./helpers { at }
-import ./layout { Layout }
+import ./layout { layout_of }
 import ./records { Decision }
 import ./rows
 
@@ -102,7 +102,7 @@ pub fn archive(edit rng: Rng, most_records: Size) -> Text {
 // copied from an archive's, even its damaged ones, and none would be refused.
 pub fn decisions(edit rng: Rng, input: Str) -> Text {
   (header, body) = input.cut('\n')
-  layout = Layout.of(header.trim_suffix("\r"))
+  layout = layout_of(header.trim_suffix("\r"))
   dialect = layout.dialect
   var made = Map<(List<u8>, List<u8>, Position), Decision>(), lines = List<Text>()
   rows.each_row(body else "", dialect, 2, row => {

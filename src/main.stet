@@ -5,7 +5,7 @@ import ./audit { Audit, Request }
 import ./decisions { Decisions }
 import ./grid { Kilometers }
 import ./decision_file { BadLine }
-import ./layout { BadHeader, Layout }
+import ./headers { BadHeader, Header }
 import ./ledger { Report }
 import ./listing
 import ./output { Incomplete, Output }
@@ -105,13 +105,15 @@ const report_headers = [listing.headings, tables.repair_headings, tables.decisio
 fn looks_like_input(path: Path) -> Bool {
   if io.stat(path)?.kind != :file { return false }
   var reader = io.reader(path)
-  header = layout.read_header(edit reader)
   {
-    _ = Layout.of(header)
-    headings = layout.headings_in(header)
-    not report_headers.any(own => layout.headings_in(own) == headings)
-  } catch _ {
-    false
+    header = Header.read(edit reader)
+    header.would_do_for_archive()
+      and not report_headers.any(own => Header.of(own).headings == header.headings)
+  } catch e {
+    match e {
+      BadHeader(_) | BadQuote(_) => false
+      io.Error(reason) => fail reason
+    }
   }
 }
 

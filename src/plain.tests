@@ -6,7 +6,7 @@ import ./degrees
 import ./evidence { Evidence }
 import ./globe { Direction, Position }
 import ./grid { Lattice, Reach }
-import ./layout { Layout }
+import ./layout { Layout, layout_of }
 import ./mistakes { Mistake }
 import ./profile { Profile }
 import ./range { Repair }
@@ -308,7 +308,7 @@ fn Specimen.applies_to(self, other: Specimen) -> Bool {
 
 // Gives the specimens their decisions, and returns the rows of that report.
 fn decide(edit specimens: [Specimen], decided: Str) -> Text {
-  layout = Layout.of("species,collection,latitude,longitude,decision")
+  layout = layout_of("species,collection,latitude,longitude,decision")
   var report = ""
   rows.each_row(decided, :csv, 2, row => {
     word = row.cell(4).utf8_lossy()
@@ -329,7 +329,7 @@ fn decide(edit specimens: [Specimen], decided: Str) -> Text {
 // `decided` has valid rows, as `made_up.decisions` writes them.
 pub fn reports(input: Str, rules: Rules, decided: Str? = none) -> Map<Text, Text> {
   (header, body) = input.cut('\n')
-  layout = Layout.of(header.trim_suffix("\r"))
+  layout = layout_of(header.trim_suffix("\r"))
   reach = Reach.new(rules.gap_km)
   var specimens = List<Specimen>()
   rows.each_row(body else "", layout.dialect, 2, row => specimens.push(specimen_in(row, layout)))

@@ -1,7 +1,8 @@
+import ./layout { layout_of }
 import ./helpers { header }
 
 fn quoted(first_line: Str, text: Str) -> List<Text> {
-  layout = Layout.of(first_line)
+  layout = layout_of(first_line)
   var scanner = Scanner.new(layout.dialect, layout.width)
   quotes = Quotes.of(text, layout, edit scanner)
   List.filled_by(quotes.ends.size, index => quotes.at(index).utf8_lossy())

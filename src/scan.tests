@@ -1,5 +1,5 @@
 import random
-import ./layout { Layout }
+import ./layout { layout_of }
 import ./made_up
 
 // Returns each row's line and raw cells, as in "1:a|b", and how many were in tidy windows.
@@ -63,5 +63,5 @@ test "a row can be longer than a window" {
 test "generated archives give the plain rows" (seed: u32) {
   var rng = random.new(seed)
   text = made_up.archive(edit rng, 200)
-  check_split(text, Layout.of(text.lines()[0]).dialect, 6)
+  check_split(text, layout_of(text.lines()[0]).dialect, 6)
 }
