@@ -7,8 +7,7 @@ import ./listing
 import ./made_up
 import ./output
 import ./plain
-import ./tables
-import ./summary
+import ./reports
 import ./span
 
 with Fs, Disk, FileInfo, FileControl = FakeDisk.new(), Stdout, Console = FakeStdout.new()
@@ -37,17 +36,9 @@ fn printed(report: Report, piece_bytes: Size, is_file: Bool, rules: Rules = Rule
   }
 
   threshold = tally.Threshold { min_repeats: 3, min_percent: 1 }
+  choice = reports.Choice { report, threshold, has_decisions }
   Stdout.out.clear()
-  output.print((edit out) => match report {
-    :summary => out.add(summary.summary(audit, threshold, has_decisions))
-    :records => listing.write(audit, file, edit out)
-    :repairs => tables.repairs(audit, edit out)
-    :species => tables.species(audit, edit out)
-    :populations => tables.populations(audit, edit out)
-    :collections => tables.collections(audit, threshold, edit out)
-    :decisions => tables.decisions(audit, edit out)
-  })
-
+  output.print((edit out) => reports.write(choice, audit, file, edit out))
   Stdout.out
 }
 

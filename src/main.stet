@@ -7,13 +7,11 @@ import ./grid { Kilometers }
 import ./decision_file { BadLine }
 import ./headers { BadHeader, Header }
 import ./ledger { Report }
-import ./listing
-import ./output { Incomplete, Output }
+import ./output { Incomplete }
 import ./pieces
+import ./reports { Choice }
 import ./rows { BadQuote }
-import ./summary { summary }
 import ./survey { MinRecords, Rules }
-import ./tables
 import ./tally { MinRepeats, Percent, Threshold }
 
 // The originals are never altered: but for saving the report, files are only read.
@@ -42,16 +40,11 @@ Options is cli.Cli {
   gap as "--gap KM"
 }
 
-fn write_report(audited: Audit, file: read io.File?, options: Options, edit out: Output) {
-  threshold = Threshold { min_repeats: options.min_repeats, min_percent: options.min_percent }
-  match options.report {
-    :summary => out.add(summary(audited, threshold, options.decisions is not none))
-    :records => listing.write(audited, file, edit out)
-    :repairs => tables.repairs(audited, edit out)
-    :species => tables.species(audited, edit out)
-    :populations => tables.populations(audited, edit out)
-    :collections => tables.collections(audited, threshold, edit out)
-    :decisions => tables.decisions(audited, edit out)
+fn Options.choice(self) -> Choice {
+  Choice {
+    report: @report,
+    threshold: Threshold { min_repeats: @min_repeats, min_percent: @min_percent },
+    has_decisions: @decisions is not none,
   }
 }
 
@@ -81,7 +74,7 @@ fn report_kept_changing() -> u8 {
 }
 
 fn print_report(audited: Audit, file: read io.File?, options: Options) -> u8 {
-  output.print((edit out) => write_report(audited, file, options, edit out)) catch e {
+  output.print((edit out) => reports.write(options.choice(), audited, file, edit out)) catch e {
     return report_cut_short(e)
   }
 
@@ -97,9 +90,6 @@ fn is_input(path: Path, file: read io.File?, options: Options) -> Bool {
     or (options.decisions?.path() is some(decided) and io.is_same_file(decided, path))
 }
 
-// No other report has the columns that an archive needs.
-const report_headers = [listing.headings, tables.repair_headings, tables.decision_headings]
-
 // Whether the path leads to a file whose header would do for an archive, as a file of decisions'
 // does too, and isn't a report's own. It may be behind a pipe, or be meant for another run.
 fn looks_like_input(path: Path) -> Bool {
@@ -107,8 +97,7 @@ fn looks_like_input(path: Path) -> Bool {
   var reader = io.reader(path)
   {
     header = Header.read(edit reader)
-    header.would_do_for_archive()
-      and not report_headers.any(own => Header.of(own).headings == header.headings)
+    header.would_do_for_archive() and not reports.is_own_header(header)
   } catch e {
     match e {
       BadHeader(_) | BadQuote(_) => false
@@ -130,7 +119,7 @@ fn save_report(audited: Audit, file: read io.File?, options: Options, target: cl
       return io.report(incomplete, "{not_saved}: it looks like an archive or a file of decisions")
     }
 
-    output.save(path, (edit out) => write_report(audited, file, options, edit out))
+    output.save(path, (edit out) => reports.write(options.choice(), audited, file, edit out))
     0
   } catch e {
     match e {
