@@ -5,8 +5,9 @@ import ./audit { Audit, Request }
 import ./decisions { Decisions }
 import ./grid { Kilometers }
 import ./decision_file { BadLine }
-import ./headers { BadHeader, Header }
+import ./headers { BadHeader }
 import ./ledger { Report }
+import ./originals { Inputs, is_input, looks_like_input }
 import ./output { Incomplete }
 import ./pieces
 import ./reports { Choice }
@@ -38,6 +39,10 @@ Options is cli.Cli {
   output as "-o --output FILE",
   decisions as "--decisions FILE",
   gap as "--gap KM"
+}
+
+fn Options.inputs(self) -> Inputs {
+  Inputs { archive: @file?.path(), decisions: @decisions?.path() }
 }
 
 fn Options.choice(self) -> Choice {
@@ -81,31 +86,6 @@ fn print_report(audited: Audit, file: read io.File?, options: Options) -> u8 {
   if audited.kept_changing { report_kept_changing() } else { 0 }
 }
 
-// Whether the path leads to the archive or the file of decisions, under any name. There's no `file`
-// for standard input that was partly read already, even if it's redirected from one.
-fn is_input(path: Path, file: read io.File?, options: Options) -> Bool {
-  found = io.stat(path) else return false
-  (file is some(opened) and opened.stat().is_same_file(found))
-    or io.is_same_file(options.file?.path() else "/dev/stdin", path)
-    or (options.decisions?.path() is some(decided) and io.is_same_file(decided, path))
-}
-
-// Whether the path leads to a file whose header would do for an archive, as a file of decisions'
-// does too, and isn't a report's own. It may be behind a pipe, or be meant for another run.
-fn looks_like_input(path: Path) -> Bool {
-  if io.stat(path)?.kind != :file { return false }
-  var reader = io.reader(path)
-  {
-    header = Header.read(edit reader)
-    header.would_do_for_archive() and not reports.is_own_header(header)
-  } catch e {
-    match e {
-      BadHeader(_) | BadQuote(_) => false
-      io.Error(reason) => fail reason
-    }
-  }
-}
-
 fn save_report(audited: Audit, file: read io.File?, options: Options, target: cli.File) -> u8 {
   claim before output.save(_, _) { not audited.kept_changing }
   claim (result == 0) == (output.save returned _)
@@ -114,7 +94,10 @@ fn save_report(audited: Audit, file: read io.File?, options: Options, target: cl
   if audited.kept_changing { return io.report(report_kept_changing(), not_saved) }
   path = target.path()
   {
-    if is_input(path, file, options) { return io.report(incomplete, "{not_saved}: it's an input") }
+    if is_input(path, file, options.inputs()) {
+      return io.report(incomplete, "{not_saved}: it's an input")
+    }
+
     if looks_like_input(path) {
       return io.report(incomplete, "{not_saved}: it looks like an archive or a file of decisions")
     }
