@@ -1,7 +1,7 @@
 // Reads an archive and assesses its species, on all cores, and puts together what each core found.
 import cores
 import io
-import ./decisions { Decisions }
+import ./decisions { Decisions, Reviewed }
 import ./desk { Desks, Office, at_desk }
 import ./grouped { Scattered, Seams, Stitcher }
 import ./headers { Header }
@@ -29,7 +29,7 @@ pub data Audit {
   pages: List<Page>,
   collection_names: List<List<u8>>,  // by number
   decisions: Frozen<Decisions>,
-  reviewed: List<Int>,  // records, by the first entry that applies to them
+  reviewed: Reviewed = Reviewed.new(),
   collections: List<(Size, Collection)> = [],
   species: List<Species> = [],
   examples: List<Example> = [],
@@ -43,9 +43,6 @@ pub fn Audit.total(self) -> Collection {
   for (_, counts) in @collections { total.add(counts) }
   total
 }
-
-// Returns how many records one of the decisions' entries applies to.
-pub fn Audit.records_for(self, entry: Size) -> Int { @reviewed[@decisions.firsts[entry]] }
 
 pub fn Audit.line(self, id: RecordId) -> Int { @pages[id.page].line(id.index) }
 
@@ -186,8 +183,7 @@ fn put_together(layout: Layout, take pages: List<Page>, decided: Frozen<Decision
   }
 
   var holders = List.filled(collection_names.size, Holder {}), nameless = Species {}
-  reviewed = List.filled(decided.entries.size, 0)
-  var audit = Audit { layout, pages, collection_names, decisions: decided, reviewed }
+  var audit = Audit { layout, pages, collection_names, decisions: decided }
   for edit ledger in ledgers {
     for number, holder in ledger.holders {
       if holder.first < holders[number].first { holders[number].first = holder.first }
@@ -198,7 +194,7 @@ fn put_together(layout: Layout, take pages: List<Page>, decided: Frozen<Decision
       audit.pages[number].remarks.push(replace(edit remarks, page.Remarks {}))
     }
 
-    for entry, records in ledger.reviewed { audit.reviewed[entry] += records }
+    audit.reviewed.add(ledger.reviewed)
     nameless.add(ledger.nameless)
     audit.species.append(ledger.species.take())
     audit.examples.append(ledger.examples.take())

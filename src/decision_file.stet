@@ -3,7 +3,7 @@
 import cores
 import io
 import ./batch { place_of, with_name }
-import ./decisions { Decisions, Entry, Subject }
+import ./decisions { DecidedRow, Decisions, Subject }
 import ./headers { BadHeader, Header }
 import ./layout { Layout }
 import ./pieces { Piece, Stream }
@@ -82,7 +82,7 @@ fn read_once(take reader: io.Reader, piece_bytes: Size) -> Decisions {
 
 // A piece's decisions, as far as its first bad line. That has to wait its turn, since one of the
 // rows before it may contradict an earlier piece.
-data Excerpt { entries: List<(Entry, Subject?)> = [], bad_line: BadLine? = none }
+data Excerpt { decided_rows: List<(DecidedRow, Subject?)> = [], bad_line: BadLine? = none }
 
 fn Excerpt.of(piece: Piece, columns: Columns) -> Excerpt {
   var excerpt = Excerpt {}
@@ -127,13 +127,13 @@ fn Excerpt.add(edit self, row: Row, columns: Columns) {
   }
 
   can_apply = place is :typed and not subject.species.is_empty()
-  @entries.push((Entry { line, cells, decision }, if can_apply { subject } else { none }))
+  @decided_rows.push((DecidedRow { line, cells, decision }, if can_apply { subject } else { none }))
 }
 
 fn add_excerpt(edit decided: Decisions, take excerpt: Excerpt) {
-  for (entry, subject) in take excerpt.entries {
-    line = entry.line
-    decided.add(entry, subject) catch clash {
+  for (row, subject) in take excerpt.decided_rows {
+    line = row.line
+    decided.add(row, subject) catch clash {
       fail BadLine { line, fault: :contradiction(clash.earlier_line) }
     }
   }

@@ -7,7 +7,7 @@ const heading = "species,collection,latitude,longitude,decision\n"
 fn entries_in(text: Str) -> List<(Int, Text, Decision)> {
   Fs.files["decided"] = copy text.bytes
   read(io.open("decided"), each(1, 40, 1000)).entries
-    .map(entry => (entry.line, entry.cells.utf8_lossy(), entry.decision))
+    .map(entry => (entry.row.line, entry.row.cells.utf8_lossy(), entry.row.decision))
 }
 
 test "a decision can be in any case, padded or quoted, and a blank one is skipped" {

@@ -1,6 +1,7 @@
 // What one core has found, keeping no more than the report needs. Species reach it in any order.
 import ./assess { Assessor, Finding, Status, count_found }
 import ./batch { Batch, start_of }
+import ./decisions { Reviewed }
 import ./globe { Position }
 import ./page { Proposal, RecordId, Remarks }
 import ./profile { Profile }
@@ -55,7 +56,7 @@ pub data Ledger {
   remarks: Map<u32, Remarks> = Map(),  // by page
   population_count: Int = 0,
   repair_count: Int = 0,
-  reviewed: List<Int> = [],  // records, by the first of the decisions' entries that applies
+  reviewed: Reviewed = Reviewed.new(),
   read: Roll = Roll {},
   assessed: Roll = Roll {},
   entered: ProofOnly<List<Specimen>> = proof_only([]),

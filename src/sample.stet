@@ -1,6 +1,6 @@
 // All the records of one species, gathered from wherever they are in the archive.
 import xxh
-import ./decisions { Decisions }
+import ./decisions { Decisions, Reviewed }
 import ./globe { Position }
 import ./page { Page, RecordId }
 import ./records { Place, Records }
@@ -125,11 +125,11 @@ pub fn Sample.append(edit self, more: Sample) {
 }
 
 // Gives the records their decisions, once they've all been added.
-pub fn Sample.review(edit self, decided: Decisions, edit counts: List<Int>) {
+pub fn Sample.review(edit self, decided: Decisions, edit reviewed: Reviewed) {
   claim @specimens == old @specimens and @name == old @name
   claim decided.are_applied_to(@name, @records)
 
-  decided.apply(@name, edit @records, edit counts)
+  decided.apply(@name, edit @records, edit reviewed)
 }
 
 pub fn Sample.call_roll(self, edit roll: Roll) {

@@ -33,14 +33,9 @@ fn totals(audit: Audit) -> Text {
 }
 
 fn reviews(audit: Audit) -> Text {
-  var right = 0, wrong = 0, unused = 0
-  for index, entry in audit.decisions.entries {
-    if entry.decision is :right { right += audit.reviewed[index] }
-    if entry.decision is :wrong { wrong += audit.reviewed[index] }
-    unused += Int(audit.records_for(index) == 0)
-  }
-
-  "\nReviewed records: {right.with_commas()} right, {wrong.with_commas()} wrong\n"
+  reviewed = audit.reviewed
+  unused = audit.decisions.entries.count(entry => reviewed.records_for(entry) == 0)
+  "\nReviewed records: {reviewed.right.with_commas()} right, {reviewed.wrong.with_commas()} wrong\n"
     + "Unused decisions: {unused.with_commas()}\n"
 }
 

@@ -89,8 +89,8 @@ pub const decision_headings = "line,species,collection,latitude,longitude,decisi
 
 pub fn decisions(audit: Audit, edit out: Output) {
   out.add("{decision_headings}\n")
-  for index, entry in audit.decisions.entries {
-    out.add(concat(["{entry.line}", entry.cells, ",{audit.records_for(index)}\n"]))
+  for entry in audit.decisions.entries {
+    out.add(concat(["{entry.row.line}", entry.row.cells, ",{audit.reviewed.records_for(entry)}\n"]))
   }
 }
 
