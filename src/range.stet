@@ -135,12 +135,10 @@ simd fn Range.population_toward(self, target: Direction) -> Size? {
   claim if result is some(index) { @holds(index, target) }
   claim every index in 0..(result else @populations.size) { not @holds(index, target) }
 
-  var first = try @search(target, _ => true)
+  var first = try @search(target, @populations.size, _ => true)
 
   // The grid may come to any of them first, so it's asked until it has no earlier one.
-  while @grid is not none and first > 0 {
-    first = @search(target, index => index < first) else break
-  }
+  while @grid is not none and first > 0 { first = @search(target, first, _ => true) else break }
 
   first
 }
@@ -152,17 +150,25 @@ inline fn Range.is_within_any(self, position: Position, is_wanted: fn(Profile) -
     is_wanted(population) and @is_within(index, position)
   }
 
-  position.is_usable()
-    and @search(position.direction(), index => is_wanted(@populations[index])) is not none
+  position.is_usable() and @search(position.direction(), @populations.size, is_wanted) is not none
 }
 
-// Returns the index of some wanted population that holds the target. Without a grid, it's the
-// first.
-inline fn Range.search(self, target: Direction, is_wanted: fn(Size) -> Bool) -> Size? {
-  claim if result is some(index) { @holds(index, target) and is_wanted(index) }
+// Returns the index of some wanted population that holds the target, among the first `count`.
+// Without a grid, it's the lowest.
+inline fn Range.search(
+  self,
+  target: Direction,
+  count: Size,
+  is_wanted: fn(Profile) -> Bool,
+) -> Size? {
+  proved require count <= @populations.size
+  claim if result is some(index) {
+    index < count and @holds(index, target) and is_wanted(@populations[index])
+  }
+
   claim if result is none or @grid is none {
-    every index in 0..(result else @populations.size) {
-      not (is_wanted(index) and @holds(index, target))
+    every index in 0..(result else count) {
+      not (is_wanted(@populations[index]) and @holds(index, target))
     }
   }
 
@@ -175,12 +181,14 @@ inline fn Range.search(self, target: Direction, is_wanted: fn(Size) -> Bool) -> 
     }
 
     return grid.find(target, index => {
-      is_wanted(index) and @populations[index].circle.encircles(target)
+      index < count
+        and is_wanted(@populations[index])
+        and @populations[index].circle.encircles(target)
     })
   }
 
-  for index, population in @populations {
-    if is_wanted(index)
+  for index, population in @populations[..count] {
+    if is_wanted(population)
         and population.circle.encircles(target)
         and @is_near_stand_in(index, target) {
       return index
@@ -381,7 +389,15 @@ pub fn Range.repairs_that_move(self, typed: Position) -> List<Repair> {
 
 // Whether a position is in no population, and has a repair that lands within one that's wanted.
 pub inline fn Range.can_repair_into(self, typed: Position, is_wanted: fn(Profile) -> Bool) -> Bool {
-  claim if @takes_in(typed) { not result }
+  claim if @takes_in(typed) {
+    not result
+  } else {
+    result == any meant: Position {
+      is_retyping(typed, meant) and any index, population in @populations {
+        is_wanted(population) and @is_within(index, meant)
+      }
+    }
+  }
 
   @population_at(typed) is none
     and @repairs(typed).any(repair => @is_within_any(repair.position, is_wanted))
