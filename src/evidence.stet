@@ -3,7 +3,7 @@ import ./records { Records }
 
 pub data Evidence {
   records: Size,
-  collections: Size,
+  collections: u32,
   support: Int,        // a point for each binary digit of each collection's count of records
   is_confirmed: Bool,  // one of the records was reviewed as right
   is_one_sided: Bool,  // three quarters of them come from one collection
@@ -47,7 +47,7 @@ pub fn Witnesses.weigh(edit self, records: [u32], species: Records) -> Evidence 
 
   evidence = Evidence {
     records: records.size,
-    collections: @seen.size,
+    collections: u32(@seen.size),
     support,
     is_confirmed: has_right(records, species),
     is_one_sided: 4 * largest_share >= 3 * records.size,

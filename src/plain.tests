@@ -179,7 +179,7 @@ pub fn established(points: [Point], rules: Rules) -> List<Established> {
       circle: Circle { sum: sum(core), middle: sum(core).middle(), extent: extent(core) },
       evidence: Evidence {
         records: core.size,
-        collections: shares(core).size,
+        collections: u32(shares(core).size),
         support: support(core),
         is_confirmed: has_right(core),
         is_one_sided,
