@@ -1,8 +1,8 @@
 import random
 import system { FakeDisk, FakeStdout }
 import ./assess
-import ./helpers { dealt, header }
 import ./decision_file
+import ./helpers { dealt, header }
 import ./listing
 import ./made_up
 import ./output

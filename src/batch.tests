@@ -1,5 +1,5 @@
-import ./layout { layout_of }
 import ./helpers { at, header }
+import ./layout { layout_of }
 import ./names { Names }
 
 with CollectionNames = Names.new()

@@ -3,7 +3,7 @@
 part of survey
 
 // A group of records that's a population unless it's too small, or turns out to be a copy of
-// another. `core` has their indexes, and `stand-ins` is a span of the linker's.
+// another. `core` has their indexes, and `stand_ins` is a span of the linker's.
 data Candidate { profile: Profile, core: List<u32>, stand_ins: Span }
 
 // Links the records into groups and trims each group. What's trimmed away is linked again, since
@@ -100,7 +100,7 @@ fn Surveyor.trim_groups(edit self, count: Size, species: Records) {
   prove @order[..count] == @order[..grouped] + @order[grouped..count]
 }
 
-// Whether some of these records might be a population, or outweigh one. A record adds at most a
+// Whether some of these records might be a population, or overrule one. A record adds at most a
 // point of support, and a population has a point for each binary digit of its size, or more.
 fn Surveyor.can_matter(self, records: [u32], species: Records) -> Bool {
   records.size >= @min_records

@@ -46,7 +46,7 @@ fn overrules_shared(rival: Evidence, own: Evidence) -> Bool {
     and (rival.is_confirmed or (rival.collections > 1 and rival.records >= 2 * own.records))
 }
 
-// Whether this many of the records can be repaired into those of the groups that can overrule it.
+// Whether this many of the suspect's records can be repaired into groups that can overrule it.
 fn Suspect.has_repairable(
   self,
   needed: Int,

@@ -9,7 +9,7 @@ pub data Subject { species: List<u8>, collection: List<u8>, position: Position }
 // A row that has a decision. `cells` has its five cells as CSV, from the comma after its line.
 pub data DecidedRow { line: Int, cells: List<u8>, decision: Decision }
 
-// Rows can repeat a subject. `first` is the index of the first entry about it, which identifies it.
+// Rows can repeat a subject, so each subject is known by the index of its `first` entry.
 pub type Entry { pub readonly row: DecidedRow, first: Size }
 
 // A subject within its species.

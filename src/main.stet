@@ -2,9 +2,9 @@
 import cli
 import io
 import ./audit { Audit, Request }
+import ./decision_file { BadLine }
 import ./decisions { Decisions }
 import ./grid { Kilometers }
-import ./decision_file { BadLine }
 import ./headers { BadHeader }
 import ./ledger { Report }
 import ./originals { Inputs, is_input, looks_like_input }

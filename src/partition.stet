@@ -25,7 +25,7 @@ pub type Partition {
   leaders: List<Block> = [],
   members: List<Block> = [],
   distant_pairs: List<(u32, u32)> = [],
-  forest: Forest = Forest.new(),  // which clusters are on one group
+  forest: Forest = Forest.new(),  // which clusters are in one group
 }
 
 pub fn Partition.new(reach: Reach) -> Partition {

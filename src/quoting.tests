@@ -1,5 +1,5 @@
-import ./layout { layout_of }
 import ./helpers { header }
+import ./layout { layout_of }
 
 fn quoted(first_line: Str, text: Str) -> List<Text> {
   layout = layout_of(first_line)

@@ -6,8 +6,8 @@ import ./globe
 import ./mistakes { Mistake }
 import ./output { Output }
 import ./page { Page, Proposal }
-import ./quoting
 import ./profile { Profile }
+import ./quoting
 import ./rows
 import ./tally { Tally, Threshold }
 

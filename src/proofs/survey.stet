@@ -1,7 +1,7 @@
 // The lemmas about the survey, and the words that only those and its helpers use.
 part of survey
 
-// A record that's not among the strays is within a profile.
+// A record that's not among the strays is within a population.
 pub proof fn strays_are_all_that_is_left(surveyor: Surveyor, positions: [Position], record: Int) {
   require surveyor.is_survey_of(positions), 0 <= record < positions.size <= 1 << 32
   claim surveyor.strays.count_of(u32(record)) <= 1
