@@ -6,7 +6,10 @@
 3. A repair is proposed only if it lands within an established population of that record's species. It's within the population that it names, and within no lower-numbered one.
 4. A repair only swaps the two coordinates or restores minus signs, and an accepted record never gets one.
 5. A population that spans the date line is one population, whoever collected each side.
-6. A few distant records don't move a population's middle, and a collection can't make a swap or a lost minus sign a population by repeating it, against better evidence. A record that I called right is the best evidence. The exceptions are under "Limits" in README.md.
+6. A few distant records don't move a population's middle, and a collection can't make a swap or a lost minus sign a population by repeating it, against better evidence. A record that I called right is the best evidence. The rule has these exceptions, which README.md explains under "Limits":
+   - A mistake can stand if it's a copy of which under half can be repaired, a swap of nearly equal coordinates, or both signs lost near 0, 0.
+   - A lost sign can be hidden by a range that comes within 0.25° of the line, by a distant record that's linked to the group, or by the date line.
+   - What one collection really found can be overruled by a few slips from several others, or set aside as a northern or eastern mirror image.
 7. Records that are set aside as a mirror image never move a population's middle, and each still appears exactly once.
 8. A record that I called right is always accepted and never gets a repair. One that I called wrong is always questioned.
 9. The populations are exactly those that I'd get by deleting the wrong records from the archive and keeping my other decisions.
